@@ -1,0 +1,75 @@
+// Applies receipts and credit notes to the invoices that they name.
+import ./account { Credit, CreditKind, Target }
+import ./money { Amount, Money }
+
+// The part of a credit that the invoices it names didn't need.
+pub data Leftover { kind: CreditKind, id: Text, amount: Amount }
+
+pub data Remitted {
+  owed: List<Amount>,  // what's left of each invoice
+  leftovers: List<Leftover>,
+  on_account: Amount,  // the credits that name no invoice
+}
+
+// `amounts` has the amount of each invoice in the account.
+pub fn apply_named(amounts: [Amount], credits: [Credit]) -> Remitted {
+  // No cent is lost or made up.
+  claim result.owed.sum() - result.leftovers.sum(left => left.amount) - result.on_account
+    == amounts.sum() - credits.sum(credit => credit.amount)
+  claim result.owed.size == amounts.size
+  claim every at, amount in amounts { result.owed[at] <= amount }
+
+  var owed = copy amounts, leftovers = List<Leftover>(), on_account: Amount = 0
+  ordered = in_order_of_use(credits)
+  for done, credit in ordered {
+    invariant owed.sum() - leftovers.sum(left => left.amount) - on_account
+      == amounts.sum() - ordered[..done].sum(used => used.amount)
+
+    if credit.targets is some(targets) {
+      left = pay_targets(edit owed, targets, credit.amount)
+      if left > 0 {
+        leftovers.push(Leftover { kind: credit.kind, id: credit.id, amount: left })
+      }
+    } else {
+      on_account += credit.amount
+    }
+  }
+
+  Remitted { owed, leftovers, on_account }
+}
+
+// A credit that's free to choose among several invoices goes last, so that it fills the gaps that
+// the others leave.
+fn in_order_of_use(credits: [Credit]) -> List<Credit> {
+  credits.sorted_by(credit => (has_choice(credit), credit.date, Int(credit.kind), credit.id[..]))
+}
+
+fn has_choice(credit: Credit) -> Bool {
+  credit.targets is some(targets) and targets.sum(target => target.limit) > credit.amount
+}
+
+// Pays each target in turn, and returns the money that's left.
+fn pay_targets(edit owed: List<Amount>, targets: [Target], money: Amount) -> Amount {
+  claim owed.sum() - result == (old owed).sum() - money
+  claim owed.size == (old owed).size
+  claim every at, before in old owed { owed[at] <= before }
+
+  // An invoice that isn't named gets nothing.
+  claim every at, before in old owed {
+    owed[at] == before or targets.any(target => target.invoice == at)
+  }
+
+  // Money is left only if each invoice was paid off or got its limit.
+  claim result == 0 or every target in targets {
+    owed[target.invoice] <= max((old owed)[target.invoice] - target.limit, 0)
+  }
+
+  var left = money
+  for target in targets {
+    payment = min(min(left, target.limit), owed[target.invoice])
+    owed[target.invoice] -= payment
+    left -= payment
+  }
+
+  left
+}

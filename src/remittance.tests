@@ -1,0 +1,41 @@
+fn receipt(id: Str, date: Int, amount: Amount, take targets: List<Target>?) -> Credit {
+  Credit { kind: :receipt, id, date, amount, targets }
+}
+
+fn up_to(invoice: Size, limit: Amount) -> Target { Target { invoice, limit } }
+
+test "a part payment goes to the invoice named, even if it isn't the oldest" {
+  remitted = apply_named([100.00, 100.00], [receipt("R1", 1, 40, [up_to(1, 40)])])
+  expect remitted == Remitted { owed: [100, 60], leftovers: [], on_account: 0 }
+}
+
+test "several invoices are paid in the order that they're named" {
+  credit = receipt("R1", 1, 150, [up_to(1, 150), up_to(0, 150)])
+  expect apply_named([100.00, 100.00], [credit]).owed == [50.00, 0.00]
+}
+
+test "an invoice gets no more than the amount that's named for it" {
+  remitted = apply_named([100.00, 100.00], [receipt("R1", 1, 90, [up_to(0, 30), up_to(1, 50)])])
+  expect remitted.owed == [70.00, 50.00]
+  expect remitted.leftovers == [Leftover { kind: :receipt, id: "R1", amount: 10 }]
+}
+
+test "an overpayment is left over, and doesn't reach other invoices" {
+  credits = [receipt("R2", 2, 80, [up_to(0, 80)]), receipt("R1", 1, 50, [up_to(0, 50)])]
+  remitted = apply_named([100.00, 100.00], credits)
+  expect remitted.owed == [0.00, 100.00]
+  expect remitted.leftovers == [Leftover { kind: :receipt, id: "R2", amount: 30 }]
+}
+
+test "a receipt for two invoices makes room for a later credit note on one" {
+  note = Credit { kind: :credit_note, id: "C1", date: 5, amount: 20, targets: [up_to(0, 20)] }
+  credits = [receipt("R1", 1, 180, [up_to(0, 180), up_to(1, 180)]), note]
+  expect apply_named([100.00, 100.00], credits)
+    == Remitted { owed: [0, 0], leftovers: [], on_account: 0 }
+}
+
+test "only money that names nothing is put on account" {
+  remitted = apply_named([100.00], [receipt("R1", 1, 10, none), receipt("R2", 1, 20, [])])
+  expect remitted.on_account == 10
+  expect remitted.leftovers == [Leftover { kind: :receipt, id: "R2", amount: 20 }]
+}
