@@ -1,7 +1,26 @@
 // Helpers that the tests share.
 import time { Date }
-import ./terms { Day }
+import ./account { Credit, Invoice, Target }
+import ./money { Amount }
+import ./terms { Day, Installment }
 
 pub fn date(text: Str) -> Date { Date.read(text) else panic("a test's date is valid") }
 
 pub fn day(text: Str) -> Day { date(text).day_number() }
+
+// Each part is a due day and an amount.
+pub fn invoice(id: Str, issued: Day, parts: [(Day, Amount)]) -> Invoice {
+  Invoice {
+    id,
+    date: issued,
+    installments: parts.map(((due, amount)) => Installment { due, amount }),
+  }
+}
+
+pub fn unnamed(paid: Day, amount: Amount) -> Credit {
+  Credit { kind: :receipt, id: "R{paid}", date: paid, amount, targets: none }
+}
+
+pub fn named(paid: Day, amount: Amount, position: Size) -> Credit {
+  Credit { ..unnamed(paid, amount), targets: [Target { invoice: position, limit: amount }] }
+}
