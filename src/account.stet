@@ -26,3 +26,8 @@ pub data Account { customer: Text, invoices: List<Invoice> = [], credits: List<C
 pub fn Account.balance(self) -> Money {
   @invoices.sum(invoice => invoice.amount()) - @credits.sum(credit => credit.amount)
 }
+
+pub spec fn Account.has_nothing_after(self, day: Day) -> Bool {
+  (every invoice in @invoices { invoice.date <= day })
+    and every credit in @credits { credit.date <= day }
+}
