@@ -1,0 +1,99 @@
+import ./account { Target }
+import ./helpers { day }
+
+// Each argument has a file's rows, without the headings.
+fn books(
+  terms: Str = "N30,net,,30,",
+  invoices: Str = "A1,Ann,2026-01-01,100,N30\nA2,Ann,2026-01-02,100,N30",
+  receipts: Str = "",
+  credit_notes: Str = "",
+) -> Books {
+  Books {
+    terms: Sheet { name: "t", text: "terms,rule,months,days,share\n{terms}" },
+    invoices: Sheet { name: "i", text: "invoice,customer,date,amount,terms\n{invoices}" },
+    receipts: Sheet { name: "r", text: "receipt,customer,date,amount,invoices\n{receipts}" },
+    credit_notes: Sheet {
+      name: "c",
+      text: "credit_note,customer,date,amount,invoices\n{credit_notes}",
+    },
+  }
+}
+
+fn Books.in_march(self) -> Ledger { @ledger_on(day("2026-03-31")) }
+
+fn Books.mistake(self) -> Text {
+  _ = @in_march() catch e { return "{e.file}:{e.line}: {e.problem}" }
+  "none"
+}
+
+test "rows with one name are installments" {
+  ledger = books(terms: "N30,net,,,3\nN30,EOM,1,,1").in_march()
+  expect ledger.accounts["Ann"].invoices[0].installments.map(part => (part.due, part.amount))
+    == [(day("2026-01-01"), 75), (day("2026-02-28"), 25)]
+}
+
+test "a spreadsheet's export is read as it is" {
+  text = "\u{feff}Terms,Note, Amount ,DATE,Customer,Invoice\r\n"
+    + "N30,x, 5.5 ,2026-01-01,\"Ann, Inc.\",A1\r\n,,,,,\r\n"
+  ledger = Books { ..books(), invoices: Sheet { name: "i", text } }.in_march()
+  expect ledger.accounts["Ann, Inc."].balance() == 5.50
+}
+
+test "invoices are named with amounts or without" {
+  ledger = books(
+    receipts: "R1,Ann,2026-02-01,50,A2; A1;",
+    credit_notes: "R1,Ann,2026-02-01,9,A1 = 4;A2=5",
+  ).in_march()
+  expect ledger.accounts["Ann"].credits.map(credit => credit.targets else []) == [
+    [Target { invoice: 1, limit: 50 }, Target { invoice: 0, limit: 50 }],
+    [Target { invoice: 0, limit: 4 }, Target { invoice: 1, limit: 5 }],
+  ]
+}
+
+test "the report date counts, and later rows don't, even if they're wrong" {
+  ledger = books(
+    invoices: "A1,Ann,2026-04-01,x,y\nA1,Ann,2026-03-31,100,N30\nB1,Bob,2026-04-01,1,N30",
+    receipts: "R1,Ann,2026-03-31,10,\nR1,Ann,2026-04-01,-1,=",
+    credit_notes: "C1,Ann,2026-04-01,5,A1",
+  ).in_march()
+  expect ledger.accounts.keys() == ["Ann"]
+  expect ledger.accounts["Ann"].balance() == 90
+}
+
+test "mistakes in the terms" {
+  expect books(terms: "N30,soon,,,").mistake()
+    == `t:2: rule should be net, eom or net_eom, but is "soon"`
+  expect books(terms: "N30,net,,-1,").mistake()
+    == `t:2: days should be a whole number from 0 up, but is "-1"`
+  expect books(terms: "N30,net,,,0").mistake()
+    == `t:2: share should be a whole number from 1 up, but is "0"`
+  expect books(terms: "N30,net,99999,,").mistake() == "i:2: it would fall due after the year 9999"
+}
+
+test "mistakes in an invoice" {
+  expect books(invoices: "A1,,2026-01-01,1,N30").mistake() == "i:2: customer is blank"
+  expect books(invoices: "A1,Ann,2026-02-30,1,N30").mistake()
+    == `i:2: date should be a date such as 2026-03-31, but is "2026-02-30"`
+  expect books(invoices: "A1,Ann,2026-01-01,-1,N30").mistake()
+    == `i:2: amount should be an amount such as 1250.00, but is "-1"`
+  expect books(invoices: "A1,Ann,2026-01-01,1,N60").mistake()
+    == `i:2: terms should be a name in terms.csv, but is "N60"`
+  expect books(invoices: "A1,Ann,2026-01-01,1,N30\nA1,Bob,2026-01-01,1,N30").mistake()
+    == "i:3: this number is already used on an earlier line"
+}
+
+test "mistakes in the invoices that a receipt names" {
+  expect books(receipts: "R1,Ann,2026-02-01,50,A1=30;A2=20.01").mistake()
+    == "r:2: the invoices' amounts add up to more than 50.00"
+  expect books(receipts: "R1,Ann,2026-02-01,50,A1=30;A2").mistake()
+    == "r:2: give an amount for every invoice that's named, or for none"
+  cell = each("A1=", "=5", "A1=5=5")
+  expect books(receipts: "R1,Ann,2026-02-01,50,{cell}").mistake()
+    == "r:2: invoices should be a list such as A1;A2 or A1=60.00;A2=40.00, but is \"{cell}\""
+}
+
+test "mistakes in a file's shape" {
+  receipts = Sheet { name: "r", text: each("", "receipts,customer,date,amount,invoices\n") }
+  expect Books { ..books(), receipts }.mistake() == "r:1: there is no column called receipt"
+  expect books(invoices: "A1,Ann,2026-01-01,1,000.00,N30").mistake().starts_with("i:2: ")
+}
