@@ -2,10 +2,27 @@
 import ./money { Amount, Money }
 import ./terms { Day, Installment }
 
+pub data Dispute { opened: Day, closed: Day?, amount: Amount }
+
 // The installments are earliest first.
-pub data Invoice { id: Text, date: Day, installments: List<Installment> }
+pub data Invoice {
+  id: Text,
+  date: Day,
+  installments: List<Installment>,
+  disputes: List<Dispute> = [],
+}
 
 pub fn Invoice.amount(self) -> Money { @installments.sum(part => part.amount) }
+
+// The total of the disputes that weren't settled by the end of `day`. That includes any which were
+// raised later, since the customer's reason for holding the money back was there all along.
+pub fn Invoice.unsettled_on(self, day: Int) -> Money {
+  @disputes.sum(dispute => if dispute.closed is some(end) and end <= day {
+    0
+  } else {
+    dispute.amount
+  })
+}
 
 pub table CreditKind | title: Str {
   credit_note        | "credit note"
@@ -24,10 +41,22 @@ pub data Account { customer: Text, invoices: List<Invoice> = [], credits: List<C
 
 // What was invoiced, less what was received or credited.
 pub fn Account.balance(self) -> Money {
+  claim result == @exact_balance()
+
   @invoices.sum(invoice => invoice.amount()) - @credits.sum(credit => credit.amount)
 }
 
+pub spec fn Account.exact_balance(self) -> Money {
+  @invoices.sum(invoice => invoice.installments.sum(part => part.amount))
+    - @credits.sum(credit => credit.amount)
+}
+
 pub spec fn Account.has_nothing_after(self, day: Day) -> Bool {
-  (every invoice in @invoices { invoice.date <= day })
+  (every invoice in @invoices { invoice.has_nothing_after(day) })
     and every credit in @credits { credit.date <= day }
+}
+
+pub spec fn Invoice.has_nothing_after(self, day: Day) -> Bool {
+  @date <= day
+    and every dispute in @disputes { dispute.opened <= day and (dispute.closed else day) <= day }
 }

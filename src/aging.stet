@@ -22,10 +22,19 @@ pub table band_of(days_late: Int) -> Band {
 }
 
 // An installment, and how much of it is still owed.
-pub data Debt { invoice: Text, issued: Day, due: Day, amount: Amount, owed: Amount }
+pub data Debt {
+  invoice: Text,
+  issued: Day,
+  due: Day,
+  amount: Amount,
+  undisputed: Amount,
+  disputed: Amount,
+}
+
+pub fn Debt.owed(self) -> Amount { @undisputed + @disputed }
 
 fn Debt.in_band(self, band: Band, day: Day) -> Amount {
-  if band_of(day - @due) == band { @owed } else { 0 }
+  if band_of(day - @due) == band { @owed() } else { 0 }
 }
 
 pub data Aging {
@@ -35,72 +44,62 @@ pub data Aging {
   on_account: Amount,  // money that names no invoice, and found nothing left to pay
 }
 
-pub fn Aging.in_band(self, band: Band) -> Money { @debts.sum(debt => debt.in_band(band, @day)) }
+pub fn Aging.in_band(self, band: Band) -> Money {
+  claim result == @debts.sum(debt => debt.exactly_in_band(band, @day))
+
+  @debts.sum(debt => debt.in_band(band, @day))
+}
 
 pub fn Aging.unapplied(self) -> Money { @leftovers.sum(left => left.amount) + @on_account }
 
+pub fn Aging.disputed(self) -> Money { @debts.sum(debt => debt.disputed) }
+
 pub fn age(account: Account, day: Day) -> Aging {
-  // The bands, less unapplied credit, equal the balance.
-  claim result.in_band(:current)
-      + result.in_band(:up_to_30)
-      + result.in_band(:up_to_60)
-      + result.in_band(:up_to_90)
-      + result.in_band(:over_90)
-      - result.unapplied()
-    == account.invoices.sum(invoice => invoice.amount())
-      - account.credits.sum(credit => credit.amount)
+  claim result.day == day
+  claim owed_in(result.debts) - result.leftovers.sum(left => left.amount) - result.on_account
+    == account.exact_balance()
 
   amounts = account.invoices.map(invoice => Amount(invoice.amount()))
   remitted = remittance.apply_named(amounts, account.credits)
   var debts = List<Debt>()
   for at, invoice in account.invoices {
-    invariant debts.sum(debt => debt.owed) == remitted.owed[..at].sum()
+    invariant owed_in(debts) == remitted.owed[..at].sum()
 
-    debts.append(debts_of(invoice, amounts[at] - remitted.owed[at]))
+    paid = amounts[at] - remitted.owed[at]
+    debts.append(debts_of(invoice, paid, invoice.unsettled_on(day)))
   }
 
   debts.sort_by(debt => (debt.due, debt.issued, debt.invoice[..]))
-  on_account = pay_oldest(edit debts, remitted.on_account)
-  prove amounts.sum() == account.invoices.sum(invoice => invoice.amount())
-  prove debts.sum(debt => debt.owed) - on_account == remitted.owed.sum() - remitted.on_account
-  aging = Aging { day, debts, leftovers: remitted.leftovers, on_account }
-  proof each_debt_is_in_one_band(aging.debts, day)
-  prove aging.in_band(:current)
-      + aging.in_band(:up_to_30)
-      + aging.in_band(:up_to_60)
-      + aging.in_band(:up_to_90)
-      + aging.in_band(:over_90)
-    == aging.debts.sum(debt => debt.owed)
-  aging
+
+  // If this money went to a disputed amount first, the customer would be chased for the same sum on
+  // a newer invoice.
+  spare = pay_undisputed(edit debts, remitted.on_account)
+  on_account = pay_disputed(edit debts, spare)
+  prove amounts.sum()
+    == account.invoices.sum(invoice => invoice.installments.sum(part => part.amount))
+  prove owed_in(debts) - on_account == remitted.owed.sum() - remitted.on_account
+  Aging { day, debts, leftovers: remitted.leftovers, on_account }
 }
 
-proof fn each_debt_is_in_one_band(debts: [Debt], day: Day) {
-  claim debts.sum(debt => debt.owed)
-    == debts.sum(debt => debt.in_band(:current, day))
-      + debts.sum(debt => debt.in_band(:up_to_30, day))
-      + debts.sum(debt => debt.in_band(:up_to_60, day))
-      + debts.sum(debt => debt.in_band(:up_to_90, day))
-      + debts.sum(debt => debt.in_band(:over_90, day))
-}
+// Money that names an invoice pays its earliest installments, and a dispute holds the earliest of
+// what's left.
+fn debts_of(invoice: Invoice, paid: Amount, in_dispute: Amount) -> List<Debt> {
+  claim owed_in(result) == max(invoice.installments.sum(part => part.amount) - paid, 0)
 
-// Money that names an invoice pays its earliest installments.
-fn debts_of(invoice: Invoice, paid: Amount) -> List<Debt> {
-  claim result.sum(debt => debt.owed) == max(invoice.amount() - paid, 0)
-
-  var debts = List<Debt>(), money = paid
+  var debts = List<Debt>(), money: Amount = paid, to_hold: Amount = in_dispute
   for at, part in invoice.installments {
     invariant money == max(paid - invoice.installments[..at].sum(done => done.amount), 0)
-    invariant debts.sum(debt => debt.owed)
-      == max(invoice.installments[..at].sum(done => done.amount) - paid, 0)
+    invariant owed_in(debts) == max(invoice.installments[..at].sum(done => done.amount) - paid, 0)
 
-    payment = min(money, part.amount)
-    money -= payment
+    unpaid = part.amount - draw(edit money, part.amount)
+    disputed = draw(edit to_hold, unpaid)
     debts.push(Debt {
       invoice: invoice.id,
       issued: invoice.date,
       due: part.due,
       amount: part.amount,
-      owed: part.amount - payment,
+      undisputed: unpaid - disputed,
+      disputed,
     })
   }
 
@@ -108,15 +107,55 @@ fn debts_of(invoice: Invoice, paid: Amount) -> List<Debt> {
 }
 
 // Pays the debts in order, and returns the money that's left.
-fn pay_oldest(edit debts: List<Debt>, money: Amount) -> Amount {
-  claim debts.sum(debt => debt.owed) - result == (old debts).sum(debt => debt.owed) - money
+fn pay_undisputed(edit debts: List<Debt>, money: Amount) -> Amount {
+  claim owed_in(debts) - result == owed_in(old debts) - money
 
-  var left = money
-  for edit debt in debts {
-    payment = min(left, debt.owed)
-    debt.owed -= payment
-    left -= payment
+  var left: Amount = money
+  for edit debt in debts { debt.undisputed -= draw(edit left, debt.undisputed) }
+  left
+}
+
+fn pay_disputed(edit debts: List<Debt>, money: Amount) -> Amount {
+  claim owed_in(debts) - result == owed_in(old debts) - money
+
+  var left: Amount = money
+  for edit debt in debts { debt.disputed -= draw(edit left, debt.disputed) }
+  left
+}
+
+// Takes what's wanted from a fund, or all that it has, and returns how much that was.
+fn draw(edit fund: Amount, wanted: Amount) -> Amount {
+  taken = min(fund, wanted)
+  fund -= taken
+  taken
+}
+
+spec fn owed_in(debts: [Debt]) -> Money { debts.sum(debt => debt.undisputed + debt.disputed) }
+
+spec fn Debt.exactly_in_band(self, band: Band, day: Day) -> Money {
+  if band_of(day - @due) == band { @undisputed + @disputed } else { 0 }
+}
+
+proof fn each_debt_is_in_one_band(debts: [Debt], day: Day) {
+  claim owed_in(debts)
+    == debts.sum(debt => debt.exactly_in_band(:current, day))
+      + debts.sum(debt => debt.exactly_in_band(:up_to_30, day))
+      + debts.sum(debt => debt.exactly_in_band(:up_to_60, day))
+      + debts.sum(debt => debt.exactly_in_band(:up_to_90, day))
+      + debts.sum(debt => debt.exactly_in_band(:over_90, day))
+}
+
+// The bands, less unapplied credit, equal the balance.
+pub proof fn bands_reconcile(account: Account, day: Day) {
+  claim if age(account, day) returns aging {
+    aging.in_band(:current)
+        + aging.in_band(:up_to_30)
+        + aging.in_band(:up_to_60)
+        + aging.in_band(:up_to_90)
+        + aging.in_band(:over_90)
+        - aging.unapplied()
+      == account.balance()
   }
 
-  left
+  if age(account, day) returns aging { each_debt_is_in_one_band(aging.debts, day) }
 }

@@ -1,5 +1,5 @@
 import ./account { Credit }
-import ./helpers { invoice, named, unnamed }
+import ./helpers { invoice, named, unnamed, with_dispute }
 
 fn aged(take invoices: List<Invoice>, take credits: List<Credit>, day: Day) -> Aging {
   age(Account { customer: "Ann", invoices, credits }, day)
@@ -33,4 +33,24 @@ test "money that has nothing to pay is unapplied" {
   aging = aged([invoice("A", 0, [(10, 100)])], [named(5, 120, 0), unnamed(6, 5)], 30)
   expect bands(aging) == "0.00 0.00 0.00 0.00 0.00"
   expect aging.unapplied() == 25
+}
+
+test "a disputed amount stays in its band until the day that it's settled" {
+  invoices = [with_dispute(invoice("A", 0, [(10, 100)]), 30, closed: 21)]
+  expect bands(aged(invoices, [], 20)) == "0.00 100.00 0.00 0.00 0.00"
+  expect aged(invoices, [], 20).disputed() == 30
+  expect aged(invoices, [], 21).disputed() == 0
+}
+
+test "a dispute holds the earliest of what's unpaid, and no more than that" {
+  whole = invoice("A", 0, [(30, 100), (60, 100), (90, 100)])
+  aging = aged([with_dispute(whole, 70)], [named(30, 150, 0)], 100)
+  expect aging.debts.map(debt => debt.disputed) == [0.00, 50.00, 20.00]
+  expect aged([with_dispute(whole, 300)], [named(30, 150, 0)], 100).disputed() == 150
+}
+
+test "money that names nothing pays a disputed amount last" {
+  invoices = [with_dispute(invoice("A", 0, [(5, 100)]), 100), invoice("B", 0, [(90, 100)])]
+  expect bands(aged(invoices, [unnamed(90, 100)], 100)) == "0.00 0.00 0.00 0.00 100.00"
+  expect aged(invoices, [unnamed(90, 140)], 100).disputed() == 60
 }

@@ -1,12 +1,18 @@
 // Turns the input files into a ledger. A row that's dated after the report date is dropped before
 // its other cells are read, so that not even a mistake in it can affect the report.
 import ./account { CreditKind, Invoice }
-import ./ledger { CreditEntry, Ledger, Reference }
+import ./ledger { CreditEntry, DisputeEntry, Ledger, Reference }
 import ./money { Amount }
 import ./sheet { Row, Sheet }
 import ./terms { Day, Rule, Stage }
 
-pub data Books { terms: Sheet, invoices: Sheet, receipts: Sheet, credit_notes: Sheet }
+pub data Books {
+  terms: Sheet,
+  invoices: Sheet,
+  receipts: Sheet,
+  credit_notes: Sheet,
+  disputes: Sheet,
+}
 
 pub fn Books.ledger_on(self, day: Day) -> Ledger {
   claim if succeeds { result.day == day }
@@ -16,6 +22,7 @@ pub fn Books.ledger_on(self, day: Day) -> Ledger {
   read_invoices(edit ledger, @invoices, stages)
   read_credits(edit ledger, @receipts, :receipt)
   read_credits(edit ledger, @credit_notes, :credit_note)
+  read_disputes(edit ledger, @disputes)
   ledger
 }
 
@@ -109,4 +116,24 @@ fn read_references(row: Row, total: Amount) -> List<Reference> {
 
 fn malformed(row: Row) -> sheet.Mistake {
   row.expected("invoices", "a list such as A1;A2 or A1=60.00;A2=40.00")
+}
+
+fn read_disputes(edit ledger: Ledger, sheet: Sheet) {
+  claim ledger.day == old ledger.day
+
+  sheet.each_row(["invoice", "opened", "closed", "amount"], row => {
+    opened = row.date("opened").day_number()
+    if opened > ledger.day { return }
+
+    closed: Day? = if row.is_blank("closed") { none } else { row.date("closed").day_number() }
+    if closed is some(end) and end < opened { fail row.mistake("it's closed before it's opened") }
+    entry = DisputeEntry {
+      invoice: row.name("invoice"),
+      opened,
+      closed: if closed is some(end) and end <= ledger.day { end } else { none },
+      amount: if row.is_blank("amount") { none } else { row.amount("amount") },
+    }
+
+    ledger.add_dispute(entry) catch refusal { fail row.mistake(refusal.message) }
+  })
 }

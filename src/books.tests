@@ -1,4 +1,4 @@
-import ./account { Target }
+import ./account { Dispute, Target }
 import ./helpers { day }
 
 // Each argument has a file's rows, without the headings.
@@ -7,6 +7,7 @@ fn books(
   invoices: Str = "A1,Ann,2026-01-01,100,N30\nA2,Ann,2026-01-02,100,N30",
   receipts: Str = "",
   credit_notes: Str = "",
+  disputes: Str = "",
 ) -> Books {
   Books {
     terms: Sheet { name: "t", text: "terms,rule,months,days,share\n{terms}" },
@@ -16,6 +17,7 @@ fn books(
       name: "c",
       text: "credit_note,customer,date,amount,invoices\n{credit_notes}",
     },
+    disputes: Sheet { name: "d", text: "invoice,opened,closed,amount\n{disputes}" },
   }
 }
 
@@ -58,6 +60,19 @@ test "the report date counts, and later rows don't, even if they're wrong" {
   ).in_march()
   expect ledger.accounts.keys() == ["Ann"]
   expect ledger.accounts["Ann"].balance() == 90
+}
+
+test "a dispute is read as it stood on the report date" {
+  rows =
+    "A1,2026-03-01,2026-03-31,10\nA1,2026-03-31,2026-04-01,\nA1,2026-04-01,x,y\nA9,2026-03-01,,"
+  ledger = books(disputes: rows).in_march()
+  expect ledger.accounts["Ann"].invoices[0].disputes == [
+    Dispute { opened: day("2026-03-01"), closed: day("2026-03-31"), amount: 10 },
+    Dispute { opened: day("2026-03-31"), closed: none, amount: 100 },
+  ]
+  expect ledger.warnings == ["a dispute names A9, but there is no such invoice by 2026-03-31"]
+  expect books(disputes: "A1,2026-03-02,2026-03-01,").mistake()
+    == "d:2: it's closed before it's opened"
 }
 
 test "mistakes in the terms" {

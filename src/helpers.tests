@@ -1,6 +1,6 @@
 // Helpers that the tests share.
 import time { Date }
-import ./account { Credit, Invoice, Target }
+import ./account { Credit, Dispute, Invoice, Target }
 import ./money { Amount }
 import ./terms { Day, Installment }
 
@@ -23,4 +23,9 @@ pub fn unnamed(paid: Day, amount: Amount) -> Credit {
 
 pub fn named(paid: Day, amount: Amount, position: Size) -> Credit {
   Credit { ..unnamed(paid, amount), targets: [Target { invoice: position, limit: amount }] }
+}
+
+pub fn with_dispute(take disputed: Invoice, amount: Amount, closed: Day? = none) -> Invoice {
+  disputed.disputes.push(Dispute { opened: disputed.date, closed, amount })
+  disputed
 }

@@ -1,7 +1,7 @@
 // Every customer's account as it stood at the end of the report date. Invoices are added first,
 // since the other records refer to them.
 import time { Date }
-import ./account { Account, Credit, CreditKind, Invoice, Target }
+import ./account { Account, Credit, CreditKind, Dispute, Invoice, Target }
 import ./money { Amount }
 import ./terms { Day }
 
@@ -25,6 +25,9 @@ pub data CreditEntry {
   references: List<Reference>,
 }
 
+// With no amount, the whole invoice is disputed.
+pub data DisputeEntry { invoice: Text, opened: Day, closed: Day?, amount: Amount? }
+
 type Place { customer: Text, position: Size }
 
 pub type Ledger {
@@ -41,11 +44,11 @@ pub type Ledger {
 pub fn Ledger.new(day: Day) -> Ledger { Ledger { day } }
 
 pub fn Ledger.add_invoice(edit self, customer: Str, take invoice: Invoice) {
-  proved require invoice.date <= @day
+  proved require invoice.has_nothing_after(@day)
   claim @day == old @day
 
   if @places.has(invoice.id) { fail Refusal.duplicate }
-  @count(invoice.amount())
+  count(edit @total, invoice.amount())
   edit account = @accounts.get_or_insert_by(customer, () => Account { customer })
   @places[invoice.id] = Place { customer, position: account.invoices.size }
   account.invoices.push(invoice)
@@ -58,7 +61,7 @@ pub fn Ledger.add_credit(edit self, entry: CreditEntry) {
   // Two customers may well use the same check number.
   key = (entry.kind, entry.customer, entry.id)
   if @credit_ids.has(key) { fail Refusal.duplicate }
-  @count(entry.amount)
+  count(edit @total, entry.amount)
   @credit_ids.add(key)
 
   // An invoice with a later date has to look just like one that doesn't exist, so neither is an
@@ -86,7 +89,24 @@ pub fn Ledger.add_credit(edit self, entry: CreditEntry) {
   })
 }
 
-fn Ledger.count(edit self, amount: Amount) {
-  if amount > max_total - @total { fail Refusal.too_much }
-  @total += amount
+pub fn Ledger.add_dispute(edit self, entry: DisputeEntry) {
+  proved require entry.opened <= @day and (entry.closed else @day) <= @day
+  claim @day == old @day
+
+  place = @places.get(entry.invoice) else {
+    @warnings.push(
+      "a dispute names {entry.invoice}, but there is no such invoice by {Date.from_day_number(@day)}"
+    )
+    return
+  }
+
+  edit invoice = @accounts[place.customer].invoices[place.position]
+  amount = entry.amount else Amount(invoice.amount())
+  count(edit @total, amount)
+  invoice.disputes.push(Dispute { opened: entry.opened, closed: entry.closed, amount })
+}
+
+fn count(edit total: Amount, amount: Amount) {
+  if amount > max_total - total { fail Refusal.too_much }
+  total += amount
 }

@@ -13,7 +13,7 @@ import ./standing
 
 // Shows what each customer owed on a date, and how late it was.
 data Options {
-  folder: cli.File,  // has terms.csv, invoices.csv, receipts.csv and credit_notes.csv
+  folder: cli.File,  // has terms, invoices, receipts, credit_notes and disputes, as .csv files
   as_of: Date?,      // the report date, as in 2026-06-29 (default: today)
 }
 
@@ -25,6 +25,7 @@ fn read_books(folder: Path) -> Books {
     invoices: read_sheet(folder, "invoices.csv"),
     receipts: read_sheet(folder, "receipts.csv"),
     credit_notes: read_sheet(folder, "credit_notes.csv"),
+    disputes: read_sheet(folder, "disputes.csv"),
   }
 }
 

@@ -7,10 +7,10 @@ import ./standing { Standing }
 import ./terms { Day }
 
 // A column of money in the aged table.
-type Column = band(Band) | unapplied | balance
+type Column = band(Band) | unapplied | balance | disputed
 
 fn columns() -> List<Column> {
-  Band.all.map(band => Column.band(band)) + [:unapplied, :balance]
+  Band.all.map(band => Column.band(band)) + [:unapplied, :balance, :disputed]
 }
 
 fn Column.title(self) -> Text {
@@ -18,6 +18,7 @@ fn Column.title(self) -> Text {
     :band(band) => band.title
     :unapplied => "Unapplied"
     :balance => "Balance"
+    :disputed => "Disputed"
   }
 }
 
@@ -26,6 +27,7 @@ fn Column.value(self, standing: Standing) -> Money {
     :band(band) => standing.aging.in_band(band)
     :unapplied => standing.aging.unapplied()
     :balance => standing.balance
+    :disputed => standing.aging.disputed()
   }
 }
 
