@@ -14,6 +14,10 @@ pub data Invoice {
 
 pub fn Invoice.amount(self) -> Money { @installments.sum(part => part.amount) }
 
+pub fn Invoice.due_by(self, day: Int) -> Money {
+  @installments.sum(part => if part.due <= day { part.amount } else { 0 })
+}
+
 // The total of the disputes that weren't settled by the end of `day`. That includes any which were
 // raised later, since the customer's reason for holding the money back was there all along.
 pub fn Invoice.unsettled_on(self, day: Int) -> Money {
