@@ -54,6 +54,12 @@ pub fn Aging.unapplied(self) -> Money { @leftovers.sum(left => left.amount) + @o
 
 pub fn Aging.disputed(self) -> Money { @debts.sum(debt => debt.disputed) }
 
+// What's overdue and not in dispute, less any credit that the customer has.
+pub fn Aging.to_chase(self) -> Amount {
+  overdue = @debts.sum(debt => if debt.due < @day { debt.undisputed } else { 0 })
+  max(overdue - @unapplied(), 0)
+}
+
 pub fn age(account: Account, day: Day) -> Aging {
   claim result.day == day
   claim owed_in(result.debts) - result.leftovers.sum(left => left.amount) - result.on_account

@@ -13,9 +13,7 @@ type Disputes = counted | excused
 
 // How many days later the customer paid what fell due in the last 90 days than what fell due in the
 // 90 before. It's 0 if they're no slower, or if there's nothing to compare.
-pub fn slippage(account: Account, day: Day) -> Int {
-  claim result >= 0
-
+pub fn slippage(account: Account, day: Day) -> Size {
   // Leaving disputes out of both averages isn't safe. It could make the earlier period look better,
   // and so the customer look worse. Instead a disputed amount adds weight but no days to the recent
   // average, and days but no weight to the earlier one.

@@ -11,7 +11,7 @@ import ./report
 import ./sheet { Mistake, Sheet }
 import ./standing
 
-// Shows what each customer owed on a date, and how late it was.
+// Shows what each customer owed on a date, how late it was, and whom to chase.
 data Options {
   folder: cli.File,  // has terms, invoices, receipts, credit_notes and disputes, as .csv files
   as_of: Date?,      // the report date, as in 2026-06-29 (default: today)

@@ -36,6 +36,7 @@ test "an unknown invoice gets a warning beside the report" with scenarios {
     result = run_command("books --as-of 2026-01-01")
     expect result.exit_code == 0
     expect result.stdout.contains("5.00    -5.00")
+    expect result.stdout.ends_with("Nobody needs chasing.\n")
     expect result.stderr
       == "aged-debts: warning: receipt R1 names 77, but Zed has no such invoice by 2026-01-01\n"
   })

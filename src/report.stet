@@ -2,6 +2,7 @@
 import time { Date }
 import unicode { Align }
 import ./aging { Band }
+import ./chase
 import ./money { Money }
 import ./standing { Standing }
 import ./terms { Day }
@@ -32,7 +33,26 @@ fn Column.value(self, standing: Standing) -> Money {
 }
 
 pub fn as_text(standings: [Standing], day: Day) -> Text {
-  "Aged debts at {Date.from_day_number(day)}, by days overdue\n\n{aged_table(standings)}"
+  "Aged debts at {Date.from_day_number(day)}, by days overdue\n\n{aged_table(standings)}\n"
+    + "Chase list\n\n{chase_table(standings)}"
+}
+
+fn chase_table(standings: [Standing]) -> Text {
+  entries = chase.chase_list(standings)
+  if entries.is_empty() { return "Nobody needs chasing.\n" }
+
+  var rows: List<List<Text>> = [["#", "Customer", "To chase", "Slippage", "Priority"]]
+  for at, entry in entries {
+    rows.push([
+      "{at + 1}",
+      entry.customer,
+      figure(entry.to_chase),
+      days(entry.slippage),
+      figure(entry.priority),
+    ])
+  }
+
+  lay_out(rows, text_columns: 2)
 }
 
 fn aged_table(standings: [Standing]) -> Text {
@@ -54,6 +74,10 @@ fn labeled(label: Str, cell: fn(Column) -> Text) -> List<Text> {
 // Zeros are dashes, so that the debts stand out.
 fn figure(amount: Money) -> Text {
   if amount == 0 { "-" } else { amount.text().with_commas() }
+}
+
+fn days(count: Int) -> Text {
+  if count == 0 { "-" } else { count.with_noun("day", "days") }
 }
 
 // The first row has the headings. The columns after the text are aligned as numbers.

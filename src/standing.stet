@@ -1,18 +1,23 @@
 // Where each customer stands on the report date.
 import ./account { Account }
 import ./aging { Aging }
+import ./habits
 import ./ledger { Ledger }
-import ./money { Money }
+import ./money { Amount, Money }
 import ./terms { Day }
 
 // The balance comes straight from the records, and not from the bands that it's shown beside.
-pub data Standing { customer: Text, balance: Money, aging: Aging }
+pub data Standing { customer: Text, balance: Money, aging: Aging, to_chase: Amount, slippage: Size }
 
 pub fn assess(account: Account, day: Day) -> Standing {
+  aged = aging.age(account, day)
+  to_chase = aged.to_chase()
   Standing {
     customer: account.customer,
     balance: account.balance(),
-    aging: aging.age(account, day),
+    aging: aged,
+    to_chase,
+    slippage: habits.slippage(account, day),
   }
 }
 

@@ -1,0 +1,40 @@
+// Decides whom to chase, and in what order.
+import ./money { Amount, Money }
+import ./standing { Standing }
+
+// This much slippage doubles a customer's priority, and more adds nothing. So habits can reorder
+// similar debts, but never put a small one above one that's more than twice its size.
+const days_to_double = 30
+
+pub fn priority(to_chase: Amount, slippage: Size) -> Money {
+  claim to_chase <= result <= to_chase * 2
+
+  Money.units(to_chase.units * (days_to_double + min(slippage, days_to_double)) / days_to_double)
+}
+
+pub data Entry { customer: Text, to_chase: Amount, slippage: Size, priority: Money }
+
+// The highest priority comes first, and ties go by name.
+pub fn chase_list(standings: [Standing]) -> List<Entry> {
+  claim is_permutation(result, standings.map(entry_for).filter(entry => entry.to_chase > 0))
+  claim every later in 0..result.size {
+    every earlier in 0..later { not is_ahead(result[later], result[earlier]) }
+  }
+
+  var entries = standings.map(entry_for).filter(entry => entry.to_chase > 0)
+  entries.sort_by(entry => (-entry.priority, entry.customer[..]))
+  entries
+}
+
+fn entry_for(standing: Standing) -> Entry {
+  Entry {
+    customer: standing.customer,
+    to_chase: standing.to_chase,
+    slippage: standing.slippage,
+    priority: priority(standing.to_chase, standing.slippage),
+  }
+}
+
+spec fn is_ahead(a: Entry, b: Entry) -> Bool {
+  a.priority > b.priority or (a.priority == b.priority and a.customer < b.customer)
+}
