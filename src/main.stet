@@ -1,4 +1,4 @@
-// aged-debts FOLDER [--as-of DATE]
+// aged-debts FOLDER [--as-of DATE] [--customer NAME]
 //
 // Reads the books from a folder, and prints what each customer owed on a date.
 import cli
@@ -15,9 +15,14 @@ import ./standing
 data Options {
   folder: cli.File,  // has terms, invoices, receipts, credit_notes and disputes, as .csv files
   as_of: Date?,      // the report date, as in 2026-06-29 (default: today)
+  customer: Text?,   // list this customer's unpaid installments and unapplied credit
 }
 
-Options is cli.Cli { folder as "FOLDER", as_of as "--as-of DATE" }
+Options is cli.Cli {
+  folder as "FOLDER", as_of as "--as-of DATE", customer as "--customer NAME"
+}
+
+type NoSuchCustomer { name: Text, date: Date }
 
 fn read_books(folder: Path) -> Books {
   Books {
@@ -36,10 +41,16 @@ fn read_sheet(folder: Path, name: Str) -> Sheet {
 fn today() -> Date { zone.local(system.time_zone()).to_local(Clock.now()).date }
 
 fn make_report(options: Options) -> Text {
-  day = (options.as_of else today()).day_number()
+  date = options.as_of else today()
+  day = date.day_number()
   ledger = read_books(options.folder.path()).ledger_on(day)
   for warning in ledger.warnings {
     Log.line("aged-debts: warning: {system.unquoted_line(warning)}")
+  }
+
+  if options.customer is some(name) {
+    account = ledger.accounts.get(name) else fail NoSuchCustomer { name, date }
+    return report.statement(standing.assess(account, day))
   }
 
   report.as_text(standing.open_accounts(ledger), day)
@@ -54,6 +65,7 @@ fn main() -> u8 {
   text = make_report(options) catch failure {
     return match failure {
       Mistake(e) => stop(1, "{e.file}, line {e.line}: {e.problem}")
+      NoSuchCustomer(e) => stop(2, "no customer called {e.name} has any records by {e.date}")
       io.Error(e) => stop(2, e.unquoted())
       zone.UnknownZone(_) => stop(2, "the time zone is unknown, so give a date with --as-of")
     }

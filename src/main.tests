@@ -18,6 +18,57 @@ test "the example's report" with scenarios {
   })
 }
 
+test "a statement lists what's unpaid" with scenarios {
+  stdout = """
+    Aged debts at 2026-05-18, by days overdue
+
+    Customer      Current      1-30  31-60  61-90  Over 90  Unapplied   Balance  Disputed
+    Dunn & Sons  1,000.00  1,000.00      -      -        -          -  2,000.00    600.00
+
+    Unpaid installments
+
+    Invoice  Date        Due         Overdue    Amount      Owed  Disputed
+    1005     2026-03-16  2026-05-15   3 days  1,000.00  1,000.00    600.00
+    1005     2026-03-16  2026-06-14        -  1,000.00  1,000.00         -
+
+    To chase: 400.00
+
+    """
+  with_example(() => {
+    expect run_command("books --as-of 2026-05-18 --customer 'Dunn & Sons'")
+      == CommandResult { stdout }
+  })
+}
+
+test "a statement lists unapplied credit" with scenarios {
+  with_example(() => {
+    write_file(
+      "books/credit_notes.csv",
+      "credit_note,customer,date,amount,invoices\nC1,Elm Deli,2026-06-01,5,\n",
+    )
+    expect run_command("books --as-of 2026-06-29 --customer 'Elm Deli'").stdout.ends_with("""
+      -35.00         -
+
+      Unapplied credit
+
+      From                         Amount
+      receipt R7                    30.00
+      money that names no invoice    5.00
+
+      To chase: 0.00
+
+      """)
+  })
+}
+
+test "a customer with no records yet has no statement" with scenarios {
+  stderr = "aged-debts: no customer called Elm Deli has any records by 2026-05-17\n"
+  with_example(() => {
+    expect run_command("books --as-of 2026-05-17 --customer 'Elm Deli'")
+      == CommandResult { exit_code: 2, stderr }
+  })
+}
+
 test "the report date is today where the user is" with scenarios {
   with_example(() => {
     for (name, offset) in [("EAST-14", 14h), ("WEST12", -12h)] {

@@ -1,7 +1,7 @@
 // Lays out the report.
 import time { Date }
 import unicode { Align }
-import ./aging { Band }
+import ./aging { Aging, Band }
 import ./chase
 import ./money { Money }
 import ./standing { Standing }
@@ -33,8 +33,7 @@ fn Column.value(self, standing: Standing) -> Money {
 }
 
 pub fn as_text(standings: [Standing], day: Day) -> Text {
-  "Aged debts at {Date.from_day_number(day)}, by days overdue\n\n{aged_table(standings)}\n"
-    + "Chase list\n\n{chase_table(standings)}"
+  "{title(day)}{aged_table(standings)}\nChase list\n\n{chase_table(standings)}"
 }
 
 fn chase_table(standings: [Standing]) -> Text {
@@ -56,14 +55,64 @@ fn chase_table(standings: [Standing]) -> Text {
 }
 
 fn aged_table(standings: [Standing]) -> Text {
-  var rows = List<List<Text>>()
-  rows.push(labeled("Customer", column => column.title()))
-  for standing in standings {
-    rows.push(labeled(standing.customer, column => figure(column.value(standing))))
-  }
-
+  var rows: List<List<Text>> = [heading_row()]
+  rows.append(standings.map(customer_row))
   rows.push(labeled("Total", column => figure(standings.sum(standing => column.value(standing)))))
   lay_out(rows, text_columns: 1)
+}
+
+// One customer's line of the aged table, and the items behind it.
+pub fn statement(standing: Standing) -> Text {
+  aging = standing.aging
+  var text = title(aging.day)
+  text += lay_out([heading_row(), customer_row(standing)], text_columns: 1)
+  text += section("Unpaid installments", debt_rows(aging), text_columns: 3)
+  text += section("Unapplied credit", credit_rows(aging), text_columns: 1)
+  text + "\nTo chase: {standing.to_chase.text().with_commas()}\n"
+}
+
+fn debt_rows(aging: Aging) -> List<List<Text>> {
+  var rows: List<List<Text>> = [["Invoice", "Date", "Due", "Overdue", "Amount", "Owed", "Disputed"]]
+  for debt in aging.debts {
+    if debt.owed() == 0 { continue }
+    rows.push([
+      debt.invoice,
+      date(debt.issued),
+      date(debt.due),
+      days(max(aging.day - debt.due, 0)),
+      figure(debt.amount),
+      figure(debt.owed()),
+      figure(debt.disputed),
+    ])
+  }
+
+  rows
+}
+
+fn credit_rows(aging: Aging) -> List<List<Text>> {
+  var rows: List<List<Text>> = [["From", "Amount"]]
+  for left in aging.leftovers {
+    rows.push(["{left.kind.title} {left.id}", figure(left.amount)])
+  }
+
+  if aging.on_account > 0 {
+    rows.push(["money that names no invoice", figure(aging.on_account)])
+  }
+
+  rows
+}
+
+// A table that has only its headings is left out.
+fn section(heading: Str, rows: [List<Text>], text_columns: Int) -> Text {
+  if rows.size == 1 { "" } else { "\n{heading}\n\n{lay_out(rows, text_columns)}" }
+}
+
+fn title(day: Day) -> Text { "Aged debts at {date(day)}, by days overdue\n\n" }
+
+fn heading_row() -> List<Text> { labeled("Customer", column => column.title()) }
+
+fn customer_row(standing: Standing) -> List<Text> {
+  labeled(standing.customer, column => figure(column.value(standing)))
 }
 
 fn labeled(label: Str, cell: fn(Column) -> Text) -> List<Text> {
@@ -75,6 +124,8 @@ fn labeled(label: Str, cell: fn(Column) -> Text) -> List<Text> {
 fn figure(amount: Money) -> Text {
   if amount == 0 { "-" } else { amount.text().with_commas() }
 }
+
+fn date(day: Day) -> Text { "{Date.from_day_number(day)}" }
 
 fn days(count: Int) -> Text {
   if count == 0 { "-" } else { count.with_noun("day", "days") }
