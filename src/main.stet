@@ -1,4 +1,4 @@
-// aged-debts FOLDER [--as-of DATE] [--customer NAME]
+// aged-debts FOLDER [--as-of DATE] [--customer NAME | --csv]
 //
 // Reads the books from a folder, and prints what each customer owed on a date.
 import cli
@@ -16,7 +16,8 @@ data Options {
   folder: cli.File,  // has terms, invoices, receipts, credit_notes and disputes, as .csv files
   as_of: Date?,      // the report date, as in 2026-06-29 (default: today)
   customer: Text?,   // list this customer's unpaid installments and unapplied credit
-}
+  csv: Bool,         // print the report as CSV, for a spreadsheet
+} where not (csv and customer is not none), "--csv can't be used with --customer"
 
 Options is cli.Cli {
   folder as "FOLDER", as_of as "--as-of DATE", customer as "--customer NAME"
@@ -53,7 +54,8 @@ fn make_report(options: Options) -> Text {
     return report.statement(standing.assess(account, day))
   }
 
-  report.as_text(standing.open_accounts(ledger), day)
+  standings = standing.open_accounts(ledger)
+  if options.csv { report.as_csv(standings) } else { report.as_text(standings, day) }
 }
 
 fn stop(exit_code: u8, message: Str) -> u8 {

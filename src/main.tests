@@ -18,6 +18,34 @@ test "the example's report" with scenarios {
   })
 }
 
+test "the example's report as CSV" with scenarios {
+  // The CSV library quotes a whole row if one of its cells starts with a minus sign.
+  stdout = """
+    Customer,Current,1-30,31-60,61-90,Over 90,Unapplied,Balance,Disputed,To chase,Slippage,Priority,Place
+    Alder Stores,1200.00,0.00,0.00,0.00,1400.00,0.00,2600.00,0.00,1400.00,0,1400.00,3
+    Birch Cafe,0.00,650.00,700.00,0.00,0.00,0.00,1350.00,0.00,1350.00,42,2700.00,1
+    Cedar Hotel,0.00,500.00,0.00,0.00,3000.00,0.00,3500.00,3000.00,500.00,0,500.00,4
+    Dunn & Sons,0.00,1000.00,600.00,0.00,0.00,0.00,1600.00,0.00,1600.00,0,1600.00,2
+    "Elm Deli","0.00","0.00","0.00","0.00","0.00","30.00","-30.00","0.00","0.00","0","0.00",""
+
+    """
+  with_example(() => {
+    expect run_command("books --as-of 2026-06-29 --csv") == CommandResult { stdout }
+    expect run_command("books --csv --customer 'Elm Deli'").exit_code == 2
+  })
+}
+
+test "a customer's name can't run as a formula, or reach the terminal as an escape" with scenarios {
+  with_example(() => {
+    write_file(
+      "books/credit_notes.csv",
+      "credit_note,customer,date,amount,invoices\nC1,=A1\u{1b}[2J,2026-01-01,5,\n",
+    )
+    expect run_command("books --as-of 2026-01-01 --csv").stdout.contains("'=A1")
+    expect run_command("books --as-of 2026-01-01").stdout.contains("=A1\u{fffd}[2J")
+  })
+}
+
 test "a statement lists what's unpaid" with scenarios {
   stdout = """
     Aged debts at 2026-05-18, by days overdue

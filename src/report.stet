@@ -1,4 +1,5 @@
 // Lays out the report.
+import csv
 import time { Date }
 import unicode { Align }
 import ./aging { Aging, Band }
@@ -59,6 +60,27 @@ fn aged_table(standings: [Standing]) -> Text {
   rows.append(standings.map(customer_row))
   rows.push(labeled("Total", column => figure(standings.sum(standing => column.value(standing)))))
   lay_out(rows, text_columns: 1)
+}
+
+// The aged table and the chase list in one sheet, with a row for each customer.
+pub fn as_csv(standings: [Standing]) -> Text {
+  var places = Map<Text, Int>()
+  for at, entry in chase.chase_list(standings) { places[entry.customer] = at + 1 }
+
+  var out = csv.Writer.for_people(',', line_ending: :lf)
+  out.write_row(heading_row() + ["To chase", "Slippage", "Priority", "Place"])
+  for standing in standings {
+    out.write_row(
+      labeled(standing.customer, column => "{column.value(standing)}") + [
+        "{standing.to_chase}",
+        "{standing.slippage}",
+        "{chase.priority(standing.to_chase, standing.slippage)}",
+        if places.get(standing.customer) is some(place) { "{place}" } else { "" },
+      ]
+    )
+  }
+
+  out.take_text()
 }
 
 // One customer's line of the aged table, and the items behind it.
