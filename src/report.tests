@@ -1,0 +1,94 @@
+// The spec's three promises, tried on random books from the input files to the printed report.
+import random
+import ./worlds { Output, Query, World, any_query, any_sale, any_world, report_day }
+
+fn Output.row_of(self, customer: Str) -> List<Text>? {
+  @rows.first_where(row => row[0] == customer)
+}
+
+fn amount_in(cell: Str) -> Money { Money.read(cell) else panic("the column holds money") }
+
+fn Output.balance_of(self, customer: Str) -> Money {
+  if @row_of(customer) is some(row) { amount_in(row[7]) } else { 0 }
+}
+
+// A customer who isn't on the list is below everyone who is.
+fn Output.place_of(self, customer: Str) -> Int {
+  if @row_of(customer) is some(row) and row[12].to_int() is some(place) { place } else { 99 }
+}
+
+fn Output.priority_of(self, customer: Str) -> Money {
+  if @row_of(customer) is some(row) { amount_in(row[11]) } else { 0 }
+}
+
+test "the printed bands, less unapplied credit, equal the balance" (seed: u64) {
+  var rng = random.new(seed)
+  world = any_world(edit rng)
+  output = world.output()
+  for row in output.rows {
+    expect row[1..6].sum(cell => amount_in(cell)) - amount_in(row[6]) == amount_in(row[7])
+  }
+
+  for customer in worlds.customers {
+    sales = world.sales.filter(sale => sale.customer == customer and sale.day <= report_day)
+    payments = world.payments.filter(paid => paid.customer == customer and paid.day <= report_day)
+    expect output.balance_of(customer).units
+      == sales.sum(sale => sale.cents) - payments.sum(paid => paid.cents)
+  }
+}
+
+test "deleting everything after the report date changes nothing" (seed: u64) {
+  var rng = random.new(seed)
+  world = any_world(edit rng)
+  known = World {
+    sales: world.sales.filter(sale => sale.day <= report_day),
+    payments: world.payments.filter(payment => payment.day <= report_day),
+    queries: world.queries.filter(query => query.opened <= report_day).map(query => Query {
+      ..query,
+      closed: if query.closed is some(day) and day <= report_day { day } else { none },
+    }),
+  }
+
+  expect known.output() == world.output()
+}
+
+test "another dispute changes no balance, and moves nobody's own place up" (seed: u64) {
+  var rng = random.new(seed)
+  var world = any_world(edit rng)
+  before = world.output()
+  query = any_query(edit rng, world.sales)
+  world.queries.push(query)
+  after = world.output()
+  for customer in worlds.customers {
+    expect after.balance_of(customer) == before.balance_of(customer)
+    expect after.priority_of(customer) <= before.priority_of(customer)
+  }
+
+  if world.sales.first_where(sale => sale.id == query.invoice) is some(sale) {
+    expect after.place_of(sale.customer) >= before.place_of(sale.customer)
+  }
+}
+
+test "an invoice that's wholly disputed ranks no higher than one never sent" (seed: u64) {
+  var rng = random.new(seed)
+  var world = any_world(edit rng)
+  before = world.output()
+  sale = any_sale(edit rng, "new")
+  world.sales.push(sale)
+  world.queries.push(Query { invoice: "new", opened: report_day, closed: none, cents: none })
+  after = world.output()
+  expect after.priority_of(sale.customer) <= before.priority_of(sale.customer)
+  expect after.place_of(sale.customer) >= before.place_of(sale.customer)
+  added = if sale.day <= report_day { sale.cents } else { 0 }
+  expect after.balance_of(sale.customer) == before.balance_of(sale.customer) + Money.units(added)
+}
+
+test "the order of the rows doesn't matter" (seed: u64) {
+  var rng = random.new(seed)
+  var world = any_world(edit rng)
+  before = world.output()
+  rng.shuffle(edit world.sales)
+  rng.shuffle(edit world.payments)
+  rng.shuffle(edit world.queries)
+  expect world.output().text == before.text
+}

@@ -1,0 +1,146 @@
+// Small random sets of books. Dates are days since 2026-01-01, and amounts are a few cents, so that
+// records often overlap, tie and run out exactly.
+import csv
+import random { Rng }
+import time { Date }
+import ./books { Books }
+import ./helpers
+import ./report
+import ./sheet { Sheet }
+import ./standing
+
+pub const customers: List<Text> = ["Ann", "Bob", "Cy"]
+pub const report_day = 240
+
+pub type Terms = now | net30 | eom | eom_next | net_eom | thirds | deposit
+
+const terms_file = """
+  terms,rule,months,days,share
+  now,net,,,
+  net30,net,,30,
+  eom,eom,,10,
+  eom_next,eom,1,,
+  net_eom,net_eom,,20,
+  thirds,net,,30,
+  thirds,net,,60,
+  thirds,net,,90,
+  deposit,net,,,1
+  deposit,net,,45,3
+  """
+
+pub data Sale { id: Text, customer: Text, day: Int, cents: Int, terms: Terms }
+
+// `each` is the amount that's given for each name, if any is.
+pub data Payment {
+  is_note: Bool,
+  id: Text,
+  customer: Text,
+  day: Int,
+  cents: Int,
+  names: List<Text>,
+  each: Int?,
+}
+
+pub data Query { invoice: Text, opened: Int, closed: Int?, cents: Int? }
+
+pub data World { sales: List<Sale> = [], payments: List<Payment> = [], queries: List<Query> = [] }
+
+pub fn pick<T: Copy>(edit rng: Rng, choices: [T]) -> T { choices[rng.below(choices.size)] }
+
+// Some records are dated after the report, and many are on it or a day away.
+fn any_day(edit rng: Rng) -> Int {
+  if rng.below(8) == 0 { report_day - 1 + rng.below(3) } else { rng.below(report_day + 30) }
+}
+
+pub fn any_sale(edit rng: Rng, id: Str) -> Sale {
+  Sale {
+    id,
+    customer: pick(edit rng, customers),
+    day: any_day(edit rng),
+    cents: rng.below(40),
+    terms: pick(edit rng, Terms.all),
+  }
+}
+
+// Most names are the customer's own invoices. The rest may be another's, or nobody's.
+fn any_payment(edit rng: Rng, id: Str, sales: [Sale]) -> Payment {
+  customer = pick(edit rng, customers)
+  own = sales.filter(sale => sale.customer == customer)
+  var names = List<Text>()
+  for _ in 0..max(rng.below(6) - 2, 0) {
+    names.push(
+      if own.is_empty() or rng.below(8) == 0 { "I{rng.below(30)}" } else { pick(edit rng, own).id }
+    )
+  }
+
+  cents = rng.below(40)
+  each: Int? = if rng.below(3) == 0 { cents / max(names.size, 1) } else { none }
+  Payment { is_note: rng.below(4) == 0, id, customer, day: any_day(edit rng), cents, names, each }
+}
+
+pub fn any_query(edit rng: Rng, sales: [Sale]) -> Query {
+  opened = any_day(edit rng)
+  Query {
+    invoice: "I{rng.below(sales.size + 1)}",
+    opened,
+    closed: if rng.below(2) == 0 { opened + rng.below(60) } else { none },
+    cents: if rng.below(2) == 0 { rng.below(30) } else { none },
+  }
+}
+
+pub fn any_world(edit rng: Rng) -> World {
+  var world = World {}
+  for n in 0..rng.below(30) { world.sales.push(any_sale(edit rng, "I{n}")) }
+  for n in 0..rng.below(25) {
+    world.payments.push(any_payment(edit rng, "P{n}", world.sales))
+  }
+
+  for _ in 0..rng.below(6) { world.queries.push(any_query(edit rng, world.sales)) }
+  world
+}
+
+pub fn date_of(day: Int) -> Date {
+  helpers.date("2026-01-01").plus_days(day) else panic("a world's days are near 2026")
+}
+
+pub fn in_cents(cents: Int) -> Text {
+  "{if cents < 0 { "-" } else { "" }}{cents.abs() / 100}.{(cents.abs() % 100).zero_pad(2)}"
+}
+
+fn sheet_of(headings: Str, rows: [Text]) -> Sheet {
+  Sheet { name: "", text: "{headings}\n{rows.join("\n")}" }
+}
+
+fn Sale.row(self) -> Text {
+  "{@id},{@customer},{date_of(@day)},{in_cents(@cents)},{@terms.name}"
+}
+
+fn Payment.row(self) -> Text {
+  names = @names.map(name => if @each is some(cents) { "{name}={in_cents(cents)}" } else { name })
+  "{@id},{@customer},{date_of(@day)},{in_cents(@cents)},{names.join(";")}"
+}
+
+fn Query.row(self) -> Text {
+  closed = @closed.map(day => "{date_of(day)}") else ""
+  "{@invoice},{date_of(@opened)},{closed},{@cents.map(cents => in_cents(cents)) else ""}"
+}
+
+// What the program makes of a world. `rows` are those of the CSV report, without the headings.
+pub data Output { text: Text, rows: List<List<Text>>, warnings: List<Text> }
+
+pub fn World.output(self) -> Output {
+  receipts = @payments.filter(payment => not payment.is_note).map(payment => payment.row())
+  notes = @payments.filter(payment => payment.is_note).map(payment => payment.row())
+  files = Books {
+    terms: Sheet { name: "", text: terms_file },
+    invoices: sheet_of("invoice,customer,date,amount,terms", @sales.map(sale => sale.row())),
+    receipts: sheet_of("receipt,customer,date,amount,invoices", receipts),
+    credit_notes: sheet_of("credit_note,customer,date,amount,invoices", notes),
+    disputes: sheet_of("invoice,opened,closed,amount", @queries.map(query => query.row())),
+  }
+
+  ledger = files.ledger_on(date_of(report_day).day_number())
+  standings = standing.open_accounts(ledger)
+  rows = csv.rows(report.as_csv(standings), ',')
+  Output { text: report.as_text(standings, ledger.day), rows: rows[1..], warnings: ledger.warnings }
+}
