@@ -1,0 +1,149 @@
+// A slow model that follows every cent separately, and shares no logic with the program.
+import random
+import ./worlds { Payment, Sale, World, any_world, date_of, in_cents, report_day }
+
+data Cent { invoice: Text, issued: Int, due: Int, is_paid: Bool = false, is_disputed: Bool = false }
+
+fn month_end(from: Int) -> Int {
+  var day = from
+  while date_of(day + 1).day != 1 { day += 1 }
+  day
+}
+
+// The sale's cents, earliest due first.
+fn cents_of(sale: Sale) -> List<Cent> {
+  var dues = List<Int>()
+  for n in 0..sale.cents {
+    dues.push(match sale.terms {
+      :now => sale.day
+      :net30 => sale.day + 30
+      :eom => month_end(sale.day) + 10
+      :eom_next => month_end(month_end(sale.day) + 1)
+      :net_eom => month_end(sale.day + 20)
+      :thirds => sale.day + 30 * (1 + n % 3)
+      :deposit => if n % 4 == 1 { sale.day } else { sale.day + 45 }
+    })
+  }
+
+  dues.sorted().map(due => Cent { invoice: sale.id, issued: sale.day, due })
+}
+
+fn in_dispute(world: World, invoice: Str, day: Int) -> Int {
+  whole = world.sales.filter(sale => sale.id == invoice).sum(sale => sale.cents)
+  world.queries
+    .filter(query => {
+      query.invoice == invoice and query.opened <= report_day and (query.closed else day + 1) > day
+    })
+    .sum(query => query.cents else whole)
+}
+
+// Marks the first unpaid cents of each disputed invoice.
+fn marked(world: World, take cents: List<Cent>, day: Int) -> List<Cent> {
+  var room = Map<Text, Int>()
+  for edit cent in cents {
+    edit left = room.get_or_insert_by(cent.invoice, () => in_dispute(world, cent.invoice, day))
+    if not cent.is_paid and left > 0 {
+      cent.is_disputed = true
+      left -= 1
+    }
+  }
+
+  cents
+}
+
+// Pays up to `most` of the cents that match, in order, and returns how many it paid.
+fn pay(edit cents: List<Cent>, most: Int, matches: fn(Cent) -> Bool) -> Int {
+  var paid = 0
+  for edit cent in cents {
+    if paid < most and not cent.is_paid and matches(cent) {
+      cent.is_paid = true
+      paid += 1
+    }
+  }
+
+  paid
+}
+
+fn cent_days_late(
+  world: World,
+  cents: [Cent],
+  payments: [Payment],
+  start: Int,
+  excuse: Bool,
+) -> Int {
+  var total = 0
+  for day in start..start + 90 {
+    var today = if excuse { marked(world, cents, day) } else { copy cents }
+    money = payments.filter(payment => payment.day <= day).sum(payment => payment.cents)
+    _ = pay(edit today, money, cent => not cent.is_disputed)
+    total += today.count(
+      cent => start <= cent.due <= day and not cent.is_paid and not cent.is_disputed
+    )
+  }
+
+  total
+}
+
+fn slippage(world: World, cents: [Cent], payments: [Payment]) -> Int {
+  (first, second) = (report_day - 180, report_day - 90)
+  earlier =
+    marked(world, cents, first).count(cent => first <= cent.due < second and not cent.is_disputed)
+  recent = cents.count(cent => second <= cent.due < report_day)
+  if earlier == 0 or recent == 0 { return 0 }
+  was = cent_days_late(world, cents, payments, first, excuse: false) / earlier
+  max(cent_days_late(world, cents, payments, second, excuse: true) / recent - was, 0)
+}
+
+data Line { cells: List<Text>, priority: Int }
+
+fn line_for(world: World, customer: Str) -> Line? {
+  sales = world.sales.filter(sale => sale.customer == customer and sale.day <= report_day)
+  payments = world.payments.filter(paid => paid.customer == customer and paid.day <= report_day)
+  var cents = sales.flat_map(cents_of).sorted_by(cent => (cent.due, cent.issued, cent.invoice[..]))
+  slip = slippage(world, cents, payments)
+
+  var unapplied = 0, unnamed = 0
+  in_order = payments.sorted_by(payment => {
+    found = payment.names.count(name => sales.any(sale => sale.id == name))
+    (payment.each is none and found > 1, payment.day, not payment.is_note, payment.id[..])
+  })
+
+  for payment in in_order {
+    var left = payment.cents
+    for name in payment.names {
+      left -= pay(edit cents, payment.each else left, cent => cent.invoice == name)
+    }
+
+    if payment.names.is_empty() { unnamed += left } else { unapplied += left }
+  }
+
+  cents = marked(world, cents, report_day)
+  unnamed -= pay(edit cents, unnamed, cent => not cent.is_disputed)
+  unapplied += unnamed - pay(edit cents, unnamed, _ => true)
+  owed = cents.filter(cent => not cent.is_paid)
+  if owed.is_empty() and unapplied == 0 { return none }
+
+  to_chase = max(owed.count(cent => cent.due < report_day and not cent.is_disputed) - unapplied, 0)
+  priority = to_chase + to_chase * min(slip, 30) / 30
+  var row: List<Text> = [customer]
+  for (low, high) in [(-999, 0), (1, 30), (31, 60), (61, 90), (91, 999)] {
+    row.push(in_cents(owed.count(cent => low <= report_day - cent.due <= high)))
+  }
+
+  figures = [unapplied, owed.size - unapplied, owed.count(cent => cent.is_disputed), to_chase]
+  Line { cells: row + figures.map(in_cents) + ["{slip}", in_cents(priority)], priority }
+}
+
+test "the report matches a model that follows every cent" (seed: u64) {
+  var rng = random.new(seed)
+  world = any_world(edit rng)
+  lines = worlds.customers.filter_map(customer => line_for(world, customer))
+  var expected = List<List<Text>>()
+  for at, line in lines {
+    ahead = lines.count(other => other.priority > line.priority)
+      + lines[..at].count(other => other.priority == line.priority)
+    expected.push(line.cells + [if line.priority > 0 { "{ahead + 1}" } else { "" }])
+  }
+
+  expect world.output().rows == expected
+}
