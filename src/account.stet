@@ -2,25 +2,30 @@
 import ./money { Amount, Money }
 import ./terms { Day, Installment }
 
+part proofs/account
+
 pub data Dispute { opened: Day, closed: Day?, amount: Amount }
 
-// The installments are earliest first.
 pub data Invoice {
   id: Text,
   date: Day,
   installments: List<Installment>,
   disputes: List<Dispute> = [],
-}
+} where every at in 1..installments.size { installments[at - 1].due <= installments[at].due }
 
 pub fn Invoice.amount(self) -> Money { @installments.sum(part => part.amount) }
 
 pub fn Invoice.due_by(self, day: Int) -> Money {
+  claim result == due_in(@installments, day)
+
   @installments.sum(part => if part.due <= day { part.amount } else { 0 })
 }
 
 // The total of the disputes that weren't settled by the end of `day`. That includes any which were
 // raised later, since the customer's reason for holding the money back was there all along.
 pub fn Invoice.unsettled_on(self, day: Int) -> Money {
+  claim result == unsettled_in(@disputes, day)
+
   @disputes.sum(dispute => if dispute.closed is some(end) and end <= day {
     0
   } else {
@@ -48,19 +53,4 @@ pub fn Account.balance(self) -> Money {
   claim result == @exact_balance()
 
   @invoices.sum(invoice => invoice.amount()) - @credits.sum(credit => credit.amount)
-}
-
-pub spec fn Account.exact_balance(self) -> Money {
-  @invoices.sum(invoice => invoice.installments.sum(part => part.amount))
-    - @credits.sum(credit => credit.amount)
-}
-
-pub spec fn Account.has_nothing_after(self, day: Day) -> Bool {
-  (every invoice in @invoices { invoice.has_nothing_after(day) })
-    and every credit in @credits { credit.date <= day }
-}
-
-pub spec fn Invoice.has_nothing_after(self, day: Day) -> Bool {
-  @date <= day
-    and every dispute in @disputes { dispute.opened <= day and (dispute.closed else day) <= day }
 }

@@ -1,8 +1,10 @@
 // Works out what one customer owes on a day, and how late it is.
-import ./account { Account, Invoice }
+import ./account { Account, Invoice, adds_disputes, due_in, unsettled_in }
 import ./money { Amount, Money }
-import ./remittance { Leftover }
-import ./terms { Day }
+import ./remittance { Leftover, Remitted }
+import ./terms { Day, Installment }
+
+part proofs/aging
 
 pub table Band | title: Str {
   current      | "Current"
@@ -56,23 +58,54 @@ pub fn Aging.disputed(self) -> Money { @debts.sum(debt => debt.disputed) }
 
 // What's overdue and not in dispute, less any credit that the customer has.
 pub fn Aging.to_chase(self) -> Amount {
+  claim result == chase_in(self)
+
   overdue = @debts.sum(debt => if debt.due < @day { debt.undisputed } else { 0 })
   max(overdue - @unapplied(), 0)
 }
 
 pub fn age(account: Account, day: Day) -> Aging {
   claim result.day == day
-  claim owed_in(result.debts) - result.leftovers.sum(left => left.amount) - result.on_account
+  claim apply_named(account) returns _
+  claim chase_in(result) == chase_for(account.invoices, apply_named(account), day)
+
+  settle(account.invoices, apply_named(account), day)
+}
+
+fn apply_named(account: Account) -> Remitted {
+  claim result.owed.size == account.invoices.size
+  claim every at, invoice in account.invoices { result.owed[at] <= total_of(invoice.installments) }
+  claim result.owed.sum() - result.leftovers.sum(left => left.amount) - result.on_account
     == account.exact_balance()
 
-  amounts = account.invoices.map(invoice => Amount(invoice.amount()))
-  remitted = remittance.apply_named(amounts, account.credits)
-  var debts = List<Debt>()
-  for at, invoice in account.invoices {
-    invariant owed_in(debts) == remitted.owed[..at].sum()
+  remittance.apply_named(amounts_of(account.invoices), account.credits)
+}
 
-    paid = amounts[at] - remitted.owed[at]
-    debts.append(debts_of(invoice, paid, invoice.unsettled_on(day)))
+fn amounts_of(invoices: [Invoice]) -> List<Amount> {
+  claim result.size == invoices.size
+  claim every at, invoice in invoices { result[at] == total_of(invoice.installments) }
+  claim result.sum() == invoices.sum(invoice => total_of(invoice.installments))
+
+  invoices.map(invoice => Amount(invoice.amount()))
+}
+
+fn settle(invoices: [Invoice], remitted: Remitted, day: Day) -> Aging {
+  proved require remitted.owed.size == invoices.size
+  proved require every at, invoice in invoices {
+    remitted.owed[at] <= total_of(invoice.installments)
+  }
+
+  claim result.day == day and result.leftovers == remitted.leftovers
+  claim owed_in(result.debts) - result.on_account == remitted.owed.sum() - remitted.on_account
+  claim max(overdue_in(result.debts, day) - result.on_account, 0)
+    == max(overdue_on(invoices, remitted.owed, day, invoices.size) - remitted.on_account, 0)
+
+  var debts = List<Debt>()
+  for at, invoice in invoices {
+    invariant owed_in(debts) == remitted.owed[..at].sum()
+    invariant overdue_in(debts, day) == overdue_on(invoices, remitted.owed, day, at)
+
+    debts.append(debts_of(invoice, invoice.amount() - remitted.owed[at], day))
   }
 
   debts.sort_by(debt => (debt.due, debt.issued, debt.invoice[..]))
@@ -81,21 +114,26 @@ pub fn age(account: Account, day: Day) -> Aging {
   // a newer invoice.
   spare = pay_undisputed(edit debts, remitted.on_account)
   on_account = pay_disputed(edit debts, spare)
-  prove amounts.sum()
-    == account.invoices.sum(invoice => invoice.installments.sum(part => part.amount))
-  prove owed_in(debts) - on_account == remitted.owed.sum() - remitted.on_account
   Aging { day, debts, leftovers: remitted.leftovers, on_account }
 }
 
 // Money that names an invoice pays its earliest installments, and a dispute holds the earliest of
 // what's left.
-fn debts_of(invoice: Invoice, paid: Amount, in_dispute: Amount) -> List<Debt> {
+fn debts_of(invoice: Invoice, paid: Amount, day: Day) -> List<Debt> {
+  claim overdue_in(result, day)
+    == max(due_in(invoice.installments, day - 1) - paid - unsettled_in(invoice.disputes, day), 0)
   claim owed_in(result) == max(invoice.installments.sum(part => part.amount) - paid, 0)
 
+  in_dispute = invoice.unsettled_on(day)
   var debts = List<Debt>(), money: Amount = paid, to_hold: Amount = in_dispute
   for at, part in invoice.installments {
     invariant money == max(paid - invoice.installments[..at].sum(done => done.amount), 0)
     invariant owed_in(debts) == max(invoice.installments[..at].sum(done => done.amount) - paid, 0)
+    invariant to_hold == max(in_dispute - owed_in(debts), 0)
+    invariant overdue_in(debts, day)
+      == max(due_in(invoice.installments[..at], day - 1) - paid - in_dispute, 0)
+    invariant (at > 0 and invoice.installments[at - 1].due >= day)
+      or due_in(invoice.installments[..at], day - 1) == total_of(invoice.installments[..at])
 
     unpaid = part.amount - draw(edit money, part.amount)
     disputed = draw(edit to_hold, unpaid)
@@ -114,14 +152,39 @@ fn debts_of(invoice: Invoice, paid: Amount, in_dispute: Amount) -> List<Debt> {
 
 // Pays the debts in order, and returns the money that's left.
 fn pay_undisputed(edit debts: List<Debt>, money: Amount) -> Amount {
+  proved require every at in 1..debts.size { debts[at - 1].due <= debts[at].due }
+  claim every day: Day {
+    overdue_in(debts, day) == max(overdue_in(old debts, day) - money, 0)
+  }
+
+  claim result == max(money - (old debts).sum(debt => debt.undisputed), 0)
   claim owed_in(debts) - result == owed_in(old debts) - money
 
   var left: Amount = money
-  for edit debt in debts { debt.undisputed -= draw(edit left, debt.undisputed) }
+  for at in 0..debts.size {
+    invariant debts.size == (old debts).size and debts[at..] == (old debts)[at..]
+    invariant owed_in(debts) - left == owed_in(old debts) - money
+    invariant every day: Day {
+      overdue_in(debts, day)
+        == overdue_in(old debts, day) - min(overdue_in((old debts)[..at], day), money)
+    }
+
+    invariant left == max(money - (old debts)[..at].sum(debt => debt.undisputed), 0)
+    invariant every day: Day {
+      (at > 0 and (old debts)[at - 1].due >= day)
+        or overdue_in((old debts)[..at], day) == (old debts)[..at].sum(debt => debt.undisputed)
+    }
+
+    edit debt = debts[at]
+    debt.undisputed -= draw(edit left, debt.undisputed)
+  }
+
   left
 }
 
 fn pay_disputed(edit debts: List<Debt>, money: Amount) -> Amount {
+  claim every day: Day { overdue_in(debts, day) == overdue_in(old debts, day) }
+  claim result <= money
   claim owed_in(debts) - result == owed_in(old debts) - money
 
   var left: Amount = money
@@ -134,34 +197,4 @@ fn draw(edit fund: Amount, wanted: Amount) -> Amount {
   taken = min(fund, wanted)
   fund -= taken
   taken
-}
-
-spec fn owed_in(debts: [Debt]) -> Money { debts.sum(debt => debt.undisputed + debt.disputed) }
-
-spec fn Debt.exactly_in_band(self, band: Band, day: Day) -> Money {
-  if band_of(day - @due) == band { @undisputed + @disputed } else { 0 }
-}
-
-proof fn each_debt_is_in_one_band(debts: [Debt], day: Day) {
-  claim owed_in(debts)
-    == debts.sum(debt => debt.exactly_in_band(:current, day))
-      + debts.sum(debt => debt.exactly_in_band(:up_to_30, day))
-      + debts.sum(debt => debt.exactly_in_band(:up_to_60, day))
-      + debts.sum(debt => debt.exactly_in_band(:up_to_90, day))
-      + debts.sum(debt => debt.exactly_in_band(:over_90, day))
-}
-
-// The bands, less unapplied credit, equal the balance.
-pub proof fn bands_reconcile(account: Account, day: Day) {
-  claim if age(account, day) returns aging {
-    aging.in_band(:current)
-        + aging.in_band(:up_to_30)
-        + aging.in_band(:up_to_60)
-        + aging.in_band(:up_to_90)
-        + aging.in_band(:over_90)
-        - aging.unapplied()
-      == account.balance()
-  }
-
-  if age(account, day) returns aging { each_debt_is_in_one_band(aging.debts, day) }
 }

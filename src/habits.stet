@@ -3,9 +3,11 @@
 // The account is treated as a running total: on each day, it's behind by whatever has fallen due
 // and isn't covered by the money so far. So a customer who has stopped paying shows up too, and it
 // doesn't matter which invoices a receipt named.
-import ./account { Account, Invoice }
+import ./account { Account, Invoice, adds_disputes, due_in, unsettled_in }
 import ./money { Money }
 import ./terms { Day }
+
+part proofs/habits
 
 const period_days = 90
 
@@ -14,6 +16,8 @@ type Disputes = counted | excused
 // How many days later the customer paid what fell due in the last 90 days than what fell due in the
 // 90 before. It's 0 if they're no slower, or if there's nothing to compare.
 pub fn slippage(account: Account, day: Day) -> Size {
+  claim result == slippage_in(account, day)
+
   // Leaving disputes out of both averages isn't safe. It could make the earlier period look better,
   // and so the customer look worse. Instead a disputed amount adds weight but no days to the recent
   // average, and days but no weight to the earlier one.
@@ -27,29 +31,46 @@ pub fn slippage(account: Account, day: Day) -> Size {
 // The whole days that the average cent was late, of those that fell due in the period. Days after
 // the period don't count, so that an earlier one is measured just as the latest is.
 fn average_days_late(account: Account, start: Int, days: Disputes, weight: Disputes) -> Int? {
-  end = start + period_days
-  fell_due = account.invoices.sum(invoice => {
-    due_between(invoice, start, end - 1, held(invoice, start, weight))
-  })
+  claim (result is none) == (weight_in(account.invoices, start, weight) == 0)
+  claim if result is some(late) { late == average_in(account, start, days, weight) }
 
+  end = start + period_days
+  fell_due = due_in_period(account.invoices, start, end - 1, start, weight)
   if fell_due == 0 { return none }
 
   var cent_days = 0
-  for day in start..end { cent_days += behind_on(account, start, day, days).units }
+  for day in start..end {
+    invariant cent_days == cent_days_in(account, start, day, days)
+
+    cent_days += behind_on(account, start, day, days).units
+  }
+
   cent_days / fell_due.units
 }
 
 // How much of what fell due since `start` was still unpaid at the end of `day`.
 fn behind_on(account: Account, start: Int, day: Int, disputes: Disputes) -> Money {
-  var due: Money = 0, due_in_period: Money = 0
-  for invoice in account.invoices {
-    excused = held(invoice, day, disputes)
-    due += due_by(invoice, day, excused)
-    due_in_period += due_between(invoice, start, day, excused)
-  }
+  claim result == behind_in(account, start, day, disputes)
 
+  due = account.invoices.sum(invoice => due_by(invoice, day, held(invoice, day, disputes)))
   paid = account.credits.sum(credit => if credit.date <= day { credit.amount } else { 0 })
-  max(min(due - paid, due_in_period), 0)
+  max(min(due - paid, due_in_period(account.invoices, start, day, day, disputes)), 0)
+}
+
+// What fell due from `first` to `last`, less anything that's excused on `day`.
+fn due_in_period(
+  invoices: [Invoice],
+  first: Int,
+  last: Int,
+  day: Int,
+  disputes: Disputes,
+) -> Money {
+  claim result == period_in(invoices, first, last, day, disputes)
+
+  invoices.sum(invoice => {
+    excused = held(invoice, day, disputes)
+    due_by(invoice, last, excused) - due_by(invoice, first - 1, excused)
+  })
 }
 
 fn held(invoice: Invoice, day: Int, disputes: Disputes) -> Money {
@@ -62,8 +83,4 @@ fn held(invoice: Invoice, day: Int, disputes: Disputes) -> Money {
 // An excused amount comes off the earliest installments.
 fn due_by(invoice: Invoice, day: Int, excused: Money) -> Money {
   max(invoice.due_by(day) - excused, 0)
-}
-
-fn due_between(invoice: Invoice, first: Int, last: Int, excused: Money) -> Money {
-  due_by(invoice, last, excused) - due_by(invoice, first - 1, excused)
 }

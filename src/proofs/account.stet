@@ -1,0 +1,57 @@
+// The terms that the claims about an account use. Their arithmetic is exact.
+part of account
+
+pub spec fn Account.exact_balance(self) -> Money {
+  @invoices.sum(invoice => invoice.installments.sum(part => part.amount))
+    - @credits.sum(credit => credit.amount)
+}
+
+pub spec fn Account.has_nothing_after(self, day: Day) -> Bool {
+  (every invoice in @invoices { invoice.has_nothing_after(day) })
+    and every credit in @credits { credit.date <= day }
+}
+
+pub spec fn Invoice.has_nothing_after(self, day: Day) -> Bool {
+  @date <= day
+    and every dispute in @disputes { dispute.opened <= day and (dispute.closed else day) <= day }
+}
+
+pub spec fn due_in(parts: [Installment], day: Int) -> Money {
+  parts.sum(part => if part.due <= day { part.amount } else { 0 })
+}
+
+pub spec fn unsettled_in(disputes: [Dispute], day: Int) -> Money {
+  disputes.sum(dispute => if dispute.closed is some(end) and end <= day {
+    0
+  } else {
+    dispute.amount
+  })
+}
+
+// The invoices are the same, and each still has the disputes that it had. It may have more.
+pub spec fn adds_disputes(before: [Invoice], after: [Invoice]) -> Bool {
+  before.size == after.size and every at in 0..before.size {
+    before[at].installments == after[at].installments
+      and before[at].disputes.is_prefix_of(after[at].disputes)
+  }
+}
+
+pub proof fn more_disputes_hold_more(before: [Invoice], after: [Invoice], day: Int) {
+  require adds_disputes(before, after)
+  claim every at in 0..before.size {
+    unsettled_in(before[at].disputes, day) <= unsettled_in(after[at].disputes, day)
+  }
+
+  prove every at in 0..before.size {
+    unsettled_in(before[at].disputes, day) <= unsettled_in(after[at].disputes, day)
+  } by {
+    prefix_holds_less(before[at].disputes, after[at].disputes, day)
+  }
+}
+
+proof fn prefix_holds_less(few: [Dispute], many: [Dispute], day: Int) {
+  require few.is_prefix_of(many)
+  claim unsettled_in(few, day) <= unsettled_in(many, day)
+
+  prove many == few + many[few.size..]
+}

@@ -1,0 +1,101 @@
+// What's proved of a customer's bands and of the amount to chase.
+part of aging
+
+spec fn owed_in(debts: [Debt]) -> Money { debts.sum(debt => debt.undisputed + debt.disputed) }
+
+spec fn Debt.exactly_in_band(self, band: Band, day: Day) -> Money {
+  if band_of(day - @due) == band { @undisputed + @disputed } else { 0 }
+}
+
+proof fn each_debt_is_in_one_band(debts: [Debt], day: Day) {
+  claim owed_in(debts)
+    == debts.sum(debt => debt.exactly_in_band(:current, day))
+      + debts.sum(debt => debt.exactly_in_band(:up_to_30, day))
+      + debts.sum(debt => debt.exactly_in_band(:up_to_60, day))
+      + debts.sum(debt => debt.exactly_in_band(:up_to_90, day))
+      + debts.sum(debt => debt.exactly_in_band(:over_90, day))
+}
+
+// The bands, less unapplied credit, equal the balance.
+pub proof fn bands_reconcile(account: Account, day: Day) {
+  claim if age(account, day) returns aging {
+    aging.in_band(:current)
+        + aging.in_band(:up_to_30)
+        + aging.in_band(:up_to_60)
+        + aging.in_band(:up_to_90)
+        + aging.in_band(:over_90)
+        - aging.unapplied()
+      == account.balance()
+  }
+
+  if age(account, day) returns aging { each_debt_is_in_one_band(aging.debts, day) }
+}
+
+spec fn total_of(parts: [Installment]) -> Money { parts.sum(part => part.amount) }
+
+spec fn overdue_in(debts: [Debt], day: Int) -> Money {
+  debts.sum(debt => if debt.due < day { debt.undisputed } else { 0 })
+}
+
+// What's overdue and undisputed on the first `count` invoices, before money on account is applied.
+spec fn overdue_on(invoices: [Invoice], owed: [Amount], day: Int, count: Int) -> Money {
+  if count <= 0 or count > invoices.size or count > owed.size { return 0 }
+  invoice = invoices[count - 1]
+  paid = total_of(invoice.installments) - owed[count - 1]
+  overdue_on(invoices, owed, day, count - 1)
+    + max(due_in(invoice.installments, day - 1) - paid - unsettled_in(invoice.disputes, day), 0)
+}
+
+pub spec fn chase_in(aging: Aging) -> Money {
+  max(
+    overdue_in(aging.debts, aging.day)
+      - aging.leftovers.sum(left => left.amount)
+      - aging.on_account,
+    0,
+  )
+}
+
+spec fn chase_for(invoices: [Invoice], remitted: Remitted, day: Day) -> Money {
+  credit = remitted.leftovers.sum(left => left.amount) + remitted.on_account
+  max(overdue_on(invoices, remitted.owed, day, invoices.size) - credit, 0)
+}
+
+proof fn overdue_falls(before: [Invoice], after: [Invoice], owed: [Amount], day: Int, count: Int) {
+  require adds_disputes(before, after)
+  claim overdue_on(after, owed, day, count) <= overdue_on(before, owed, day, count)
+
+  account.more_disputes_hold_more(before, after, day)
+  if count > 0 { overdue_falls(before, after, owed, day, count - 1) }
+}
+
+pub proof fn disputes_never_add_to_chase(before: Account, after: Account, day: Day) {
+  require adds_disputes(before.invoices, after.invoices), before.credits == after.credits
+  claim if age(before, day) returns was and age(after, day) returns now {
+    chase_in(now) <= chase_in(was)
+  }
+
+  if amounts_of(before.invoices) returns x and amounts_of(after.invoices) returns y { prove x == y }
+  if apply_named(before) returns remitted and apply_named(after) returns again {
+    prove remitted == again
+    overdue_falls(before.invoices, after.invoices, remitted.owed, day, before.invoices.size)
+  }
+}
+
+// Nobody is chased for more than they owe outside disputes, or for anything that isn't late.
+pub proof fn chasing_is_fair(account: Account, day: Day) {
+  claim if age(account, day) returns aging {
+    aging.to_chase() <= max(account.balance() - aging.disputed(), 0)
+  }
+
+  claim if age(account, day) returns aging {
+    aging.to_chase() <= max(account.balance() - aging.in_band(:current), 0)
+  }
+
+  if age(account, day) returns aging {
+    prove overdue_in(aging.debts, day) + aging.debts.sum(debt => debt.disputed)
+      <= owed_in(aging.debts)
+    prove overdue_in(aging.debts, day)
+        + aging.debts.sum(debt => debt.exactly_in_band(:current, day))
+      <= owed_in(aging.debts)
+  }
+}

@@ -1,0 +1,145 @@
+// Shows that no dispute adds to a customer's slippage. The spec functions restate the measure in
+// exact arithmetic, and the lemmas follow a dispute's effect up through them.
+part of habits
+
+spec fn net_due(invoice: Invoice, last: Int, day: Int, disputes: Disputes) -> Money {
+  excused = if disputes is :excused { unsettled_in(invoice.disputes, day) } else { 0 }
+  max(due_in(invoice.installments, last) - excused, 0)
+}
+
+spec fn period_in(
+  invoices: [Invoice],
+  first: Int,
+  last: Int,
+  day: Int,
+  disputes: Disputes,
+) -> Money {
+  invoices.sum(
+    invoice => net_due(invoice, last, day, disputes) - net_due(invoice, first - 1, day, disputes)
+  )
+}
+
+spec fn behind_in(account: Account, start: Int, day: Int, disputes: Disputes) -> Money {
+  due = account.invoices.sum(invoice => net_due(invoice, day, day, disputes))
+  paid = account.credits.sum(credit => if credit.date <= day { credit.amount } else { 0 })
+  max(min(due - paid, period_in(account.invoices, start, day, day, disputes)), 0)
+}
+
+spec fn cent_days_in(account: Account, start: Int, end: Int, disputes: Disputes) -> Int {
+  decreases end - start
+  claim result >= 0
+
+  if end <= start { return 0 }
+  cent_days_in(account, start, end - 1, disputes)
+    + behind_in(account, start, end - 1, disputes).units
+}
+
+spec fn weight_in(invoices: [Invoice], start: Int, disputes: Disputes) -> Int {
+  period_in(invoices, start, start + period_days - 1, start, disputes).units
+}
+
+spec fn average_in(account: Account, start: Int, days: Disputes, weight: Disputes) -> Int {
+  cents = weight_in(account.invoices, start, weight)
+  if cents == 0 {
+    0
+  } else {
+    cent_days_in(account, start, start + period_days, days) / cents
+  }
+}
+
+spec fn slippage_in(account: Account, day: Int) -> Int {
+  recent = day - period_days
+  earlier = recent - period_days
+  if weight_in(account.invoices, recent, :counted) == 0 { return 0 }
+  if weight_in(account.invoices, earlier, :excused) == 0 { return 0 }
+  max(
+    average_in(account, recent, :excused, :counted)
+      - average_in(account, earlier, :counted, :excused),
+    0,
+  )
+}
+
+// An amount can only fall if disputes are excused, and stays as it was if they're counted.
+spec fn is_eased(before: Int, after: Int, disputes: Disputes) -> Bool {
+  0 <= after <= before and (disputes is :excused or after == before)
+}
+
+proof fn period_is_eased(
+  before: [Invoice],
+  after: [Invoice],
+  first: Int,
+  last: Int,
+  day: Int,
+  disputes: Disputes,
+) {
+  require adds_disputes(before, after), first <= last
+  claim is_eased(
+    period_in(before, first, last, day, disputes).units,
+    period_in(after, first, last, day, disputes).units,
+    disputes,
+  )
+  claim is_eased(
+    before.sum(invoice => net_due(invoice, last, day, disputes)).units,
+    after.sum(invoice => net_due(invoice, last, day, disputes)).units,
+    disputes,
+  )
+
+  if before.is_empty() { return }
+  end = before.size - 1
+  period_is_eased(before[..end], after[..end], first, last, day, disputes)
+  account.more_disputes_hold_more(before, after, day)
+  prove 0 <= unsettled_in(before[end].disputes, day) <= unsettled_in(after[end].disputes, day)
+  prove 0 <= due_in(before[end].installments, first - 1) <= due_in(before[end].installments, last)
+}
+
+proof fn cent_days_are_eased(
+  before: Account,
+  after: Account,
+  start: Int,
+  end: Int,
+  disputes: Disputes,
+) {
+  require adds_disputes(before.invoices, after.invoices), before.credits == after.credits
+  decreases end - start
+  claim is_eased(
+    cent_days_in(before, start, end, disputes),
+    cent_days_in(after, start, end, disputes),
+    disputes,
+  )
+
+  if end <= start { return }
+  cent_days_are_eased(before, after, start, end - 1, disputes)
+  period_is_eased(before.invoices, after.invoices, start, end - 1, end - 1, disputes)
+}
+
+proof fn quotient_falls(top: Int, bottom: Int, lower_top: Int, higher_bottom: Int) {
+  require 0 <= lower_top <= top, 0 < bottom <= higher_bottom
+  claim lower_top / higher_bottom <= top / bottom
+}
+
+pub proof fn disputes_never_add_slippage(before: Account, after: Account, day: Day) {
+  require adds_disputes(before.invoices, after.invoices), before.credits == after.credits
+  claim if slippage(before, day) returns was and slippage(after, day) returns now { now <= was }
+
+  recent = day - period_days
+  earlier = recent - period_days
+  period_is_eased(before.invoices, after.invoices, recent, day - 1, recent, :counted)
+  period_is_eased(before.invoices, after.invoices, earlier, recent - 1, earlier, :excused)
+  cent_days_are_eased(before, after, recent, day, :excused)
+  cent_days_are_eased(before, after, earlier, recent, :counted)
+  if weight_in(after.invoices, recent, :counted) > 0
+      and weight_in(after.invoices, earlier, :excused) > 0 {
+    quotient_falls(
+      cent_days_in(before, recent, day, :excused),
+      weight_in(before.invoices, recent, :counted),
+      cent_days_in(after, recent, day, :excused),
+      weight_in(after.invoices, recent, :counted),
+    )
+    quotient_falls(
+      cent_days_in(after, earlier, recent, :counted),
+      weight_in(after.invoices, earlier, :excused),
+      cent_days_in(before, earlier, recent, :counted),
+      weight_in(before.invoices, earlier, :excused),
+    )
+  }
+}
