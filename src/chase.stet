@@ -1,6 +1,10 @@
 // Decides whom to chase, and in what order.
+import ./account { Account, adds_disputes }
+import ./aging
+import ./habits
 import ./money { Amount, Money }
-import ./standing { Standing }
+import ./standing { Standing, assess }
+import ./terms { Day }
 
 // This much slippage doubles a customer's priority, and more adds nothing. So habits can reorder
 // similar debts, but never put a small one above one that's more than twice its size.
@@ -37,4 +41,28 @@ fn entry_for(standing: Standing) -> Entry {
 
 spec fn is_ahead(a: Entry, b: Entry) -> Bool {
   a.priority > b.priority or (a.priority == b.priority and a.customer < b.customer)
+}
+
+// Whatever disputes are added to an account, its balance stays the same, everyone who was ahead of
+// it on the chase list stays ahead, and if it wasn't on the list it stays off.
+pub proof fn disputes_never_raise_a_place(before: Account, after: Account, day: Day, other: Entry) {
+  require before.customer == after.customer, before.credits == after.credits
+  require adds_disputes(before.invoices, after.invoices)
+  claim if assess(before, day) returns was and assess(after, day) returns now {
+    now.balance == was.balance and now.to_chase <= was.to_chase
+  }
+
+  claim if assess(before, day) returns was and assess(after, day) returns now {
+    if entry_for(was) returns old_entry and entry_for(now) returns new_entry {
+      not is_ahead(other, old_entry) or is_ahead(other, new_entry)
+    }
+  }
+
+  aging.disputes_never_add_to_chase(before, after, day)
+  habits.disputes_never_add_slippage(before, after, day)
+  if assess(before, day) returns was and assess(after, day) returns now {
+    prove now.to_chase <= was.to_chase and now.slippage <= was.slippage
+    prove now.to_chase.units * (days_to_double + min(now.slippage, days_to_double))
+      <= was.to_chase.units * (days_to_double + min(was.slippage, days_to_double))
+  }
 }
