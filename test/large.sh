@@ -1,0 +1,61 @@
+#!/bin/sh
+# Runs the built program, $PROGRAM, on large books and on the largest amounts that it accepts.
+set -eu
+
+echo 'terms,rule,months,days,share
+N,net,,30,
+T,eom,,,1
+T,eom,1,,1
+T,eom,2,,1' > terms.csv
+
+# Writes $1 invoices for $2 customers, and the balance that they should come to, in cents.
+write_books() {
+  awk -v invoices="$1" -v customers="$2" '
+    function money(cents) { return sprintf("%d.%02d", cents / 100, cents % 100) }
+    BEGIN {
+      print "invoice,customer,date,amount,terms" > "invoices.csv"
+      print "receipt,customer,date,amount,invoices" > "receipts.csv"
+      print "credit_note,customer,date,amount,invoices" > "credit_notes.csv"
+      print "invoice,opened,closed,amount" > "disputes.csv"
+      for (n = 0; n < invoices; n++) {
+        month = 1 + n % 11
+        issued = sprintf("2026-%02d-%02d", month, 1 + n % 28)
+        paid = sprintf("2026-%02d-%02d", month + 1, 1 + n % 23)
+        cents = 1000 + n * 7919 % 90000
+        who = "C" n % customers
+        print "I" n "," who "," issued "," money(cents) "," (n % 3 ? "N" : "T") > "invoices.csv"
+        balance += cents
+        if (n % 7) {
+          print "R" n "," who "," paid "," money(cents) "," (n % 2 ? "I" n : "") > "receipts.csv"
+          balance -= cents
+        } else if (n % 13 == 0) {
+          print "I" n "," paid ",," > "disputes.csv"
+        }
+      }
+      printf "%.0f\n", balance > "expected"
+    }'
+}
+
+# Checks that each row reconciles, and that the balances add up to what's expected.
+check_report() {
+  "$PROGRAM" . --as-of 2026-12-31 --csv > report
+  tr -d '".' < report | awk -F, '
+    NR > 1 { if ($2 + $3 + $4 + $5 + $6 - $7 != $8) print "unreconciled: " $1; total += $8 }
+    END { printf "%.0f\n", total }' | diff expected -
+}
+
+for customers in 5000 1; do
+  write_books "${INVOICES:-200000}" $customers
+  check_report
+done
+
+# The limit of 100 trillion, 90 days late, from a customer who used to pay on time.
+write_books 0 1
+echo 'A,Ann,2026-07-01,0.01,N
+B,Ann,2026-09-02,99999999999999.98,N' >> invoices.csv
+echo 'R,Ann,2026-07-01,0.01,' >> receipts.csv
+"$PROGRAM" . --as-of 2026-12-31 | grep -q '99,999,999,999,999.98   90 days  199,999,999,999,999.96'
+
+echo 'C,Ann,2026-07-01,0.01,' >> credit_notes.csv
+if "$PROGRAM" . --as-of 2026-12-31 2> err; then exit 1; fi
+grep -q 'credit_notes.csv, line 2: the amounts add up to more than 100 trillion' err
