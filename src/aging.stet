@@ -66,6 +66,8 @@ pub fn Aging.to_chase(self) -> Amount {
 
 pub fn age(account: Account, day: Day) -> Aging {
   claim result.day == day
+  claim owed_in(result.debts) - result.leftovers.sum(left => left.amount) - result.on_account
+    == account.exact_balance()
   claim apply_named(account) returns _
   claim chase_in(result) == chase_for(account.invoices, apply_named(account), day)
 
@@ -102,7 +104,6 @@ fn settle(invoices: [Invoice], remitted: Remitted, day: Day) -> Aging {
 
   var debts = List<Debt>()
   for at, invoice in invoices {
-    invariant owed_in(debts) == remitted.owed[..at].sum()
     invariant overdue_in(debts, day) == overdue_on(invoices, remitted.owed, day, at)
 
     debts.append(debts_of(invoice, invoice.amount() - remitted.owed[at], day))
@@ -132,8 +133,6 @@ fn debts_of(invoice: Invoice, paid: Amount, day: Day) -> List<Debt> {
     invariant to_hold == max(in_dispute - owed_in(debts), 0)
     invariant overdue_in(debts, day)
       == max(due_in(invoice.installments[..at], day - 1) - paid - in_dispute, 0)
-    invariant (at > 0 and invoice.installments[at - 1].due >= day)
-      or due_in(invoice.installments[..at], day - 1) == total_of(invoice.installments[..at])
 
     unpaid = part.amount - draw(edit money, part.amount)
     disputed = draw(edit to_hold, unpaid)
@@ -162,7 +161,6 @@ fn pay_undisputed(edit debts: List<Debt>, money: Amount) -> Amount {
 
   var left: Amount = money
   for at in 0..debts.size {
-    invariant debts.size == (old debts).size and debts[at..] == (old debts)[at..]
     invariant owed_in(debts) - left == owed_in(old debts) - money
     invariant every day: Day {
       overdue_in(debts, day)
@@ -170,10 +168,6 @@ fn pay_undisputed(edit debts: List<Debt>, money: Amount) -> Amount {
     }
 
     invariant left == max(money - (old debts)[..at].sum(debt => debt.undisputed), 0)
-    invariant every day: Day {
-      (at > 0 and (old debts)[at - 1].due >= day)
-        or overdue_in((old debts)[..at], day) == (old debts)[..at].sum(debt => debt.undisputed)
-    }
 
     edit debt = debts[at]
     debt.undisputed -= draw(edit left, debt.undisputed)

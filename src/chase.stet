@@ -61,7 +61,6 @@ pub proof fn disputes_never_raise_a_place(before: Account, after: Account, day: 
   aging.disputes_never_add_to_chase(before, after, day)
   habits.disputes_never_add_slippage(before, after, day)
   if assess(before, day) returns was and assess(after, day) returns now {
-    prove now.to_chase <= was.to_chase and now.slippage <= was.slippage
     prove now.to_chase.units * (days_to_double + min(now.slippage, days_to_double))
       <= was.to_chase.units * (days_to_double + min(was.slippage, days_to_double))
   }

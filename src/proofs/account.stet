@@ -41,17 +41,4 @@ pub proof fn more_disputes_hold_more(before: [Invoice], after: [Invoice], day: I
   claim every at in 0..before.size {
     unsettled_in(before[at].disputes, day) <= unsettled_in(after[at].disputes, day)
   }
-
-  prove every at in 0..before.size {
-    unsettled_in(before[at].disputes, day) <= unsettled_in(after[at].disputes, day)
-  } by {
-    prefix_holds_less(before[at].disputes, after[at].disputes, day)
-  }
-}
-
-proof fn prefix_holds_less(few: [Dispute], many: [Dispute], day: Int) {
-  require few.is_prefix_of(many)
-  claim unsettled_in(few, day) <= unsettled_in(many, day)
-
-  prove many == few + many[few.size..]
 }

@@ -28,7 +28,12 @@ pub proof fn bands_reconcile(account: Account, day: Day) {
       == account.balance()
   }
 
-  if age(account, day) returns aging { each_debt_is_in_one_band(aging.debts, day) }
+  if age(account, day) returns aging {
+    // The debts reconcile, and the bands only divide them up.
+    prove owed_in(aging.debts) - aging.leftovers.sum(left => left.amount) - aging.on_account
+      == account.exact_balance()
+    each_debt_is_in_one_band(aging.debts, day)
+  }
 }
 
 spec fn total_of(parts: [Installment]) -> Money { parts.sum(part => part.amount) }
@@ -89,13 +94,5 @@ pub proof fn chasing_is_fair(account: Account, day: Day) {
 
   claim if age(account, day) returns aging {
     aging.to_chase() <= max(account.balance() - aging.in_band(:current), 0)
-  }
-
-  if age(account, day) returns aging {
-    prove overdue_in(aging.debts, day) + aging.debts.sum(debt => debt.disputed)
-      <= owed_in(aging.debts)
-    prove overdue_in(aging.debts, day)
-        + aging.debts.sum(debt => debt.exactly_in_band(:current, day))
-      <= owed_in(aging.debts)
   }
 }

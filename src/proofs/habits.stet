@@ -88,7 +88,6 @@ proof fn period_is_eased(
   end = before.size - 1
   period_is_eased(before[..end], after[..end], first, last, day, disputes)
   account.more_disputes_hold_more(before, after, day)
-  prove 0 <= unsettled_in(before[end].disputes, day) <= unsettled_in(after[end].disputes, day)
   prove 0 <= due_in(before[end].installments, first - 1) <= due_in(before[end].installments, last)
 }
 
@@ -123,10 +122,14 @@ pub proof fn disputes_never_add_slippage(before: Account, after: Account, day: D
 
   recent = day - period_days
   earlier = recent - period_days
+
+  // The recent average keeps its weight, and can only lose days.
   period_is_eased(before.invoices, after.invoices, recent, day - 1, recent, :counted)
-  period_is_eased(before.invoices, after.invoices, earlier, recent - 1, earlier, :excused)
   cent_days_are_eased(before, after, recent, day, :excused)
+
+  // The earlier one keeps its days, and can only lose weight.
   cent_days_are_eased(before, after, earlier, recent, :counted)
+  period_is_eased(before.invoices, after.invoices, earlier, recent - 1, earlier, :excused)
   if weight_in(after.invoices, recent, :counted) > 0
       and weight_in(after.invoices, earlier, :excused) > 0 {
     quotient_falls(
