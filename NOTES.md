@@ -16,3 +16,21 @@
 4. An invoice's installments add up to the invoice, and none falls due before it was issued.
 5. Money goes to the invoices that it names, or to the oldest when it names none.
 6. Nobody is chased for money that isn't late, is in dispute, or is covered by their own credit.
+
+## Other rules
+
+- The report is as at the end of its date. Records of that day count, a debt that's due that day is current, and a dispute that's closed that day is over.
+- A row that's dated later is skipped whatever else it holds, so long as it's valid CSV and its date can be read.
+- Terms have no date, so editing them changes past reports. Give new terms a new name.
+- Adding months to a date stops at the end of a shorter month, so a month after January 31 is February 28.
+- When installments don't divide evenly, the odd cents go to those that were rounded down most, and on a tie to the earlier row of terms.csv.
+- Money that names an invoice pays its earliest installments. A dispute holds the earliest of what's left, and never more than that. Several disputes on one invoice add up.
+- Money that names invoices is applied before money that doesn't, whatever their dates. Among the former, what can choose between invoices goes last, and otherwise the order is by date, credit notes before receipts, and then by number.
+- Debts that fall due on the same day are paid in order of invoice date, and then of invoice number, as text.
+- Naming an invoice that's unknown, later than the report date or another customer's gives a warning on standard error. The money goes to the other invoices that it names, or stays unapplied. A dispute on an unknown or later invoice is ignored, with a warning.
+- Invoice numbers are unique. Receipt and credit note numbers are unique for each customer. A repeat is refused.
+- Customers, invoices and terms are matched exactly, apart from spaces around them. A misspelled customer shows as a line of its own.
+- A customer who owes nothing and has no credit is left out. The aged table is in order of name, and so are ties on the chase list.
+- Slippage treats the account as a running total, so it ignores which invoices were named, and counts a credit note as a payment on its date. It's in whole days, and is 0 unless something fell due in both periods.
+- A disputed amount counts as on time in the recent period until its dispute is closed. In the earlier period it can only make the customer look slower, so disputes may understate slippage but never add to it.
+- In the CSV report, a name that a spreadsheet would run as a formula gets a leading apostrophe.
