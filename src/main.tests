@@ -148,3 +148,125 @@ test "a reader that goes away ends the tool with 141" with scenarios {
     expect process.wait_for_exit(1m) == 141
   })
 }
+
+// Reports on 2026-06-29. Each list has the rows of one file, without its headings.
+fn report_on(
+  invoices: [Str],
+  receipts: [Str],
+  notes: [Str],
+  disputes: [Str] = [],
+  options: Str = "--csv",
+) -> Text {
+  terms = ["NET30,net,0,30,1", "THIRDS,net,0,30,1", "THIRDS,net,0,60,1", "THIRDS,net,0,90,1"]
+  write_sheet("terms", "terms,rule,months,days,share", terms)
+  write_sheet("invoices", "invoice,customer,date,amount,terms", invoices)
+  write_sheet("receipts", "receipt,customer,date,amount,invoices", receipts)
+  write_sheet("credit_notes", "credit_note,customer,date,amount,invoices", notes)
+  write_sheet("disputes", "invoice,opened,closed,amount", disputes)
+  result = run_command("books --as-of 2026-06-29 {options}")
+  expect result.exit_code == 0 and result.stderr == ""
+  result.stdout
+}
+
+fn write_sheet(name: Str, headings: Str, rows: [Str]) {
+  write_file("books/{name}.csv", "{headings}\n{rows.join("\n")}")
+}
+
+fn csv_report(rows: [Str]) -> Text {
+  "Customer,Current,1-30,31-60,61-90,Over 90,Unapplied,Balance,Disputed,To chase,Slippage,"
+    + "Priority,Place\n{rows.join("\n")}\n"
+}
+
+// On the report date, A2 and B2 are twenty days late. These receipts were twenty days late too.
+const bobs: List<Str> = ["B1,Bob,2026-01-10,1000.00,NET30", "B2,Bob,2026-05-10,1000.00,NET30"]
+const anns: List<Str> = ["A1,Ann,2026-01-10,1000.00,NET30", "A2,Ann,2026-05-10,1200.00,NET30"]
+const late_receipts: List<Str> = ["R1,Ann,2026-03-01,1000.00,A1", "R2,Bob,2026-03-01,1000.00,B1"]
+
+test "a disputed invoice that we cancelled doesn't move the customer up" with scenarios {
+  scenarios.run(main, autostart: false, () => {
+    expect report_on(
+      anns + bobs + ["B3,Bob,2026-02-02,5000.00,NET30"],
+      late_receipts,
+      notes: ["C1,Bob,2026-02-06,5000.00,B3"],
+      disputes: ["B3,2026-02-04,2026-02-06,"],
+      options: "",
+    ) == """
+      Aged debts at 2026-06-29, by days overdue
+
+      Customer  Current      1-30  31-60  61-90  Over 90  Unapplied   Balance  Disputed
+      Ann             -  1,200.00      -      -        -          -  1,200.00         -
+      Bob             -  1,000.00      -      -        -          -  1,000.00         -
+      Total           -  2,200.00      -      -        -          -  2,200.00         -
+
+      Chase list
+
+      #  Customer  To chase  Slippage  Priority
+      1  Ann       1,200.00         -  1,200.00
+      2  Bob       1,000.00         -  1,000.00
+
+      """
+  })
+}
+
+test "an invoice that we cancelled long after it was due was never late" with scenarios {
+  scenarios.run(main, autostart: false, () => {
+    invoices = anns + bobs + ["B3,Bob,2026-03-10,5000.00,NET30"]
+    notes = ["C1,Bob,2026-06-20,5000.00,B3"]
+    expect report_on(invoices, late_receipts, notes) == csv_report([
+      "Ann,0.00,1200.00,0.00,0.00,0.00,0.00,1200.00,0.00,1200.00,0,1200.00,1",
+      "Bob,0.00,1000.00,0.00,0.00,0.00,0.00,1000.00,0.00,1000.00,0,1000.00,2",
+    ])
+  })
+}
+
+test "a cancelled invoice doesn't hide real slippage" with scenarios {
+  scenarios.run(main, autostart: false, () => {
+    expect report_on(
+      bobs + ["B3,Bob,2026-05-20,5000.00,NET30"],
+      receipts: ["R2,Bob,2026-02-09,1000.00,B1"],
+      notes: ["C1,Bob,2026-05-22,5000.00,B3"],
+      disputes: ["B3,2026-05-21,2026-05-22,"],
+    ) == csv_report(["Bob,0.00,1000.00,0.00,0.00,0.00,0.00,1000.00,0.00,1000.00,20,1666.66,1"])
+  })
+}
+
+test "a note for part of an invoice isn't an early payment" with scenarios {
+  scenarios.run(main, autostart: false, () => {
+    receipts = ["R2,Bob,2026-03-01,400.00,B1"]
+    notes = ["C1,Bob,2026-01-20,600.00,B1"]
+    expect report_on(bobs, receipts, notes)
+      == csv_report(["Bob,0.00,1000.00,0.00,0.00,0.00,0.00,1000.00,0.00,1000.00,0,1000.00,1"])
+  })
+}
+
+test "a note comes off the installment that it pays" with scenarios {
+  scenarios.run(main, autostart: false, () => {
+    expect report_on(
+      ["B1,Bob,2025-12-11,900.00,THIRDS", "B2,Bob,2026-05-10,1000.00,NET30"],
+      receipts: ["R1,Bob,2026-01-16,300.00,B1", "R2,Bob,2026-03-21,300.00,B1"],
+      notes: ["C1,Bob,2026-01-20,300.00,B1"],
+    ) == csv_report(["Bob,0.00,1000.00,0.00,0.00,0.00,0.00,1000.00,0.00,1000.00,12,1400.00,1"])
+  })
+}
+
+test "a note that names no invoice, or stays unapplied, is a payment" with scenarios {
+  scenarios.run(main, autostart: false, () => {
+    invoices = anns + bobs + ["B0,Bob,2026-01-05,100.00,NET30"]
+    notes = ["C1,Ann,2026-02-14,1000.00,", "C2,Bob,2026-02-14,1100.00,B0"]
+    expect report_on(invoices, [], notes) == csv_report([
+      "Ann,0.00,1200.00,0.00,0.00,0.00,0.00,1200.00,0.00,1200.00,15,1800.00,1",
+      "Bob,0.00,1000.00,0.00,0.00,1000.00,1000.00,1000.00,0.00,1000.00,15,1500.00,2",
+    ])
+  })
+}
+
+test "a note that's dated after the report cancels nothing" with scenarios {
+  scenarios.run(main, autostart: false, () => {
+    invoices = anns + bobs + ["B3,Bob,2026-04-30,1000.00,NET30"]
+    notes = ["C1,Bob,2026-06-30,1000.00,B3"]
+    expect report_on(invoices, late_receipts, notes) == csv_report([
+      "Ann,0.00,1200.00,0.00,0.00,0.00,0.00,1200.00,0.00,1200.00,0,1200.00,2",
+      "Bob,0.00,2000.00,0.00,0.00,0.00,0.00,2000.00,0.00,2000.00,5,2333.33,1",
+    ])
+  })
+}
