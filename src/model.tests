@@ -2,7 +2,14 @@
 import random
 import ./worlds { Payment, Sale, World, any_world, date_of, in_cents, report_day }
 
-data Cent { invoice: Text, issued: Int, due: Int, is_paid: Bool = false, is_disputed: Bool = false }
+data Cent {
+  invoice: Text,
+  issued: Int,
+  due: Int,
+  is_paid: Bool = false,
+  is_disputed: Bool = false,
+  is_cancelled: Bool = false,  // by a credit note that names its invoice
+}
 
 fn month_end(from: Int) -> Int {
   var day = from
@@ -52,11 +59,12 @@ fn marked(world: World, take cents: List<Cent>, day: Int) -> List<Cent> {
 }
 
 // Pays up to `most` of the cents that match, in order, and returns how many it paid.
-fn pay(edit cents: List<Cent>, most: Int, matches: fn(Cent) -> Bool) -> Int {
+fn pay(edit cents: List<Cent>, most: Int, matches: fn(Cent) -> Bool, cancels: Bool = false) -> Int {
   var paid = 0
   for edit cent in cents {
     if paid < most and not cent.is_paid and matches(cent) {
       cent.is_paid = true
+      cent.is_cancelled = cancels
       paid += 1
     }
   }
@@ -100,9 +108,8 @@ fn line_for(world: World, customer: Str) -> Line? {
   sales = world.sales.filter(sale => sale.customer == customer and sale.day <= report_day)
   payments = world.payments.filter(paid => paid.customer == customer and paid.day <= report_day)
   var cents = sales.flat_map(cents_of).sorted_by(cent => (cent.due, cent.issued, cent.invoice[..]))
-  slip = slippage(world, cents, payments)
 
-  var unapplied = 0, unnamed = 0
+  var unapplied = 0, unnamed = 0, money = List<Payment>()
   in_order = payments.sorted_by(payment => {
     found = payment.names.count(name => sales.any(sale => sale.id == name))
     (payment.each is none and found > 1, payment.day, not payment.is_note, payment.id[..])
@@ -111,11 +118,15 @@ fn line_for(world: World, customer: Str) -> Line? {
   for payment in in_order {
     var left = payment.cents
     for name in payment.names {
-      left -= pay(edit cents, payment.each else left, cent => cent.invoice == name)
+      left -= pay(edit cents, payment.each else left, cent => cent.invoice == name, payment.is_note)
     }
 
     if payment.names.is_empty() { unnamed += left } else { unapplied += left }
+    money.push(Payment { ..payment, cents: if payment.is_note { left } else { payment.cents } })
   }
+
+  billed = cents.filter(cent => not cent.is_cancelled).map(cent => Cent { ..cent, is_paid: false })
+  slip = slippage(world, billed, money)
 
   cents = marked(world, cents, report_day)
   unnamed -= pay(edit cents, unnamed, cent => not cent.is_disputed)

@@ -1,6 +1,8 @@
-// The spec's three promises, tried on random books from the input files to the printed report.
+// The program's promises, tried on random books from the input files to the printed report.
 import random
-import ./worlds { Output, Query, World, any_query, any_sale, any_world, report_day }
+import ./worlds {
+  Output, Payment, Query, Sale, World, any_day, any_query, any_sale, any_world, report_day,
+}
 
 fn Output.row_of(self, customer: Str) -> List<Text>? {
   @rows.first_where(row => row[0] == customer)
@@ -81,6 +83,63 @@ test "an invoice that's wholly disputed ranks no higher than one never sent" (se
   expect after.place_of(sale.customer) >= before.place_of(sale.customer)
   added = if sale.day <= report_day { sale.cents } else { 0 }
   expect after.balance_of(sale.customer) == before.balance_of(sale.customer) + Money.units(added)
+}
+
+// A credit note that names just this sale, on any day up to the report.
+fn note_for(edit rng: random.Rng, id: Str, sale: Sale, cents: Int) -> Payment {
+  day = min(any_day(edit rng), report_day)
+  Payment { is_note: true, id, customer: sale.customer, day, cents, names: [sale.id], each: none }
+}
+
+test "an invoice that credit notes cancel is as if it had never been sent" (seed: u64) {
+  var rng = random.new(seed)
+  var never_sent = any_world(edit rng), cancelled = copy never_sent
+  var sale = any_sale(edit rng, "new")
+  sale.day = min(sale.day, report_day)
+  cancelled.sales.push(sale)
+  for _ in 0..rng.below(3) {
+    cancelled.queries.push(Query { ..any_query(edit rng, []), invoice: sale.id })
+  }
+
+  others = never_sent.sales.filter(other => other.customer == sale.customer)
+  var left = sale.cents
+  for n in reverse 0..1 + rng.below(3) {
+    cents = if n == 0 { left } else { rng.below(left + 1) }
+    left -= cents
+    note = note_for(edit rng, "N{n}", sale, cents)
+
+    // Some notes give as much again to another invoice, which gets it in both sets of books.
+    if rng.below(3) == 0 and rng.choice(others) is some(other) {
+      never_sent.payments.push(Payment { ..note, names: [other.id] })
+      cancelled.payments.push(Payment {
+        ..note,
+        cents: cents * 2,
+        names: [sale.id, other.id],
+        each: cents,
+      })
+    } else {
+      cancelled.payments.push(note)
+    }
+  }
+
+  (expected, actual) = (never_sent.output(), cancelled.output())
+  expect actual.text == expected.text
+  expect actual.rows == expected.rows
+}
+
+test "a wholly disputed invoice that's partly credited ranks no higher either" (seed: u64) {
+  var rng = random.new(seed)
+  var world = any_world(edit rng)
+  before = world.output()
+  var sale = any_sale(edit rng, "new")
+  sale.day = min(sale.day, report_day)
+  world.sales.push(sale)
+  world.queries.push(Query { invoice: "new", opened: report_day, closed: none, cents: none })
+  cents = rng.below(sale.cents + 1)
+  world.payments.push(note_for(edit rng, "N", sale, cents))
+  after = world.output()
+  expect after.priority_of(sale.customer) <= before.priority_of(sale.customer)
+  expect after.place_of(sale.customer) >= before.place_of(sale.customer)
 }
 
 test "the order of the rows doesn't matter" (seed: u64) {

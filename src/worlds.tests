@@ -48,7 +48,7 @@ pub data World { sales: List<Sale> = [], payments: List<Payment> = [], queries: 
 pub fn pick<T: Copy>(edit rng: Rng, choices: [T]) -> T { choices[rng.below(choices.size)] }
 
 // Some records are dated after the report, and many are on it or a day away.
-fn any_day(edit rng: Rng) -> Int {
+pub fn any_day(edit rng: Rng) -> Int {
   if rng.below(8) == 0 { report_day - 1 + rng.below(3) } else { rng.below(report_day + 30) }
 }
 
