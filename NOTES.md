@@ -2,6 +2,7 @@
 
 ## Open questions about the spec
 
+- **Does rule 7 cover a credit note that lists the cancelled invoice with others, and gives no amounts?** Not always. A note for `X;A` can choose between invoices, so it's applied later than a note for `A` alone would be. X still never falls due, but the rest of the note may reach different installments of A, or stay unapplied. Changing that order would change the aged table. A note with amounts, as in `X=50.00;A=300.00`, is covered.
 - **Should money that names no invoice pay a disputed amount, if that's the oldest?** It passes over it, and pays it only when nothing else is owed. Otherwise the customer would be chased for the same sum on a newer invoice.
 - **Is "oldest" by invoice date or by due date?** By due date, so that an installment that isn't due yet is never paid ahead of an overdue invoice.
 - **What happens to money that's left after the invoices it names?** It stays as unapplied credit, and is taken off the amount to chase.
@@ -16,6 +17,7 @@
 4. An invoice's installments add up to the invoice, and none falls due before it was issued.
 5. Money goes to the invoices that it names, or to the oldest when it names none.
 6. Nobody is chased for money that isn't late, is in dispute, or is covered by their own credit.
+7. An invoice that no receipt names, and that credit notes naming it cancel exactly, leaves the aged table and the chase list as if it had never been sent, disputed or not.
 
 ## Other rules
 
@@ -31,6 +33,8 @@
 - Invoice numbers are unique. Receipt and credit note numbers are unique for each customer. A repeat is refused.
 - Customers, invoices and terms are matched exactly, apart from spaces around them. A misspelled customer shows as a line of its own.
 - A customer who owes nothing and has no credit is left out. The aged table is in order of name, and so are ties on the chase list.
-- Slippage treats the account as a running total, so it ignores which invoices were named, and counts a credit note as a payment on its date. It's in whole days, and is 0 unless something fell due in both periods.
+- Slippage treats the account as a running total, so it ignores which invoices a receipt named. It's in whole days, and is 0 unless something fell due in both periods.
+- For slippage, what the report applies from a credit note to an invoice that it names was never billed, whatever the note's date. It comes off the earliest installments that money applied before the note left unpaid, and disputes hold the earliest of what remains.
+- A credit note that names no invoice, and any part of one that stays unapplied, count for slippage as payments on the note's date.
 - A disputed amount counts as on time in the recent period until its dispute is closed. In the earlier period it can only make the customer look slower, so disputes may understate slippage but never add to it.
 - In the CSV report, a name that a spreadsheet would run as a formula gets a leading apostrophe.

@@ -1,7 +1,7 @@
 // Works out what one customer owes on a day, and how late it is.
 import ./account { Account, Invoice, adds_disputes, due_in, unsettled_in }
-import ./money { Amount, Money }
-import ./remittance { Leftover, Remitted }
+import ./money { Amount, Money, draw }
+import ./remittance { Leftover, Reduction, Remitted }
 import ./terms { Day, Installment }
 
 part proofs/aging
@@ -43,7 +43,8 @@ pub data Aging {
   day: Day,
   debts: List<Debt>,  // oldest first
   leftovers: List<Leftover>,
-  on_account: Amount,  // money that names no invoice, and found nothing left to pay
+  on_account: Amount,           // money that names no invoice, and found nothing left to pay
+  reductions: List<Reduction>,  // what credit notes took off the invoices that they name
 }
 
 pub fn Aging.in_band(self, band: Band) -> Money {
@@ -70,6 +71,7 @@ pub fn age(account: Account, day: Day) -> Aging {
     == account.exact_balance()
   claim apply_named(account) returns _
   claim chase_in(result) == chase_for(account.invoices, apply_named(account), day)
+  claim result.reductions == apply_named(account).reductions
 
   settle(account.invoices, apply_named(account), day)
 }
@@ -98,6 +100,7 @@ fn settle(invoices: [Invoice], remitted: Remitted, day: Day) -> Aging {
   }
 
   claim result.day == day and result.leftovers == remitted.leftovers
+  claim result.reductions == remitted.reductions
   claim owed_in(result.debts) - result.on_account == remitted.owed.sum() - remitted.on_account
   claim max(overdue_in(result.debts, day) - result.on_account, 0)
     == max(overdue_on(invoices, remitted.owed, day, invoices.size) - remitted.on_account, 0)
@@ -115,7 +118,7 @@ fn settle(invoices: [Invoice], remitted: Remitted, day: Day) -> Aging {
   // a newer invoice.
   spare = pay_undisputed(edit debts, remitted.on_account)
   on_account = pay_disputed(edit debts, spare)
-  Aging { day, debts, leftovers: remitted.leftovers, on_account }
+  Aging { day, debts, leftovers: remitted.leftovers, on_account, reductions: remitted.reductions }
 }
 
 // Money that names an invoice pays its earliest installments, and a dispute holds the earliest of
@@ -184,11 +187,4 @@ fn pay_disputed(edit debts: List<Debt>, money: Amount) -> Amount {
   var left: Amount = money
   for edit debt in debts { debt.disputed -= draw(edit left, debt.disputed) }
   left
-}
-
-// Takes what's wanted from a fund, or all that it has, and returns how much that was.
-fn draw(edit fund: Amount, wanted: Amount) -> Amount {
-  taken = min(fund, wanted)
-  fund -= taken
-  taken
 }

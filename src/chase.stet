@@ -2,6 +2,7 @@
 import ./account { Account, adds_disputes }
 import ./aging
 import ./habits
+import ./history { History }
 import ./money { Amount, Money }
 import ./standing { Standing, assess }
 import ./terms { Day }
@@ -49,7 +50,7 @@ pub proof fn disputes_never_raise_a_place(before: Account, after: Account, day: 
   require before.customer == after.customer, before.credits == after.credits
   require adds_disputes(before.invoices, after.invoices)
   claim if assess(before, day) returns was and assess(after, day) returns now {
-    now.balance == was.balance and now.to_chase <= was.to_chase
+    now.balance == was.balance and now.to_chase <= was.to_chase and now.slippage <= was.slippage
   }
 
   claim if assess(before, day) returns was and assess(after, day) returns now {
@@ -59,7 +60,14 @@ pub proof fn disputes_never_raise_a_place(before: Account, after: Account, day: 
   }
 
   aging.disputes_never_add_to_chase(before, after, day)
-  habits.disputes_never_add_slippage(before, after, day)
+  if aging.age(before, day) returns aged {
+    history.disputes_carry_over(before, after, aged.reductions)
+    if History(before, aged.reductions) returns was
+        and History(after, aged.reductions) returns now {
+      habits.disputes_never_add_slippage(was, now, day)
+    }
+  }
+
   if assess(before, day) returns was and assess(after, day) returns now {
     prove now.to_chase.units * (days_to_double + min(now.slippage, days_to_double))
       <= was.to_chase.units * (days_to_double + min(was.slippage, days_to_double))

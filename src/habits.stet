@@ -3,7 +3,8 @@
 // The account is treated as a running total: on each day, it's behind by whatever has fallen due
 // and isn't covered by the money so far. So a customer who has stopped paying shows up too, and it
 // doesn't matter which invoices a receipt named.
-import ./account { Account, Invoice, adds_disputes, due_in, unsettled_in }
+import ./account { Invoice, adds_disputes, due_in, unsettled_in }
+import ./history { History }
 import ./money { Money }
 import ./terms { Day }
 
@@ -15,46 +16,46 @@ type Disputes = counted | excused
 
 // How many days later the customer paid what fell due in the last 90 days than what fell due in the
 // 90 before. It's 0 if they're no slower, or if there's nothing to compare.
-pub fn slippage(account: Account, day: Day) -> Size {
-  claim result == slippage_in(account, day)
+pub fn slippage(history: History, day: Day) -> Size {
+  claim result == slippage_in(history, day)
 
   // Leaving disputes out of both averages isn't safe. It could make the earlier period look better,
   // and so the customer look worse. Instead a disputed amount adds weight but no days to the recent
   // average, and days but no weight to the earlier one.
   start = day - period_days
-  recent = average_days_late(account, start, days: :excused, weight: :counted) else return 0
+  recent = average_days_late(history, start, days: :excused, weight: :counted) else return 0
   earlier =
-    average_days_late(account, start - period_days, days: :counted, weight: :excused) else return 0
+    average_days_late(history, start - period_days, days: :counted, weight: :excused) else return 0
   max(recent - earlier, 0)
 }
 
 // The whole days that the average cent was late, of those that fell due in the period. Days after
 // the period don't count, so that an earlier one is measured just as the latest is.
-fn average_days_late(account: Account, start: Int, days: Disputes, weight: Disputes) -> Int? {
-  claim (result is none) == (weight_in(account.invoices, start, weight) == 0)
-  claim if result is some(late) { late == average_in(account, start, days, weight) }
+fn average_days_late(history: History, start: Int, days: Disputes, weight: Disputes) -> Int? {
+  claim (result is none) == (weight_in(history.invoices, start, weight) == 0)
+  claim if result is some(late) { late == average_in(history, start, days, weight) }
 
   end = start + period_days
-  fell_due = due_in_period(account.invoices, start, end - 1, start, weight)
+  fell_due = due_in_period(history.invoices, start, end - 1, start, weight)
   if fell_due == 0 { return none }
 
   var cent_days = 0
   for day in start..end {
-    invariant cent_days == cent_days_in(account, start, day, days)
+    invariant cent_days == cent_days_in(history, start, day, days)
 
-    cent_days += behind_on(account, start, day, days).units
+    cent_days += behind_on(history, start, day, days).units
   }
 
   cent_days / fell_due.units
 }
 
 // How much of what fell due since `start` was still unpaid at the end of `day`.
-fn behind_on(account: Account, start: Int, day: Int, disputes: Disputes) -> Money {
-  claim result == behind_in(account, start, day, disputes)
+fn behind_on(history: History, start: Int, day: Int, disputes: Disputes) -> Money {
+  claim result == behind_in(history, start, day, disputes)
 
-  due = account.invoices.sum(invoice => due_by(invoice, day, held(invoice, day, disputes)))
-  paid = account.credits.sum(credit => if credit.date <= day { credit.amount } else { 0 })
-  max(min(due - paid, due_in_period(account.invoices, start, day, day, disputes)), 0)
+  due = history.invoices.sum(invoice => due_by(invoice, day, held(invoice, day, disputes)))
+  paid = history.payments.sum(payment => if payment.date <= day { payment.amount } else { 0 })
+  max(min(due - paid, due_in_period(history.invoices, start, day, day, disputes)), 0)
 }
 
 // What fell due from `first` to `last`, less anything that's excused on `day`.

@@ -1,4 +1,6 @@
+import ./account { Account }
 import ./helpers { invoice, unnamed, with_dispute }
+import ./standing
 
 // The report date is day 180, so the earlier period is days 0 to 89, and the recent one 90 to 179.
 // Each bill is for 100, and gives the day that it's due and the day that it's paid, if it is.
@@ -12,51 +14,53 @@ fn payer(bills: [(Day, Day?)]) -> Account {
   account
 }
 
+fn slippage_of(account: Account) -> Size { standing.assess(account, 180).slippage }
+
 test "slippage is how much later the customer has become" {
-  expect slippage(payer([(10, 15), (100, 125)]), 180) == 20
-  expect slippage(payer([(10, 5), (100, 101)]), 180) == 1
+  expect slippage_of(payer([(10, 15), (100, 125)])) == 20
+  expect slippage_of(payer([(10, 5), (100, 101)])) == 1
 }
 
 test "a steady payer isn't slipping, however late, and nor is one who's improving" {
-  expect slippage(payer([(10, 50), (100, 140)]), 180) == 0
-  expect slippage(payer([(70, 110), (160, none)]), 180) == 0
-  expect slippage(payer([(10, 50), (100, 100)]), 180) == 0
+  expect slippage_of(payer([(10, 50), (100, 140)])) == 0
+  expect slippage_of(payer([(70, 110), (160, none)])) == 0
+  expect slippage_of(payer([(10, 50), (100, 100)])) == 0
 }
 
 test "a customer who stops paying is slipping" {
-  expect slippage(payer([(10, 10), (150, none)]), 180) == 30
+  expect slippage_of(payer([(10, 10), (150, none)])) == 30
 }
 
 test "a large payment counts for more than a small one" {
   var account = payer([(10, 10), (150, none)])
   account.invoices.push(invoice("big", 0, [(100, 900)]))
   account.credits.push(unnamed(100, 900))
-  expect slippage(account, 180) == 3
+  expect slippage_of(account) == 3
 }
 
 test "both periods need something that fell due" {
-  expect slippage(payer([]), 180) == 0
-  expect slippage(payer([(-1, -1), (90, none)]), 180) == 0
-  expect slippage(payer([(0, 0), (90, none)]), 180) == 90
-  expect slippage(payer([(89, 89), (179, none)]), 180) == 1
-  expect slippage(payer([(89, 89), (180, none)]), 180) == 0
+  expect slippage_of(payer([])) == 0
+  expect slippage_of(payer([(-1, -1), (90, none)])) == 0
+  expect slippage_of(payer([(0, 0), (90, none)])) == 90
+  expect slippage_of(payer([(89, 89), (179, none)])) == 1
+  expect slippage_of(payer([(89, 89), (180, none)])) == 0
 }
 
 test "an amount isn't late until its dispute is settled" {
   var account = payer([(10, 10), (100, 165)])
-  expect slippage(account, 180) == 65
+  expect slippage_of(account) == 65
   account.invoices[1] = with_dispute(account.invoices[1], 100, closed: 160)
-  expect slippage(account, 180) == 5
+  expect slippage_of(account) == 5
 }
 
 test "disputing an old late invoice doesn't make the past look better" {
   var account = payer([(10, 10), (20, 60), (100, 120)])
   account.invoices[1] = with_dispute(account.invoices[1], 100)
-  expect slippage(account, 180) == 0
+  expect slippage_of(account) == 0
 }
 
 test "nor does a large disputed invoice that fell due at the end of the earlier period" {
   var account = payer([(10, 30), (100, 120)])
   account.invoices.push(with_dispute(invoice("big", 0, [(89, 9000)]), 9000))
-  expect slippage(account, 180) == 0
+  expect slippage_of(account) == 0
 }

@@ -16,6 +16,13 @@ fn is_digits(text: Str) -> Bool {
   not text.is_empty() and text.bytes.all(byte => byte.is_digit())
 }
 
+// Takes what's wanted from a fund, or all that it has, and returns how much that was.
+pub fn draw(edit fund: Amount, wanted: Amount) -> Amount {
+  taken = min(fund, wanted)
+  fund -= taken
+  taken
+}
+
 test "an amount has up to two decimal places" {
   expect parse_amount("1250") == 1250.00
   expect parse_amount("0.5") == 0.50

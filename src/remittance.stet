@@ -1,14 +1,20 @@
 // Applies receipts and credit notes to the invoices that they name.
 import ./account { Credit, CreditKind, Target }
 import ./money { Amount, Money }
+import ./terms { Day }
 
 // The part of a credit that the invoices it names didn't need.
 pub data Leftover { kind: CreditKind, id: Text, amount: Amount }
 
+// What a credit note took off an invoice that it names. `invoice` is a position in the account's
+// invoices, and `owed_before` is what the money applied before the note had left of it.
+pub data Reduction { invoice: Size, date: Day, amount: Amount, owed_before: Amount }
+
 pub data Remitted {
   owed: List<Amount>,  // what's left of each invoice
   leftovers: List<Leftover>,
-  on_account: Amount,  // the credits that name no invoice
+  on_account: Amount,           // the credits that name no invoice
+  reductions: List<Reduction>,  // in the order that they were applied
 }
 
 // `amounts` has the amount of each invoice in the account.
@@ -20,13 +26,14 @@ pub fn apply_named(amounts: [Amount], credits: [Credit]) -> Remitted {
   claim every at, amount in amounts { result.owed[at] <= amount }
 
   var owed = copy amounts, leftovers = List<Leftover>(), on_account: Amount = 0
+  var reductions = List<Reduction>()
   ordered = in_order_of_use(credits)
   for done, credit in ordered {
     invariant owed.sum() - leftovers.sum(left => left.amount) - on_account
       == amounts.sum() - ordered[..done].sum(used => used.amount)
 
     if credit.targets is some(targets) {
-      left = pay_targets(edit owed, targets, credit.amount)
+      left = pay_targets(edit owed, edit reductions, credit, targets)
       if left > 0 {
         leftovers.push(Leftover { kind: credit.kind, id: credit.id, amount: left })
       }
@@ -35,7 +42,7 @@ pub fn apply_named(amounts: [Amount], credits: [Credit]) -> Remitted {
     }
   }
 
-  Remitted { owed, leftovers, on_account }
+  Remitted { owed, leftovers, on_account, reductions }
 }
 
 // A credit that's free to choose among several invoices goes last, so that it fills the gaps that
@@ -49,8 +56,13 @@ fn has_choice(credit: Credit) -> Bool {
 }
 
 // Pays each target in turn, and returns the money that's left.
-fn pay_targets(edit owed: List<Amount>, targets: [Target], money: Amount) -> Amount {
-  claim owed.sum() - result == (old owed).sum() - money
+fn pay_targets(
+  edit owed: List<Amount>,
+  edit reductions: List<Reduction>,
+  credit: Credit,
+  targets: [Target],
+) -> Amount {
+  claim owed.sum() - result == (old owed).sum() - credit.amount
   claim owed.size == (old owed).size
   claim every at, before in old owed { owed[at] <= before }
 
@@ -64,9 +76,19 @@ fn pay_targets(edit owed: List<Amount>, targets: [Target], money: Amount) -> Amo
     owed[target.invoice] <= max((old owed)[target.invoice] - target.limit, 0)
   }
 
-  var left = money
+  var left = credit.amount
   for target in targets {
-    payment = min(min(left, target.limit), owed[target.invoice])
+    owed_before = owed[target.invoice]
+    payment = min(min(left, target.limit), owed_before)
+    if credit.kind is :credit_note {
+      reductions.push(Reduction {
+        invoice: target.invoice,
+        date: credit.date,
+        amount: payment,
+        owed_before,
+      })
+    }
+
     owed[target.invoice] -= payment
     left -= payment
   }

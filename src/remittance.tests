@@ -6,7 +6,7 @@ fn up_to(invoice: Size, limit: Amount) -> Target { Target { invoice, limit } }
 
 test "a part payment goes to the invoice named, even if it isn't the oldest" {
   remitted = apply_named([100.00, 100.00], [receipt("R1", 1, 40, [up_to(1, 40)])])
-  expect remitted == Remitted { owed: [100, 60], leftovers: [], on_account: 0 }
+  expect remitted == Remitted { owed: [100, 60], leftovers: [], on_account: 0, reductions: [] }
 }
 
 test "several invoices are paid in the order that they're named" {
@@ -30,8 +30,9 @@ test "an overpayment is left over, and doesn't reach other invoices" {
 test "a receipt for two invoices makes room for a later credit note on one" {
   note = Credit { kind: :credit_note, id: "C1", date: 5, amount: 20, targets: [up_to(0, 20)] }
   credits = [receipt("R1", 1, 180, [up_to(0, 180), up_to(1, 180)]), note]
+  reduction = Reduction { invoice: 0, date: 5, amount: 20, owed_before: 100 }
   expect apply_named([100.00, 100.00], credits)
-    == Remitted { owed: [0, 0], leftovers: [], on_account: 0 }
+    == Remitted { owed: [0, 0], leftovers: [], on_account: 0, reductions: [reduction] }
 }
 
 test "only money that names nothing is put on account" {

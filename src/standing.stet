@@ -2,6 +2,7 @@
 import ./account { Account }
 import ./aging { Aging }
 import ./habits
+import ./history { History }
 import ./ledger { Ledger }
 import ./money { Amount, Money }
 import ./terms { Day }
@@ -12,12 +13,13 @@ pub data Standing { customer: Text, balance: Money, aging: Aging, to_chase: Amou
 pub fn assess(account: Account, day: Day) -> Standing {
   aged = aging.age(account, day)
   to_chase = aged.to_chase()
+  slippage = habits.slippage(History(account, aged.reductions), day)
   Standing {
     customer: account.customer,
     balance: account.balance(),
     aging: aged,
     to_chase,
-    slippage: habits.slippage(account, day),
+    slippage,
   }
 }
 

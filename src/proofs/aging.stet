@@ -79,6 +79,11 @@ pub proof fn disputes_never_add_to_chase(before: Account, after: Account, day: D
     chase_in(now) <= chase_in(was)
   }
 
+  // Nor do they change what the credit notes took off, which slippage relies on.
+  claim if age(before, day) returns was and age(after, day) returns now {
+    now.reductions == was.reductions
+  }
+
   if amounts_of(before.invoices) returns x and amounts_of(after.invoices) returns y { prove x == y }
   if apply_named(before) returns remitted and apply_named(after) returns again {
     prove remitted == again

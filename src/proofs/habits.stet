@@ -19,42 +19,42 @@ spec fn period_in(
   )
 }
 
-spec fn behind_in(account: Account, start: Int, day: Int, disputes: Disputes) -> Money {
-  due = account.invoices.sum(invoice => net_due(invoice, day, day, disputes))
-  paid = account.credits.sum(credit => if credit.date <= day { credit.amount } else { 0 })
-  max(min(due - paid, period_in(account.invoices, start, day, day, disputes)), 0)
+spec fn behind_in(history: History, start: Int, day: Int, disputes: Disputes) -> Money {
+  due = history.invoices.sum(invoice => net_due(invoice, day, day, disputes))
+  paid = history.payments.sum(payment => if payment.date <= day { payment.amount } else { 0 })
+  max(min(due - paid, period_in(history.invoices, start, day, day, disputes)), 0)
 }
 
-spec fn cent_days_in(account: Account, start: Int, end: Int, disputes: Disputes) -> Int {
+spec fn cent_days_in(history: History, start: Int, end: Int, disputes: Disputes) -> Int {
   decreases end - start
   claim result >= 0
 
   if end <= start { return 0 }
-  cent_days_in(account, start, end - 1, disputes)
-    + behind_in(account, start, end - 1, disputes).units
+  cent_days_in(history, start, end - 1, disputes)
+    + behind_in(history, start, end - 1, disputes).units
 }
 
 spec fn weight_in(invoices: [Invoice], start: Int, disputes: Disputes) -> Int {
   period_in(invoices, start, start + period_days - 1, start, disputes).units
 }
 
-spec fn average_in(account: Account, start: Int, days: Disputes, weight: Disputes) -> Int {
-  cents = weight_in(account.invoices, start, weight)
+spec fn average_in(history: History, start: Int, days: Disputes, weight: Disputes) -> Int {
+  cents = weight_in(history.invoices, start, weight)
   if cents == 0 {
     0
   } else {
-    cent_days_in(account, start, start + period_days, days) / cents
+    cent_days_in(history, start, start + period_days, days) / cents
   }
 }
 
-spec fn slippage_in(account: Account, day: Int) -> Int {
+spec fn slippage_in(history: History, day: Int) -> Int {
   recent = day - period_days
   earlier = recent - period_days
-  if weight_in(account.invoices, recent, :counted) == 0 { return 0 }
-  if weight_in(account.invoices, earlier, :excused) == 0 { return 0 }
+  if weight_in(history.invoices, recent, :counted) == 0 { return 0 }
+  if weight_in(history.invoices, earlier, :excused) == 0 { return 0 }
   max(
-    average_in(account, recent, :excused, :counted)
-      - average_in(account, earlier, :counted, :excused),
+    average_in(history, recent, :excused, :counted)
+      - average_in(history, earlier, :counted, :excused),
     0,
   )
 }
@@ -92,13 +92,13 @@ proof fn period_is_eased(
 }
 
 proof fn cent_days_are_eased(
-  before: Account,
-  after: Account,
+  before: History,
+  after: History,
   start: Int,
   end: Int,
   disputes: Disputes,
 ) {
-  require adds_disputes(before.invoices, after.invoices), before.credits == after.credits
+  require adds_disputes(before.invoices, after.invoices), before.payments == after.payments
   decreases end - start
   claim is_eased(
     cent_days_in(before, start, end, disputes),
@@ -116,8 +116,8 @@ proof fn quotient_falls(top: Int, bottom: Int, lower_top: Int, higher_bottom: In
   claim lower_top / higher_bottom <= top / bottom
 }
 
-pub proof fn disputes_never_add_slippage(before: Account, after: Account, day: Day) {
-  require adds_disputes(before.invoices, after.invoices), before.credits == after.credits
+pub proof fn disputes_never_add_slippage(before: History, after: History, day: Day) {
+  require adds_disputes(before.invoices, after.invoices), before.payments == after.payments
   claim if slippage(before, day) returns was and slippage(after, day) returns now { now <= was }
 
   recent = day - period_days
