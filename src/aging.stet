@@ -1,5 +1,5 @@
 // Works out what one customer owes on a day, and how late it is.
-import ./account { Account, Invoice, adds_disputes, due_in, unsettled_in }
+import ./account { Account, Invoice, adds_disputes, due_in, total_of, unsettled_in }
 import ./money { Amount, Money, draw }
 import ./remittance { Leftover, Reduction, Remitted }
 import ./terms { Day, Installment }

@@ -9,6 +9,17 @@ pub data Leftover { kind: CreditKind, id: Text, amount: Amount }
 // What a credit note took off an invoice that it names. `invoice` is a position in the account's
 // invoices, and `owed_before` is what the money applied before the note had left of it.
 pub data Reduction { invoice: Size, date: Day, amount: Amount, owed_before: Amount }
+  where amount <= owed_before
+
+pub spec fn taken_off(reductions: [Reduction], invoice: Int) -> Money {
+  reductions.sum(reduction => if reduction.invoice == invoice { reduction.amount } else { 0 })
+}
+
+pub spec fn is_receipt_for(credit: Credit, invoice: Int) -> Bool {
+  credit.kind is :receipt
+    and credit.targets is some(targets)
+    and targets.any(target => target.invoice == invoice)
+}
 
 pub data Remitted {
   owed: List<Amount>,  // what's left of each invoice
@@ -25,12 +36,22 @@ pub fn apply_named(amounts: [Amount], credits: [Credit]) -> Remitted {
   claim result.owed.size == amounts.size
   claim every at, amount in amounts { result.owed[at] <= amount }
 
+  // All that comes off an invoice is a reduction, unless a receipt names it.
+  claim every at, amount in amounts {
+    result.owed[at] + taken_off(result.reductions, at) == amount
+      or credits.any(credit => is_receipt_for(credit, at))
+  }
+
   var owed = copy amounts, leftovers = List<Leftover>(), on_account: Amount = 0
   var reductions = List<Reduction>()
   ordered = in_order_of_use(credits)
   for done, credit in ordered {
     invariant owed.sum() - leftovers.sum(left => left.amount) - on_account
       == amounts.sum() - ordered[..done].sum(used => used.amount)
+    invariant every at, amount in amounts {
+      owed[at] + taken_off(reductions, at) == amount
+        or credits.any(other => is_receipt_for(other, at))
+    }
 
     if credit.targets is some(targets) {
       left = pay_targets(edit owed, edit reductions, credit, targets)
@@ -65,6 +86,12 @@ fn pay_targets(
   claim owed.sum() - result == (old owed).sum() - credit.amount
   claim owed.size == (old owed).size
   claim every at, before in old owed { owed[at] <= before }
+
+  // What a credit note pays is recorded as reductions, and what a receipt pays isn't.
+  claim every at, before in old owed {
+    taken_off(reductions, at) - taken_off(old reductions, at)
+      == if credit.kind is :credit_note { before - owed[at] } else { 0 }
+  }
 
   // An invoice that isn't named gets nothing.
   claim every at, before in old owed {

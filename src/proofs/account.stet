@@ -16,6 +16,8 @@ pub spec fn Invoice.has_nothing_after(self, day: Day) -> Bool {
     and every dispute in @disputes { dispute.opened <= day and (dispute.closed else day) <= day }
 }
 
+pub spec fn total_of(parts: [Installment]) -> Money { parts.sum(part => part.amount) }
+
 pub spec fn due_in(parts: [Installment], day: Int) -> Money {
   parts.sum(part => if part.due <= day { part.amount } else { 0 })
 }

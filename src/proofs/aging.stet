@@ -36,8 +36,6 @@ pub proof fn bands_reconcile(account: Account, day: Day) {
   }
 }
 
-spec fn total_of(parts: [Installment]) -> Money { parts.sum(part => part.amount) }
-
 spec fn overdue_in(debts: [Debt], day: Int) -> Money {
   debts.sum(debt => if debt.due < day { debt.undisputed } else { 0 })
 }
