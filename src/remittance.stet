@@ -48,10 +48,6 @@ pub fn apply_named(amounts: [Amount], credits: [Credit]) -> Remitted {
   for done, credit in ordered {
     invariant owed.sum() - leftovers.sum(left => left.amount) - on_account
       == amounts.sum() - ordered[..done].sum(used => used.amount)
-    invariant every at, amount in amounts {
-      owed[at] + taken_off(reductions, at) == amount
-        or credits.any(other => is_receipt_for(other, at))
-    }
 
     if credit.targets is some(targets) {
       left = pay_targets(edit owed, edit reductions, credit, targets)

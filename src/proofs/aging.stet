@@ -29,9 +29,11 @@ pub proof fn bands_reconcile(account: Account, day: Day) {
   }
 
   if age(account, day) returns aging {
-    // The debts reconcile, and the bands only divide them up.
+    // The debts reconcile.
     prove owed_in(aging.debts) - aging.leftovers.sum(left => left.amount) - aging.on_account
       == account.exact_balance()
+
+    // The bands only divide them up.
     each_debt_is_in_one_band(aging.debts, day)
   }
 }

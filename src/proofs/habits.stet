@@ -88,6 +88,8 @@ proof fn period_is_eased(
   end = before.size - 1
   period_is_eased(before[..end], after[..end], first, last, day, disputes)
   account.more_disputes_hold_more(before, after, day)
+
+  // What has fallen due only grows, so excusing more can only shrink the period's share.
   prove 0 <= due_in(before[end].installments, first - 1) <= due_in(before[end].installments, last)
 }
 

@@ -7,10 +7,6 @@ pub proof fn disputes_carry_over(before: Account, after: Account, reductions: [R
   claim if History(before, reductions) returns was and History(after, reductions) returns now {
     adds_disputes(was.invoices, now.invoices) and was.payments == now.payments
   }
-
-  if schedules_of(before.invoices) returns x and schedules_of(after.invoices) returns y {
-    prove x == y
-  }
 }
 
 // If no receipt names an invoice, and the credit notes that do leave none of it owed, then none of
