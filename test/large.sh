@@ -31,6 +31,10 @@ write_books() {
         } else if (n % 13 == 0) {
           print "I" n "," paid ",," > "disputes.csv"
         }
+        if (n % 5 == 0) {
+          print "N" n "," who "," paid "," money(500) ",I" n > "credit_notes.csv"
+          balance -= 500
+        }
       }
       printf "%.0f\n", balance > "expected"
     }'
