@@ -3,11 +3,6 @@
 ## Open questions about the spec
 
 - **Does rule 7 cover a credit note that lists the cancelled invoice with others, and gives no amounts?** Not always. A note for `X;A` can choose between invoices, so it's applied later than a note for `A` alone would be. X still never falls due, but the rest of the note may reach different installments of A, or stay unapplied. Changing that order would change the aged table. A note with amounts, as in `X=50.00;A=300.00`, is covered.
-- **Should money that names no invoice pay a disputed amount, if that's the oldest?** It passes over it, and pays it only when nothing else is owed. Otherwise the customer would be chased for the same sum on a newer invoice.
-- **Is "oldest" by invoice date or by due date?** By due date, so that an installment that isn't due yet is never paid ahead of an overdue invoice.
-- **What happens to money that's left after the invoices it names?** It stays as unapplied credit, and is taken off the amount to chase.
-- **How much should worsening habits weigh against the overdue amount?** Each day of slippage adds a thirtieth to the amount, up to double.
-- **Are there refunds or bounced payments?** The spec names none, so negative amounts are refused. Enter one as an invoice that's due at once.
 
 ## Rules that must always hold
 
@@ -15,7 +10,7 @@
 2. Nothing dated after the report date affects the report.
 3. A disputed amount stays in the balance, but never raises a customer's place on the chase list.
 4. An invoice's installments add up to the invoice, and none falls due before it was issued.
-5. Money goes to the invoices that it names, or to the oldest when it names none.
+5. Money goes to the invoices that it names, or to the oldest when it names none, with disputed amounts last.
 6. Nobody is chased for money that isn't late, is in dispute, or is covered by their own credit.
 7. An invoice that no receipt names, and that credit notes naming it cancel exactly, leaves the aged table and the chase list as if it had never been sent, disputed or not.
 
@@ -28,13 +23,18 @@
 - When installments don't divide evenly, the odd cents go to those that were rounded down most, and on a tie to the earlier row of terms.csv.
 - Money that names an invoice pays its earliest installments. A dispute holds the earliest of what's left, and never more than that. Several disputes on one invoice add up.
 - Money that names invoices is applied before money that doesn't, whatever their dates. Among the former, what can choose between invoices goes last, and otherwise the order is by date, credit notes before receipts, and then by number.
+- Money that's left after the invoices it names stays as unapplied credit, and is taken off the amount to chase.
+- Money that names no invoice passes over a disputed amount, and pays it only when nothing else is owed.
+- "Oldest" goes by due date, so an installment that isn't due yet is never paid ahead of an overdue invoice.
 - Debts that fall due on the same day are paid in order of invoice date, and then of invoice number, as text.
 - Naming an invoice that's unknown, later than the report date or another customer's gives a warning on standard error. The money goes to the other invoices that it names, or stays unapplied. A dispute on an unknown or later invoice is ignored, with a warning.
 - Invoice numbers are unique. Receipt and credit note numbers are unique for each customer. A repeat is refused.
+- There are no refunds or bounced payments, and negative amounts are refused. Enter one as an invoice that's due at once.
 - Customers, invoices and terms are matched exactly, apart from spaces around them. A misspelled customer shows as a line of its own.
 - A customer who owes nothing and has no credit is left out. The aged table is in order of name, and so are ties on the chase list.
 - Slippage treats the account as a running total, so it ignores which invoices a receipt named. It's in whole days, and is 0 unless something fell due in both periods.
 - For slippage, what the report applies from a credit note to an invoice that it names was never billed, whatever the note's date. It comes off the earliest installments that money applied before the note left unpaid, and disputes hold the earliest of what remains.
 - A credit note that names no invoice, and any part of one that stays unapplied, count for slippage as payments on the note's date.
 - A disputed amount counts as on time in the recent period until its dispute is closed. In the earlier period it can only make the customer look slower, so disputes may understate slippage but never add to it.
+- Each day of slippage adds a thirtieth of the amount to chase to a customer's priority, up to double.
 - In the CSV report, a name that a spreadsheet would run as a formula gets a leading apostrophe.
