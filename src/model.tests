@@ -1,6 +1,6 @@
 // A slow model that follows every cent separately, and shares no logic with the program.
 import random
-import ./worlds { Payment, Sale, World, any_world, date_of, in_cents, report_day }
+import ./worlds { Payment, Sale, World, any_world, date_of, in_cents }
 
 data Cent {
   invoice: Text,
@@ -17,6 +17,13 @@ fn month_end(from: Int) -> Int {
   day
 }
 
+// The same day of a later month, or that month's last day if it's too short.
+fn months_on(from: Int, months: Int) -> Int {
+  var first = from
+  for _ in 0..months { first = month_end(first) + 1 }
+  min(first + date_of(from).day - 1, month_end(first))
+}
+
 // The sale's cents, earliest due first.
 fn cents_of(sale: Sale) -> List<Cent> {
   var dues = List<Int>()
@@ -24,11 +31,17 @@ fn cents_of(sale: Sale) -> List<Cent> {
     dues.push(match sale.terms {
       :now => sale.day
       :net30 => sale.day + 30
+      :month => months_on(sale.day, 1)
+      :months_and_days => months_on(sale.day, 2) + 10
       :eom => month_end(sale.day) + 10
       :eom_next => month_end(month_end(sale.day) + 1)
+      :eom_next_and_days => month_end(month_end(sale.day) + 1) + 15
       :net_eom => month_end(sale.day + 20)
+      :net_eom_month => month_end(months_on(sale.day, 1) + 2)
       :thirds => sale.day + 30 * (1 + n % 3)
+      :monthly => months_on(sale.day, 1 + n % 3)
       :deposit => if n % 4 == 1 { sale.day } else { sale.day + 45 }
+      :crossing => if n % 2 == 0 { sale.day + 15 } else { month_end(sale.day) }
     })
   }
 
@@ -39,7 +52,9 @@ fn in_dispute(world: World, invoice: Str, day: Int) -> Int {
   whole = world.sales.filter(sale => sale.id == invoice).sum(sale => sale.cents)
   world.queries
     .filter(query => {
-      query.invoice == invoice and query.opened <= report_day and (query.closed else day + 1) > day
+      query.invoice == invoice
+        and query.opened <= world.report_day
+        and (query.closed else day + 1) > day
     })
     .sum(query => query.cents else whole)
 }
@@ -93,10 +108,10 @@ fn cent_days_late(
 }
 
 fn slippage(world: World, cents: [Cent], payments: [Payment]) -> Int {
-  (first, second) = (report_day - 180, report_day - 90)
+  (first, second) = (world.report_day - 180, world.report_day - 90)
   earlier =
     marked(world, cents, first).count(cent => first <= cent.due < second and not cent.is_disputed)
-  recent = cents.count(cent => second <= cent.due < report_day)
+  recent = cents.count(cent => second <= cent.due < world.report_day)
   if earlier == 0 or recent == 0 { return 0 }
   was = cent_days_late(world, cents, payments, first, excuse: false) / earlier
   max(cent_days_late(world, cents, payments, second, excuse: true) / recent - was, 0)
@@ -105,8 +120,9 @@ fn slippage(world: World, cents: [Cent], payments: [Payment]) -> Int {
 data Line { cells: List<Text>, priority: Int }
 
 fn line_for(world: World, customer: Str) -> Line? {
-  sales = world.sales.filter(sale => sale.customer == customer and sale.day <= report_day)
-  payments = world.payments.filter(paid => paid.customer == customer and paid.day <= report_day)
+  sales = world.sales.filter(sale => sale.customer == customer and sale.day <= world.report_day)
+  payments =
+    world.payments.filter(paid => paid.customer == customer and paid.day <= world.report_day)
   var cents = sales.flat_map(cents_of).sorted_by(cent => (cent.due, cent.issued, cent.invoice[..]))
 
   var unapplied = 0, unnamed = 0, money = List<Payment>()
@@ -128,17 +144,18 @@ fn line_for(world: World, customer: Str) -> Line? {
   billed = cents.filter(cent => not cent.is_cancelled).map(cent => Cent { ..cent, is_paid: false })
   slip = slippage(world, billed, money)
 
-  cents = marked(world, cents, report_day)
+  cents = marked(world, cents, world.report_day)
   unnamed -= pay(edit cents, unnamed, cent => not cent.is_disputed)
   unapplied += unnamed - pay(edit cents, unnamed, _ => true)
   owed = cents.filter(cent => not cent.is_paid)
   if owed.is_empty() and unapplied == 0 { return none }
 
-  to_chase = max(owed.count(cent => cent.due < report_day and not cent.is_disputed) - unapplied, 0)
+  to_chase =
+    max(owed.count(cent => cent.due < world.report_day and not cent.is_disputed) - unapplied, 0)
   priority = to_chase + to_chase * min(slip, 30) / 30
   var row: List<Text> = [customer]
   for (low, high) in [(-999, 0), (1, 30), (31, 60), (61, 90), (91, 999)] {
-    row.push(in_cents(owed.count(cent => low <= report_day - cent.due <= high)))
+    row.push(in_cents(owed.count(cent => low <= world.report_day - cent.due <= high)))
   }
 
   figures = [unapplied, owed.size - unapplied, owed.count(cent => cent.is_disputed), to_chase]

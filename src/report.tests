@@ -1,8 +1,6 @@
 // The program's promises, tried on random books from the input files to the printed report.
 import random
-import ./worlds {
-  Output, Payment, Query, Sale, World, any_day, any_query, any_sale, any_world, report_day,
-}
+import ./worlds { Output, Payment, Query, Sale, World, any_day, any_query, any_sale, any_world }
 
 fn Output.row_of(self, customer: Str) -> List<Text>? {
   @rows.first_where(row => row[0] == customer)
@@ -32,8 +30,9 @@ test "the printed bands, less unapplied credit, equal the balance" (seed: u64) {
   }
 
   for customer in worlds.customers {
-    sales = world.sales.filter(sale => sale.customer == customer and sale.day <= report_day)
-    payments = world.payments.filter(paid => paid.customer == customer and paid.day <= report_day)
+    sales = world.sales.filter(sale => sale.customer == customer and sale.day <= world.report_day)
+    payments =
+      world.payments.filter(paid => paid.customer == customer and paid.day <= world.report_day)
     expect output.balance_of(customer).units
       == sales.sum(sale => sale.cents) - payments.sum(paid => paid.cents)
   }
@@ -43,11 +42,12 @@ test "deleting everything after the report date changes nothing" (seed: u64) {
   var rng = random.new(seed)
   world = any_world(edit rng)
   known = World {
-    sales: world.sales.filter(sale => sale.day <= report_day),
-    payments: world.payments.filter(payment => payment.day <= report_day),
-    queries: world.queries.filter(query => query.opened <= report_day).map(query => Query {
+    ..world,
+    sales: world.sales.filter(sale => sale.day <= world.report_day),
+    payments: world.payments.filter(payment => payment.day <= world.report_day),
+    queries: world.queries.filter(query => query.opened <= world.report_day).map(query => Query {
       ..query,
-      closed: if query.closed is some(day) and day <= report_day { day } else { none },
+      closed: if query.closed is some(day) and day <= world.report_day { day } else { none },
     }),
   }
 
@@ -58,7 +58,7 @@ test "another dispute changes no balance, and moves nobody's own place up" (seed
   var rng = random.new(seed)
   var world = any_world(edit rng)
   before = world.output()
-  query = any_query(edit rng, world.sales)
+  query = any_query(edit rng, world.sales, world.report_day)
   world.queries.push(query)
   after = world.output()
   for customer in worlds.customers {
@@ -75,30 +75,31 @@ test "an invoice that's wholly disputed ranks no higher than one never sent" (se
   var rng = random.new(seed)
   var world = any_world(edit rng)
   before = world.output()
-  sale = any_sale(edit rng, "new")
+  sale = any_sale(edit rng, "new", world.report_day)
   world.sales.push(sale)
-  world.queries.push(Query { invoice: "new", opened: report_day, closed: none, cents: none })
+  world.queries.push(Query { invoice: "new", opened: world.report_day, closed: none, cents: none })
   after = world.output()
   expect after.priority_of(sale.customer) <= before.priority_of(sale.customer)
   expect after.place_of(sale.customer) >= before.place_of(sale.customer)
-  added = if sale.day <= report_day { sale.cents } else { 0 }
+  added = if sale.day <= world.report_day { sale.cents } else { 0 }
   expect after.balance_of(sale.customer) == before.balance_of(sale.customer) + Money.units(added)
 }
 
 // A credit note that names just this sale, on any day up to the report.
-fn note_for(edit rng: random.Rng, id: Str, sale: Sale, cents: Int) -> Payment {
-  day = min(any_day(edit rng), report_day)
+fn note_for(edit rng: random.Rng, id: Str, sale: Sale, cents: Int, report_day: Int) -> Payment {
+  day = min(any_day(edit rng, report_day), report_day)
   Payment { is_note: true, id, customer: sale.customer, day, cents, names: [sale.id], each: none }
 }
 
 test "an invoice that credit notes cancel is as if it had never been sent" (seed: u64) {
   var rng = random.new(seed)
   var never_sent = any_world(edit rng), cancelled = copy never_sent
-  var sale = any_sale(edit rng, "new")
+  report_day = never_sent.report_day
+  var sale = any_sale(edit rng, "new", report_day)
   sale.day = min(sale.day, report_day)
   cancelled.sales.push(sale)
   for _ in 0..rng.below(3) {
-    cancelled.queries.push(Query { ..any_query(edit rng, []), invoice: sale.id })
+    cancelled.queries.push(Query { ..any_query(edit rng, [], report_day), invoice: sale.id })
   }
 
   others = never_sent.sales.filter(other => other.customer == sale.customer)
@@ -106,7 +107,7 @@ test "an invoice that credit notes cancel is as if it had never been sent" (seed
   for n in reverse 0..1 + rng.below(3) {
     cents = if n == 0 { left } else { rng.below(left + 1) }
     left -= cents
-    note = note_for(edit rng, "N{n}", sale, cents)
+    note = note_for(edit rng, "N{n}", sale, cents, report_day)
 
     // Some notes give as much again to another invoice, which gets it in both sets of books.
     if rng.below(3) == 0 and rng.choice(others) is some(other) {
@@ -131,12 +132,12 @@ test "a wholly disputed invoice that's partly credited ranks no higher either" (
   var rng = random.new(seed)
   var world = any_world(edit rng)
   before = world.output()
-  var sale = any_sale(edit rng, "new")
-  sale.day = min(sale.day, report_day)
+  var sale = any_sale(edit rng, "new", world.report_day)
+  sale.day = min(sale.day, world.report_day)
   world.sales.push(sale)
-  world.queries.push(Query { invoice: "new", opened: report_day, closed: none, cents: none })
+  world.queries.push(Query { invoice: "new", opened: world.report_day, closed: none, cents: none })
   cents = rng.below(sale.cents + 1)
-  world.payments.push(note_for(edit rng, "N", sale, cents))
+  world.payments.push(note_for(edit rng, "N", sale, cents, world.report_day))
   after = world.output()
   expect after.priority_of(sale.customer) <= before.priority_of(sale.customer)
   expect after.place_of(sale.customer) >= before.place_of(sale.customer)

@@ -10,22 +10,43 @@ import ./sheet { Sheet }
 import ./standing
 
 pub const customers: List<Text> = ["Ann", "Bob", "Cy"]
-pub const report_day = 240
 
-pub type Terms = now | net30 | eom | eom_next | net_eom | thirds | deposit
+pub type Terms =
+  | now
+  | net30
+  | month
+  | months_and_days
+  | eom
+  | eom_next
+  | eom_next_and_days
+  | net_eom
+  | net_eom_month
+  | thirds
+  | monthly
+  | deposit
+  | crossing  // two installments, either of which may come first
 
 const terms_file = """
   terms,rule,months,days,share
   now,net,,,
   net30,net,,30,
+  month,net,1,,
+  months_and_days,net,2,10,
   eom,eom,,10,
   eom_next,eom,1,,
+  eom_next_and_days,eom,1,15,
   net_eom,net_eom,,20,
+  net_eom_month,net_eom,1,2,
   thirds,net,,30,
   thirds,net,,60,
   thirds,net,,90,
+  monthly,net,1,,
+  monthly,net,2,,
+  monthly,net,3,,
   deposit,net,,,1
   deposit,net,,45,3
+  crossing,net,,15,
+  crossing,eom,,,
   """
 
 pub data Sale { id: Text, customer: Text, day: Int, cents: Int, terms: Terms }
@@ -43,27 +64,45 @@ pub data Payment {
 
 pub data Query { invoice: Text, opened: Int, closed: Int?, cents: Int? }
 
-pub data World { sales: List<Sale> = [], payments: List<Payment> = [], queries: List<Query> = [] }
+pub data World {
+  report_day: Int,
+  sales: List<Sale> = [],
+  payments: List<Payment> = [],
+  queries: List<Query> = [],
+}
 
 pub fn pick<T: Copy>(edit rng: Rng, choices: [T]) -> T { choices[rng.below(choices.size)] }
 
-// Some records are dated after the report, and many are on it or a day away.
-pub fn any_day(edit rng: Rng) -> Int {
-  if rng.below(8) == 0 { report_day - 1 + rng.below(3) } else { rng.below(report_day + 30) }
+// Mostly from 2023 to 2028, which has two leap years. Some books reach back across 1970, where day
+// numbers change sign, or across February 2100, which has no leap day.
+fn any_report_day(edit rng: Rng) -> Int {
+  first = pick(edit rng, [1970, 2023, 2024, 2025, 2026, 2027, 2028, 2100])
+  time.days_between(date_of(0), helpers.date("{first}-01-01")) + rng.below(366)
 }
 
-pub fn any_sale(edit rng: Rng, id: Str) -> Sale {
+// Some records are dated after the report, and many are on it or a day away. Others are in the last
+// days of a month, which the next month may not have.
+pub fn any_day(edit rng: Rng, report_day: Int) -> Int {
+  day = report_day - 240 + rng.below(270)
+  match rng.below(8) {
+    0 => report_day - 1 + rng.below(3)
+    1 => day - date_of(day).day - rng.below(3)
+    else => day
+  }
+}
+
+pub fn any_sale(edit rng: Rng, id: Str, report_day: Int) -> Sale {
   Sale {
     id,
     customer: pick(edit rng, customers),
-    day: any_day(edit rng),
+    day: any_day(edit rng, report_day),
     cents: rng.below(40),
     terms: pick(edit rng, Terms.all),
   }
 }
 
 // Most names are the customer's own invoices. The rest may be another's, or nobody's.
-fn any_payment(edit rng: Rng, id: Str, sales: [Sale]) -> Payment {
+fn any_payment(edit rng: Rng, id: Str, sales: [Sale], report_day: Int) -> Payment {
   customer = pick(edit rng, customers)
   own = sales.filter(sale => sale.customer == customer)
   var names = List<Text>()
@@ -75,11 +114,19 @@ fn any_payment(edit rng: Rng, id: Str, sales: [Sale]) -> Payment {
 
   cents = rng.below(40)
   each: Int? = if rng.below(3) == 0 { cents / max(names.size, 1) } else { none }
-  Payment { is_note: rng.below(4) == 0, id, customer, day: any_day(edit rng), cents, names, each }
+  Payment {
+    is_note: rng.below(4) == 0,
+    id,
+    customer,
+    day: any_day(edit rng, report_day),
+    cents,
+    names,
+    each,
+  }
 }
 
-pub fn any_query(edit rng: Rng, sales: [Sale]) -> Query {
-  opened = any_day(edit rng)
+pub fn any_query(edit rng: Rng, sales: [Sale], report_day: Int) -> Query {
+  opened = any_day(edit rng, report_day)
   Query {
     invoice: "I{rng.below(sales.size + 1)}",
     opened,
@@ -89,18 +136,22 @@ pub fn any_query(edit rng: Rng, sales: [Sale]) -> Query {
 }
 
 pub fn any_world(edit rng: Rng) -> World {
-  var world = World {}
-  for n in 0..rng.below(30) { world.sales.push(any_sale(edit rng, "I{n}")) }
+  report_day = any_report_day(edit rng)
+  var world = World { report_day }
+  for n in 0..rng.below(30) { world.sales.push(any_sale(edit rng, "I{n}", report_day)) }
   for n in 0..rng.below(25) {
-    world.payments.push(any_payment(edit rng, "P{n}", world.sales))
+    world.payments.push(any_payment(edit rng, "P{n}", world.sales, report_day))
   }
 
-  for _ in 0..rng.below(6) { world.queries.push(any_query(edit rng, world.sales)) }
+  for _ in 0..rng.below(6) {
+    world.queries.push(any_query(edit rng, world.sales, report_day))
+  }
+
   world
 }
 
 pub fn date_of(day: Int) -> Date {
-  helpers.date("2026-01-01").plus_days(day) else panic("a world's days are near 2026")
+  helpers.date("2026-01-01").plus_days(day) else panic("a world's days are in the calendar")
 }
 
 pub fn in_cents(cents: Int) -> Text {
@@ -139,7 +190,7 @@ pub fn World.output(self) -> Output {
     disputes: sheet_of("invoice,opened,closed,amount", @queries.map(query => query.row())),
   }
 
-  ledger = files.ledger_on(date_of(report_day).day_number())
+  ledger = files.ledger_on(date_of(@report_day).day_number())
   standings = standing.open_accounts(ledger)
   rows = csv.rows(report.as_csv(standings), ',')
   Output { text: report.as_text(standings, ledger.day), rows: rows[1..], warnings: ledger.warnings }
