@@ -68,8 +68,12 @@ fn in_order_of_use(credits: [Credit]) -> List<Credit> {
   credits.sorted_by(credit => (has_choice(credit), credit.date, Int(credit.kind), credit.id[..]))
 }
 
+// Each name may repeat the credit's whole amount, so the ledger's limit doesn't bound this sum.
 fn has_choice(credit: Credit) -> Bool {
-  credit.targets is some(targets) and targets.sum(target => target.limit) > credit.amount
+  claim never panics
+
+  credit.targets is some(targets)
+    and targets.sum(target => i128(target.limit.units)) > credit.amount.units
 }
 
 // Pays each target in turn, and returns the money that's left.

@@ -40,3 +40,11 @@ test "only money that names nothing is put on account" {
   expect remitted.on_account == 10
   expect remitted.leftovers == [Leftover { kind: :receipt, id: "R2", amount: 20 }]
 }
+
+test "the largest receipt can name any number of invoices" {
+  most: Amount = 100_000_000_000_000
+  credit = receipt("R1", 1, most, List.filled_by(1000, at => up_to(at, most)))
+  remitted = apply_named(List.filled(1000, Amount(1)), [credit])
+  expect remitted.owed.sum() == 0
+  expect remitted.leftovers == [Leftover { kind: :receipt, id: "R1", amount: most - 1000 }]
+}
