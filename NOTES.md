@@ -2,13 +2,14 @@
 
 ## Open questions about the spec
 
+- **For slippage, do disputes hold "the earliest of what remains" even if a receipt has paid it?** No longer. A customer who paid the first third of an invoice and disputed the rest had a disputed third counted as late, and could top the chase list for it, against rule 3. So in each period, a dispute now passes over the earlier installments that receipts naming the invoice have paid, as it does in the aged table. This can only lower slippage.
 - **Does rule 7 cover a credit note that lists the cancelled invoice with others, and gives no amounts?** Not always. A note for `X;A` can choose between invoices, so it's applied later than a note for `A` alone would be. X still never falls due, but the rest of the note may reach different installments of A, or stay unapplied. Changing that order would change the aged table. A note with amounts, as in `X=50.00;A=300.00`, is covered.
 
 ## Rules that must always hold
 
 1. Each customer's bands, less unapplied credit, equal their balance to the cent.
 2. Nothing dated after the report date affects the report.
-3. A disputed amount stays in the balance, but never raises a customer's place on the chase list.
+3. A disputed amount stays in the balance, but never raises a customer's place on the chase list, compared with not disputing it or with never being billed for it.
 4. An invoice's installments add up to the invoice, and none falls due before it was issued.
 5. Money goes to the invoices that it names, or to the oldest when it names none, with disputed amounts last.
 6. Nobody is chased for money that isn't late, is in dispute, or is covered by their own credit.
@@ -32,8 +33,9 @@
 - There are no refunds or bounced payments, and negative amounts are refused. Enter one as an invoice that's due at once.
 - Customers, invoices and terms are matched exactly, apart from spaces around them. A misspelled customer shows as a line of its own.
 - A customer who owes nothing and has no credit is left out. The aged table is in order of name, and so are ties on the chase list.
-- Slippage treats the account as a running total, so it ignores which invoices a receipt named. It's in whole days, and is 0 unless something fell due in both periods.
+- Slippage treats the account as a running total, so a receipt covers the oldest debt whichever invoices it named. It's in whole days, and is 0 unless something fell due in both periods.
 - For slippage, what the report applies from a credit note to an invoice that it names was never billed, whatever the note's date. It comes off the earliest installments that money applied before the note left unpaid, and disputes hold the earliest of what remains.
+- In working out what fell due in a period, a dispute passes over the installments that fell due before it and that receipts naming the invoice paid.
 - A credit note that names no invoice, and any part of one that stays unapplied, count for slippage as payments on the note's date.
 - A disputed amount counts as on time in the recent period until its dispute is closed. In the earlier period it can only make the customer look slower, so disputes may understate slippage but never add to it.
 - Each day of slippage adds a thirtieth of the amount to chase to a customer's priority, up to double.

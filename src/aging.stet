@@ -45,6 +45,7 @@ pub data Aging {
   leftovers: List<Leftover>,
   on_account: Amount,           // money that names no invoice, and found nothing left to pay
   reductions: List<Reduction>,  // what credit notes took off the invoices that they name
+  unpaid: List<Amount>,         // what's left of each invoice after the money that names it
 }
 
 pub fn Aging.in_band(self, band: Band) -> Money {
@@ -72,6 +73,7 @@ pub fn age(account: Account, day: Day) -> Aging {
   claim apply_named(account) returns _
   claim chase_in(result) == chase_for(account.invoices, apply_named(account), day)
   claim result.reductions == apply_named(account).reductions
+  claim result.unpaid == apply_named(account).owed
 
   settle(account.invoices, apply_named(account), day)
 }
@@ -100,7 +102,7 @@ fn settle(invoices: [Invoice], remitted: Remitted, day: Day) -> Aging {
   }
 
   claim result.day == day and result.leftovers == remitted.leftovers
-  claim result.reductions == remitted.reductions
+  claim result.reductions == remitted.reductions and result.unpaid == remitted.owed
   claim owed_in(result.debts) - result.on_account == remitted.owed.sum() - remitted.on_account
   claim max(overdue_in(result.debts, day) - result.on_account, 0)
     == max(overdue_on(invoices, remitted.owed, day, invoices.size) - remitted.on_account, 0)
@@ -118,7 +120,14 @@ fn settle(invoices: [Invoice], remitted: Remitted, day: Day) -> Aging {
   // a newer invoice.
   spare = pay_undisputed(edit debts, remitted.on_account)
   on_account = pay_disputed(edit debts, spare)
-  Aging { day, debts, leftovers: remitted.leftovers, on_account, reductions: remitted.reductions }
+  Aging {
+    day,
+    debts,
+    leftovers: remitted.leftovers,
+    on_account,
+    reductions: remitted.reductions,
+    unpaid: remitted.owed,
+  }
 }
 
 // Money that names an invoice pays its earliest installments, and a dispute holds the earliest of

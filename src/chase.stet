@@ -61,9 +61,9 @@ pub proof fn disputes_never_raise_a_place(before: Account, after: Account, day: 
 
   aging.disputes_never_add_to_chase(before, after, day)
   if aging.age(before, day) returns aged {
-    history.disputes_carry_over(before, after, aged.reductions)
-    if History(before, aged.reductions) returns was
-        and History(after, aged.reductions) returns now {
+    history.disputes_carry_over(before, after, aged.reductions, aged.unpaid)
+    if History(before, aged.reductions, aged.unpaid) returns was
+        and History(after, aged.reductions, aged.unpaid) returns now {
       habits.disputes_never_add_slippage(was, now, day)
     }
   }

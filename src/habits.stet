@@ -1,10 +1,10 @@
 // Measures whether a customer is paying later than they used to.
 //
 // The account is treated as a running total: on each day, it's behind by whatever has fallen due
-// and isn't covered by the money so far. So a customer who has stopped paying shows up too, and it
-// doesn't matter which invoices a receipt named.
-import ./account { Invoice, adds_disputes, due_in, unsettled_in }
-import ./history { History }
+// and isn't covered by the money so far. So a customer who has stopped paying shows up too. The
+// invoices that a receipt named only matter in finding which installments are in dispute.
+import ./account { Invoice, due_in, unsettled_in }
+import ./history { Bill, History, disputes_more }
 import ./money { Money }
 import ./terms { Day }
 
@@ -32,11 +32,11 @@ pub fn slippage(history: History, day: Day) -> Size {
 // The whole days that the average cent was late, of those that fell due in the period. Days after
 // the period don't count, so that an earlier one is measured just as the latest is.
 fn average_days_late(history: History, start: Int, days: Disputes, weight: Disputes) -> Int? {
-  claim (result is none) == (weight_in(history.invoices, start, weight) == 0)
+  claim (result is none) == (weight_in(history.bills, start, weight) == 0)
   claim if result is some(late) { late == average_in(history, start, days, weight) }
 
   end = start + period_days
-  fell_due = due_in_period(history.invoices, start, end - 1, start, weight)
+  fell_due = due_in_period(history.bills, start, end - 1, start, weight)
   if fell_due == 0 { return none }
 
   var cent_days = 0
@@ -53,24 +53,21 @@ fn average_days_late(history: History, start: Int, days: Disputes, weight: Dispu
 fn behind_on(history: History, start: Int, day: Int, disputes: Disputes) -> Money {
   claim result == behind_in(history, start, day, disputes)
 
-  due = history.invoices.sum(invoice => due_by(invoice, day, held(invoice, day, disputes)))
+  due = history.bills.sum(bill => due_by(bill.invoice, day, held(bill.invoice, day, disputes)))
   paid = history.payments.sum(payment => if payment.date <= day { payment.amount } else { 0 })
-  max(min(due - paid, due_in_period(history.invoices, start, day, day, disputes)), 0)
+  max(min(due - paid, due_in_period(history.bills, start, day, day, disputes)), 0)
 }
 
 // What fell due from `first` to `last`, less anything that's excused on `day`.
-fn due_in_period(
-  invoices: [Invoice],
-  first: Int,
-  last: Int,
-  day: Int,
-  disputes: Disputes,
-) -> Money {
-  claim result == period_in(invoices, first, last, day, disputes)
+fn due_in_period(bills: [Bill], first: Int, last: Int, day: Int, disputes: Disputes) -> Money {
+  claim result == period_in(bills, first, last, day, disputes)
 
-  invoices.sum(invoice => {
-    excused = held(invoice, day, disputes)
-    due_by(invoice, last, excused) - due_by(invoice, first - 1, excused)
+  bills.sum(bill => {
+    // A dispute passes over the earlier installments that receipts have paid. If it held those
+    // instead, the ones that are really in dispute would count as late.
+    earlier = bill.invoice.due_by(first - 1)
+    excused = min(bill.received, earlier) + held(bill.invoice, day, disputes)
+    due_by(bill.invoice, last, max(earlier, excused))
   })
 }
 

@@ -1,5 +1,5 @@
 import ./account { Account }
-import ./helpers { invoice, unnamed, with_dispute }
+import ./helpers { invoice, named, unnamed, with_dispute }
 import ./standing
 
 // The report date is day 180, so the earlier period is days 0 to 89, and the recent one 90 to 179.
@@ -51,6 +51,15 @@ test "an amount isn't late until its dispute is settled" {
   expect slippage_of(account) == 65
   account.invoices[1] = with_dispute(account.invoices[1], 100, closed: 160)
   expect slippage_of(account) == 5
+}
+
+test "a dispute passes over an earlier installment only if a receipt named the invoice" {
+  var account = payer([(10, 10), (89, none)])
+  account.invoices.push(with_dispute(invoice("B", -30, [(80, 100), (100, 100)]), 100))
+  account.credits.push(unnamed(80, 100))
+  expect slippage_of(account) == 80
+  account.credits[1] = named(80, 100, 2)
+  expect slippage_of(account) == 0
 }
 
 test "disputing an old late invoice doesn't make the past look better" {

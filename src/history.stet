@@ -9,34 +9,49 @@ part proofs/history
 
 pub data Payment { date: Day, amount: Money }
 
-pub type History {
-  pub readonly invoices: List<Invoice>,  // less what credit notes took off them
-  pub readonly payments: List<Payment>,
+pub data Bill {
+  invoice: Invoice,  // less what credit notes took off it
+  received: Amount,  // what the receipts that name it paid of it
 }
 
-pub fn History.new(account: Account, reductions: [Reduction]) -> History {
-  claim result.invoices.size == account.invoices.size
-  claim every at, invoice in account.invoices { result.invoices[at].disputes == invoice.disputes }
+pub type History { pub readonly bills: List<Bill>, pub readonly payments: List<Payment> }
+
+// `unpaid` has what's left of each invoice after the money that names it.
+pub fn History.new(account: Account, reductions: [Reduction], unpaid: [Amount]) -> History {
+  require unpaid.size == account.invoices.size
+  claim result.bills.size == account.invoices.size
+  claim every at, invoice in account.invoices {
+    result.bills[at].invoice.disputes == invoice.disputes
+  }
+
+  claim every at, bill in result.bills {
+    bill.received == total_of(bill.invoice.installments) - unpaid[at]
+  }
+
   claim less_reductions(schedules_of(account.invoices), reductions) returns _
-  claim schedules_of(result.invoices) == less_reductions(schedules_of(account.invoices), reductions)
+  claim every at, bill in result.bills {
+    bill.invoice.installments == less_reductions(schedules_of(account.invoices), reductions)[at]
+  }
+
   claim result.payments == payments_of(account.credits, reductions)
 
   // Each reduction comes off its own invoice and off the money paid, in full and just once.
   claim every at, invoice in account.invoices {
-    total_of(result.invoices[at].installments)
+    total_of(result.bills[at].invoice.installments)
       == total_of(invoice.installments) - taken_off(reductions, at)
   }
 
   claim result.payments.sum(payment => payment.amount)
     == account.credits.sum(credit => credit.amount) - reductions.sum(reduction => reduction.amount)
 
-  var invoices = List<Invoice>()
+  var bills = List<Bill>()
   schedules = less_reductions(schedules_of(account.invoices), reductions)
   for at, installments in take schedules {
-    invoices.push(Invoice { ..account.invoices[at], installments })
+    invoice = Invoice { ..account.invoices[at], installments }
+    bills.push(Bill { received: invoice.amount() - unpaid[at], invoice })
   }
 
-  History { invoices, payments: payments_of(account.credits, reductions) }
+  History { bills, payments: payments_of(account.credits, reductions) }
 }
 
 // Each reduction is taken back out of its note, which leaves the part that's unapplied.

@@ -10,10 +10,11 @@ fn note(date: Day, amount: Amount) -> Credit {
 fn history_with(take credits: List<Credit>) -> History {
   invoices = [invoice("A", 0, [(30, 100), (60, 100), (90, 100)])]
   ann = Account { customer: "Ann", invoices, credits }
-  History(ann, aging.age(ann, 180).reductions)
+  aged = aging.age(ann, 180)
+  History(ann, aged.reductions, aged.unpaid)
 }
 
-fn History.billed(self) -> List<Amount> { @invoices[0].installments.map(part => part.amount) }
+fn History.billed(self) -> List<Amount> { @bills[0].invoice.installments.map(part => part.amount) }
 
 fn History.paid_on(self, day: Day) -> Money {
   @payments.filter(payment => payment.date == day).sum(payment => payment.amount)
@@ -22,6 +23,7 @@ fn History.paid_on(self, day: Day) -> Money {
 test "each note comes off the earliest of what's unpaid when it's applied" {
   past = history_with([note(1, 30), named(2, 50, 0), note(3, 40), named(4, 90, 0), note(5, 10)])
   expect past.billed() == [50.00, 80.00, 90.00]
+  expect past.bills[0].received == 140
   expect [1, 2, 3, 4, 5].map(day => past.paid_on(day)) == [0.00, 50.00, 0.00, 90.00, 0.00]
 }
 

@@ -270,3 +270,27 @@ test "a note that's dated after the report cancels nothing" with scenarios {
     ])
   })
 }
+
+test "disputing the rest of a part-paid invoice ranks as if it weren't billed" with scenarios {
+  scenarios.run(main, autostart: false, () => {
+    // Bob paid the first third of B1, which fell due in the earlier period. The other two are
+    // recent.
+    invoices: List<Str> = [
+      "A1,Ann,2026-05-01,1500.00,NET30",
+      "B0,Bob,2026-02-27,1000.00,NET30",
+      "B1,Bob,2026-02-01,900.00,THIRDS",
+      "B2,Bob,2026-05-28,100.00,NET30",
+    ]
+    receipts = ["R1,Bob,2026-03-03,300.00,B1"]
+    ann = "Ann,0.00,1500.00,0.00,0.00,0.00,0.00,1500.00,0.00,1500.00,0,1500.00,1"
+    expect report_on(invoices, receipts, notes: ["C1,Bob,2026-03-10,600.00,B1"]) == csv_report([
+      ann,
+      "Bob,0.00,100.00,0.00,0.00,1000.00,0.00,1100.00,0.00,1100.00,1,1136.66,2",
+    ])
+    expect report_on(invoices, receipts, notes: [], disputes: ["B1,2026-03-10,,600.00"])
+      == csv_report([
+        ann,
+        "Bob,0.00,100.00,300.00,300.00,1000.00,0.00,1700.00,600.00,1100.00,0,1100.00,2",
+      ])
+  })
+}

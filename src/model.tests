@@ -9,6 +9,7 @@ data Cent {
   is_paid: Bool = false,
   is_disputed: Bool = false,
   is_cancelled: Bool = false,  // by a credit note that names its invoice
+  is_received: Bool = false,   // by a receipt that names its invoice
 }
 
 fn month_end(from: Int) -> Int {
@@ -87,6 +88,13 @@ fn pay(edit cents: List<Cent>, most: Int, matches: fn(Cent) -> Bool, cancels: Bo
   paid
 }
 
+// The undisputed cents that fell due from `start` to `last`. Disputes pass over what fell due
+// before that and was received.
+fn undisputed(world: World, cents: [Cent], start: Int, last: Int, day: Int) -> Int {
+  marked(world, cents.filter(cent => not (cent.is_received and cent.due < start)), day)
+    .count(cent => start <= cent.due <= last and not cent.is_disputed)
+}
+
 fn cent_days_late(
   world: World,
   cents: [Cent],
@@ -99,9 +107,9 @@ fn cent_days_late(
     var today = if excuse { marked(world, cents, day) } else { copy cents }
     money = payments.filter(payment => payment.day <= day).sum(payment => payment.cents)
     _ = pay(edit today, money, cent => not cent.is_disputed)
-    total += today.count(
-      cent => start <= cent.due <= day and not cent.is_paid and not cent.is_disputed
-    )
+    late =
+      today.count(cent => start <= cent.due <= day and not cent.is_paid and not cent.is_disputed)
+    total += if excuse { min(late, undisputed(world, cents, start, day, day)) } else { late }
   }
 
   total
@@ -109,8 +117,7 @@ fn cent_days_late(
 
 fn slippage(world: World, cents: [Cent], payments: [Payment]) -> Int {
   (first, second) = (world.report_day - 180, world.report_day - 90)
-  earlier =
-    marked(world, cents, first).count(cent => first <= cent.due < second and not cent.is_disputed)
+  earlier = undisputed(world, cents, first, second - 1, first)
   recent = cents.count(cent => second <= cent.due < world.report_day)
   if earlier == 0 or recent == 0 { return 0 }
   was = cent_days_late(world, cents, payments, first, excuse: false) / earlier
@@ -141,7 +148,9 @@ fn line_for(world: World, customer: Str) -> Line? {
     money.push(Payment { ..payment, cents: if payment.is_note { left } else { payment.cents } })
   }
 
-  billed = cents.filter(cent => not cent.is_cancelled).map(cent => Cent { ..cent, is_paid: false })
+  billed = cents
+    .filter(cent => not cent.is_cancelled)
+    .map(cent => Cent { ..cent, is_paid: false, is_received: cent.is_paid })
   slip = slippage(world, billed, money)
 
   cents = marked(world, cents, world.report_day)

@@ -143,6 +143,47 @@ test "a wholly disputed invoice that's partly credited ranks no higher either" (
   expect after.place_of(sale.customer) >= before.place_of(sale.customer)
 }
 
+test "a disputed part of an invoice ranks no higher than if we had credited it" (seed: u64) {
+  var rng = random.new(seed)
+  var credited = any_world(edit rng)
+  report_day = credited.report_day
+
+  // Its installments often fall due on both sides of the day that a period starts.
+  sale = Sale {
+    ..any_sale(edit rng, "new", report_day),
+    day: report_day - 30 - rng.below(240),
+    cents: rng.below(120),
+    terms: worlds.pick(edit rng, [:thirds, :monthly, :deposit, :net30]),
+  }
+
+  credited.sales.push(sale)
+  var unpaid = sale.cents
+  for n in 0..rng.below(4) {
+    cents = rng.below(unpaid / 2 + 1)
+    unpaid -= cents
+    payment = note_for(edit rng, "N{n}", sale, cents, report_day - 1)
+    credited.payments.push(Payment { ..payment, is_note: rng.below(4) == 0 })
+  }
+
+  if rng.below(4) == 0 {
+    credited.queries.push(Query { ..any_query(edit rng, [], report_day), invoice: sale.id })
+  }
+
+  var disputed = copy credited
+  cents = rng.below(unpaid + 1)
+  opened = min(any_day(edit rng, report_day), report_day)
+  disputed.queries.push(Query { invoice: sale.id, opened, closed: none, cents })
+  credited.payments.push(Payment {
+    ..note_for(edit rng, "N", sale, cents, report_day),
+    day: report_day,
+  })
+
+  (unbilled, held) = (credited.output(), disputed.output())
+  expect held.priority_of(sale.customer) <= unbilled.priority_of(sale.customer)
+  expect held.place_of(sale.customer) >= unbilled.place_of(sale.customer)
+  expect held.balance_of(sale.customer) == unbilled.balance_of(sale.customer) + Money.units(cents)
+}
+
 test "the order of the rows doesn't matter" (seed: u64) {
   var rng = random.new(seed)
   var world = any_world(edit rng)

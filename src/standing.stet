@@ -13,7 +13,7 @@ pub data Standing { customer: Text, balance: Money, aging: Aging, to_chase: Amou
 pub fn assess(account: Account, day: Day) -> Standing {
   aged = aging.age(account, day)
   to_chase = aged.to_chase()
-  slippage = habits.slippage(History(account, aged.reductions), day)
+  slippage = habits.slippage(History(account, aged.reductions, aged.unpaid), day)
   Standing {
     customer: account.customer,
     balance: account.balance(),

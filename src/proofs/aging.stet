@@ -79,9 +79,9 @@ pub proof fn disputes_never_add_to_chase(before: Account, after: Account, day: D
     chase_in(now) <= chase_in(was)
   }
 
-  // Nor do they change what the credit notes took off, which slippage relies on.
+  // Nor do they change where the named money went, which slippage relies on.
   claim if age(before, day) returns was and age(after, day) returns now {
-    now.reductions == was.reductions
+    now.reductions == was.reductions and now.unpaid == was.unpaid
   }
 
   if amounts_of(before.invoices) returns x and amounts_of(after.invoices) returns y { prove x == y }

@@ -7,22 +7,23 @@ spec fn net_due(invoice: Invoice, last: Int, day: Int, disputes: Disputes) -> Mo
   max(due_in(invoice.installments, last) - excused, 0)
 }
 
-spec fn period_in(
-  invoices: [Invoice],
-  first: Int,
-  last: Int,
-  day: Int,
-  disputes: Disputes,
-) -> Money {
-  invoices.sum(
-    invoice => net_due(invoice, last, day, disputes) - net_due(invoice, first - 1, day, disputes)
+spec fn share_in(bill: Bill, first: Int, last: Int, day: Int, disputes: Disputes) -> Money {
+  excused = if disputes is :excused { unsettled_in(bill.invoice.disputes, day) } else { 0 }
+  earlier = due_in(bill.invoice.installments, first - 1)
+  max(
+    due_in(bill.invoice.installments, last) - max(earlier, min(bill.received, earlier) + excused),
+    0,
   )
 }
 
+spec fn period_in(bills: [Bill], first: Int, last: Int, day: Int, disputes: Disputes) -> Money {
+  bills.sum(bill => share_in(bill, first, last, day, disputes))
+}
+
 spec fn behind_in(history: History, start: Int, day: Int, disputes: Disputes) -> Money {
-  due = history.invoices.sum(invoice => net_due(invoice, day, day, disputes))
+  due = history.bills.sum(bill => net_due(bill.invoice, day, day, disputes))
   paid = history.payments.sum(payment => if payment.date <= day { payment.amount } else { 0 })
-  max(min(due - paid, period_in(history.invoices, start, day, day, disputes)), 0)
+  max(min(due - paid, period_in(history.bills, start, day, day, disputes)), 0)
 }
 
 spec fn cent_days_in(history: History, start: Int, end: Int, disputes: Disputes) -> Int {
@@ -34,12 +35,12 @@ spec fn cent_days_in(history: History, start: Int, end: Int, disputes: Disputes)
     + behind_in(history, start, end - 1, disputes).units
 }
 
-spec fn weight_in(invoices: [Invoice], start: Int, disputes: Disputes) -> Int {
-  period_in(invoices, start, start + period_days - 1, start, disputes).units
+spec fn weight_in(bills: [Bill], start: Int, disputes: Disputes) -> Int {
+  period_in(bills, start, start + period_days - 1, start, disputes).units
 }
 
 spec fn average_in(history: History, start: Int, days: Disputes, weight: Disputes) -> Int {
-  cents = weight_in(history.invoices, start, weight)
+  cents = weight_in(history.bills, start, weight)
   if cents == 0 {
     0
   } else {
@@ -50,8 +51,8 @@ spec fn average_in(history: History, start: Int, days: Disputes, weight: Dispute
 spec fn slippage_in(history: History, day: Int) -> Int {
   recent = day - period_days
   earlier = recent - period_days
-  if weight_in(history.invoices, recent, :counted) == 0 { return 0 }
-  if weight_in(history.invoices, earlier, :excused) == 0 { return 0 }
+  if weight_in(history.bills, recent, :counted) == 0 { return 0 }
+  if weight_in(history.bills, earlier, :excused) == 0 { return 0 }
   max(
     average_in(history, recent, :excused, :counted)
       - average_in(history, earlier, :counted, :excused),
@@ -65,32 +66,30 @@ spec fn is_eased(before: Int, after: Int, disputes: Disputes) -> Bool {
 }
 
 proof fn period_is_eased(
-  before: [Invoice],
-  after: [Invoice],
+  before: [Bill],
+  after: [Bill],
   first: Int,
   last: Int,
   day: Int,
   disputes: Disputes,
 ) {
-  require adds_disputes(before, after), first <= last
+  require disputes_more(before, after), first <= last
   claim is_eased(
     period_in(before, first, last, day, disputes).units,
     period_in(after, first, last, day, disputes).units,
     disputes,
   )
   claim is_eased(
-    before.sum(invoice => net_due(invoice, last, day, disputes)).units,
-    after.sum(invoice => net_due(invoice, last, day, disputes)).units,
+    before.sum(bill => net_due(bill.invoice, last, day, disputes)).units,
+    after.sum(bill => net_due(bill.invoice, last, day, disputes)).units,
     disputes,
   )
 
   if before.is_empty() { return }
   end = before.size - 1
   period_is_eased(before[..end], after[..end], first, last, day, disputes)
-  account.more_disputes_hold_more(before, after, day)
-
-  // What has fallen due only grows, so excusing more can only shrink the period's share.
-  prove 0 <= due_in(before[end].installments, first - 1) <= due_in(before[end].installments, last)
+  prove unsettled_in(before[end].invoice.disputes, day)
+    <= unsettled_in(after[end].invoice.disputes, day)
 }
 
 proof fn cent_days_are_eased(
@@ -100,7 +99,7 @@ proof fn cent_days_are_eased(
   end: Int,
   disputes: Disputes,
 ) {
-  require adds_disputes(before.invoices, after.invoices), before.payments == after.payments
+  require disputes_more(before.bills, after.bills), before.payments == after.payments
   decreases end - start
   claim is_eased(
     cent_days_in(before, start, end, disputes),
@@ -110,7 +109,7 @@ proof fn cent_days_are_eased(
 
   if end <= start { return }
   cent_days_are_eased(before, after, start, end - 1, disputes)
-  period_is_eased(before.invoices, after.invoices, start, end - 1, end - 1, disputes)
+  period_is_eased(before.bills, after.bills, start, end - 1, end - 1, disputes)
 }
 
 proof fn quotient_falls(top: Int, bottom: Int, lower_top: Int, higher_bottom: Int) {
@@ -119,32 +118,32 @@ proof fn quotient_falls(top: Int, bottom: Int, lower_top: Int, higher_bottom: In
 }
 
 pub proof fn disputes_never_add_slippage(before: History, after: History, day: Day) {
-  require adds_disputes(before.invoices, after.invoices), before.payments == after.payments
+  require disputes_more(before.bills, after.bills), before.payments == after.payments
   claim if slippage(before, day) returns was and slippage(after, day) returns now { now <= was }
 
   recent = day - period_days
   earlier = recent - period_days
 
   // The recent average keeps its weight, and can only lose days.
-  period_is_eased(before.invoices, after.invoices, recent, day - 1, recent, :counted)
+  period_is_eased(before.bills, after.bills, recent, day - 1, recent, :counted)
   cent_days_are_eased(before, after, recent, day, :excused)
 
   // The earlier one keeps its days, and can only lose weight.
   cent_days_are_eased(before, after, earlier, recent, :counted)
-  period_is_eased(before.invoices, after.invoices, earlier, recent - 1, earlier, :excused)
-  if weight_in(after.invoices, recent, :counted) > 0
-      and weight_in(after.invoices, earlier, :excused) > 0 {
+  period_is_eased(before.bills, after.bills, earlier, recent - 1, earlier, :excused)
+  if weight_in(after.bills, recent, :counted) > 0
+      and weight_in(after.bills, earlier, :excused) > 0 {
     quotient_falls(
       cent_days_in(before, recent, day, :excused),
-      weight_in(before.invoices, recent, :counted),
+      weight_in(before.bills, recent, :counted),
       cent_days_in(after, recent, day, :excused),
-      weight_in(after.invoices, recent, :counted),
+      weight_in(after.bills, recent, :counted),
     )
     quotient_falls(
       cent_days_in(after, earlier, recent, :counted),
-      weight_in(after.invoices, earlier, :excused),
+      weight_in(after.bills, earlier, :excused),
       cent_days_in(before, earlier, recent, :counted),
-      weight_in(before.invoices, earlier, :excused),
+      weight_in(before.bills, earlier, :excused),
     )
   }
 }

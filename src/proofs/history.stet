@@ -1,11 +1,27 @@
 // What's proved of the history that slippage is measured on.
 part of history
 
+// The bills are the same, except that disputes may hold more of each.
+pub spec fn disputes_more(before: [Bill], after: [Bill]) -> Bool {
+  before.size == after.size and every at in 0..before.size {
+    before[at].received == after[at].received
+      and before[at].invoice.installments == after[at].invoice.installments
+      and before[at].invoice.disputes.is_prefix_of(after[at].invoice.disputes)
+  }
+}
+
 // A dispute doesn't change what was billed or what was paid.
-pub proof fn disputes_carry_over(before: Account, after: Account, reductions: [Reduction]) {
+pub proof fn disputes_carry_over(
+  before: Account,
+  after: Account,
+  reductions: [Reduction],
+  unpaid: [Amount],
+) {
+  require unpaid.size == before.invoices.size
   require adds_disputes(before.invoices, after.invoices), before.credits == after.credits
-  claim if History(before, reductions) returns was and History(after, reductions) returns now {
-    adds_disputes(was.invoices, now.invoices) and was.payments == now.payments
+  claim if History(before, reductions, unpaid) returns was
+      and History(after, reductions, unpaid) returns now {
+    disputes_more(was.bills, now.bills) and was.payments == now.payments
   }
 }
 
@@ -17,8 +33,8 @@ pub proof fn cancelled_is_never_due(account: Account, amounts: [Amount], at: Siz
   require not account.credits.any(credit => remittance.is_receipt_for(credit, at))
   claim if remittance.apply_named(amounts, account.credits) returns remitted
       and remitted.owed[at] == 0 {
-    if History(account, remitted.reductions) returns past {
-      every day: Int { due_in(past.invoices[at].installments, day) == 0 }
+    if History(account, remitted.reductions, remitted.owed) returns past {
+      every day: Int { due_in(past.bills[at].invoice.installments, day) == 0 }
     }
   }
 }
