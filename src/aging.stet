@@ -1,10 +1,10 @@
 // Works out what one customer owes on a day, and how late it is.
 import ./account { Account, Invoice, adds_disputes, due_in, total_of, unsettled_in }
 import ./money { Amount, Money, draw }
-import ./remittance { Leftover, Reduction, Remitted }
+import ./remittance { Leftover, Reduction, Remitted, unnamed_in }
 import ./terms { Day, Installment }
 
-part proofs/aging
+part proofs/aging, proofs/oldest
 
 pub table Band | title: Str {
   current      | "Current"
@@ -71,16 +71,23 @@ pub fn age(account: Account, day: Day) -> Aging {
   claim owed_in(result.debts) - result.leftovers.sum(left => left.amount) - result.on_account
     == account.exact_balance()
   claim apply_named(account) returns _
-  claim chase_in(result) == chase_for(account.invoices, apply_named(account), day)
+  claim result.leftovers == apply_named(account).leftovers
   claim result.reductions == apply_named(account).reductions
   claim result.unpaid == apply_named(account).owed
+  claim is_settled(result, account.invoices, unnamed_in(account.credits))
+  claim oldest_first(account.invoices, result.unpaid, day) returns _
+  claim is_paid_in_order(
+    oldest_first(account.invoices, result.unpaid, day),
+    result.debts,
+    unnamed_in(account.credits),
+  )
 
   settle(account.invoices, apply_named(account), day)
 }
 
 fn apply_named(account: Account) -> Remitted {
-  claim result.owed.size == account.invoices.size
-  claim every at, invoice in account.invoices { result.owed[at] <= total_of(invoice.installments) }
+  claim is_part_of(result.owed, account.invoices)
+  claim result.on_account == unnamed_in(account.credits)
   claim result.owed.sum() - result.leftovers.sum(left => left.amount) - result.on_account
     == account.exact_balance()
 
@@ -96,30 +103,20 @@ fn amounts_of(invoices: [Invoice]) -> List<Amount> {
 }
 
 fn settle(invoices: [Invoice], remitted: Remitted, day: Day) -> Aging {
-  proved require remitted.owed.size == invoices.size
-  proved require every at, invoice in invoices {
-    remitted.owed[at] <= total_of(invoice.installments)
-  }
-
+  proved require is_part_of(remitted.owed, invoices)
   claim result.day == day and result.leftovers == remitted.leftovers
   claim result.reductions == remitted.reductions and result.unpaid == remitted.owed
   claim owed_in(result.debts) - result.on_account == remitted.owed.sum() - remitted.on_account
-  claim max(overdue_in(result.debts, day) - result.on_account, 0)
-    == max(overdue_on(invoices, remitted.owed, day, invoices.size) - remitted.on_account, 0)
+  claim is_settled(result, invoices, remitted.on_account)
+  claim oldest_first(invoices, remitted.owed, day) returns _
+  claim is_paid_in_order(
+    oldest_first(invoices, remitted.owed, day),
+    result.debts,
+    remitted.on_account,
+  )
 
-  var debts = List<Debt>()
-  for at, invoice in invoices {
-    invariant overdue_in(debts, day) == overdue_on(invoices, remitted.owed, day, at)
-
-    debts.append(debts_of(invoice, invoice.amount() - remitted.owed[at], day))
-  }
-
-  debts.sort_by(debt => (debt.due, debt.issued, debt.invoice[..]))
-
-  // If this money went to a disputed amount first, the customer would be chased for the same sum on
-  // a newer invoice.
-  spare = pay_undisputed(edit debts, remitted.on_account)
-  on_account = pay_disputed(edit debts, spare)
+  var debts = oldest_first(invoices, remitted.owed, day)
+  on_account = pay_in_order(edit debts, remitted.on_account)
   Aging {
     day,
     debts,
@@ -130,11 +127,63 @@ fn settle(invoices: [Invoice], remitted: Remitted, day: Day) -> Aging {
   }
 }
 
+// Every installment, as it stands after the money that names its invoice.
+fn oldest_first(invoices: [Invoice], owed: [Amount], day: Day) -> List<Debt> {
+  proved require is_part_of(owed, invoices)
+  claim every later in 0..result.size {
+    every earlier in 0..later { not is_older(result[later], result[earlier]) }
+  }
+
+  claim owed_in(result) == owed.sum()
+  claim every cutoff: Int {
+    overdue_in(result, cutoff) == overdue_on(invoices, owed, day, cutoff, invoices.size)
+  }
+
+  claim every cutoff: Int {
+    disputed_in(result, cutoff) == disputed_on(invoices, owed, day, cutoff, invoices.size)
+  }
+
+  var debts = List<Debt>()
+  for at, invoice in invoices {
+    invariant owed_in(debts) == owed[..at].sum()
+    invariant every cutoff: Int {
+      overdue_in(debts, cutoff) == overdue_on(invoices, owed, day, cutoff, at)
+    }
+
+    invariant every cutoff: Int {
+      disputed_in(debts, cutoff) == disputed_on(invoices, owed, day, cutoff, at)
+    }
+
+    debts.append(debts_of(invoice, invoice.amount() - owed[at], day))
+  }
+
+  debts.sort_by(debt => (debt.due, debt.issued, debt.invoice[..]))
+  debts
+}
+
 // Money that names an invoice pays its earliest installments, and a dispute holds the earliest of
 // what's left.
 fn debts_of(invoice: Invoice, paid: Amount, day: Day) -> List<Debt> {
-  claim overdue_in(result, day)
-    == max(due_in(invoice.installments, day - 1) - paid - unsettled_in(invoice.disputes, day), 0)
+  claim result.size == invoice.installments.size and every at, part in invoice.installments {
+    debt = result[at]
+    debt.invoice == invoice.id
+      and debt.issued == invoice.date
+      and debt.due == part.due
+      and debt.amount == part.amount
+  }
+
+  claim every cutoff: Int {
+    overdue_in(result, cutoff) == max(
+      unpaid_before(invoice.installments, paid, cutoff) - unsettled_in(invoice.disputes, day),
+      0,
+    )
+  }
+
+  claim every cutoff: Int {
+    disputed_in(result, cutoff)
+      == min(unpaid_before(invoice.installments, paid, cutoff), unsettled_in(invoice.disputes, day))
+  }
+
   claim owed_in(result) == max(invoice.installments.sum(part => part.amount) - paid, 0)
 
   in_dispute = invoice.unsettled_on(day)
@@ -143,8 +192,15 @@ fn debts_of(invoice: Invoice, paid: Amount, day: Day) -> List<Debt> {
     invariant money == max(paid - invoice.installments[..at].sum(done => done.amount), 0)
     invariant owed_in(debts) == max(invoice.installments[..at].sum(done => done.amount) - paid, 0)
     invariant to_hold == max(in_dispute - owed_in(debts), 0)
-    invariant overdue_in(debts, day)
-      == max(due_in(invoice.installments[..at], day - 1) - paid - in_dispute, 0)
+    invariant every cutoff: Int {
+      overdue_in(debts, cutoff)
+        == max(unpaid_before(invoice.installments[..at], paid, cutoff) - in_dispute, 0)
+    }
+
+    invariant every cutoff: Int {
+      disputed_in(debts, cutoff)
+        == min(unpaid_before(invoice.installments[..at], paid, cutoff), in_dispute)
+    }
 
     unpaid = part.amount - draw(edit money, part.amount)
     disputed = draw(edit to_hold, unpaid)
@@ -161,22 +217,51 @@ fn debts_of(invoice: Invoice, paid: Amount, day: Day) -> List<Debt> {
   debts
 }
 
-// Pays the debts in order, and returns the money that's left.
-fn pay_undisputed(edit debts: List<Debt>, money: Amount) -> Amount {
+// Pays the debts in order, and returns the money that's left. If it went to a disputed amount
+// first, the customer would be chased for the same sum on a newer invoice.
+fn pay_in_order(edit debts: List<Debt>, money: Amount) -> Amount {
   proved require every at in 1..debts.size { debts[at - 1].due <= debts[at].due }
-  claim every day: Day {
-    overdue_in(debts, day) == max(overdue_in(old debts, day) - money, 0)
+  claim is_paid_in_order(old debts, debts, money)
+  claim every cutoff: Int {
+    overdue_in(debts, cutoff) == max(overdue_in(old debts, cutoff) - money, 0)
   }
 
+  claim every cutoff: Int {
+    disputed_in(debts, cutoff)
+      == max(disputed_in(old debts, cutoff) - max(money - overdue_in(old debts, never_due), 0), 0)
+  }
+
+  claim result
+    == max(money - overdue_in(old debts, never_due) - disputed_in(old debts, never_due), 0)
+  claim owed_in(debts) - result == owed_in(old debts) - money
+
+  spare = pay_undisputed(edit debts, money)
+  pay_disputed(edit debts, spare)
+}
+
+fn pay_undisputed(edit debts: List<Debt>, money: Amount) -> Amount {
+  proved require every at in 1..debts.size { debts[at - 1].due <= debts[at].due }
+  claim debts.size == (old debts).size
+  claim every at, debt in old debts {
+    debts[at] == Debt { ..debt, undisputed: debts[at].undisputed }
+      and debts[at].undisputed
+        == left_of(debt.undisputed, money - (old debts)[..at].sum(older => older.undisputed))
+  }
+
+  claim every cutoff: Int {
+    overdue_in(debts, cutoff) == max(overdue_in(old debts, cutoff) - money, 0)
+  }
+
+  claim every cutoff: Int { disputed_in(debts, cutoff) == disputed_in(old debts, cutoff) }
   claim result == max(money - (old debts).sum(debt => debt.undisputed), 0)
   claim owed_in(debts) - result == owed_in(old debts) - money
 
   var left: Amount = money
   for at in 0..debts.size {
     invariant owed_in(debts) - left == owed_in(old debts) - money
-    invariant every day: Day {
-      overdue_in(debts, day)
-        == overdue_in(old debts, day) - min(overdue_in((old debts)[..at], day), money)
+    invariant every cutoff: Int {
+      overdue_in(debts, cutoff)
+        == overdue_in(old debts, cutoff) - min(overdue_in((old debts)[..at], cutoff), money)
     }
 
     invariant left == max(money - (old debts)[..at].sum(debt => debt.undisputed), 0)
@@ -189,11 +274,35 @@ fn pay_undisputed(edit debts: List<Debt>, money: Amount) -> Amount {
 }
 
 fn pay_disputed(edit debts: List<Debt>, money: Amount) -> Amount {
-  claim every day: Day { overdue_in(debts, day) == overdue_in(old debts, day) }
-  claim result <= money
+  proved require every at in 1..debts.size { debts[at - 1].due <= debts[at].due }
+  claim debts.size == (old debts).size
+  claim every at, debt in old debts {
+    debts[at] == Debt { ..debt, disputed: debts[at].disputed }
+      and debts[at].disputed
+        == left_of(debt.disputed, money - (old debts)[..at].sum(older => older.disputed))
+  }
+
+  claim every cutoff: Int {
+    disputed_in(debts, cutoff) == max(disputed_in(old debts, cutoff) - money, 0)
+  }
+
+  claim every cutoff: Int { overdue_in(debts, cutoff) == overdue_in(old debts, cutoff) }
+  claim result == max(money - (old debts).sum(debt => debt.disputed), 0)
   claim owed_in(debts) - result == owed_in(old debts) - money
 
   var left: Amount = money
-  for edit debt in debts { debt.disputed -= draw(edit left, debt.disputed) }
+  for at in 0..debts.size {
+    invariant owed_in(debts) - left == owed_in(old debts) - money
+    invariant every cutoff: Int {
+      disputed_in(debts, cutoff)
+        == disputed_in(old debts, cutoff) - min(disputed_in((old debts)[..at], cutoff), money)
+    }
+
+    invariant left == max(money - (old debts)[..at].sum(debt => debt.disputed), 0)
+
+    edit debt = debts[at]
+    debt.disputed -= draw(edit left, debt.disputed)
+  }
+
   left
 }

@@ -21,6 +21,10 @@ pub spec fn is_receipt_for(credit: Credit, invoice: Int) -> Bool {
     and targets.any(target => target.invoice == invoice)
 }
 
+pub spec fn unnamed_in(credits: [Credit]) -> Money {
+  credits.sum(credit => if credit.targets is none { credit.amount } else { 0 })
+}
+
 pub data Remitted {
   owed: List<Amount>,  // what's left of each invoice
   leftovers: List<Leftover>,
@@ -33,6 +37,7 @@ pub fn apply_named(amounts: [Amount], credits: [Credit]) -> Remitted {
   // No cent is lost or made up.
   claim result.owed.sum() - result.leftovers.sum(left => left.amount) - result.on_account
     == amounts.sum() - credits.sum(credit => credit.amount)
+  claim result.on_account == unnamed_in(credits)
   claim result.owed.size == amounts.size
   claim every at, amount in amounts { result.owed[at] <= amount }
 
@@ -48,6 +53,7 @@ pub fn apply_named(amounts: [Amount], credits: [Credit]) -> Remitted {
   for done, credit in ordered {
     invariant owed.sum() - leftovers.sum(left => left.amount) - on_account
       == amounts.sum() - ordered[..done].sum(used => used.amount)
+    invariant on_account == unnamed_in(ordered[..done])
 
     if credit.targets is some(targets) {
       left = pay_targets(edit owed, edit reductions, credit, targets)

@@ -38,19 +38,6 @@ pub proof fn bands_reconcile(account: Account, day: Day) {
   }
 }
 
-spec fn overdue_in(debts: [Debt], day: Int) -> Money {
-  debts.sum(debt => if debt.due < day { debt.undisputed } else { 0 })
-}
-
-// What's overdue and undisputed on the first `count` invoices, before money on account is applied.
-spec fn overdue_on(invoices: [Invoice], owed: [Amount], day: Int, count: Int) -> Money {
-  if count <= 0 or count > invoices.size or count > owed.size { return 0 }
-  invoice = invoices[count - 1]
-  paid = total_of(invoice.installments) - owed[count - 1]
-  overdue_on(invoices, owed, day, count - 1)
-    + max(due_in(invoice.installments, day - 1) - paid - unsettled_in(invoice.disputes, day), 0)
-}
-
 pub spec fn chase_in(aging: Aging) -> Money {
   max(
     overdue_in(aging.debts, aging.day)
@@ -60,14 +47,9 @@ pub spec fn chase_in(aging: Aging) -> Money {
   )
 }
 
-spec fn chase_for(invoices: [Invoice], remitted: Remitted, day: Day) -> Money {
-  credit = remitted.leftovers.sum(left => left.amount) + remitted.on_account
-  max(overdue_on(invoices, remitted.owed, day, invoices.size) - credit, 0)
-}
-
 proof fn overdue_falls(before: [Invoice], after: [Invoice], owed: [Amount], day: Int, count: Int) {
   require adds_disputes(before, after)
-  claim overdue_on(after, owed, day, count) <= overdue_on(before, owed, day, count)
+  claim overdue_on(after, owed, day, day, count) <= overdue_on(before, owed, day, day, count)
 
   account.more_disputes_hold_more(before, after, day)
   if count > 0 { overdue_falls(before, after, owed, day, count - 1) }
