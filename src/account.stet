@@ -48,6 +48,14 @@ pub data Credit { kind: CreditKind, id: Text, date: Day, amount: Amount, targets
 
 pub data Account { customer: Text, invoices: List<Invoice> = [], credits: List<Credit> = [] }
 
+pub fn Account.amounts(self) -> List<Amount> {
+  claim result.size == @invoices.size
+  claim every at, invoice in @invoices { result[at] == total_of(invoice.installments) }
+  claim result.sum() == @invoices.sum(invoice => total_of(invoice.installments))
+
+  @invoices.map(invoice => Amount(invoice.amount()))
+}
+
 // What was invoiced, less what was received or credited.
 pub fn Account.balance(self) -> Money {
   claim result == @exact_balance()

@@ -1,7 +1,7 @@
 // Works out what one customer owes on a day, and how late it is.
 import ./account { Account, Invoice, adds_disputes, due_in, total_of, unsettled_in }
 import ./money { Amount, Money, draw }
-import ./remittance { Leftover, Reduction, Remitted, unnamed_in }
+import ./remittance { Leftover, Reduction, Remitted, after_credits, in_order_of_use, unnamed_in }
 import ./terms { Day, Installment }
 
 part proofs/aging, proofs/oldest
@@ -70,10 +70,9 @@ pub fn age(account: Account, day: Day) -> Aging {
   claim result.day == day
   claim owed_in(result.debts) - result.leftovers.sum(left => left.amount) - result.on_account
     == account.exact_balance()
-  claim apply_named(account) returns _
-  claim result.leftovers == apply_named(account).leftovers
-  claim result.reductions == apply_named(account).reductions
-  claim result.unpaid == apply_named(account).owed
+  claim account.amounts() returns _ and in_order_of_use(account.credits) returns _
+  claim after_credits(account.amounts(), in_order_of_use(account.credits))
+    .is_given_by(result.unpaid, result.reductions, result.leftovers)
   claim is_settled(result, account.invoices, unnamed_in(account.credits))
   claim oldest_first(account.invoices, result.unpaid, day) returns _
   claim is_paid_in_order(
@@ -86,20 +85,15 @@ pub fn age(account: Account, day: Day) -> Aging {
 }
 
 fn apply_named(account: Account) -> Remitted {
+  claim account.amounts() returns _ and in_order_of_use(account.credits) returns _
+  claim after_credits(account.amounts(), in_order_of_use(account.credits))
+    .is_given_by(result.owed, result.reductions, result.leftovers)
   claim is_part_of(result.owed, account.invoices)
   claim result.on_account == unnamed_in(account.credits)
   claim result.owed.sum() - result.leftovers.sum(left => left.amount) - result.on_account
     == account.exact_balance()
 
-  remittance.apply_named(amounts_of(account.invoices), account.credits)
-}
-
-fn amounts_of(invoices: [Invoice]) -> List<Amount> {
-  claim result.size == invoices.size
-  claim every at, invoice in invoices { result[at] == total_of(invoice.installments) }
-  claim result.sum() == invoices.sum(invoice => total_of(invoice.installments))
-
-  invoices.map(invoice => Amount(invoice.amount()))
+  remittance.apply_named(account.amounts(), account.credits)
 }
 
 fn settle(invoices: [Invoice], remitted: Remitted, day: Day) -> Aging {

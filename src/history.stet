@@ -2,7 +2,7 @@
 // never billed, so it doesn't fall due, and it isn't money paid.
 import ./account { Account, Credit, Invoice, adds_disputes, due_in, total_of }
 import ./money { Amount, Money, draw }
-import ./remittance { Reduction, taken_off }
+import ./remittance { Reduction, billed_by, reduced_by, taken_off }
 import ./terms { Day, Installment }
 
 part proofs/history
@@ -35,6 +35,17 @@ pub fn History.new(account: Account, reductions: [Reduction], unpaid: [Amount]) 
 
   claim result.payments == payments_of(account.credits, reductions)
 
+  claim every at, invoice in account.invoices {
+    every day: Int {
+      due_in(result.bills[at].invoice.installments, day)
+        == billed_by(invoice.installments, reductions, at, day)
+    }
+  }
+
+  claim every day: Int {
+    paid_by(result.payments, day) == credited_by(account.credits, day) - reduced_by(reductions, day)
+  }
+
   // Each reduction comes off its own invoice and off the money paid, in full and just once.
   claim every at, invoice in account.invoices {
     total_of(result.bills[at].invoice.installments)
@@ -56,6 +67,12 @@ pub fn History.new(account: Account, reductions: [Reduction], unpaid: [Amount]) 
 
 // Each reduction is taken back out of its note, which leaves the part that's unapplied.
 fn payments_of(credits: [Credit], reductions: [Reduction]) -> List<Payment> {
+  claim result.sum(payment => payment.amount)
+    == credits.sum(credit => credit.amount) - reductions.sum(reduction => reduction.amount)
+  claim every day: Int {
+    paid_by(result, day) == credited_by(credits, day) - reduced_by(reductions, day)
+  }
+
   credits.map(credit => Payment { date: credit.date, amount: credit.amount })
     + reductions.map(reduction => Payment { date: reduction.date, amount: -reduction.amount })
 }
@@ -74,10 +91,22 @@ fn less_reductions(
 
   claim result.size == (old schedules).size
   claim every at, parts in old schedules {
+    every day: Int {
+      due_in(result[at], day) == billed_by(parts, reductions, at, day)
+    }
+  }
+
+  claim every at, parts in old schedules {
     total_of(result[at]) == total_of(parts) - taken_off(reductions, at)
   }
 
-  for reduction in reductions {
+  for done, reduction in reductions {
+    invariant every at, parts in old schedules {
+      every day: Int {
+        due_in(schedules[at], day) == billed_by(parts, reductions[..done], at, day)
+      }
+    }
+
     edit parts = schedules[reduction.invoice]
     paid = parts.sum(part => part.amount) - reduction.owed_before
     take_off(edit parts, reduction.amount, paid)

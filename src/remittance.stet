@@ -1,7 +1,9 @@
 // Applies receipts and credit notes to the invoices that they name.
-import ./account { Credit, CreditKind, Target }
+import ./account { Credit, CreditKind, Target, due_in, total_of }
 import ./money { Amount, Money }
-import ./terms { Day }
+import ./terms { Day, Installment }
+
+part proofs/remittance
 
 // The part of a credit that the invoices it names didn't need.
 pub data Leftover { kind: CreditKind, id: Text, amount: Amount }
@@ -15,10 +17,12 @@ pub spec fn taken_off(reductions: [Reduction], invoice: Int) -> Money {
   reductions.sum(reduction => if reduction.invoice == invoice { reduction.amount } else { 0 })
 }
 
+pub spec fn names(credit: Credit, invoice: Int) -> Bool {
+  credit.targets is some(targets) and targets.any(target => target.invoice == invoice)
+}
+
 pub spec fn is_receipt_for(credit: Credit, invoice: Int) -> Bool {
-  credit.kind is :receipt
-    and credit.targets is some(targets)
-    and targets.any(target => target.invoice == invoice)
+  credit.kind is :receipt and names(credit, invoice)
 }
 
 pub spec fn unnamed_in(credits: [Credit]) -> Money {
@@ -41,6 +45,15 @@ pub fn apply_named(amounts: [Amount], credits: [Credit]) -> Remitted {
   claim result.owed.size == amounts.size
   claim every at, amount in amounts { result.owed[at] <= amount }
 
+  claim in_order_of_use(credits) returns _
+  claim after_credits(amounts, in_order_of_use(credits))
+    .is_given_by(result.owed, result.reductions, result.leftovers)
+
+  // An invoice that nothing names gets none of this money.
+  claim every at, amount in amounts {
+    result.owed[at] == amount or credits.any(credit => names(credit, at))
+  }
+
   // All that comes off an invoice is a reduction, unless a receipt names it.
   claim every at, amount in amounts {
     result.owed[at] + taken_off(result.reductions, at) == amount
@@ -54,6 +67,7 @@ pub fn apply_named(amounts: [Amount], credits: [Credit]) -> Remitted {
     invariant owed.sum() - leftovers.sum(left => left.amount) - on_account
       == amounts.sum() - ordered[..done].sum(used => used.amount)
     invariant on_account == unnamed_in(ordered[..done])
+    invariant after_credits(amounts, ordered[..done]).is_given_by(owed, reductions, leftovers)
 
     if credit.targets is some(targets) {
       left = pay_targets(edit owed, edit reductions, credit, targets)
@@ -70,13 +84,19 @@ pub fn apply_named(amounts: [Amount], credits: [Credit]) -> Remitted {
 
 // A credit that's free to choose among several invoices goes last, so that it fills the gaps that
 // the others leave.
-fn in_order_of_use(credits: [Credit]) -> List<Credit> {
+pub fn in_order_of_use(credits: [Credit]) -> List<Credit> {
+  claim is_permutation(result, credits)
+  claim every later in 0..result.size {
+    every earlier in 0..later { not goes_before(result[later], result[earlier]) }
+  }
+
   credits.sorted_by(credit => (has_choice(credit), credit.date, Int(credit.kind), credit.id[..]))
 }
 
 // Each name may repeat the credit's whole amount, so the ledger's limit doesn't bound this sum.
 fn has_choice(credit: Credit) -> Bool {
   claim never panics
+  claim result == may_choose(credit)
 
   credit.targets is some(targets)
     and targets.sum(target => i128(target.limit.units)) > credit.amount.units
@@ -90,6 +110,11 @@ fn pay_targets(
   targets: [Target],
 ) -> Amount {
   claim owed.sum() - result == (old owed).sum() - credit.amount
+  claim after_targets(
+    Applied { owed: old owed, reductions: old reductions, left: credit.amount },
+    credit,
+    targets,
+  ) == Applied { owed, reductions, left: result }
   claim owed.size == (old owed).size
   claim every at, before in old owed { owed[at] <= before }
 
@@ -110,7 +135,11 @@ fn pay_targets(
   }
 
   var left = credit.amount
-  for target in targets {
+  spec start = Applied { owed, reductions, left }
+  for done, target in targets {
+    invariant after_targets(start, credit, targets[..done]) == Applied { owed, reductions, left }
+
+    spec previous = Applied { owed, reductions, left }
     owed_before = owed[target.invoice]
     payment = min(min(left, target.limit), owed_before)
     if credit.kind is :credit_note {
@@ -124,6 +153,11 @@ fn pay_targets(
 
     owed[target.invoice] -= payment
     left -= payment
+    prove after_target(previous, credit, target).owed == owed
+    prove after_target(previous, credit, target).reductions == reductions
+    prove after_target(previous, credit, target).left == left
+    prove after_targets(start, credit, targets[..done + 1])
+      == after_target(previous, credit, target)
   }
 
   left

@@ -66,10 +66,9 @@ pub proof fn disputes_never_add_to_chase(before: Account, after: Account, day: D
     now.reductions == was.reductions and now.unpaid == was.unpaid
   }
 
-  if amounts_of(before.invoices) returns x and amounts_of(after.invoices) returns y { prove x == y }
-  if apply_named(before) returns remitted and apply_named(after) returns again {
-    prove remitted == again
-    overdue_falls(before.invoices, after.invoices, remitted.owed, day, before.invoices.size)
+  if before.amounts() returns x and after.amounts() returns y { prove x == y }
+  if age(before, day) returns was {
+    overdue_falls(before.invoices, after.invoices, was.unpaid, day, before.invoices.size)
   }
 }
 
