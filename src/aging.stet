@@ -74,6 +74,12 @@ pub fn age(account: Account, day: Day) -> Aging {
   claim after_credits(account.amounts(), in_order_of_use(account.credits))
     .is_given_by(result.unpaid, result.reductions, result.leftovers)
   claim is_settled(result, account.invoices, unnamed_in(account.credits))
+  claim chase_in(result) == max(
+    overdue_on(account.invoices, result.unpaid, day, day, account.invoices.size)
+      - result.leftovers.sum(left => left.amount)
+      - unnamed_in(account.credits),
+    0,
+  )
   claim oldest_first(account.invoices, result.unpaid, day) returns _
   claim is_paid_in_order(
     oldest_first(account.invoices, result.unpaid, day),

@@ -1,11 +1,19 @@
 // Decides whom to chase, and in what order.
-import ./account { Account, adds_disputes }
-import ./aging
-import ./habits
+import ./account {
+  Account, Credit, Dispute, Invoice, Target, adds_disputes, due_in, total_of, unsettled_in,
+}
+import ./aging { Aging, overdue_on }
+import ./habits { disputes_the_rest }
 import ./history { History }
 import ./money { Amount, Money }
+import ./remittance {
+  Applied, after_credit, after_credits, after_target, after_targets, billed_by, in_order_of_use,
+  less_part, reduced_by, taken_off,
+}
 import ./standing { Standing, assess }
-import ./terms { Day }
+import ./terms { Day, Installment }
+
+part proofs/never_billed
 
 // This much slippage doubles a customer's priority, and more adds nothing. So habits can reorder
 // similar debts, but never put a small one above one that's more than twice its size.
@@ -64,7 +72,7 @@ pub proof fn disputes_never_raise_a_place(before: Account, after: Account, day: 
     history.disputes_carry_over(before, after, aged.reductions, aged.unpaid)
     if History(before, aged.reductions, aged.unpaid) returns was
         and History(after, aged.reductions, aged.unpaid) returns now {
-      habits.disputes_never_add_slippage(was, now, day)
+      habits.disputes_never_add_slippage(now, was, day)
     }
   }
 

@@ -3,9 +3,10 @@
 // The account is treated as a running total: on each day, it's behind by whatever has fallen due
 // and isn't covered by the money so far. So a customer who has stopped paying shows up too. The
 // invoices that a receipt named only matter in finding which installments are in dispute.
-import ./account { Invoice, due_in, unsettled_in }
-import ./history { Bill, History, disputes_more }
+import ./account { Invoice, due_in, total_of, unsettled_in }
+import ./history { Bill, History, paid_by }
 import ./money { Money }
+import ./remittance { less_part }
 import ./terms { Day }
 
 part proofs/habits

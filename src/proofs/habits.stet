@@ -2,6 +2,9 @@
 // exact arithmetic, and the lemmas follow a dispute's effect up through them.
 part of habits
 
+// Any day that a period can reach.
+pub type Near = Int where -10_000_000 <= it <= 10_000_000
+
 spec fn net_due(invoice: Invoice, last: Int, day: Int, disputes: Disputes) -> Money {
   excused = if disputes is :excused { unsettled_in(invoice.disputes, day) } else { 0 }
   max(due_in(invoice.installments, last) - excused, 0)
@@ -20,9 +23,12 @@ spec fn period_in(bills: [Bill], first: Int, last: Int, day: Int, disputes: Disp
   bills.sum(bill => share_in(bill, first, last, day, disputes))
 }
 
+spec fn all_due(bills: [Bill], day: Int, disputes: Disputes) -> Money {
+  bills.sum(bill => net_due(bill.invoice, day, day, disputes))
+}
+
 spec fn behind_in(history: History, start: Int, day: Int, disputes: Disputes) -> Money {
-  due = history.bills.sum(bill => net_due(bill.invoice, day, day, disputes))
-  paid = history.payments.sum(payment => if payment.date <= day { payment.amount } else { 0 })
+  (due, paid) = (all_due(history.bills, day, disputes), paid_by(history.payments, day))
   max(min(due - paid, period_in(history.bills, start, day, day, disputes)), 0)
 }
 
@@ -48,7 +54,7 @@ spec fn average_in(history: History, start: Int, days: Disputes, weight: Dispute
   }
 }
 
-spec fn slippage_in(history: History, day: Int) -> Int {
+pub spec fn slippage_in(history: History, day: Int) -> Int {
   recent = day - period_days
   earlier = recent - period_days
   if weight_in(history.bills, recent, :counted) == 0 { return 0 }
@@ -60,56 +66,56 @@ spec fn slippage_in(history: History, day: Int) -> Int {
   )
 }
 
-// An amount can only fall if disputes are excused, and stays as it was if they're counted.
-spec fn is_eased(before: Int, after: Int, disputes: Disputes) -> Bool {
-  0 <= after <= before and (disputes is :excused or after == before)
+// With disputes excused, no more fell due on `bills` than on `others`, and with them counted, no
+// less.
+pub spec fn is_eased(bills: [Bill], others: [Bill], first: Int, last: Int, day: Int) -> Bool {
+  period_in(bills, first, last, day, :excused) <= period_in(others, first, last, day, :excused)
+    and period_in(bills, first, last, day, :counted)
+      >= period_in(others, first, last, day, :counted)
+    and all_due(bills, day, :excused) <= all_due(others, day, :excused)
+    and all_due(bills, day, :counted) >= all_due(others, day, :counted)
 }
 
-proof fn period_is_eased(
-  before: [Bill],
-  after: [Bill],
-  first: Int,
-  last: Int,
-  day: Int,
-  disputes: Disputes,
-) {
-  require disputes_more(before, after), first <= last
-  claim is_eased(
-    period_in(before, first, last, day, disputes).units,
-    period_in(after, first, last, day, disputes).units,
-    disputes,
-  )
-  claim is_eased(
-    before.sum(bill => net_due(bill.invoice, last, day, disputes)).units,
-    after.sum(bill => net_due(bill.invoice, last, day, disputes)).units,
-    disputes,
-  )
-
-  if before.is_empty() { return }
-  end = before.size - 1
-  period_is_eased(before[..end], after[..end], first, last, day, disputes)
-  prove unsettled_in(before[end].invoice.disputes, day)
-    <= unsettled_in(after[end].invoice.disputes, day)
+pub spec fn is_no_slower(history: History, other: History) -> Bool {
+  (every day: Int {
+    paid_by(history.payments, day) == paid_by(other.payments, day)
+  })
+    and every first: Near {
+      every last: Near {
+        every day: Near { is_eased(history.bills, other.bills, first, last, day) }
+      }
+    }
 }
 
-proof fn cent_days_are_eased(
-  before: History,
-  after: History,
-  start: Int,
-  end: Int,
-  disputes: Disputes,
-) {
-  require disputes_more(before.bills, after.bills), before.payments == after.payments
+proof fn cent_days_are_eased(history: History, other: History, start: Near, end: Near) {
+  require is_no_slower(history, other), start <= end
   decreases end - start
-  claim is_eased(
-    cent_days_in(before, start, end, disputes),
-    cent_days_in(after, start, end, disputes),
-    disputes,
-  )
+  claim cent_days_in(history, start, end, :excused) <= cent_days_in(other, start, end, :excused)
+  claim cent_days_in(history, start, end, :counted) >= cent_days_in(other, start, end, :counted)
 
   if end <= start { return }
-  cent_days_are_eased(before, after, start, end - 1, disputes)
-  period_is_eased(before.bills, after.bills, start, end - 1, end - 1, disputes)
+  cent_days_are_eased(history, other, start, end - 1)
+  prove is_eased(history.bills, other.bills, start, end - 1, end - 1)
+}
+
+proof fn nothing_due_is_never_late(history: History, start: Int, end: Int) {
+  require weight_in(history.bills, start, :counted) == 0, end <= start + period_days
+  decreases end - start
+  claim cent_days_in(history, start, end, :excused) == 0
+
+  if end <= start { return }
+  nothing_due_is_never_late(history, start, end - 1)
+  last = start + period_days - 1
+  prove every bill in history.bills {
+    share_in(bill, start, end - 1, end - 1, :excused)
+      <= share_in(bill, start, last, start, :counted)
+  } by {
+    prove due_in(bill.invoice.installments, end - 1) <= due_in(bill.invoice.installments, last)
+    prove unsettled_in(bill.invoice.disputes, end - 1) >= 0
+  }
+
+  prove period_in(history.bills, start, end - 1, end - 1, :excused)
+    <= period_in(history.bills, start, last, start, :counted)
 }
 
 proof fn quotient_falls(top: Int, bottom: Int, lower_top: Int, higher_bottom: Int) {
@@ -117,33 +123,91 @@ proof fn quotient_falls(top: Int, bottom: Int, lower_top: Int, higher_bottom: In
   claim lower_top / higher_bottom <= top / bottom
 }
 
-pub proof fn disputes_never_add_slippage(before: History, after: History, day: Day) {
-  require disputes_more(before.bills, after.bills), before.payments == after.payments
-  claim if slippage(before, day) returns was and slippage(after, day) returns now { now <= was }
+pub proof fn no_slower_slips_no_more(history: History, other: History, day: Day) {
+  require is_no_slower(history, other)
+  claim slippage_in(history, day) <= slippage_in(other, day)
 
   recent = day - period_days
   earlier = recent - period_days
 
-  // The recent average keeps its weight, and can only lose days.
-  period_is_eased(before.bills, after.bills, recent, day - 1, recent, :counted)
-  cent_days_are_eased(before, after, recent, day, :excused)
+  // The recent average can only gain weight and lose days.
+  prove is_eased(history.bills, other.bills, recent, day - 1, recent)
+  cent_days_are_eased(history, other, recent, day)
 
-  // The earlier one keeps its days, and can only lose weight.
-  cent_days_are_eased(before, after, earlier, recent, :counted)
-  period_is_eased(before.bills, after.bills, earlier, recent - 1, earlier, :excused)
-  if weight_in(after.bills, recent, :counted) > 0
-      and weight_in(after.bills, earlier, :excused) > 0 {
-    quotient_falls(
-      cent_days_in(before, recent, day, :excused),
-      weight_in(before.bills, recent, :counted),
-      cent_days_in(after, recent, day, :excused),
-      weight_in(after.bills, recent, :counted),
-    )
-    quotient_falls(
-      cent_days_in(after, earlier, recent, :counted),
-      weight_in(after.bills, earlier, :excused),
-      cent_days_in(before, earlier, recent, :counted),
-      weight_in(before.bills, earlier, :excused),
-    )
+  // The earlier one can only lose weight and gain days.
+  prove is_eased(history.bills, other.bills, earlier, recent - 1, earlier)
+  cent_days_are_eased(history, other, earlier, recent)
+
+  prove weight_in(history.bills, earlier, :excused) >= 0
+    and weight_in(other.bills, recent, :counted) >= 0
+  if weight_in(history.bills, earlier, :excused) == 0 { return }
+  if weight_in(other.bills, recent, :counted) == 0 {
+    nothing_due_is_never_late(other, recent, day)
+    return
   }
+
+  quotient_falls(
+    cent_days_in(other, recent, day, :excused),
+    weight_in(other.bills, recent, :counted),
+    cent_days_in(history, recent, day, :excused),
+    weight_in(history.bills, recent, :counted),
+  )
+  quotient_falls(
+    cent_days_in(history, earlier, recent, :counted),
+    weight_in(history.bills, earlier, :excused),
+    cent_days_in(other, earlier, recent, :counted),
+    weight_in(other.bills, earlier, :excused),
+  )
+}
+
+// Whatever `bill` has that `other` lacks is in dispute, and comes just after what was received.
+pub spec fn disputes_the_rest(bill: Bill, other: Bill) -> Bool {
+  rest = total_of(bill.invoice.installments) - total_of(other.invoice.installments)
+  rest >= 0 and bill.received == other.received and every day: Int {
+    due_in(other.invoice.installments, day)
+        == less_part(due_in(bill.invoice.installments, day), bill.received, rest)
+      and unsettled_in(bill.invoice.disputes, day)
+        >= unsettled_in(other.invoice.disputes, day) + rest
+  }
+}
+
+proof fn bills_are_eased(bills: [Bill], others: [Bill], first: Near, last: Near, day: Near) {
+  require bills.size == others.size
+  require every at in 0..bills.size { disputes_the_rest(bills[at], others[at]) }
+  claim is_eased(bills, others, first, last, day)
+
+  if bills.is_empty() { return }
+  end = bills.size - 1
+  bills_are_eased(bills[..end], others[..end], first, last, day)
+  (bill, other) = (bills[end], others[end])
+  prove disputes_the_rest(bill, other)
+  prove unsettled_in(other.invoice.disputes, day) >= 0
+    and due_in(bill.invoice.installments, first - 1) >= 0
+  prove share_in(bill, first, last, day, :excused) <= share_in(other, first, last, day, :excused)
+  prove share_in(bill, first, last, day, :counted) >= share_in(other, first, last, day, :counted)
+  prove net_due(bill.invoice, day, day, :excused) <= net_due(other.invoice, day, day, :excused)
+  prove net_due(bill.invoice, day, day, :counted) >= net_due(other.invoice, day, day, :counted)
+}
+
+pub proof fn disputes_never_add_slippage(history: History, other: History, day: Day) {
+  require history.bills.size == other.bills.size
+  require every at in 0..history.bills.size {
+    disputes_the_rest(history.bills[at], other.bills[at])
+  }
+
+  require every when: Int {
+    paid_by(history.payments, when) == paid_by(other.payments, when)
+  }
+
+  claim slippage_in(history, day) <= slippage_in(other, day)
+
+  prove every first: Near {
+    every last: Near {
+      every when: Near { is_eased(history.bills, other.bills, first, last, when) }
+    }
+  } by {
+    bills_are_eased(history.bills, other.bills, first, last, when)
+  }
+
+  no_slower_slips_no_more(history, other, day)
 }

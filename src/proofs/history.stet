@@ -14,7 +14,10 @@ pub spec fn disputes_more(before: [Bill], after: [Bill]) -> Bool {
   before.size == after.size and every at in 0..before.size {
     before[at].received == after[at].received
       and before[at].invoice.installments == after[at].invoice.installments
-      and before[at].invoice.disputes.is_prefix_of(after[at].invoice.disputes)
+      and every day: Int {
+        unsettled_in(before[at].invoice.disputes, day)
+          <= unsettled_in(after[at].invoice.disputes, day)
+      }
   }
 }
 
@@ -30,6 +33,15 @@ pub proof fn disputes_carry_over(
   claim if History(before, reductions, unpaid) returns was
       and History(after, reductions, unpaid) returns now {
     disputes_more(was.bills, now.bills) and was.payments == now.payments
+  }
+
+  prove every day: Int {
+    every at in 0..before.invoices.size {
+      unsettled_in(before.invoices[at].disputes, day)
+        <= unsettled_in(after.invoices[at].disputes, day)
+    }
+  } by {
+    account.more_disputes_hold_more(before.invoices, after.invoices, day)
   }
 }
 

@@ -2,9 +2,9 @@
 part of aging
 
 // Every due date is before this.
-const never_due = 3_000_000
+pub const never_due = 3_000_000
 
-spec fn is_part_of(owed: [Amount], invoices: [Invoice]) -> Bool {
+pub spec fn is_part_of(owed: [Amount], invoices: [Invoice]) -> Bool {
   owed.size == invoices.size
     and every at, invoice in invoices { owed[at] <= total_of(invoice.installments) }
 }
@@ -32,20 +32,20 @@ spec fn is_paid_in_order(before: [Debt], after: [Debt], money: Money) -> Bool {
 }
 
 // What's undisputed, and fell due before the cutoff.
-spec fn overdue_in(debts: [Debt], cutoff: Int) -> Money {
+pub spec fn overdue_in(debts: [Debt], cutoff: Int) -> Money {
   debts.sum(debt => if debt.due < cutoff { debt.undisputed } else { 0 })
 }
 
-spec fn disputed_in(debts: [Debt], cutoff: Int) -> Money {
+pub spec fn disputed_in(debts: [Debt], cutoff: Int) -> Money {
   debts.sum(debt => if debt.due < cutoff { debt.disputed } else { 0 })
 }
 
-spec fn unpaid_before(parts: [Installment], paid: Money, cutoff: Int) -> Money {
+pub spec fn unpaid_before(parts: [Installment], paid: Money, cutoff: Int) -> Money {
   max(due_in(parts, cutoff - 1) - paid, 0)
 }
 
 // The same two totals for the first `count` invoices, before money on account is applied.
-spec fn overdue_on(
+pub spec fn overdue_on(
   invoices: [Invoice],
   owed: [Amount],
   day: Int,
@@ -60,7 +60,7 @@ spec fn overdue_on(
     + max(unpaid - unsettled_in(invoice.disputes, day), 0)
 }
 
-spec fn disputed_on(
+pub spec fn disputed_on(
   invoices: [Invoice],
   owed: [Amount],
   day: Int,
@@ -76,7 +76,7 @@ spec fn disputed_on(
 }
 
 // The rule again, for all that fell due before any one day. This fixes each band, without the list.
-spec fn is_settled(aging: Aging, invoices: [Invoice], money: Money) -> Bool {
+pub spec fn is_settled(aging: Aging, invoices: [Invoice], money: Money) -> Bool {
   (owed, day, count) = (aging.unpaid, aging.day, invoices.size)
   spare = max(money - overdue_on(invoices, owed, day, never_due, count), 0)
   aging.on_account == max(spare - disputed_on(invoices, owed, day, never_due, count), 0)
