@@ -1,19 +1,20 @@
 // Decides whom to chase, and in what order.
 import ./account {
-  Account, Credit, Dispute, Invoice, Target, adds_disputes, due_in, total_of, unsettled_in,
+  Account, Credit, Dispute, Invoice, Target, adds_disputes, are_unique, due_in, total_of,
+  unsettled_in,
 }
-import ./aging { Aging, overdue_on }
-import ./habits { disputes_the_rest }
-import ./history { History }
+import ./aging { Aging, Band, disputed_on, overdue_on }
+import ./habits { Near, disputes_the_rest, is_eased }
+import ./history { Bill, History, credited_by, paid_by }
 import ./money { Amount, Money }
 import ./remittance {
   Applied, after_credit, after_credits, after_target, after_targets, billed_by, in_order_of_use,
-  less_part, reduced_by, taken_off,
+  less_part, goes_before, may_choose, names, unnamed_in, reduced_by, taken_off,
 }
 import ./standing { Standing, assess }
 import ./terms { Day, Installment }
 
-part proofs/never_billed
+part proofs/cancelled, proofs/never_billed
 
 // This much slippage doubles a customer's priority, and more adds nothing. So habits can reorder
 // similar debts, but never put a small one above one that's more than twice its size.

@@ -16,6 +16,16 @@ pub spec fn Invoice.has_nothing_after(self, day: Day) -> Bool {
     and every dispute in @disputes { dispute.opened <= day and (dispute.closed else day) <= day }
 }
 
+pub spec fn Account.has_unique_credits(self) -> Bool { are_unique(@credits) }
+
+pub spec fn are_unique(credits: [Credit]) -> Bool {
+  every later in 0..credits.size {
+    every earlier in 0..later {
+      credits[earlier].kind != credits[later].kind or credits[earlier].id != credits[later].id
+    }
+  }
+}
+
 pub spec fn total_of(parts: [Installment]) -> Money { parts.sum(part => part.amount) }
 
 pub spec fn due_in(parts: [Installment], day: Int) -> Money {
