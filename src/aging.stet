@@ -49,14 +49,22 @@ pub data Aging {
 }
 
 pub fn Aging.in_band(self, band: Band) -> Money {
-  claim result == @debts.sum(debt => debt.exactly_in_band(band, @day))
+  claim result == @exact_band(band)
 
   @debts.sum(debt => debt.in_band(band, @day))
 }
 
-pub fn Aging.unapplied(self) -> Money { @leftovers.sum(left => left.amount) + @on_account }
+pub fn Aging.unapplied(self) -> Money {
+  claim result == @exact_unapplied()
 
-pub fn Aging.disputed(self) -> Money { @debts.sum(debt => debt.disputed) }
+  @leftovers.sum(left => left.amount) + @on_account
+}
+
+pub fn Aging.disputed(self) -> Money {
+  claim result == @exact_disputed()
+
+  @debts.sum(debt => debt.disputed)
+}
 
 // What's overdue and not in dispute, less any credit that the customer has.
 pub fn Aging.to_chase(self) -> Amount {

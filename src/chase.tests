@@ -45,3 +45,35 @@ test "unapplied credit comes off the amount to chase" {
   account.credits.push(named(170, 90, 1))
   expect listed([account]) == "Ann 60.00"
 }
+
+// The next two show that the proofs' conditions describe the books that they're meant to.
+test "books with a cancelled invoice meet the conditions of its proof" {
+  (a, b) = (invoice("A", 0, [(30, 100)]), invoice("B", 0, [(60, 100)]))
+  x = with_dispute(invoice("X", 0, [(10, 40), (100, 40)]), 80)
+  own = Credit { ..named(1, 30, 1), kind: :credit_note }
+  targets = [Target { invoice: 1, limit: 50 }, Target { invoice: 2, limit: 20 }]
+  shared = Credit { ..unnamed(2, 70), kind: :credit_note, targets }
+  cancelled = Account {
+    customer: "Ann",
+    invoices: [a, x, b],
+    credits: [own, shared, named(3, 5, 0)],
+  }
+
+  smaller = Credit { ..named(2, 20, 1), kind: :credit_note }
+  never_sent = Account { customer: "Ann", invoices: [a, b], credits: [smaller, named(3, 5, 0)] }
+  claim cancelled.has_unique_credits() and is_cancelled(cancelled, 1)
+  claim never_had(cancelled, never_sent, 1)
+  expect listed([cancelled]) == "Ann 175.00"
+  expect listed([never_sent]) == "Ann 175.00"
+}
+
+test "books with a disputed installment meet the conditions of its proof" {
+  whole = with_dispute(invoice("A", 0, [(30, 100), (60, 100), (90, 100)]), 120)
+  disputed = Account { customer: "Ann", invoices: [whole], credits: [named(30, 100, 0)] }
+  unbilled = Account { ..disputed, invoices: [invoice("A", 0, [(30, 100), (60, 0), (90, 80)])] }
+  part = Omission { at: 0, paid: 100, amount: 120 }
+  aged = aging.age(disputed, 180)
+  claim leaves_out(disputed, unbilled, part) and is_first_unpaid(part, disputed, aged)
+  expect standing.assess(disputed, 180).slippage == 35  // 72 days late, against 37
+  expect standing.assess(unbilled, 180).slippage == 90
+}

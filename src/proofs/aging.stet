@@ -7,13 +7,17 @@ spec fn Debt.exactly_in_band(self, band: Band, day: Day) -> Money {
   if band_of(day - @due) == band { @undisputed + @disputed } else { 0 }
 }
 
-proof fn each_debt_is_in_one_band(debts: [Debt], day: Day) {
-  claim owed_in(debts)
-    == debts.sum(debt => debt.exactly_in_band(:current, day))
-      + debts.sum(debt => debt.exactly_in_band(:up_to_30, day))
-      + debts.sum(debt => debt.exactly_in_band(:up_to_60, day))
-      + debts.sum(debt => debt.exactly_in_band(:up_to_90, day))
-      + debts.sum(debt => debt.exactly_in_band(:over_90, day))
+proof fn each_debt_is_in_one_band(aging: Aging) {
+  claim owed_in(aging.debts)
+    == aging.exact_band(:current)
+      + aging.exact_band(:up_to_30)
+      + aging.exact_band(:up_to_60)
+      + aging.exact_band(:up_to_90)
+      + aging.exact_band(:over_90)
+
+  bands_have_their_edges(aging.debts, aging.day)
+  prove owed_in(aging.debts)
+    == overdue_in(aging.debts, never_due) + disputed_in(aging.debts, never_due)
 }
 
 // The bands, less unapplied credit, equal the balance.
@@ -30,11 +34,10 @@ pub proof fn bands_reconcile(account: Account, day: Day) {
 
   if age(account, day) returns aging {
     // The debts reconcile.
-    prove owed_in(aging.debts) - aging.leftovers.sum(left => left.amount) - aging.on_account
-      == account.exact_balance()
+    prove owed_in(aging.debts) - aging.exact_unapplied() == account.exact_balance()
 
     // The bands only divide them up.
-    each_debt_is_in_one_band(aging.debts, day)
+    each_debt_is_in_one_band(aging)
   }
 }
 
@@ -81,4 +84,55 @@ pub proof fn chasing_is_fair(account: Account, day: Day) {
   claim if age(account, day) returns aging {
     aging.to_chase() <= max(account.balance() - aging.in_band(:current), 0)
   }
+}
+
+pub spec fn Aging.exact_band(self, band: Band) -> Money {
+  opaque
+  @debts.sum(debt => debt.exactly_in_band(band, @day))
+}
+
+pub spec fn Aging.exact_unapplied(self) -> Money {
+  @leftovers.sum(left => left.amount) + @on_account
+}
+
+pub spec fn Aging.exact_disputed(self) -> Money { @debts.sum(debt => debt.disputed) }
+
+// What's owed that's more than so many days late.
+spec fn later_than(debts: [Debt], day: Day, days: Int) -> Money {
+  overdue_in(debts, day - days) + disputed_in(debts, day - days)
+}
+
+// The edges of the bands, as their headings give them.
+pub proof fn bands_have_their_edges(debts: [Debt], day: Day) {
+  claim debts.sum(debt => debt.exactly_in_band(:current, day))
+    == overdue_in(debts, never_due) + disputed_in(debts, never_due) - later_than(debts, day, 0)
+  claim debts.sum(debt => debt.exactly_in_band(:up_to_30, day))
+    == later_than(debts, day, 0) - later_than(debts, day, 30)
+  claim debts.sum(debt => debt.exactly_in_band(:up_to_60, day))
+    == later_than(debts, day, 30) - later_than(debts, day, 60)
+  claim debts.sum(debt => debt.exactly_in_band(:up_to_90, day))
+    == later_than(debts, day, 60) - later_than(debts, day, 90)
+  claim debts.sum(debt => debt.exactly_in_band(:over_90, day)) == later_than(debts, day, 90)
+
+  if not debts.is_empty() { bands_have_their_edges(debts[..debts.size - 1], day) }
+}
+
+pub spec fn has_same_figures(a: Aging, b: Aging, band: Band) -> Bool {
+  a.exact_band(band) == b.exact_band(band)
+    and a.exact_unapplied() == b.exact_unapplied()
+    and a.exact_disputed() == b.exact_disputed()
+    and chase_in(a) == chase_in(b)
+}
+
+pub proof fn totals_fix_the_figures(a: Aging, b: Aging, band: Band) {
+  require a.day == b.day, a.exact_unapplied() == b.exact_unapplied()
+  require every cutoff: Int { overdue_in(a.debts, cutoff) == overdue_in(b.debts, cutoff) }
+  require every cutoff: Int { disputed_in(a.debts, cutoff) == disputed_in(b.debts, cutoff) }
+  claim has_same_figures(a, b, band)
+
+  bands_have_their_edges(a.debts, a.day)
+  bands_have_their_edges(b.debts, b.day)
+  prove a.exact_disputed() == disputed_in(a.debts, never_due)
+  prove b.exact_disputed() == disputed_in(b.debts, never_due)
+  prove a.exact_band(band) == b.exact_band(band) by { cases band }
 }

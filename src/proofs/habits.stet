@@ -211,3 +211,83 @@ pub proof fn disputes_never_add_slippage(history: History, other: History, day: 
 
   no_slower_slips_no_more(history, other, day)
 }
+
+pub spec fn is_alike(a: Bill, b: Bill) -> Bool {
+  a.received == b.received and a.invoice.disputes == b.invoice.disputes and every day: Int {
+    due_in(a.invoice.installments, day) == due_in(b.invoice.installments, day)
+  }
+}
+
+// `bills` is `others` with one more at `extra`, which is for nothing.
+pub spec fn has_empty_bill(bills: [Bill], others: [Bill], extra: Size) -> Bool {
+  extra < bills.size == others.size + 1
+    and total_of(bills[extra].invoice.installments) == 0
+    and every at, other in others {
+      is_alike(bills[if at < extra { at } else { at + 1 }], other)
+    }
+}
+
+proof fn alike_bills_add_up_alike(
+  bills: [Bill],
+  others: [Bill],
+  first: Near,
+  last: Near,
+  day: Near,
+  disputes: Disputes,
+) {
+  require bills.size == others.size, every at, other in others { is_alike(bills[at], other) }
+  claim period_in(bills, first, last, day, disputes)
+    == period_in(others, first, last, day, disputes)
+  claim all_due(bills, day, disputes) == all_due(others, day, disputes)
+
+  if bills.is_empty() { return }
+  end = bills.size - 1
+  alike_bills_add_up_alike(bills[..end], others[..end], first, last, day, disputes)
+  prove is_alike(bills[end], others[end])
+}
+
+proof fn empty_bill_adds_nothing(
+  bills: [Bill],
+  others: [Bill],
+  extra: Size,
+  first: Near,
+  last: Near,
+  day: Near,
+  disputes: Disputes,
+) {
+  require has_empty_bill(bills, others, extra)
+  claim period_in(bills, first, last, day, disputes)
+    == period_in(others, first, last, day, disputes)
+  claim all_due(bills, day, disputes) == all_due(others, day, disputes)
+
+  parts = bills[extra].invoice.installments
+  prove due_in(parts, last) == 0 and due_in(parts, first - 1) == 0 and due_in(parts, day) == 0
+  prove unsettled_in(bills[extra].invoice.disputes, day) >= 0
+  sum_without(bills, extra, bill => share_in(bill, first, last, day, disputes).units)
+  sum_without(bills, extra, bill => net_due(bill.invoice, day, day, disputes).units)
+  alike_bills_add_up_alike(bills.without(extra), others, first, last, day, disputes)
+}
+
+pub proof fn empty_bill_changes_nothing(history: History, other: History, extra: Size, day: Day) {
+  require has_empty_bill(history.bills, other.bills, extra)
+  require every when: Int {
+    paid_by(history.payments, when) == paid_by(other.payments, when)
+  }
+
+  claim slippage_in(history, day) == slippage_in(other, day)
+
+  prove every first: Near {
+    every last: Near {
+      every when: Near {
+        is_eased(history.bills, other.bills, first, last, when)
+          and is_eased(other.bills, history.bills, first, last, when)
+      }
+    }
+  } by {
+    empty_bill_adds_nothing(history.bills, other.bills, extra, first, last, when, :counted)
+    empty_bill_adds_nothing(history.bills, other.bills, extra, first, last, when, :excused)
+  }
+
+  no_slower_slips_no_more(history, other, day)
+  no_slower_slips_no_more(other, history, day)
+}
