@@ -107,6 +107,14 @@ test "mistakes in the invoices that a receipt names" {
     == "r:2: invoices should be a list such as A1;A2 or A1=60.00;A2=40.00, but is \"{cell}\""
 }
 
+test "a repeated receipt, and a dispute that passes the limit, are mistakes on their own lines" {
+  expect books(receipts: "R1,Ann,2026-02-01,5,\nR1,Bob,2026-02-01,5,\nR1,Ann,2026-02-02,6,")
+      .mistake()
+    == "r:4: this number is already used on an earlier line"
+  expect books(disputes: "A1,2026-02-01,,\nA2,2026-02-01,,100000000000000").mistake()
+    == "d:3: the amounts add up to more than 100 trillion"
+}
+
 test "mistakes in a file's shape" {
   receipts = Sheet { name: "r", text: each("", "receipts,customer,date,amount,invoices\n") }
   expect Books { ..books(), receipts }.mistake() == "r:1: there is no column called receipt"

@@ -40,12 +40,50 @@ pub type Ledger {
 }
   // Nothing dated after the report date gets in.
   claim every _, account in @accounts { account.has_nothing_after(@day) }
+  claim every customer, account in @accounts { account.customer == customer }
+
+  claim every id, place in @places {
+    @accounts.get(place.customer) is some(account)
+      and place.position < account.invoices.size
+      and account.invoices[place.position].id == id
+  }
+
+  // No receipt or credit note is counted twice.
+  claim every _, account in @accounts { account.has_unique_credits() }
+  claim every customer, account in @accounts {
+    every credit in account.credits { @credit_ids.has((credit.kind, customer, credit.id)) }
+  }
+
+pub spec fn Ledger.invoices_of(self, customer: Str) -> [Invoice] {
+  if @accounts.get(customer) is some(account) { account.invoices } else { [] }
+}
+
+pub spec fn Ledger.credits_of(self, customer: Str) -> [Credit] {
+  if @accounts.get(customer) is some(account) { account.credits } else { [] }
+}
+
+spec fn is_named_by(entry: CreditEntry, target: Target, invoices: [Invoice]) -> Bool {
+  target.invoice < invoices.size and any reference in entry.references {
+    reference.invoice == invoices[target.invoice].id
+      and target.limit == (reference.amount else entry.amount)
+  }
+}
 
 pub fn Ledger.new(day: Day) -> Ledger { Ledger { day } }
 
 pub fn Ledger.add_invoice(edit self, customer: Str, take invoice: Invoice) {
   proved require invoice.has_nothing_after(@day)
   claim @day == old @day
+
+  // It goes in its own customer's account, and nothing else changes.
+  claim if succeeds {
+    @invoices_of(customer) == (old self).invoices_of(customer) + [old invoice]
+  }
+
+  claim every other: Text {
+    @credits_of(other) == (old self).credits_of(other)
+      and (other == customer or @invoices_of(other) == (old self).invoices_of(other))
+  }
 
   if @places.has(invoice.id) { fail Refusal.duplicate }
   count(edit @total, invoice.amount())
@@ -58,6 +96,27 @@ pub fn Ledger.add_credit(edit self, entry: CreditEntry) {
   proved require entry.date <= @day
   claim @day == old @day
 
+  // It goes in its own customer's account, and nothing else changes.
+  claim if succeeds {
+    @credits_of(entry.customer).last() is some(credit)
+      and @credits_of(entry.customer) == (old self).credits_of(entry.customer) + [credit]
+      and (credit.kind, credit.id, credit.date, credit.amount)
+        == (entry.kind, entry.id, entry.date, entry.amount)
+      and (credit.targets is none) == entry.references.is_empty()
+  }
+
+  // It can only pay that customer's invoices, and only those that it names.
+  claim if succeeds
+      and @credits_of(entry.customer).last() is some(credit)
+      and credit.targets is some(targets) {
+    every target in targets { is_named_by(entry, target, @invoices_of(entry.customer)) }
+  }
+
+  claim every other: Text {
+    @invoices_of(other) == (old self).invoices_of(other)
+      and (other == entry.customer or @credits_of(other) == (old self).credits_of(other))
+  }
+
   // Two customers may well use the same check number.
   key = (entry.kind, entry.customer, entry.id)
   if @credit_ids.has(key) { fail Refusal.duplicate }
@@ -68,6 +127,8 @@ pub fn Ledger.add_credit(edit self, entry: CreditEntry) {
   // error.
   var targets = List<Target>()
   for reference in entry.references {
+    invariant every target in targets { is_named_by(entry, target, @invoices_of(entry.customer)) }
+
     if @places.get(reference.invoice) is some(place) and place.customer == entry.customer {
       targets.push(Target { invoice: place.position, limit: reference.amount else entry.amount })
     } else {
