@@ -20,7 +20,13 @@ part proofs/cancelled, proofs/never_billed, proofs/never_sent
 // similar debts, but never put a small one above one that's more than twice its size.
 const days_to_double = 30
 
+// Each day of slippage adds a thirtieth, up to double, and part of a cent is dropped.
+pub spec fn exact_priority(to_chase: Money, slippage: Int) -> Money {
+  to_chase + Money.units(to_chase.units * min(slippage, 30) / 30)
+}
+
 pub fn priority(to_chase: Amount, slippage: Size) -> Money {
+  claim result == exact_priority(to_chase, slippage)
   claim to_chase <= result <= to_chase * 2
 
   Money.units(to_chase.units * (days_to_double + min(slippage, days_to_double)) / days_to_double)
@@ -41,6 +47,11 @@ pub fn chase_list(standings: [Standing]) -> List<Entry> {
 }
 
 fn entry_for(standing: Standing) -> Entry {
+  claim result.customer == standing.customer
+    and result.to_chase == standing.to_chase
+    and result.slippage == standing.slippage
+    and result.priority == exact_priority(standing.to_chase, standing.slippage)
+
   Entry {
     customer: standing.customer,
     to_chase: standing.to_chase,

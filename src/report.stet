@@ -3,15 +3,28 @@ import csv
 import time { Date }
 import unicode { Align }
 import ./aging { Aging, Band }
-import ./chase
+import ./chase { Entry }
 import ./money { Money }
 import ./standing { Standing }
 import ./terms { Day }
+
+part proofs/report
 
 // A column of money in the aged table.
 type Column = band(Band) | unapplied | balance | disputed
 
 fn columns() -> List<Column> {
+  claim result == [
+    :band(:current),
+    :band(:up_to_30),
+    :band(:up_to_60),
+    :band(:up_to_90),
+    :band(:over_90),
+    :unapplied,
+    :balance,
+    :disputed,
+  ]
+
   Band.all.map(band => Column.band(band)) + [:unapplied, :balance, :disputed]
 }
 
@@ -25,12 +38,20 @@ fn Column.title(self) -> Text {
 }
 
 fn Column.value(self, standing: Standing) -> Money {
+  claim result == figure_under(@number(), standing)
+
   match self {
     :band(band) => standing.aging.in_band(band)
     :unapplied => standing.aging.unapplied()
     :balance => standing.balance
     :disputed => standing.aging.disputed()
   }
+}
+
+fn Column.total(self, standings: [Standing]) -> Money {
+  claim result == standings.sum(standing => figure_under(@number(), standing))
+
+  standings.sum(standing => @value(standing))
 }
 
 pub fn as_text(standings: [Standing], day: Day) -> Text {
@@ -40,47 +61,106 @@ pub fn as_text(standings: [Standing], day: Day) -> Text {
 fn chase_table(standings: [Standing]) -> Text {
   entries = chase.chase_list(standings)
   if entries.is_empty() { return "Nobody needs chasing.\n" }
-
-  var rows: List<List<Text>> = [["#", "Customer", "To chase", "Slippage", "Priority"]]
-  for at, entry in entries {
-    rows.push([
-      "{at + 1}",
-      entry.customer,
-      figure(entry.to_chase),
-      days(entry.slippage),
-      figure(entry.priority),
-    ])
-  }
-
-  lay_out(rows, text_columns: 2)
+  lay_out(chase_rows(entries), text_columns: 2)
 }
 
-fn aged_table(standings: [Standing]) -> Text {
+fn chase_rows(entries: [Entry]) -> List<List<Text>> {
+  claim result.size == entries.size + 1
+  claim result[0] == ["#", "Customer", "To chase", "Slippage", "Priority"]
+  claim every at, entry in entries { is_chase_row(result[at + 1], entry, at + 1) }
+
+  var rows: List<List<Text>> = [["#", "Customer", "To chase", "Slippage", "Priority"]]
+  for at, entry in entries { rows.push(chase_row(entry, at + 1)) }
+  rows
+}
+
+fn chase_row(entry: Entry, place: Int) -> List<Text> {
+  claim is_chase_row(result, entry, place)
+
+  ["{place}", entry.customer, figure(entry.to_chase), days(entry.slippage), figure(entry.priority)]
+}
+
+fn aged_table(standings: [Standing]) -> Text { lay_out(aged_rows(standings), text_columns: 1) }
+
+fn aged_rows(standings: [Standing]) -> List<List<Text>> {
+  claim result.size == standings.size + 2 and result[0] == aged_headings()
+  claim every at, standing in standings { is_aged_row(result[at + 1], standing) }
+  claim is_total_row(result[standings.size + 1], standings)
+
   var rows: List<List<Text>> = [heading_row()]
   rows.append(standings.map(customer_row))
-  rows.push(labeled("Total", column => figure(standings.sum(standing => column.value(standing)))))
-  lay_out(rows, text_columns: 1)
+  rows.push(total_row(standings))
+  rows
+}
+
+fn total_row(standings: [Standing]) -> List<Text> {
+  claim is_total_row(result, standings)
+
+  labeled("Total", column => figure(column.total(standings)))
 }
 
 // The aged table and the chase list in one sheet, with a row for each customer.
 pub fn as_csv(standings: [Standing]) -> Text {
-  var places = Map<Text, Int>()
-  for at, entry in chase.chase_list(standings) { places[entry.customer] = at + 1 }
+  claim csv.is_written_table(result, csv_rows(standings), ',', true)
 
+  rows = csv_rows(standings)
   var out = csv.Writer.for_people(',', line_ending: :lf)
-  out.write_row(heading_row() + ["To chase", "Slippage", "Priority", "Place"])
-  for standing in standings {
-    out.write_row(
-      labeled(standing.customer, column => "{column.value(standing)}") + [
-        "{standing.to_chase}",
-        "{standing.slippage}",
-        "{chase.priority(standing.to_chase, standing.slippage)}",
-        if places.get(standing.customer) is some(place) { "{place}" } else { "" },
-      ]
-    )
+  for at, row in rows {
+    invariant csv.is_written_table(out.pending_text(), rows[..at], ',', true)
+
+    spec before = out.pending_text()
+    out.write_row(row)
+    proof csv.written_table_grows(out.pending_text(), before, rows, at, out)
   }
 
   out.take_text()
+}
+
+fn csv_rows(standings: [Standing]) -> List<List<Text>> {
+  claim result.size == standings.size + 1
+  claim result[0] == aged_headings() + ["To chase", "Slippage", "Priority", "Place"]
+  claim every at, standing in standings {
+    is_csv_row(result[at + 1], standing, chase.chase_list(standings))
+  }
+
+  claim every row in result { row.size == 13 }
+
+  entries = chase.chase_list(standings)
+  places = places_on(entries)
+  var rows: List<List<Text>> = [heading_row() + ["To chase", "Slippage", "Priority", "Place"]]
+  for at, standing in standings {
+    invariant rows.size == at + 1
+    invariant every done in 0..at { is_csv_row(rows[done + 1], standings[done], entries) }
+
+    row = csv_row(standing, places.get(standing.customer))
+    prove is_place_of(row[12], standing.customer, entries)
+    rows.push(row)
+  }
+
+  rows
+}
+
+fn places_on(entries: [Entry]) -> Map<Text, Int> {
+  claim every entry in entries { result.has(entry.customer) }
+  claim every customer, place in result {
+    1 <= place <= entries.size and entries[place - 1].customer == customer
+  }
+
+  var places = Map<Text, Int>()
+  for at, entry in entries { places[entry.customer] = at + 1 }
+  places
+}
+
+fn csv_row(standing: Standing, place: Int?) -> List<Text> {
+  claim has_csv_figures(result, standing)
+  claim result[12] == if place is some(number) { signed_decimal(number) } else { "" }
+
+  labeled(standing.customer, column => "{column.value(standing)}") + [
+    "{standing.to_chase}",
+    "{standing.slippage}",
+    "{chase.priority(standing.to_chase, standing.slippage)}",
+    if place is some(number) { "{number}" } else { "" },
+  ]
 }
 
 // One customer's line of the aged table, and the items behind it.
@@ -131,9 +211,15 @@ fn section(heading: Str, rows: [List<Text>], text_columns: Int) -> Text {
 
 fn title(day: Day) -> Text { "Aged debts at {date(day)}, by days overdue\n\n" }
 
-fn heading_row() -> List<Text> { labeled("Customer", column => column.title()) }
+fn heading_row() -> List<Text> {
+  claim result == aged_headings()
+
+  labeled("Customer", column => column.title())
+}
 
 fn customer_row(standing: Standing) -> List<Text> {
+  claim is_aged_row(result, standing)
+
   labeled(standing.customer, column => figure(column.value(standing)))
 }
 
@@ -144,12 +230,18 @@ fn labeled(label: Str, cell: fn(Column) -> Text) -> List<Text> {
 
 // Zeros are dashes, so that the debts stand out.
 fn figure(amount: Money) -> Text {
-  if amount == 0 { "-" } else { amount.text().with_commas() }
+  claim shows(result, amount)
+
+  if amount == 0 { return "-" }
+  cents = amount.units.abs()
+  "{if amount < 0 { "-" } else { "" }}{(cents / 100).with_commas()}.{(cents % 100).zero_pad(2)}"
 }
 
 fn date(day: Day) -> Text { "{Date.from_day_number(day)}" }
 
 fn days(count: Int) -> Text {
+  claim shows_days(result, count)
+
   if count == 0 { "-" } else { count.with_noun("day", "days") }
 }
 

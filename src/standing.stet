@@ -11,6 +11,8 @@ import ./terms { Day }
 pub data Standing { customer: Text, balance: Money, aging: Aging, to_chase: Amount, slippage: Size }
 
 pub fn assess(account: Account, day: Day) -> Standing {
+  claim result.customer == account.customer and result.balance == account.exact_balance()
+
   aged = aging.age(account, day)
   to_chase = aged.to_chase()
   slippage = habits.slippage(History(account, aged.reductions, aged.unpaid), day)
@@ -25,6 +27,16 @@ pub fn assess(account: Account, day: Day) -> Standing {
 
 // Leaves out customers who owe nothing and have no credit, and sorts the rest by name.
 pub fn open_accounts(ledger: Ledger) -> List<Standing> {
+  claim every line in result {
+    ledger.accounts.get(line.customer) is some(account) and line == assess(account, ledger.day)
+  }
+
+  claim every customer, account in ledger.accounts {
+    account.exact_balance() == 0 or result.any(line => line.customer == customer)
+  }
+
+  claim every at in 1..result.size { result[at - 1].customer <= result[at].customer }
+
   var standings = ledger.accounts.map((_, account) => assess(account, ledger.day))
   standings.retain(each => each.balance != 0 or each.aging.unapplied() != 0)
   standings.sort_by(each => each.customer[..])
