@@ -1,5 +1,7 @@
 // A slow model that follows every cent separately, and shares no logic with the program.
 import random
+import time
+import ./helpers
 import ./worlds { Payment, Sale, World, any_world, date_of, in_cents }
 
 data Cent {
@@ -124,7 +126,7 @@ fn slippage(world: World, cents: [Cent], payments: [Payment]) -> Int {
   max(cent_days_late(world, cents, payments, second, excuse: true) / recent - was, 0)
 }
 
-data Line { cells: List<Text>, priority: Int }
+data Line { cells: List<Text>, priority: Int, owed: List<Cent> }
 
 fn line_for(world: World, customer: Str) -> Line? {
   sales = world.sales.filter(sale => sale.customer == customer and sale.day <= world.report_day)
@@ -168,7 +170,7 @@ fn line_for(world: World, customer: Str) -> Line? {
   }
 
   figures = [unapplied, owed.size - unapplied, owed.count(cent => cent.is_disputed), to_chase]
-  Line { cells: row + figures.map(in_cents) + ["{slip}", in_cents(priority)], priority }
+  Line { cells: row + figures.map(in_cents) + ["{slip}", in_cents(priority)], priority, owed }
 }
 
 test "the report matches a model that follows every cent" (seed: u64) {
@@ -183,4 +185,43 @@ test "the report matches a model that follows every cent" (seed: u64) {
   }
 
   expect world.output().rows == expected
+}
+
+// The cents that a statement lists as unpaid, in its order.
+fn cents_in(statement: Str, report_day: Int) -> List<Cent> {
+  var cents = List<Cent>()
+  for line in statement.lines() {
+    [invoice, issued, due, .., owed, disputed] = line.words().list() else continue
+    if time.Date.read(due) is none { continue }
+    for n in 0..cents_shown(owed) {
+      cents.push(Cent {
+        invoice,
+        issued: day_of(issued),
+        due: day_of(due),
+        is_disputed: n < cents_shown(disputed),
+      })
+    }
+
+    expect line.contains(" {report_day - day_of(due)} day") == (day_of(due) < report_day)
+  }
+
+  cents
+}
+
+fn cents_shown(cell: Str) -> Int {
+  if cell == "-" {
+    0
+  } else {
+    cell.replace(".", "").to_int() else panic("the cell holds money")
+  }
+}
+
+fn day_of(cell: Str) -> Int { time.days_between(date_of(0), helpers.date(cell)) }
+
+test "each statement lists the cents that the model leaves unpaid, oldest first" (seed: u64) {
+  var rng = random.new(seed)
+  world = any_world(edit rng)
+  lines = worlds.customers.filter_map(customer => line_for(world, customer))
+  listed = world.output().statements.map(statement => cents_in(statement, world.report_day))
+  expect listed == lines.map(line => line.owed)
 }

@@ -38,6 +38,41 @@ test "the printed bands, less unapplied credit, equal the balance" (seed: u64) {
   }
 }
 
+fn dashed(cell: Str) -> Text {
+  if cell == "0.00" { "-" } else { cell }
+}
+
+test "the tables have the CSV report's figures, in the same columns" (seed: u64) {
+  var rng = random.new(seed)
+  output = any_world(edit rng).output()
+  lines = output.text.lines().map(line => line.words().list().join(" "))
+  aged = output.rows.map(row => row[..9].map(dashed).join(" "))
+  expect lines[3..3 + aged.size] == aged
+
+  totals = List.filled_by(8, at => output.rows.sum(row => amount_in(row[at + 1])))
+  expect lines[3 + aged.size] == "Total {totals.map(total => dashed("{total}")).join(" ")}"
+
+  chased = output.rows.filter(row => row[12] != "").sorted_by(row => row[12][..]).map(row => {
+    slippage = match row[10] {
+      "0" => "-"
+      "1" => "1 day"
+      else => "{row[10]} days"
+    }
+
+    "{row[12]} {row[0]} {row[9]} {slippage} {row[11]}"
+  })
+
+  expect lines[8 + aged.size..] == chased
+}
+
+test figure {
+  0           => "-"
+  0.05        => "0.05"
+  -0.50       => "-0.50"
+  999.99      => "999.99"
+  -1234567.80 => "-1,234,567.80"
+}
+
 test "deleting everything after the report date changes nothing" (seed: u64) {
   var rng = random.new(seed)
   world = any_world(edit rng)

@@ -177,7 +177,7 @@ fn Query.row(self) -> Text {
 }
 
 // What the program makes of a world. `rows` are those of the CSV report, without the headings.
-pub data Output { text: Text, rows: List<List<Text>>, warnings: List<Text> }
+pub data Output { text: Text, rows: List<List<Text>>, statements: List<Text>, warnings: List<Text> }
 
 pub fn World.output(self) -> Output {
   receipts = @payments.filter(payment => not payment.is_note).map(payment => payment.row())
@@ -193,5 +193,10 @@ pub fn World.output(self) -> Output {
   ledger = files.ledger_on(date_of(@report_day).day_number())
   standings = standing.open_accounts(ledger)
   rows = csv.rows(report.as_csv(standings), ',')
-  Output { text: report.as_text(standings, ledger.day), rows: rows[1..], warnings: ledger.warnings }
+  Output {
+    text: report.as_text(standings, ledger.day),
+    rows: rows[1..],
+    statements: standings.map(report.statement),
+    warnings: ledger.warnings,
+  }
 }
