@@ -1,9 +1,10 @@
 // Turns the input files into a ledger. A row that's dated after the report date is dropped before
 // its other cells are read, so that not even a mistake in it can affect the report.
+import time { Date }
 import ./account { CreditKind, Invoice }
-import ./ledger { CreditEntry, DisputeEntry, Ledger, Reference }
+import ./ledger { CreditEntry, DisputeEntry, Ledger, Reference, Refusal }
 import ./money { Amount }
-import ./sheet { Row, Sheet }
+import ./sheet { Problem, Row, Sheet }
 import ./terms { Day, Rule, Stage }
 
 pub data Books {
@@ -14,78 +15,104 @@ pub data Books {
   disputes: Sheet,
 }
 
+// The payment terms, by name.
+type Terms = Map<Text, List<Stage>>
+
+// The files whose rows have dates.
+type Journal = invoices | credits(CreditKind) | disputes
+
+fn Journal.columns(self) -> List<Str> {
+  match self {
+    :invoices => ["invoice", "customer", "date", "amount", "terms"]
+    :credits(kind) => [kind.name, "customer", "date", "amount", "invoices"]
+    :disputes => ["invoice", "opened", "closed", "amount"]
+  }
+}
+
 pub fn Books.ledger_on(self, day: Day) -> Ledger {
   claim if succeeds { result.day == day }
 
   stages = read_terms(@terms)
   var ledger = Ledger.new(day)
-  read_invoices(edit ledger, @invoices, stages)
-  read_credits(edit ledger, @receipts, :receipt)
-  read_credits(edit ledger, @credit_notes, :credit_note)
-  read_disputes(edit ledger, @disputes)
+  read_journal(edit ledger, :invoices, @invoices, stages)
+  read_journal(edit ledger, :credits(:receipt), @receipts, stages)
+  read_journal(edit ledger, :credits(:credit_note), @credit_notes, stages)
+  read_journal(edit ledger, :disputes, @disputes, stages)
   ledger
 }
 
 // Rows that have the same name are the installments of one set of terms.
-fn read_terms(sheet: Sheet) -> Map<Text, List<Stage>> {
-  var stages = Map<Text, List<Stage>>()
-  sheet.each_row(["terms", "rule", "months", "days", "share"], row => {
-    name = row.name("terms")
-    stage = Stage {
-      rule: Rule.from_name(row.cell("rule").lower_ascii())
-        else fail row.expected("rule", "net, eom or net_eom"),
-      months: row.whole_number("months", least: 0),
-      days: row.whole_number("days", least: 0),
-      share: row.whole_number("share", least: 1),
-    }
-
+fn read_terms(sheet: Sheet) -> Terms {
+  var stages = Terms(), reader = sheet.open(["terms", "rule", "months", "days", "share"])
+  while reader.next() {
+    (name, stage) = read_stage(reader.row()) catch problem { fail reader.mistake(problem) }
     stages.get_or_insert(name, []).push(stage)
-  })
+  }
 
   stages
 }
 
-fn read_invoices(edit ledger: Ledger, sheet: Sheet, stages: Map<Text, List<Stage>>) {
-  claim ledger.day == old ledger.day
+fn read_stage(row: Row) -> (Text, Stage) {
+  name: Text = row.name("terms")
+  stage = Stage {
+    rule: Rule.from_name(row.cell("rule").lower_ascii())
+      else fail row.expected("rule", "net, eom or net_eom"),
+    months: row.whole_number("months", least: 0),
+    days: row.whole_number("days", least: 0),
+    share: row.whole_number("share", least: 1),
+  }
 
-  sheet.each_row(["invoice", "customer", "date", "amount", "terms"], row => {
-    issued = row.date("date")
-    if issued.day_number() > ledger.day { return }
-
-    id = row.name("invoice")
-    agreed = stages.get(row.cell("terms")) else fail row.expected("terms", "a name in terms.csv")
-    installments = terms.schedule(agreed, issued, row.amount("amount"))
-      else fail row.mistake("it would fall due after the year 9999")
-    customer = row.name("customer")
-    ledger.add_invoice(customer, Invoice {
-      id,
-      date: issued.day_number(),
-      installments,
-    }) catch refusal {
-      fail row.mistake(refusal.message)
-    }
-  })
+  (name, stage)
 }
 
-fn read_credits(edit ledger: Ledger, sheet: Sheet, kind: CreditKind) {
+fn read_journal(edit ledger: Ledger, journal: Journal, sheet: Sheet, stages: Terms) {
   claim ledger.day == old ledger.day
 
-  sheet.each_row([kind.name, "customer", "date", "amount", "invoices"], row => {
-    date = row.date("date").day_number()
-    if date > ledger.day { return }
+  var reader = sheet.open(journal.columns())
+  while reader.next() {
+    enter(edit ledger, journal, reader.row(), stages) catch problem { fail reader.mistake(problem) }
+  }
+}
 
-    amount = row.amount("amount")
-    entry = CreditEntry {
-      kind,
-      id: row.name(kind.name),
-      customer: row.name("customer"),
-      date,
-      amount,
-      references: read_references(row, amount),
+fn enter(edit ledger: Ledger, journal: Journal, row: Row, stages: Terms) {
+  claim ledger.day == old ledger.day
+
+  date = row.date(if journal is :disputes { "opened" } else { "date" })
+  day = date.day_number()
+  if day > ledger.day { return }
+
+  {
+    match journal {
+      :invoices => {
+        invoice = read_invoice(row, date, stages)
+        ledger.add_invoice(row.name("customer"), invoice)
+      }
+      :credits(kind) => ledger.add_credit(read_credit(row, kind, day))
+      :disputes => ledger.add_dispute(read_dispute(row, day, ledger.day))
     }
+  } catch Refusal(refusal) {
+    fail Problem { text: refusal.message }
+  }
+}
 
-    ledger.add_credit(entry) catch refusal { fail row.mistake(refusal.message) }
-  })
+fn read_invoice(row: Row, issued: Date, stages: Terms) -> Invoice {
+  id = row.name("invoice")
+  agreed = stages.get(row.cell("terms")) else fail row.expected("terms", "a name in terms.csv")
+  installments = terms.schedule(agreed, issued, row.amount("amount"))
+    else fail Problem { text: "it would fall due after the year 9999" }
+  Invoice { id, date: issued.day_number(), installments }
+}
+
+fn read_credit(row: Row, kind: CreditKind, date: Day) -> CreditEntry {
+  amount = row.amount("amount")
+  CreditEntry {
+    kind,
+    id: row.name(kind.name),
+    customer: row.name("customer"),
+    date,
+    amount,
+    references: read_references(row, amount),
+  }
 }
 
 // Reads a cell such as "A1; A2" or "A1=60.00; A2=40.00".
@@ -97,12 +124,12 @@ fn read_references(row: Row, total: Amount) -> List<Reference> {
     amount = digits.map(text => money.parse_amount(text.trim()) else fail malformed(row))
     if invoice.is_blank() { fail malformed(row) }
     if references.first() is some(first) and (first.amount is none) != (amount is none) {
-      fail row.mistake("give an amount for every invoice that's named, or for none")
+      fail Problem { text: "give an amount for every invoice that's named, or for none" }
     }
 
     if amount is some(part) {
       if part > unassigned {
-        fail row.mistake("the invoices' amounts add up to more than {total}")
+        fail Problem { text: "the invoices' amounts add up to more than {total}" }
       }
 
       unassigned -= part
@@ -114,26 +141,21 @@ fn read_references(row: Row, total: Amount) -> List<Reference> {
   references
 }
 
-fn malformed(row: Row) -> sheet.Mistake {
+fn malformed(row: Row) -> Problem {
   row.expected("invoices", "a list such as A1;A2 or A1=60.00;A2=40.00")
 }
 
-fn read_disputes(edit ledger: Ledger, sheet: Sheet) {
-  claim ledger.day == old ledger.day
+// A dispute that's closed after the report date is still open on it.
+fn read_dispute(row: Row, opened: Day, report_day: Day) -> DisputeEntry {
+  closed: Day? = if row.is_blank("closed") { none } else { row.date("closed").day_number() }
+  if closed is some(end) and end < opened {
+    fail Problem { text: "it's closed before it's opened" }
+  }
 
-  sheet.each_row(["invoice", "opened", "closed", "amount"], row => {
-    opened = row.date("opened").day_number()
-    if opened > ledger.day { return }
-
-    closed: Day? = if row.is_blank("closed") { none } else { row.date("closed").day_number() }
-    if closed is some(end) and end < opened { fail row.mistake("it's closed before it's opened") }
-    entry = DisputeEntry {
-      invoice: row.name("invoice"),
-      opened,
-      closed: if closed is some(end) and end <= ledger.day { end } else { none },
-      amount: if row.is_blank("amount") { none } else { row.amount("amount") },
-    }
-
-    ledger.add_dispute(entry) catch refusal { fail row.mistake(refusal.message) }
-  })
+  DisputeEntry {
+    invoice: row.name("invoice"),
+    opened,
+    closed: if closed is some(end) and end <= report_day { end } else { none },
+    amount: if row.is_blank("amount") { none } else { row.amount("amount") },
+  }
 }

@@ -7,40 +7,60 @@ pub data Sheet { name: Text, text: Text }
 
 pub data Mistake { file: Text, line: Int, problem: Text }
 
-pub type Row { file: Text, reader: csv.Reader }
+// A mistake in a row. A Row doesn't know its line, so nothing that's read from it can depend on the
+// rows around it.
+pub data Problem { text: Text }
+
+pub data Row { names: [Text], cells: [Text] }
+
+pub type Reader { file: Text, source: csv.Reader }
 
 // Columns may come in any order and either case, and other columns are ignored. Each of `columns`
 // has to be there, since a misspelled heading would otherwise read as a column of blanks.
-pub fn Sheet.each_row(self, columns: [Str], handle: fn(Row) fails Mistake) {
-  {
-    var row = Row { file: @name, reader: csv.named_reader(@text, ',') }
-    row.reader.rename_columns(name => name.trim().lower_ascii())
-    for column in columns {
-      if not row.reader.names.any(name => name == column) {
-        fail Mistake { file: @name, line: 1, problem: "there is no column called {column}" }
-      }
+pub fn Sheet.open(self, columns: [Str]) -> Reader {
+  var source = csv.named_reader(@text, ',') catch e { fail invalid(@name, e) }
+  source.rename_columns(name => name.trim().lower_ascii()) catch e { fail invalid(@name, e) }
+  for column in columns {
+    if not source.names.any(name => name == column) {
+      fail Mistake { file: @name, line: 1, problem: "there is no column called {column}" }
     }
+  }
 
-    while row.reader.next() {
-      if not row.reader.row.all(cell => cell.is_blank()) { handle(row) }
-    }
-  } catch csv.ParseError(e) {
-    fail Mistake { file: @name, line: e.line, problem: "{e.kind.message()}" }
+  Reader { file: @name, source }
+}
+
+fn invalid(file: Str, error: csv.ParseError) -> Mistake {
+  Mistake { file, line: error.line, problem: "{error.kind.message()}" }
+}
+
+// Moves to the next row that isn't blank, or returns false if there are no more.
+pub fn Reader.next(edit self) -> Bool {
+  loop {
+    has_row = @source.next() catch e { fail invalid(@file, e) }
+    if not has_row { return false }
+    if not @source.row.all(cell => cell.is_blank()) { return true }
   }
 }
 
-pub fn Row.mistake(self, problem: Str) -> Mistake {
-  Mistake { file: @file, line: @reader.line, problem }
+pub fn Reader.row(self) -> Row { Row { names: @source.names, cells: @source.row } }
+
+pub fn Reader.mistake(self, problem: Problem) -> Mistake {
+  Mistake { file: @file, line: @source.line, problem: problem.text }
+}
+
+pub fn Row.get(self, column: Str) -> Str? {
+  at = try @names.find_where(name => name == column)
+  (try @cells.get(at)).trim()
 }
 
 pub fn Row.cell(self, column: Str) -> Str {
-  (@reader.get(column) else panic("each_row was told of every column that's read")).trim()
+  @get(column) else panic("the sheet was opened with every column that's read")
 }
 
 pub fn Row.is_blank(self, column: Str) -> Bool { @cell(column).is_empty() }
 
 pub fn Row.name(self, column: Str) -> Str {
-  if @is_blank(column) { fail @mistake("{column} is blank") }
+  if @is_blank(column) { fail Problem { text: "{column} is blank" } }
   @cell(column)
 }
 
@@ -61,6 +81,6 @@ pub fn Row.whole_number(self, column: Str, least: Int) -> Int {
   fail @expected(column, "a whole number from {least} up")
 }
 
-pub fn Row.expected(self, column: Str, what: Str) -> Mistake {
-  @mistake("{column} should be {what}, but is \"{@cell(column)}\"")
+pub fn Row.expected(self, column: Str, what: Str) -> Problem {
+  Problem { text: "{column} should be {what}, but is \"{@cell(column)}\"" }
 }
