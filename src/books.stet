@@ -4,8 +4,10 @@ import time { Date }
 import ./account { CreditKind, Invoice }
 import ./ledger { CreditEntry, DisputeEntry, Ledger, Reference, Refusal }
 import ./money { Amount }
-import ./sheet { Problem, Row, Sheet }
+import ./sheet { Problem, Reader, Row, Sheet }
 import ./terms { Day, Rule, Stage }
+
+part proofs/books
 
 pub data Books {
   terms: Sheet,
@@ -30,7 +32,14 @@ fn Journal.columns(self) -> List<Str> {
 }
 
 pub fn Books.ledger_on(self, day: Day) -> Ledger {
-  claim if succeeds { result.day == day }
+  claim if succeeds { result.day == day and read_terms(@terms) returns _ }
+  claim if read_terms(@terms) returns stages {
+    if succeeds {
+      identical(after_books(self, stages, Ledger.new(day)), some(result))
+    } else {
+      after_books(self, stages, Ledger.new(day)) is none
+    }
+  }
 
   stages = read_terms(@terms)
   var ledger = Ledger.new(day)
@@ -67,15 +76,26 @@ fn read_stage(row: Row) -> (Text, Stage) {
 
 fn read_journal(edit ledger: Ledger, journal: Journal, sheet: Sheet, stages: Terms) {
   claim ledger.day == old ledger.day
+  claim if succeeds {
+    identical(after_sheet(old ledger, journal, sheet, stages), some(ledger))
+  }
+
+  claim if fails { after_sheet(old ledger, journal, sheet, stages) is none }
 
   var reader = sheet.open(journal.columns())
   while reader.next() {
+    invariant identical(
+      after_rest(ledger, journal, reader, stages),
+      after_sheet(old ledger, journal, sheet, stages),
+    )
+
     enter(edit ledger, journal, reader.row(), stages) catch problem { fail reader.mistake(problem) }
   }
 }
 
 fn enter(edit ledger: Ledger, journal: Journal, row: Row, stages: Terms) {
   claim ledger.day == old ledger.day
+  claim if is_later(row, journal, old ledger.day) { succeeds and identical(ledger, old ledger) }
 
   date = row.date(if journal is :disputes { "opened" } else { "date" })
   day = date.day_number()

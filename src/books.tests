@@ -75,6 +75,19 @@ test "a dispute is read as it stood on the report date" {
     == "d:2: it's closed before it's opened"
 }
 
+test "books that differ only after the report date meet the conditions of the proof" {
+  known = books(receipts: "R1,Ann,2026-03-31,10,A3", disputes: "A1,2026-03-01,,")
+  later = books(
+    invoices: "A3,Ann,2026-04-01,x,y\nA1,Ann,2026-01-01,100,N30\nA2,Ann,2026-01-02,100,N30",
+    receipts: "R1,Ann,2026-04-01,-1,=\nR1,Ann,2026-03-31,10,A3",
+    credit_notes: "C1,Ann,2026-04-01,5,A1",
+    disputes: "A1,2026-03-01,2026-04-01,\nA2,2026-04-01,,",
+  )
+  (last_day, next_day) = (day("2026-03-31"), day("2026-04-01"))
+  claim agree_until(known, later, last_day) and not agree_until(known, later, next_day)
+  expect known.in_march() == later.in_march()
+}
+
 test "mistakes in the terms" {
   expect books(terms: "N30,soon,,,").mistake()
     == `t:2: rule should be net, eom or net_eom, but is "soon"`

@@ -7,6 +7,7 @@ import system
 import time { Date }
 import zone
 import ./books { Books }
+import ./ledger { Ledger }
 import ./report
 import ./sheet { Mistake, Sheet }
 import ./standing
@@ -43,14 +44,20 @@ fn today() -> Date { zone.local(system.time_zone()).to_local(Clock.now()).date }
 
 fn make_report(options: Options) -> Text {
   date = options.as_of else today()
-  day = date.day_number()
-  ledger = read_books(options.folder.path()).ledger_on(day)
+  ledger = read_books(options.folder.path()).ledger_on(date.day_number())
   for warning in ledger.warnings {
     Log.line("aged-debts: warning: {system.unquoted_line(warning)}")
   }
 
+  render(ledger, options)
+}
+
+// Only the ledger goes in, so what's proved of it holds for the report.
+fn render(ledger: Ledger, options: Options) -> Text uses nothing {
+  day = ledger.day
   if options.customer is some(name) {
-    account = ledger.accounts.get(name) else fail NoSuchCustomer { name, date }
+    account = ledger.accounts.get(name)
+      else fail NoSuchCustomer { name, date: Date.from_day_number(day) }
     return report.statement(standing.assess(account, day))
   }
 

@@ -35,7 +35,11 @@ fn invalid(file: Str, error: csv.ParseError) -> Mistake {
 
 // Moves to the next row that isn't blank, or returns false if there are no more.
 pub fn Reader.next(edit self) -> Bool {
+  claim if succeeds and result { @bytes_left() < (old self).bytes_left() }
+
   loop {
+    invariant @bytes_left() <= (old self).bytes_left()
+
     has_row = @source.next() catch e { fail invalid(@file, e) }
     if not has_row { return false }
     if not @source.row.all(cell => cell.is_blank()) { return true }
@@ -83,4 +87,24 @@ pub fn Row.whole_number(self, column: Str, least: Int) -> Int {
 
 pub fn Row.expected(self, column: Str, what: Str) -> Problem {
   Problem { text: "{column} should be {what}, but is \"{@cell(column)}\"" }
+}
+
+// For proofs, which can't call a method that edits. It's none if the next row isn't valid CSV.
+pub fn Reader.advanced(self) -> (Reader, Bool)? {
+  claim if result is some((reader, true)) { reader.bytes_left() < @bytes_left() }
+
+  var reader = copy self
+  has_row = reader.next() catch _ { return none }
+  (reader, has_row)
+}
+
+pub spec fn Reader.bytes_left(self) -> Int { @source.remaining().size }
+
+// The rows that are still to come, or none if any isn't valid CSV.
+pub spec fn Reader.rows_left(self) -> [Row]? {
+  decreases @bytes_left()
+
+  (reader, has_row) = try @advanced()
+  if not has_row { return [] }
+  [reader.row()] + try reader.rows_left()
 }

@@ -1,0 +1,173 @@
+// Shows that nothing dated after the report date affects the ledger, which is all that the report
+// is made from.
+part of books
+
+spec fn is_after(row: Row, column: Str, day: Day) -> Bool {
+  row.get(column) is some(cell) and Date.read(cell) is some(date) and time.epoch_day(date) > day
+}
+
+spec fn is_later(row: Row, journal: Journal, day: Day) -> Bool {
+  is_after(row, if journal is :disputes { "opened" } else { "date" }, day)
+}
+
+// For proofs, which can't call a function that edits. It's none if the row has a mistake.
+fn entered(ledger: Ledger, journal: Journal, row: Row, stages: Terms) -> Ledger? {
+  claim if result is some(next) { next.day == ledger.day }
+
+  var next = copy ledger
+  enter(edit next, journal, row, stages) catch _ { return none }
+  next
+}
+
+spec fn after_rows(ledger: Ledger, journal: Journal, rows: [Row], stages: Terms) -> Ledger? {
+  decreases rows.size
+
+  first = rows.first() else return ledger
+  after_rows(try entered(ledger, journal, first, stages), journal, rows[1..], stages)
+}
+
+spec fn after_rest(ledger: Ledger, journal: Journal, reader: Reader, stages: Terms) -> Ledger? {
+  after_rows(ledger, journal, try reader.rows_left(), stages)
+}
+
+// It's none if the file lacks a column, or its headings aren't valid CSV.
+fn opened(sheet: Sheet, journal: Journal) -> Reader? {
+  sheet.open(journal.columns()) catch _ { return none }
+}
+
+spec fn rows_of(sheet: Sheet, journal: Journal) -> [Row]? {
+  (try opened(sheet, journal)).rows_left()
+}
+
+spec fn after_sheet(ledger: Ledger, journal: Journal, sheet: Sheet, stages: Terms) -> Ledger? {
+  after_rows(ledger, journal, try rows_of(sheet, journal), stages)
+}
+
+spec fn after_books(books: Books, stages: Terms, start: Ledger) -> Ledger? {
+  invoiced = try after_sheet(start, :invoices, books.invoices, stages)
+  received = try after_sheet(invoiced, :credits(:receipt), books.receipts, stages)
+  credited = try after_sheet(received, :credits(:credit_note), books.credit_notes, stages)
+  after_sheet(credited, :disputes, books.disputes, stages)
+}
+
+spec fn is_open_on(row: Row, day: Day) -> Bool {
+  row.get("closed") == "" or is_after(row, "closed", day)
+}
+
+// The rows are the same, or are the same dispute, which neither has closed by the report date.
+spec fn rows_agree(a: Row, b: Row, journal: Journal, day: Day) -> Bool {
+  a == b
+    or (journal is :disputes
+      and a.get("invoice") == b.get("invoice")
+      and a.get("opened") == b.get("opened")
+      and a.get("amount") == b.get("amount")
+      and is_open_on(a, day)
+      and is_open_on(b, day))
+}
+
+spec fn known_rows(rows: [Row], journal: Journal, day: Day) -> [Row] {
+  rows.filter(row => not is_later(row, journal, day))
+}
+
+spec fn all_agree(a: [Row], b: [Row], journal: Journal, day: Day) -> Bool {
+  a.size == b.size and every at in 0..a.size { rows_agree(a[at], b[at], journal, day) }
+}
+
+// Both are valid CSV, and agree once the later rows are left out, whatever those hold.
+spec fn sheets_agree(a: Sheet, b: Sheet, journal: Journal, day: Day) -> Bool {
+  rows_of(a, journal) is some(rows)
+    and rows_of(b, journal) is some(others)
+    and all_agree(known_rows(rows, journal, day), known_rows(others, journal, day), journal, day)
+}
+
+pub spec fn agree_until(a: Books, b: Books, day: Day) -> Bool {
+  a.terms == b.terms
+    and sheets_agree(a.invoices, b.invoices, :invoices, day)
+    and sheets_agree(a.receipts, b.receipts, :credits(:receipt), day)
+    and sheets_agree(a.credit_notes, b.credit_notes, :credits(:credit_note), day)
+    and sheets_agree(a.disputes, b.disputes, :disputes, day)
+}
+
+fn is_accepted(books: Books, day: Day) -> Bool {
+  _ = books.ledger_on(day) catch _ { return false }
+  true
+}
+
+// If one set of books is accepted then so is the other, with the same accounts and warnings.
+pub proof fn later_records_change_nothing(a: Books, b: Books, day: Day) {
+  require agree_until(a, b, day)
+  claim if a.ledger_on(day) returns ledger and b.ledger_on(day) returns other {
+    identical(ledger, other)
+  }
+
+  claim if a.ledger_on(day) returns _ and is_accepted(b, day) returns accepted { accepted }
+
+  if read_terms(a.terms) returns stages { books_give_the_same(a, b, stages, Ledger.new(day)) }
+}
+
+proof fn books_give_the_same(a: Books, b: Books, stages: Terms, start: Ledger) {
+  require agree_until(a, b, start.day)
+  claim identical(after_books(a, stages, start), after_books(b, stages, start))
+
+  sheets_give_the_same(start, :invoices, a.invoices, b.invoices, stages)
+  invoiced = after_sheet(start, :invoices, a.invoices, stages) else return
+  sheets_give_the_same(invoiced, :credits(:receipt), a.receipts, b.receipts, stages)
+  received = after_sheet(invoiced, :credits(:receipt), a.receipts, stages) else return
+  sheets_give_the_same(received, :credits(:credit_note), a.credit_notes, b.credit_notes, stages)
+  credited = after_sheet(received, :credits(:credit_note), a.credit_notes, stages) else return
+  sheets_give_the_same(credited, :disputes, a.disputes, b.disputes, stages)
+}
+
+proof fn sheets_give_the_same(ledger: Ledger, journal: Journal, a: Sheet, b: Sheet, stages: Terms) {
+  require sheets_agree(a, b, journal, ledger.day)
+  claim identical(after_sheet(ledger, journal, a, stages), after_sheet(ledger, journal, b, stages))
+  claim if after_sheet(ledger, journal, a, stages) is some(next) { next.day == ledger.day }
+
+  rows = rows_of(a, journal) else return
+  others = rows_of(b, journal) else return
+  later_rows_are_skipped(ledger, journal, rows, stages)
+  later_rows_are_skipped(ledger, journal, others, stages)
+  rows_give_the_same(
+    ledger,
+    journal,
+    known_rows(rows, journal, ledger.day),
+    known_rows(others, journal, ledger.day),
+    stages,
+  )
+}
+
+proof fn later_rows_are_skipped(ledger: Ledger, journal: Journal, rows: [Row], stages: Terms) {
+  decreases rows.size
+  claim identical(
+    after_rows(ledger, journal, rows, stages),
+    after_rows(ledger, journal, known_rows(rows, journal, ledger.day), stages),
+  )
+  claim if after_rows(ledger, journal, rows, stages) is some(next) { next.day == ledger.day }
+
+  first = rows.first() else return
+  prove known_rows(rows, journal, ledger.day)
+    == (if is_later(first, journal, ledger.day) { [] } else { [first] })
+      + known_rows(rows[1..], journal, ledger.day)
+  prove if is_later(first, journal, ledger.day) {
+    identical(entered(ledger, journal, first, stages), some(ledger))
+  }
+
+  next = entered(ledger, journal, first, stages) else return
+  later_rows_are_skipped(next, journal, rows[1..], stages)
+}
+
+proof fn rows_give_the_same(ledger: Ledger, journal: Journal, a: [Row], b: [Row], stages: Terms) {
+  require all_agree(a, b, journal, ledger.day)
+  decreases a.size
+  claim identical(after_rows(ledger, journal, a, stages), after_rows(ledger, journal, b, stages))
+
+  if a.is_empty() { return }
+  later_closing_is_ignored(ledger, journal, a[0], b[0], stages)
+  next = entered(ledger, journal, a[0], stages) else return
+  rows_give_the_same(next, journal, a[1..], b[1..], stages)
+}
+
+proof fn later_closing_is_ignored(ledger: Ledger, journal: Journal, a: Row, b: Row, stages: Terms) {
+  require rows_agree(a, b, journal, ledger.day)
+  claim identical(entered(ledger, journal, a, stages), entered(ledger, journal, b, stages))
+}
