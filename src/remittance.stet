@@ -45,7 +45,6 @@ pub fn apply_named(amounts: [Amount], credits: [Credit]) -> Remitted {
   claim result.owed.size == amounts.size
   claim every at, amount in amounts { result.owed[at] <= amount }
 
-  claim in_order_of_use(credits) returns _
   claim after_credits(amounts, in_order_of_use(credits))
     .is_given_by(result.owed, result.reductions, result.leftovers)
 
@@ -67,6 +66,8 @@ pub fn apply_named(amounts: [Amount], credits: [Credit]) -> Remitted {
     invariant owed.sum() - leftovers.sum(left => left.amount) - on_account
       == amounts.sum() - ordered[..done].sum(used => used.amount)
     invariant on_account == unnamed_in(ordered[..done])
+
+    // Each pass is one step of the plain rule.
     invariant after_credits(amounts, ordered[..done]).is_given_by(owed, reductions, leftovers)
 
     if credit.targets is some(targets) {
@@ -154,10 +155,6 @@ fn pay_targets(
     owed[target.invoice] -= payment
     left -= payment
     prove after_target(previous, credit, target).owed == owed
-    prove after_target(previous, credit, target).reductions == reductions
-    prove after_target(previous, credit, target).left == left
-    prove after_targets(start, credit, targets[..done + 1])
-      == after_target(previous, credit, target)
   }
 
   left

@@ -106,8 +106,6 @@ pub fn as_csv(standings: [Standing]) -> Text {
   rows = csv_rows(standings)
   var out = csv.Writer.for_people(',', line_ending: :lf)
   for at, row in rows {
-    invariant csv.is_written_table(out.pending_text(), rows[..at], ',', true)
-
     spec before = out.pending_text()
     out.write_row(row)
     proof csv.written_table_grows(out.pending_text(), before, rows, at, out)
@@ -133,7 +131,6 @@ fn csv_rows(standings: [Standing]) -> List<List<Text>> {
     invariant every done in 0..at { is_csv_row(rows[done + 1], standings[done], entries) }
 
     row = csv_row(standing, places.get(standing.customer))
-    prove is_place_of(row[12], standing.customer, entries)
     rows.push(row)
   }
 

@@ -14,10 +14,6 @@ proof fn each_debt_is_in_one_band(aging: Aging) {
       + aging.exact_band(:up_to_60)
       + aging.exact_band(:up_to_90)
       + aging.exact_band(:over_90)
-
-  bands_have_their_edges(aging.debts, aging.day)
-  prove owed_in(aging.debts)
-    == overdue_in(aging.debts, never_due) + disputed_in(aging.debts, never_due)
 }
 
 // The bands, less unapplied credit, equal the balance.
@@ -54,7 +50,6 @@ proof fn overdue_falls(before: [Invoice], after: [Invoice], owed: [Amount], day:
   require adds_disputes(before, after)
   claim overdue_on(after, owed, day, day, count) <= overdue_on(before, owed, day, day, count)
 
-  account.more_disputes_hold_more(before, after, day)
   if count > 0 { overdue_falls(before, after, owed, day, count - 1) }
 }
 

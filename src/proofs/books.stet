@@ -145,12 +145,6 @@ proof fn later_rows_are_skipped(ledger: Ledger, journal: Journal, rows: [Row], s
   claim if after_rows(ledger, journal, rows, stages) is some(next) { next.day == ledger.day }
 
   first = rows.first() else return
-  prove known_rows(rows, journal, ledger.day)
-    == (if is_later(first, journal, ledger.day) { [] } else { [first] })
-      + known_rows(rows[1..], journal, ledger.day)
-  prove if is_later(first, journal, ledger.day) {
-    identical(entered(ledger, journal, first, stages), some(ledger))
-  }
 
   next = entered(ledger, journal, first, stages) else return
   later_rows_are_skipped(next, journal, rows[1..], stages)

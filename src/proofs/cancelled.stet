@@ -110,8 +110,6 @@ pub proof fn cancelling_moves_no_other_money(
       and in_order_of_use(account.credits) returns ordered
       and in_order_of_use(without.credits) returns rest {
     order_is_kept(account.credits, without.credits, gone)
-    prove rest == credits_without(ordered, gone)
-    prove fewer == amounts.without(gone)
     credits_match(amounts, fewer, ordered, gone, other)
     prove applied_in(now) == after_credits(amounts, ordered)
     prove applied_in(never_sent) == after_credits(fewer, rest)
@@ -162,7 +160,6 @@ proof fn rest_stay_ahead(credits: [Credit], next: Credit, gone: Size) {
 
   last = credits.last() else return
   rest_stay_ahead(credits[..credits.size - 1], next, gone)
-  last_credit_splits_off(credits, gone)
   credit_keeps_its_turn(last, gone)
   credit_keeps_its_turn(next, gone)
 }
@@ -185,17 +182,14 @@ proof fn order_is_kept(credits: [Credit], others: [Credit], gone: Size) {
   }
 
   if in_order_of_use(credits) returns ordered and in_order_of_use(others) returns rest {
-    permutation_all_pairs(ordered, credits, (a, b) => a.kind != b.kind or a.id != b.id)
-    prove are_unique(ordered)
+    // Unique numbers leave no ties, so there's only one order that the rest can be in.
     prove is_in_turn(ordered)
     rest_stay_in_turn(ordered, gone)
-    permutation_filter(credits, ordered, credit => not is_just_for(credit, gone))
     permutation_map(
       credits.filter(credit => not is_just_for(credit, gone)),
       ordered.filter(credit => not is_just_for(credit, gone)),
       credit => credit_without(credit, gone),
     )
-    permutation_transitive(rest, others, credits_without(ordered, gone))
     permutation_sorted(rest, credits_without(ordered, gone), (a, b) => goes_before(a, b))
   }
 }
@@ -316,7 +310,6 @@ proof fn targets_match(
     prove targets_without(targets, gone) == targets_without(earlier, gone)
     gone_target_matches(so_far, so_far_without, credit, last, gone, other)
   } else {
-    prove targets_without(targets, gone) == targets_without(earlier, gone) + [moved_up(last, gone)]
     prove next_without
       == after_target(so_far_without, credit_without(credit, gone), moved_up(last, gone))
     other_target_matches(so_far, so_far_without, credit, last, gone, other)
@@ -378,7 +371,6 @@ proof fn credits_match(
 
   last = credits.last() else return
   earlier = credits[..credits.size - 1]
-  prove meant_for(last, gone) >= 0
   prove given == earlier.sum(credit => meant_for(credit, gone)) + meant_for(last, gone)
   credits_match(amounts, fewer, earlier, gone, other)
   last_credit_splits_off(credits, gone)

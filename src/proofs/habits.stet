@@ -105,17 +105,6 @@ proof fn nothing_due_is_never_late(history: History, start: Int, end: Int) {
 
   if end <= start { return }
   nothing_due_is_never_late(history, start, end - 1)
-  last = start + period_days - 1
-  prove every bill in history.bills {
-    share_in(bill, start, end - 1, end - 1, :excused)
-      <= share_in(bill, start, last, start, :counted)
-  } by {
-    prove due_in(bill.invoice.installments, end - 1) <= due_in(bill.invoice.installments, last)
-    prove unsettled_in(bill.invoice.disputes, end - 1) >= 0
-  }
-
-  prove period_in(history.bills, start, end - 1, end - 1, :excused)
-    <= period_in(history.bills, start, last, start, :counted)
 }
 
 proof fn quotient_falls(top: Int, bottom: Int, lower_top: Int, higher_bottom: Int) {
@@ -180,13 +169,8 @@ proof fn bills_are_eased(bills: [Bill], others: [Bill], first: Near, last: Near,
   end = bills.size - 1
   bills_are_eased(bills[..end], others[..end], first, last, day)
   (bill, other) = (bills[end], others[end])
-  prove disputes_the_rest(bill, other)
   prove unsettled_in(other.invoice.disputes, day) >= 0
     and due_in(bill.invoice.installments, first - 1) >= 0
-  prove share_in(bill, first, last, day, :excused) <= share_in(other, first, last, day, :excused)
-  prove share_in(bill, first, last, day, :counted) >= share_in(other, first, last, day, :counted)
-  prove net_due(bill.invoice, day, day, :excused) <= net_due(other.invoice, day, day, :excused)
-  prove net_due(bill.invoice, day, day, :counted) >= net_due(other.invoice, day, day, :counted)
 }
 
 pub proof fn disputes_never_add_slippage(history: History, other: History, day: Day) {
@@ -243,7 +227,6 @@ proof fn alike_bills_add_up_alike(
   if bills.is_empty() { return }
   end = bills.size - 1
   alike_bills_add_up_alike(bills[..end], others[..end], first, last, day, disputes)
-  prove is_alike(bills[end], others[end])
 }
 
 proof fn empty_bill_adds_nothing(
@@ -260,11 +243,6 @@ proof fn empty_bill_adds_nothing(
     == period_in(others, first, last, day, disputes)
   claim all_due(bills, day, disputes) == all_due(others, day, disputes)
 
-  parts = bills[extra].invoice.installments
-  prove due_in(parts, last) == 0 and due_in(parts, first - 1) == 0 and due_in(parts, day) == 0
-  prove unsettled_in(bills[extra].invoice.disputes, day) >= 0
-  sum_without(bills, extra, bill => share_in(bill, first, last, day, disputes).units)
-  sum_without(bills, extra, bill => net_due(bill.invoice, day, day, disputes).units)
   alike_bills_add_up_alike(bills.without(extra), others, first, last, day, disputes)
 }
 

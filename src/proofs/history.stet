@@ -40,8 +40,6 @@ pub proof fn disputes_carry_over(
       unsettled_in(before.invoices[at].disputes, day)
         <= unsettled_in(after.invoices[at].disputes, day)
     }
-  } by {
-    account.more_disputes_hold_more(before.invoices, after.invoices, day)
   }
 }
 

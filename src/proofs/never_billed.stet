@@ -288,9 +288,6 @@ proof fn no_more_is_overdue(
 
   if count <= 0 { return }
   no_more_is_overdue(disputed, unbilled, part, owed, without, day, count - 1)
-  prove unsettled_in(unbilled.invoices[part.at].disputes, day) >= 0
-  prove unsettled_in(disputed.invoices[part.at].disputes, day)
-    >= unsettled_in(unbilled.invoices[part.at].disputes, day) + part.amount
 }
 
 proof fn histories_differ_by_the_part(
@@ -325,19 +322,11 @@ proof fn histories_differ_by_the_part(
     } by {
       (bill, other) = (past.bills[at], past_without.bills[at])
       prove agrees_on(disputed, unbilled, part, now, without, at, 0)
-      prove total_of(bill.invoice.installments) - total_of(other.invoice.installments)
-        == part.on(at)
-      prove bill.received == other.received
       prove every day: Int {
         due_in(other.invoice.installments, day)
           == less_part(due_in(bill.invoice.installments, day), bill.received, part.on(at))
       } by {
         prove agrees_on(disputed, unbilled, part, now, without, at, day)
-      }
-
-      prove every day: Int {
-        unsettled_in(bill.invoice.disputes, day)
-          >= unsettled_in(other.invoice.disputes, day) + part.on(at)
       }
     }
   }

@@ -53,7 +53,6 @@ pub proof fn cancelled_is_as_never_sent(
     prove only_it_differs(account, now.aging, never_sent.aging, gone, other_at(account, gone, 0, 0))
     credits_add_up(account.credits, gone, day)
     sum_without(account.invoices, gone, invoice => total_of(invoice.installments).units)
-    prove account.exact_balance() == without.exact_balance()
     debts_match(account, without, gone, now.aging, never_sent.aging, band)
     if History(account, now.aging.reductions, now.aging.unpaid) returns past
         and History(
@@ -116,8 +115,6 @@ proof fn totals_match(
 
   if count <= 0 { return }
   totals_match(invoices, owed, rest, gone, day, cutoff, count - 1)
-  prove due_in(invoices[gone].installments, cutoff - 1) <= total_of(invoices[gone].installments)
-  prove unsettled_in(invoices[gone].disputes, day) >= 0
 }
 
 proof fn debts_match(
@@ -188,8 +185,6 @@ proof fn histories_match(
       prove every day: Int {
         due_in(past.bills[was_at].invoice.installments, day)
           == due_in(bill.invoice.installments, day)
-      } by {
-        prove only_it_differs(account, now, never_sent, gone, other_at(account, gone, at, day))
       }
     }
   }

@@ -105,14 +105,6 @@ proof fn money_reaches_each_in_turn(
   claim if after[one].disputed != before[one].disputed {
     after[other].undisputed == 0 and (other >= one or after[other].disputed == 0)
   }
-
-  prove before[..other + 1].sum(debt => debt.undisputed) <= before.sum(debt => debt.undisputed)
-
-  if other < one {
-    prove before[..other + 1].sum(debt => debt.undisputed)
-      <= before[..one].sum(debt => debt.undisputed)
-    prove before[..other + 1].sum(debt => debt.disputed) <= before[..one].sum(debt => debt.disputed)
-  }
 }
 
 // `listed` has the debts before the money that names no invoice, and `aged` has them after it.
@@ -141,9 +133,4 @@ pub proof fn nothing_is_paid_out_of_turn(account: Account, day: Day, one: Size, 
 // None of that money is kept back while anything is owed.
 pub proof fn nothing_is_kept_back(account: Account, day: Day) {
   claim if age(account, day) returns aged { aged.on_account == 0 or owed_in(aged.debts) == 0 }
-
-  if age(account, day) returns aged {
-    prove owed_in(aged.debts)
-      == overdue_in(aged.debts, never_due) + disputed_in(aged.debts, never_due)
-  }
 }
