@@ -82,6 +82,13 @@ pub fn schedule(stages: [Stage], issued: Date, amount: Amount) -> List<Installme
     }
   }
 
+  // No stage is left out.
+  claim if result is some(parts) {
+    every stage in stages {
+      any part in parts { is_for(part, stage, stages, issued, amount) }
+    }
+  }
+
   shares = Money(amount).split_by_weights(stages.map(stage => stage.share))
     else panic("every share is positive")
   var parts = List<Installment>()
