@@ -37,6 +37,7 @@
 - For slippage, what the report applies from a credit note to an invoice that it names was never billed, whatever the note's date. It comes off the earliest installments that money applied before the note left unpaid, and disputes hold the earliest of what remains.
 - In working out what fell due in a period, a dispute passes over the installments that fell due before it and that receipts naming the invoice paid.
 - A credit note that names no invoice, and any part of one that stays unapplied, count for slippage as payments on the note's date.
+- In rule 3, "never being billed" means leaving the amount off the installments that the dispute holds. It doesn't mean dividing a smaller invoice afresh.
 - A disputed amount counts as on time in the recent period until its dispute is closed. In the earlier period it can only make the customer look slower, so disputes may understate slippage but never add to it.
 - Each day of slippage adds a thirtieth of the amount to chase to a customer's priority, up to double.
 - In the CSV report, a name that a spreadsheet would run as a formula gets a leading apostrophe.
