@@ -294,3 +294,20 @@ test "disputing the rest of a part-paid invoice ranks as if it weren't billed" w
       ])
   })
 }
+
+test "a customer who is no later than before isn't slipping" with scenarios {
+  scenarios.run(main, autostart: false, () => {
+    // B1 fell due on the last day of the earlier period, and Bob paid it 40 or 60 days late. B2 is
+    // now 40 days late.
+    invoices: List<Str> = [
+      "A1,Ann,2026-05-01,1900.00,NET30",
+      "B1,Bob,2026-02-28,1000.00,NET30",
+      "B2,Bob,2026-04-20,1000.00,NET30",
+    ]
+    paid = each("2026-05-09", "2026-05-29")
+    expect report_on(invoices, receipts: ["R1,Bob,{paid},1000.00,B1"], notes: []) == csv_report([
+      "Ann,0.00,1900.00,0.00,0.00,0.00,0.00,1900.00,0.00,1900.00,0,1900.00,1",
+      "Bob,0.00,0.00,1000.00,0.00,0.00,0.00,1000.00,0.00,1000.00,0,1000.00,2",
+    ])
+  })
+}
