@@ -1,3 +1,4 @@
+import random { Rng }
 import ./account { Account }
 import ./helpers { invoice, named, unnamed, with_dispute }
 import ./standing
@@ -72,4 +73,47 @@ test "nor does a large disputed invoice that fell due at the end of the earlier 
   var account = payer([(10, 30), (100, 120)])
   account.invoices.push(with_dispute(invoice("big", 0, [(89, 9000)]), 9000))
   expect slippage_of(account) == 0
+}
+
+// The tests below start from a customer's real habit, and know nothing of the formula.
+
+// Due days in order, with some in each period and none after `last`. There may be older ones too.
+fn any_due_days(edit rng: Rng, last: Int) -> List<Int> {
+  var days = List<Int>()
+  for _ in 0..rng.below(3) { days.push(-1 - rng.below(30)) }
+  for _ in 0..1 + rng.below(4) { days.push(rng.below(90)) }
+  for _ in 0..1 + rng.below(4) { days.push(90 + rng.below(last - 89)) }
+  days.sorted()
+}
+
+// The payment is left out if it comes after the report.
+fn Account.add_bill(edit self, edit rng: Rng, due: Int, paid: Int) {
+  amount = money.Amount(Money.units(1 + rng.below(100_000)))
+  @invoices.push(invoice("A{@invoices.size}", -30, [(due, amount)]))
+  if paid <= 180 { @credits.push(named(paid, amount, @invoices.size - 1)) }
+}
+
+test "a customer who never gets any later has no slippage, whenever bills fall due" (seed: u64) {
+  var rng = random.new(seed)
+  var account = Account { customer: "Ann" }, late = rng.below(150), paid = -30
+  for due in any_due_days(edit rng, last: 179) {
+    // Bills are paid in turn, each as late as the last or less so.
+    if rng.below(3) == 0 { late = max(late - rng.below(20), paid - due) }
+    paid = due + late
+    account.add_bill(edit rng, due, paid)
+  }
+
+  expect slippage_of(account) == 0
+}
+
+test "a customer who now pays so many days later has just that slippage" (seed: u64) {
+  var rng = random.new(seed)
+  now = rng.below(90)
+  before = rng.below(now + 1)
+  var account = Account { customer: "Ann" }
+  for due in any_due_days(edit rng, last: 179 - now) {
+    account.add_bill(edit rng, due, paid: due + if due < 90 { before } else { now })
+  }
+
+  expect slippage_of(account) == now - before
 }
