@@ -14,6 +14,7 @@
 5. Money goes to the invoices that it names, or to the oldest when it names none, with disputed amounts last.
 6. Nobody is chased for money that isn't late, is in dispute, or is covered by their own credit.
 7. An invoice that no receipt names, and that credit notes naming it cancel exactly, leaves the aged table and the chase list as if it had never been sent, disputed or not.
+8. A customer who pays their debts in turn, each no later than the one before, has no slippage.
 
 ## Other rules
 
@@ -34,6 +35,7 @@
 - Customers, invoices and terms are matched exactly, apart from spaces around them. A misspelled customer shows as a line of its own.
 - A customer who owes nothing and has no credit is left out. The aged table is in order of name, and so are ties on the chase list.
 - Slippage treats the account as a running total, so a receipt covers the oldest debt whichever invoices it named. It's in whole days, and is 0 unless something fell due in both periods.
+- For slippage, a recent debt is compared with the customer's earlier average, or with the days since it fell due if those are fewer. So a customer who has stopped paying for over 90 days shows less slippage as time goes on, since that becomes their average.
 - For slippage, what the report applies from a credit note to an invoice that it names was never billed, whatever the note's date. It comes off the earliest installments that money applied before the note left unpaid, and disputes hold the earliest of what remains.
 - In working out what fell due in a period, a dispute passes over the installments that fell due before it and that receipts naming the invoice paid.
 - A credit note that names no invoice, and any part of one that stays unapplied, count for slippage as payments on the note's date.

@@ -74,6 +74,6 @@ test "books with a disputed installment meet the conditions of its proof" {
   part = Omission { at: 0, paid: 100, amount: 120 }
   aged = aging.age(disputed, 180)
   claim leaves_out(disputed, unbilled, part) and is_first_unpaid(part, disputed, aged)
-  expect standing.assess(disputed, 180).slippage == 35  // 72 days late, against 37
+  expect standing.assess(disputed, 180).slippage == 0  // The dispute makes the past look slow.
   expect standing.assess(unbilled, 180).slippage == 90
 }

@@ -15,48 +15,68 @@ const period_days = 90
 
 type Disputes = counted | excused
 
-// How many days later the customer paid what fell due in the last 90 days than what fell due in the
-// 90 before. It's 0 if they're no slower, or if there's nothing to compare.
+// How many days later the customer has paid what fell due in the last 90 days than if they had kept
+// to their average of the 90 before. It's 0 if they're no slower, or if there's nothing to compare.
 pub fn slippage(history: History, day: Day) -> Size {
   claim result == slippage_in(history, day)
 
-  // Leaving disputes out of both averages isn't safe. It could make the earlier period look better,
-  // and so the customer look worse. Instead a disputed amount adds weight but no days to the recent
-  // average, and days but no weight to the earlier one.
+  // Leaving disputes out of both periods isn't safe. It could make the earlier one look better, and
+  // so the customer look worse. Instead a disputed amount adds weight but no days to the recent
+  // period, and days but no weight to the earlier one.
   start = day - period_days
-  recent = average_days_late(history, start, days: :excused, weight: :counted) else return 0
-  earlier =
-    average_days_late(history, start - period_days, days: :counted, weight: :excused) else return 0
-  max(recent - earlier, 0)
+  recent = fell_due(history.bills, start, :counted)
+  earlier = fell_due(history.bills, start - period_days, :excused)
+  if recent == 0 or earlier == 0 { return 0 }
+
+  usual_days = cent_days_late(history, start - period_days, day, :counted) / earlier.units
+  usual = cent_days_if_late_by(history.bills, start, usual_days)
+  max(cent_days_late(history, start, day, :excused) - usual, 0) / recent.units
 }
 
-// The whole days that the average cent was late, of those that fell due in the period. Days after
-// the period don't count, so that an earlier one is measured just as the latest is.
-fn average_days_late(history: History, start: Int, days: Disputes, weight: Disputes) -> Int? {
-  claim (result is none) == (weight_in(history.bills, start, weight) == 0)
-  claim if result is some(late) { late == average_in(history, start, days, weight) }
+fn fell_due(bills: [Bill], start: Int, disputes: Disputes) -> Money {
+  claim result.units == weight_in(bills, start, disputes)
 
-  end = start + period_days
-  fell_due = due_in_period(history.bills, start, end - 1, start, weight)
-  if fell_due == 0 { return none }
+  due_in_period(bills, start, start + period_days - 1, start, disputes)
+}
+
+// Adds up the days that each cent which fell due in the period was late, as far as `report_day`.
+fn cent_days_late(history: History, start: Int, report_day: Int, disputes: Disputes) -> Int {
+  claim result == cent_days_in(history, start, report_day, disputes)
 
   var cent_days = 0
-  for day in start..end {
-    invariant cent_days == cent_days_in(history, start, day, days)
+  for day in start..report_day {
+    invariant cent_days == cent_days_in(history, start, day, disputes)
 
-    cent_days += behind_on(history, start, day, days).units
+    cent_days += behind_on(history, start, day, disputes).units
   }
 
-  cent_days / fell_due.units
+  cent_days
 }
 
-// How much of what fell due since `start` was still unpaid at the end of `day`.
+// What that would come to by the period's end, if each cent were paid `days` late. One that fell
+// due near the end hasn't had time to be that late.
+fn cent_days_if_late_by(bills: [Bill], start: Int, days: Int) -> Int {
+  claim result == late_by_in(bills, start, min(days, period_days))
+
+  var cent_days = 0
+  for waited in 0..min(days, period_days) {
+    invariant cent_days == late_by_in(bills, start, waited)
+
+    last = start + period_days - 1 - waited
+    cent_days += due_in_period(bills, start, last, start, :counted).units
+  }
+
+  cent_days
+}
+
+// How much of what fell due in the period was due and still unpaid at the end of `day`.
 fn behind_on(history: History, start: Int, day: Int, disputes: Disputes) -> Money {
   claim result == behind_in(history, start, day, disputes)
 
-  due = history.bills.sum(bill => due_by(bill.invoice, day, held(bill.invoice, day, disputes)))
+  last = min(day, start + period_days - 1)
+  due = history.bills.sum(bill => due_by(bill.invoice, last, held(bill.invoice, day, disputes)))
   paid = history.payments.sum(payment => if payment.date <= day { payment.amount } else { 0 })
-  max(min(due - paid, due_in_period(history.bills, start, day, day, disputes)), 0)
+  max(min(due - paid, due_in_period(history.bills, start, last, day, disputes)), 0)
 }
 
 // What fell due from `first` to `last`, less anything that's excused on `day`.

@@ -32,6 +32,19 @@ test "a customer who stops paying is slipping" {
   expect slippage_of(payer([(10, 10), (150, none)])) == 30
 }
 
+test "so is one who was always slow, and has now stopped" {
+  var bills = List<(Day, Day?)>()
+  for due in 0..180 by 10 {
+    bills.push((due, if due + 45 <= 120 { due + 45 } else { none }))
+  }
+
+  expect slippage_of(payer(bills)) == 10  // 50 days late so far, against 39.3 at the usual pace
+}
+
+test "a bill that has only just fallen due doesn't count as paid sooner than usual" {
+  expect slippage_of(payer([(10, 30), (100, 150), (179, none)])) == 15
+}
+
 test "a large payment counts for more than a small one" {
   var account = payer([(10, 10), (150, none)])
   account.invoices.push(invoice("big", 0, [(100, 900)]))
@@ -58,7 +71,7 @@ test "a dispute passes over an earlier installment only if a receipt named the i
   var account = payer([(10, 10), (89, none)])
   account.invoices.push(with_dispute(invoice("B", -30, [(80, 100), (100, 100)]), 100))
   account.credits.push(unnamed(80, 100))
-  expect slippage_of(account) == 80
+  expect slippage_of(account) == 35  // 80 days late, against 45
   account.credits[1] = named(80, 100, 2)
   expect slippage_of(account) == 0
 }

@@ -274,14 +274,15 @@ test "a note that's dated after the report cancels nothing" with scenarios {
 test "disputing the rest of a part-paid invoice ranks as if it weren't billed" with scenarios {
   scenarios.run(main, autostart: false, () => {
     // Bob paid the first third of B1, which fell due in the earlier period. The other two are
-    // recent.
+    // recent. B3 gives him a good record, which B0 would otherwise spoil.
     invoices: List<Str> = [
       "A1,Ann,2026-05-01,1500.00,NET30",
       "B0,Bob,2026-02-27,1000.00,NET30",
       "B1,Bob,2026-02-01,900.00,THIRDS",
       "B2,Bob,2026-05-28,100.00,NET30",
+      "B3,Bob,2026-01-10,50000.00,NET30",
     ]
-    receipts = ["R1,Bob,2026-03-03,300.00,B1"]
+    receipts = ["R1,Bob,2026-03-03,300.00,B1", "R2,Bob,2026-02-09,50000.00,B3"]
     ann = "Ann,0.00,1500.00,0.00,0.00,0.00,0.00,1500.00,0.00,1500.00,0,1500.00,1"
     expect report_on(invoices, receipts, notes: ["C1,Bob,2026-03-10,600.00,B1"]) == csv_report([
       ann,

@@ -105,13 +105,14 @@ fn cent_days_late(
   excuse: Bool,
 ) -> Int {
   var total = 0
-  for day in start..start + 90 {
+  for day in start..world.report_day {
+    last = min(day, start + 89)
     var today = if excuse { marked(world, cents, day) } else { copy cents }
     money = payments.filter(payment => payment.day <= day).sum(payment => payment.cents)
     _ = pay(edit today, money, cent => not cent.is_disputed)
     late =
-      today.count(cent => start <= cent.due <= day and not cent.is_paid and not cent.is_disputed)
-    total += if excuse { min(late, undisputed(world, cents, start, day, day)) } else { late }
+      today.count(cent => start <= cent.due <= last and not cent.is_paid and not cent.is_disputed)
+    total += if excuse { min(late, undisputed(world, cents, start, last, day)) } else { late }
   }
 
   total
@@ -120,10 +121,11 @@ fn cent_days_late(
 fn slippage(world: World, cents: [Cent], payments: [Payment]) -> Int {
   (first, second) = (world.report_day - 180, world.report_day - 90)
   earlier = undisputed(world, cents, first, second - 1, first)
-  recent = cents.count(cent => second <= cent.due < world.report_day)
-  if earlier == 0 or recent == 0 { return 0 }
+  recent = cents.filter(cent => second <= cent.due < world.report_day)
+  if earlier == 0 or recent.is_empty() { return 0 }
   was = cent_days_late(world, cents, payments, first, excuse: false) / earlier
-  max(cent_days_late(world, cents, payments, second, excuse: true) / recent - was, 0)
+  usual = recent.sum(cent => min(was, world.report_day - cent.due))
+  max(cent_days_late(world, cents, payments, second, excuse: true) - usual, 0) / recent.size
 }
 
 data Line { cells: List<Text>, priority: Int, owed: List<Cent> }

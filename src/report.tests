@@ -200,6 +200,14 @@ test "a disputed part of an invoice ranks no higher than if we had credited it" 
     credited.payments.push(Payment { ..payment, is_note: rng.below(4) == 0 })
   }
 
+  // Random payers are usually so slow that they have no room to slip, so some get a good record.
+  if rng.below(2) == 0 {
+    prompt = Sale { ..sale, id: "prompt", day: report_day - 180, cents: 10_000, terms: :now }
+    payment = note_for(edit rng, "prompt", prompt, prompt.cents, report_day)
+    credited.sales.push(prompt)
+    credited.payments.push(Payment { ..payment, is_note: false, day: prompt.day })
+  }
+
   if rng.below(4) == 0 {
     credited.queries.push(Query { ..any_query(edit rng, [], report_day), invoice: sale.id })
   }

@@ -23,13 +23,14 @@ spec fn period_in(bills: [Bill], first: Int, last: Int, day: Int, disputes: Disp
   bills.sum(bill => share_in(bill, first, last, day, disputes))
 }
 
-spec fn all_due(bills: [Bill], day: Int, disputes: Disputes) -> Money {
-  bills.sum(bill => net_due(bill.invoice, day, day, disputes))
+spec fn all_due(bills: [Bill], last: Int, day: Int, disputes: Disputes) -> Money {
+  bills.sum(bill => net_due(bill.invoice, last, day, disputes))
 }
 
 spec fn behind_in(history: History, start: Int, day: Int, disputes: Disputes) -> Money {
-  (due, paid) = (all_due(history.bills, day, disputes), paid_by(history.payments, day))
-  max(min(due - paid, period_in(history.bills, start, day, day, disputes)), 0)
+  last = min(day, start + period_days - 1)
+  (due, paid) = (all_due(history.bills, last, day, disputes), paid_by(history.payments, day))
+  max(min(due - paid, period_in(history.bills, start, last, day, disputes)), 0)
 }
 
 spec fn cent_days_in(history: History, start: Int, end: Int, disputes: Disputes) -> Int {
@@ -45,25 +46,33 @@ spec fn weight_in(bills: [Bill], start: Int, disputes: Disputes) -> Int {
   period_in(bills, start, start + period_days - 1, start, disputes).units
 }
 
-spec fn average_in(history: History, start: Int, days: Disputes, weight: Disputes) -> Int {
-  cents = weight_in(history.bills, start, weight)
-  if cents == 0 {
-    0
-  } else {
-    cent_days_in(history, start, start + period_days, days) / cents
-  }
+spec fn late_by_in(bills: [Bill], start: Int, days: Int) -> Int {
+  decreases days
+  claim result >= 0
+
+  if days <= 0 { return 0 }
+  late_by_in(bills, start, days - 1)
+    + period_in(bills, start, start + period_days - days, start, :counted).units
+}
+
+// The average lateness of the period before the one that ends at `day`.
+spec fn usual_days_in(history: History, day: Int) -> Int {
+  start = day - 2 * period_days
+  cents = weight_in(history.bills, start, :excused)
+  if cents == 0 { 0 } else { cent_days_in(history, start, day, :counted) / cents }
+}
+
+// The recent cent-days, beyond those of paying as late as usual.
+spec fn excess_in(history: History, day: Int) -> Int {
+  start = day - period_days
+  usual = late_by_in(history.bills, start, min(usual_days_in(history, day), period_days))
+  max(cent_days_in(history, start, day, :excused) - usual, 0)
 }
 
 pub spec fn slippage_in(history: History, day: Int) -> Int {
-  recent = day - period_days
-  earlier = recent - period_days
-  if weight_in(history.bills, recent, :counted) == 0 { return 0 }
-  if weight_in(history.bills, earlier, :excused) == 0 { return 0 }
-  max(
-    average_in(history, recent, :excused, :counted)
-      - average_in(history, earlier, :counted, :excused),
-    0,
-  )
+  cents = weight_in(history.bills, day - period_days, :counted)
+  if cents == 0 or weight_in(history.bills, day - 2 * period_days, :excused) == 0 { return 0 }
+  excess_in(history, day) / cents
 }
 
 // With disputes excused, no more fell due on `bills` than on `others`, and with them counted, no
@@ -72,8 +81,8 @@ pub spec fn is_eased(bills: [Bill], others: [Bill], first: Int, last: Int, day: 
   period_in(bills, first, last, day, :excused) <= period_in(others, first, last, day, :excused)
     and period_in(bills, first, last, day, :counted)
       >= period_in(others, first, last, day, :counted)
-    and all_due(bills, day, :excused) <= all_due(others, day, :excused)
-    and all_due(bills, day, :counted) >= all_due(others, day, :counted)
+    and all_due(bills, last, day, :excused) <= all_due(others, last, day, :excused)
+    and all_due(bills, last, day, :counted) >= all_due(others, last, day, :counted)
 }
 
 pub spec fn is_no_slower(history: History, other: History) -> Bool {
@@ -95,7 +104,25 @@ proof fn cent_days_are_eased(history: History, other: History, start: Near, end:
 
   if end <= start { return }
   cent_days_are_eased(history, other, start, end - 1)
-  prove is_eased(history.bills, other.bills, start, end - 1, end - 1)
+  prove is_eased(history.bills, other.bills, start, min(end, start + period_days) - 1, end - 1)
+}
+
+proof fn later_habit_allows_more(
+  history: History,
+  other: History,
+  day: Day,
+  days: Int,
+  fewer: Int,
+) {
+  require is_no_slower(history, other), fewer <= days <= period_days
+  decreases days
+
+  spec start = day - period_days
+  claim late_by_in(history.bills, start, days) >= late_by_in(other.bills, start, fewer)
+
+  if days <= 0 { return }
+  later_habit_allows_more(history, other, day, days - 1, min(fewer, days - 1))
+  prove is_eased(history.bills, other.bills, start, day - days, start)
 }
 
 proof fn nothing_due_is_never_late(history: History, start: Int, end: Int) {
@@ -119,13 +146,13 @@ pub proof fn no_slower_slips_no_more(history: History, other: History, day: Day)
   recent = day - period_days
   earlier = recent - period_days
 
-  // The recent average can only gain weight and lose days.
+  // The recent period can only gain weight and lose days.
   prove is_eased(history.bills, other.bills, recent, day - 1, recent)
   cent_days_are_eased(history, other, recent, day)
 
   // The earlier one can only lose weight and gain days.
   prove is_eased(history.bills, other.bills, earlier, recent - 1, earlier)
-  cent_days_are_eased(history, other, earlier, recent)
+  cent_days_are_eased(history, other, earlier, day)
 
   prove weight_in(history.bills, earlier, :excused) >= 0
     and weight_in(other.bills, recent, :counted) >= 0
@@ -136,16 +163,23 @@ pub proof fn no_slower_slips_no_more(history: History, other: History, day: Day)
   }
 
   quotient_falls(
-    cent_days_in(other, recent, day, :excused),
-    weight_in(other.bills, recent, :counted),
-    cent_days_in(history, recent, day, :excused),
-    weight_in(history.bills, recent, :counted),
+    cent_days_in(history, earlier, day, :counted),
+    weight_in(history.bills, earlier, :excused),
+    cent_days_in(other, earlier, day, :counted),
+    weight_in(other.bills, earlier, :excused),
+  )
+  later_habit_allows_more(
+    history,
+    other,
+    day,
+    min(usual_days_in(history, day), period_days),
+    min(usual_days_in(other, day), period_days),
   )
   quotient_falls(
-    cent_days_in(history, earlier, recent, :counted),
-    weight_in(history.bills, earlier, :excused),
-    cent_days_in(other, earlier, recent, :counted),
-    weight_in(other.bills, earlier, :excused),
+    excess_in(other, day),
+    weight_in(other.bills, recent, :counted),
+    excess_in(history, day),
+    weight_in(history.bills, recent, :counted),
   )
 }
 
@@ -222,7 +256,7 @@ proof fn alike_bills_add_up_alike(
   require bills.size == others.size, every at, other in others { is_alike(bills[at], other) }
   claim period_in(bills, first, last, day, disputes)
     == period_in(others, first, last, day, disputes)
-  claim all_due(bills, day, disputes) == all_due(others, day, disputes)
+  claim all_due(bills, last, day, disputes) == all_due(others, last, day, disputes)
 
   if bills.is_empty() { return }
   end = bills.size - 1
@@ -241,7 +275,7 @@ proof fn empty_bill_adds_nothing(
   require has_empty_bill(bills, others, extra)
   claim period_in(bills, first, last, day, disputes)
     == period_in(others, first, last, day, disputes)
-  claim all_due(bills, day, disputes) == all_due(others, day, disputes)
+  claim all_due(bills, last, day, disputes) == all_due(others, last, day, disputes)
 
   alike_bills_add_up_alike(bills.without(extra), others, first, last, day, disputes)
 }
