@@ -41,6 +41,12 @@ test "a spreadsheet's export is read as it is" {
   expect ledger.accounts["Ann, Inc."].balance() == 5.50
 }
 
+test "two other columns may have the same heading" {
+  text = "invoice,Notes,customer,date,amount,terms,Notes\nA1,x,Ann,2026-01-01,5,N30,y\n"
+  ledger = Books { ..books(), invoices: Sheet { name: "i", text } }.in_march()
+  expect ledger.accounts["Ann"].balance() == 5
+}
+
 test "invoices are named with amounts or without" {
   ledger = books(
     receipts: "R1,Ann,2026-02-01,50,A2; A1;",
