@@ -1,5 +1,7 @@
+import random
 import ./account { Dispute, Target }
 import ./helpers { day }
+import ./worlds { pick }
 
 // Each argument has a file's rows, without the headings.
 fn books(
@@ -45,6 +47,33 @@ test "two other columns may have the same heading" {
   text = "invoice,Notes,customer,date,amount,terms,Notes\nA1,x,Ann,2026-01-01,5,N30,y\n"
   ledger = Books { ..books(), invoices: Sheet { name: "i", text } }.in_march()
   expect ledger.accounts["Ann"].balance() == 5
+}
+
+test "other columns change nothing, wherever they are and whatever they're called" (seed: u64) {
+  var rng = random.new(seed)
+  var names: List<Text> = ["invoice", "customer", "date", "amount", "terms"]
+  var cells: List<Text> = ["A1", "Ann", "2026-01-01", "100", "N30"]
+  plain = books(invoices: cells.join(","))
+  for _ in 0..rng.below(6) {
+    at = rng.below(names.size + 1)
+    names.insert(at, pick(edit rng, ["", " ", "Notes", "notes ", "closed", "amount due"]))
+    cells.insert(at, pick(edit rng, ["", "7", "2027-01-01", "\"a,\nb\""]))
+  }
+
+  invoices = Sheet { name: "i", text: "{names.join(",")}\n{cells.join(",")}" }
+  expect Books { ..plain, invoices }.in_march() == plain.in_march()
+}
+
+test "a column that's read can't be there twice" {
+  again = each("amount", " Amount")
+  invoices = Sheet { name: "i", text: "invoice,customer,date,amount,terms,{again}\n" }
+  expect Books { ..books(), invoices }.mistake() == "i:1: two columns have the same name"
+}
+
+test "a row with too few cells or too many is refused, since its date may be in the wrong one" {
+  row = each("R1,Ann,2026-04-01,5", "R1,Ann,2026-04-01,1,000.00,")
+  expect books(receipts: row).mistake()
+    == "r:2: a row has a different number of cells than the header"
 }
 
 test "invoices are named with amounts or without" {
