@@ -38,7 +38,7 @@ test "rows with one name are installments" {
 
 test "a spreadsheet's export is read as it is" {
   text = "\u{feff}Terms,Note, Amount ,DATE,Customer,Invoice\r\n"
-    + "N30,x, 5.5 ,2026-01-01,\"Ann, Inc.\",A1\r\n,,,,,\r\n"
+    + "N30,x, 5.5 ,2026-01-01,\"Ann, Inc.\",A1\r\n,,,,,\r\n \r\n"
   ledger = Books { ..books(), invoices: Sheet { name: "i", text } }.in_march()
   expect ledger.accounts["Ann, Inc."].balance() == 5.50
 }

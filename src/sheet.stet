@@ -13,20 +13,24 @@ pub data Problem { text: Text }
 
 pub data Row { names: [Text], cells: [Text] }
 
-pub type Reader { file: Text, source: csv.Reader }
+pub type Reader { file: Text, names: List<Text>, source: csv.Reader }
 
-// Columns may come in any order and either case, and other columns are ignored. Each of `columns`
-// has to be there, since a misspelled heading would otherwise read as a column of blanks.
+// Columns may come in any order and either case. Each of `columns` has to be there just once, since
+// a misspelled heading would otherwise read as a column of blanks. Other columns are ignored, and
+// may share a heading, which csv.named_reader doesn't allow.
 pub fn Sheet.open(self, columns: [Str]) -> Reader {
-  var source = csv.named_reader(@text, ',') catch e { fail invalid(@name, e) }
-  source.rename_columns(name => name.trim().lower_ascii()) catch e { fail invalid(@name, e) }
+  var source = csv.reader(@text, ',')
+  _ = source.next() catch e { fail invalid(@name, e) }
+  names = source.row.map(name => name.trim().lower_ascii())
   for column in columns {
-    if not source.names.any(name => name == column) {
-      fail Mistake { file: @name, line: 1, problem: "there is no column called {column}" }
+    match names.count(name => name == column) {
+      0 => fail Mistake { file: @name, line: 1, problem: "there is no column called {column}" }
+      1 => {}
+      else => fail invalid(@name, csv.ParseError { line: 1, kind: :duplicate_column })
     }
   }
 
-  Reader { file: @name, source }
+  Reader { file: @name, names, source }
 }
 
 fn invalid(file: Str, error: csv.ParseError) -> Mistake {
@@ -42,11 +46,13 @@ pub fn Reader.next(edit self) -> Bool {
 
     has_row = @source.next() catch e { fail invalid(@file, e) }
     if not has_row { return false }
-    if not @source.row.all(cell => cell.is_blank()) { return true }
+    if @source.row.all(cell => cell.is_blank()) { continue }
+    if @source.row.size == @names.size { return true }
+    fail invalid(@file, csv.ParseError { line: @source.line, kind: :wrong_cell_count })
   }
 }
 
-pub fn Reader.row(self) -> Row { Row { names: @source.names, cells: @source.row } }
+pub fn Reader.row(self) -> Row { Row { names: @names, cells: @source.row } }
 
 pub fn Reader.mistake(self, problem: Problem) -> Mistake {
   Mistake { file: @file, line: @source.line, problem: problem.text }
