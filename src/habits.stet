@@ -44,11 +44,7 @@ fn cent_days_late(history: History, start: Int, report_day: Int, disputes: Dispu
   claim result == cent_days_in(history, start, report_day, disputes)
 
   var cent_days = 0
-  for day in start..report_day {
-    invariant cent_days == cent_days_in(history, start, day, disputes)
-
-    cent_days += behind_on(history, start, day, disputes).units
-  }
+  for day in start..report_day { cent_days += behind_on(history, start, day, disputes).units }
 
   cent_days
 }
@@ -60,8 +56,6 @@ fn cent_days_if_late_by(bills: [Bill], start: Int, days: Int) -> Int {
 
   var cent_days = 0
   for waited in 0..min(days, period_days) {
-    invariant cent_days == late_by_in(bills, start, waited)
-
     last = start + period_days - 1 - waited
     cent_days += due_in_period(bills, start, last, start, :counted).units
   }

@@ -185,11 +185,6 @@ proof fn order_is_kept(credits: [Credit], others: [Credit], gone: Size) {
     // Unique numbers leave no ties, so there's only one order that the rest can be in.
     prove is_in_turn(ordered)
     rest_stay_in_turn(ordered, gone)
-    permutation_map(
-      credits.filter(credit => not is_just_for(credit, gone)),
-      ordered.filter(credit => not is_just_for(credit, gone)),
-      credit => credit_without(credit, gone),
-    )
     permutation_sorted(rest, credits_without(ordered, gone), (a, b) => goes_before(a, b))
   }
 }

@@ -122,7 +122,6 @@ proof fn later_habit_allows_more(
 
   if days <= 0 { return }
   later_habit_allows_more(history, other, day, days - 1, min(fewer, days - 1))
-  prove is_eased(history.bills, other.bills, start, day - days, start)
 }
 
 proof fn nothing_due_is_never_late(history: History, start: Int, end: Int) {
@@ -162,6 +161,7 @@ pub proof fn no_slower_slips_no_more(history: History, other: History, day: Day)
     return
   }
 
+  // So the usual lateness can only rise, which leaves less of the recent lateness beyond it.
   quotient_falls(
     cent_days_in(history, earlier, day, :counted),
     weight_in(history.bills, earlier, :excused),

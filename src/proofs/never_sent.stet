@@ -50,7 +50,6 @@ pub proof fn cancelled_is_as_never_sent(
       }
     }
 
-    prove only_it_differs(account, now.aging, never_sent.aging, gone, other_at(account, gone, 0, 0))
     credits_add_up(account.credits, gone, day)
     sum_without(account.invoices, gone, invoice => total_of(invoice.installments).units)
     debts_match(account, without, gone, now.aging, never_sent.aging, band)
