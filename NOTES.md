@@ -2,8 +2,10 @@
 
 ## Open questions about the spec
 
+- **Should a credit note that lists several invoices, and gives no amounts, be applied by its date?** Today it goes after the money that has no choice, and that breaks rule 7. Say that A and B are 500.00 each and X is 100.00 billed by mistake. A receipt gives 800.00 to `A;B`, and a later note 300.00 to `X;A`. The report shows 200.00 overdue and 200.00 unapplied, where without X the customer has no line. With installments, it can double a priority. Applying every note by its date mends that, but changes some aged tables, which the ticket behind rule 7 ruled out: after a note for `A;B`, a receipt for all of A would leave B unpaid and credit unapplied. We recommend the change. Until then, give amounts, as in `X=100.00;A=200.00`.
 - **For slippage, do disputes hold "the earliest of what remains" even if a receipt has paid it?** No longer. A customer who paid the first third of an invoice and disputed the rest had a disputed third counted as late, and could top the chase list for it, against rule 3. So in each period, a dispute now passes over the earlier installments that receipts naming the invoice have paid, as it does in the aged table. This can only lower slippage.
-- **Does rule 7 cover a credit note that lists the cancelled invoice with others, and gives no amounts?** Not always. A note for `X;A` can choose between invoices, so it's applied later than a note for `A` alone would be. X still never falls due, but the rest of the note may reach different installments of A, or stay unapplied. Changing that order would change the aged table. A note with amounts, as in `X=50.00;A=300.00`, is covered.
+- **Should a dispute that stays open hide slippage?** It can. Bob paid February's 1,000.00 on time and is now 29 days late with another, so his slippage is 29. Add a disputed 1,000.00 from last year and it's 0, since the earlier period counts him as behind by that. The alternative is to treat an open dispute as never billed, but then raising one could move a customer up, against rule 3.
+- **In rule 3, does "never billed" mean a smaller invoice, divided afresh?** No: it means leaving the amount off the installments that the dispute holds. Compared with a smaller invoice, a dispute can add to slippage. It did in 6 of 12,000 random books, by up to 160.00 of priority, on 5,280.00. The alternative is to spread a dispute over all the installments, which would chase the first one sooner.
 
 ## Rules that must always hold
 
@@ -32,6 +34,8 @@
 - Debts that fall due on the same day are paid in order of invoice date, and then of invoice number, as text.
 - Naming an invoice that's unknown, later than the report date or another customer's gives a warning on standard error. The money goes to the other invoices that it names, or stays unapplied. A dispute on an unknown or later invoice is ignored, with a warning.
 - Invoice numbers are unique. Receipt and credit note numbers are unique for each customer. A repeat is refused.
+- A receipt or a credit note can't name an invoice whose number has `;` or `=` in it, since those divide the list.
+- A file that's a link to somewhere outside the folder is refused.
 - There are no refunds or bounced payments, and negative amounts are refused. Enter one as an invoice that's due at once.
 - Customers, invoices and terms are matched exactly, apart from spaces around them. A misspelled customer shows as a line of its own.
 - A customer who owes nothing and has no credit is left out. The aged table is in order of name, and so are ties on the chase list.
@@ -40,7 +44,6 @@
 - For slippage, what the report applies from a credit note to an invoice that it names was never billed, whatever the note's date. It comes off the earliest installments that money applied before the note left unpaid, and disputes hold the earliest of what remains.
 - In working out what fell due in a period, a dispute passes over the installments that fell due before it and that receipts naming the invoice paid.
 - A credit note that names no invoice, and any part of one that stays unapplied, count for slippage as payments on the note's date.
-- In rule 3, "never being billed" means leaving the amount off the installments that the dispute holds. It doesn't mean dividing a smaller invoice afresh.
 - A disputed amount counts as on time in the recent period until its dispute is closed. In the earlier period it can only make the customer look slower, so disputes may understate slippage but never add to it.
 - Each day of slippage adds a thirtieth of the amount to chase to a customer's priority, up to double.
 - In the CSV report, a name that a spreadsheet would run as a formula gets a leading apostrophe.
