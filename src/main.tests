@@ -1,5 +1,6 @@
 // These tests run the real main on a simulated machine.
 import server/scenarios { CommandResult, run_command, start_command, write_file }
+import ./helpers
 
 const example = embed "../example/"
 const expected_report: Str = embed "../test/example.out"
@@ -310,5 +311,36 @@ test "a customer who is no later than before isn't slipping" with scenarios {
       "Ann,0.00,1900.00,0.00,0.00,0.00,0.00,1900.00,0.00,1900.00,0,1900.00,1",
       "Bob,0.00,0.00,1000.00,0.00,0.00,0.00,1000.00,0.00,1000.00,0,1000.00,2",
     ])
+  })
+}
+
+test "a customer who stopped paying long ago is ahead of one who stopped since" with scenarios {
+  scenarios.run(main, autostart: false, () => {
+    // Both are billed weekly, and paid on time. Ann stopped 90 days ago, and Bob 150.
+    var invoices = List<Text>(), receipts = List<Text>()
+    for (name, weeks_paid) in [("Ann", 13), ("Bob", 4)] {
+      for week in 0..26 {
+        day = helpers.day("2025-12-03") + 7 * week
+        (issued, due) = (Date.from_day_number(day), Date.from_day_number(day + 30))
+        invoices.push("{name}{week},{name},{issued},1000.00,NET30")
+        if week < weeks_paid { receipts.push("R{week},{name},{due},1000.00,{name}{week}") }
+      }
+    }
+
+    expect report_on([invoices.join("\n")], [receipts.join("\n")], notes: [], options: "") == """
+      Aged debts at 2026-06-29, by days overdue
+
+      Customer  Current      1-30      31-60     61-90   Over 90  Unapplied    Balance  Disputed
+      Ann             -  4,000.00   5,000.00  4,000.00         -          -  13,000.00         -
+      Bob             -  4,000.00   5,000.00  4,000.00  9,000.00          -  22,000.00         -
+      Total           -  8,000.00  10,000.00  8,000.00  9,000.00          -  35,000.00         -
+
+      Chase list
+
+      #  Customer   To chase  Slippage   Priority
+      1  Bob       22,000.00         -  40,000.00
+      2  Ann       13,000.00   45 days  26,000.00
+
+      """
   })
 }
