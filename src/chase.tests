@@ -1,3 +1,4 @@
+import random
 import ./account { Account }
 import ./helpers { invoice, named, unnamed, with_dispute }
 
@@ -44,6 +45,27 @@ test "unapplied credit comes off the amount to chase" {
   account.invoices.push(invoice("B", 0, [(200, 50)]))
   account.credits.push(named(170, 90, 1))
   expect listed([account]) == "Ann 60.00"
+}
+
+// `dues` has the latest bill first. The customer paid on time, until the last `unpaid` of them.
+fn stopped(customer: Str, dues: [Int], amount: Amount, unpaid: Size) -> Account {
+  Account {
+    customer,
+    invoices: dues.map(due => invoice("I{due}", due, [(due, amount)])),
+    credits: dues[unpaid..].map(due => unnamed(due, amount)),
+  }
+}
+
+test "of two who are billed alike, one who stopped paying a month sooner is ahead" (seed: u64) {
+  var rng = random.new(seed)
+  days_apart = 1 + rng.below(31)
+  latest = 179 - rng.below(days_apart)
+  dues = List.filled_by(500 / days_apart, n => latest - n * days_apart)
+  amount = Amount(Money.units(1 + rng.below(1_000_000)))
+  fewer = 1 + rng.below(180 / days_apart)
+  more = fewer + (30 + rng.below(120)).ceil_div(days_apart)
+  expect listed([stopped("Ann", dues, amount, fewer), stopped("Bob", dues, amount, more)])
+    .starts_with("Bob")
 }
 
 // The next two show that the proofs' conditions describe the books that they're meant to.
