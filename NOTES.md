@@ -17,6 +17,7 @@
 6. Nobody is chased for money that isn't late, is in dispute, or is covered by their own credit.
 7. An invoice that no receipt names, and that credit notes naming it cancel exactly, leaves the aged table and the chase list as if it had never been sent, disputed or not.
 8. A customer who pays their debts in turn, each no later than the one before, has no slippage.
+9. A priority is never less than the amount to chase, and never more than double it.
 
 ## Other rules
 
@@ -45,5 +46,5 @@
 - In working out what fell due in a period, a dispute passes over the installments that fell due before it and that receipts naming the invoice paid.
 - A credit note that names no invoice, and any part of one that stays unapplied, count for slippage as payments on the note's date.
 - A disputed amount counts as on time in the recent period until its dispute is closed. In the earlier period it can only make the customer look slower, so disputes may understate slippage but never add to it.
-- Each day of slippage adds a thirtieth of the amount to chase to a customer's priority, up to double.
+- Old debt makes up for the slippage that a customer loses after they stop paying, but not smoothly. If they're billed steadily, their priority can dip by about 1% between 125 and 150 days after they stopped.
 - In the CSV report, a name that a spreadsheet would run as a formula gets a leading apostrophe.

@@ -70,7 +70,21 @@ pub fn Aging.disputed(self) -> Money {
 pub fn Aging.to_chase(self) -> Amount {
   claim result == chase_in(self)
 
-  overdue = @debts.sum(debt => if debt.due < @day { debt.undisputed } else { 0 })
+  @to_chase_beyond(0)
+}
+
+// The same, for just what's over 90 days overdue.
+pub fn Aging.old_debt(self) -> Amount {
+  claim result == old_debt_in(self)
+
+  @to_chase_beyond(90)
+}
+
+fn Aging.to_chase_beyond(self, days_late: Size) -> Amount {
+  claim result == max(overdue_in(@debts, @day - days_late) - @exact_unapplied(), 0)
+
+  cutoff = @day - days_late
+  overdue = @debts.sum(debt => if debt.due < cutoff { debt.undisputed } else { 0 })
   max(overdue - @unapplied(), 0)
 }
 

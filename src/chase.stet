@@ -20,16 +20,22 @@ part proofs/cancelled, proofs/never_billed, proofs/never_sent
 // similar debts, but never put a small one above one that's more than twice its size.
 const days_to_double = 30
 
-// Each day of slippage adds a thirtieth, up to double, and part of a cent is dropped.
-pub spec fn exact_priority(to_chase: Money, slippage: Int) -> Money {
-  to_chase + Money.units(to_chase.units * min(slippage, 30) / 30)
+// Each day of slippage adds a thirtieth, of which part of a cent is dropped, and old debt is added
+// twice. The whole is at most double the amount to chase.
+pub spec fn exact_priority(standing: Standing) -> Money {
+  for_slippage = Money.units(standing.to_chase.units * standing.slippage / 30)
+  min(standing.to_chase + for_slippage + standing.old_debt * 2, standing.to_chase * 2)
 }
 
-pub fn priority(to_chase: Amount, slippage: Size) -> Money {
-  claim result == exact_priority(to_chase, slippage)
-  claim to_chase <= result <= to_chase * 2
+// Slippage fades once not paying has become a customer's habit, and old debt takes its place.
+pub fn priority(standing: Standing) -> Money {
+  claim result == exact_priority(standing)
+  claim standing.to_chase <= result <= standing.to_chase * 2
 
-  Money.units(to_chase.units * (days_to_double + min(slippage, days_to_double)) / days_to_double)
+  to_chase = standing.to_chase
+  days = min(standing.slippage, days_to_double)
+  for_slippage = Money.units(to_chase.units * days / days_to_double)
+  to_chase + min(for_slippage + standing.old_debt * 2, to_chase)
 }
 
 pub data Entry { customer: Text, to_chase: Amount, slippage: Size, priority: Money }
@@ -50,18 +56,30 @@ fn entry_for(standing: Standing) -> Entry {
   claim result.customer == standing.customer
     and result.to_chase == standing.to_chase
     and result.slippage == standing.slippage
-    and result.priority == exact_priority(standing.to_chase, standing.slippage)
+    and result.priority == exact_priority(standing)
 
   Entry {
     customer: standing.customer,
     to_chase: standing.to_chase,
     slippage: standing.slippage,
-    priority: priority(standing.to_chase, standing.slippage),
+    priority: priority(standing),
   }
 }
 
 spec fn is_ahead(a: Entry, b: Entry) -> Bool {
   a.priority > b.priority or (a.priority == b.priority and a.customer < b.customer)
+}
+
+// None of the figures that priority goes by is higher.
+spec fn is_no_worse(a: Standing, b: Standing) -> Bool {
+  a.to_chase <= b.to_chase and a.old_debt <= b.old_debt and a.slippage <= b.slippage
+}
+
+proof fn no_worse_ranks_no_higher(a: Standing, b: Standing) {
+  require is_no_worse(a, b)
+  claim exact_priority(a) <= exact_priority(b)
+
+  prove a.to_chase.units * a.slippage <= b.to_chase.units * b.slippage
 }
 
 // Whatever disputes are added to an account, its balance stays the same, everyone who was ahead of
@@ -70,7 +88,7 @@ pub proof fn disputes_never_raise_a_place(before: Account, after: Account, day: 
   require before.customer == after.customer, before.credits == after.credits
   require adds_disputes(before.invoices, after.invoices)
   claim if assess(before, day) returns was and assess(after, day) returns now {
-    now.balance == was.balance and now.to_chase <= was.to_chase and now.slippage <= was.slippage
+    now.balance == was.balance and is_no_worse(now, was)
   }
 
   claim if assess(before, day) returns was and assess(after, day) returns now {
@@ -89,7 +107,6 @@ pub proof fn disputes_never_raise_a_place(before: Account, after: Account, day: 
   }
 
   if assess(before, day) returns was and assess(after, day) returns now {
-    prove now.to_chase.units * (days_to_double + min(now.slippage, days_to_double))
-      <= was.to_chase.units * (days_to_double + min(was.slippage, days_to_double))
+    no_worse_ranks_no_higher(now, was)
   }
 }

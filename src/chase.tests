@@ -11,9 +11,20 @@ fn listed(accounts: [Account]) -> Text {
   entries.map(entry => "{entry.customer} {entry.priority}").join(", ")
 }
 
+fn priority_of(to_chase: Amount, slippage: Size, old_debt: Amount = 0) -> Money {
+  priority(Standing { ..assess(owing("Ann", to_chase), 180), slippage, old_debt })
+}
+
 test "each day of slippage adds a thirtieth, up to double" {
-  expect [0, 1, 15, 30, 90].map(days => priority(300, days))
+  expect [0, 1, 15, 30, 90].map(days => priority_of(300, days))
     == [300.00, 310.00, 450.00, 600.00, 600.00]
+}
+
+test "old debt is added twice, and with slippage still comes to at most double" {
+  expect priority_of(1000, slippage: 0, old_debt: 5) == 1010
+  expect priority_of(1000, slippage: 0, old_debt: 600) == 2000
+  expect priority_of(1000, slippage: 20, old_debt: 166.66) == 1999.98
+  expect priority_of(1000, slippage: 20, old_debt: 166.68) == 2000
 }
 
 test "the largest overdue amount comes first, and ties go by name" {
@@ -85,8 +96,8 @@ test "books with a cancelled invoice meet the conditions of its proof" {
   never_sent = Account { customer: "Ann", invoices: [a, b], credits: [smaller, named(3, 5, 0)] }
   claim cancelled.has_unique_credits() and is_cancelled(cancelled, 1)
   claim never_had(cancelled, never_sent, 1)
-  expect listed([cancelled]) == "Ann 175.00"
-  expect listed([never_sent]) == "Ann 175.00"
+  expect listed([cancelled]) == "Ann 350.00"
+  expect listed([never_sent]) == "Ann 350.00"
 }
 
 test "books with a disputed installment meet the conditions of its proof" {

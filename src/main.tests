@@ -23,10 +23,10 @@ test "the example's report as CSV" with scenarios {
   // The CSV library quotes a whole row if one of its cells starts with a minus sign.
   stdout = """
     Customer,Current,1-30,31-60,61-90,Over 90,Unapplied,Balance,Disputed,To chase,Slippage,Priority,Place
-    Alder Stores,1200.00,0.00,0.00,0.00,1400.00,0.00,2600.00,0.00,1400.00,0,1400.00,3
-    Birch Cafe,0.00,650.00,700.00,0.00,0.00,0.00,1350.00,0.00,1350.00,42,2700.00,1
+    Alder Stores,1200.00,0.00,0.00,0.00,1400.00,0.00,2600.00,0.00,1400.00,0,2800.00,1
+    Birch Cafe,0.00,650.00,700.00,0.00,0.00,0.00,1350.00,0.00,1350.00,42,2700.00,2
     Cedar Hotel,0.00,500.00,0.00,0.00,3000.00,0.00,3500.00,3000.00,500.00,0,500.00,4
-    Dunn & Sons,0.00,1000.00,600.00,0.00,0.00,0.00,1600.00,0.00,1600.00,0,1600.00,2
+    Dunn & Sons,0.00,1000.00,600.00,0.00,0.00,0.00,1600.00,0.00,1600.00,0,1600.00,3
     "Elm Deli","0.00","0.00","0.00","0.00","0.00","30.00","-30.00","0.00","0.00","0","0.00",""
 
     """
@@ -284,15 +284,15 @@ test "disputing the rest of a part-paid invoice ranks as if it weren't billed" w
       "B3,Bob,2026-01-10,50000.00,NET30",
     ]
     receipts = ["R1,Bob,2026-03-03,300.00,B1", "R2,Bob,2026-02-09,50000.00,B3"]
-    ann = "Ann,0.00,1500.00,0.00,0.00,0.00,0.00,1500.00,0.00,1500.00,0,1500.00,1"
+    ann = "Ann,0.00,1500.00,0.00,0.00,0.00,0.00,1500.00,0.00,1500.00,0,1500.00,2"
     expect report_on(invoices, receipts, notes: ["C1,Bob,2026-03-10,600.00,B1"]) == csv_report([
       ann,
-      "Bob,0.00,100.00,0.00,0.00,1000.00,0.00,1100.00,0.00,1100.00,1,1136.66,2",
+      "Bob,0.00,100.00,0.00,0.00,1000.00,0.00,1100.00,0.00,1100.00,1,2200.00,1",
     ])
     expect report_on(invoices, receipts, notes: [], disputes: ["B1,2026-03-10,,600.00"])
       == csv_report([
         ann,
-        "Bob,0.00,100.00,300.00,300.00,1000.00,0.00,1700.00,600.00,1100.00,0,1100.00,2",
+        "Bob,0.00,100.00,300.00,300.00,1000.00,0.00,1700.00,600.00,1100.00,0,2200.00,1",
       ])
   })
 }
@@ -340,6 +340,79 @@ test "a customer who stopped paying long ago is ahead of one who stopped since" 
       #  Customer   To chase  Slippage   Priority
       1  Bob       22,000.00         -  40,000.00
       2  Ann       13,000.00   45 days  26,000.00
+
+      """
+  })
+}
+
+test "an installment is old debt from its 91st day overdue" with scenarios {
+  scenarios.run(main, autostart: false, () => {
+    // A1 is 90 days overdue. B1, C1 and the first third of E1 are 91.
+    invoices = [
+      "A1,Ann,2026-03-01,100.00,NET30",
+      "A2,Ann,2026-05-20,900.00,NET30",
+      "B1,Bob,2026-02-28,100.00,NET30",
+      "B2,Bob,2026-05-20,900.00,NET30",
+      "C1,Cy,2026-02-28,600.00,NET30",
+      "C2,Cy,2026-05-20,400.00,NET30",
+      "D1,Di,2025-09-01,5.00,NET30",
+      "D2,Di,2026-05-20,995.00,NET30",
+      "E1,Ed,2026-02-28,900.00,THIRDS",
+    ]
+    expect report_on(invoices, receipts: [], notes: []) == csv_report([
+      "Ann,0.00,900.00,0.00,100.00,0.00,0.00,1000.00,0.00,1000.00,0,1000.00,5",
+      "Bob,0.00,900.00,0.00,0.00,100.00,0.00,1000.00,0.00,1000.00,0,1200.00,3",
+      "Cy,0.00,400.00,0.00,0.00,600.00,0.00,1000.00,0.00,1000.00,0,2000.00,1",
+      "Di,0.00,995.00,0.00,0.00,5.00,0.00,1000.00,0.00,1000.00,0,1010.00,4",
+      "Ed,0.00,0.00,300.00,300.00,300.00,0.00,900.00,0.00,900.00,0,1500.00,2",
+    ])
+  })
+}
+
+test "old debt leaves out what's disputed, and unapplied credit" with scenarios {
+  scenarios.run(main, autostart: false, () => {
+    invoices = [
+      "A1,Ann,2025-09-01,300.00,NET30",
+      "A2,Ann,2026-05-20,1000.00,NET30",
+      "B1,Bob,2025-09-01,300.00,NET30",
+      "B2,Bob,2026-05-20,1000.00,NET30",
+      "C1,Cy,2025-09-01,300.00,NET30",
+      "C2,Cy,2026-05-20,1000.00,NET30",
+      "C3,Cy,2026-06-10,50.00,NET30",
+      "D1,Di,2025-09-01,300.00,NET30",
+      "D2,Di,2026-05-20,1000.00,NET30",
+      "D3,Di,2026-06-10,50.00,NET30",
+    ]
+    receipts = ["R1,Cy,2026-06-20,170.00,C3", "R2,Di,2026-06-20,450.00,D3"]
+    disputes = ["A1,2025-09-10,,", "B1,2025-09-10,,200.00"]
+    expect report_on(invoices, receipts, notes: [], disputes: disputes) == csv_report([
+      "Ann,0.00,1000.00,0.00,0.00,300.00,0.00,1300.00,300.00,1000.00,0,1000.00,3",
+      "Bob,0.00,1000.00,0.00,0.00,300.00,0.00,1300.00,200.00,1100.00,0,1300.00,2",
+      "Cy,0.00,1000.00,0.00,0.00,300.00,120.00,1180.00,0.00,1180.00,0,1540.00,1",
+      "Di,0.00,1000.00,0.00,0.00,300.00,400.00,900.00,0.00,900.00,0,900.00,4",
+    ])
+  })
+}
+
+test "slippage and old debt both add to priority" with scenarios {
+  scenarios.run(main, autostart: false, () => {
+    invoices = [
+      "A0,Ann,2025-09-01,5.00,NET30",
+      "A1,Ann,2026-01-10,1000.00,NET30",
+      "A2,Ann,2026-05-20,995.00,NET30",
+    ]
+    receipts = ["R1,Ann,2026-02-09,1000.00,A1"]
+    expect report_on(invoices, receipts, notes: [], options: "") == """
+      Aged debts at 2026-06-29, by days overdue
+
+      Customer  Current    1-30  31-60  61-90  Over 90  Unapplied   Balance  Disputed
+      Ann             -  995.00      -      -     5.00          -  1,000.00         -
+      Total           -  995.00      -      -     5.00          -  1,000.00         -
+
+      Chase list
+
+      #  Customer  To chase  Slippage  Priority
+      1  Ann       1,000.00   10 days  1,343.33
 
       """
   })

@@ -165,7 +165,9 @@ fn line_for(world: World, customer: Str) -> Line? {
 
   to_chase =
     max(owed.count(cent => cent.due < world.report_day and not cent.is_disputed) - unapplied, 0)
-  priority = to_chase + to_chase * min(slip, 30) / 30
+  over_90 = owed.count(cent => world.report_day - cent.due > 90 and not cent.is_disputed)
+  old_debt = max(over_90 - unapplied, 0)
+  priority = min(to_chase + to_chase * slip / 30 + 2 * old_debt, 2 * to_chase)
   var row: List<Text> = [customer]
   for (low, high) in [(-999, 0), (1, 30), (31, 60), (61, 90), (91, 999)] {
     row.push(in_cents(owed.count(cent => low <= world.report_day - cent.due <= high)))

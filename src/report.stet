@@ -155,7 +155,7 @@ fn csv_row(standing: Standing, place: Int?) -> List<Text> {
   labeled(standing.customer, column => "{column.value(standing)}") + [
     "{standing.to_chase}",
     "{standing.slippage}",
-    "{chase.priority(standing.to_chase, standing.slippage)}",
+    "{chase.priority(standing)}",
     if place is some(number) { "{number}" } else { "" },
   ]
 }

@@ -8,19 +8,30 @@ import ./money { Amount, Money }
 import ./terms { Day }
 
 // The balance comes straight from the records, and not from the bands that it's shown beside.
-pub data Standing { customer: Text, balance: Money, aging: Aging, to_chase: Amount, slippage: Size }
+pub data Standing {
+  customer: Text,
+  balance: Money,
+  aging: Aging,
+  to_chase: Amount,
+  old_debt: Amount,
+  slippage: Size,
+}
 
 pub fn assess(account: Account, day: Day) -> Standing {
   claim result.customer == account.customer and result.balance == account.exact_balance()
+  claim result.to_chase == aging.chase_in(result.aging)
+  claim result.old_debt == aging.old_debt_in(result.aging)
 
   aged = aging.age(account, day)
   to_chase = aged.to_chase()
+  old_debt = aged.old_debt()
   slippage = habits.slippage(History(account, aged.reductions, aged.unpaid), day)
   Standing {
     customer: account.customer,
     balance: account.balance(),
     aging: aged,
     to_chase,
+    old_debt,
     slippage,
   }
 }

@@ -11,7 +11,7 @@ Total         1,200.00  2,150.00  1,300.00      -  4,400.00      30.00  9,020.00
 Chase list
 
 #  Customer      To chase  Slippage  Priority
-1  Birch Cafe    1,350.00   42 days  2,700.00
-2  Dunn & Sons   1,600.00         -  1,600.00
-3  Alder Stores  1,400.00         -  1,400.00
+1  Alder Stores  1,400.00         -  2,800.00
+2  Birch Cafe    1,350.00   42 days  2,700.00
+3  Dunn & Sons   1,600.00         -  1,600.00
 4  Cedar Hotel     500.00         -    500.00

@@ -46,17 +46,28 @@ pub spec fn chase_in(aging: Aging) -> Money {
   )
 }
 
-proof fn overdue_falls(before: [Invoice], after: [Invoice], owed: [Amount], day: Int, count: Int) {
-  require adds_disputes(before, after)
-  claim overdue_on(after, owed, day, day, count) <= overdue_on(before, owed, day, day, count)
+pub spec fn old_debt_in(aging: Aging) -> Money {
+  max(overdue_in(aging.debts, aging.day - 90) - aging.exact_unapplied(), 0)
+}
 
-  if count > 0 { overdue_falls(before, after, owed, day, count - 1) }
+proof fn overdue_falls(
+  before: [Invoice],
+  after: [Invoice],
+  owed: [Amount],
+  day: Int,
+  cutoff: Int,
+  count: Int,
+) {
+  require adds_disputes(before, after)
+  claim overdue_on(after, owed, day, cutoff, count) <= overdue_on(before, owed, day, cutoff, count)
+
+  if count > 0 { overdue_falls(before, after, owed, day, cutoff, count - 1) }
 }
 
 pub proof fn disputes_never_add_to_chase(before: Account, after: Account, day: Day) {
   require adds_disputes(before.invoices, after.invoices), before.credits == after.credits
   claim if age(before, day) returns was and age(after, day) returns now {
-    chase_in(now) <= chase_in(was)
+    chase_in(now) <= chase_in(was) and old_debt_in(now) <= old_debt_in(was)
   }
 
   // Nor do they change where the named money went, which slippage relies on.
@@ -66,7 +77,8 @@ pub proof fn disputes_never_add_to_chase(before: Account, after: Account, day: D
 
   if before.amounts() returns x and after.amounts() returns y { prove x == y }
   if age(before, day) returns was {
-    overdue_falls(before.invoices, after.invoices, was.unpaid, day, before.invoices.size)
+    overdue_falls(before.invoices, after.invoices, was.unpaid, day, day, before.invoices.size)
+    overdue_falls(before.invoices, after.invoices, was.unpaid, day, day - 90, before.invoices.size)
   }
 }
 
@@ -117,6 +129,7 @@ pub spec fn has_same_figures(a: Aging, b: Aging, band: Band) -> Bool {
     and a.exact_unapplied() == b.exact_unapplied()
     and a.exact_disputed() == b.exact_disputed()
     and chase_in(a) == chase_in(b)
+    and old_debt_in(a) == old_debt_in(b)
 }
 
 pub proof fn totals_fix_the_figures(a: Aging, b: Aging, band: Band) {

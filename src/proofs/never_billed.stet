@@ -46,9 +46,7 @@ pub proof fn disputed_ranks_as_never_billed(
   claim if assess(disputed, day) returns now
       and assess(unbilled, day) returns without
       and is_first_unpaid(part, disputed, now.aging) {
-    now.balance == without.balance + part.amount
-      and now.to_chase <= without.to_chase
-      and now.slippage <= without.slippage
+    now.balance == without.balance + part.amount and is_no_worse(now, without)
   }
 
   claim if assess(disputed, day) returns now
@@ -63,19 +61,16 @@ pub proof fn disputed_ranks_as_never_billed(
       and assess(unbilled, day) returns without
       and is_first_unpaid(part, disputed, now.aging) {
     money_goes_the_same_way(disputed, unbilled, part, day)
-    invoiced_differs(disputed.invoices, unbilled.invoices, part)
-    no_more_is_overdue(
-      disputed, unbilled, part, now.aging.unpaid, without.aging.unpaid, day, disputed.invoices.size,
-    )
+    balance_has_the_part(disputed, unbilled, part)
+    no_more_is_chased(disputed, unbilled, part, now.aging, without.aging)
     if History(disputed, now.aging.reductions, now.aging.unpaid) returns past
         and History(unbilled, without.aging.reductions, without.aging.unpaid) returns past_without {
       histories_differ_by_the_part(disputed, unbilled, part, now.aging, without.aging)
       habits.disputes_never_add_slippage(past, past_without, day)
     }
 
-    prove now.to_chase <= without.to_chase and now.slippage <= without.slippage
-    prove now.to_chase.units * (days_to_double + min(now.slippage, days_to_double))
-      <= without.to_chase.units * (days_to_double + min(without.slippage, days_to_double))
+    prove now.slippage <= without.slippage
+    no_worse_ranks_no_higher(now, without)
   }
 }
 
@@ -270,6 +265,13 @@ proof fn invoiced_differs(invoices: [Invoice], smaller: [Invoice], part: Omissio
   }
 }
 
+proof fn balance_has_the_part(disputed: Account, unbilled: Account, part: Omission) {
+  require leaves_out(disputed, unbilled, part)
+  claim disputed.exact_balance() == unbilled.exact_balance() + part.amount
+
+  invoiced_differs(disputed.invoices, unbilled.invoices, part)
+}
+
 proof fn no_more_is_overdue(
   disputed: Account,
   unbilled: Account,
@@ -277,17 +279,38 @@ proof fn no_more_is_overdue(
   owed: [Amount],
   without: [Amount],
   day: Day,
+  cutoff: Int,
   count: Int,
 ) {
   require leaves_out(disputed, unbilled, part),
     owes_more(owed, without, part),
     count <= owed.size == disputed.invoices.size
   require part.paid == total_of(disputed.invoices[part.at].installments) - owed[part.at]
-  claim overdue_on(disputed.invoices, owed, day, day, count)
-    <= overdue_on(unbilled.invoices, without, day, day, count)
+  claim overdue_on(disputed.invoices, owed, day, cutoff, count)
+    <= overdue_on(unbilled.invoices, without, day, cutoff, count)
 
   if count <= 0 { return }
-  no_more_is_overdue(disputed, unbilled, part, owed, without, day, count - 1)
+  no_more_is_overdue(disputed, unbilled, part, owed, without, day, cutoff, count - 1)
+}
+
+proof fn no_more_is_chased(
+  disputed: Account,
+  unbilled: Account,
+  part: Omission,
+  now: Aging,
+  without: Aging,
+) {
+  require leaves_out(disputed, unbilled, part), is_first_unpaid(part, disputed, now)
+  require now.day == without.day,
+    agrees_on(disputed, unbilled, part, now, without, part.at, now.day)
+  require aging.is_settled(now, disputed.invoices, unnamed_in(disputed.credits))
+  require aging.is_settled(without, unbilled.invoices, unnamed_in(disputed.credits))
+  claim aging.chase_in(now) <= aging.chase_in(without)
+  claim aging.old_debt_in(now) <= aging.old_debt_in(without)
+
+  (day, count) = (now.day, disputed.invoices.size)
+  no_more_is_overdue(disputed, unbilled, part, now.unpaid, without.unpaid, day, day, count)
+  no_more_is_overdue(disputed, unbilled, part, now.unpaid, without.unpaid, day, day - 90, count)
 }
 
 proof fn histories_differ_by_the_part(

@@ -24,6 +24,7 @@ pub proof fn cancelled_is_as_never_sent(
   claim if assess(account, day) returns now and assess(without, day) returns never_sent {
     now.customer == never_sent.customer
       and now.to_chase == never_sent.to_chase
+      and now.old_debt == never_sent.old_debt
       and now.slippage == never_sent.slippage
   }
 

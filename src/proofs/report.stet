@@ -87,7 +87,7 @@ spec fn has_csv_figures(row: [Text], standing: Standing) -> Bool {
     and (every at in 1..9 { spells(row[at], figure_under(at, standing)) })
     and spells(row[9], standing.to_chase)
     and row[10] == signed_decimal(standing.slippage)
-    and spells(row[11], chase.exact_priority(standing.to_chase, standing.slippage))
+    and spells(row[11], chase.exact_priority(standing))
 }
 
 spec fn is_csv_row(row: [Text], standing: Standing, entries: [Entry]) -> Bool {
