@@ -417,3 +417,29 @@ test "slippage and old debt both add to priority" with scenarios {
       """
   })
 }
+
+test "a note that lists a cancelled invoice and another leaves nothing overdue" with scenarios {
+  scenarios.run(main, autostart: false, () => {
+    invoices = [
+      "A1,Ann,2026-05-20,100.00,NET30",
+      "A,Bob,2026-03-01,500.00,NET30",
+      "B,Bob,2026-03-08,500.00,NET30",
+      "X,Bob,2026-03-09,100.00,NET30",
+    ]
+    receipts = ["R1,Bob,2026-04-01,800.00,A;B"]
+    notes = ["C1,Bob,2026-04-10,300.00,X;A"]
+    expect report_on(invoices, receipts, notes, options: "") == """
+      Aged debts at 2026-06-29, by days overdue
+
+      Customer  Current    1-30  31-60  61-90  Over 90  Unapplied  Balance  Disputed
+      Ann             -  100.00      -      -        -          -   100.00         -
+      Total           -  100.00      -      -        -          -   100.00         -
+
+      Chase list
+
+      #  Customer  To chase  Slippage  Priority
+      1  Ann         100.00         -    100.00
+
+      """
+  })
+}
