@@ -163,6 +163,68 @@ test "an invoice that credit notes cancel is as if it had never been sent" (seed
   expect actual.rows == expected.rows
 }
 
+test "a cancelled invoice is as if never sent, whatever else its notes list" (seed: u64) {
+  var rng = random.new(seed)
+  var never_sent = any_world(edit rng)
+  report_day = never_sent.report_day
+  var sale = any_sale(edit rng, "new", report_day)
+  sale.day = min(sale.day, report_day)
+  others = never_sent.sales.filter(other => other.customer == sale.customer)
+
+  // Receipts often compete with the notes for the other invoices.
+  for n in 0..rng.below(4) {
+    cents = rng.below(60)
+    receipt = note_for(edit rng, "R{n}", sale, cents, report_day)
+    never_sent.payments.push(Payment {
+      ..receipt,
+      is_note: false,
+      names: any_names(edit rng, others),
+    })
+  }
+
+  var cancelled = copy never_sent, left = sale.cents
+  cancelled.sales.push(sale)
+  for _ in 0..rng.below(3) {
+    cancelled.queries.push(Query { ..any_query(edit rng, [], report_day), invoice: sale.id })
+  }
+
+  count = 1 + rng.below(3)
+  days = List.filled_by(count, _ => min(any_day(edit rng, report_day), report_day)).sorted()
+  for n, day in days {
+    // A list is paid in order. So a note has to clear any invoice that it lists before this one,
+    // and only the last note has money for those that come after.
+    (given, spare) = if n == count - 1 { (left, rng.below(40)) } else { (rng.below(left + 1), 0) }
+    left -= given
+    ahead = List.filled_by(rng.below(3), at => Sale { ..sale, id: "ahead{n}-{at}", cents: 5 })
+    never_sent.sales.extend(ahead)
+    cancelled.sales.extend(ahead)
+
+    (before, after) = (ahead.map(other => other.id), any_names(edit rng, others))
+    note = Payment {
+      ..note_for(edit rng, "N{n}", sale, ahead.sum(other => other.cents) + spare, report_day),
+      day,
+      names: before + after,
+    }
+
+    never_sent.payments.push(note)
+    cancelled.payments.push(Payment {
+      ..note,
+      cents: note.cents + given,
+      names: before + [sale.id] + after,
+    })
+  }
+
+  (expected, actual) = (never_sent.output(), cancelled.output())
+  expect actual.text == expected.text
+  expect actual.rows == expected.rows
+}
+
+// One to three of these sales, or an unknown invoice if there are none.
+fn any_names(edit rng: random.Rng, sales: [Sale]) -> List<Text> {
+  count = 1 + rng.below(3)
+  List.filled_by(count, _ => rng.choice(sales)?.id else "unknown")
+}
+
 test "a wholly disputed invoice that's partly credited ranks no higher either" (seed: u64) {
   var rng = random.new(seed)
   var world = any_world(edit rng)
