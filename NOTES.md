@@ -2,7 +2,6 @@
 
 ## Open questions about the spec
 
-- **Should a credit note that lists several invoices, and gives no amounts, be applied by its date?** Today it goes after the money that has no choice, and that breaks rule 7. Say that A and B are 500.00 each and X is 100.00 billed by mistake. A receipt gives 800.00 to `A;B`, and a later note 300.00 to `X;A`. The report shows 200.00 overdue and 200.00 unapplied, where without X the customer has no line. With installments, it can double a priority. Applying every note by its date mends that, but changes some aged tables, which the ticket behind rule 7 ruled out: after a note for `A;B`, a receipt for all of A would leave B unpaid and credit unapplied. We recommend the change. Until then, give amounts, as in `X=100.00;A=200.00`.
 - **For slippage, do disputes hold "the earliest of what remains" even if a receipt has paid it?** No longer. A customer who paid the first third of an invoice and disputed the rest had a disputed third counted as late, and could top the chase list for it, against rule 3. So in each period, a dispute now passes over the earlier installments that receipts naming the invoice have paid, as it does in the aged table. This can only lower slippage.
 - **Should a dispute that stays open hide slippage?** It can. Bob paid February's 1,000.00 on time and is now 29 days late with another, so his slippage is 29. Add a disputed 1,000.00 from last year and it's 0, since the earlier period counts him as behind by that. The alternative is to treat an open dispute as never billed, but then raising one could move a customer up, against rule 3.
 - **In rule 3, does "never billed" mean a smaller invoice, divided afresh?** No: it means leaving the amount off the installments that the dispute holds. Compared with a smaller invoice, a dispute can add to slippage. It did in 6 of 12,000 random books, by up to 160.00 of priority, on 5,280.00. The alternative is to spread a dispute over all the installments, which would chase the first one sooner.
@@ -15,7 +14,7 @@
 4. An invoice's installments add up to the invoice, and none falls due before it was issued.
 5. Money goes to the invoices that it names, or to the oldest when it names none, with disputed amounts last.
 6. Nobody is chased for money that isn't late, is in dispute, or is covered by their own credit.
-7. An invoice that no receipt names, and that credit notes naming it cancel exactly, leaves the aged table and the chase list as if it had never been sent, disputed or not.
+7. An invoice that no receipt names, and that credit notes naming it cancel exactly, leaves the aged table and the chase list as if it had never been sent, disputed or not, even when those notes list other invoices too.
 8. A customer who pays their debts in turn, each no later than the one before, has no slippage.
 9. A priority is never less than the amount to chase, and never more than double it.
 
@@ -28,7 +27,8 @@
 - Adding months to a date stops at the end of a shorter month, so a month after January 31 is February 28.
 - When installments don't divide evenly, the odd cents go to those that were rounded down most, and on a tie to the earlier row of terms.csv.
 - Money that names an invoice pays its earliest installments. A dispute holds the earliest of what's left, and never more than that. Several disputes on one invoice add up.
-- Money that names invoices is applied before money that doesn't, whatever their dates. Among the former, what can choose between invoices goes last, and otherwise the order is by date, credit notes before receipts, and then by number.
+- Money that names invoices is applied before money that doesn't, whatever their dates. Among the former, only a receipt that can choose between invoices goes last, and otherwise the order is by date, credit notes before receipts, and then by number.
+- Whether notes cancel an invoice goes by what they give it as they're applied, and a list is paid in order. So a 300.00 note for `A;X` gives X nothing while A owes 300.00, even if a receipt for `A;B` is dated earlier. List the cancelled invoice first, or give amounts.
 - Money that's left after the invoices it names stays as unapplied credit, and is taken off the amount to chase.
 - Money that names no invoice passes over a disputed amount, and pays it only when nothing else is owed.
 - "Oldest" goes by due date, so an installment that isn't due yet is never paid ahead of an overdue invoice.

@@ -443,3 +443,31 @@ test "a note that lists a cancelled invoice and another leaves nothing overdue" 
       """
   })
 }
+
+test "a note for two invoices goes by its date, and before that day's receipts" with scenarios {
+  scenarios.run(main, autostart: false, () => {
+    // The receipts are a day after the note, on its day, and a day before it.
+    invoices = [
+      "A1,Ann,2026-04-10,500.00,NET30",
+      "A2,Ann,2026-05-10,500.00,NET30",
+      "B1,Bob,2026-04-10,500.00,NET30",
+      "B2,Bob,2026-05-10,500.00,NET30",
+      "C1,Cy,2026-04-10,500.00,NET30",
+      "C2,Cy,2026-05-10,500.00,NET30",
+    ]
+    receipts = [
+      "R1,Ann,2026-05-16,500.00,A1",
+      "R2,Bob,2026-05-15,500.00,B1",
+      "R3,Cy,2026-05-14,500.00,C1",
+    ]
+    notes = [
+      "C1,Ann,2026-05-15,500.00,A1;A2",
+      "C2,Bob,2026-05-15,500.00,B1;B2",
+      "C3,Cy,2026-05-15,500.00,C1;C2",
+    ]
+    expect report_on(invoices, receipts, notes) == csv_report([
+      "Ann,0.00,500.00,0.00,0.00,0.00,500.00,0.00,0.00,0.00,0,0.00,",
+      "Bob,0.00,500.00,0.00,0.00,0.00,500.00,0.00,0.00,0.00,0,0.00,",
+    ])
+  })
+}

@@ -139,7 +139,8 @@ fn line_for(world: World, customer: Str) -> Line? {
   var unapplied = 0, unnamed = 0, money = List<Payment>()
   in_order = payments.sorted_by(payment => {
     found = payment.names.count(name => sales.any(sale => sale.id == name))
-    (payment.each is none and found > 1, payment.day, not payment.is_note, payment.id[..])
+    is_last = not payment.is_note and payment.each is none and found > 1
+    (is_last, payment.day, not payment.is_note, payment.id[..])
   })
 
   for payment in in_order {

@@ -83,23 +83,24 @@ pub fn apply_named(amounts: [Amount], credits: [Credit]) -> Remitted {
   Remitted { owed, leftovers, on_account, reductions }
 }
 
-// A credit that's free to choose among several invoices goes last, so that it fills the gaps that
-// the others leave.
+// A receipt that's free to choose among several invoices goes last, so that it fills the gaps that
+// the others leave. A credit note never does, or listing a cancelled invoice would change its turn.
 pub fn in_order_of_use(credits: [Credit]) -> List<Credit> {
   claim is_permutation(result, credits)
   claim every later in 0..result.size {
     every earlier in 0..later { not goes_before(result[later], result[earlier]) }
   }
 
-  credits.sorted_by(credit => (has_choice(credit), credit.date, Int(credit.kind), credit.id[..]))
+  credits.sorted_by(credit => (is_used_last(credit), credit.date, Int(credit.kind), credit.id[..]))
 }
 
 // Each name may repeat the credit's whole amount, so the ledger's limit doesn't bound this sum.
-fn has_choice(credit: Credit) -> Bool {
+fn is_used_last(credit: Credit) -> Bool {
   claim never panics
-  claim result == may_choose(credit)
+  claim result == goes_last(credit)
 
-  credit.targets is some(targets)
+  credit.kind is :receipt
+    and credit.targets is some(targets)
     and targets.sum(target => i128(target.limit.units)) > credit.amount.units
 }
 

@@ -35,6 +35,14 @@ test "a receipt for two invoices makes room for a later credit note on one" {
     == Remitted { owed: [0, 0], leftovers: [], on_account: 0, reductions: [reduction] }
 }
 
+test "notes of one date go by number, however many invoices they list" {
+  first = Credit { ..receipt("C1", 1, 100, [up_to(0, 100), up_to(1, 100)]), kind: :credit_note }
+  second = Credit { ..first, id: "C2", targets: [up_to(0, 100)] }
+  remitted = apply_named([100.00, 100.00], [second, first])
+  expect remitted.owed == [0.00, 100.00]
+  expect remitted.leftovers == [Leftover { kind: :credit_note, id: "C2", amount: 100 }]
+}
+
 test "only money that names nothing is put on account" {
   remitted = apply_named([100.00], [receipt("R1", 1, 10, none), receipt("R2", 1, 20, [])])
   expect remitted.on_account == 10

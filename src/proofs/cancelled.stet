@@ -20,7 +20,9 @@ pub spec fn is_cancelled(account: Account, gone: Size) -> Bool {
 }
 
 spec fn is_plain_note(credit: Credit, gone: Int) -> Bool {
-  not names(credit, gone) or (credit.kind is :credit_note and not may_choose(credit))
+  targets = credit.targets else return true
+  not names(credit, gone)
+    or (credit.kind is :credit_note and targets.sum(target => target.limit) <= credit.amount)
 }
 
 // The invoice and its disputes are gone. So are the notes that were just for it, and any other
@@ -128,7 +130,7 @@ proof fn targets_split(targets: [Target], gone: Size) {
 
 proof fn credit_keeps_its_turn(credit: Credit, gone: Size) {
   require is_plain_note(credit, gone)
-  claim may_choose(credit_without(credit, gone)) == may_choose(credit)
+  claim goes_last(credit_without(credit, gone)) == goes_last(credit)
   claim credit_without(credit, gone).amount == credit.amount - meant_for(credit, gone)
 
   if credit.targets is some(targets) { targets_split(targets, gone) }

@@ -2,12 +2,14 @@
 // books can be compared.
 part of remittance
 
-pub spec fn may_choose(credit: Credit) -> Bool {
-  credit.targets is some(targets) and targets.sum(target => target.limit) > credit.amount
+pub spec fn goes_last(credit: Credit) -> Bool {
+  credit.kind is :receipt
+    and credit.targets is some(targets)
+    and targets.sum(target => target.limit) > credit.amount
 }
 
 pub spec fn goes_before(a: Credit, b: Credit) -> Bool {
-  if may_choose(a) != may_choose(b) { return may_choose(b) }
+  if goes_last(a) != goes_last(b) { return goes_last(b) }
   if a.date != b.date { return a.date < b.date }
   if a.kind != b.kind { return a.kind is :credit_note }
   a.id < b.id
