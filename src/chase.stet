@@ -9,7 +9,7 @@ import ./history { Bill, History, credited_by, paid_by }
 import ./money { Amount, Money }
 import ./remittance {
   Applied, after_credit, after_credits, after_target, after_targets, billed_by, in_order_of_use,
-  less_part, goes_before, goes_last, names, unnamed_in, reduced_by, taken_off,
+  less_part, goes_before, goes_last, is_receipt_for, names, unnamed_in, reduced_by, taken_off,
 }
 import ./standing { Standing, assess }
 import ./terms { Day, Installment }

@@ -1,5 +1,5 @@
 import random
-import ./account { Account }
+import ./account { Account, CreditKind }
 import ./helpers { invoice, named, unnamed, with_dispute }
 
 fn owing(customer: Str, amount: Amount, due: Int = 150) -> Account {
@@ -79,7 +79,7 @@ test "of two who are billed alike, one who stopped paying a month sooner is ahea
     .starts_with("Bob")
 }
 
-// The next two show that the proofs' conditions describe the books that they're meant to.
+// The next three show that the proofs' conditions describe the books that they're meant to.
 test "books with a cancelled invoice meet the conditions of its proof" {
   (a, b) = (invoice("A", 0, [(30, 100)]), invoice("B", 0, [(60, 100)]))
   x = with_dispute(invoice("X", 0, [(10, 40), (100, 40)]), 80)
@@ -98,6 +98,29 @@ test "books with a cancelled invoice meet the conditions of its proof" {
   claim never_had(cancelled, never_sent, 1)
   expect listed([cancelled]) == "Ann 350.00"
   expect listed([never_sent]) == "Ann 350.00"
+}
+
+test "a note that lists other invoices, with no amounts, meets those conditions too" {
+  (a, b) = (invoice("A", 0, [(150, 100)]), invoice("B", 0, [(160, 100)]))
+  x = invoice("X", 0, [(10, 80)])
+  receipt = listing(:receipt, 1, 50, [0, 1])
+  cancelled = Account {
+    customer: "Ann",
+    invoices: [a, b, x],
+    credits: [receipt, listing(:credit_note, 2, 200, [0, 2, 1])],
+  }
+
+  credits = [receipt, listing(:credit_note, 2, 120, [0, 1])]
+  never_sent = Account { customer: "Ann", invoices: [a, b], credits }
+  claim cancelled.has_unique_credits() and is_cancelled(cancelled, 2)
+  claim never_had(cancelled, never_sent, 2)
+  expect listed([cancelled]) == "Ann 30.00"
+  expect listed([never_sent]) == "Ann 30.00"
+}
+
+fn listing(kind: CreditKind, date: Day, amount: Amount, positions: [Size]) -> Credit {
+  targets = positions.map(at => Target { invoice: at, limit: amount })
+  Credit { ..unnamed(date, amount), kind, targets }
 }
 
 test "books with a disputed installment meet the conditions of its proof" {

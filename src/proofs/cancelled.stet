@@ -1,68 +1,79 @@
 // Shows that an invoice which credit notes cancel leaves all other money where it would have gone.
 part of chase
 
-spec fn given_by(targets: [Target], gone: Int) -> Money {
-  targets.sum(target => if target.invoice == gone { target.limit } else { 0 })
-}
-
-// How much of a credit is meant for the invoice at `gone`.
-pub spec fn meant_for(credit: Credit, gone: Int) -> Money {
-  if credit.targets is some(targets) { given_by(targets, gone) } else { 0 }
-}
-
-// Only credit notes name the invoice, none of them can choose how much to give it, and together
-// they come to its amount.
+// No receipt names the invoice at `gone`, and the credit notes that do leave none of it owed.
 pub spec fn is_cancelled(account: Account, gone: Size) -> Bool {
   gone < account.invoices.size
-    and (every credit in account.credits { is_plain_note(credit, gone) })
-    and account.credits.sum(credit => meant_for(credit, gone))
-      == total_of(account.invoices[gone].installments)
+    and has_no_receipt(account.credits, gone)
+    and if account.amounts() returns amounts and in_order_of_use(account.credits) returns ordered {
+      owed_on(after_credits(amounts, ordered), gone) == 0
+    }
 }
 
-spec fn is_plain_note(credit: Credit, gone: Int) -> Bool {
-  targets = credit.targets else return true
-  not names(credit, gone)
-    or (credit.kind is :credit_note and targets.sum(target => target.limit) <= credit.amount)
+spec fn has_no_receipt(credits: [Credit], gone: Size) -> Bool {
+  every credit in credits { not is_receipt_for(credit, gone) }
+}
+
+spec fn owed_on(applied: Applied, gone: Size) -> Money { applied.owed.get(gone) else 0 }
+
+// What a credit gives the invoice, if it's the next to be applied.
+spec fn given_by(credit: Credit, so_far: Applied, gone: Size) -> Money {
+  owed_on(so_far, gone) - owed_on(after_credit(so_far, credit), gone)
 }
 
 // The invoice and its disputes are gone. So are the notes that were just for it, and any other
-// note is that much smaller.
+// note is smaller by what it gave the invoice.
 pub spec fn never_had(account: Account, without: Account, gone: Size) -> Bool {
   gone < account.invoices.size
     and without.customer == account.customer
     and without.invoices == account.invoices.without(gone)
-    and without.credits == credits_without(account.credits, gone)
+    and if account.amounts() returns amounts and in_order_of_use(account.credits) returns ordered {
+      is_permutation(without.credits, credits_without(amounts, ordered, gone))
+    }
 }
 
-spec fn credits_without(credits: [Credit], gone: Size) -> [Credit] {
-  credits
-    .filter(credit => not is_just_for(credit, gone))
-    .map(credit => credit_without(credit, gone))
+// `credits` are in the order that they're applied.
+spec fn credits_without(amounts: [Amount], credits: [Credit], gone: Size) -> [Credit] {
+  last = credits.last() else return []
+  earlier = credits[..credits.size - 1]
+  given = given_by(last, after_credits(amounts, earlier), gone)
+  rest = credits_without(amounts, earlier, gone)
+  if is_just_for(last, given, gone) { rest } else { rest + [credit_without(last, given, gone)] }
 }
 
-spec fn is_just_for(credit: Credit, gone: Size) -> Bool {
+spec fn is_just_for(credit: Credit, given: Money, gone: Size) -> Bool {
   names(credit, gone)
-    and meant_for(credit, gone) == credit.amount
+    and given == credit.amount
     and credit.targets is some(targets)
-    and targets_without(targets, gone).size == 0
+    and targets_without(targets, new_limit(credit, given), gone).size == 0
 }
 
-spec fn credit_without(credit: Credit, gone: Size) -> Credit {
+spec fn credit_without(credit: Credit, given: Money, gone: Size) -> Credit {
   targets = credit.targets else return credit
+  most = new_limit(credit, given)
   Credit {
     ..credit,
-    amount: max(credit.amount - given_by(targets, gone), 0),
-    targets: targets_without(targets, gone),
+    amount: most else credit.amount,
+    targets: targets_without(targets, most, gone),
   }
 }
 
-// Later invoices move up a place.
-spec fn targets_without(targets: [Target], gone: Size) -> [Target] {
-  targets.filter(target => target.invoice != gone).map(target => moved_up(target, gone))
+// A note's amount, if it has become smaller. In a list with no amounts, that's each invoice's
+// limit.
+spec fn new_limit(credit: Credit, given: Money) -> Amount? {
+  if 0 < given <= credit.amount { credit.amount - given } else { none }
 }
 
-spec fn moved_up(target: Target, gone: Size) -> Target {
-  if target.invoice > gone { Target { ..target, invoice: target.invoice - 1 } } else { target }
+spec fn targets_without(targets: [Target], most: Amount?, gone: Size) -> [Target] {
+  targets.filter(target => target.invoice != gone).map(target => target_without(target, most, gone))
+}
+
+// Later invoices move up a place.
+spec fn target_without(target: Target, most: Amount?, gone: Size) -> Target {
+  Target {
+    invoice: if target.invoice > gone { target.invoice - 1 } else { target.invoice },
+    limit: min(target.limit, most else target.limit),
+  }
 }
 
 spec fn applied_in(aged: Aging) -> Applied {
@@ -76,18 +87,19 @@ spec fn applied_in(aged: Aging) -> Applied {
 // Nothing is owed on the cancelled invoice, and the one at `other` is just as it would have been.
 spec fn only_it_differs(
   account: Account,
+  without: Account,
   now: Aging,
-  without: Aging,
+  never_sent: Aging,
   gone: Size,
   other: Other,
 ) -> Bool {
   gone < account.invoices.size
-    and others_match(applied_in(now), applied_in(without), gone, other)
-    and applied_in(now).left == applied_in(without).left
-    and progress(applied_in(now), applied_in(without), gone, other.day) == Progress {
+    and others_match(applied_in(now), applied_in(never_sent), gone, other)
+    and applied_in(now).left == applied_in(never_sent).left
+    and progress(applied_in(now), applied_in(never_sent), gone, other.day) == Progress {
       owed: 0,
       taken: total_of(account.invoices[gone].installments),
-      dated_by: meant_by(account.credits, gone, other.day),
+      dated_by: credited_by(account.credits, other.day) - credited_by(without.credits, other.day),
     }
 }
 
@@ -102,7 +114,7 @@ pub proof fn cancelling_moves_no_other_money(
     is_cancelled(account, gone),
     never_had(account, without, gone)
   claim if aging.age(account, day) returns now and aging.age(without, day) returns never_sent {
-    only_it_differs(account, now, never_sent, gone, other)
+    only_it_differs(account, without, now, never_sent, gone, other)
   }
 
   if aging.age(account, day) returns now
@@ -111,29 +123,48 @@ pub proof fn cancelling_moves_no_other_money(
       and without.amounts() returns fewer
       and in_order_of_use(account.credits) returns ordered
       and in_order_of_use(without.credits) returns rest {
-    order_is_kept(account.credits, without.credits, gone)
+    order_is_kept(amounts, account.credits, without.credits, gone)
     credits_match(amounts, fewer, ordered, gone, other)
     prove applied_in(now) == after_credits(amounts, ordered)
     prove applied_in(never_sent) == after_credits(fewer, rest)
-    prove meant_by(ordered, gone, other.day) == meant_by(account.credits, gone, other.day)
+    prove credited_by(ordered, other.day) == credited_by(account.credits, other.day)
+    prove credited_by(rest, other.day) == credited_by(without.credits, other.day)
   }
 }
 
 // The order in which credits are used.
 
-proof fn targets_split(targets: [Target], gone: Size) {
-  claim targets.sum(target => target.limit)
-    == targets_without(targets, gone).sum(target => target.limit) + given_by(targets, gone)
-  claim targets.any(target => target.invoice == gone) or given_by(targets, gone) == 0
-  claim 0 <= given_by(targets, gone) <= targets.sum(target => target.limit)
+proof fn targets_give_what_they_have(now: Applied, credit: Credit, targets: [Target], gone: Size) {
+  require now.left >= 0
+
+  spec next = after_targets(now, credit, targets)
+  spec given = owed_on(now, gone) - owed_on(next, gone)
+  claim given >= 0 and 0 <= next.left <= now.left - given
+  claim given == 0 or targets.any(target => target.invoice == gone)
+
+  if targets.is_empty() { return }
+  targets_give_what_they_have(now, credit, targets[..targets.size - 1], gone)
 }
 
-proof fn credit_keeps_its_turn(credit: Credit, gone: Size) {
-  require is_plain_note(credit, gone)
-  claim goes_last(credit_without(credit, gone)) == goes_last(credit)
-  claim credit_without(credit, gone).amount == credit.amount - meant_for(credit, gone)
+proof fn limits_are_kept(targets: [Target], gone: Size) {
+  require every target in targets { target.invoice != gone }
+  claim targets_without(targets, none, gone).sum(target => target.limit)
+    == targets.sum(target => target.limit)
 
-  if credit.targets is some(targets) { targets_split(targets, gone) }
+  if not targets.is_empty() { limits_are_kept(targets[..targets.size - 1], gone) }
+}
+
+proof fn credit_keeps_its_turn(credit: Credit, so_far: Applied, gone: Size) {
+  require not is_receipt_for(credit, gone)
+
+  spec given = given_by(credit, so_far, gone)
+  spec smaller = credit_without(credit, given, gone)
+  claim goes_last(smaller) == goes_last(credit)
+  claim smaller.amount == credit.amount - given
+
+  targets = credit.targets else return
+  targets_give_what_they_have(Applied { ..so_far, left: credit.amount }, credit, targets, gone)
+  if credit.kind is :receipt { limits_are_kept(targets, gone) }
 }
 
 spec fn is_in_turn(credits: [Credit]) -> Bool {
@@ -142,52 +173,44 @@ spec fn is_in_turn(credits: [Credit]) -> Bool {
   }
 }
 
-proof fn last_credit_splits_off(credits: [Credit], gone: Size) {
-  require credits.size > 0
-  claim credits_without(credits, gone)
-    == credits_without(credits[..credits.size - 1], gone)
-      + if is_just_for(credits[credits.size - 1], gone) {
-        []
-      } else {
-        [credit_without(credits[credits.size - 1], gone)]
-      }
-}
-
-proof fn rest_stay_ahead(credits: [Credit], next: Credit, gone: Size) {
-  require is_plain_note(next, gone)
-  require every credit in credits { is_plain_note(credit, gone) and goes_before(credit, next) }
-  claim every credit in credits_without(credits, gone) {
-    goes_before(credit, credit_without(next, gone))
-  }
+proof fn rest_stay_ahead(amounts: [Amount], credits: [Credit], next: Credit, gone: Size) {
+  require has_no_receipt(credits, gone), every credit in credits { goes_before(credit, next) }
+  claim every credit in credits_without(amounts, credits, gone) { goes_before(credit, next) }
 
   last = credits.last() else return
-  rest_stay_ahead(credits[..credits.size - 1], next, gone)
-  credit_keeps_its_turn(last, gone)
-  credit_keeps_its_turn(next, gone)
+  earlier = credits[..credits.size - 1]
+  rest_stay_ahead(amounts, earlier, next, gone)
+  credit_keeps_its_turn(last, after_credits(amounts, earlier), gone)
 }
 
-proof fn rest_stay_in_turn(credits: [Credit], gone: Size) {
-  require is_in_turn(credits), every credit in credits { is_plain_note(credit, gone) }
-  claim is_in_turn(credits_without(credits, gone))
+proof fn rest_stay_in_turn(amounts: [Amount], credits: [Credit], gone: Size) {
+  require is_in_turn(credits), has_no_receipt(credits, gone)
+  claim is_in_turn(credits_without(amounts, credits, gone))
 
   last = credits.last() else return
-  rest_stay_in_turn(credits[..credits.size - 1], gone)
-  rest_stay_ahead(credits[..credits.size - 1], last, gone)
-  last_credit_splits_off(credits, gone)
+  earlier = credits[..credits.size - 1]
+  so_far = after_credits(amounts, earlier)
+  rest_stay_in_turn(amounts, earlier, gone)
+  credit_keeps_its_turn(last, so_far, gone)
+  rest_stay_ahead(amounts, earlier, credit_without(last, given_by(last, so_far, gone), gone), gone)
 }
 
-proof fn order_is_kept(credits: [Credit], others: [Credit], gone: Size) {
-  require are_unique(credits), every credit in credits { is_plain_note(credit, gone) }
-  require others == credits_without(credits, gone)
-  claim if in_order_of_use(credits) returns ordered and in_order_of_use(others) returns rest {
-    rest == credits_without(ordered, gone)
+proof fn order_is_kept(amounts: [Amount], credits: [Credit], others: [Credit], gone: Size) {
+  require are_unique(credits), has_no_receipt(credits, gone)
+  claim if in_order_of_use(credits) returns ordered
+      and in_order_of_use(others) returns rest
+      and is_permutation(others, credits_without(amounts, ordered, gone)) {
+    rest == credits_without(amounts, ordered, gone)
   }
 
-  if in_order_of_use(credits) returns ordered and in_order_of_use(others) returns rest {
+  if in_order_of_use(credits) returns ordered
+      and in_order_of_use(others) returns rest
+      and is_permutation(others, credits_without(amounts, ordered, gone)) {
     // Unique numbers leave no ties, so there's only one order that the rest can be in.
     prove is_in_turn(ordered)
-    rest_stay_in_turn(ordered, gone)
-    permutation_sorted(rest, credits_without(ordered, gone), (a, b) => goes_before(a, b))
+    rest_stay_in_turn(amounts, ordered, gone)
+    permutation_transitive(rest, others, credits_without(amounts, ordered, gone))
+    permutation_sorted(rest, credits_without(amounts, ordered, gone), (a, b) => goes_before(a, b))
   }
 }
 
@@ -215,7 +238,7 @@ spec data Progress { owed: Money, taken: Money, dated_by: Money }
 
 spec fn progress(now: Applied, without: Applied, gone: Size, day: Int) -> Progress {
   Progress {
-    owed: now.owed.get(gone) else 0,
+    owed: owed_on(now, gone),
     taken: taken_off(now.reductions, gone),
     dated_by: reduced_by(now.reductions, day) - reduced_by(without.reductions, day),
   }
@@ -229,25 +252,28 @@ spec fn if_by(date: Int, day: Int, amount: Money) -> Money {
   if date <= day { amount } else { 0 }
 }
 
+// `now` has more money left than `without`, by what the credit has yet to give the cancelled
+// invoice. Another invoice doesn't touch that, so it gets the same from the smaller credit.
 proof fn other_target_matches(
   now: Applied,
   without: Applied,
   credit: Credit,
   target: Target,
+  most: Amount?,
   gone: Size,
   other: Other,
 ) {
   require others_match(now, without, gone, other), target.invoice != gone
-  require now.left == without.left or target.limit <= min(now.left, without.left)
+  require 0 <= now.left - without.left <= after_target(now, credit, target).left
+  require without.left <= (most else without.left)
 
   spec next = after_target(now, credit, target)
-  spec next_without = after_target(without, credit_without(credit, gone), moved_up(target, gone))
+  spec next_without = after_target(without, credit, target_without(target, most, gone))
   claim others_match(next, next_without, gone, other)
   claim progress(next, next_without, gone, other.day) == progress(now, without, gone, other.day)
   claim next.left - next_without.left == now.left - without.left
-    and next.left >= now.left - target.limit
 
-  prove target.invoice == place_before(moved_up(target, gone).invoice, gone)
+  prove target.invoice == place_before(target_without(target, most, gone).invoice, gone)
 }
 
 proof fn gone_target_matches(
@@ -261,88 +287,88 @@ proof fn gone_target_matches(
   require others_match(now, without, gone, other),
     target.invoice == gone,
     credit.kind is :credit_note
-  require target.limit <= min(now.left, now.owed[gone])
 
   spec next = after_target(now, credit, target)
+  spec given = owed_on(now, gone) - owed_on(next, gone)
   claim others_match(next, without, gone, other)
-  claim progress(next, without, gone, other.day) == progress(now, without, gone, other.day)
-    .plus(target.limit, if_by(credit.date, other.day, target.limit))
-  claim next.left == now.left - target.limit
+  claim progress(next, without, gone, other.day)
+    == progress(now, without, gone, other.day).plus(given, if_by(credit.date, other.day, given))
+  claim next.left == now.left - given
 }
 
 proof fn targets_match(
   now: Applied,
   without: Applied,
   credit: Credit,
+  smaller: Credit,
   targets: [Target],
+  most: Amount?,
   gone: Size,
   other: Other,
 ) {
-  require others_match(now, without, gone, other), given_by(targets, gone) <= now.owed[gone]
-  require (now.left == without.left and every target in targets { target.invoice != gone })
-    or (credit.kind is :credit_note
-      and targets.sum(target => target.limit)
-        <= min(now.left, without.left + given_by(targets, gone)))
-
   spec next = after_targets(now, credit, targets)
-  spec next_without =
-    after_targets(without, credit_without(credit, gone), targets_without(targets, gone))
-  spec given = given_by(targets, gone)
+  spec next_without = after_targets(without, smaller, targets_without(targets, most, gone))
+  spec given = owed_on(now, gone) - owed_on(next, gone)
+  spec yet_to_give = now.left - without.left - given
+
+  require others_match(now, without, gone, other), 0 <= yet_to_give <= next.left
+  require smaller.kind == credit.kind, smaller.date == credit.date
+  require without.left <= (most else without.left)
+  require credit.kind is :credit_note or every target in targets { target.invoice != gone }
+
   claim others_match(next, next_without, gone, other)
   claim progress(next, next_without, gone, other.day)
     == progress(now, without, gone, other.day).plus(given, if_by(credit.date, other.day, given))
-  claim next.left - next_without.left == now.left - without.left - given
-  claim next.left >= now.left - targets.sum(target => target.limit)
+  claim next.left - next_without.left == yet_to_give
+  claim next_without.left <= without.left
 
   last = targets.last() else return
   earlier = targets[..targets.size - 1]
-  prove targets.sum(target => target.limit) == earlier.sum(target => target.limit) + last.limit
-  prove given == given_by(earlier, gone) + if last.invoice == gone { last.limit } else { 0 }
-  targets_match(now, without, credit, earlier, gone, other)
   so_far = after_targets(now, credit, earlier)
-  so_far_without =
-    after_targets(without, credit_without(credit, gone), targets_without(earlier, gone))
+  so_far_without = after_targets(without, smaller, targets_without(earlier, most, gone))
   prove next == after_target(so_far, credit, last)
+  prove 0 <= owed_on(so_far, gone) - owed_on(next, gone) <= so_far.left - next.left
+  targets_match(now, without, credit, smaller, earlier, most, gone, other)
   if last.invoice == gone {
-    prove targets_without(targets, gone) == targets_without(earlier, gone)
+    prove targets_without(targets, most, gone) == targets_without(earlier, most, gone)
     gone_target_matches(so_far, so_far_without, credit, last, gone, other)
   } else {
-    prove next_without
-      == after_target(so_far_without, credit_without(credit, gone), moved_up(last, gone))
-    other_target_matches(so_far, so_far_without, credit, last, gone, other)
+    prove next_without == after_target(so_far_without, smaller, target_without(last, most, gone))
+    prove next_without == after_target(so_far_without, credit, target_without(last, most, gone))
+    other_target_matches(so_far, so_far_without, credit, last, most, gone, other)
   }
 }
 
 proof fn credit_matches(now: Applied, without: Applied, credit: Credit, gone: Size, other: Other) {
   require others_match(now, without, gone, other), now.left == without.left
-  require is_plain_note(credit, gone), meant_for(credit, gone) <= now.owed[gone]
+  require not is_receipt_for(credit, gone)
 
+  spec given = given_by(credit, now, gone)
+  spec smaller = credit_without(credit, given, gone)
   spec next = after_credit(now, credit)
-  spec next_without = if is_just_for(credit, gone) {
+  spec next_without = if is_just_for(credit, given, gone) {
     without
   } else {
-    after_credit(without, credit_without(credit, gone))
+    after_credit(without, smaller)
   }
 
-  spec given = meant_for(credit, gone)
   claim others_match(next, next_without, gone, other) and next.left == next_without.left
   claim progress(next, next_without, gone, other.day)
     == progress(now, without, gone, other.day).plus(given, if_by(credit.date, other.day, given))
 
   targets = credit.targets else return
-  targets_split(targets, gone)
+  start = Applied { ..now, left: credit.amount }
+  targets_give_what_they_have(start, credit, targets, gone)
   targets_match(
-    Applied { ..now, left: credit.amount },
-    Applied { ..without, left: credit_without(credit, gone).amount },
+    start,
+    Applied { ..without, left: smaller.amount },
     credit,
+    smaller,
     targets,
+    new_limit(credit, given),
     gone,
     other,
   )
-}
-
-spec fn meant_by(credits: [Credit], gone: Int, day: Int) -> Money {
-  credits.sum(credit => if_by(credit.date, day, meant_for(credit, gone)))
 }
 
 proof fn credits_match(
@@ -352,33 +378,36 @@ proof fn credits_match(
   gone: Size,
   other: Other,
 ) {
-  require gone < amounts.size, fewer == amounts.without(gone)
-  require every credit in credits { is_plain_note(credit, gone) }
-  require credits.sum(credit => meant_for(credit, gone)) <= amounts[gone]
+  require gone < amounts.size, fewer == amounts.without(gone), has_no_receipt(credits, gone)
 
+  spec rest = credits_without(amounts, credits, gone)
   spec now = after_credits(amounts, credits)
-  spec without = after_credits(fewer, credits_without(credits, gone))
-  spec given = credits.sum(credit => meant_for(credit, gone))
+  spec without = after_credits(fewer, rest)
   claim others_match(now, without, gone, other) and now.left == without.left
   claim progress(now, without, gone, other.day) == Progress {
-    owed: amounts[gone] - given,
-    taken: given,
-    dated_by: meant_by(credits, gone, other.day),
+    owed: owed_on(now, gone),
+    taken: amounts[gone] - owed_on(now, gone),
+    dated_by: credited_by(credits, other.day) - credited_by(rest, other.day),
   }
 
   last = credits.last() else return
   earlier = credits[..credits.size - 1]
-  prove given == earlier.sum(credit => meant_for(credit, gone)) + meant_for(last, gone)
   credits_match(amounts, fewer, earlier, gone, other)
-  last_credit_splits_off(credits, gone)
   so_far = after_credits(amounts, earlier)
-  so_far_without = after_credits(fewer, credits_without(earlier, gone))
+  so_far_without = after_credits(fewer, credits_without(amounts, earlier, gone))
+  given = given_by(last, so_far, gone)
+  credit_keeps_its_turn(last, so_far, gone)
   credit_matches(so_far, so_far_without, last, gone, other)
+  prove credited_by(credits, other.day)
+    == credited_by(earlier, other.day) + if_by(last.date, other.day, last.amount)
+  prove credited_by(rest, other.day)
+    == credited_by(credits_without(amounts, earlier, gone), other.day)
+      + if_by(last.date, other.day, last.amount - given)
   prove now == after_credit(so_far, last)
   prove without
-    == if is_just_for(last, gone) {
+    == if is_just_for(last, given, gone) {
       so_far_without
     } else {
-      after_credit(so_far_without, credit_without(last, gone))
+      after_credit(so_far_without, credit_without(last, given, gone))
     }
 }

@@ -29,11 +29,12 @@ pub proof fn cancelled_is_as_never_sent(
   }
 
   if assess(account, day) returns now and assess(without, day) returns never_sent {
-    prove matches_throughout(account, now.aging, never_sent.aging, gone) by {
+    prove matches_throughout(account, without, now.aging, never_sent.aging, gone) by {
       prove every at in 0..account.invoices.size {
         every when: Int {
           only_it_differs(
             account,
+            without,
             now.aging,
             never_sent.aging,
             gone,
@@ -51,8 +52,7 @@ pub proof fn cancelled_is_as_never_sent(
       }
     }
 
-    credits_add_up(account.credits, gone, day)
-    sum_without(account.invoices, gone, invoice => total_of(invoice.installments).units)
+    balances_match(account, without, gone)
     debts_match(account, without, gone, now.aging, never_sent.aging, band)
     if History(account, now.aging.reductions, now.aging.unpaid) returns past
         and History(
@@ -69,27 +69,44 @@ spec fn other_at(account: Account, gone: Size, at: Int, day: Int) -> Other {
   Other { at, parts: invoice.installments, day }
 }
 
-spec fn matches_throughout(account: Account, now: Aging, without: Aging, gone: Size) -> Bool {
+spec fn matches_throughout(
+  account: Account,
+  without: Account,
+  now: Aging,
+  never_sent: Aging,
+  gone: Size,
+) -> Bool {
   every at in 0..account.invoices.size {
     every day: Int {
-      only_it_differs(account, now, without, gone, other_at(account, gone, at, day))
+      only_it_differs(account, without, now, never_sent, gone, other_at(account, gone, at, day))
     }
   }
 }
 
-proof fn credits_add_up(credits: [Credit], gone: Size, day: Int) {
-  require every credit in credits { is_plain_note(credit, gone) }
+proof fn credits_add_up(amounts: [Amount], credits: [Credit], gone: Size) {
+  require gone < amounts.size, has_no_receipt(credits, gone)
 
-  spec rest = credits_without(credits, gone)
-  claim rest.sum(credit => credit.amount)
-    == credits.sum(credit => credit.amount) - credits.sum(credit => meant_for(credit, gone))
-  claim credited_by(rest, day) == credited_by(credits, day) - meant_by(credits, gone, day)
+  spec rest = credits_without(amounts, credits, gone)
+  spec given = amounts[gone] - owed_on(after_credits(amounts, credits), gone)
+  claim rest.sum(credit => credit.amount) == credits.sum(credit => credit.amount) - given
   claim unnamed_in(rest) == unnamed_in(credits)
 
   last = credits.last() else return
-  credits_add_up(credits[..credits.size - 1], gone, day)
-  last_credit_splits_off(credits, gone)
-  credit_keeps_its_turn(last, gone)
+  earlier = credits[..credits.size - 1]
+  credits_add_up(amounts, earlier, gone)
+  credit_keeps_its_turn(last, after_credits(amounts, earlier), gone)
+}
+
+proof fn balances_match(account: Account, without: Account, gone: Size) {
+  require is_cancelled(account, gone), never_had(account, without, gone)
+  require account.amounts() returns _, in_order_of_use(account.credits) returns _
+  claim account.exact_balance() == without.exact_balance()
+  claim unnamed_in(account.credits) == unnamed_in(without.credits)
+
+  sum_without(account.invoices, gone, invoice => total_of(invoice.installments).units)
+  if account.amounts() returns amounts and in_order_of_use(account.credits) returns ordered {
+    credits_add_up(amounts, ordered, gone)
+  }
 }
 
 proof fn totals_match(
@@ -128,7 +145,7 @@ proof fn debts_match(
   require never_had(account, without, gone),
     now.day == never_sent.day,
     now.unpaid.size == account.invoices.size
-  require only_it_differs(account, now, never_sent, gone, other_at(account, gone, 0, 0))
+  require only_it_differs(account, without, now, never_sent, gone, other_at(account, gone, 0, 0))
   require aging.is_settled(now, account.invoices, unnamed_in(account.credits))
   require aging.is_settled(never_sent, without.invoices, unnamed_in(account.credits))
   claim aging.has_same_figures(now, never_sent, band)
@@ -155,7 +172,7 @@ proof fn histories_match(
 ) {
   require is_cancelled(account, gone),
     never_had(account, without, gone),
-    matches_throughout(account, now, never_sent, gone)
+    matches_throughout(account, without, now, never_sent, gone)
   require now.unpaid.size == account.invoices.size, never_sent.unpaid.size == without.invoices.size
   claim if History(account, now.reductions, now.unpaid) returns past
       and History(without, never_sent.reductions, never_sent.unpaid) returns past_without {
@@ -169,18 +186,24 @@ proof fn histories_match(
     prove every day: Int {
       paid_by(past.payments, day) == paid_by(past_without.payments, day)
     } by {
-      prove only_it_differs(account, now, never_sent, gone, other_at(account, gone, 0, day))
-      credits_add_up(account.credits, gone, day)
+      prove only_it_differs(
+        account,
+        without,
+        now,
+        never_sent,
+        gone,
+        other_at(account, gone, 0, day),
+      )
     }
 
-    prove only_it_differs(account, now, never_sent, gone, other_at(account, gone, 0, 0))
+    prove only_it_differs(account, without, now, never_sent, gone, other_at(account, gone, 0, 0))
     prove total_of(past.bills[gone].invoice.installments) == 0
     prove every at, bill in past_without.bills {
       habits.is_alike(past.bills[place_before(at, gone)], bill)
     } by {
       was_at = place_before(at, gone)
       prove without.invoices[at] == account.invoices[was_at]
-      prove only_it_differs(account, now, never_sent, gone, other_at(account, gone, at, 0))
+      prove only_it_differs(account, without, now, never_sent, gone, other_at(account, gone, at, 0))
       prove past.bills[was_at].received == bill.received
       prove every day: Int {
         due_in(past.bills[was_at].invoice.installments, day)
