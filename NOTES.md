@@ -2,15 +2,13 @@
 
 ## Open questions about the spec
 
-- **For slippage, do disputes hold "the earliest of what remains" even if a receipt has paid it?** No longer. A customer who paid the first third of an invoice and disputed the rest had a disputed third counted as late, and could top the chase list for it, against rule 3. So in each period, a dispute now passes over the earlier installments that receipts naming the invoice have paid, as it does in the aged table. This can only lower slippage.
-- **Should a dispute that stays open hide slippage?** It can. Bob paid February's 1,000.00 on time and is now 29 days late with another, so his slippage is 29. Add a disputed 1,000.00 from last year and it's 0, since the earlier period counts him as behind by that. The alternative is to treat an open dispute as never billed, but then raising one could move a customer up, against rule 3.
-- **In rule 3, does "never billed" mean a smaller invoice, divided afresh?** No: it means leaving the amount off the installments that the dispute holds. Compared with a smaller invoice, a dispute can add to slippage. It did in 6 of 12,000 random books, by up to 160.00 of priority, on 5,280.00. The alternative is to spread a dispute over all the installments, which would chase the first one sooner.
+None.
 
 ## Rules that must always hold
 
 1. Each customer's bands, less unapplied credit, equal their balance to the cent.
 2. Nothing dated after the report date affects the report.
-3. A disputed amount stays in the balance, but never raises a customer's place on the chase list, compared with not disputing it or with never being billed for it.
+3. A disputed amount stays in the balance, but never raises a customer's place on the chase list, compared with not disputing it or with never being billed for it. "Never billed" means leaving the amount off the installments that the dispute holds, and not dividing a smaller invoice afresh.
 4. An invoice's installments add up to the invoice, and none falls due before it was issued.
 5. Money goes to the invoices that it names, or to the oldest when it names none, with disputed amounts last.
 6. Nobody is chased for money that isn't late, is in dispute, or is covered by their own credit.
@@ -43,8 +41,8 @@
 - Slippage treats the account as a running total, so a receipt covers the oldest debt whichever invoices it named. It's in whole days, and is 0 unless something fell due in both periods.
 - For slippage, a recent debt is compared with the customer's earlier average, or with the days since it fell due if those are fewer. So a customer who has stopped paying for over 90 days shows less slippage as time goes on, since that becomes their average.
 - For slippage, what the report applies from a credit note to an invoice that it names was never billed, whatever the note's date. It comes off the earliest installments that money applied before the note left unpaid, and disputes hold the earliest of what remains.
-- In working out what fell due in a period, a dispute passes over the installments that fell due before it and that receipts naming the invoice paid.
+- For slippage, in each period a dispute passes over the installments that fell due before it and that receipts naming the invoice paid.
 - A credit note that names no invoice, and any part of one that stays unapplied, count for slippage as payments on the note's date.
-- A disputed amount counts as on time in the recent period until its dispute is closed. In the earlier period it can only make the customer look slower, so disputes may understate slippage but never add to it.
+- A disputed amount counts as on time in the recent period until its dispute is closed. In the earlier period it can only make the customer look slower, so a dispute never adds to slippage. One that stays open may hide slippage, even all of it.
 - Old debt makes up for the slippage that a customer loses after they stop paying, but not smoothly. If they're billed steadily, their priority can dip by about 1% between 125 and 150 days after they stopped.
 - In the CSV report, a name that a spreadsheet would run as a formula gets a leading apostrophe.

@@ -471,3 +471,32 @@ test "a note for two invoices goes by its date, and before that day's receipts" 
     ])
   })
 }
+
+test "a dispute that stays open may hide all of a customer's slippage" with scenarios {
+  scenarios.run(main, autostart: false, () => {
+    // Without B0, Bob would have 29 days of it.
+    invoices = [
+      "A1,Ann,2026-05-01,1200.00,NET30",
+      "B0,Bob,2025-05-25,1000.00,NET30",
+      "B1,Bob,2026-01-10,1000.00,NET30",
+      "B2,Bob,2026-05-01,1000.00,NET30",
+    ]
+    receipts = ["R1,Bob,2026-02-09,1000.00,B1"]
+    disputes = ["B0,2025-06-04,,"]
+    expect report_on(invoices, receipts, notes: [], disputes: disputes, options: "") == """
+      Aged debts at 2026-06-29, by days overdue
+
+      Customer  Current      1-30  31-60  61-90   Over 90  Unapplied   Balance  Disputed
+      Ann             -  1,200.00      -      -         -          -  1,200.00         -
+      Bob             -  1,000.00      -      -  1,000.00          -  2,000.00  1,000.00
+      Total           -  2,200.00      -      -  1,000.00          -  3,200.00  1,000.00
+
+      Chase list
+
+      #  Customer  To chase  Slippage  Priority
+      1  Ann       1,200.00         -  1,200.00
+      2  Bob       1,000.00         -  1,000.00
+
+      """
+  })
+}
