@@ -78,8 +78,6 @@ spec fn is_no_worse(a: Standing, b: Standing) -> Bool {
 proof fn no_worse_ranks_no_higher(a: Standing, b: Standing) {
   require is_no_worse(a, b)
   claim exact_priority(a) <= exact_priority(b)
-
-  prove a.to_chase.units * a.slippage <= b.to_chase.units * b.slippage
 }
 
 // Whatever disputes are added to an account, its balance stays the same, everyone who was ahead of

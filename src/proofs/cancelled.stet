@@ -127,8 +127,6 @@ pub proof fn cancelling_moves_no_other_money(
     credits_match(amounts, fewer, ordered, gone, other)
     prove applied_in(now) == after_credits(amounts, ordered)
     prove applied_in(never_sent) == after_credits(fewer, rest)
-    prove credited_by(ordered, other.day) == credited_by(account.credits, other.day)
-    prove credited_by(rest, other.day) == credited_by(without.credits, other.day)
   }
 }
 
@@ -209,7 +207,6 @@ proof fn order_is_kept(amounts: [Amount], credits: [Credit], others: [Credit], g
     // Unique numbers leave no ties, so there's only one order that the rest can be in.
     prove is_in_turn(ordered)
     rest_stay_in_turn(amounts, ordered, gone)
-    permutation_transitive(rest, others, credits_without(amounts, ordered, gone))
     permutation_sorted(rest, credits_without(amounts, ordered, gone), (a, b) => goes_before(a, b))
   }
 }
@@ -398,11 +395,6 @@ proof fn credits_match(
   given = given_by(last, so_far, gone)
   credit_keeps_its_turn(last, so_far, gone)
   credit_matches(so_far, so_far_without, last, gone, other)
-  prove credited_by(credits, other.day)
-    == credited_by(earlier, other.day) + if_by(last.date, other.day, last.amount)
-  prove credited_by(rest, other.day)
-    == credited_by(credits_without(amounts, earlier, gone), other.day)
-      + if_by(last.date, other.day, last.amount - given)
   prove now == after_credit(so_far, last)
   prove without
     == if is_just_for(last, given, gone) {

@@ -69,6 +69,7 @@ pub proof fn disputed_ranks_as_never_billed(
       habits.disputes_never_add_slippage(past, past_without, day)
     }
 
+    // No figure is higher, so neither is the priority.
     prove now.slippage <= without.slippage
     no_worse_ranks_no_higher(now, without)
   }
@@ -250,26 +251,9 @@ proof fn money_goes_the_same_way(disputed: Account, unbilled: Account, part: Omi
   }
 }
 
-proof fn invoiced_differs(invoices: [Invoice], smaller: [Invoice], part: Omission) {
-  require invoices.size == smaller.size
-  require every at, invoice in invoices {
-    total_of(invoice.installments) == total_of(smaller[at].installments) + part.on(at)
-  }
-
-  claim invoices.sum(invoice => total_of(invoice.installments))
-    == smaller.sum(invoice => total_of(invoice.installments))
-      + if part.at < invoices.size { part.amount } else { 0 }
-
-  if not invoices.is_empty() {
-    invoiced_differs(invoices[..invoices.size - 1], smaller[..invoices.size - 1], part)
-  }
-}
-
 proof fn balance_has_the_part(disputed: Account, unbilled: Account, part: Omission) {
   require leaves_out(disputed, unbilled, part)
   claim disputed.exact_balance() == unbilled.exact_balance() + part.amount
-
-  invoiced_differs(disputed.invoices, unbilled.invoices, part)
 }
 
 proof fn no_more_is_overdue(

@@ -103,7 +103,6 @@ proof fn balances_match(account: Account, without: Account, gone: Size) {
   claim account.exact_balance() == without.exact_balance()
   claim unnamed_in(account.credits) == unnamed_in(without.credits)
 
-  sum_without(account.invoices, gone, invoice => total_of(invoice.installments).units)
   if account.amounts() returns amounts and in_order_of_use(account.credits) returns ordered {
     credits_add_up(amounts, ordered, gone)
   }
@@ -197,14 +196,12 @@ proof fn histories_match(
     }
 
     prove only_it_differs(account, without, now, never_sent, gone, other_at(account, gone, 0, 0))
-    prove total_of(past.bills[gone].invoice.installments) == 0
     prove every at, bill in past_without.bills {
       habits.is_alike(past.bills[place_before(at, gone)], bill)
     } by {
       was_at = place_before(at, gone)
       prove without.invoices[at] == account.invoices[was_at]
       prove only_it_differs(account, without, now, never_sent, gone, other_at(account, gone, at, 0))
-      prove past.bills[was_at].received == bill.received
       prove every day: Int {
         due_in(past.bills[was_at].invoice.installments, day)
           == due_in(bill.invoice.installments, day)
