@@ -53,11 +53,11 @@ for customers in 5000 1; do
   check_report
 done
 
-# The limit of 100 trillion, 180 days late, which is the most that slippage adds up.
+# The limit of 100 trillion, 180 days late, which is the most that slippage or old debt adds up.
 write_books 0 1
 echo 'A,Ann,2026-06-04,99999999999999.99,N
 B,Ann,2026-09-02,0.01,N' >> invoices.csv
-"$PROGRAM" . --as-of 2026-12-31 | grep -q '100,000,000,000,000.00         -  100,000,000,000,000.00'
+"$PROGRAM" . --as-of 2026-12-31 | grep -q '100,000,000,000,000.00         -  200,000,000,000,000.00'
 
 # The limit of 100 trillion, 90 days late, from a customer who used to pay on time.
 write_books 0 1
