@@ -2,12 +2,12 @@
 
 ## Open questions about the spec
 
-None.
+- After a refund, a receipt's list may give more in amounts than the receipt has left, as `A=300.00;B=500.00` does once 150.00 is refunded. Is it then a receipt that can choose between invoices, which is applied last? We assume not, and it keeps its turn. Otherwise a later credit note could get in ahead of it, and refunding money that was spare would reopen an invoice.
 
 ## Rules that must always hold
 
-1. Each customer's bands, less unapplied credit, equal their balance to the cent.
-2. Nothing dated after the report date affects the report.
+1. Each customer's bands, less unapplied credit, equal their balance to the cent: invoices, less receipts and credit notes, plus returned receipts and refunds.
+2. Nothing dated after the report date affects the report, returns and refunds included.
 3. A disputed amount stays in the balance, but never raises a customer's place on the chase list, compared with not disputing it or with never being billed for it. "Never billed" means leaving the amount off the installments that the dispute holds, and not dividing a smaller invoice afresh.
 4. An invoice's installments add up to the invoice, and none falls due before it was issued.
 5. Money goes to the invoices that it names, or to the oldest when it names none, with disputed amounts last.
@@ -15,6 +15,7 @@ None.
 7. An invoice that no receipt names, and that credit notes naming it cancel exactly, leaves the aged table and the chase list as if it had never been sent, disputed or not, even when those notes list other invoices too.
 8. A customer who pays their debts in turn, each no later than the one before, has no slippage.
 9. A priority is never less than the amount to chase, and never more than double it.
+10. Money that went back leaves no trace in the figures. A receipt that's returned and not refunded, or a receipt or note that's refunded in full and not returned, leaves the aged table and the chase list exactly as if it had never been entered.
 
 ## Other rules
 
@@ -32,10 +33,17 @@ None.
 - "Oldest" goes by due date, so an installment that isn't due yet is never paid ahead of an overdue invoice.
 - Debts that fall due on the same day are paid in order of invoice date, and then of invoice number, as text.
 - Naming an invoice that's unknown, later than the report date or another customer's gives a warning on standard error. The money goes to the other invoices that it names, or stays unapplied. A dispute on an unknown or later invoice is ignored, with a warning.
-- Invoice numbers are unique. Receipt and credit note numbers are unique for each customer. A repeat is refused.
+- Invoice numbers are unique. Receipt, credit note and refund numbers are unique for each customer. A repeat is refused.
 - A receipt or a credit note can't name an invoice whose number has `;` or `=` in it, since those divide the list.
 - A file that's a link to somewhere outside the folder is refused.
-- There are no refunds or bounced payments, and negative amounts are refused. Enter one as an invoice that's due at once.
+- Negative amounts are refused.
+- A return or a refund is refused unless its customer has that receipt or credit note, dated on or before it. So are a second return of one receipt, a customer's second refund with one number, a refund that names both a receipt and a note or neither, and the refund that takes a receipt's or a note's refunds over its amount, in the file's order.
+- A refund never changes when its receipt or credit note is applied. Each invoice on the list gets the least of what's left, the amount named and what it owes, so a refund comes out of spare money first, and then off the end of the list.
+- `refund F1` is a debt only once its receipt has been returned. Until then, naming it is like naming an unknown invoice. A dispute on it is always ignored, with the warning for an unknown invoice.
+- If a customer has both a real invoice and a refund called `refund F1`, both are owed. The real invoice is the one that's named, from its own date on.
+- A receipt or a note that has all gone back gives no warning about the invoices that it names.
+- Refunds don't count toward the limit of 100 trillion, and a receipt that's returned still does.
+- In the tables of returns and refunds, the latest is first, and ties go by customer and then number, as text.
 - Customers, invoices and terms are matched exactly, apart from spaces around them. A misspelled customer shows as a line of its own.
 - A customer who owes nothing and has no credit is left out. The aged table is in order of name, and so are ties on the chase list.
 - Slippage treats the account as a running total, so a receipt covers the oldest debt whichever invoices it named. It's in whole days, and is 0 unless something fell due in both periods.
