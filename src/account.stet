@@ -46,6 +46,14 @@ pub data Target { invoice: Size, limit: Amount }
 // aren't in the account, and then the credit stays unapplied.
 pub data Credit { kind: CreditKind, id: Text, date: Day, amount: Amount, targets: List<Target>? }
 
+// Money that has all gone back names no invoice, so that nothing is left of it.
+pub fn Credit.take_back(edit self, amount: Amount) {
+  proved require amount <= @amount
+
+  @amount -= amount
+  if @amount == 0 { @targets = none }
+}
+
 pub data Account { customer: Text, invoices: List<Invoice> = [], credits: List<Credit> = [] }
 
 pub fn Account.amounts(self) -> List<Amount> {

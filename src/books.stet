@@ -2,12 +2,15 @@
 // its other cells are read, so that not even a mistake in it can affect the report.
 import time { Date }
 import ./account { CreditKind, Invoice }
-import ./ledger { CreditEntry, DisputeEntry, Ledger, Reference, Refusal }
+import ./ledger { CreditEntry, DisputeEntry, Ledger, Reference, Refusal, ReturnEntry }
 import ./money { Amount }
 import ./sheet { Problem, Reader, Row, Sheet }
 import ./terms { Day, Rule, Stage }
 
 part proofs/books
+
+// A file that may be absent is then read as one with no rows.
+pub const no_returns = Sheet { name: "returns.csv", text: "receipt,customer,date" }
 
 pub data Books {
   terms: Sheet,
@@ -15,18 +18,20 @@ pub data Books {
   receipts: Sheet,
   credit_notes: Sheet,
   disputes: Sheet,
+  returns: Sheet = no_returns,
 }
 
 // The payment terms, by name.
 type Terms = Map<Text, List<Stage>>
 
 // The files whose rows have dates.
-type Journal = invoices | credits(CreditKind) | disputes
+type Journal = invoices | credits(CreditKind) | returns | disputes
 
 fn Journal.columns(self) -> List<Str> {
   match self {
     :invoices => ["invoice", "customer", "date", "amount", "terms"]
     :credits(kind) => [kind.name, "customer", "date", "amount", "invoices"]
+    :returns => ["receipt", "customer", "date"]
     :disputes => ["invoice", "opened", "closed", "amount"]
   }
 }
@@ -46,6 +51,7 @@ pub fn Books.ledger_on(self, day: Day) -> Ledger {
   read_journal(edit ledger, :invoices, @invoices, stages)
   read_journal(edit ledger, :credits(:receipt), @receipts, stages)
   read_journal(edit ledger, :credits(:credit_note), @credit_notes, stages)
+  read_journal(edit ledger, :returns, @returns, stages)
   read_journal(edit ledger, :disputes, @disputes, stages)
   ledger
 }
@@ -108,6 +114,7 @@ fn enter(edit ledger: Ledger, journal: Journal, row: Row, stages: Terms) {
         ledger.add_invoice(row.name("customer"), invoice)
       }
       :credits(kind) => ledger.add_credit(read_credit(row, kind, day))
+      :returns => ledger.add_return(read_return(row, day))
       :disputes => ledger.add_dispute(read_dispute(row, day, ledger.day))
     }
   } catch Refusal(refusal) {
@@ -163,6 +170,10 @@ fn read_references(row: Row, total: Amount) -> List<Reference> {
 
 fn malformed(row: Row) -> Problem {
   row.expected("invoices", "a list such as A1;A2 or A1=60.00;A2=40.00")
+}
+
+fn read_return(row: Row, date: Day) -> ReturnEntry {
+  ReturnEntry { receipt: row.name("receipt"), customer: row.name("customer"), date }
 }
 
 // A dispute that's closed after the report date is still open on it.

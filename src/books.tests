@@ -10,6 +10,7 @@ fn books(
   receipts: Str = "",
   credit_notes: Str = "",
   disputes: Str = "",
+  returns: Str = "",
 ) -> Books {
   Books {
     terms: Sheet { name: "t", text: "terms,rule,months,days,share\n{terms}" },
@@ -20,6 +21,7 @@ fn books(
       text: "credit_note,customer,date,amount,invoices\n{credit_notes}",
     },
     disputes: Sheet { name: "d", text: "invoice,opened,closed,amount\n{disputes}" },
+    returns: Sheet { name: "b", text: "receipt,customer,date\n{returns}" },
   }
 }
 
@@ -167,4 +169,34 @@ test "mistakes in a file's shape" {
   receipts = Sheet { name: "r", text: each("", "receipts,customer,date,amount,invoices\n") }
   expect Books { ..books(), receipts }.mistake() == "r:1: there is no column called receipt"
   expect books(invoices: "A1,Ann,2026-01-01,1,000.00,N30").mistake().starts_with("i:2: ")
+}
+
+const no_such_credit =
+  "this customer has no such receipt or credit note dated on or before this row"
+
+test "a receipt is returned from the return's date on, and only for its own customer" {
+  receipts = "R1,Ann,2026-03-31,10,A1\nR2,Ann,2026-02-01,20,\nR1,Bob,2026-02-01,40,"
+  returns = "R1,Ann,2026-04-01\nR1,Ann,2026-03-31\nR2,Ann,2026-04-01\n,,2026-04-01"
+  ledger = books(receipts: receipts, returns: returns).in_march()
+  expect ledger.accounts["Ann"].balance() == 180
+  expect ledger.accounts["Bob"].balance() == -40
+}
+
+test "a return needs a receipt of that customer's, dated no later" {
+  receipts = "R1,Ann,2026-02-01,5,\nR2,Ann,2026-04-01,5,"
+  row = each(
+    "R9,Ann,2026-03-01",
+    "R1,Bob,2026-03-01",
+    "R1,Ann,2026-01-31",
+    "R2,Ann,2026-03-01",
+    "C1,Ann,2026-03-01",
+  )
+  expect books(receipts: receipts, credit_notes: "C1,Ann,2026-02-01,5,", returns: row).mistake()
+    == "b:2: {no_such_credit}"
+}
+
+test "a receipt can't be returned twice" {
+  returns = "R1,Ann,2026-02-06\nR1,Ann,2026-02-05"
+  expect books(receipts: "R1,Ann,2026-02-01,5,", returns: returns).mistake()
+    == "b:3: this receipt is already returned on an earlier line"
 }

@@ -10,6 +10,8 @@ const max_total: Amount = 100_000_000_000_000
 
 pub table Refusal | message: Str {
   duplicate       | "this number is already used on an earlier line"
+  no_such_credit  | "this customer has no such receipt or credit note dated on or before this row"
+  returned_twice  | "this receipt is already returned on an earlier line"
   too_much        | "the amounts add up to more than 100 trillion"
 }
 
@@ -28,14 +30,20 @@ pub data CreditEntry {
 // With no amount, the whole invoice is disputed.
 pub data DisputeEntry { invoice: Text, opened: Day, closed: Day?, amount: Amount? }
 
+pub data ReturnEntry { receipt: Text, customer: Text, date: Day }
+
+// A receipt that the bank took back on `date`. `amount` is all of it.
+pub data Return { receipt: Text, customer: Text, received: Day, date: Day, amount: Amount }
+
 type Place { customer: Text, position: Size }
 
 pub type Ledger {
   pub readonly day: Day,
   pub readonly accounts: Map<Text, Account> = Map(),
   pub readonly warnings: List<Text> = [],
-  places: Map<Text, Place> = Map(),  // by invoice number
-  credit_ids: Set<(CreditKind, Text, Text)> = Set(),
+  pub readonly returns: Map<(Text, Text), Return> = Map(),        // by customer and receipt
+  places: Map<Text, Place> = Map(),                               // by invoice number
+  credit_positions: Map<(CreditKind, Text, Text), Size> = Map(),  // by kind, customer and number
   total: Amount = 0,
 }
   // Nothing dated after the report date gets in.
@@ -51,7 +59,14 @@ pub type Ledger {
   // No receipt or credit note is counted twice.
   claim every _, account in @accounts { account.has_unique_credits() }
   claim every customer, account in @accounts {
-    every credit in account.credits { @credit_ids.has((credit.kind, customer, credit.id)) }
+    every credit in account.credits { @credit_positions.has((credit.kind, customer, credit.id)) }
+  }
+
+  claim every key, position in @credit_positions {
+    @accounts.get(key.1) is some(account)
+      and position < account.credits.size
+      and account.credits[position].kind == key.0
+      and account.credits[position].id == key.2
   }
 
 pub spec fn Ledger.invoices_of(self, customer: Str) -> [Invoice] {
@@ -119,9 +134,8 @@ pub fn Ledger.add_credit(edit self, entry: CreditEntry) {
 
   // Two customers may well use the same check number.
   key = (entry.kind, entry.customer, entry.id)
-  if @credit_ids.has(key) { fail Refusal.duplicate }
+  if @credit_positions.has(key) { fail Refusal.duplicate }
   count(edit @total, entry.amount)
-  @credit_ids.add(key)
 
   // An invoice with a later date has to look just like one that doesn't exist, so neither is an
   // error.
@@ -141,6 +155,7 @@ pub fn Ledger.add_credit(edit self, entry: CreditEntry) {
 
   edit account =
     @accounts.get_or_insert_by(entry.customer, () => Account { customer: entry.customer })
+  @credit_positions[key] = account.credits.size
   account.credits.push(Credit {
     kind: entry.kind,
     id: entry.id,
@@ -148,6 +163,34 @@ pub fn Ledger.add_credit(edit self, entry: CreditEntry) {
     amount: entry.amount,
     targets: if entry.references.is_empty() { none } else { targets },
   })
+}
+
+// The receipt counts as never received.
+pub fn Ledger.add_return(edit self, entry: ReturnEntry) {
+  proved require entry.date <= @day
+  claim @day == old @day
+
+  position = @find_credit(:receipt, entry.customer, entry.receipt, entry.date)
+  key = (entry.customer, entry.receipt)
+  if @returns.has(key) { fail Refusal.returned_twice }
+
+  edit receipt = @accounts[entry.customer].credits[position]
+  @returns[key] = Return {
+    receipt: entry.receipt,
+    customer: entry.customer,
+    received: receipt.date,
+    date: entry.date,
+    amount: receipt.amount,
+  }
+
+  receipt.take_back(receipt.amount)
+}
+
+// Returns its position in the customer's credits. Money can't go back before it has come in.
+fn Ledger.find_credit(self, kind: CreditKind, customer: Text, id: Text, latest: Day) -> Size {
+  position = @credit_positions.get((kind, customer, id)) else fail Refusal.no_such_credit
+  if @accounts[customer].credits[position].date > latest { fail Refusal.no_such_credit }
+  position
 }
 
 pub fn Ledger.add_dispute(edit self, entry: DisputeEntry) {

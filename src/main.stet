@@ -33,11 +33,16 @@ fn read_books(folder: Path) -> Books {
     receipts: read_sheet(folder, "receipts.csv"),
     credit_notes: read_sheet(folder, "credit_notes.csv"),
     disputes: read_sheet(folder, "disputes.csv"),
+    returns: read_optional_sheet(folder, books.no_returns),
   }
 }
 
 fn read_sheet(folder: Path, name: Str) -> Sheet {
   Sheet { name, text: io.read_text("{folder}/{name}") }
+}
+
+fn read_optional_sheet(folder: Path, if_absent: Sheet) -> Sheet {
+  read_sheet(folder, if_absent.name) catch io.Error { reason: :missing, .. } { if_absent }
 }
 
 fn today() -> Date { zone.local(system.time_zone()).to_local(Clock.now()).date }

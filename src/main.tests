@@ -500,3 +500,41 @@ test "a dispute that stays open may hide all of a customer's slippage" with scen
       """
   })
 }
+
+fn write_returns(rows: [Str]) { write_sheet("returns", "receipt,customer,date", rows) }
+
+test "what a returned receipt paid is owed again, and counts as slippage" with scenarios {
+  scenarios.run(main, autostart: false, () => {
+    write_returns(["R2,Ann,2026-06-29"])
+    invoices = ["A1,Ann,2026-01-05,1000.00,NET30", "A2,Ann,2026-04-30,1000.00,NET30"]
+    receipts = ["R1,Ann,2026-02-04,1000.00,A1", "R2,Ann,2026-05-30,1000.00,A2"]
+    expect report_on(invoices, receipts, notes: [])
+      == csv_report(["Ann,0.00,1000.00,0.00,0.00,0.00,0.00,1000.00,0.00,1000.00,30,2000.00,1"])
+  })
+}
+
+test "a mistake in returns.csv stops the report" with scenarios {
+  with_example(() => {
+    write_returns(["R7,Elm Deli,2026-06-14"])
+    expect run_command("books --as-of 2026-06-29") == CommandResult {
+      exit_code: 1,
+      stderr: "aged-debts: returns.csv, line 2: this customer has no such receipt or credit note "
+        + "dated on or before this row\n",
+    }
+
+    write_returns(["R7,Elm Deli,2026-06-17", "R7,Elm Deli,2026-06-16"])
+    expect run_command("books --as-of 2026-06-29") == CommandResult {
+      exit_code: 1,
+      stderr: "aged-debts: returns.csv, line 3: this receipt is already returned on an earlier line\n",
+    }
+  })
+}
+
+test "a file that may be absent isn't taken for absent when it can't be read" with scenarios {
+  with_example(() => {
+    write_file("books/returns.csv", [u8(0xff)])
+    expect run_command("books --as-of 2026-06-29").exit_code == 2
+    write_file("books/returns.csv", "")
+    expect run_command("books --as-of 2026-06-29").exit_code == 1
+  })
+}

@@ -47,7 +47,8 @@ spec fn after_books(books: Books, stages: Terms, start: Ledger) -> Ledger? {
   invoiced = try after_sheet(start, :invoices, books.invoices, stages)
   received = try after_sheet(invoiced, :credits(:receipt), books.receipts, stages)
   credited = try after_sheet(received, :credits(:credit_note), books.credit_notes, stages)
-  after_sheet(credited, :disputes, books.disputes, stages)
+  returned = try after_sheet(credited, :returns, books.returns, stages)
+  after_sheet(returned, :disputes, books.disputes, stages)
 }
 
 spec fn is_open_on(row: Row, day: Day) -> Bool {
@@ -85,6 +86,7 @@ pub spec fn agree_until(a: Books, b: Books, day: Day) -> Bool {
     and sheets_agree(a.invoices, b.invoices, :invoices, day)
     and sheets_agree(a.receipts, b.receipts, :credits(:receipt), day)
     and sheets_agree(a.credit_notes, b.credit_notes, :credits(:credit_note), day)
+    and sheets_agree(a.returns, b.returns, :returns, day)
     and sheets_agree(a.disputes, b.disputes, :disputes, day)
 }
 
@@ -115,7 +117,9 @@ proof fn books_give_the_same(a: Books, b: Books, stages: Terms, start: Ledger) {
   received = after_sheet(invoiced, :credits(:receipt), a.receipts, stages) else return
   sheets_give_the_same(received, :credits(:credit_note), a.credit_notes, b.credit_notes, stages)
   credited = after_sheet(received, :credits(:credit_note), a.credit_notes, stages) else return
-  sheets_give_the_same(credited, :disputes, a.disputes, b.disputes, stages)
+  sheets_give_the_same(credited, :returns, a.returns, b.returns, stages)
+  returned = after_sheet(credited, :returns, a.returns, stages) else return
+  sheets_give_the_same(returned, :disputes, a.disputes, b.disputes, stages)
 }
 
 proof fn sheets_give_the_same(ledger: Ledger, journal: Journal, a: Sheet, b: Sheet, stages: Terms) {
