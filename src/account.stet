@@ -44,7 +44,14 @@ pub data Target { invoice: Size, limit: Amount }
 
 // `targets` is none if the credit names no invoice. It's empty if the invoices that it names
 // aren't in the account, and then the credit stays unapplied.
-pub data Credit { kind: CreditKind, id: Text, date: Day, amount: Amount, targets: List<Target>? }
+pub data Credit {
+  kind: CreditKind,
+  id: Text,
+  date: Day,
+  amount: Amount,  // less what has gone back
+  targets: List<Target>?,
+  refunded: Amount = 0,
+}
 
 // Money that has all gone back names no invoice, so that nothing is left of it.
 pub fn Credit.take_back(edit self, amount: Amount) {

@@ -2,7 +2,7 @@
 // its other cells are read, so that not even a mistake in it can affect the report.
 import time { Date }
 import ./account { CreditKind, Invoice }
-import ./ledger { CreditEntry, DisputeEntry, Ledger, Reference, Refusal, ReturnEntry }
+import ./ledger { CreditEntry, DisputeEntry, Ledger, Reference, Refund, Refusal, ReturnEntry }
 import ./money { Amount }
 import ./sheet { Problem, Reader, Row, Sheet }
 import ./terms { Day, Rule, Stage }
@@ -12,6 +12,11 @@ part proofs/books
 // A file that may be absent is then read as one with no rows.
 pub const no_returns = Sheet { name: "returns.csv", text: "receipt,customer,date" }
 
+pub const no_refunds = Sheet {
+  name: "refunds.csv",
+  text: "refund,customer,date,amount,receipt,credit_note",
+}
+
 pub data Books {
   terms: Sheet,
   invoices: Sheet,
@@ -19,19 +24,21 @@ pub data Books {
   credit_notes: Sheet,
   disputes: Sheet,
   returns: Sheet = no_returns,
+  refunds: Sheet = no_refunds,
 }
 
 // The payment terms, by name.
 type Terms = Map<Text, List<Stage>>
 
 // The files whose rows have dates.
-type Journal = invoices | credits(CreditKind) | returns | disputes
+type Journal = invoices | credits(CreditKind) | returns | refunds | disputes
 
 fn Journal.columns(self) -> List<Str> {
   match self {
     :invoices => ["invoice", "customer", "date", "amount", "terms"]
     :credits(kind) => [kind.name, "customer", "date", "amount", "invoices"]
     :returns => ["receipt", "customer", "date"]
+    :refunds => ["refund", "customer", "date", "amount", "receipt", "credit_note"]
     :disputes => ["invoice", "opened", "closed", "amount"]
   }
 }
@@ -52,6 +59,7 @@ pub fn Books.ledger_on(self, day: Day) -> Ledger {
   read_journal(edit ledger, :credits(:receipt), @receipts, stages)
   read_journal(edit ledger, :credits(:credit_note), @credit_notes, stages)
   read_journal(edit ledger, :returns, @returns, stages)
+  read_journal(edit ledger, :refunds, @refunds, stages)
   read_journal(edit ledger, :disputes, @disputes, stages)
   ledger
 }
@@ -115,6 +123,7 @@ fn enter(edit ledger: Ledger, journal: Journal, row: Row, stages: Terms) {
       }
       :credits(kind) => ledger.add_credit(read_credit(row, kind, day))
       :returns => ledger.add_return(read_return(row, day))
+      :refunds => ledger.add_refund(read_refund(row, day))
       :disputes => ledger.add_dispute(read_dispute(row, day, ledger.day))
     }
   } catch Refusal(refusal) {
@@ -174,6 +183,22 @@ fn malformed(row: Row) -> Problem {
 
 fn read_return(row: Row, date: Day) -> ReturnEntry {
   ReturnEntry { receipt: row.name("receipt"), customer: row.name("customer"), date }
+}
+
+fn read_refund(row: Row, date: Day) -> Refund {
+  if row.is_blank("receipt") == row.is_blank("credit_note") {
+    fail Problem { text: "fill in exactly one of receipt and credit_note" }
+  }
+
+  kind: CreditKind = if row.is_blank("receipt") { :credit_note } else { :receipt }
+  Refund {
+    id: row.name("refund"),
+    customer: row.name("customer"),
+    date,
+    amount: row.amount("amount"),
+    kind,
+    source: row.cell(kind.name),
+  }
 }
 
 // A dispute that's closed after the report date is still open on it.

@@ -11,6 +11,7 @@ fn books(
   credit_notes: Str = "",
   disputes: Str = "",
   returns: Str = "",
+  refunds: Str = "",
 ) -> Books {
   Books {
     terms: Sheet { name: "t", text: "terms,rule,months,days,share\n{terms}" },
@@ -22,6 +23,10 @@ fn books(
     },
     disputes: Sheet { name: "d", text: "invoice,opened,closed,amount\n{disputes}" },
     returns: Sheet { name: "b", text: "receipt,customer,date\n{returns}" },
+    refunds: Sheet {
+      name: "f",
+      text: "refund,customer,date,amount,receipt,credit_note\n{refunds}",
+    },
   }
 }
 
@@ -119,6 +124,8 @@ test "books that differ only after the report date meet the conditions of the pr
     receipts: "R1,Ann,2026-04-01,-1,=\nR1,Ann,2026-03-31,10,A3",
     credit_notes: "C1,Ann,2026-04-01,5,A1",
     disputes: "A1,2026-03-01,2026-04-01,\nA2,2026-04-01,,",
+    returns: "R1,Ann,2026-04-01",
+    refunds: "F1,Ann,2026-04-01,x,R1,C1",
   )
   (last_day, next_day) = (day("2026-03-31"), day("2026-04-01"))
   claim agree_until(known, later, last_day) and not agree_until(known, later, next_day)
@@ -199,4 +206,56 @@ test "a receipt can't be returned twice" {
   returns = "R1,Ann,2026-02-06\nR1,Ann,2026-02-05"
   expect books(receipts: "R1,Ann,2026-02-01,5,", returns: returns).mistake()
     == "b:3: this receipt is already returned on an earlier line"
+}
+
+// Ann has a receipt of 50 and a note of 20, which share a number. Bob has a receipt of 5.
+fn refunding(refunds: Str, returns: Str = "") -> Books {
+  receipts = "X,Ann,2026-02-01,50,\nR1,Bob,2026-02-01,5,"
+  books(
+    receipts: receipts,
+    credit_notes: "X,Ann,2026-02-02,20,",
+    returns: returns,
+    refunds: refunds,
+  )
+}
+
+test "a refund comes out of the receipt or the note that it names" {
+  ledger =
+    refunding("F1,Ann,2026-02-01,7,X,\nF2,Ann,2026-03-31,3,,X\nF1,Bob,2026-02-01,5,R1,").in_march()
+  expect ledger.accounts["Ann"].credits.map(credit => credit.amount) == [43, 17]
+  expect ledger.accounts["Bob"].balance() == 0
+}
+
+test "a note isn't returned with a receipt of the same number" {
+  ledger = refunding("F1,Ann,2026-03-01,3,,X", returns: "X,Ann,2026-02-05").in_march()
+  expect ledger.accounts["Ann"].credits.map(credit => credit.amount) == [0, 17]
+  expect ledger.accounts["Ann"].invoices.size == 2
+}
+
+test "a refund needs a receipt or a note of that customer's, dated no later" {
+  row = each(
+    "F1,Ann,2026-03-01,1,R1,",
+    "F1,Bob,2026-03-01,1,,R1",
+    "F1,Ann,2026-01-31,1,X,",
+    "F1,Ann,2026-02-01,1,,X",
+    "F1,Cy,2026-03-01,1,X,",
+  )
+  expect refunding(row).mistake() == "f:2: {no_such_credit}"
+}
+
+test "a refund comes from exactly one receipt or note, and has a number of its own" {
+  expect refunding("F1,Ann,2026-03-01,1,{each("X,X", " , ")}").mistake()
+    == "f:2: fill in exactly one of receipt and credit_note"
+  expect refunding("F1,Ann,2026-03-02,1,X,\nF1,Ann,2026-03-01,1,,X").mistake()
+    == "f:3: this number is already used on an earlier line"
+}
+
+test "refunds may add up to the receipt, returned or not, and no more" {
+  returns = each("", "X,Ann,2026-02-05", "X,Ann,2026-03-31")
+  rows = "F1,Ann,2026-03-20,30,X,\nF2,Ann,2026-03-10,20,X,"
+  expect refunding(rows, returns).mistake() == "none"
+  expect refunding("{rows}\nF3,Ann,2026-03-01,0.01,X,", returns).mistake()
+    == "f:4: the refunds add up to more than the receipt or credit note"
+  expect refunding("F1,Ann,2026-03-01,20.01,,X", returns).mistake()
+    == "f:2: the refunds add up to more than the receipt or credit note"
 }

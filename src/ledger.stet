@@ -1,9 +1,9 @@
 // Every customer's account as it stood at the end of the report date. Invoices are added first,
-// since the other records refer to them.
+// since the other records refer to them, and then receipts and credit notes, returns and refunds.
 import time { Date }
 import ./account { Account, Credit, CreditKind, Dispute, Invoice, Target }
 import ./money { Amount }
-import ./terms { Day }
+import ./terms { Day, Installment }
 
 // This keeps every sum within 64 bits, even when it's multiplied by a number of days.
 const max_total: Amount = 100_000_000_000_000
@@ -12,6 +12,7 @@ pub table Refusal | message: Str {
   duplicate       | "this number is already used on an earlier line"
   no_such_credit  | "this customer has no such receipt or credit note dated on or before this row"
   returned_twice  | "this receipt is already returned on an earlier line"
+  over_refunded   | "the refunds add up to more than the receipt or credit note"
   too_much        | "the amounts add up to more than 100 trillion"
 }
 
@@ -35,6 +36,24 @@ pub data ReturnEntry { receipt: Text, customer: Text, date: Day }
 // A receipt that the bank took back on `date`. `amount` is all of it.
 pub data Return { receipt: Text, customer: Text, received: Day, date: Day, amount: Amount }
 
+// Money that we paid back out of the receipt or credit note whose number is `source`.
+pub data Refund {
+  id: Text,
+  customer: Text,
+  date: Day,
+  amount: Amount,
+  kind: CreditKind,
+  source: Text,
+}
+
+fn Refund.as_invoice(self) -> Invoice {
+  Invoice {
+    id: "refund {@id}",
+    date: @date,
+    installments: [Installment { due: @date, amount: @amount }],
+  }
+}
+
 type Place { customer: Text, position: Size }
 
 pub type Ledger {
@@ -42,6 +61,7 @@ pub type Ledger {
   pub readonly accounts: Map<Text, Account> = Map(),
   pub readonly warnings: List<Text> = [],
   pub readonly returns: Map<(Text, Text), Return> = Map(),        // by customer and receipt
+  pub readonly refunds: Map<(Text, Text), Refund> = Map(),        // by customer and number
   places: Map<Text, Place> = Map(),                               // by invoice number
   credit_positions: Map<(CreditKind, Text, Text), Size> = Map(),  // by kind, customer and number
   total: Amount = 0,
@@ -167,6 +187,7 @@ pub fn Ledger.add_credit(edit self, entry: CreditEntry) {
 
 // The receipt counts as never received.
 pub fn Ledger.add_return(edit self, entry: ReturnEntry) {
+  require @refunds.is_empty()
   proved require entry.date <= @day
   claim @day == old @day
 
@@ -184,6 +205,31 @@ pub fn Ledger.add_return(edit self, entry: ReturnEntry) {
   }
 
   receipt.take_back(receipt.amount)
+}
+
+// The receipt or credit note counts as having always been that much smaller. If the bank took the
+// receipt back as well, the refund is owed instead.
+pub fn Ledger.add_refund(edit self, refund: Refund) {
+  proved require refund.date <= @day
+  claim @day == old @day
+
+  key = (refund.customer, refund.id)
+  if @refunds.has(key) { fail Refusal.duplicate }
+  position = @find_credit(refund.kind, refund.customer, refund.source, refund.date)
+
+  // This isn't counted toward the limit, since it's part of a credit that was.
+  edit account = @accounts[refund.customer]
+  if refund.kind is :receipt and @returns.get((refund.customer, refund.source)) is some(returned) {
+    refundable = returned.amount - account.credits[position].refunded
+    if refund.amount > refundable { fail Refusal.over_refunded }
+    account.invoices.push(refund.as_invoice())
+  } else {
+    if refund.amount > account.credits[position].amount { fail Refusal.over_refunded }
+    account.credits[position].take_back(refund.amount)
+  }
+
+  account.credits[position].refunded += refund.amount
+  @refunds[key] = refund
 }
 
 // Returns its position in the customer's credits. Money can't go back before it has come in.

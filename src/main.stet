@@ -13,6 +13,7 @@ import ./sheet { Mistake, Sheet }
 import ./standing
 
 // Shows what each customer owed on a date, how late it was, and whom to chase.
+// The folder may also have returns.csv and refunds.csv.
 data Options {
   folder: cli.File,  // has terms, invoices, receipts, credit_notes and disputes, as .csv files
   as_of: Date?,      // the report date, as in 2026-06-29 (default: today)
@@ -34,6 +35,7 @@ fn read_books(folder: Path) -> Books {
     credit_notes: read_sheet(folder, "credit_notes.csv"),
     disputes: read_sheet(folder, "disputes.csv"),
     returns: read_optional_sheet(folder, books.no_returns),
+    refunds: read_optional_sheet(folder, books.no_refunds),
   }
 }
 

@@ -538,3 +538,106 @@ test "a file that may be absent isn't taken for absent when it can't be read" wi
     expect run_command("books --as-of 2026-06-29").exit_code == 1
   })
 }
+
+fn write_refunds(rows: [Str]) {
+  write_sheet("refunds", "refund,customer,date,amount,receipt,credit_note", rows)
+}
+
+test "a refund takes spare money first, and then reopens invoices at their age" with scenarios {
+  scenarios.run(main, autostart: false, () => {
+    invoices = [
+      "A1,Ann,2026-04-01,320.00,NET30",
+      "B1,Bob,2026-03-02,900.00,NET30",
+      "C1,Cy,2026-01-10,500.00,NET30",
+      "C2,Cy,2026-04-10,300.00,NET30",
+      "D1,Di,2026-01-15,700.00,NET30",
+    ]
+    receipts = [
+      "R1,Ann,2026-05-01,350.00,A1",
+      "R2,Bob,2026-04-01,900.00,B1",
+      "R3,Cy,2026-05-10,800.00,C2=300.00;C1=500.00",
+      "R4,Di,2026-06-01,700.00,",
+    ]
+    write_refunds([
+      "F1,Ann,2026-05-15,30.00,R1,",
+      "F1,Bob,2026-05-04,120.00,,N1",
+      "F2,Bob,2026-06-29,50.00,,N1",
+      "F3,Bob,2026-06-30,999.00,,N1",
+      "F4,Cy,2026-06-10,150.00,R3,",
+      "F5,Di,2026-06-22,700.00,R4,",
+    ])
+    expect report_on(invoices, receipts, notes: ["N1,Bob,2026-04-20,200.00,B1"], options: "") == """
+      Aged debts at 2026-06-29, by days overdue
+
+      Customer  Current  1-30  31-60  61-90  Over 90  Unapplied  Balance  Disputed
+      Bob             -     -      -      -        -      30.00   -30.00         -
+      Cy              -     -      -      -   150.00          -   150.00         -
+      Di              -     -      -      -   700.00          -   700.00         -
+      Total           -     -      -      -   850.00      30.00   820.00         -
+
+      Chase list
+
+      #  Customer  To chase  Slippage  Priority
+      1  Di          700.00         -  1,400.00
+      2  Cy          150.00         -    300.00
+
+      """
+  })
+}
+
+test "a payment that was made twice and refunded doesn't make the past look prompt" with scenarios {
+  scenarios.run(main, autostart: false, () => {
+    invoices = [
+      "B1,Bob,2026-01-05,1000.00,NET30",
+      "B2,Bob,2026-02-02,1000.00,NET30",
+      "B3,Bob,2026-04-06,1000.00,NET30",
+      "B4,Bob,2026-05-20,1500.00,NET30",
+    ]
+    receipts = [
+      "R1,Bob,2026-02-24,1000.00,",
+      "R2,Bob,2026-02-25,1000.00,",
+      "R3,Bob,2026-03-24,1000.00,",
+      "R4,Bob,2026-05-26,1000.00,",
+    ]
+    write_refunds(["F1,Bob,2026-04-10,1000.00,R2,"])
+    expect report_on(invoices, receipts, notes: [])
+      == csv_report(["Bob,0.00,1500.00,0.00,0.00,0.00,0.00,1500.00,0.00,1500.00,0,1500.00,1"])
+  })
+}
+
+test "a receipt keeps its turn when its spare money is refunded" with scenarios {
+  scenarios.run(main, autostart: false, () => {
+    // If the note went first, it would pay B, and leave C unpaid.
+    invoices = [
+      "A,Ann,2026-04-01,100.00,NET30",
+      "B,Ann,2026-04-01,500.00,NET30",
+      "C,Ann,2026-04-01,500.00,NET30",
+    ]
+    (amount, names) = each(("800.00", "A=300.00;B=500.00"), ("700.00", "B"))
+    receipts = ["R1,Ann,2026-05-01,{amount},{names}", "R2,Ann,2026-05-03,100.00,A"]
+    write_refunds(["F1,Ann,2026-06-01,200.00,R1,"])
+    notes = ["N1,Ann,2026-05-02,500.00,B;C"]
+    report = report_on(invoices, [receipts.join("\n")], notes, options: "--customer Ann")
+    expect not report.contains("Unpaid installments")
+  })
+}
+
+test "a refund from a receipt that's returned, before or after, is owed as well" with scenarios {
+  scenarios.run(main, autostart: false, () => {
+    write_returns(["R1,Ann,{each("2026-05-10", "2026-05-30", "2026-06-10")}"])
+    write_refunds(["F1,Ann,2026-05-30,30.00,R1,"])
+    expect report_on(["A1,Ann,2026-04-01,320.00,NET30"], ["R1,Ann,2026-05-01,350.00,A1"], notes: [])
+      == csv_report(["Ann,0.00,30.00,320.00,0.00,0.00,0.00,350.00,0.00,350.00,0,350.00,1"])
+  })
+}
+
+test "a mistake in refunds.csv stops the report" with scenarios {
+  with_example(() => {
+    write_refunds(["F1,Elm Deli,2026-06-20,200.00,R7,", "F2,Elm Deli,2026-06-16,150.01,R7,"])
+    expect run_command("books --as-of 2026-06-29") == CommandResult {
+      exit_code: 1,
+      stderr: "aged-debts: refunds.csv, line 3: the refunds add up to more than the receipt or "
+        + "credit note\n",
+    }
+  })
+}

@@ -95,13 +95,15 @@ pub fn in_order_of_use(credits: [Credit]) -> List<Credit> {
 }
 
 // Each name may repeat the credit's whole amount, so the ledger's limit doesn't bound this sum.
+// A refund doesn't cost a receipt its turn, or refunding spare money could reopen an invoice.
 fn is_used_last(credit: Credit) -> Bool {
   claim never panics
   claim result == goes_last(credit)
 
   credit.kind is :receipt
     and credit.targets is some(targets)
-    and targets.sum(target => i128(target.limit.units)) > credit.amount.units
+    and targets.sum(target => i128(target.limit.units))
+      > i128(credit.amount.units) + credit.refunded.units
 }
 
 // Pays each target in turn, and returns the money that's left.

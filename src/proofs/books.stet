@@ -48,7 +48,8 @@ spec fn after_books(books: Books, stages: Terms, start: Ledger) -> Ledger? {
   received = try after_sheet(invoiced, :credits(:receipt), books.receipts, stages)
   credited = try after_sheet(received, :credits(:credit_note), books.credit_notes, stages)
   returned = try after_sheet(credited, :returns, books.returns, stages)
-  after_sheet(returned, :disputes, books.disputes, stages)
+  refunded = try after_sheet(returned, :refunds, books.refunds, stages)
+  after_sheet(refunded, :disputes, books.disputes, stages)
 }
 
 spec fn is_open_on(row: Row, day: Day) -> Bool {
@@ -87,6 +88,7 @@ pub spec fn agree_until(a: Books, b: Books, day: Day) -> Bool {
     and sheets_agree(a.receipts, b.receipts, :credits(:receipt), day)
     and sheets_agree(a.credit_notes, b.credit_notes, :credits(:credit_note), day)
     and sheets_agree(a.returns, b.returns, :returns, day)
+    and sheets_agree(a.refunds, b.refunds, :refunds, day)
     and sheets_agree(a.disputes, b.disputes, :disputes, day)
 }
 
@@ -119,7 +121,9 @@ proof fn books_give_the_same(a: Books, b: Books, stages: Terms, start: Ledger) {
   credited = after_sheet(received, :credits(:credit_note), a.credit_notes, stages) else return
   sheets_give_the_same(credited, :returns, a.returns, b.returns, stages)
   returned = after_sheet(credited, :returns, a.returns, stages) else return
-  sheets_give_the_same(returned, :disputes, a.disputes, b.disputes, stages)
+  sheets_give_the_same(returned, :refunds, a.refunds, b.refunds, stages)
+  refunded = after_sheet(returned, :refunds, a.refunds, stages) else return
+  sheets_give_the_same(refunded, :disputes, a.disputes, b.disputes, stages)
 }
 
 proof fn sheets_give_the_same(ledger: Ledger, journal: Journal, a: Sheet, b: Sheet, stages: Terms) {

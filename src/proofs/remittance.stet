@@ -5,7 +5,7 @@ part of remittance
 pub spec fn goes_last(credit: Credit) -> Bool {
   credit.kind is :receipt
     and credit.targets is some(targets)
-    and targets.sum(target => target.limit) > credit.amount
+    and targets.sum(target => target.limit) > credit.amount + credit.refunded
 }
 
 pub spec fn goes_before(a: Credit, b: Credit) -> Bool {
