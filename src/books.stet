@@ -60,6 +60,7 @@ pub fn Books.ledger_on(self, day: Day) -> Ledger {
   read_journal(edit ledger, :credits(:credit_note), @credit_notes, stages)
   read_journal(edit ledger, :returns, @returns, stages)
   read_journal(edit ledger, :refunds, @refunds, stages)
+  ledger.match_names()
   read_journal(edit ledger, :disputes, @disputes, stages)
   ledger
 }

@@ -259,3 +259,68 @@ test "refunds may add up to the receipt, returned or not, and no more" {
   expect refunding("F1,Ann,2026-03-01,20.01,,X", returns).mistake()
     == "f:2: the refunds add up to more than the receipt or credit note"
 }
+
+// Ann and Bob each owe a refund F1, from a receipt that was returned. Ann's F2 only made R0
+// smaller.
+fn owing_refunds(
+  receipt: Str,
+  invoices: Str = "A1,Ann,2026-01-01,100,N30",
+  disputes: Str = "",
+) -> Ledger {
+  books(
+    invoices: invoices,
+    receipts: "{receipt}\nR0,Ann,2026-02-01,50,\nR1,Ann,2026-02-01,50,\nR1,Bob,2026-02-01,50,",
+    disputes: disputes,
+    returns: "R1,Ann,2026-02-09\nR1,Bob,2026-02-09",
+    refunds: "F1,Bob,2026-02-05,7,R1,\nF2,Ann,2026-02-05,8,R0,\nF1,Ann,2026-02-05,9,R1,",
+  ).in_march()
+}
+
+// The amounts of the invoices that the customer's first credit is tied to.
+fn Ledger.amounts_named(self, customer: Str) -> List<Amount> {
+  account = @accounts[customer]
+  (account.credits[0].targets else []).map(target => account.amounts()[target.invoice])
+}
+
+test "a list may name a refund that its own customer owes, in any place" {
+  anns = owing_refunds("R2,Ann,2026-01-20,30,refund F1;A1")
+  expect anns.amounts_named("Ann") == [9, 100] and anns.warnings.is_empty()
+  expect owing_refunds("R2,Bob,2026-03-01,30,refund F1=7").amounts_named("Bob") == [7]
+}
+
+test "a refund that isn't owed can't be named" {
+  ledger = owing_refunds("R2,Ann,2026-03-01,30,refund F2;refund F1")
+  expect ledger.amounts_named("Ann") == [9]
+  expect ledger.warnings
+    == ["receipt R2 names refund F2, but Ann has no such invoice by 2026-03-31"]
+}
+
+test "a customer's own real invoice is meant before a refund, and both are owed" {
+  (invoices, meant, balance) = each(
+    ("refund F1,Ann,2026-03-31,100,N30", 100, 37),
+    ("refund F1,Ann,2026-04-01,100,N30", 9, -63),
+    ("refund F1,Bob,2026-03-31,100,N30", 9, -63),
+  )
+  ledger = owing_refunds("R2,Ann,2026-03-01,30,refund F1;A9", invoices)
+  expect ledger.amounts_named("Ann").map(amount => amount.units) == [meant * 100]
+  expect ledger.accounts["Ann"].balance().units == balance * 100
+}
+
+test "a refund can't be disputed" {
+  ledger = owing_refunds("", disputes: "refund F1,2026-03-01,,")
+  expect ledger.accounts.all((_, account) => account.invoices.all(debt => debt.disputes.is_empty()))
+  expect ledger.warnings
+    == ["a dispute names refund F1, but there is no such invoice by 2026-03-31"]
+}
+
+test "money that has all gone back gives no warning, and the rest warn in the files' order" {
+  ledger = books(
+    receipts: "R1,Ann,2026-02-01,5,W\nR2,Ann,2026-02-01,5,X",
+    credit_notes: "C1,Ann,2026-02-01,5,Y\nC2,Ann,2026-02-01,5,Z",
+    disputes: "V,2026-02-01,,",
+    returns: "R1,Ann,2026-02-09",
+    refunds: "F1,Ann,2026-02-05,5,,C1\nF2,Ann,2026-02-05,4.99,,C2",
+  ).in_march()
+  expect ledger.warnings.map(warning => warning.cut(',').0)
+    == ["receipt R2 names X", "credit note C2 names Z", "a dispute names V"]
+}

@@ -60,10 +60,13 @@ pub type Ledger {
   pub readonly day: Day,
   pub readonly accounts: Map<Text, Account> = Map(),
   pub readonly warnings: List<Text> = [],
-  pub readonly returns: Map<(Text, Text), Return> = Map(),        // by customer and receipt
-  pub readonly refunds: Map<(Text, Text), Refund> = Map(),        // by customer and number
-  places: Map<Text, Place> = Map(),                               // by invoice number
+  pub readonly returns: Map<(Text, Text), Return> = Map(),  // by customer and receipt
+  pub readonly refunds: Map<(Text, Text), Refund> = Map(),  // by customer and number
+  places: Map<Text, Place> = Map(),  // by invoice number
   credit_positions: Map<(CreditKind, Text, Text), Size> = Map(),  // by kind, customer and number
+  refund_positions: Map<(Text, Text), Size> = Map(),  // by customer and number, as in "refund F1"
+  // credits with a name that wasn't found, and may be a refund's
+  unmatched: List<CreditEntry> = [],
   total: Amount = 0,
 }
   // Nothing dated after the report date gets in.
@@ -74,6 +77,12 @@ pub type Ledger {
     @accounts.get(place.customer) is some(account)
       and place.position < account.invoices.size
       and account.invoices[place.position].id == id
+  }
+
+  claim every key, position in @refund_positions {
+    @accounts.get(key.0) is some(account)
+      and position < account.invoices.size
+      and account.invoices[position].id == key.1
   }
 
   // No receipt or credit note is counted twice.
@@ -157,21 +166,8 @@ pub fn Ledger.add_credit(edit self, entry: CreditEntry) {
   if @credit_positions.has(key) { fail Refusal.duplicate }
   count(edit @total, entry.amount)
 
-  // An invoice with a later date has to look just like one that doesn't exist, so neither is an
-  // error.
-  var targets = List<Target>()
-  for reference in entry.references {
-    invariant every target in targets { is_named_by(entry, target, @invoices_of(entry.customer)) }
-
-    if @places.get(reference.invoice) is some(place) and place.customer == entry.customer {
-      targets.push(Target { invoice: place.position, limit: reference.amount else entry.amount })
-    } else {
-      @warnings.push(
-        "{entry.kind.title} {entry.id} names {reference.invoice}, but {entry.customer} has no such "
-          + "invoice by {Date.from_day_number(@day)}"
-      )
-    }
-  }
+  targets = @targets_of(entry)
+  if targets.size < entry.references.size { @unmatched.push(entry) }
 
   edit account =
     @accounts.get_or_insert_by(entry.customer, () => Account { customer: entry.customer })
@@ -183,6 +179,26 @@ pub fn Ledger.add_credit(edit self, entry: CreditEntry) {
     amount: entry.amount,
     targets: if entry.references.is_empty() { none } else { targets },
   })
+}
+
+fn Ledger.targets_of(self, entry: CreditEntry) -> List<Target> {
+  claim every target in result { is_named_by(entry, target, @invoices_of(entry.customer)) }
+
+  var targets = List<Target>()
+  for reference in entry.references {
+    invariant every target in targets { is_named_by(entry, target, @invoices_of(entry.customer)) }
+
+    position = @find_invoice(entry.customer, reference.invoice) else continue
+    targets.push(Target { invoice: position, limit: reference.amount else entry.amount })
+  }
+
+  targets
+}
+
+// Returns its position in the customer's invoices. A real one comes before a refund that's owed.
+fn Ledger.find_invoice(self, customer: Text, id: Text) -> Size? {
+  if @places.get(id) is some(place) and place.customer == customer { return place.position }
+  @refund_positions.get((customer, id))
 }
 
 // The receipt counts as never received.
@@ -222,7 +238,9 @@ pub fn Ledger.add_refund(edit self, refund: Refund) {
   if refund.kind is :receipt and @returns.get((refund.customer, refund.source)) is some(returned) {
     refundable = returned.amount - account.credits[position].refunded
     if refund.amount > refundable { fail Refusal.over_refunded }
-    account.invoices.push(refund.as_invoice())
+    invoice = refund.as_invoice()
+    @refund_positions[(refund.customer, invoice.id)] = account.invoices.size
+    account.invoices.push(invoice)
   } else {
     if refund.amount > account.credits[position].amount { fail Refusal.over_refunded }
     account.credits[position].take_back(refund.amount)
@@ -237,6 +255,34 @@ fn Ledger.find_credit(self, kind: CreditKind, customer: Text, id: Text, latest: 
   position = @credit_positions.get((kind, customer, id)) else fail Refusal.no_such_credit
   if @accounts[customer].credits[position].date > latest { fail Refusal.no_such_credit }
   position
+}
+
+// Call this after the refunds, to tie credits to those that they name, and warn of any other name
+// that wasn't found. An invoice with a later date has to look just like one that doesn't exist, so
+// neither is an error.
+pub fn Ledger.match_names(edit self) {
+  claim @day == old @day
+
+  for entry in replace(edit @unmatched, []) { @match_again(entry) }
+}
+
+fn Ledger.match_again(edit self, entry: CreditEntry) {
+  claim @day == old @day
+
+  position = @credit_positions[(entry.kind, entry.customer, entry.id)]
+  has_gone_back = @accounts[entry.customer].credits[position].targets is none
+  if has_gone_back { return }
+
+  targets = @targets_of(entry)
+  @accounts[entry.customer].credits[position].targets = targets
+  for reference in entry.references {
+    if @find_invoice(entry.customer, reference.invoice) is none {
+      @warnings.push(
+        "{entry.kind.title} {entry.id} names {reference.invoice}, but {entry.customer} has no such "
+          + "invoice by {Date.from_day_number(@day)}"
+      )
+    }
+  }
 }
 
 pub fn Ledger.add_dispute(edit self, entry: DisputeEntry) {

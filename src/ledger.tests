@@ -16,6 +16,7 @@ test "a receipt is tied to the invoices that it names" {
   var ledger = two_customers()
   ledger.add_credit(receipt("Ann", [Reference { invoice: "A2", amount: 20 }]))
   ledger.add_credit(receipt("Bob", []))
+  ledger.match_names()
   expect ledger.accounts["Ann"].credits[0].targets == [Target { invoice: 1, limit: 20 }]
   expect ledger.accounts["Bob"].credits[0].targets is none
   expect ledger.accounts["Ann"].balance() == 150
@@ -26,6 +27,7 @@ test "a receipt can't pay another customer's invoice, or one that isn't there" {
   name = each("B1", "A9")
   var ledger = two_customers()
   ledger.add_credit(receipt("Ann", [Reference { invoice: name, amount: none }]))
+  ledger.match_names()
   expect ledger.accounts["Ann"].credits[0].targets is some([])
   expect ledger.warnings == ["receipt R1 names {name}, but Ann has no such invoice by 2026-03-31"]
 }
