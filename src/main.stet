@@ -62,14 +62,15 @@ fn make_report(options: Options) -> Text {
 // Only the ledger goes in, so what's proved of it holds for the report.
 fn render(ledger: Ledger, options: Options) -> Text uses nothing {
   day = ledger.day
+  returns = ledger.returns.values()
   if options.customer is some(name) {
     account = ledger.accounts.get(name)
       else fail NoSuchCustomer { name, date: Date.from_day_number(day) }
-    return report.statement(standing.assess(account, day))
+    return report.statement(standing.assess(account, day), returns, ledger.refunds.values())
   }
 
   standings = standing.open_accounts(ledger)
-  if options.csv { report.as_csv(standings) } else { report.as_text(standings, day) }
+  if options.csv { report.as_csv(standings) } else { report.as_text(standings, returns, day) }
 }
 
 fn stop(exit_code: u8, message: Str) -> u8 {

@@ -641,3 +641,144 @@ test "a mistake in refunds.csv stops the report" with scenarios {
     }
   })
 }
+
+test "the returns of the last 90 days follow the chase list, even if paid up since" with scenarios {
+  scenarios.run(main, autostart: false, () => {
+    invoices = [
+      "A1,Ann,2026-02-19,5000.00,NET30", "B1,Bob,2026-05-01,6000.00,NET30",
+      "C1,Cy,2026-02-20,400.00,NET30", "C2,Cy,2026-02-21,250.00,NET30",
+    ]
+    receipts = [
+      "R1,Ann,2026-06-20,5000.00,A1", "R1,Cy,2026-03-22,400.00,C1", "R2,Cy,2026-03-23,250.00,C2",
+      "R3,Cy,2026-04-06,650.00,C1;C2",
+    ]
+    write_returns(["R1,Cy,2026-03-30", "R2,Cy,2026-03-31", "R1,Ann,2026-06-26"])
+    expect report_on(invoices, receipts, notes: [], options: "") == """
+      Aged debts at 2026-06-29, by days overdue
+
+      Customer  Current      1-30  31-60  61-90   Over 90  Unapplied    Balance  Disputed
+      Ann             -         -      -      -  5,000.00          -   5,000.00         -
+      Bob             -  6,000.00      -      -         -          -   6,000.00         -
+      Total           -  6,000.00      -      -  5,000.00          -  11,000.00         -
+
+      Chase list
+
+      #  Customer  To chase  Slippage   Priority
+      1  Ann       5,000.00         -  10,000.00
+      2  Bob       6,000.00         -   6,000.00
+
+      Returned in the last 90 days
+
+      Customer  Receipt  Received    Returned      Amount
+      Ann       R1       2026-06-20  2026-06-26  5,000.00
+      Cy        R2       2026-03-23  2026-03-31    250.00
+
+      """
+    expect run_command("books --as-of 2026-06-25").stdout == """
+      Aged debts at 2026-06-25, by days overdue
+
+      Customer  Current      1-30  31-60  61-90  Over 90  Unapplied   Balance  Disputed
+      Bob             -  6,000.00      -      -        -          -  6,000.00         -
+      Total           -  6,000.00      -      -        -          -  6,000.00         -
+
+      Chase list
+
+      #  Customer  To chase  Slippage  Priority
+      1  Bob       6,000.00         -  6,000.00
+
+      Returned in the last 90 days
+
+      Customer  Receipt  Received    Returned    Amount
+      Cy        R2       2026-03-23  2026-03-31  250.00
+      Cy        R1       2026-03-22  2026-03-30  400.00
+
+      """
+  })
+}
+
+test "a statement lists the customer's returns and refunds, however old" with scenarios {
+  scenarios.run(main, autostart: false, () => {
+    invoices = ["A1,Ann,2026-01-05,1000.00,NET30", "A2,Ann,2026-04-20,600.00,NET30"]
+    receipts = [
+      "R1,Ann,2026-02-04,1300.00,A1",
+      "R2,Ann,2026-05-05,100.00,refund F1",
+      "R3,Ann,2026-06-01,850.00,",
+    ]
+    (notes, disputes) = (["N1,Ann,2026-05-01,80.00,A2"], ["A1,2026-02-20,,200.00"])
+    write_returns(["R1,Ann,2026-02-16"])
+    write_refunds(["F1,Ann,2026-02-09,300.00,R1,", "F2,Ann,2026-05-11,30.00,,N1"])
+    expect report_on(invoices, receipts, notes, disputes, options: "--customer Ann") == """
+      Aged debts at 2026-06-29, by days overdue
+
+      Customer  Current  1-30   31-60  61-90  Over 90  Unapplied  Balance  Disputed
+      Ann             -     -  550.00      -   350.00          -   900.00    200.00
+
+      Unpaid installments
+
+      Invoice    Date        Due          Overdue    Amount    Owed  Disputed
+      A1         2026-01-05  2026-02-04  145 days  1,000.00  200.00    200.00
+      refund F1  2026-02-09  2026-02-09  140 days    300.00  150.00         -
+      A2         2026-04-20  2026-05-20   40 days    600.00  550.00         -
+
+      Returned receipts
+
+      Receipt  Received    Returned      Amount
+      R1       2026-02-04  2026-02-16  1,300.00
+
+      Refunds
+
+      Refund  Date        From            Amount
+      F2      2026-05-11  credit note N1   30.00
+      F1      2026-02-09  receipt R1      300.00
+
+      To chase: 700.00
+
+      """
+  })
+}
+
+test "returns and refunds of one day go by customer, and then by number as text" with scenarios {
+  scenarios.run(main, autostart: false, () => {
+    receipts = ["R1,Bob,2026-06-01,1,", "R9,Ann,2026-06-02,2,", "R10,Ann,2026-06-03,3,"]
+    write_returns(["R1,Bob,2026-06-29", "R9,Ann,2026-06-29", "R10,Ann,2026-06-29"])
+    write_refunds(["F9,Ann,2026-06-29,1,R9,", "F1,Bob,2026-06-29,1,R1,", "F10,Ann,2026-06-29,2,,N"])
+    expect report_on([], receipts, notes: ["N,Ann,2026-06-01,9,"], options: "").ends_with("""
+      Nobody needs chasing.
+
+      Returned in the last 90 days
+
+      Customer  Receipt  Received    Returned    Amount
+      Ann       R10      2026-06-03  2026-06-29    3.00
+      Ann       R9       2026-06-02  2026-06-29    2.00
+      Bob       R1       2026-06-01  2026-06-29    1.00
+
+      """)
+    expect run_command("books --as-of 2026-06-29 --customer Ann").stdout.ends_with("""
+      money that names no invoice    6.00
+
+      Returned receipts
+
+      Receipt  Received    Returned    Amount
+      R10      2026-06-03  2026-06-29    3.00
+      R9       2026-06-02  2026-06-29    2.00
+
+      Refunds
+
+      Refund  Date        From           Amount
+      F10     2026-06-29  credit note N    2.00
+      F9      2026-06-29  receipt R9       1.00
+
+      To chase: 0.00
+
+      """)
+  })
+}
+
+test "a customer whose only receipt was returned has a statement, but no line" with scenarios {
+  scenarios.run(main, autostart: false, () => {
+    write_returns(["R1,Ann,2026-02-01"])
+    expect not report_on([], ["R1,Ann,2026-01-20,5,"], notes: [], options: "").contains("Ann")
+    expect run_command("books --as-of 2026-06-29 --customer Ann").stdout
+      .contains("R1       2026-01-20  2026-02-01    5.00")
+  })
+}

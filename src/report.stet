@@ -4,11 +4,14 @@ import time { Date }
 import unicode { Align }
 import ./aging { Aging, Band }
 import ./chase { Entry }
+import ./ledger { Refund, Return }
 import ./money { Money }
 import ./standing { Standing }
 import ./terms { Day }
 
 part proofs/report
+
+const recent_return_days = 90
 
 // A column of money in the aged table.
 type Column = band(Band) | unapplied | balance | disputed
@@ -54,8 +57,29 @@ fn Column.total(self, standings: [Standing]) -> Money {
   standings.sum(standing => @value(standing))
 }
 
-pub fn as_text(standings: [Standing], day: Day) -> Text {
-  "{title(day)}{aged_table(standings)}\nChase list\n\n{chase_table(standings)}"
+pub fn as_text(standings: [Standing], returns: [Return], day: Day) -> Text {
+  "{title(day)}{aged_table(standings)}\nChase list\n\n{chase_table(standings)}" + section(
+    "Returned in the last {recent_return_days} days",
+    recent_return_rows(returns, day),
+    text_columns: 4,
+  )
+}
+
+fn recent_return_rows(returns: [Return], day: Day) -> List<List<Text>> {
+  var rows: List<List<Text>> = [["Customer", "Receipt", "Received", "Returned", "Amount"]]
+  for returned in latest_first(returns.filter(each => day - each.date <= recent_return_days)) {
+    rows.push([returned.customer] + return_row(returned))
+  }
+
+  rows
+}
+
+fn latest_first(returns: [Return]) -> List<Return> {
+  returns.sorted_by(each => (-each.date, each.customer[..], each.receipt[..]))
+}
+
+fn return_row(returned: Return) -> List<Text> {
+  [returned.receipt, date(returned.received), date(returned.date), figure(returned.amount)]
 }
 
 fn chase_table(standings: [Standing]) -> Text {
@@ -160,13 +184,16 @@ fn csv_row(standing: Standing, place: Int?) -> List<Text> {
   ]
 }
 
-// One customer's line of the aged table, and the items behind it.
-pub fn statement(standing: Standing) -> Text {
+// One customer's line of the aged table, and the items behind it. `returns` and `refunds` may be
+// anyone's.
+pub fn statement(standing: Standing, returns: [Return], refunds: [Refund]) -> Text {
   aging = standing.aging
   var text = title(aging.day)
   text += lay_out([heading_row(), customer_row(standing)], text_columns: 1)
   text += section("Unpaid installments", debt_rows(aging), text_columns: 3)
   text += section("Unapplied credit", credit_rows(aging), text_columns: 1)
+  text += section("Returned receipts", return_rows(returns, standing.customer), text_columns: 3)
+  text += section("Refunds", refund_rows(refunds, standing.customer), text_columns: 3)
   text + "\nTo chase: {standing.to_chase.text().with_commas()}\n"
 }
 
@@ -196,6 +223,22 @@ fn credit_rows(aging: Aging) -> List<List<Text>> {
 
   if aging.on_account > 0 {
     rows.push(["money that names no invoice", figure(aging.on_account)])
+  }
+
+  rows
+}
+
+fn return_rows(returns: [Return], customer: Str) -> List<List<Text>> {
+  var rows: List<List<Text>> = [["Receipt", "Received", "Returned", "Amount"]]
+  rows + latest_first(returns.filter(each => each.customer == customer)).map(return_row)
+}
+
+fn refund_rows(refunds: [Refund], customer: Str) -> List<List<Text>> {
+  var rows: List<List<Text>> = [["Refund", "Date", "From", "Amount"]]
+  own = refunds.filter(refund => refund.customer == customer)
+  for refund in own.sorted_by(each => (-each.date, each.id[..])) {
+    source = "{refund.kind.title} {refund.source}"
+    rows.push([refund.id, date(refund.date), source, figure(refund.amount)])
   }
 
   rows

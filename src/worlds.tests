@@ -192,11 +192,12 @@ pub fn World.output(self) -> Output {
 
   ledger = files.ledger_on(date_of(@report_day).day_number())
   standings = standing.open_accounts(ledger)
+  (returns, refunds) = (ledger.returns.values(), ledger.refunds.values())
   rows = csv.rows(report.as_csv(standings), ',')
   Output {
-    text: report.as_text(standings, ledger.day),
+    text: report.as_text(standings, returns, ledger.day),
     rows: rows[1..],
-    statements: standings.map(report.statement),
+    statements: standings.map(each => report.statement(each, returns, refunds)),
     warnings: ledger.warnings,
   }
 }
