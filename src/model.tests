@@ -128,9 +128,36 @@ fn slippage(world: World, cents: [Cent], payments: [Payment]) -> Int {
   max(cent_days_late(world, cents, payments, second, excuse: true) - usual, 0) / recent.size
 }
 
+// The books that the returns and refunds so far leave us with. A refund that's owed has a space
+// after its number, which no dispute and no real invoice can have.
+fn as_it_counts(world: World) -> World {
+  returned = world.bounces.filter(each => each.day <= world.report_day).map(each => each.receipt)
+  paybacks = world.paybacks.filter(each => each.day <= world.report_day)
+  sales = world.sales.filter(sale => sale.day <= world.report_day)
+  owed = paybacks.filter(each => returned.has(each.source)).map(each => Sale {
+    id: "refund {each.id} ",
+    customer: each.customer,
+    day: each.day,
+    cents: each.cents,
+    terms: :now,
+  })
+
+  var payments = world.payments.filter(payment => not returned.has(payment.id))
+  for edit payment in payments {
+    payment.cents -= paybacks.filter(each => each.source == payment.id).sum(each => each.cents)
+    own = sales.filter(sale => sale.customer == payment.customer)
+    for edit name in payment.names {
+      if not own.any(sale => sale.id == name) { name += " " }
+    }
+  }
+
+  World { report_day: world.report_day, sales: sales + owed, payments, queries: world.queries }
+}
+
 data Line { cells: List<Text>, priority: Int, owed: List<Cent> }
 
-fn line_for(world: World, customer: Str) -> Line? {
+fn line_for(entered: World, customer: Str) -> Line? {
+  world = as_it_counts(entered)
   sales = world.sales.filter(sale => sale.customer == customer and sale.day <= world.report_day)
   payments =
     world.payments.filter(paid => paid.customer == customer and paid.day <= world.report_day)
@@ -146,7 +173,8 @@ fn line_for(world: World, customer: Str) -> Line? {
   for payment in in_order {
     var left = payment.cents
     for name in payment.names {
-      left -= pay(edit cents, payment.each else left, cent => cent.invoice == name, payment.is_note)
+      most = min(payment.each else left, left)
+      left -= pay(edit cents, most, cent => cent.invoice == name, payment.is_note)
     }
 
     if payment.names.is_empty() { unnamed += left } else { unapplied += left }
@@ -161,7 +189,9 @@ fn line_for(world: World, customer: Str) -> Line? {
   cents = marked(world, cents, world.report_day)
   unnamed -= pay(edit cents, unnamed, cent => not cent.is_disputed)
   unapplied += unnamed - pay(edit cents, unnamed, _ => true)
-  owed = cents.filter(cent => not cent.is_paid)
+  owed = cents
+    .filter(cent => not cent.is_paid)
+    .map(cent => Cent { ..cent, invoice: cent.invoice.trim() })
   if owed.is_empty() and unapplied == 0 { return none }
 
   to_chase =
@@ -195,12 +225,12 @@ test "the report matches a model that follows every cent" (seed: u64) {
 // The cents that a statement lists as unpaid, in its order.
 fn cents_in(statement: Str, report_day: Int) -> List<Cent> {
   var cents = List<Cent>()
-  for line in statement.lines() {
+  for line in statement.replace("refund F", "refund_F").lines() {
     [invoice, issued, due, .., owed, disputed] = line.words().list() else continue
     if time.Date.read(due) is none { continue }
     for n in 0..cents_shown(owed) {
       cents.push(Cent {
-        invoice,
+        invoice: invoice.replace("_", " "),
         issued: day_of(issued),
         due: day_of(due),
         is_disputed: n < cents_shown(disputed),

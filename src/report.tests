@@ -6,6 +6,9 @@ fn Output.row_of(self, customer: Str) -> List<Text>? {
   @rows.first_where(row => row[0] == customer)
 }
 
+// The aged table and the chase list.
+fn Output.figures(self) -> Str { @text.cut_text("\nReturned in the last 90 days\n").0 }
+
 fn amount_in(cell: Str) -> Money { Money.read(cell) else panic("the column holds money") }
 
 fn Output.balance_of(self, customer: Str) -> Money {
@@ -33,8 +36,17 @@ test "the printed bands, less unapplied credit, equal the balance" (seed: u64) {
     sales = world.sales.filter(sale => sale.customer == customer and sale.day <= world.report_day)
     payments =
       world.payments.filter(paid => paid.customer == customer and paid.day <= world.report_day)
+    returned = payments.filter(paid => {
+      world.bounces.any(bounce => bounce.receipt == paid.id and bounce.day <= world.report_day)
+    })
+
+    refunds =
+      world.paybacks.filter(back => back.customer == customer and back.day <= world.report_day)
     expect output.balance_of(customer).units
-      == sales.sum(sale => sale.cents) - payments.sum(paid => paid.cents)
+      == sales.sum(sale => sale.cents)
+        - payments.sum(paid => paid.cents)
+        + returned.sum(paid => paid.cents)
+        + refunds.sum(back => back.cents)
   }
 }
 
@@ -45,7 +57,7 @@ fn dashed(cell: Str) -> Text {
 test "the tables have the CSV report's figures, in the same columns" (seed: u64) {
   var rng = random.new(seed)
   output = any_world(edit rng).output()
-  lines = output.text.lines().map(line => line.words().list().join(" "))
+  lines = output.figures().lines().map(line => line.words().list().join(" "))
   aged = output.rows.map(row => row[..9].map(dashed).join(" "))
   expect lines[3..3 + aged.size] == aged
 
@@ -84,6 +96,8 @@ test "deleting everything after the report date changes nothing" (seed: u64) {
       ..query,
       closed: if query.closed is some(day) and day <= world.report_day { day } else { none },
     }),
+    bounces: world.bounces.filter(bounce => bounce.day <= world.report_day),
+    paybacks: world.paybacks.filter(payback => payback.day <= world.report_day),
   }
 
   expect known.output() == world.output()
@@ -296,5 +310,52 @@ test "the order of the rows doesn't matter" (seed: u64) {
   rng.shuffle(edit world.sales)
   rng.shuffle(edit world.payments)
   rng.shuffle(edit world.queries)
+  rng.shuffle(edit world.bounces)
+  rng.shuffle(edit world.paybacks)
   expect world.output().text == before.text
+}
+
+test "money that has all gone back leaves no trace in the figures" (seed: u64) {
+  var rng = random.new(seed)
+  var world = any_world(edit rng)
+  (never_entered, report_day) = (world.output(), world.report_day)
+  var payment = worlds.any_payment(edit rng, "new", world.sales, report_day)
+  payment.day = min(payment.day, report_day)
+  world.payments.insert(rng.below(world.payments.size + 1), payment)
+
+  if not payment.is_note and rng.below(2) == 0 {
+    world.bounce(payment, any_day(edit rng, report_day).clamp(payment.day, report_day))
+  } else {
+    var left = payment.cents
+    for n in reverse 0..1 + rng.below(3) {
+      cents = if n == 0 { left } else { rng.below(left + 1) }
+      left -= cents
+      world.pay_back(payment, any_day(edit rng, report_day).clamp(payment.day, report_day), cents)
+    }
+  }
+
+  gone_back = world.output()
+  expect gone_back.figures() == never_entered.figures()
+  expect gone_back.rows == never_entered.rows
+}
+
+test "the report lists each return of the last 90 days, and no other" (seed: u64) {
+  var rng = random.new(seed)
+  world = any_world(edit rng)
+  var expected = List<Text>()
+  for days_ago in 0..=90 {
+    day = world.report_day - days_ago
+    for paid in world.payments.sorted_by(each => (each.customer[..], each.id[..])) {
+      if not world.bounces.any(bounce => bounce.receipt == paid.id and bounce.day == day) {
+        continue
+      }
+
+      dates = "{worlds.date_of(paid.day)} {worlds.date_of(day)}"
+      expected.push("{paid.customer} {paid.id} {dates} {dashed(worlds.in_cents(paid.cents))}")
+    }
+  }
+
+  output = world.output()
+  lines = output.text[output.figures().size..].lines().map(line => line.words().list().join(" "))
+  expect if expected.is_empty() { lines.is_empty() } else { lines[4..] == expected }
 }

@@ -64,11 +64,25 @@ pub data Payment {
 
 pub data Query { invoice: Text, opened: Int, closed: Int?, cents: Int? }
 
+pub data Bounce { receipt: Text, customer: Text, day: Int }
+
+// A refund from the payment called `source`.
+pub data Payback {
+  id: Text,
+  customer: Text,
+  day: Int,
+  cents: Int,
+  source: Text,
+  is_from_note: Bool,
+}
+
 pub data World {
   report_day: Int,
   sales: List<Sale> = [],
   payments: List<Payment> = [],
   queries: List<Query> = [],
+  bounces: List<Bounce> = [],
+  paybacks: List<Payback> = [],
 }
 
 pub fn pick<T: Copy>(edit rng: Rng, choices: [T]) -> T { choices[rng.below(choices.size)] }
@@ -102,7 +116,7 @@ pub fn any_sale(edit rng: Rng, id: Str, report_day: Int) -> Sale {
 }
 
 // Most names are the customer's own invoices. The rest may be another's, or nobody's.
-fn any_payment(edit rng: Rng, id: Str, sales: [Sale], report_day: Int) -> Payment {
+pub fn any_payment(edit rng: Rng, id: Str, sales: [Sale], report_day: Int) -> Payment {
   customer = pick(edit rng, customers)
   own = sales.filter(sale => sale.customer == customer)
   var names = List<Text>()
@@ -147,7 +161,51 @@ pub fn any_world(edit rng: Rng) -> World {
     world.queries.push(any_query(edit rng, world.sales, report_day))
   }
 
+  if rng.below(3) > 0 { world.send_money_back(edit rng) }
   world
+}
+
+// Some receipts are returned, some payments are refunded in part or in full, and some are both.
+fn World.send_money_back(edit self, edit rng: Rng) {
+  for payment in copy @payments {
+    if not payment.is_note and rng.below(4) == 0 {
+      @bounce(payment, max(any_day(edit rng, @report_day), payment.day))
+    }
+
+    var left = payment.cents
+    while rng.below(3) == 0 {
+      cents = if rng.below(4) == 0 { left } else { rng.below(left + 1) }
+      left -= cents
+      @pay_back(payment, max(any_day(edit rng, @report_day), payment.day), cents)
+    }
+  }
+
+  // Payments, a real invoice and a dispute may all use a refund's number, whether it's owed or not.
+  for edit payment in @payments {
+    if rng.below(4) > 0 { continue }
+    payment.names.insert(rng.below(payment.names.size + 1), "refund F{rng.below(3)}")
+    if payment.each is not none { payment.each = payment.cents / payment.names.size }
+  }
+
+  if rng.below(2) == 0 { @sales.push(any_sale(edit rng, "refund F0", @report_day)) }
+  @queries.push(Query { ..any_query(edit rng, [], @report_day), invoice: "refund F{rng.below(2)}" })
+}
+
+pub fn World.bounce(edit self, receipt: Payment, day: Int) {
+  @bounces.push(Bounce { receipt: receipt.id, customer: receipt.customer, day })
+}
+
+// Each customer's refunds are numbered from F0.
+pub fn World.pay_back(edit self, payment: Payment, day: Int, cents: Int) {
+  id = "F{@paybacks.count(other => other.customer == payment.customer)}"
+  @paybacks.push(Payback {
+    id,
+    customer: payment.customer,
+    day,
+    cents,
+    source: payment.id,
+    is_from_note: payment.is_note,
+  })
 }
 
 pub fn date_of(day: Int) -> Date {
@@ -176,6 +234,13 @@ fn Query.row(self) -> Text {
   "{@invoice},{date_of(@opened)},{closed},{@cents.map(cents => in_cents(cents)) else ""}"
 }
 
+fn Bounce.row(self) -> Text { "{@receipt},{@customer},{date_of(@day)}" }
+
+fn Payback.row(self) -> Text {
+  source = if @is_from_note { ",{@source}" } else { "{@source}," }
+  "{@id},{@customer},{date_of(@day)},{in_cents(@cents)},{source}"
+}
+
 // What the program makes of a world. `rows` are those of the CSV report, without the headings.
 pub data Output { text: Text, rows: List<List<Text>>, statements: List<Text>, warnings: List<Text> }
 
@@ -188,6 +253,11 @@ pub fn World.output(self) -> Output {
     receipts: sheet_of("receipt,customer,date,amount,invoices", receipts),
     credit_notes: sheet_of("credit_note,customer,date,amount,invoices", notes),
     disputes: sheet_of("invoice,opened,closed,amount", @queries.map(query => query.row())),
+    returns: sheet_of("receipt,customer,date", @bounces.map(bounce => bounce.row())),
+    refunds: sheet_of(
+      "refund,customer,date,amount,receipt,credit_note",
+      @paybacks.map(payback => payback.row()),
+    ),
   }
 
   ledger = files.ledger_on(date_of(@report_day).day_number())
