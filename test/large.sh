@@ -40,6 +40,22 @@ write_books() {
     }'
 }
 
+# Returns every third receipt, refunds part of every other one, and pays those that are both.
+send_money_back() {
+  awk -F, -v balance="$(cat expected)" '
+    NR == 1 {
+      print "receipt,customer,date" > "returns.csv"
+      print "refund,customer,date,amount,receipt,credit_note" > "refunds.csv"
+      printf "" > "repaid"
+      next
+    }
+    NR % 3 == 0 { print $1 "," $2 "," $3 > "returns.csv"; sub(/\./, "", $4); balance += $4 }
+    NR % 2 == 0 { print "F" NR "," $2 "," $3 ",3.00," $1 "," > "refunds.csv"; balance += 300 }
+    NR % 6 == 0 { print "P" NR "," $2 "," $3 ",1.00,refund F" NR > "repaid"; balance -= 100 }
+    END { printf "%.0f\n", balance > "expected" }' receipts.csv
+  cat repaid >> receipts.csv
+}
+
 # Checks that each row reconciles, and that the balances add up to what's expected.
 check_report() {
   "$PROGRAM" . --as-of 2026-12-31 --csv > report
@@ -51,6 +67,16 @@ check_report() {
 for customers in 5000 1; do
   write_books "${INVOICES:-200000}" $customers
   check_report
+
+  send_money_back
+  check_report
+  "$PROGRAM" . --as-of 2026-12-31 > report 2> err
+  [ ! -s err ]
+  recent=$(awk -F, 'NR > 1 && $3 >= "2026-10-02" { n++ } END { print n }' returns.csv)
+  [ "$(grep -c '^C[0-9]*  *R' report)" = "$recent" ]
+  "$PROGRAM" . --as-of 2026-12-31 --customer C0 > report
+  [ "$(grep -c '^F[0-9]' report)" = "$(grep -c ',C0,' refunds.csv)" ]
+  rm returns.csv refunds.csv
 done
 
 # The limit of 100 trillion, 180 days late, which is the most that slippage or old debt adds up.
@@ -69,3 +95,12 @@ echo 'R,Ann,2026-07-01,0.01,' >> receipts.csv
 echo 'C,Ann,2026-07-01,0.01,' >> credit_notes.csv
 if "$PROGRAM" . --as-of 2026-12-31 2> err; then exit 1; fi
 grep -q 'credit_notes.csv, line 2: the amounts add up to more than 100 trillion' err
+
+# A refund is part of a receipt, so it doesn't count toward the limit again, even when it's owed.
+write_books 0 1
+echo 'R,Ann,2026-01-01,100000000000000.00,' >> receipts.csv
+printf 'receipt,customer,date\nR,Ann,2026-07-04\n' > returns.csv
+echo 'refund,customer,date,amount,receipt,credit_note
+F,Ann,2026-07-04,99999999999999.99,R,
+G,Ann,2026-10-02,0.01,R,' > refunds.csv
+"$PROGRAM" . --as-of 2026-12-31 | grep -q '100,000,000,000,000.00         -  200,000,000,000,000.00'
