@@ -2,8 +2,10 @@
 // since the other records refer to them, and then receipts and credit notes, returns and refunds.
 import time { Date }
 import ./account { Account, Credit, CreditKind, Dispute, Invoice, Target }
-import ./money { Amount }
+import ./money { Amount, Money }
 import ./terms { Day, Installment }
+
+part proofs/ledger
 
 // This keeps every sum within 64 bits, even when it's multiplied by a number of days.
 const max_total: Amount = 100_000_000_000_000
@@ -96,6 +98,10 @@ pub type Ledger {
       and position < account.credits.size
       and account.credits[position].kind == key.0
       and account.credits[position].id == key.2
+  }
+
+  claim every entry in @unmatched {
+    @credit_positions.has((entry.kind, entry.customer, entry.id))
   }
 
 pub spec fn Ledger.invoices_of(self, customer: Str) -> [Invoice] {
@@ -207,6 +213,24 @@ pub fn Ledger.add_return(edit self, entry: ReturnEntry) {
   proved require entry.date <= @day
   claim @day == old @day
 
+  spec found = (old self).credit_called(:receipt, entry.customer, entry.receipt)
+  claim succeeds
+    == (found is some(receipt)
+      and receipt.date <= entry.date
+      and not (old self).is_returned(:receipt, entry.customer, entry.receipt))
+
+  // Nothing is left of it, and the balance goes up by all of it.
+  claim if succeeds and found is some(receipt) {
+    @credit_called(:receipt, entry.customer, entry.receipt) is some(now)
+      and now.is_nothing()
+      and @balance_of(entry.customer) == (old self).balance_of(entry.customer) + receipt.amount
+      and @is_returned(:receipt, entry.customer, entry.receipt)
+      and @returns[(entry.customer, entry.receipt)].amount == receipt.amount
+  }
+
+  claim every other: Text { @invoices_of(other) == (old self).invoices_of(other) }
+  claim @keeps_other_credits(old self, :receipt, entry.customer, entry.receipt)
+
   position = @find_credit(:receipt, entry.customer, entry.receipt, entry.date)
   key = (entry.customer, entry.receipt)
   if @returns.has(key) { fail Refusal.returned_twice }
@@ -228,6 +252,36 @@ pub fn Ledger.add_return(edit self, entry: ReturnEntry) {
 pub fn Ledger.add_refund(edit self, refund: Refund) {
   proved require refund.date <= @day
   claim @day == old @day
+
+  spec found = (old self).credit_called(refund.kind, refund.customer, refund.source)
+  spec is_owed = (old self).is_returned(refund.kind, refund.customer, refund.source)
+  claim succeeds
+    == (found is some(credit)
+      and credit.date <= refund.date
+      and refund.amount <= (old self).refundable(refund.customer, credit)
+      and not (old @refunds).has((refund.customer, refund.id)))
+
+  claim if succeeds {
+    @balance_of(refund.customer) == (old self).balance_of(refund.customer) + refund.amount
+  }
+
+  // It comes off its credit or is owed, and never both.
+  claim if succeeds and found is some(credit) {
+    @credit_called(refund.kind, refund.customer, refund.source) is some(now)
+      and is_refunded(credit, now, refund.amount, is_owed)
+  }
+
+  claim every other: Text {
+    if succeeds and is_owed and other == refund.customer {
+      @invoices_of(other).last() is some(invoice)
+        and @invoices_of(other) == (old self).invoices_of(other) + [invoice]
+        and is_debt_for(invoice, refund)
+    } else {
+      @invoices_of(other) == (old self).invoices_of(other)
+    }
+  }
+
+  claim @keeps_other_credits(old self, refund.kind, refund.customer, refund.source)
 
   key = (refund.customer, refund.id)
   if @refunds.has(key) { fail Refusal.duplicate }
@@ -262,12 +316,26 @@ fn Ledger.find_credit(self, kind: CreditKind, customer: Text, id: Text, latest: 
 // neither is an error.
 pub fn Ledger.match_names(edit self) {
   claim @day == old @day
+  claim @differs_only_in_targets(old self)
 
-  for entry in replace(edit @unmatched, []) { @match_again(entry) }
+  for entry in replace(edit @unmatched, []) {
+    invariant @differs_only_in_targets(old self)
+
+    @match_again(entry)
+  }
 }
 
 fn Ledger.match_again(edit self, entry: CreditEntry) {
+  proved require @credit_positions.has((entry.kind, entry.customer, entry.id))
   claim @day == old @day
+  claim @differs_only_in_targets(old self)
+  claim @keeps_other_credits(old self, entry.kind, entry.customer, entry.id)
+
+  // It can still only pay the invoices that it names.
+  claim if @credit_called(entry.kind, entry.customer, entry.id) is some(credit)
+      and credit.targets is some(targets) {
+    every target in targets { is_named_by(entry, target, @invoices_of(entry.customer)) }
+  }
 
   position = @credit_positions[(entry.kind, entry.customer, entry.id)]
   has_gone_back = @accounts[entry.customer].credits[position].targets is none

@@ -16,6 +16,9 @@ pub spec fn Invoice.has_nothing_after(self, day: Day) -> Bool {
     and every dispute in @disputes { dispute.opened <= day and (dispute.closed else day) <= day }
 }
 
+// What's left of a receipt or a note that has all gone back.
+pub spec fn Credit.is_nothing(self) -> Bool { @amount == 0 and @targets is none }
+
 pub spec fn Account.has_unique_credits(self) -> Bool { are_unique(@credits) }
 
 pub spec fn are_unique(credits: [Credit]) -> Bool {

@@ -19,8 +19,9 @@ fn entered(ledger: Ledger, journal: Journal, row: Row, stages: Terms) -> Ledger?
   next
 }
 
-fn matched(ledger: Ledger) -> Ledger {
-  claim result.day == ledger.day
+// It's optional only so that a proof can use it without showing that it returns.
+fn matched(ledger: Ledger) -> Ledger? {
+  claim if result is some(next) { next.day == ledger.day }
 
   var next = copy ledger
   next.match_names()
@@ -57,7 +58,7 @@ spec fn after_books(books: Books, stages: Terms, start: Ledger) -> Ledger? {
   credited = try after_sheet(received, :credits(:credit_note), books.credit_notes, stages)
   returned = try after_sheet(credited, :returns, books.returns, stages)
   refunded = try after_sheet(returned, :refunds, books.refunds, stages)
-  after_sheet(matched(refunded), :disputes, books.disputes, stages)
+  after_sheet(try matched(refunded), :disputes, books.disputes, stages)
 }
 
 spec fn is_open_on(row: Row, day: Day) -> Bool {
@@ -131,7 +132,8 @@ proof fn books_give_the_same(a: Books, b: Books, stages: Terms, start: Ledger) {
   returned = after_sheet(credited, :returns, a.returns, stages) else return
   sheets_give_the_same(returned, :refunds, a.refunds, b.refunds, stages)
   refunded = after_sheet(returned, :refunds, a.refunds, stages) else return
-  sheets_give_the_same(matched(refunded), :disputes, a.disputes, b.disputes, stages)
+  named = matched(refunded) else return
+  sheets_give_the_same(named, :disputes, a.disputes, b.disputes, stages)
 }
 
 proof fn sheets_give_the_same(ledger: Ledger, journal: Journal, a: Sheet, b: Sheet, stages: Terms) {
