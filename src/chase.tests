@@ -79,7 +79,7 @@ test "of two who are billed alike, one who stopped paying a month sooner is ahea
     .starts_with("Bob")
 }
 
-// The next three show that the proofs' conditions describe the books that they're meant to.
+// The next four show that the proofs' conditions describe the books that they're meant to.
 test "books with a cancelled invoice meet the conditions of its proof" {
   (a, b) = (invoice("A", 0, [(30, 100)]), invoice("B", 0, [(60, 100)]))
   x = with_dispute(invoice("X", 0, [(10, 40), (100, 40)]), 80)
@@ -132,4 +132,18 @@ test "books with a disputed installment meet the conditions of its proof" {
   claim leaves_out(disputed, unbilled, part) and is_first_unpaid(part, disputed, aged)
   expect standing.assess(disputed, 180).slippage == 0  // The dispute makes the past look slow.
   expect standing.assess(unbilled, 180).slippage == 90
+}
+
+test "books with a receipt that has gone back meet the conditions of its proof" {
+  never_entered = Account {
+    customer: "Ann",
+    invoices: [invoice("A", 0, [(150, 100)])],
+    credits: [named(1, 30, 0)],
+  }
+
+  var account = copy never_entered
+  account.credits.push(named(2, 70, 0))
+  account.credits[1].take_back(70)
+  claim account.has_unique_credits() and differ_in_what_went_back(account, never_entered)
+  expect listed([account]) == "Ann 70.00"
 }
