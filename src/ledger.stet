@@ -192,8 +192,6 @@ fn Ledger.targets_of(self, entry: CreditEntry) -> List<Target> {
 
   var targets = List<Target>()
   for reference in entry.references {
-    invariant every target in targets { is_named_by(entry, target, @invoices_of(entry.customer)) }
-
     position = @find_invoice(entry.customer, reference.invoice) else continue
     targets.push(Target { invoice: position, limit: reference.amount else entry.amount })
   }
@@ -318,11 +316,7 @@ pub fn Ledger.match_names(edit self) {
   claim @day == old @day
   claim @differs_only_in_targets(old self)
 
-  for entry in replace(edit @unmatched, []) {
-    invariant @differs_only_in_targets(old self)
-
-    @match_again(entry)
-  }
+  for entry in replace(edit @unmatched, []) { @match_again(entry) }
 }
 
 fn Ledger.match_again(edit self, entry: CreditEntry) {

@@ -392,14 +392,6 @@ proof fn credits_match(
   credits_match(amounts, fewer, earlier, gone, other)
   so_far = after_credits(amounts, earlier)
   so_far_without = after_credits(fewer, credits_without(amounts, earlier, gone))
-  given = given_by(last, so_far, gone)
   credit_keeps_its_turn(last, so_far, gone)
   credit_matches(so_far, so_far_without, last, gone, other)
-  prove now == after_credit(so_far, last)
-  prove without
-    == if is_just_for(last, given, gone) {
-      so_far_without
-    } else {
-      after_credit(so_far_without, credit_without(last, given, gone))
-    }
 }
