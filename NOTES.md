@@ -2,7 +2,7 @@
 
 ## Open questions about the spec
 
-- After a refund, a receipt's list may give more in amounts than the receipt has left, as `A=300.00;B=500.00` does once 150.00 is refunded. Is it then a receipt that can choose between invoices, which is applied last? We assume not, and it keeps its turn. Otherwise a later credit note could get in ahead of it, and refunding money that was spare would reopen an invoice.
+- Should a customer go first if only a disputed amount puts them over their limit? The ticket on limits goes by the balance, which includes it, but SPEC.md and rule 3 say that a disputed amount never raises a customer's place. We keep rule 3. With a limit of 1,000.00 and a balance of 1,500.00, of which 900.00 is disputed, the customer shows 500.00 under "Over limit", but is placed by priority among those who aren't over. So someone whose orders are held may not be at the top.
 
 ## Rules that must always hold
 
@@ -16,13 +16,15 @@
 8. A customer who pays their debts in turn, each no later than the one before, has no slippage.
 9. A priority is never less than the amount to chase, and never more than double it.
 10. Money that went back leaves no trace in the figures. A receipt that's returned and not refunded, or a receipt or note that's refunded in full and not returned, leaves the aged table and the chase list exactly as if it had never been entered.
+11. A credit limit changes only the order of the chase list and the "Over limit" column. It changes no other figure, and puts nobody on the list or off it.
+12. Books without limits give exactly the answers that they gave before there were limits.
 
 ## Other rules
 
 - The report is as at the end of its date. Records of that day count, a debt that's due that day is current, and a dispute that's closed that day is over.
 - A row that's dated later is skipped whatever else it holds, so long as it's valid CSV, has a cell for each heading and its date can be read.
 - Headings may be in any order and either case, and a column that's read can't be there twice. Blank rows are skipped.
-- Terms have no date, so editing them changes past reports. Give new terms a new name.
+- Terms have no date, so editing them changes past reports. Give new terms a new name. Editing a limit changes past reports too.
 - Adding months to a date stops at the end of a shorter month, so a month after January 31 is February 28.
 - When installments don't divide evenly, the odd cents go to those that were rounded down most, and on a tie to the earlier row of terms.csv.
 - Money that names an invoice pays its earliest installments. A dispute holds the earliest of what's left, and never more than that. Several disputes on one invoice add up.
@@ -38,12 +40,16 @@
 - A file that's a link to somewhere outside the folder is refused.
 - Negative amounts are refused.
 - A return or a refund is refused unless its customer has that receipt or credit note, dated on or before it. So are a second return of one receipt, a customer's second refund with one number, a refund that names both a receipt and a note or neither, and the refund that takes a receipt's or a note's refunds over its amount, in the file's order.
-- A refund never changes when its receipt or credit note is applied. Each invoice on the list gets the least of what's left, the amount named and what it owes, so a refund comes out of spare money first, and then off the end of the list.
+- A refund never changes when its receipt or credit note is applied, even if the amounts on its list then come to more than is left. Each invoice on the list gets the least of what's left, the amount named and what it owes, so a refund comes out of spare money first, and then off the end of the list.
 - `refund F1` is a debt only once its receipt has been returned. Until then, naming it is like naming an unknown invoice. A dispute on it is always ignored, with the warning for an unknown invoice.
 - If a customer has both a real invoice and a refund called `refund F1`, both are owed. The real invoice is the one that's named, from its own date on.
 - A receipt or a note that has all gone back gives no warning about the invoices that it names.
 - Refunds don't count toward the limit of 100 trillion, and a receipt that's returned still does.
 - In the tables of returns and refunds, the latest is first, and ties go by customer and then number, as text.
+- A customer is over their limit when their balance is more than it. They go first on the chase list only if their balance less what's disputed is more than it too.
+- A row of limits.csv for a customer with no records changes no figure and gives no warning. It's still refused if it has a mistake or is a repeat, and it's enough to add the "Over limit" column.
+- A mistake in limits.csv stops `--customer` too, as one in any other file does.
+- Credit limits don't count toward the limit of 100 trillion.
 - Customers, invoices and terms are matched exactly, apart from spaces around them. A misspelled customer shows as a line of its own.
 - A customer who owes nothing and has no credit is left out. The aged table is in order of name, and so are ties on the chase list.
 - Slippage treats the account as a running total, so a receipt covers the oldest debt whichever invoices it named. It's in whole days, and is 0 unless something fell due in both periods.
