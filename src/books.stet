@@ -3,6 +3,7 @@
 import time { Date }
 import ./account { CreditKind, Invoice }
 import ./ledger { CreditEntry, DisputeEntry, Ledger, Reference, Refund, Refusal, ReturnEntry }
+import ./limits { Limits }
 import ./money { Amount }
 import ./sheet { Problem, Reader, Row, Sheet }
 import ./terms { Day, Rule, Stage }
@@ -17,6 +18,8 @@ pub const no_refunds = Sheet {
   text: "refund,customer,date,amount,receipt,credit_note",
 }
 
+pub const no_limits = Sheet { name: "limits.csv", text: "customer,limit" }
+
 pub data Books {
   terms: Sheet,
   invoices: Sheet,
@@ -25,6 +28,7 @@ pub data Books {
   disputes: Sheet,
   returns: Sheet = no_returns,
   refunds: Sheet = no_refunds,
+  limits: Sheet = no_limits,
 }
 
 // The payment terms, by name.
@@ -87,6 +91,24 @@ fn read_stage(row: Row) -> (Text, Stage) {
   }
 
   (name, stage)
+}
+
+pub fn Books.credit_limits(self) -> Limits {
+  var limits = Limits(), reader = @limits.open(["customer", "limit"])
+  while reader.next() {
+    add_limit(edit limits, reader.row()) catch problem { fail reader.mistake(problem) }
+  }
+
+  limits
+}
+
+fn add_limit(edit limits: Limits, row: Row) {
+  customer = row.name("customer")
+  if limits.has(customer) {
+    fail Problem { text: "this customer already has a limit on an earlier line" }
+  }
+
+  limits[customer] = row.amount("limit")
 }
 
 fn read_journal(edit ledger: Ledger, journal: Journal, sheet: Sheet, stages: Terms) {

@@ -12,6 +12,7 @@ fn books(
   disputes: Str = "",
   returns: Str = "",
   refunds: Str = "",
+  limits: Str = "",
 ) -> Books {
   Books {
     terms: Sheet { name: "t", text: "terms,rule,months,days,share\n{terms}" },
@@ -27,13 +28,14 @@ fn books(
       name: "f",
       text: "refund,customer,date,amount,receipt,credit_note\n{refunds}",
     },
+    limits: Sheet { name: "l", text: "customer,limit\n{limits}" },
   }
 }
 
 fn Books.in_march(self) -> Ledger { @ledger_on(day("2026-03-31")) }
 
 fn Books.mistake(self) -> Text {
-  _ = @in_march() catch e { return "{e.file}:{e.line}: {e.problem}" }
+  _ = (@in_march(), @credit_limits()) catch e { return "{e.file}:{e.line}: {e.problem}" }
   "none"
 }
 
@@ -323,4 +325,24 @@ test "money that has all gone back gives no warning, and the rest warn in the fi
   ).in_march()
   expect ledger.warnings.map(warning => warning.cut(',').0)
     == ["receipt R2 names X", "credit note C2 names Z", "a dispute names V"]
+}
+
+test "limits are read as the other files are, and 0.00 is a limit" {
+  text = "\u{feff}Note, LIMIT ,Customer\r\nx, 5.5 , Ann \r\n,,\r\n,0.00,\"Bob, Inc.\"\r\n"
+  limits = Books { ..books(), limits: Sheet { name: "l", text } }.credit_limits()
+  expect limits.keys() == ["Ann", "Bob, Inc."]
+  expect limits["Ann"] == 5.50 and limits["Bob, Inc."] == 0
+}
+
+test "a limit that's blank, negative or not an amount is refused" {
+  cell = each("", "-5.00", "none", "1.500")
+  expect books(limits: "Bob,5\nAnn,{cell}").mistake()
+    == "l:3: limit should be an amount such as 1250.00, but is \"{cell}\""
+}
+
+test "a limit needs a customer, who can't have two, even with no records" {
+  expect books(limits: " ,5").mistake() == "l:2: customer is blank"
+  customer = each("Ann", "Zed")
+  expect books(limits: "{customer},0\nBob,5\n {customer} ,0").mistake()
+    == "l:4: this customer already has a limit on an earlier line"
 }

@@ -6,6 +6,7 @@ import ./account {
 import ./aging { Aging, Band, disputed_on, overdue_on }
 import ./habits { Near, disputes_the_rest, is_eased }
 import ./history { Bill, History, credited_by, paid_by }
+import ./limits { Limits, exact_excess, excess }
 import ./money { Amount, Money }
 import ./remittance {
   Applied, after_credit, after_credits, after_target, after_targets, billed_by, in_order_of_use,
@@ -38,31 +39,42 @@ pub fn priority(standing: Standing) -> Money {
   to_chase + min(for_slippage + standing.old_debt * 2, to_chase)
 }
 
-pub data Entry { customer: Text, to_chase: Amount, slippage: Size, priority: Money }
+pub data Entry {
+  customer: Text,
+  to_chase: Amount,
+  slippage: Size,
+  priority: Money,
+  over_limit: Amount,
+}
 
 // The highest priority comes first, and ties go by name.
-pub fn chase_list(standings: [Standing]) -> List<Entry> {
-  claim is_permutation(result, standings.map(entry_for).filter(entry => entry.to_chase > 0))
+pub fn chase_list(standings: [Standing], limits: Limits) -> List<Entry> {
+  claim is_permutation(
+    result,
+    standings.map(each => entry_for(each, limits)).filter(entry => entry.to_chase > 0),
+  )
   claim every later in 0..result.size {
     every earlier in 0..later { not is_ahead(result[later], result[earlier]) }
   }
 
-  var entries = standings.map(entry_for).filter(entry => entry.to_chase > 0)
+  var entries = standings.map(each => entry_for(each, limits)).filter(entry => entry.to_chase > 0)
   entries.sort_by(entry => (-entry.priority, entry.customer[..]))
   entries
 }
 
-fn entry_for(standing: Standing) -> Entry {
+fn entry_for(standing: Standing, limits: Limits) -> Entry {
   claim result.customer == standing.customer
     and result.to_chase == standing.to_chase
     and result.slippage == standing.slippage
     and result.priority == exact_priority(standing)
+    and result.over_limit == exact_excess(standing, limits)
 
   Entry {
     customer: standing.customer,
     to_chase: standing.to_chase,
     slippage: standing.slippage,
     priority: priority(standing),
+    over_limit: excess(standing, limits),
   }
 }
 
@@ -82,7 +94,13 @@ proof fn no_worse_ranks_no_higher(a: Standing, b: Standing) {
 
 // Whatever disputes are added to an account, its balance stays the same, everyone who was ahead of
 // it on the chase list stays ahead, and if it wasn't on the list it stays off.
-pub proof fn disputes_never_raise_a_place(before: Account, after: Account, day: Day, other: Entry) {
+pub proof fn disputes_never_raise_a_place(
+  before: Account,
+  after: Account,
+  day: Day,
+  limits: Limits,
+  other: Entry,
+) {
   require before.customer == after.customer, before.credits == after.credits
   require adds_disputes(before.invoices, after.invoices)
   claim if assess(before, day) returns was and assess(after, day) returns now {
@@ -90,7 +108,7 @@ pub proof fn disputes_never_raise_a_place(before: Account, after: Account, day: 
   }
 
   claim if assess(before, day) returns was and assess(after, day) returns now {
-    if entry_for(was) returns old_entry and entry_for(now) returns new_entry {
+    if entry_for(was, limits) returns old_entry and entry_for(now, limits) returns new_entry {
       not is_ahead(other, old_entry) or is_ahead(other, new_entry)
     }
   }

@@ -6,8 +6,8 @@ fn owing(customer: Str, amount: Amount, due: Int = 150) -> Account {
   Account { customer, invoices: [invoice("A", 0, [(due, amount)])] }
 }
 
-fn listed(accounts: [Account]) -> Text {
-  entries = chase_list(accounts.map(account => standing.assess(account, 180)))
+fn listed(accounts: [Account], limits: Limits = Limits()) -> Text {
+  entries = chase_list(accounts.map(account => standing.assess(account, 180)), limits)
   entries.map(entry => "{entry.customer} {entry.priority}").join(", ")
 }
 

@@ -8,12 +8,13 @@ import time { Date }
 import zone
 import ./books { Books }
 import ./ledger { Ledger }
+import ./limits { Limits }
 import ./report
 import ./sheet { Mistake, Sheet }
 import ./standing
 
 // Shows what each customer owed on a date, how late it was, and whom to chase.
-// The folder may also have returns.csv and refunds.csv.
+// The folder may also have returns.csv, refunds.csv and limits.csv.
 data Options {
   folder: cli.File,  // has terms, invoices, receipts, credit_notes and disputes, as .csv files
   as_of: Date?,      // the report date, as in 2026-06-29 (default: today)
@@ -36,6 +37,7 @@ fn read_books(folder: Path) -> Books {
     disputes: read_sheet(folder, "disputes.csv"),
     returns: read_optional_sheet(folder, books.no_returns),
     refunds: read_optional_sheet(folder, books.no_refunds),
+    limits: read_optional_sheet(folder, books.no_limits),
   }
 }
 
@@ -51,16 +53,18 @@ fn today() -> Date { zone.local(system.time_zone()).to_local(Clock.now()).date }
 
 fn make_report(options: Options) -> Text {
   date = options.as_of else today()
-  ledger = read_books(options.folder.path()).ledger_on(date.day_number())
+  files = read_books(options.folder.path())
+  ledger = files.ledger_on(date.day_number())
+  limits = files.credit_limits()
   for warning in ledger.warnings {
     Log.line("aged-debts: warning: {system.unquoted_line(warning)}")
   }
 
-  render(ledger, options)
+  render(ledger, limits, options)
 }
 
-// Only the ledger goes in, so what's proved of it holds for the report.
-fn render(ledger: Ledger, options: Options) -> Text uses nothing {
+// The dated records go in only through the ledger, so what's proved of it holds for the report.
+fn render(ledger: Ledger, limits: Limits, options: Options) -> Text uses nothing {
   day = ledger.day
   returns = ledger.returns.values()
   if options.customer is some(name) {
@@ -70,7 +74,8 @@ fn render(ledger: Ledger, options: Options) -> Text uses nothing {
   }
 
   standings = standing.open_accounts(ledger)
-  if options.csv { report.as_csv(standings) } else { report.as_text(standings, returns, day) }
+  if options.csv { return report.as_csv(standings, limits) }
+  report.as_text(standings, limits, returns, day)
 }
 
 fn stop(exit_code: u8, message: Str) -> u8 {

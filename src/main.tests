@@ -1,4 +1,5 @@
 // These tests run the real main on a simulated machine.
+import csv
 import server/scenarios { CommandResult, run_command, start_command, write_file }
 import ./helpers
 
@@ -780,5 +781,73 @@ test "a customer whose only receipt was returned has a statement, but no line" w
     expect not report_on([], ["R1,Ann,2026-01-20,5,"], notes: [], options: "").contains("Ann")
     expect run_command("books --as-of 2026-06-29 --customer Ann").stdout
       .contains("R1       2026-01-20  2026-02-01    5.00")
+  })
+}
+
+fn write_limits(rows: [Str]) { write_sheet("limits", "customer,limit", rows) }
+
+// The text from the chase list's headings on.
+fn chase_list_in(report: Str) -> Str {
+  report.cut_text("Chase list\n\n").1 else panic("every report has a chase list")
+}
+
+// Birch Cafe has the least overdue, and the largest balance.
+const three_debtors: List<Str> = [
+  "1,Alder Stores,2026-05-10,2000.00,NET30",
+  "2,Birch Cafe,2026-05-10,600.00,NET30",
+  "3,Birch Cafe,2026-06-20,1900.00,NET30",
+  "4,Cedar Hotel,2026-05-10,1000.00,NET30",
+]
+
+test "any row in limits.csv adds the column, even one for a customer with no records"
+    with scenarios {
+  scenarios.run(main, autostart: false, () => {
+    write_limits(["Fir Lodge,100.00"])
+    expect chase_list_in(report_on(three_debtors, [], notes: [], options: "")) == """
+      #  Customer      To chase  Slippage  Priority  Over limit
+      1  Alder Stores  2,000.00         -  2,000.00           -
+      2  Cedar Hotel   1,000.00         -  1,000.00           -
+      3  Birch Cafe      600.00         -    600.00           -
+
+      """
+  })
+}
+
+test "a limits.csv that has only its headings is like none" with scenarios {
+  scenarios.run(main, autostart: false, () => {
+    options = each("", "--csv")
+    absent = report_on(three_debtors, [], notes: [], options: options)
+    write_limits([])
+    expect report_on(three_debtors, [], notes: [], options: options) == absent
+    expect not absent.contains("Over limit")
+  })
+}
+
+test "the excess is the balance less the limit, however large the limit is" with scenarios {
+  with_example(() => {
+    write_limits(["Alder Stores,1000.00", "Birch Cafe,1350.00", "Elm Deli,92233720368547758.07"])
+    expect run_command("books --as-of 2026-06-29").stdout
+      .contains("1  Alder Stores  1,400.00         -  2,800.00    1,600.00\n")
+    rows = csv.rows(run_command("books --as-of 2026-06-29 --csv").stdout, ',')
+    expect rows.map(row => row[13]) == ["Over limit", "1600.00", "0.00", "0.00", "0.00", "0.00"]
+  })
+}
+
+test "a limit doesn't change a statement" with scenarios {
+  with_example(() => {
+    before = run_command("books --as-of 2026-06-29 --customer 'Birch Cafe'")
+    write_limits(["Birch Cafe,0.00"])
+    expect run_command("books --as-of 2026-06-29 --customer 'Birch Cafe'") == before
+  })
+}
+
+test "a mistake in limits.csv stops the report" with scenarios {
+  with_example(() => {
+    write_limits(["Alder Stores,5000.00", "Birch Cafe,2000.00", "Alder Stores,6000.00"])
+    options = each("", "--csv", "--customer 'Cedar Hotel'")
+    expect run_command("books --as-of 2026-06-29 {options}") == CommandResult {
+      exit_code: 1,
+      stderr: "aged-debts: limits.csv, line 4: this customer already has a limit on an earlier line\n",
+    }
   })
 }

@@ -5,6 +5,7 @@ import unicode { Align }
 import ./aging { Aging, Band }
 import ./chase { Entry }
 import ./ledger { Refund, Return }
+import ./limits { Limits, exact_excess, excess }
 import ./money { Money }
 import ./standing { Standing }
 import ./terms { Day }
@@ -57,8 +58,8 @@ fn Column.total(self, standings: [Standing]) -> Money {
   standings.sum(standing => @value(standing))
 }
 
-pub fn as_text(standings: [Standing], returns: [Return], day: Day) -> Text {
-  "{title(day)}{aged_table(standings)}\nChase list\n\n{chase_table(standings)}" + section(
+pub fn as_text(standings: [Standing], limits: Limits, returns: [Return], day: Day) -> Text {
+  "{title(day)}{aged_table(standings)}\nChase list\n\n{chase_table(standings, limits)}" + section(
     "Returned in the last {recent_return_days} days",
     recent_return_rows(returns, day),
     text_columns: 4,
@@ -82,26 +83,40 @@ fn return_row(returned: Return) -> List<Text> {
   [returned.receipt, date(returned.received), date(returned.date), figure(returned.amount)]
 }
 
-fn chase_table(standings: [Standing]) -> Text {
-  entries = chase.chase_list(standings)
+fn chase_table(standings: [Standing], limits: Limits) -> Text {
+  entries = chase.chase_list(standings, limits)
   if entries.is_empty() { return "Nobody needs chasing.\n" }
-  lay_out(chase_rows(entries), text_columns: 2)
+  lay_out(chase_rows(entries, limits), text_columns: 2)
 }
 
-fn chase_rows(entries: [Entry]) -> List<List<Text>> {
+fn chase_rows(entries: [Entry], limits: Limits) -> List<List<Text>> {
   claim result.size == entries.size + 1
-  claim result[0] == ["#", "Customer", "To chase", "Slippage", "Priority"]
-  claim every at, entry in entries { is_chase_row(result[at + 1], entry, at + 1) }
+  claim result[0] == ["#", "Customer", "To chase", "Slippage", "Priority"] + limit_heading(limits)
+  claim every at, entry in entries { is_chase_row(result[at + 1], entry, at + 1, limits) }
 
-  var rows: List<List<Text>> = [["#", "Customer", "To chase", "Slippage", "Priority"]]
-  for at, entry in entries { rows.push(chase_row(entry, at + 1)) }
+  headings: List<Text> = ["#", "Customer", "To chase", "Slippage", "Priority"]
+  var rows: List<List<Text>> = [with_limit_cell(headings, "Over limit", limits)]
+  for at, entry in entries { rows.push(chase_row(entry, at + 1, limits)) }
   rows
 }
 
-fn chase_row(entry: Entry, place: Int) -> List<Text> {
-  claim is_chase_row(result, entry, place)
+fn chase_row(entry: Entry, place: Int, limits: Limits) -> List<Text> {
+  claim is_chase_row(result, entry, place, limits)
 
-  ["{place}", entry.customer, figure(entry.to_chase), days(entry.slippage), figure(entry.priority)]
+  row: List<Text> = [
+    "{place}",
+    entry.customer,
+    figure(entry.to_chase),
+    days(entry.slippage),
+    figure(entry.priority),
+  ]
+  with_limit_cell(row, figure(entry.over_limit), limits)
+}
+
+// Books that have no limits have no "Over limit" column.
+fn with_limit_cell(take row: List<Text>, take cell: Text, limits: Limits) -> List<Text> {
+  if not limits.is_empty() { row.push(cell) }
+  row
 }
 
 fn aged_table(standings: [Standing]) -> Text { lay_out(aged_rows(standings), text_columns: 1) }
@@ -124,10 +139,10 @@ fn total_row(standings: [Standing]) -> List<Text> {
 }
 
 // The aged table and the chase list in one sheet, with a row for each customer.
-pub fn as_csv(standings: [Standing]) -> Text {
-  claim csv.is_written_table(result, csv_rows(standings), ',', true)
+pub fn as_csv(standings: [Standing], limits: Limits) -> Text {
+  claim csv.is_written_table(result, csv_rows(standings, limits), ',', true)
 
-  rows = csv_rows(standings)
+  rows = csv_rows(standings, limits)
   var out = csv.Writer.for_people(',', line_ending: :lf)
   for at, row in rows {
     spec before = out.pending_text()
@@ -138,23 +153,25 @@ pub fn as_csv(standings: [Standing]) -> Text {
   out.take_text()
 }
 
-fn csv_rows(standings: [Standing]) -> List<List<Text>> {
+fn csv_rows(standings: [Standing], limits: Limits) -> List<List<Text>> {
   claim result.size == standings.size + 1
-  claim result[0] == aged_headings() + ["To chase", "Slippage", "Priority", "Place"]
+  claim result[0]
+    == aged_headings() + ["To chase", "Slippage", "Priority", "Place"] + limit_heading(limits)
   claim every at, standing in standings {
-    is_csv_row(result[at + 1], standing, chase.chase_list(standings))
+    is_csv_row(result[at + 1], standing, chase.chase_list(standings, limits), limits)
   }
 
-  claim every row in result { row.size == 13 }
+  claim every row in result { row.size == 13 + limit_heading(limits).size }
 
-  entries = chase.chase_list(standings)
+  entries = chase.chase_list(standings, limits)
   places = places_on(entries)
-  var rows: List<List<Text>> = [heading_row() + ["To chase", "Slippage", "Priority", "Place"]]
+  headings = heading_row() + ["To chase", "Slippage", "Priority", "Place"]
+  var rows: List<List<Text>> = [with_limit_cell(headings, "Over limit", limits)]
   for at, standing in standings {
     invariant rows.size == at + 1
-    invariant every done in 0..at { is_csv_row(rows[done + 1], standings[done], entries) }
+    invariant every done in 0..at { is_csv_row(rows[done + 1], standings[done], entries, limits) }
 
-    row = csv_row(standing, places.get(standing.customer))
+    row = csv_row(standing, places.get(standing.customer), limits)
     rows.push(row)
   }
 
@@ -172,16 +189,18 @@ fn places_on(entries: [Entry]) -> Map<Text, Int> {
   places
 }
 
-fn csv_row(standing: Standing, place: Int?) -> List<Text> {
-  claim has_csv_figures(result, standing)
+fn csv_row(standing: Standing, place: Int?, limits: Limits) -> List<Text> {
+  claim has_csv_figures(result, standing, limits)
   claim result[12] == if place is some(number) { signed_decimal(number) } else { "" }
 
-  labeled(standing.customer, column => "{column.value(standing)}") + [
+  row = labeled(standing.customer, column => "{column.value(standing)}") + [
     "{standing.to_chase}",
     "{standing.slippage}",
     "{chase.priority(standing)}",
     if place is some(number) { "{number}" } else { "" },
   ]
+
+  with_limit_cell(row, "{excess(standing, limits)}", limits)
 }
 
 // One customer's line of the aged table, and the items behind it. `returns` and `refunds` may be

@@ -261,11 +261,12 @@ pub fn World.output(self) -> Output {
   }
 
   ledger = files.ledger_on(date_of(@report_day).day_number())
+  limits = files.credit_limits()
   standings = standing.open_accounts(ledger)
   (returns, refunds) = (ledger.returns.values(), ledger.refunds.values())
-  rows = csv.rows(report.as_csv(standings), ',')
+  rows = csv.rows(report.as_csv(standings, limits), ',')
   Output {
-    text: report.as_text(standings, returns, ledger.day),
+    text: report.as_text(standings, limits, returns, ledger.day),
     rows: rows[1..],
     statements: standings.map(each => report.statement(each, returns, refunds)),
     warnings: ledger.warnings,

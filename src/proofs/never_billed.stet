@@ -40,6 +40,7 @@ pub proof fn disputed_ranks_as_never_billed(
   unbilled: Account,
   part: Omission,
   day: Day,
+  limits: Limits,
   other: Entry,
 ) {
   require leaves_out(disputed, unbilled, part)
@@ -52,7 +53,7 @@ pub proof fn disputed_ranks_as_never_billed(
   claim if assess(disputed, day) returns now
       and assess(unbilled, day) returns without
       and is_first_unpaid(part, disputed, now.aging) {
-    if entry_for(now) returns entry and entry_for(without) returns entry_without {
+    if entry_for(now, limits) returns entry and entry_for(without, limits) returns entry_without {
       not is_ahead(other, entry_without) or is_ahead(other, entry)
     }
   }

@@ -61,13 +61,18 @@ spec fn shows_days(cell: [u8], count: Int) -> Bool {
   cell == decimal_with_commas(count) + if count == 1 { " day" } else { " days" }
 }
 
-spec fn is_chase_row(row: [Text], entry: Entry, place: Int) -> Bool {
-  row.size == 5
+spec fn limit_heading(limits: Limits) -> [Text] {
+  if limits.is_empty() { [] } else { ["Over limit"] }
+}
+
+spec fn is_chase_row(row: [Text], entry: Entry, place: Int, limits: Limits) -> Bool {
+  row.size == 5 + limit_heading(limits).size
     and row[0] == signed_decimal(place)
     and row[1] == entry.customer
     and shows(row[2], entry.to_chase)
     and shows_days(row[3], entry.slippage)
     and shows(row[4], entry.priority)
+    and (limits.is_empty() or shows(row[5], entry.over_limit))
 }
 
 // The customer's place on the chase list, or a blank if they aren't on it.
@@ -81,15 +86,16 @@ spec fn is_place_of(cell: [u8], customer: Str, entries: [Entry]) -> Bool {
   }
 }
 
-spec fn has_csv_figures(row: [Text], standing: Standing) -> Bool {
-  row.size == 13
+spec fn has_csv_figures(row: [Text], standing: Standing, limits: Limits) -> Bool {
+  row.size == 13 + limit_heading(limits).size
     and row[0] == standing.customer
     and (every at in 1..9 { spells(row[at], figure_under(at, standing)) })
     and spells(row[9], standing.to_chase)
     and row[10] == signed_decimal(standing.slippage)
     and spells(row[11], chase.exact_priority(standing))
+    and (limits.is_empty() or spells(row[13], exact_excess(standing, limits)))
 }
 
-spec fn is_csv_row(row: [Text], standing: Standing, entries: [Entry]) -> Bool {
-  has_csv_figures(row, standing) and is_place_of(row[12], standing.customer, entries)
+spec fn is_csv_row(row: [Text], standing: Standing, entries: [Entry], limits: Limits) -> Bool {
+  has_csv_figures(row, standing, limits) and is_place_of(row[12], standing.customer, entries)
 }

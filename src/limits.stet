@@ -1,0 +1,20 @@
+// Credit limits, and who is over theirs. They're kept out of the ledger and the standings, so they
+// can't change any figure there.
+import ./money { Amount, Money }
+import ./standing { Standing }
+
+// By customer. Anyone who isn't in it has no limit.
+pub type Limits = Map<Text, Amount>
+
+pub spec fn exact_excess(standing: Standing, limits: Limits) -> Money {
+  limit = limits.get(standing.customer) else return 0
+  max(standing.balance - limit, 0)
+}
+
+// How far the balance is over the customer's limit, or 0 if it isn't.
+pub fn excess(standing: Standing, limits: Limits) -> Amount {
+  claim result == exact_excess(standing, limits)
+
+  limit = limits.get(standing.customer) else return 0
+  if standing.balance > limit { standing.balance - limit } else { 0 }
+}
