@@ -6,7 +6,7 @@ import ./account {
 import ./aging { Aging, Band, disputed_on, overdue_on }
 import ./habits { Near, disputes_the_rest, is_eased }
 import ./history { Bill, History, credited_by, paid_by }
-import ./limits { Limits, exact_excess, excess }
+import ./limits { Limits, exact_excess, excess, is_over_without_disputes, undisputed_balance }
 import ./money { Amount, Money }
 import ./remittance {
   Applied, after_credit, after_credits, after_target, after_targets, billed_by, in_order_of_use,
@@ -45,9 +45,12 @@ pub data Entry {
   slippage: Size,
   priority: Money,
   over_limit: Amount,
+  goes_first: Bool,
 }
 
-// The highest priority comes first, and ties go by name.
+// Those who are over their limit come first, unless it's only by what's disputed, since a disputed
+// amount never raises a place. Within each group the highest priority is first, and ties go by
+// name.
 pub fn chase_list(standings: [Standing], limits: Limits) -> List<Entry> {
   claim is_permutation(
     result,
@@ -58,7 +61,7 @@ pub fn chase_list(standings: [Standing], limits: Limits) -> List<Entry> {
   }
 
   var entries = standings.map(each => entry_for(each, limits)).filter(entry => entry.to_chase > 0)
-  entries.sort_by(entry => (-entry.priority, entry.customer[..]))
+  entries.sort_by(entry => (not entry.goes_first, -entry.priority, entry.customer[..]))
   entries
 }
 
@@ -68,6 +71,8 @@ fn entry_for(standing: Standing, limits: Limits) -> Entry {
     and result.slippage == standing.slippage
     and result.priority == exact_priority(standing)
     and result.over_limit == exact_excess(standing, limits)
+    and result.goes_first
+      == (limits.get(standing.customer) is some(limit) and undisputed_balance(standing) > limit)
 
   Entry {
     customer: standing.customer,
@@ -75,10 +80,12 @@ fn entry_for(standing: Standing, limits: Limits) -> Entry {
     slippage: standing.slippage,
     priority: priority(standing),
     over_limit: excess(standing, limits),
+    goes_first: is_over_without_disputes(standing, limits),
   }
 }
 
 spec fn is_ahead(a: Entry, b: Entry) -> Bool {
+  if a.goes_first != b.goes_first { return a.goes_first }
   a.priority > b.priority or (a.priority == b.priority and a.customer < b.customer)
 }
 

@@ -18,3 +18,16 @@ pub fn excess(standing: Standing, limits: Limits) -> Amount {
   limit = limits.get(standing.customer) else return 0
   if standing.balance > limit { standing.balance - limit } else { 0 }
 }
+
+pub spec fn undisputed_balance(standing: Standing) -> Money {
+  standing.balance - standing.aging.exact_disputed()
+}
+
+// Whether the customer would still be over their limit if they weren't billed for what's disputed.
+pub fn is_over_without_disputes(standing: Standing, limits: Limits) -> Bool {
+  claim result
+    == (limits.get(standing.customer) is some(limit) and undisputed_balance(standing) > limit)
+
+  limit = limits.get(standing.customer) else return false
+  standing.balance - standing.aging.disputed() > limit
+}
