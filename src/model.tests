@@ -154,7 +154,7 @@ fn as_it_counts(world: World) -> World {
   World { report_day: world.report_day, sales: sales + owed, payments, queries: world.queries }
 }
 
-data Line { cells: List<Text>, priority: Int, owed: List<Cent> }
+data Line { cells: List<Text>, priority: Int, owed: List<Cent>, over_limit: Int, goes_first: Bool }
 
 fn line_for(entered: World, customer: Str) -> Line? {
   world = as_it_counts(entered)
@@ -205,7 +205,14 @@ fn line_for(entered: World, customer: Str) -> Line? {
   }
 
   figures = [unapplied, owed.size - unapplied, owed.count(cent => cent.is_disputed), to_chase]
-  Line { cells: row + figures.map(in_cents) + ["{slip}", in_cents(priority)], priority, owed }
+  limit = entered.limits.first_where(each => each.customer == customer)?.cents
+  Line {
+    cells: row + figures.map(in_cents) + ["{slip}", in_cents(priority)],
+    priority,
+    owed,
+    over_limit: if limit is some(most) { max(owed.size - unapplied - most, 0) } else { 0 },
+    goes_first: limit is some(most) and owed.count(cent => not cent.is_disputed) - unapplied > most,
+  }
 }
 
 test "the report matches a model that follows every cent" (seed: u64) {
@@ -214,9 +221,14 @@ test "the report matches a model that follows every cent" (seed: u64) {
   lines = worlds.customers.filter_map(customer => line_for(world, customer))
   var expected = List<List<Text>>()
   for at, line in lines {
-    ahead = lines.count(other => other.priority > line.priority)
-      + lines[..at].count(other => other.priority == line.priority)
-    expected.push(line.cells + [if line.priority > 0 { "{ahead + 1}" } else { "" }])
+    ahead = lines.count(other => other.priority > 0 and other.goes_first and not line.goes_first)
+      + lines.count(other => other.goes_first == line.goes_first and other.priority > line.priority)
+      + lines[..at].count(
+        other => other.goes_first == line.goes_first and other.priority == line.priority
+      )
+    var row = line.cells + [if line.priority > 0 { "{ahead + 1}" } else { "" }]
+    if not world.limits.is_empty() { row.push(in_cents(line.over_limit)) }
+    expected.push(row)
   }
 
   expect world.output().rows == expected

@@ -71,7 +71,8 @@ test "the tables have the CSV report's figures, in the same columns" (seed: u64)
       else => "{row[10]} days"
     }
 
-    "{row[12]} {row[0]} {row[9]} {slippage} {row[11]}"
+    over_limit = if row.get(13) is some(cell) { " {dashed(cell)}" } else { "" }
+    "{row[12]} {row[0]} {row[9]} {slippage} {row[11]}{over_limit}"
   })
 
   expect lines[8 + aged.size..] == chased
@@ -312,6 +313,7 @@ test "the order of the rows doesn't matter" (seed: u64) {
   rng.shuffle(edit world.queries)
   rng.shuffle(edit world.bounces)
   rng.shuffle(edit world.paybacks)
+  rng.shuffle(edit world.limits)
   expect world.output().text == before.text
 }
 
@@ -358,4 +360,28 @@ test "the report lists each return of the last 90 days, and no other" (seed: u64
   output = world.output()
   lines = output.text[output.figures().size..].lines().map(line => line.words().list().join(" "))
   expect if expected.is_empty() { lines.is_empty() } else { lines[4..] == expected }
+}
+
+test "limits change only the order of the chase list and the last column" (seed: u64) {
+  var rng = random.new(seed)
+  world = World { ..any_world(edit rng), limits: worlds.any_limits(edit rng) }
+  (limited, plain) = (world.output(), World { ..world, limits: [] }.output())
+  expect limited.rows.map(row => (row[..12].join(","), row[12] == ""))
+    == plain.rows.map(row => (row[..12].join(","), row[12] == ""))
+  expect limited.text.cut_text("Chase list").0 == plain.text.cut_text("Chase list").0
+  expect limited.text[limited.figures().size..] == plain.text[plain.figures().size..]
+  expect limited.statements == plain.statements and limited.warnings == plain.warnings
+}
+
+test "a disputed invoice raises nobody's place by taking them over their limit" (seed: u64) {
+  var rng = random.new(seed)
+  var world = World { ..any_world(edit rng), limits: [] }
+  var sale = any_sale(edit rng, "new", world.report_day)
+  sale.day = min(sale.day, world.report_day)
+  at_limit = max(world.output().balance_of(sale.customer).units, 0)
+  world.limits.push(worlds.Limit { customer: sale.customer, cents: at_limit })
+  never_billed = world.output()
+  world.sales.push(sale)
+  world.queries.push(Query { invoice: "new", opened: world.report_day, closed: none, cents: none })
+  expect world.output().place_of(sale.customer) >= never_billed.place_of(sale.customer)
 }

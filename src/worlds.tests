@@ -76,6 +76,8 @@ pub data Payback {
   is_from_note: Bool,
 }
 
+pub data Limit { customer: Text, cents: Int }
+
 pub data World {
   report_day: Int,
   sales: List<Sale> = [],
@@ -83,6 +85,7 @@ pub data World {
   queries: List<Query> = [],
   bounces: List<Bounce> = [],
   paybacks: List<Payback> = [],
+  limits: List<Limit> = [],
 }
 
 pub fn pick<T: Copy>(edit rng: Rng, choices: [T]) -> T { choices[rng.below(choices.size)] }
@@ -162,7 +165,20 @@ pub fn any_world(edit rng: Rng) -> World {
   }
 
   if rng.below(3) > 0 { world.send_money_back(edit rng) }
+  if rng.below(3) > 0 { world.limits = any_limits(edit rng) }
   world
+}
+
+// Many are 0, and Zed never has any records.
+pub fn any_limits(edit rng: Rng) -> List<Limit> {
+  var limits = List<Limit>()
+  for customer in customers + ["Zed"] {
+    if rng.below(4) > 0 {
+      limits.push(Limit { customer, cents: max(rng.below(120) - 20, 0) })
+    }
+  }
+
+  limits
 }
 
 // Some receipts are returned, some payments are refunded in part or in full, and some are both.
@@ -241,6 +257,8 @@ fn Payback.row(self) -> Text {
   "{@id},{@customer},{date_of(@day)},{in_cents(@cents)},{source}"
 }
 
+fn Limit.row(self) -> Text { "{@customer},{in_cents(@cents)}" }
+
 // What the program makes of a world. `rows` are those of the CSV report, without the headings.
 pub data Output { text: Text, rows: List<List<Text>>, statements: List<Text>, warnings: List<Text> }
 
@@ -258,6 +276,7 @@ pub fn World.output(self) -> Output {
       "refund,customer,date,amount,receipt,credit_note",
       @paybacks.map(payback => payback.row()),
     ),
+    limits: sheet_of("customer,limit", @limits.map(limit => limit.row())),
   }
 
   ledger = files.ledger_on(date_of(@report_day).day_number())
