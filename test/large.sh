@@ -64,9 +64,32 @@ check_report() {
     END { printf "%.0f\n", total }' | diff expected -
 }
 
+# Gives each customer in the last report a limit that's a cent under their balance, at it or a cent
+# over it. Then checks the excess, who goes first, and that no other figure has changed.
+check_limits() {
+  tr -d '"' < report | cut -d, -f1-12 > figures
+  tr -d . < figures | awk -F, '
+    NR == 1 { print "customer,limit"; next }
+    { cents = $8 + (NR + 1) % 3 - 1 }
+    cents >= 0 { printf "%s,%.0f.%02d\n", $1, int(cents / 100), cents % 100 }' > limits.csv
+  check_report
+  tr -d '"' < report | cut -d, -f1-12 | diff figures -
+  tr -d '".' < report | awk -F, '
+    NR == 1 { next }
+    { is_over = NR % 3 == 2 && $8 > 0 }
+    $14 + 0 != is_over { print "wrong excess: " $1 }
+    $13 == "" { next }
+    is_over && $9 == 0 { first++; if ($13 > last) last = $13 }
+    END { if (last != first) print "those who are over are not first" }' | diff /dev/null -
+  "$PROGRAM" . --as-of 2026-12-31 > report
+  grep -q 'Priority  *Over limit$' report
+  rm limits.csv
+}
+
 for customers in 5000 1; do
   write_books "${INVOICES:-200000}" $customers
   check_report
+  check_limits
 
   send_money_back
   check_report
