@@ -89,9 +89,12 @@ spec fn is_ahead(a: Entry, b: Entry) -> Bool {
   a.priority > b.priority or (a.priority == b.priority and a.customer < b.customer)
 }
 
-// None of the figures that priority goes by is higher.
+// None of the figures that a place goes by is higher. No limit is below 0.
 spec fn is_no_worse(a: Standing, b: Standing) -> Bool {
-  a.to_chase <= b.to_chase and a.old_debt <= b.old_debt and a.slippage <= b.slippage
+  a.to_chase <= b.to_chase
+    and a.old_debt <= b.old_debt
+    and a.slippage <= b.slippage
+    and undisputed_balance(a) <= max(undisputed_balance(b), 0)
 }
 
 proof fn no_worse_ranks_no_higher(a: Standing, b: Standing) {
@@ -99,8 +102,9 @@ proof fn no_worse_ranks_no_higher(a: Standing, b: Standing) {
   claim exact_priority(a) <= exact_priority(b)
 }
 
-// Whatever disputes are added to an account, its balance stays the same, everyone who was ahead of
-// it on the chase list stays ahead, and if it wasn't on the list it stays off.
+// Whatever the limits, and whatever disputes are added to an account, its balance stays the same,
+// everyone who was ahead of it on the chase list stays ahead, and if it wasn't on the list it stays
+// off.
 pub proof fn disputes_never_raise_a_place(
   before: Account,
   after: Account,

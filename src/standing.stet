@@ -21,6 +21,7 @@ pub fn assess(account: Account, day: Day) -> Standing {
   claim result.customer == account.customer and result.balance == account.exact_balance()
   claim result.to_chase == aging.chase_in(result.aging)
   claim result.old_debt == aging.old_debt_in(result.aging)
+  claim max(result.balance - result.aging.exact_disputed(), 0) == aging.undisputed_in(result.aging)
 
   aged = aging.age(account, day)
   to_chase = aged.to_chase()

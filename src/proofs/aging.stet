@@ -50,6 +50,11 @@ pub spec fn old_debt_in(aging: Aging) -> Money {
   max(overdue_in(aging.debts, aging.day - 90) - aging.exact_unapplied(), 0)
 }
 
+// What's owed and not disputed, whether it's due or not, less unapplied credit.
+pub spec fn undisputed_in(aging: Aging) -> Money {
+  max(overdue_in(aging.debts, never_due) - aging.exact_unapplied(), 0)
+}
+
 proof fn overdue_falls(
   before: [Invoice],
   after: [Invoice],
@@ -67,7 +72,9 @@ proof fn overdue_falls(
 pub proof fn disputes_never_add_to_chase(before: Account, after: Account, day: Day) {
   require adds_disputes(before.invoices, after.invoices), before.credits == after.credits
   claim if age(before, day) returns was and age(after, day) returns now {
-    chase_in(now) <= chase_in(was) and old_debt_in(now) <= old_debt_in(was)
+    chase_in(now) <= chase_in(was)
+      and old_debt_in(now) <= old_debt_in(was)
+      and undisputed_in(now) <= undisputed_in(was)
   }
 
   // Nor do they change where the named money went, which slippage relies on.
@@ -79,6 +86,7 @@ pub proof fn disputes_never_add_to_chase(before: Account, after: Account, day: D
   if age(before, day) returns was {
     overdue_falls(before.invoices, after.invoices, was.unpaid, day, day, before.invoices.size)
     overdue_falls(before.invoices, after.invoices, was.unpaid, day, day - 90, before.invoices.size)
+    overdue_falls(before.invoices, after.invoices, was.unpaid, day, never_due, before.invoices.size)
   }
 }
 

@@ -292,10 +292,14 @@ proof fn no_more_is_chased(
   require aging.is_settled(without, unbilled.invoices, unnamed_in(disputed.credits))
   claim aging.chase_in(now) <= aging.chase_in(without)
   claim aging.old_debt_in(now) <= aging.old_debt_in(without)
+  claim aging.undisputed_in(now) <= aging.undisputed_in(without)
 
   (day, count) = (now.day, disputed.invoices.size)
   no_more_is_overdue(disputed, unbilled, part, now.unpaid, without.unpaid, day, day, count)
   no_more_is_overdue(disputed, unbilled, part, now.unpaid, without.unpaid, day, day - 90, count)
+  no_more_is_overdue(
+    disputed, unbilled, part, now.unpaid, without.unpaid, day, aging.never_due, count,
+  )
 }
 
 proof fn histories_differ_by_the_part(
