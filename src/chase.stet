@@ -15,7 +15,7 @@ import ./remittance {
 import ./standing { Standing, assess }
 import ./terms { Day, Installment }
 
-part proofs/cancelled, proofs/gone_back, proofs/never_billed, proofs/never_sent
+part proofs/cancelled, proofs/gone_back, proofs/limits, proofs/never_billed, proofs/never_sent
 
 // This much slippage doubles a customer's priority, and more adds nothing. So habits can reorder
 // similar debts, but never put a small one above one that's more than twice its size.
