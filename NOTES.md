@@ -46,7 +46,6 @@
 - A receipt or a note that has all gone back gives no warning about the invoices that it names.
 - Refunds don't count toward the limit of 100 trillion, and a receipt that's returned still does.
 - In the tables of returns and refunds, the latest is first, and ties go by customer and then number, as text.
-- A customer is over their limit when their balance is more than it. They go first on the chase list only if their balance less what's disputed is more than it too.
 - A row of limits.csv for a customer with no records changes no figure and gives no warning. It's still refused if it has a mistake or is a repeat, and it's enough to add the "Over limit" column.
 - A mistake in limits.csv stops `--customer` too, as one in any other file does.
 - Credit limits don't count toward the limit of 100 trillion.
