@@ -158,9 +158,10 @@ fn report_on(
   notes: [Str],
   disputes: [Str] = [],
   options: Str = "--csv",
+  more_terms: [Str] = [],
 ) -> Text {
   terms = ["NET30,net,0,30,1", "THIRDS,net,0,30,1", "THIRDS,net,0,60,1", "THIRDS,net,0,90,1"]
-  write_sheet("terms", "terms,rule,months,days,share", terms)
+  write_sheet("terms", "terms,rule,months,days,share", terms + more_terms)
   write_sheet("invoices", "invoice,customer,date,amount,terms", invoices)
   write_sheet("receipts", "receipt,customer,date,amount,invoices", receipts)
   write_sheet("credit_notes", "credit_note,customer,date,amount,invoices", notes)
@@ -987,5 +988,219 @@ test "a disputed amount counts toward the excess, but doesn't put a customer fir
     dispute = each("3,2026-06-21,,499.99", "3,2026-06-21,2026-06-29,500.00")
     expect report_on(three_debtors, [], [], [dispute], "")
       .contains("1  Birch Cafe      600.00         -    600.00      500.00\n")
+  })
+}
+
+test "a receipt for a list that holds back a disputed amount leaves just that owed" with scenarios {
+  scenarios.run(main, autostart: false, () => {
+    invoices = [
+      "A,Ann,2026-02-01,1000.00,NET30",
+      "B,Ann,2026-02-10,500.00,NET30",
+      "C,Bob,2026-05-01,400.00,NET30",
+    ]
+    receipts = ["R1,Ann,2026-03-01,1200.00,A;B"]
+    disputes = ["A,2026-02-05,,300.00"]
+    expect report_on(invoices, receipts, notes: [], disputes: disputes, options: "") == """
+      Aged debts at 2026-06-29, by days overdue
+
+      Customer  Current    1-30  31-60  61-90  Over 90  Unapplied  Balance  Disputed
+      Ann             -       -      -      -   300.00          -   300.00    300.00
+      Bob             -  400.00      -      -        -          -   400.00         -
+      Total           -  400.00      -      -   300.00          -   700.00    300.00
+
+      Chase list
+
+      #  Customer  To chase  Slippage  Priority
+      1  Bob         400.00         -    400.00
+
+      """
+  })
+}
+
+test "installments that are paid on the day by receipts for a list aren't chased" with scenarios {
+  scenarios.run(main, autostart: false, () => {
+    terms = [List.filled_by(12, n => "M12,net,{n + 1},0,1").join("\n")[..]]
+    invoices = [
+      "A,Ann,2025-12-01,12000.00,M12",
+      "B,Ann,2025-12-01,12000.00,M12",
+      "C,Bob,2026-04-01,10000.00,NET30",
+    ]
+    receipts = [
+      "R1,Ann,2026-01-01,2000.00,A;B",
+      "R2,Ann,2026-02-01,2000.00,A;B",
+      "R3,Ann,2026-03-01,2000.00,A;B",
+      "R4,Ann,2026-04-01,2000.00,A;B",
+      "R5,Ann,2026-05-01,2000.00,A;B",
+      "R6,Ann,2026-06-01,2000.00,A;B",
+    ]
+    expect report_on(invoices, receipts, notes: [], options: "", more_terms: terms) == """
+      Aged debts at 2026-06-29, by days overdue
+
+      Customer    Current  1-30      31-60  61-90  Over 90  Unapplied    Balance  Disputed
+      Ann       12,000.00     -          -      -        -          -  12,000.00         -
+      Bob               -     -  10,000.00      -        -          -  10,000.00         -
+      Total     12,000.00     -  10,000.00      -        -          -  22,000.00         -
+
+      Chase list
+
+      #  Customer   To chase  Slippage   Priority
+      1  Bob       10,000.00         -  10,000.00
+
+      """
+  })
+}
+
+test "a list passes over open disputes, unless it's paid in full after refunds" with scenarios {
+  scenarios.run(main, autostart: false, () => {
+    invoices = [
+      "A1,Ann,2026-04-20,1000.00,NET30",
+      "A2,Ann,2026-05-10,500.00,NET30",
+      "B1,Bob,2026-04-20,1000.00,NET30",
+      "B2,Bob,2026-05-10,500.00,NET30",
+      "C1,Cy,2026-04-20,1000.00,NET30",
+      "C2,Cy,2026-05-10,500.00,NET30",
+      "D1,Di,2026-04-20,1000.00,NET30",
+      "D2,Di,2026-05-10,500.00,NET30",
+      "E1,Ed,2026-04-20,1000.00,NET30",
+      "E2,Ed,2026-05-10,500.00,NET30",
+    ]
+    receipts = [
+      "R1,Ann,2026-05-20,1500.00,A1;A2",
+      "R1,Bob,2026-05-20,1300.00,B1;B2",
+      "R1,Cy,2026-05-20,1300.00,C1;C2",
+      "R1,Di,2026-05-20,1500.00,D1;D2",
+      "R1,Ed,2026-05-20,1200.00,E1;E2",
+    ]
+    disputes = [
+      "A1,2026-05-05,,300.00",
+      "B1,2026-05-05,,300.00",
+      "C1,2026-05-05,2026-06-29,300.00",
+      "D1,2026-05-05,,300.00",
+      "E1,2026-06-10,,300.00",
+    ]
+    write_refunds(["F1,Di,2026-06-01,300.00,R1,"])
+    expect report_on(invoices, receipts, notes: [], disputes: disputes, options: "") == """
+      Aged debts at 2026-06-29, by days overdue
+
+      Customer  Current    1-30   31-60  61-90  Over 90  Unapplied   Balance  Disputed
+      Bob             -       -  300.00      -        -     100.00    200.00    300.00
+      Cy              -  200.00       -      -        -          -    200.00         -
+      Di              -       -  300.00      -        -          -    300.00    300.00
+      Ed              -       -  300.00      -        -          -    300.00    300.00
+      Total           -  200.00  900.00      -        -     100.00  1,000.00    900.00
+
+      Chase list
+
+      #  Customer  To chase  Slippage  Priority
+      1  Cy          200.00         -    200.00
+
+      """
+  })
+}
+
+test "a list's order counts on a credit note or with amounts, but not on a plain receipt"
+    with scenarios {
+  scenarios.run(main, autostart: false, () => {
+    invoices = [
+      "A1,Ann,2026-04-20,1000.00,NET30",
+      "A2,Ann,2026-05-10,500.00,NET30",
+      "B1,Bob,2026-04-20,1000.00,NET30",
+      "B2,Bob,2026-05-10,500.00,NET30",
+      "C1,Cy,2026-04-20,1000.00,NET30",
+      "C2,Cy,2026-05-10,500.00,NET30",
+    ]
+    receipts = [
+      "P1,Ann,2026-05-20,700.00,A2;A1",
+      "P1,Cy,2026-05-20,700.00,C2=500.00;C1=200.00",
+    ]
+    notes = ["P1,Bob,2026-05-20,700.00,B2;B1"]
+    expect report_on(invoices, receipts, notes, options: "") == """
+      Aged debts at 2026-06-29, by days overdue
+
+      Customer  Current    1-30     31-60  61-90  Over 90  Unapplied   Balance  Disputed
+      Ann             -  500.00    300.00      -        -          -    800.00         -
+      Bob             -       -    800.00      -        -          -    800.00         -
+      Cy              -       -    800.00      -        -          -    800.00         -
+      Total           -  500.00  1,900.00      -        -          -  2,400.00         -
+
+      Chase list
+
+      #  Customer  To chase  Slippage  Priority
+      1  Ann         800.00         -    800.00
+      2  Bob         800.00         -    800.00
+      3  Cy          800.00         -    800.00
+
+      """
+  })
+}
+
+test "a list's oldest installments don't depend on what later receipts paid" with scenarios {
+  scenarios.run(main, autostart: false, () => {
+    terms = [
+      "M2,net,0,30,1",
+      "M2,net,0,90,1",
+      "LONG,net,1,0,1",
+      "LONG,net,6,0,1",
+      "HALVES,net,1,0,1",
+      "HALVES,net,2,0,1",
+    ]
+    invoices = [
+      "A,Ann,2026-03-02,600.00,M2",
+      "B,Ann,2026-03-01,600.00,HALVES",
+      "C,Ann,2026-04-01,600.00,LONG",
+    ]
+    receipts = [
+      "R1,Ann,2026-04-01,600.00,A;B",
+      "R2,Ann,2026-05-01,600.00,B;C",
+      "R3,Ann,2026-05-31,300.00,A",
+    ]
+    expect report_on(invoices, receipts, notes: [], options: "--customer Ann", more_terms: terms)
+      == """
+        Aged debts at 2026-06-29, by days overdue
+
+        Customer  Current  1-30  31-60  61-90  Over 90  Unapplied  Balance  Disputed
+        Ann        300.00     -      -      -        -          -   300.00         -
+
+        Unpaid installments
+
+        Invoice  Date        Due         Overdue  Amount    Owed  Disputed
+        C        2026-04-01  2026-10-01        -  300.00  300.00         -
+
+        To chase: 0.00
+
+        """
+  })
+}
+
+test "what a list doesn't need outside its disputes stays unapplied" with scenarios {
+  scenarios.run(main, autostart: false, () => {
+    invoices = [
+      "A,Ann,2026-04-20,1000.00,NET30",
+      "B,Ann,2026-05-01,500.00,NET30",
+      "C,Ann,2026-05-10,400.00,NET30",
+    ]
+    receipts = ["R1,Ann,2026-05-20,1300.00,A;B"]
+    disputes = ["A,2026-05-05,,300.00"]
+    expect report_on(invoices, receipts, notes: [], disputes: disputes, options: "--customer Ann")
+      == """
+        Aged debts at 2026-06-29, by days overdue
+
+        Customer  Current    1-30   31-60  61-90  Over 90  Unapplied  Balance  Disputed
+        Ann             -  400.00  300.00      -        -     100.00   600.00    300.00
+
+        Unpaid installments
+
+        Invoice  Date        Due         Overdue    Amount    Owed  Disputed
+        A        2026-04-20  2026-05-20  40 days  1,000.00  300.00    300.00
+        C        2026-05-10  2026-06-09  20 days    400.00  400.00         -
+
+        Unapplied credit
+
+        From        Amount
+        receipt R1  100.00
+
+        To chase: 300.00
+
+        """
   })
 }
