@@ -385,3 +385,100 @@ test "a disputed invoice raises nobody's place by taking them over their limit" 
   world.queries.push(Query { invoice: "new", opened: world.report_day, closed: none, cents: none })
   expect world.output().place_of(sale.customer) >= never_billed.place_of(sale.customer)
 }
+
+// The tests below start from what a customer meant to pay, and know nothing of how it's applied.
+
+// The installments of a sale that divides evenly, as days and cents.
+fn installments_of(sale: Sale) -> List<(Int, Int)> {
+  match sale.terms {
+    :thirds => List.filled_by(3, n => (sale.day + 30 * (n + 1), sale.cents / 3))
+    :deposit => [(sale.day, sale.cents / 4), (sale.day + 45, sale.cents * 3 / 4)]
+    else => [(sale.day + 30, sale.cents)]
+  }
+}
+
+fn receipt_for(id: Str, day: Int, cents: Int, take names: List<Text>) -> Payment {
+  Payment { is_note: false, id, customer: "Ann", day, cents, names, each: none }
+}
+
+test "paying all that's undisputed on the day leaves nothing to chase, whatever is listed" (
+  seed: u64,
+) {
+  var rng = random.new(seed)
+  var world = World { report_day: 180 }, due = Map<Int, List<(Text, Int)>>(), in_dispute = 0
+  for n in 0..2 + rng.below(4) {
+    sale = Sale {
+      id: "I{n}",
+      customer: "Ann",
+      day: 15 * rng.below(12),
+      cents: 12 * (1 + rng.below(5)),
+      terms: worlds.pick(edit rng, [:thirds, :deposit, :net30]),
+    }
+
+    // Ann holds back the first part of an invoice that she disputes, whenever we hear of it.
+    var held = if rng.below(2) == 0 { rng.below(sale.cents + 1) } else { 0 }
+    world.sales.push(sale)
+    world.queries.push(Query {
+      invoice: sale.id,
+      opened: rng.below(181),
+      closed: none,
+      cents: held,
+    })
+
+    in_dispute += held
+    for (day, cents) in installments_of(sale) {
+      if cents > held and day <= 180 { due.get_or_insert(day, []).push((sale.id, cents - held)) }
+      held = max(held - cents, 0)
+    }
+  }
+
+  // One receipt pays for most of a day's invoices, and may list others too, in any order.
+  for day, parts in due {
+    var names = any_names(edit rng, world.sales), total = 0
+    for (id, cents) in parts {
+      if rng.below(3) == 0 {
+        world.payments.push(receipt_for("{id}-{day}", day, cents, [id]))
+      } else {
+        names.push(id)
+        total += cents
+      }
+    }
+
+    rng.shuffle(edit names)
+    world.payments.push(receipt_for("R{day}", day, total, names))
+  }
+
+  row = world.output().row_of("Ann") else {
+    expect in_dispute == 0
+    return
+  }
+
+  (unapplied, disputed, to_chase) = (row[6], row[8], row[9])
+  expect unapplied == "0.00" and to_chase == "0.00" and disputed == worlds.in_cents(in_dispute)
+}
+
+test "a disputed amount ranks no higher than one never billed, whatever is listed" (seed: u64) {
+  var rng = random.new(seed)
+  var never_billed = any_world(edit rng)
+  report_day = never_billed.report_day
+  var sale = Sale { ..any_sale(edit rng, "new", report_day), customer: "Ann", terms: :net30 }
+  sale.day = min(sale.day, report_day)
+  cents = 1 + rng.below(40)
+
+  // No receipt is large enough to be meant as payment in full.
+  others = never_billed.sales.filter(other => other.customer == "Ann" and other.day <= report_day)
+  for n in 0..min(1 + rng.below(4), others.size) {
+    var names = any_names(edit rng, others)
+    names.insert(rng.below(names.size + 1), sale.id)
+    day = any_day(edit rng, report_day)
+    never_billed.payments.push(receipt_for("R{n}", day, rng.below(sale.cents + cents), names))
+  }
+
+  var disputed = copy never_billed
+  never_billed.sales.push(sale)
+  disputed.sales.push(Sale { ..sale, cents: sale.cents + cents })
+  disputed.queries.push(Query { invoice: sale.id, opened: report_day, closed: none, cents })
+  (unbilled, held) = (never_billed.output(), disputed.output())
+  expect held.priority_of("Ann") <= unbilled.priority_of("Ann")
+  expect held.place_of("Ann") >= unbilled.place_of("Ann")
+}
