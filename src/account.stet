@@ -33,6 +33,13 @@ pub fn Invoice.unsettled_on(self, day: Int) -> Money {
   })
 }
 
+// The ledger leaves a dispute open if it's closed after the report date.
+pub fn Invoice.in_open_dispute(self) -> Amount {
+  claim result == open_in(@disputes)
+
+  @disputes.sum(dispute => if dispute.closed is none { dispute.amount } else { 0 })
+}
+
 pub table CreditKind | title: Str {
   credit_note        | "credit note"
   receipt            | "receipt"

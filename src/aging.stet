@@ -121,7 +121,7 @@ fn apply_named(account: Account) -> Remitted {
   claim result.owed.sum() - result.leftovers.sum(left => left.amount) - result.on_account
     == account.exact_balance()
 
-  remittance.apply_named(account.amounts(), account.credits)
+  remittance.apply_named(account)
 }
 
 fn settle(invoices: [Invoice], remitted: Remitted, day: Day) -> Aging {

@@ -1204,3 +1204,37 @@ test "what a list doesn't need outside its disputes stays unapplied" with scenar
         """
   })
 }
+
+test "once a list pays an invoice in full, an earlier one doesn't pass over its dispute"
+    with scenarios {
+  scenarios.run(main, autostart: false, () => {
+    invoices = [
+      "A,Ann,2026-04-01,100.00,NET30",
+      "B,Ann,2026-06-20,100.00,NET30",
+      "C,Ann,2026-04-01,50.00,NET30",
+      "Z,Ann,2026-05-01,500.00,NET30",
+    ]
+
+    // If R1 went to B, which isn't due, the dispute would add 100.00 to the chase. A name that's
+    // there twice is owed only once.
+    receipts = ["R1,Ann,2026-06-21,100.00,A;B", "R2,Ann,2026-06-22,150.00,{each("A;C", "A;C;A")}"]
+    expect report_on(invoices, [receipts.join("\n")], notes: [], disputes: ["A,2026-04-05,,"])
+      == csv_report(["Ann,100.00,500.00,0.00,0.00,0.00,100.00,500.00,0.00,400.00,0,400.00,1"])
+  })
+}
+
+test "a list sees a later credit note and a receipt of its own day, but no later receipt"
+    with scenarios {
+  scenarios.run(main, autostart: false, () => {
+    // R1 pays A's first installment, unless it sees that paid. Then B's is the oldest.
+    invoices = ["A,Ann,2026-01-01,300.00,THIRDS", "B,Ann,2026-01-02,100.00,NET30"]
+    (receipt, note, pays_b) = each(
+      ("R2,Ann,2026-02-01,100.00,A", "", true),
+      ("R2,Ann,2026-02-02,100.00,A", "", false),
+      ("", "N1,Ann,2026-02-02,100.00,A", true),
+    )
+    receipts = ["R1,Ann,2026-02-01,100.00,A;B", receipt]
+    expect report_on(invoices, receipts, [note], options: "--customer Ann").contains("\nB ")
+      != pays_b
+  })
+}

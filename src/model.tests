@@ -154,6 +154,50 @@ fn as_it_counts(world: World) -> World {
   World { report_day: world.report_day, sales: sales + owed, payments, queries: world.queries }
 }
 
+// What a receipt with no choice paid of one invoice.
+data Tied { invoice: Text, day: Int, cents: Int }
+
+// How many cents a receipt that lists several invoices gives to each. It sees the books without the
+// later receipts, and passes over the disputes, apart from those on invoices that are paid in full.
+fn shares_of(
+  world: World,
+  cents: [Cent],
+  receipt: Payment,
+  tied: [Tied],
+  paid_in_full: [Text],
+) -> Map<Text, Int> {
+  var seen = copy cents, room = Map<Text, Int>()
+  for name in receipt.names {
+    held = if paid_in_full.has(name) { 0 } else { in_dispute(world, name, world.report_day) }
+    room[name] = cents.count(cent => cent.invoice == name and not cent.is_paid) - held
+
+    var gone = cents.count(cent => cent.invoice == name and cent.is_paid)
+      - tied.filter(paid => paid.invoice == name and paid.day > receipt.day).sum(paid => paid.cents)
+    for edit cent in seen {
+      if cent.invoice != name { continue }
+      cent.is_paid = gone > 0
+      cent.is_disputed = not cent.is_paid and gone + held > 0
+      gone -= 1
+    }
+  }
+
+  var shares = Map<Text, Int>(), left = receipt.cents
+  for cent in seen {
+    if left == 0 or not receipt.names.has(cent.invoice) { continue }
+    if cent.is_paid or cent.is_disputed or room[cent.invoice] <= 0 { continue }
+    shares.increment(cent.invoice)
+    room[cent.invoice] -= 1
+    left -= 1
+  }
+
+  shares
+}
+
+fn has_choice(payment: Payment, sales: [Sale]) -> Bool {
+  found = payment.names.count(name => sales.any(sale => sale.id == name))
+  not payment.is_note and payment.each is none and found > 1
+}
+
 data Line { cells: List<Text>, priority: Int, owed: List<Cent>, over_limit: Int, goes_first: Bool }
 
 fn line_for(entered: World, customer: Str) -> Line? {
@@ -164,21 +208,37 @@ fn line_for(entered: World, customer: Str) -> Line? {
   var cents = sales.flat_map(cents_of).sorted_by(cent => (cent.due, cent.issued, cent.invoice[..]))
 
   var unapplied = 0, unnamed = 0, money = List<Payment>()
-  in_order = payments.sorted_by(payment => {
-    found = payment.names.count(name => sales.any(sale => sale.id == name))
-    is_last = not payment.is_note and payment.each is none and found > 1
-    (is_last, payment.day, not payment.is_note, payment.id[..])
-  })
-
-  for payment in in_order {
+  var tied = List<Tied>()
+  in_order = payments.sorted_by(payment => (payment.day, not payment.is_note, payment.id[..]))
+  for payment in in_order.filter(payment => not has_choice(payment, sales)) {
     var left = payment.cents
     for name in payment.names {
       most = min(payment.each else left, left)
-      left -= pay(edit cents, most, cent => cent.invoice == name, payment.is_note)
+      paid = pay(edit cents, most, cent => cent.invoice == name, payment.is_note)
+      if not payment.is_note {
+        tied.push(Tied { invoice: name, day: payment.day, cents: paid })
+      }
+
+      left -= paid
     }
 
     if payment.names.is_empty() { unnamed += left } else { unapplied += left }
     money.push(Payment { ..payment, cents: if payment.is_note { left } else { payment.cents } })
+  }
+
+  choosing = in_order.filter(payment => has_choice(payment, sales))
+  paid_in_full = choosing
+    .filter(
+      paid => paid.cents >= cents.count(cent => paid.names.has(cent.invoice) and not cent.is_paid)
+    )
+    .flat_map(paid => paid.names)
+  for receipt in choosing {
+    unapplied += receipt.cents
+    for name, share in shares_of(world, cents, receipt, tied, paid_in_full) {
+      unapplied -= pay(edit cents, share, cent => cent.invoice == name)
+    }
+
+    money.push(receipt)
   }
 
   billed = cents

@@ -1,5 +1,6 @@
 // Applies receipts and credit notes to the invoices that they name.
-import ./account { Credit, CreditKind, Target, due_in, total_of }
+import ./account { Account, Credit, CreditKind, Target, due_in, total_of }
+import ./lists
 import ./money { Amount, Money }
 import ./terms { Day, Installment }
 
@@ -12,6 +13,13 @@ pub data Leftover { kind: CreditKind, id: Text, amount: Amount }
 // invoices, and `owed_before` is what the money applied before the note had left of it.
 pub data Reduction { invoice: Size, date: Day, amount: Amount, owed_before: Amount }
   where amount <= owed_before
+
+// What a receipt paid of an invoice that it names, where it had no choice.
+pub data Received { invoice: Size, date: Day, amount: Amount }
+
+pub spec fn paid_after(received: [Received], invoice: Int, day: Int) -> Money {
+  received.sum(paid => if paid.invoice == invoice and paid.date > day { paid.amount } else { 0 })
+}
 
 pub spec fn taken_off(reductions: [Reduction], invoice: Int) -> Money {
   reductions.sum(reduction => if reduction.invoice == invoice { reduction.amount } else { 0 })
@@ -34,19 +42,28 @@ pub data Remitted {
   leftovers: List<Leftover>,
   on_account: Amount,           // the credits that name no invoice
   reductions: List<Reduction>,  // in the order that they were applied
+  received: List<Received>,
 }
 
-// `amounts` has the amount of each invoice in the account.
-pub fn apply_named(amounts: [Amount], credits: [Credit]) -> Remitted {
+pub fn apply_named(account: Account) -> Remitted {
+  ordered = in_order_of_use(account.credits)
+  var remitted = apply_as_listed(account.amounts(), ordered)
+  lists.apply(edit remitted, account.invoices, ordered.filter(credit => is_used_last(credit)))
+  remitted
+}
+
+// Applies all but the receipts that go last. `amounts` has the amount of each invoice.
+fn apply_as_listed(amounts: [Amount], credits: [Credit]) -> Remitted {
   // No cent is lost or made up.
   claim result.owed.sum() - result.leftovers.sum(left => left.amount) - result.on_account
-    == amounts.sum() - credits.sum(credit => credit.amount)
+    == amounts.sum() - credits.sum(credit => if goes_last(credit) { 0 } else { credit.amount })
   claim result.on_account == unnamed_in(credits)
   claim result.owed.size == amounts.size
   claim every at, amount in amounts { result.owed[at] <= amount }
 
-  claim after_credits(amounts, in_order_of_use(credits))
+  claim after_credits(amounts, credits)
     .is_given_by(result.owed, result.reductions, result.leftovers)
+  claim after_credits(amounts, credits).received == result.received
 
   // An invoice that nothing names gets none of this money.
   claim every at, amount in amounts {
@@ -60,18 +77,19 @@ pub fn apply_named(amounts: [Amount], credits: [Credit]) -> Remitted {
   }
 
   var owed = copy amounts, leftovers = List<Leftover>(), on_account: Amount = 0
-  var reductions = List<Reduction>()
-  ordered = in_order_of_use(credits)
-  for done, credit in ordered {
+  var reductions = List<Reduction>(), received = List<Received>()
+  for done, credit in credits {
     invariant owed.sum() - leftovers.sum(left => left.amount) - on_account
-      == amounts.sum() - ordered[..done].sum(used => used.amount)
-    invariant on_account == unnamed_in(ordered[..done])
+      == amounts.sum() - credits[..done].sum(used => if goes_last(used) { 0 } else { used.amount })
+    invariant on_account == unnamed_in(credits[..done])
 
     // Each pass is one step of the plain rule.
-    invariant after_credits(amounts, ordered[..done]).is_given_by(owed, reductions, leftovers)
+    invariant after_credits(amounts, credits[..done]).is_given_by(owed, reductions, leftovers)
+    invariant after_credits(amounts, credits[..done]).received == received
 
+    if is_used_last(credit) { continue }
     if credit.targets is some(targets) {
-      left = pay_targets(edit owed, edit reductions, credit, targets)
+      left = pay_targets(edit owed, edit reductions, edit received, credit, targets)
       if left > 0 {
         leftovers.push(Leftover { kind: credit.kind, id: credit.id, amount: left })
       }
@@ -80,7 +98,7 @@ pub fn apply_named(amounts: [Amount], credits: [Credit]) -> Remitted {
     }
   }
 
-  Remitted { owed, leftovers, on_account, reductions }
+  Remitted { owed, leftovers, on_account, reductions, received }
 }
 
 // A receipt that's free to choose among several invoices goes last, so that it fills the gaps that
@@ -110,15 +128,21 @@ fn is_used_last(credit: Credit) -> Bool {
 fn pay_targets(
   edit owed: List<Amount>,
   edit reductions: List<Reduction>,
+  edit received: List<Received>,
   credit: Credit,
   targets: [Target],
 ) -> Amount {
   claim owed.sum() - result == (old owed).sum() - credit.amount
   claim after_targets(
-    Applied { owed: old owed, reductions: old reductions, left: credit.amount },
+    Applied {
+      owed: old owed,
+      reductions: old reductions,
+      received: old received,
+      left: credit.amount,
+    },
     credit,
     targets,
-  ) == Applied { owed, reductions, left: result }
+  ) == Applied { owed, reductions, received, left: result }
   claim owed.size == (old owed).size
   claim every at, before in old owed { owed[at] <= before }
 
@@ -139,11 +163,12 @@ fn pay_targets(
   }
 
   var left = credit.amount
-  spec start = Applied { owed, reductions, left }
+  spec start = Applied { owed, reductions, received, left }
   for done, target in targets {
-    invariant after_targets(start, credit, targets[..done]) == Applied { owed, reductions, left }
+    invariant after_targets(start, credit, targets[..done])
+      == Applied { owed, reductions, received, left }
 
-    spec previous = Applied { owed, reductions, left }
+    spec previous = Applied { owed, reductions, received, left }
     owed_before = owed[target.invoice]
     payment = min(min(left, target.limit), owed_before)
     if credit.kind is :credit_note {
@@ -153,6 +178,8 @@ fn pay_targets(
         amount: payment,
         owed_before,
       })
+    } else {
+      received.push(Received { invoice: target.invoice, date: credit.date, amount: payment })
     }
 
     owed[target.invoice] -= payment

@@ -164,9 +164,33 @@ pub fn any_world(edit rng: Rng) -> World {
     world.queries.push(any_query(edit rng, world.sales, report_day))
   }
 
+  if rng.below(2) == 0 { world.crowd_lists(edit rng) }
   if rng.below(3) > 0 { world.send_money_back(edit rng) }
   if rng.below(3) > 0 { world.limits = any_limits(edit rng) }
   world
+}
+
+// A few of one customer's invoices, with many payments that list them and some disputes. Their days
+// are mostly 15 apart, so that they often tie.
+fn World.crowd_lists(edit self, edit rng: Rng) {
+  (customer, first, count) = (pick(edit rng, customers), @sales.size, 2 + rng.below(3))
+  for n in first..first + count {
+    day = @report_day - 15 * rng.below(14)
+    terms: Terms = pick(edit rng, [:thirds, :thirds, :deposit, :net30])
+    @sales.push(Sale { id: "I{n}", customer, day, cents: rng.below(60), terms })
+    if rng.below(2) == 0 {
+      @queries.push(Query { ..any_query(edit rng, [], @report_day), invoice: "I{n}" })
+    }
+  }
+
+  for n in 0..1 + rng.below(7) {
+    size = 1 + rng.below(3)
+    names = List.filled_by(size, _ => "I{first + rng.below(count)}")
+    cents = rng.below(if rng.below(6) == 0 { 120 } else { 25 })
+    day = @report_day - 15 * rng.below(8)
+    is_note = rng.below(6) == 0
+    @payments.push(Payment { is_note, id: "L{n}", customer, day, cents, names, each: none })
+  }
 }
 
 // Many are 0, and Zed never has any records.

@@ -43,6 +43,10 @@ pub spec fn unsettled_in(disputes: [Dispute], day: Int) -> Money {
   })
 }
 
+pub spec fn open_in(disputes: [Dispute]) -> Money {
+  disputes.sum(dispute => if dispute.closed is none { dispute.amount } else { 0 })
+}
+
 // The invoices are the same, and each still has the disputes that it had. It may have more.
 pub spec fn adds_disputes(before: [Invoice], after: [Invoice]) -> Bool {
   before.size == after.size and every at in 0..before.size {

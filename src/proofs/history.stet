@@ -49,8 +49,7 @@ pub proof fn cancelled_is_never_due(account: Account, amounts: [Amount], at: Siz
   require at < amounts.size == account.invoices.size
   require amounts[at] == total_of(account.invoices[at].installments)
   require not account.credits.any(credit => remittance.is_receipt_for(credit, at))
-  claim if remittance.apply_named(amounts, account.credits) returns remitted
-      and remitted.owed[at] == 0 {
+  claim if remittance.apply_named(account) returns remitted and remitted.owed[at] == 0 {
     if History(account, remitted.reductions, remitted.owed) returns past {
       every day: Int { due_in(past.bills[at].invoice.installments, day) == 0 }
     }

@@ -16,7 +16,12 @@ pub spec fn goes_before(a: Credit, b: Credit) -> Bool {
 }
 
 // `left` is the money that the invoices named so far didn't take.
-pub spec data Applied { owed: List<Amount>, reductions: List<Reduction>, left: Money }
+pub spec data Applied {
+  owed: List<Amount>,
+  reductions: List<Reduction>,
+  received: List<Received> = [],
+  left: Money,
+}
 
 // An invoice gets the least of what's left, its limit and what it owes.
 pub spec fn after_target(start: Applied, credit: Credit, target: Target) -> Applied {
@@ -25,6 +30,7 @@ pub spec fn after_target(start: Applied, credit: Credit, target: Target) -> Appl
   owed_before = start.owed.get(target.invoice) else return start
   amount = min(min(max(start.left, 0), target.limit), owed_before)
   reduction = Reduction { invoice: target.invoice, date: credit.date, amount, owed_before }
+  paid = Received { invoice: target.invoice, date: credit.date, amount }
   Applied {
     owed: start.owed.with_item_at(target.invoice, owed_before - amount),
     reductions: if credit.kind is :credit_note {
@@ -32,6 +38,7 @@ pub spec fn after_target(start: Applied, credit: Credit, target: Target) -> Appl
     } else {
       start.reductions
     },
+    received: if credit.kind is :receipt { start.received + [paid] } else { start.received },
     left: start.left - amount,
   }
 }
@@ -43,10 +50,12 @@ pub spec fn after_targets(start: Applied, credit: Credit, targets: [Target]) -> 
   after_target(after_targets(start, credit, targets[..targets.size - 1]), credit, last)
 }
 
-// What one credit leaves is never offered to the invoices that another names.
+// What one credit leaves is never offered to the invoices that another names. The receipts that go
+// last are left to the module lists.
 pub spec fn after_credit(start: Applied, credit: Credit) -> Applied {
   claim owes_no_more(start.owed, result.owed)
 
+  if goes_last(credit) { return start }
   targets = credit.targets else return start
   end = after_targets(Applied { ..start, left: credit.amount }, credit, targets)
   Applied { ..end, left: start.left + end.left }
