@@ -1,5 +1,6 @@
 // These tests run the real main on a simulated machine.
 import csv
+import file_details
 import server/scenarios { CommandResult, run_command, start_command, write_file }
 import ./helpers
 
@@ -538,6 +539,22 @@ test "a file that may be absent isn't taken for absent when it can't be read" wi
     expect run_command("books --as-of 2026-06-29").exit_code == 2
     write_file("books/returns.csv", "")
     expect run_command("books --as-of 2026-06-29").exit_code == 1
+  })
+}
+
+test "a file that may be absent isn't taken for absent when it's a broken link" with scenarios {
+  name = each("returns", "refunds", "limits")
+  with_example(() => {
+    scenarios.main_host().edit_disk(disk => {
+      with Fs, Disk, FileInfo, FileControl = edit disk {
+        file_details.make_symlink("renamed.csv", "books/{name}.csv")
+      }
+    })
+
+    expect run_command("books --as-of 2026-06-29") == CommandResult {
+      exit_code: 2,
+      stderr: "aged-debts: books/{name}.csv: no such file or folder\n",
+    }
   })
 }
 
