@@ -46,6 +46,11 @@ fn read_sheet(folder: Path, name: Str) -> Sheet {
 }
 
 fn read_optional_sheet(folder: Path, if_absent: Sheet) -> Sheet {
+  // A file that's there but can't be read is never taken as empty.
+  claim if succeeds {
+    (any read_sheet(_, _) returned sheet { result == sheet }) or io.exists returned false
+  }
+
   read_sheet(folder, if_absent.name) catch io.Error { reason: :missing, .. } { if_absent }
 }
 
