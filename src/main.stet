@@ -51,7 +51,12 @@ fn read_optional_sheet(folder: Path, if_absent: Sheet) -> Sheet {
     (any read_sheet(_, _) returned sheet { result == sheet }) or io.exists returned false
   }
 
-  read_sheet(folder, if_absent.name) catch io.Error { reason: :missing, .. } { if_absent }
+  // A broken link exists, though reading it fails just as if it didn't.
+  if io.exists("{folder}/{if_absent.name}") {
+    read_sheet(folder, if_absent.name)
+  } else {
+    if_absent
+  }
 }
 
 fn today() -> Date { zone.local(system.time_zone()).to_local(Clock.now()).date }
