@@ -1255,3 +1255,37 @@ test "a list sees a later credit note and a receipt of its own day, but no later
       != pays_b
   })
 }
+
+fn swallow_warning(file: Str, line: Int) -> Text {
+  "aged-debts: warning: {file}, line {line}: a cell has a line break, and may have swallowed a row, "
+    + "so check for a stray \"\n"
+}
+
+test "ditto marks that swallow an invoice get a warning, and change no figure" with scenarios {
+  with_example(() => {
+    write_sheet("terms", "terms,rule,months,days,share", ["N30,net,0,30,1"])
+    write_sheet("invoices", "invoice,customer,date,amount,terms,remarks", [
+      "A,Ann,2026-05-01,100.00,N30,by van",
+      "B,Ann,2026-05-02,1000.00,N30,\"",
+      "C,Bob,2026-05-03,2000.00,N30,\"",
+    ])
+    write_sheet("receipts", "receipt,customer,date,amount,invoices", [])
+    write_sheet("credit_notes", "credit_note,customer,date,amount,invoices", [])
+    write_sheet("disputes", "invoice,opened,closed,amount", [])
+    stdout = """
+      Aged debts at 2026-06-29, by days overdue
+
+      Customer  Current      1-30  31-60  61-90  Over 90  Unapplied   Balance  Disputed
+      Ann             -  1,100.00      -      -        -          -  1,100.00         -
+      Total           -  1,100.00      -      -        -          -  1,100.00         -
+
+      Chase list
+
+      #  Customer  To chase  Slippage  Priority
+      1  Ann       1,100.00         -  1,100.00
+
+      """
+    expect run_command("books --as-of 2026-06-29")
+      == CommandResult { stdout, stderr: swallow_warning("invoices.csv", 3) }
+  })
+}
