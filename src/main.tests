@@ -1,6 +1,7 @@
 // These tests run the real main on a simulated machine.
 import csv
 import file_details
+import random
 import server/scenarios { CommandResult, run_command, start_command, write_file }
 import ./helpers
 
@@ -1287,5 +1288,58 @@ test "ditto marks that swallow an invoice get a warning, and change no figure" w
       """
     expect run_command("books --as-of 2026-06-29")
       == CommandResult { stdout, stderr: swallow_warning("invoices.csv", 3) }
+  })
+}
+
+// Every file's name, headings and rows. No row is needed by another, unless it's the first.
+const small_books: List<(Str, Str, List<Str>)> = [
+  ("terms", "terms,rule,months,days,share", ["N,net,,30,", "E,eom,,,", "F,eom,1,,"]),
+  (
+    "invoices",
+    "invoice,customer,date,amount,terms",
+    ["A,Ann,2026-01-01,90,N", "B,Ann,2026-01-02,80,N", "C,Bob,2026-01-03,70,N"],
+  ),
+  (
+    "receipts",
+    "receipt,customer,date,amount,invoices",
+    ["R,Ann,2026-02-01,9,A", "S,Ann,2026-02-02,8,"],
+  ),
+  (
+    "credit_notes",
+    "credit_note,customer,date,amount,invoices",
+    ["K,Ann,2026-02-01,5,A", "L,Ann,2026-02-02,4,"],
+  ),
+  ("disputes", "invoice,opened,closed,amount", ["A,2026-02-01,,1", "A,2026-02-02,,2"]),
+  ("returns", "receipt,customer,date", ["R,Ann,2026-03-01", "S,Ann,2026-03-02"]),
+  (
+    "refunds",
+    "refund,customer,date,amount,receipt,credit_note",
+    ["F,Ann,2026-03-01,1,,K", "G,Ann,2026-03-02,1,,K"],
+  ),
+  ("limits", "customer,limit", ["Ann,10", "Bob,20"]),
+]
+
+test "no row of any file is lost to ditto marks without a warning" (seed: u64) with scenarios {
+  var rng = random.new(seed)
+  (name, headings, rows) = small_books[rng.below(small_books.size)]
+
+  // Two rows have a ditto mark in an extra column, and the first of them may be the headings.
+  var lines = ([headings] + rows).map(line => line.split(',').map(cell => "{cell}"))
+  column = rng.below(lines[0].size + 1)
+  first = rng.below(rows.size)
+  second = first + 1 + rng.below(rows.size - first)
+  for at, edit cells in lines {
+    cells.insert(column, if at == first or at == second { "\"" } else { "" })
+  }
+
+  ending = if rng.below(2) == 0 { "\n" } else { "\r\n" }
+  scenarios.run(main, autostart: false, () => {
+    for (file, own_headings, own_rows) in small_books { write_sheet(file, own_headings, own_rows) }
+    expect run_command("books --as-of 2026-06-29").stderr == ""
+
+    // The cells after the column come from the second row, so among the headings some may be lost.
+    write_file("books/{name}.csv", lines.map(cells => cells.join(",")).join(ending))
+    expect run_command("books --as-of 2026-06-29").stderr
+      .starts_with(swallow_warning("{name}.csv", first + 1))
   })
 }
