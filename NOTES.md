@@ -24,6 +24,7 @@
 - The report is as at the end of its date. Records of that day count, a debt that's due that day is current, and a dispute that's closed that day is over.
 - A row that's dated later is skipped whatever else it holds, so long as it's valid CSV, has a cell for each heading and its date can be read.
 - Headings may be in any order and either case, and a column that's read can't be there twice. Blank rows are skipped.
+- The warning of a swallowed row covers the headings too, and is given even if the books are then refused.
 - Terms have no date, so editing them changes past reports. Give new terms a new name. Editing a limit changes past reports too.
 - Adding months to a date stops at the end of a shorter month, so a month after January 31 is February 28.
 - When installments don't divide evenly, the odd cents go to those that were rounded down most, and on a tie to the earlier row of terms.csv.

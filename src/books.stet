@@ -47,6 +47,30 @@ fn Journal.columns(self) -> List<Str> {
   }
 }
 
+fn Journal.date_column(self) -> Str {
+  if self is :disputes { "opened" } else { "date" }
+}
+
+// These are kept out of the ledger, since a later row can move another to a different line.
+pub fn Books.swallow_warnings(self, day: Day) -> List<Text> {
+  @terms.swallow_warnings(_ => false)
+    + warnings_for(:invoices, @invoices, day)
+    + warnings_for(:credits(:receipt), @receipts, day)
+    + warnings_for(:credits(:credit_note), @credit_notes, day)
+    + warnings_for(:returns, @returns, day)
+    + warnings_for(:refunds, @refunds, day)
+    + warnings_for(:disputes, @disputes, day)
+    + @limits.swallow_warnings(_ => false)
+}
+
+fn warnings_for(journal: Journal, sheet: Sheet, day: Day) -> List<Text> {
+  sheet.swallow_warnings(row => {
+    row.get(journal.date_column()) is some(cell)
+      and Date.read(cell) is some(date)
+      and date.day_number() > day
+  })
+}
+
 pub fn Books.ledger_on(self, day: Day) -> Ledger {
   claim if succeeds { result.day == day and read_terms(@terms) returns _ }
   claim if read_terms(@terms) returns stages {
@@ -134,7 +158,7 @@ fn enter(edit ledger: Ledger, journal: Journal, row: Row, stages: Terms) {
   claim ledger.day == old ledger.day
   claim if is_later(row, journal, old ledger.day) { succeeds and identical(ledger, old ledger) }
 
-  date = row.date(if journal is :disputes { "opened" } else { "date" })
+  date = row.date(journal.date_column())
   day = date.day_number()
   if day > ledger.day { return }
 

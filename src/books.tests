@@ -346,3 +346,39 @@ test "a limit needs a customer, who can't have two, even with no records" {
   expect books(limits: "{customer},0\nBob,5\n {customer} ,0").mistake()
     == "l:4: this customer already has a limit on an earlier line"
 }
+
+// The file and line of each warning about a swallowed row.
+fn Books.suspects(self) -> Text {
+  @swallow_warnings(day("2026-03-31")).map(warning => warning.cut(':').0).join("; ")
+}
+
+test "a cell is suspect if it has a line break, and as many commas as divide the headings" {
+  (cell, lines) = each(
+    ("a,b,c,d,\ne", "i, line 2"),
+    ("\r\n,,,,,,,,\n", "i, line 2"),
+    ("a,b,c,\nd", ""),
+    ("a,b,c,d,e,f", ""),
+  )
+  expect books(invoices: "A1,\"{cell}\",2026-01-01,100,N30").suspects() == lines
+}
+
+test "each suspect row is named once, by its first line" {
+  cell = "\",,,,\n\""
+  invoices = "\n{cell},{cell},2026-01-01,1,N30\nA2,{cell},2026-01-01,1,N30"
+  expect books(invoices: invoices).suspects() == "i, line 3; i, line 6"
+}
+
+test "a suspect row gives no warning if it's dated after the report" {
+  cell = "\",,,,,\n\""
+  (date, is_known) = each(("2026-03-31", true), ("soon", true), ("2026-04-01", false))
+  suspect = books(
+    invoices: "A1,{cell},{date},1,N30",
+    receipts: "R1,{cell},{date},1,",
+    credit_notes: "C1,{cell},{date},1,",
+    disputes: "{cell},{date},2026-04-01,",
+    returns: "R1,{cell},{date}",
+    refunds: "F1,{cell},{date},1,R1,",
+  )
+  all = "i, line 2; r, line 2; c, line 2; b, line 2; f, line 2; d, line 2"
+  expect suspect.suspects() == if is_known { all } else { "" }
+}

@@ -64,13 +64,19 @@ fn today() -> Date { zone.local(system.time_zone()).to_local(Clock.now()).date }
 fn make_report(options: Options) -> Text {
   date = options.as_of else today()
   files = read_books(options.folder.path())
+
+  // These come first, since a row that was swallowed may be why another is refused.
+  warn(files.swallow_warnings(date.day_number()))
   ledger = files.ledger_on(date.day_number())
   limits = files.credit_limits()
-  for warning in ledger.warnings {
+  warn(ledger.warnings)
+  render(ledger, limits, options)
+}
+
+fn warn(warnings: [Text]) {
+  for warning in warnings {
     Log.line("aged-debts: warning: {system.unquoted_line(warning)}")
   }
-
-  render(ledger, limits, options)
 }
 
 // The dated records go in only through the ledger, so what's proved of it holds for the report.

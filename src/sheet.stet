@@ -21,7 +21,7 @@ pub type Reader { file: Text, names: List<Text>, source: csv.Reader }
 pub fn Sheet.open(self, columns: [Str]) -> Reader {
   var source = csv.reader(@text, ',')
   _ = source.next() catch e { fail invalid(@name, e) }
-  names = source.row.map(name => name.trim().lower_ascii())
+  names = as_headings(source.row)
   for column in columns {
     match names.count(name => name == column) {
       0 => fail Mistake { file: @name, line: 1, problem: "there is no column called {column}" }
@@ -31,6 +31,33 @@ pub fn Sheet.open(self, columns: [Str]) -> Reader {
   }
 
   Reader { file: @name, names, source }
+}
+
+fn as_headings(cells: [Text]) -> List<Text> { cells.map(name => name.trim().lower_ascii()) }
+
+// Two stray quotes make one cell of all that's between them, which is valid CSV. This warns of each
+// row that looks like that, even the headings. It stops at invalid CSV, which a Reader refuses.
+pub fn Sheet.swallow_warnings(self, is_skipped: fn(Row) -> Bool) -> List<Text> {
+  var warnings = List<Text>()
+  if not @text.has('"') { return warnings }
+
+  var source = csv.reader(@text, ','), names = List<Text>()
+  while source.next() catch _ { false } {
+    if names.is_empty() { names = as_headings(source.row) }
+    if source.row.any(cell => could_hold_a_row(cell, names.size))
+        and not is_skipped(Row { names, cells: source.row }) {
+      warnings.push(
+        "{@name}, line {source.line}: a cell has a line break, and may have swallowed a row, so "
+          + "check for a stray \""
+      )
+    }
+  }
+
+  warnings
+}
+
+fn could_hold_a_row(cell: Str, columns: Size) -> Bool {
+  (cell.has('\n') or cell.has('\r')) and cell.count(",") >= columns - 1
 }
 
 fn invalid(file: Str, error: csv.ParseError) -> Mistake {
