@@ -13,7 +13,7 @@
 5. Money goes to the invoices that it names, or to the oldest when it names none, with disputed amounts last. Money that names invoices never pays any other.
 6. Nobody is chased for money that isn't late, is in dispute, or is covered by their own credit.
 7. An invoice that no receipt names, and that credit notes naming it cancel exactly, leaves the aged table and the chase list as if it had never been sent, disputed or not, even when those notes list other invoices too.
-8. A customer who pays their debts in turn, each no later than the one before, has no slippage.
+8. A customer who pays their debts in turn, each no later than the one before, has no slippage. That goes by the running total, where spare money, including what a credit note frees, pays the next debt from the day it came.
 9. A priority is never less than the amount to chase, and never more than double it.
 10. Money that went back leaves no trace in the figures. A receipt that's returned and not refunded, or a receipt or note that's refunded in full and not returned, leaves the aged table and the chase list exactly as if it had never been entered.
 11. A credit limit changes only the order of the chase list and the "Over limit" column. It changes no other figure, and puts nobody on the list or off it.

@@ -1343,3 +1343,45 @@ test "no row of any file is lost to ditto marks without a warning" (seed: u64) w
       .starts_with(swallow_warning("{name}.csv", first + 1))
   })
 }
+
+test "spare money pays the next debt early, so a steady payer may show slippage" with scenarios {
+  scenarios.run(main, autostart: false, () => {
+    invoices = [
+      "D,Bob,2026-05-10,5500.00,NET30",
+      "A0,Ann,2025-06-01,1000.00,NET30",
+      "A1,Ann,2026-01-01,1000.00,NET30",
+      "A2,Ann,2026-04-01,5000.00,NET30",
+      "A3,Ann,2026-05-10,5000.00,NET30",
+      "C0,Cy,2025-11-01,1000.00,NET30",
+      "C1,Cy,2026-01-01,1000.00,NET30",
+      "C2,Cy,2026-04-01,5000.00,NET30",
+      "C3,Cy,2026-05-10,5000.00,NET30",
+    ]
+    receipts = [
+      "R0,Ann,2025-07-21,2000.00,A0",
+      "R1,Ann,2026-02-20,1000.00,A1",
+      "R2,Ann,2026-05-21,5000.00,A2",
+      "R0,Cy,2025-12-21,1000.00,",
+      "R1,Cy,2026-02-20,1000.00,",
+      "R2,Cy,2026-05-21,5000.00,",
+    ]
+    notes = ["K,Cy,2026-06-25,1000.00,C0"]
+    expect report_on(invoices, receipts, notes, options: "") == """
+      Aged debts at 2026-06-29, by days overdue
+
+      Customer  Current       1-30  31-60  61-90  Over 90  Unapplied    Balance  Disputed
+      Ann             -   5,000.00      -      -        -   1,000.00   4,000.00         -
+      Bob             -   5,500.00      -      -        -          -   5,500.00         -
+      Cy              -   4,000.00      -      -        -          -   4,000.00         -
+      Total           -  14,500.00      -      -        -   1,000.00  13,500.00         -
+
+      Chase list
+
+      #  Customer  To chase  Slippage  Priority
+      1  Ann       4,000.00   16 days  6,133.33
+      2  Cy        4,000.00   16 days  6,133.33
+      3  Bob       5,500.00         -  5,500.00
+
+      """
+  })
+}
