@@ -102,6 +102,46 @@ for customers in 5000 1; do
   rm returns.csv refunds.csv
 done
 
+# Pairs of invoices, with 100.00 of one disputed. What else is overdue was paid on the day, by two
+# receipts for the pair. A later one names the disputed invoice. Each invoice has a remark in quotes.
+write_lists() {
+  write_books 0 1
+  awk -v pairs="$1" -v customers="$2" 'BEGIN {
+    print "invoice,customer,date,amount,terms,remarks" > "invoices.csv"
+    for (n = 0; n < pairs; n++) {
+      who = ",C" n % customers ","
+      print "A" n who "2026-10-01,300.00,T,\"by van\"" > "invoices.csv"
+      print "B" n who "2026-10-01,300.00,T,\"by\nrail\"" > "invoices.csv"
+      print "A" n ",2026-12-01,,100.00" >> "disputes.csv"
+      print "R" n who "2026-10-31,100.00,B" n ";A" n >> "receipts.csv"
+      print "S" n who "2026-11-30,200.00,A" n ";B" n >> "receipts.csv"
+      print "T" n who "2026-12-31,100.00,A" n >> "receipts.csv"
+    }
+    printf "%.0f\n", pairs * 20000 > "expected"
+  }'
+}
+
+for customers in 5000 1; do
+  write_lists $((${INVOICES:-200000} / 2)) $customers
+  check_report 2> err
+  [ ! -s err ]
+
+  # Half of what's owed is disputed, and the rest is B's last installment, which is due that day.
+  tr -d '".' < report | awk -F, 'NR > 1 && ($9 * 2 != $8 || $10 != 0)' | diff /dev/null -
+done
+
+# One invoice is named by as many receipts, half of which list another too.
+write_books 0 1
+awk -v receipts="${INVOICES:-200000}" 'BEGIN {
+  print "A,Ann,2026-01-01," receipts ".00,T\nB,Ann,2026-01-01," receipts ".00,T" >> "invoices.csv"
+  for (n = 0; n < receipts; n++) {
+    paid = sprintf("2026-%02d-%02d", 1 + n % 11, 1 + n % 27)
+    print "R" n ",Ann," paid ",1.00," (n % 2 ? "A" : "A;B") >> "receipts.csv"
+  }
+  printf "%.0f\n", receipts * 100 > "expected"
+}'
+check_report
+
 # The limit of 100 trillion, 180 days late, which is the most that slippage or old debt adds up.
 write_books 0 1
 echo 'A,Ann,2026-06-04,99999999999999.99,N
