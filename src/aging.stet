@@ -1,7 +1,7 @@
 // Works out what one customer owes on a day, and how late it is.
 import ./account { Account, Invoice, adds_disputes, due_in, total_of, unsettled_in }
 import ./money { Amount, Money, draw }
-import ./remittance { Leftover, Reduction, Remitted, after_credits, in_order_of_use, unnamed_in }
+import ./remittance { Leftover, Reduction, Remitted, in_order_of_use, setting_of, unnamed_in }
 import ./terms { Day, Installment }
 
 part proofs/aging, proofs/oldest
@@ -93,7 +93,8 @@ pub fn age(account: Account, day: Day) -> Aging {
   claim owed_in(result.debts) - result.leftovers.sum(left => left.amount) - result.on_account
     == account.exact_balance()
   claim account.amounts() returns _ and in_order_of_use(account.credits) returns _
-  claim after_credits(account.amounts(), in_order_of_use(account.credits))
+  claim setting_of(account.invoices, account.amounts(), in_order_of_use(account.credits))
+    .outcome()
     .is_given_by(result.unpaid, result.reductions, result.leftovers)
   claim is_settled(result, account.invoices, unnamed_in(account.credits))
   claim chase_in(result) == max(
@@ -109,19 +110,7 @@ pub fn age(account: Account, day: Day) -> Aging {
     unnamed_in(account.credits),
   )
 
-  settle(account.invoices, apply_named(account), day)
-}
-
-fn apply_named(account: Account) -> Remitted {
-  claim account.amounts() returns _ and in_order_of_use(account.credits) returns _
-  claim after_credits(account.amounts(), in_order_of_use(account.credits))
-    .is_given_by(result.owed, result.reductions, result.leftovers)
-  claim is_part_of(result.owed, account.invoices)
-  claim result.on_account == unnamed_in(account.credits)
-  claim result.owed.sum() - result.leftovers.sum(left => left.amount) - result.on_account
-    == account.exact_balance()
-
-  remittance.apply_named(account)
+  settle(account.invoices, remittance.apply_named(account), day)
 }
 
 fn settle(invoices: [Invoice], remitted: Remitted, day: Day) -> Aging {

@@ -1,17 +1,55 @@
 // Divides each receipt that lists several invoices without amounts. It's a guess at what the
 // customer meant: the oldest installments that they weren't disputing.
-import ./account { Credit, Invoice }
-import ./money { Amount, draw }
-import ./remittance { Leftover, Received, Remitted }
+import ./account { Credit, Invoice, Target, due_in, open_in, total_of }
+import ./aging { is_part_of }
+import ./money { Amount, Money, draw }
+import ./remittance { Applied, Leftover, Received, Remitted, names, owes_no_more, paid_after }
 import ./terms { Day }
+
+part proofs/lists, proofs/passed_over
 
 // `remitted` is as the other named money left it, and `receipts` are in the order of their use.
 pub fn apply(edit remitted: Remitted, invoices: [Invoice], receipts: [Credit]) {
+  proved require remitted.owed.size == invoices.size
+  proved require every at in 1..receipts.size { receipts[at - 1].date <= receipts[at].date }
+
+  spec setting = Setting { invoices, before: (old remitted).as_applied(), receipts }
+  claim setting.outcome() == remitted.as_applied()
+  claim remitted.on_account == old remitted.on_account
+
+  // No cent is lost or made up.
+  claim remitted.owed.sum() - remitted.as_applied().left
+    == setting.before.owed.sum() - setting.before.left - receipts.sum(receipt => receipt.amount)
+
+  // An invoice that isn't listed gets nothing.
+  claim every at, before in setting.before.owed {
+    remitted.owed[at] == before or receipts.any(receipt => names(receipt, at))
+  }
+
+  // No disputed amount is paid, except on an invoice that's paid in full.
+  claim every at, before in setting.before.owed {
+    remitted.owed[at] >= min(before, open_in(invoices[at].disputes))
+      or is_paid_in_full(receipts, setting.before.owed, at)
+  }
+
   if receipts.is_empty() { return }
 
   held = passed_over(invoices, remitted.owed, receipts)
   var later = LaterPayments(remitted.received, invoices.size)
-  for receipt in receipts {
+  for done, receipt in receipts {
+    invariant after_receipts(setting, done)
+      == Divided { owed: remitted.owed, left: remitted.as_applied().left }
+    invariant remitted.owed.sum() - remitted.as_applied().left
+      == setting.before.owed.sum() - setting.before.left - receipts[..done].sum(used => used.amount)
+    invariant every at, before in setting.before.owed { remitted.owed[at] >= min(before, held[at]) }
+    invariant later.totals.size == invoices.size
+    invariant every at in 0..invoices.size {
+      every day: Int {
+        (done > 0 and day < receipts[done - 1].date)
+          or paid_after(later.payments, at, day) == paid_after(setting.before.received, at, day)
+      }
+    }
+
     later.drop_through(receipt.date)
     left = pay_oldest_first(edit remitted.owed, receipt, invoices, held, later.totals)
     if left > 0 {
@@ -22,9 +60,14 @@ pub fn apply(edit remitted: Remitted, invoices: [Invoice], receipts: [Credit]) {
 
 // The positions of the invoices on a receipt's list, once each.
 fn listed_on(receipt: Credit) -> List<Size> {
+  claim result == listed_in(receipt)
+
   var listed = List<Size>(), seen = Set<Size>()
   targets = receipt.targets else return listed
-  for target in targets {
+  for done, target in targets {
+    invariant listed == positions_in(targets[..done])
+    invariant every at: Size { seen.has(at) == listed.has(at) }
+
     if not seen.has(target.invoice) {
       seen.add(target.invoice)
       listed.push(target.invoice)
@@ -38,11 +81,26 @@ fn listed_on(receipt: Credit) -> List<Size> {
 // them pays the invoice in full. Then none passes over it, or the dispute could send an earlier
 // receipt's money to an invoice that isn't due, and leave less credit to set against the chase.
 fn passed_over(invoices: [Invoice], owed: [Amount], receipts: [Credit]) -> List<Amount> {
+  claim result == held_in(invoices, owed, receipts)
+
   var held = invoices.map(invoice => invoice.in_open_dispute())
-  for receipt in receipts {
+  for done, receipt in receipts {
+    invariant held.size == invoices.size and every at, invoice in invoices {
+      held[at]
+        == if is_paid_in_full(receipts[..done], owed, at) { 0 } else { open_in(invoice.disputes) }
+    }
+
     listed = listed_on(receipt)
     if receipt.amount >= listed.sum(at => owed[at]) {
-      for at in listed { held[at] = 0 }
+      spec before = held
+      for cleared, at in listed {
+        invariant held.size == before.size and every other: Size {
+          other >= held.size
+            or held[other] == if listed[..cleared].has(other) { 0 } else { before[other] }
+        }
+
+        held[at] = 0
+      }
     }
   }
 
@@ -54,8 +112,20 @@ type LaterPayments {
   payments: List<Received>,  // latest first
   totals: List<Amount>,      // for each invoice
 }
+  claim every later in 0..@payments.size {
+    every earlier in 0..later { @payments[earlier].date >= @payments[later].date }
+  }
+
+  claim every at, total in @totals { total == paid_to(@payments, at) }
 
 fn LaterPayments.new(received: [Received], invoice_count: Size) -> LaterPayments {
+  claim result.totals.size == invoice_count
+  claim every at: Int {
+    every day: Int {
+      paid_after(result.payments, at, day) == paid_after(received, at, day)
+    }
+  }
+
   payments = received.sorted_by(payment => -payment.date)
   var totals = List.filled(invoice_count, Amount(0))
   for payment in payments { totals[payment.invoice] += payment.amount }
@@ -64,6 +134,14 @@ fn LaterPayments.new(received: [Received], invoice_count: Size) -> LaterPayments
 }
 
 fn LaterPayments.drop_through(edit self, day: Day) {
+  claim @totals.size == (old @totals).size
+  claim every at, total in @totals { total == paid_after(@payments, at, day) }
+  claim every at: Int {
+    every when: Int {
+      when < day or paid_after(@payments, at, when) == paid_after(old @payments, at, when)
+    }
+  }
+
   while @payments.last() is some(payment) and payment.date <= day {
     @totals[payment.invoice] -= payment.amount
     _ = @payments.pop()
@@ -71,18 +149,25 @@ fn LaterPayments.drop_through(edit self, day: Day) {
 }
 
 // An installment's place in the queue. `entry` is its invoice's position on the receipt's list.
-data Turn { due: Day, issued: Day, invoice: Text, entry: Size }
+pub data Turn { due: Day, issued: Day, invoice: Text, entry: Size }
 
 fn turns_for(invoices: [Invoice], listed: [Size]) -> List<Turn> {
+  claim result == oldest_first(turns_in(invoices, listed))
+
   var turns = List<Turn>()
   for entry, at in listed {
+    invariant turns == turns_in(invoices, listed[..entry])
+
     invoice = invoices[at]
     turns.append(invoice.installments.map(part => {
       Turn { due: part.due, issued: invoice.date, invoice: invoice.id, entry }
     }))
   }
 
-  turns.sorted_by(turn => (turn.due, turn.issued, turn.invoice[..]))
+  spec as_listed = turns
+  turns.sort_by(turn => (turn.due, turn.issued, turn.invoice[..]))
+  proof stable_sorts_agree(turns, oldest_first(as_listed), as_listed, is_older)
+  turns
 }
 
 // Pays each installment in turn, and returns the money that's left. `held` and `later` have what's
@@ -94,16 +179,29 @@ fn pay_oldest_first(
   held: [Amount],
   later: [Amount],
 ) -> Amount {
+  proved require owed.size == invoices.size == held.size == later.size
+
+  spec sight = Sight { invoices, listed: listed_in(receipt), held, later }
+  spec start = Divided { owed: old owed, left: receipt.amount }
+  claim after_turns(start, sight, sight.turns()) == Divided { owed, left: result }
+  claim owed.sum() - result == (old owed).sum() - receipt.amount
+  claim every at, before in old owed {
+    owed[at] >= min(before, held[at]) and (owed[at] == before or names(receipt, at))
+  }
+
   listed = listed_on(receipt)
+  turns = turns_for(invoices, listed)
   var left: Amount = receipt.amount
-  for turn in turns_for(invoices, listed) {
-    if left == 0 { break }
+  for done, turn in turns {
+    invariant after_turns(start, sight, turns[..done]) == Divided { owed, left }
+
+    if left == 0 { continue }
 
     // Once this installment is paid, the invoice owes just its disputes and the installments to
     // come. Later receipts are taken to be for those, and not for this one.
     at = listed[turn.entry]
-    to_come = invoices[at].amount() - invoices[at].due_by(turn.due)
-    stays_owed = held[at] + max(to_come - later[at], 0)
+    not_due = invoices[at].amount() - invoices[at].due_by(turn.due)
+    stays_owed = held[at] + max(not_due - later[at], 0)
     owed[at] -= draw(edit left, max(owed[at] - stays_owed, 0))
   }
 

@@ -1,6 +1,6 @@
 // Applies receipts and credit notes to the invoices that they name.
-import ./account { Account, Credit, CreditKind, Target, due_in, total_of }
-import ./lists
+import ./account { Account, Credit, CreditKind, Invoice, Target, due_in, total_of }
+import ./lists { Setting }
 import ./money { Amount, Money }
 import ./terms { Day, Installment }
 
@@ -46,9 +46,37 @@ pub data Remitted {
 }
 
 pub fn apply_named(account: Account) -> Remitted {
+  spec invoices = account.invoices
+  spec credits = account.credits
+
+  // No cent is lost or made up.
+  claim result.owed.sum() - result.leftovers.sum(left => left.amount) - result.on_account
+    == account.exact_balance()
+  claim result.on_account == unnamed_in(credits)
+  claim result.owed.size == invoices.size
+  claim every at, invoice in invoices { result.owed[at] <= total_of(invoice.installments) }
+
+  claim account.amounts() returns _ and in_order_of_use(credits) returns _
+  claim setting_of(invoices, account.amounts(), in_order_of_use(credits)).outcome()
+    == result.as_applied()
+
+  // An invoice that nothing names gets none of this money.
+  claim every at, invoice in invoices {
+    result.owed[at] == total_of(invoice.installments) or credits.any(credit => names(credit, at))
+  }
+
+  // All that comes off an invoice is a reduction, unless a receipt names it.
+  claim every at, invoice in invoices {
+    result.owed[at] + taken_off(result.reductions, at) == total_of(invoice.installments)
+      or credits.any(credit => is_receipt_for(credit, at))
+  }
+
   ordered = in_order_of_use(account.credits)
+  proof each_has_one_turn(ordered)
   var remitted = apply_as_listed(account.amounts(), ordered)
-  lists.apply(edit remitted, account.invoices, ordered.filter(credit => is_used_last(credit)))
+  last = ordered.filter(credit => is_used_last(credit))
+  prove last == ordered.filter(goes_last)
+  lists.apply(edit remitted, account.invoices, last)
   remitted
 }
 
@@ -61,9 +89,7 @@ fn apply_as_listed(amounts: [Amount], credits: [Credit]) -> Remitted {
   claim result.owed.size == amounts.size
   claim every at, amount in amounts { result.owed[at] <= amount }
 
-  claim after_credits(amounts, credits)
-    .is_given_by(result.owed, result.reductions, result.leftovers)
-  claim after_credits(amounts, credits).received == result.received
+  claim after_credits(amounts, credits) == result.as_applied()
 
   // An invoice that nothing names gets none of this money.
   claim every at, amount in amounts {

@@ -15,6 +15,12 @@ pub spec fn goes_before(a: Credit, b: Credit) -> Bool {
   a.id < b.id
 }
 
+proof fn each_has_one_turn(credits: [Credit]) {
+  claim credits.sum(credit => credit.amount)
+    == credits.sum(credit => if goes_last(credit) { 0 } else { credit.amount })
+      + credits.filter(goes_last).sum(credit => credit.amount)
+}
+
 // `left` is the money that the invoices named so far didn't take.
 pub spec data Applied {
   owed: List<Amount>,
@@ -66,6 +72,20 @@ pub spec fn after_credits(amounts: [Amount], credits: [Credit]) -> Applied {
 
   last = credits.last() else return Applied { owed: amounts, reductions: [], left: 0 }
   after_credit(after_credits(amounts, credits[..credits.size - 1]), last)
+}
+
+// `credits` are in the order of use.
+pub spec fn setting_of(invoices: [Invoice], amounts: [Amount], credits: [Credit]) -> Setting {
+  Setting { invoices, before: after_credits(amounts, credits), receipts: credits.filter(goes_last) }
+}
+
+pub spec fn Remitted.as_applied(self) -> Applied {
+  Applied {
+    owed: @owed,
+    reductions: @reductions,
+    received: @received,
+    left: @leftovers.sum(left => left.amount),
+  }
 }
 
 pub spec fn owes_no_more(before: [Amount], after: [Amount]) -> Bool {

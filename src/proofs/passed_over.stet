@@ -1,0 +1,266 @@
+// Shows that passing over a dispute never leaves more owed outside disputes, or less unapplied.
+part of lists
+
+pub spec fn Setting.is_sound(self) -> Bool {
+  is_part_of(@before.owed, @invoices) and @invoices.size <= Size.max_items()
+}
+
+// Payment in full.
+
+spec fn is_paid_down(now: Divided, sight: Sight, turn: Turn) -> Bool {
+  at = sight.listed.get(turn.entry) else return true
+  if not (sight.has(at) and at < now.owed.size) { return true }
+  now.owed[at] <= max(sight.held[at], 0) + to_come(sight.invoices[at], sight.later[at], turn.due)
+}
+
+// An installment gets money only once all those ahead of it are paid, and the same goes for leaving
+// any unapplied.
+proof fn money_goes_in_turn(start: Divided, sight: Sight, turns: [Turn]) {
+  require start.left >= 0
+
+  spec end = after_turns(start, sight, turns)
+  claim end.left >= 0
+  claim end.left == 0 or every turn in turns { is_paid_down(end, sight, turn) }
+  claim total_on(sight.listed, end.owed) - end.left
+    <= total_on(sight.listed, start.owed) - start.left
+
+  last = turns.last() else return
+  earlier = turns[..turns.size - 1]
+  money_goes_in_turn(start, sight, earlier)
+  so_far = after_turns(start, sight, earlier)
+  at = sight.listed.get(last.entry) else return
+  if at < end.owed.size { total_falls(sight.listed, so_far.owed, end.owed, at) }
+}
+
+proof fn total_falls(listed: [Size], before: [Amount], after: [Amount], at: Size) {
+  require owes_no_more(before, after)
+  claim total_on(listed, after) <= total_on(listed, before)
+  claim if listed.has(at) and at < before.size {
+    total_on(listed, after) <= total_on(listed, before) - (before[at] - after[at])
+      and after[at] <= total_on(listed, after)
+  }
+
+  claim total_on(listed, after) >= 0
+
+  if not listed.is_empty() { total_falls(listed[..listed.size - 1], before, after, at) }
+}
+
+proof fn last_installment_has_a_turn(invoices: [Invoice], listed: [Size], at: Size) {
+  require listed.has(at), at < invoices.size, listed.size <= Size.largest()
+  require total_of(invoices[at].installments) > 0
+
+  spec parts = invoices[at].installments
+  claim any turn in turns_in(invoices, listed) {
+    listed.get(turn.entry) == at and due_in(parts, turn.due) == total_of(parts)
+  }
+
+  end = listed.size - 1
+  if listed[end] == at {
+    turn = turns_of(invoices[at], end)[parts.size - 1]
+    prove every part in parts { part.due <= turn.due }
+    prove due_in(parts, turn.due) == total_of(parts)
+    prove turns_in(invoices, listed).has(turn)
+  } else {
+    last_installment_has_a_turn(invoices, listed[..end], at)
+  }
+}
+
+// Money stays unapplied only if the listed invoices owe nothing but what's passed over.
+pub proof fn nothing_is_kept_back(start: Divided, sight: Sight, at: Size) {
+  require start.left >= 0, sight.listed.has(at), sight.has(at), sight.later[at] >= 0
+  require is_part_of(start.owed, sight.invoices), sight.listed.size <= Size.largest()
+
+  spec end = after_turns(start, sight, sight.turns())
+  claim end.left == 0 or end.owed[at] <= max(sight.held[at], 0)
+
+  money_goes_in_turn(start, sight, sight.turns())
+  if total_of(sight.invoices[at].installments) > 0 {
+    last_installment_has_a_turn(sight.invoices, sight.listed, at)
+  }
+}
+
+proof fn is_paid_off_by(setting: Setting, count: Int, at: Size) {
+  require setting.is_sound(), 0 <= count <= setting.receipts.size, at < setting.invoices.size
+  require is_paid_in_full(setting.receipts[..count], setting.before.owed, at)
+  decreases count
+  claim after_receipts(setting, count).owed[at] == 0
+
+  if is_paid_in_full(setting.receipts[..count - 1], setting.before.owed, at) {
+    is_paid_off_by(setting, count - 1, at)
+    return
+  }
+
+  receipt = setting.receipts[count - 1]
+  sight = setting.sight_of(receipt)
+  start = Divided { ..after_receipts(setting, count - 1), left: receipt.amount }
+  end = after_turns(start, sight, sight.turns())
+  prove is_paid_in_full(setting.receipts, setting.before.owed, at)
+  total_falls(sight.listed, setting.before.owed, start.owed, at)
+  total_falls(sight.listed, start.owed, end.owed, at)
+  money_goes_in_turn(start, sight, sight.turns())
+  nothing_is_kept_back(start, sight, at)
+}
+
+// If a receipt covers all that its invoices owed, they're paid off, disputed or not.
+pub proof fn payment_in_full_pays_off(setting: Setting) {
+  require setting.is_sound()
+  claim every at, owed in setting.outcome().owed {
+    owed == 0 or not is_paid_in_full(setting.receipts, setting.before.owed, at)
+  } by {
+    if is_paid_in_full(setting.receipts, setting.before.owed, at) {
+      is_paid_off_by(setting, setting.receipts.size, at)
+    }
+  }
+}
+
+// Two sets of books, of which the first has more in dispute.
+
+// Their installments take the same turns, though the amounts may differ.
+pub spec fn are_due_alike(a: Invoice, b: Invoice) -> Bool {
+  a.id == b.id
+    and a.date == b.date
+    and a.installments.size == b.installments.size
+    and every at, part in a.installments { part.due == b.installments[at].due }
+}
+
+// Wherever a receipt asks for less of `a` than of `b`, there's nothing that it could pay on either.
+pub spec fn asks_alike(a: Invoice, b: Invoice, later: Money, owed_on_b: Money) -> Bool {
+  every due: Int {
+    to_come(a, later, due) == to_come(b, later, due)
+      or owed_on_b <= to_come(b, later, due) <= to_come(a, later, due)
+  }
+}
+
+// Whatever more is owed in `a` is in a dispute that `b` lacks, and that the receipts pass over.
+pub spec fn disputes_more(a: Setting, b: Setting) -> Bool {
+  a.is_sound()
+    and b.is_sound()
+    and a.invoices.size == b.invoices.size
+    and a.receipts == b.receipts
+    and a.before.received == b.before.received
+    and a.before.left == b.before.left
+    and every at in 0..a.invoices.size {
+      extra = a.before.owed[at] - b.before.owed[at]
+      are_due_alike(a.invoices[at], b.invoices[at])
+        and 0 <= extra <= open_in(a.invoices[at].disputes) - open_in(b.invoices[at].disputes)
+        and (extra == 0 or not is_paid_in_full(a.receipts, a.before.owed, at))
+        and every receipt in a.receipts {
+          not names(receipt, at)
+            or asks_alike(
+              a.invoices[at],
+              b.invoices[at],
+              paid_after(a.before.received, at, receipt.date),
+              b.before.owed[at],
+            )
+        }
+    }
+}
+
+spec fn is_no_worse(a: Divided, held: [Money], b: Divided, held_in_b: [Money]) -> Bool {
+  a.left >= b.left
+    and a.owed.size == b.owed.size == held.size == held_in_b.size
+    and every at in 0..held.size {
+      held[at] >= 0
+        and held_in_b[at] >= 0
+        and a.owed[at] - held[at] <= max(b.owed[at] - held_in_b[at], 0)
+    }
+}
+
+proof fn turns_are_alike(a: [Invoice], b: [Invoice], listed: [Size]) {
+  require a.size == b.size, every at in 0..a.size { are_due_alike(a[at], b[at]) }
+  claim turns_in(a, listed) == turns_in(b, listed)
+
+  last = listed.last() else return
+  turns_are_alike(a, b, listed[..listed.size - 1])
+  if last < a.size {
+    prove turns_of(a[last], listed.size - 1) == turns_of(b[last], listed.size - 1)
+  }
+}
+
+proof fn turns_leave_no_worse(a: Divided, seen: Sight, b: Divided, other: Sight, turns: [Turn]) {
+  require is_no_worse(a, seen.held, b, other.held),
+    seen.listed == other.listed,
+    seen.later == other.later
+  require seen.invoices.size == other.invoices.size == seen.later.size == a.owed.size
+  require every at in seen.listed {
+    at >= a.owed.size
+      or asks_alike(seen.invoices[at], other.invoices[at], seen.later[at], b.owed[at])
+  }
+
+  claim is_no_worse(
+    after_turns(a, seen, turns),
+    seen.held,
+    after_turns(b, other, turns),
+    other.held,
+  )
+
+  last = turns.last() else return
+  turns_leave_no_worse(a, seen, b, other, turns[..turns.size - 1])
+  at = seen.listed.get(last.entry) else return
+  if at >= a.owed.size { return }
+  prove asks_alike(seen.invoices[at], other.invoices[at], seen.later[at], b.owed[at])
+  (more, less) = (
+    to_come(seen.invoices[at], seen.later[at], last.due),
+    to_come(other.invoices[at], seen.later[at], last.due),
+  )
+  prove more == less or b.owed[at] <= less <= more
+}
+
+spec fn Setting.held(self) -> [Money] { held_in(@invoices, @before.owed, @receipts) }
+
+proof fn owing_less_is_paid_in_full(receipts: [Credit], more: [Amount], less: [Amount], at: Int) {
+  require owes_no_more(more, less), is_paid_in_full(receipts, more, at)
+  claim is_paid_in_full(receipts, less, at)
+
+  prove every receipt in receipts {
+    total_on(listed_in(receipt), less) <= total_on(listed_in(receipt), more)
+  } by {
+    total_falls(listed_in(receipt), more, less, 0)
+  }
+}
+
+proof fn receipts_leave_no_worse(a: Setting, b: Setting, count: Int) {
+  require disputes_more(a, b), 0 <= count <= a.receipts.size
+  decreases count
+  claim is_no_worse(after_receipts(a, count), a.held(), after_receipts(b, count), b.held())
+
+  if count == 0 {
+    prove every at in 0..a.invoices.size {
+      0 <= b.held()[at] <= a.held()[at] - (a.before.owed[at] - b.before.owed[at])
+    } by {
+      if is_paid_in_full(a.receipts, a.before.owed, at) {
+        owing_less_is_paid_in_full(a.receipts, a.before.owed, b.before.owed, at)
+      }
+    }
+
+    return
+  }
+
+  receipts_leave_no_worse(a, b, count - 1)
+  receipt = a.receipts[count - 1]
+  (seen, other) = (a.sight_of(receipt), b.sight_of(receipt))
+  turns_are_alike(a.invoices, b.invoices, seen.listed)
+  turns_leave_no_worse(
+    Divided { ..after_receipts(a, count - 1), left: receipt.amount },
+    seen,
+    Divided { ..after_receipts(b, count - 1), left: receipt.amount },
+    other,
+    seen.turns(),
+  )
+}
+
+pub proof fn disputes_leave_no_more_owed(a: Setting, b: Setting) {
+  require disputes_more(a, b)
+
+  spec now = a.outcome()
+  spec other = b.outcome()
+  claim now.left >= other.left
+  claim every at in 0..a.invoices.size {
+    now.owed[at] - open_in(a.invoices[at].disputes)
+      <= max(other.owed[at] - open_in(b.invoices[at].disputes), 0)
+  }
+
+  receipts_leave_no_worse(a, b, a.receipts.size)
+  payment_in_full_pays_off(a)
+  payment_in_full_pays_off(b)
+}
