@@ -1,5 +1,9 @@
 // Works out what one customer owes on a day, and how late it is.
-import ./account { Account, Invoice, adds_disputes, due_in, total_of, unsettled_in }
+import ./account {
+  Account, Invoice, adds_disputes, due_in, open_disputes_are_unsettled, open_in, total_of,
+  unsettled_in,
+}
+import ./lists { Setting }
 import ./money { Amount, Money, draw }
 import ./remittance { Leftover, Reduction, Remitted, in_order_of_use, setting_of, unnamed_in }
 import ./terms { Day, Installment }
@@ -96,6 +100,7 @@ pub fn age(account: Account, day: Day) -> Aging {
   claim setting_of(account.invoices, account.amounts(), in_order_of_use(account.credits))
     .outcome()
     .is_given_by(result.unpaid, result.reductions, result.leftovers)
+  claim is_part_of(result.unpaid, account.invoices)
   claim is_settled(result, account.invoices, unnamed_in(account.credits))
   claim chase_in(result) == max(
     overdue_on(account.invoices, result.unpaid, day, day, account.invoices.size)

@@ -1,21 +1,31 @@
 // Decides whom to chase, and in what order.
 import ./account {
-  Account, Credit, Dispute, Invoice, Target, adds_disputes, are_unique, due_in, total_of,
+  Account, Credit, Dispute, Invoice, Target, adds_disputes, are_unique, due_in, open_in, total_of,
   unsettled_in,
 }
 import ./aging { Aging, Band, disputed_on, overdue_on }
 import ./habits { Near, disputes_the_rest, is_eased }
 import ./history { Bill, History, credited_by, paid_by }
 import ./limits { Limits, exact_excess, excess, is_over_without_disputes, undisputed_balance }
+import ./lists {
+  Divided, Setting, Sight, Turn, after_receipts, after_turns, is_paid_in_full, listed_in,
+  positions_in, total_on, turns_in,
+}
 import ./money { Amount, Money }
 import ./remittance {
-  Applied, after_credit, after_credits, after_target, after_targets, billed_by, in_order_of_use,
-  less_part, goes_before, goes_last, is_receipt_for, names, unnamed_in, reduced_by, taken_off,
+  Applied, Reduction, after_credit, after_credits, after_target, after_targets, billed_by,
+  in_order_of_use, less_part, goes_before, goes_last, is_receipt_for, names, unnamed_in, paid_after,
+  reduced_by, setting_of, taken_off,
 }
 import ./standing { Standing, assess }
 import ./terms { Day, Installment }
 
-part proofs/cancelled, proofs/gone_back, proofs/limits, proofs/never_billed, proofs/never_sent
+part proofs/cancelled
+part proofs/cancelled_lists
+part proofs/gone_back
+part proofs/limits
+part proofs/never_billed
+part proofs/never_sent
 
 // This much slippage doubles a customer's priority, and more adds nothing. So habits can reorder
 // similar debts, but never put a small one above one that's more than twice its size.
@@ -125,11 +135,11 @@ pub proof fn disputes_never_raise_a_place(
   }
 
   aging.disputes_never_add_to_chase(before, after, day)
-  if aging.age(before, day) returns aged {
-    history.disputes_carry_over(before, after, aged.reductions, aged.unpaid)
+  if aging.age(before, day) returns aged and aging.age(after, day) returns disputed {
+    history.disputes_carry_over(before, after, aged.reductions, aged.unpaid, disputed.unpaid)
     if History(before, aged.reductions, aged.unpaid) returns was
-        and History(after, aged.reductions, aged.unpaid) returns now {
-      habits.disputes_never_add_slippage(now, was, day)
+        and History(after, aged.reductions, disputed.unpaid) returns now {
+      habits.disputes_never_add_slippage(now, was, 0, day)
     }
   }
 

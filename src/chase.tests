@@ -79,7 +79,7 @@ test "of two who are billed alike, one who stopped paying a month sooner is ahea
     .starts_with("Bob")
 }
 
-// The next four show that the proofs' conditions describe the books that they're meant to.
+// The next five show that the proofs' conditions describe the books that they're meant to.
 test "books with a cancelled invoice meet the conditions of its proof" {
   (a, b) = (invoice("A", 0, [(30, 100)]), invoice("B", 0, [(60, 100)]))
   x = with_dispute(invoice("X", 0, [(10, 40), (100, 40)]), 80)
@@ -132,6 +132,20 @@ test "books with a disputed installment meet the conditions of its proof" {
   claim leaves_out(disputed, unbilled, part) and is_first_unpaid(part, disputed, aged)
   expect standing.assess(disputed, 180).slippage == 0  // The dispute makes the past look slow.
   expect standing.assess(unbilled, 180).slippage == 90
+}
+
+test "so do books where a list passed over the dispute, and a later receipt moved it on" {
+  whole = with_dispute(invoice("A", 0, [(30, 100), (60, 100), (90, 100)]), 100)
+  other = invoice("B", 0, [(40, 100)])
+  credits = [listing(:receipt, 40, 100, [0, 1]), named(60, 100, 0)]
+  disputed = Account { customer: "Ann", invoices: [whole, other], credits }
+  smaller = invoice("A", 0, [(30, 0), (60, 100), (90, 100)])
+  unbilled = Account { ..disputed, invoices: [smaller, other] }
+  part = Omission { at: 0, paid: 0, amount: 100 }
+  aged = aging.age(disputed, 180)
+  claim leaves_out(disputed, unbilled, part) and is_first_unpaid(part, disputed, aged)
+  expect listed([disputed]) == "Ann 150.00"  // 90 days late, against 75 with the dispute counted
+  expect listed([unbilled]) == "Ann 200.00"
 }
 
 test "books with a receipt that has gone back meet the conditions of its proof" {

@@ -50,7 +50,7 @@ pub spec fn open_in(disputes: [Dispute]) -> Money {
 // The invoices are the same, and each still has the disputes that it had. It may have more.
 pub spec fn adds_disputes(before: [Invoice], after: [Invoice]) -> Bool {
   before.size == after.size and every at in 0..before.size {
-    before[at].installments == after[at].installments
+    after[at] == Invoice { ..before[at], disputes: after[at].disputes }
       and before[at].disputes.is_prefix_of(after[at].disputes)
   }
 }
@@ -59,5 +59,14 @@ pub proof fn more_disputes_hold_more(before: [Invoice], after: [Invoice], day: I
   require adds_disputes(before, after)
   claim every at in 0..before.size {
     unsettled_in(before[at].disputes, day) <= unsettled_in(after[at].disputes, day)
+  }
+}
+
+// Disputes that are added count on any day for at least as much as those of them that are open.
+pub proof fn open_disputes_are_unsettled(before: [Dispute], after: [Dispute]) {
+  require before.is_prefix_of(after)
+  claim open_in(before) <= open_in(after)
+  claim every day: Int {
+    0 <= unsettled_in(before, day) - open_in(before) <= unsettled_in(after, day) - open_in(after)
   }
 }

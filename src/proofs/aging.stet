@@ -55,18 +55,94 @@ pub spec fn undisputed_in(aging: Aging) -> Money {
   max(overdue_in(aging.debts, never_due) - aging.exact_unapplied(), 0)
 }
 
-proof fn overdue_falls(
-  before: [Invoice],
-  after: [Invoice],
+// No invoice owes more outside its disputes than in the other books, whichever disputes count.
+pub spec fn owes_no_more_undisputed(
+  invoices: [Invoice],
   owed: [Amount],
+  others: [Invoice],
+  other_owed: [Amount],
+) -> Bool {
+  invoices.size == owed.size == others.size == other_owed.size and every at in 0..invoices.size {
+    every day: Int {
+      owed[at] - unsettled_in(invoices[at].disputes, day)
+        <= max(other_owed[at] - unsettled_in(others[at].disputes, day), 0)
+    }
+  }
+}
+
+// No less of each invoice is still to fall due than in the other books, on any day.
+pub spec fn falls_due_no_sooner(invoices: [Invoice], others: [Invoice]) -> Bool {
+  invoices.size == others.size and every at in 0..invoices.size {
+    every day: Int {
+      total_of(invoices[at].installments) - due_in(invoices[at].installments, day)
+        >= total_of(others[at].installments) - due_in(others[at].installments, day)
+    }
+  }
+}
+
+// The named money has left the customer no worse off in `now` than in `was`.
+pub spec fn is_left_no_worse(account: Account, now: Aging, other: Account, was: Aging) -> Bool {
+  owes_no_more_undisputed(account.invoices, now.unpaid, other.invoices, was.unpaid)
+    and now.leftovers.sum(left => left.amount) >= was.leftovers.sum(left => left.amount)
+}
+
+proof fn overdue_falls(
+  invoices: [Invoice],
+  owed: [Amount],
+  others: [Invoice],
+  other_owed: [Amount],
   day: Int,
   cutoff: Int,
   count: Int,
 ) {
-  require adds_disputes(before, after)
-  claim overdue_on(after, owed, day, cutoff, count) <= overdue_on(before, owed, day, cutoff, count)
+  require owes_no_more_undisputed(invoices, owed, others, other_owed),
+    falls_due_no_sooner(invoices, others)
+  require is_part_of(owed, invoices), is_part_of(other_owed, others)
+  claim overdue_on(invoices, owed, day, cutoff, count)
+    <= overdue_on(others, other_owed, day, cutoff, count)
 
-  if count > 0 { overdue_falls(before, after, owed, day, cutoff, count - 1) }
+  if count > 0 {
+    overdue_falls(invoices, owed, others, other_owed, day, cutoff, count - 1)
+  }
+}
+
+pub proof fn no_more_is_chased(account: Account, now: Aging, other: Account, was: Aging) {
+  require is_left_no_worse(account, now, other, was),
+    falls_due_no_sooner(account.invoices, other.invoices)
+  require is_part_of(now.unpaid, account.invoices),
+    is_part_of(was.unpaid, other.invoices),
+    now.day == was.day
+  require is_settled(now, account.invoices, unnamed_in(account.credits))
+  require is_settled(was, other.invoices, unnamed_in(account.credits))
+  claim chase_in(now) <= chase_in(was)
+  claim old_debt_in(now) <= old_debt_in(was)
+  claim undisputed_in(now) <= undisputed_in(was)
+
+  (invoices, others, day) = (account.invoices, other.invoices, now.day)
+  overdue_falls(invoices, now.unpaid, others, was.unpaid, day, day, invoices.size)
+  overdue_falls(invoices, now.unpaid, others, was.unpaid, day, day - 90, invoices.size)
+  overdue_falls(invoices, now.unpaid, others, was.unpaid, day, never_due, invoices.size)
+}
+
+// The disputes of `b` are the first of those of `a`, on each invoice.
+pub proof fn lists_leave_no_more_undisputed(a: Setting, b: Setting) {
+  require lists.disputes_more(a, b)
+  require every at in 0..a.invoices.size {
+    b.invoices[at].disputes.is_prefix_of(a.invoices[at].disputes)
+  }
+
+  claim owes_no_more_undisputed(a.invoices, a.outcome().owed, b.invoices, b.outcome().owed)
+  claim a.outcome().left >= b.outcome().left
+
+  lists.disputes_leave_no_more_owed(a, b)
+  prove every at in 0..a.invoices.size {
+    every day: Int {
+      a.outcome().owed[at] - unsettled_in(a.invoices[at].disputes, day)
+        <= max(b.outcome().owed[at] - unsettled_in(b.invoices[at].disputes, day), 0)
+    }
+  } by {
+    open_disputes_are_unsettled(b.invoices[at].disputes, a.invoices[at].disputes)
+  }
 }
 
 pub proof fn disputes_never_add_to_chase(before: Account, after: Account, day: Day) {
@@ -77,16 +153,27 @@ pub proof fn disputes_never_add_to_chase(before: Account, after: Account, day: D
       and undisputed_in(now) <= undisputed_in(was)
   }
 
-  // Nor do they change where the named money went, which slippage relies on.
+  // Nor do they move a credit note, or leave more owed outside disputes, which slippage relies on.
   claim if age(before, day) returns was and age(after, day) returns now {
-    now.reductions == was.reductions and now.unpaid == was.unpaid
+    now.reductions == was.reductions and is_left_no_worse(after, now, before, was)
   }
 
-  if before.amounts() returns x and after.amounts() returns y { prove x == y }
-  if age(before, day) returns was {
-    overdue_falls(before.invoices, after.invoices, was.unpaid, day, day, before.invoices.size)
-    overdue_falls(before.invoices, after.invoices, was.unpaid, day, day - 90, before.invoices.size)
-    overdue_falls(before.invoices, after.invoices, was.unpaid, day, never_due, before.invoices.size)
+  if age(before, day) returns was
+      and age(after, day) returns now
+      and before.amounts() returns amounts
+      and after.amounts() returns same
+      and in_order_of_use(before.credits) returns ordered {
+    prove amounts == same
+    a = setting_of(after.invoices, amounts, ordered)
+    b = setting_of(before.invoices, amounts, ordered)
+    prove every at in 0..amounts.size {
+      open_in(before.invoices[at].disputes) <= open_in(after.invoices[at].disputes)
+    } by {
+      open_disputes_are_unsettled(before.invoices[at].disputes, after.invoices[at].disputes)
+    }
+
+    lists_leave_no_more_undisputed(a, b)
+    no_more_is_chased(after, now, before, was)
   }
 }
 

@@ -125,8 +125,21 @@ pub proof fn cancelling_moves_no_other_money(
       and in_order_of_use(without.credits) returns rest {
     order_is_kept(amounts, account.credits, without.credits, gone)
     credits_match(amounts, fewer, ordered, gone, other)
-    prove applied_in(now) == after_credits(amounts, ordered)
-    prove applied_in(never_sent) == after_credits(fewer, rest)
+    a = setting_of(account.invoices, amounts, ordered)
+    b = setting_of(without.invoices, fewer, rest)
+    prove every at: Int {
+      every when: Int {
+        paid_after(a.before.received, place_before(at, gone), when)
+          == paid_after(b.before.received, at, when)
+      }
+    } by {
+      credits_match(amounts, fewer, ordered, gone, Other { at, parts: [], day: when })
+    }
+
+    lists_are_kept(amounts, ordered, gone)
+    receipts_match(a, b, gone, a.receipts.size)
+    prove applied_in(now) == Applied { ..a.outcome(), received: [] }
+    prove applied_in(never_sent) == Applied { ..b.outcome(), received: [] }
   }
 }
 
@@ -226,6 +239,8 @@ spec fn others_match(now: Applied, without: Applied, gone: Size, other: Other) -
   gone < now.owed.size == without.owed.size + 1
     and (every at, owed in without.owed { owed == now.owed[place_before(at, gone)] })
     and taken_off(now.reductions, was_at) == taken_off(without.reductions, other.at)
+    and paid_after(now.received, was_at, other.day)
+      == paid_after(without.received, other.at, other.day)
     and billed_by(other.parts, now.reductions, was_at, other.day)
       == billed_by(other.parts, without.reductions, other.at, other.day)
 }
@@ -353,6 +368,8 @@ proof fn credit_matches(now: Applied, without: Applied, credit: Credit, gone: Si
   claim progress(next, next_without, gone, other.day)
     == progress(now, without, gone, other.day).plus(given, if_by(credit.date, other.day, given))
 
+  credit_keeps_its_turn(credit, now, gone)
+  if goes_last(credit) { return }
   targets = credit.targets else return
   start = Applied { ..now, left: credit.amount }
   targets_give_what_they_have(start, credit, targets, gone)

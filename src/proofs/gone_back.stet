@@ -55,6 +55,7 @@ proof fn nothing_adds_nothing(credits: [Credit], day: Int) {
 
 proof fn nothing_pays_nothing(amounts: [Amount], credits: [Credit]) {
   claim after_credits(amounts, still_held(credits)) == after_credits(amounts, credits)
+  claim still_held(credits).filter(goes_last) == credits.filter(goes_last)
 
   if not credits.is_empty() { nothing_pays_nothing(amounts, credits[..credits.size - 1]) }
 }
@@ -98,7 +99,7 @@ proof fn slippage_matches(a: Account, b: Account, aged: Aging, day: Day) {
       money_adds_up_alike(a.credits, b.credits, when)
     }
 
-    habits.disputes_never_add_slippage(past, other, day)
-    habits.disputes_never_add_slippage(other, past, day)
+    habits.disputes_never_add_slippage(past, other, 0, day)
+    habits.disputes_never_add_slippage(other, past, 0, day)
   }
 }

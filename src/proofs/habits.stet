@@ -183,34 +183,45 @@ pub proof fn no_slower_slips_no_more(history: History, other: History, day: Day)
   )
 }
 
-// Whatever `bill` has that `other` lacks is in dispute, and comes just after what was received.
-pub spec fn disputes_the_rest(bill: Bill, other: Bill) -> Bool {
-  rest = total_of(bill.invoice.installments) - total_of(other.invoice.installments)
-  rest >= 0 and bill.received == other.received and every day: Int {
+// Whatever `bill` has that `other` lacks is in dispute, and follows its first `start`, which was
+// received. No more of it is owed outside disputes.
+pub spec fn disputes_the_rest(bill: Bill, other: Bill, start: Money) -> Bool {
+  total = total_of(bill.invoice.installments)
+  rest = total - total_of(other.invoice.installments)
+  rest >= 0 and (rest == 0 or 0 <= start <= bill.received) and every day: Int {
+    held = unsettled_in(bill.invoice.disputes, day)
+    held_with_rest = unsettled_in(other.invoice.disputes, day) + rest
     due_in(other.invoice.installments, day)
-        == less_part(due_in(bill.invoice.installments, day), bill.received, rest)
-      and unsettled_in(bill.invoice.disputes, day)
-        >= unsettled_in(other.invoice.disputes, day) + rest
+        == less_part(due_in(bill.invoice.installments, day), start, rest)
+      and held >= held_with_rest
+      and bill.received + held >= min(other.received + held_with_rest, total)
   }
 }
 
-proof fn bills_are_eased(bills: [Bill], others: [Bill], first: Near, last: Near, day: Near) {
+proof fn bills_are_eased(
+  bills: [Bill],
+  others: [Bill],
+  start: Money,
+  first: Near,
+  last: Near,
+  day: Near,
+) {
   require bills.size == others.size
-  require every at in 0..bills.size { disputes_the_rest(bills[at], others[at]) }
+  require every at in 0..bills.size { disputes_the_rest(bills[at], others[at], start) }
   claim is_eased(bills, others, first, last, day)
 
   if bills.is_empty() { return }
   end = bills.size - 1
-  bills_are_eased(bills[..end], others[..end], first, last, day)
+  bills_are_eased(bills[..end], others[..end], start, first, last, day)
   (bill, other) = (bills[end], others[end])
   prove unsettled_in(other.invoice.disputes, day) >= 0
     and due_in(bill.invoice.installments, first - 1) >= 0
 }
 
-pub proof fn disputes_never_add_slippage(history: History, other: History, day: Day) {
+pub proof fn disputes_never_add_slippage(history: History, other: History, start: Money, day: Day) {
   require history.bills.size == other.bills.size
   require every at in 0..history.bills.size {
-    disputes_the_rest(history.bills[at], other.bills[at])
+    disputes_the_rest(history.bills[at], other.bills[at], start)
   }
 
   require every when: Int {
@@ -224,7 +235,7 @@ pub proof fn disputes_never_add_slippage(history: History, other: History, day: 
       every when: Near { is_eased(history.bills, other.bills, first, last, when) }
     }
   } by {
-    bills_are_eased(history.bills, other.bills, first, last, when)
+    bills_are_eased(history.bills, other.bills, start, first, last, when)
   }
 
   no_slower_slips_no_more(history, other, day)

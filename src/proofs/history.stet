@@ -9,30 +9,21 @@ pub spec fn credited_by(credits: [Credit], day: Int) -> Money {
   credits.sum(credit => if credit.date <= day { credit.amount } else { 0 })
 }
 
-// The bills are the same, except that disputes may hold more of each.
-pub spec fn disputes_more(before: [Bill], after: [Bill]) -> Bool {
-  before.size == after.size and every at in 0..before.size {
-    before[at].received == after[at].received
-      and before[at].invoice.installments == after[at].invoice.installments
-      and every day: Int {
-        unsettled_in(before[at].invoice.disputes, day)
-          <= unsettled_in(after[at].invoice.disputes, day)
-      }
-  }
-}
-
-// A dispute doesn't change what was billed or what was paid.
+// A dispute doesn't change what was billed or what was paid. It may move a list's money from one
+// invoice to another, but never takes more from one than it holds of it.
 pub proof fn disputes_carry_over(
   before: Account,
   after: Account,
   reductions: [Reduction],
+  was_unpaid: [Amount],
   unpaid: [Amount],
 ) {
-  require unpaid.size == before.invoices.size
   require adds_disputes(before.invoices, after.invoices), before.credits == after.credits
-  claim if History(before, reductions, unpaid) returns was
+  require aging.owes_no_more_undisputed(after.invoices, unpaid, before.invoices, was_unpaid)
+  claim if History(before, reductions, was_unpaid) returns was
       and History(after, reductions, unpaid) returns now {
-    disputes_more(was.bills, now.bills) and was.payments == now.payments
+    was.payments == now.payments
+      and every at, bill in now.bills { habits.disputes_the_rest(bill, was.bills[at], 0) }
   }
 
   prove every day: Int {
@@ -45,9 +36,8 @@ pub proof fn disputes_carry_over(
 
 // If no receipt names an invoice, and the credit notes that do leave none of it owed, then none of
 // it ever falls due.
-pub proof fn cancelled_is_never_due(account: Account, amounts: [Amount], at: Size) {
-  require at < amounts.size == account.invoices.size
-  require amounts[at] == total_of(account.invoices[at].installments)
+pub proof fn cancelled_is_never_due(account: Account, at: Size) {
+  require at < account.invoices.size
   require not account.credits.any(credit => remittance.is_receipt_for(credit, at))
   claim if remittance.apply_named(account) returns remitted and remitted.owed[at] == 0 {
     if History(account, remitted.reductions, remitted.owed) returns past {

@@ -16,6 +16,7 @@ pub spec fn leaves_out(disputed: Account, unbilled: Account, part: Omission) -> 
     and (every at, invoice in disputed.invoices {
       at == part.at or invoice == unbilled.invoices[at]
     })
+    and lists.are_due_alike(whole, smaller)
     and whole.disputes == smaller.disputes + [dispute]
     and dispute.closed is none
     and dispute.amount >= part.amount
@@ -26,11 +27,25 @@ pub spec fn leaves_out(disputed: Account, unbilled: Account, part: Omission) -> 
     }
 }
 
-// The part is the earliest of what's unpaid, which is what the aged table shows as disputed.
+// The part is still owed, and is the earliest of what's unpaid. That's what the aged table shows as
+// disputed, unless a list passed over it. Then it may be earlier, where the first such list saw it.
+// If that list saw less paid than the other named money pays, no note may have reduced the invoice.
 pub spec fn is_first_unpaid(part: Omission, account: Account, aged: Aging) -> Bool {
   part.at < aged.unpaid.size == account.invoices.size
-    and part.paid == total_of(account.invoices[part.at].installments) - aged.unpaid[part.at]
     and part.amount <= aged.unpaid[part.at]
+    and if account.amounts() returns amounts and in_order_of_use(account.credits) returns ordered {
+      is_passed_over(part, setting_of(account.invoices, amounts, ordered))
+    }
+}
+
+spec fn is_passed_over(part: Omission, setting: Setting) -> Bool {
+  (at, before) = (part.at, setting.before)
+  if not (at < before.owed.size == setting.invoices.size) { return false }
+  paid = total_of(setting.invoices[at].installments) - before.owed[at]
+  (part.paid == paid or (part.paid < paid and taken_off(before.reductions, at) == 0))
+    and every receipt in setting.receipts {
+      not names(receipt, at) or part.paid <= paid - paid_after(before.received, at, receipt.date)
+    }
 }
 
 // The disputed amount is in the balance, but isn't chased and adds no slippage. Everyone who would
@@ -61,13 +76,13 @@ pub proof fn disputed_ranks_as_never_billed(
   if assess(disputed, day) returns now
       and assess(unbilled, day) returns without
       and is_first_unpaid(part, disputed, now.aging) {
-    money_goes_the_same_way(disputed, unbilled, part, day)
+    money_leaves_no_worse(disputed, unbilled, part, day)
     balance_has_the_part(disputed, unbilled, part)
-    no_more_is_chased(disputed, unbilled, part, now.aging, without.aging)
+    aging.no_more_is_chased(disputed, now.aging, unbilled, without.aging)
     if History(disputed, now.aging.reductions, now.aging.unpaid) returns past
         and History(unbilled, without.aging.reductions, without.aging.unpaid) returns past_without {
       histories_differ_by_the_part(disputed, unbilled, part, now.aging, without.aging)
-      habits.disputes_never_add_slippage(past, past_without, day)
+      habits.disputes_never_add_slippage(past, past_without, part.start_in(now.aging), day)
     }
 
     // No figure is higher, so neither is the priority.
@@ -80,6 +95,9 @@ spec fn Omission.on(self, at: Int) -> Money {
   if at == @at { @amount } else { 0 }
 }
 
+// How much of the invoice comes before the part, once the credit notes are taken off it.
+spec fn Omission.start_in(self, aged: Aging) -> Money { @paid - taken_off(aged.reductions, @at) }
+
 spec fn owes_more(owed: [Amount], without: [Amount], part: Omission) -> Bool {
   part.at < owed.size == without.size
     and every at in 0..owed.size { owed[at] == without[at] + part.on(at) }
@@ -88,25 +106,40 @@ spec fn owes_more(owed: [Amount], without: [Amount], part: Omission) -> Bool {
 // One invoice, with its installments in each set of books, on one day.
 spec data View { at: Int, whole: List<Installment>, smaller: List<Installment>, day: Int }
 
-// The same money has gone to the same invoices, and has only reached what comes before the part.
-spec fn is_in_step(now: Applied, without: Applied, part: Omission, view: View) -> Bool {
+// The credit notes have taken the same amounts off the invoice, and only from before the part.
+spec fn is_billed_alike(
+  now: [Reduction],
+  without: [Reduction],
+  part: Omission,
+  view: View,
+) -> Bool {
   (at, day) = (view.at, view.day)
-  if not (owes_more(now.owed, without.owed, part) and 0 <= at < now.owed.size) { return false }
-  taken = taken_off(now.reductions, at)
-  now.left == without.left
-    and reduced_by(now.reductions, day) == reduced_by(without.reductions, day)
-    and taken == taken_off(without.reductions, at)
-    and now.owed[at] + taken <= total_of(view.whole)
+  taken = taken_off(now, at)
+  reduced_by(now, day) == reduced_by(without, day)
+    and taken == taken_off(without, at)
+    and (at != part.at or taken <= part.paid)
     and total_of(view.smaller) == total_of(view.whole) - part.on(at)
-    and billed_by(view.smaller, without.reductions, at, day)
-      == less_part(billed_by(view.whole, now.reductions, at, day), part.paid - taken, part.on(at))
+    and billed_by(view.smaller, without, at, day)
+      == less_part(billed_by(view.whole, now, at, day), part.paid - taken, part.on(at))
 }
 
-// Money has yet to reach the part.
+// The same money has gone to the same invoices.
+spec fn is_in_step(now: Applied, without: Applied, part: Omission, view: View) -> Bool {
+  owes_more(now.owed, without.owed, part)
+    and 0 <= view.at < now.owed.size
+    and now.left == without.left
+    and now.received == without.received
+    and now.owed[view.at] + taken_off(now.reductions, view.at) <= total_of(view.whole)
+    and is_billed_alike(now.reductions, without.reductions, part, view)
+}
+
+// The part is still owed, and no credit note has gone beyond it.
 spec fn is_short_of(part: Omission, now: Applied, view: View) -> Bool {
   part.at < now.owed.size
     and now.owed[part.at] >= part.amount
-    and (view.at != part.at or total_of(view.whole) - now.owed[part.at] <= part.paid)
+    and (view.at != part.at
+      or total_of(view.whole) - now.owed[part.at] <= part.paid
+      or taken_off(now.reductions, part.at) == 0)
 }
 
 proof fn target_keeps_step(
@@ -157,6 +190,15 @@ proof fn targets_keep_step(
   )
 }
 
+proof fn notes_are_never_undone(now: Applied, credit: Credit, targets: [Target], at: Int) {
+  claim taken_off(now.reductions, at)
+    <= taken_off(after_targets(now, credit, targets).reductions, at)
+
+  if not targets.is_empty() {
+    notes_are_never_undone(now, credit, targets[..targets.size - 1], at)
+  }
+}
+
 proof fn credits_keep_step(
   amounts: [Amount],
   smaller: [Amount],
@@ -170,43 +212,26 @@ proof fn credits_keep_step(
 
   last = credits.last() else return
   earlier = credits[..credits.size - 1]
+  now = Applied { ..after_credits(amounts, earlier), left: last.amount }
+  without = Applied { ..after_credits(smaller, earlier), left: last.amount }
+  notes_are_never_undone(now, last, last.targets else [], part.at)
   credits_keep_step(amounts, smaller, earlier, part, view)
-  if last.targets is some(targets) {
-    now = Applied { ..after_credits(amounts, earlier), left: last.amount }
-    without = Applied { ..after_credits(smaller, earlier), left: last.amount }
+  if last.targets is some(targets) and not goes_last(last) {
     targets_keep_step(now, without, last, targets, part, view)
   }
 }
 
-spec fn agrees_on(
-  disputed: Account,
-  unbilled: Account,
-  part: Omission,
-  now: Aging,
-  without: Aging,
-  at: Int,
-  day: Int,
-) -> Bool {
-  0 <= at < disputed.invoices.size == unbilled.invoices.size
-    and is_in_step(
-      Applied {
-        owed: now.unpaid,
-        reductions: now.reductions,
-        left: now.leftovers.sum(left => left.amount),
-      },
-      Applied {
-        owed: without.unpaid,
-        reductions: without.reductions,
-        left: without.leftovers.sum(left => left.amount),
-      },
-      part,
-      View {
-        at,
-        whole: disputed.invoices[at].installments,
-        smaller: unbilled.invoices[at].installments,
-        day,
-      },
-    )
+spec fn view_of(disputed: Account, unbilled: Account, at: Int, day: Int) -> View {
+  if not (0 <= at < disputed.invoices.size == unbilled.invoices.size) {
+    return View { at, whole: [], smaller: [], day }
+  }
+
+  View {
+    at,
+    whole: disputed.invoices[at].installments,
+    smaller: unbilled.invoices[at].installments,
+    day,
+  }
 }
 
 spec fn agrees(
@@ -216,90 +241,82 @@ spec fn agrees(
   now: Aging,
   without: Aging,
 ) -> Bool {
-  every at in 0..disputed.invoices.size {
-    every day: Int { agrees_on(disputed, unbilled, part, now, without, at, day) }
+  aging.is_left_no_worse(disputed, now, unbilled, without)
+    and part.at < now.unpaid.size
+    and part.paid <= total_of(disputed.invoices[part.at].installments) - now.unpaid[part.at]
+    and every at in 0..disputed.invoices.size {
+      every day: Int {
+        is_billed_alike(
+          now.reductions,
+          without.reductions,
+          part,
+          view_of(disputed, unbilled, at, day),
+        )
+      }
+    }
+}
+
+proof fn lists_pass_over_the_part(
+  disputed: Account,
+  unbilled: Account,
+  part: Omission,
+  a: Setting,
+  b: Setting,
+) {
+  require leaves_out(disputed, unbilled, part), is_passed_over(part, a)
+  require a.invoices == disputed.invoices,
+    b.invoices == unbilled.invoices,
+    a.is_sound(),
+    b.is_sound()
+  require a.receipts == b.receipts,
+    a.before.received == b.before.received,
+    a.before.left == b.before.left
+  require owes_more(a.before.owed, b.before.owed, part), part.amount <= a.outcome().owed[part.at]
+  claim lists.disputes_more(a, b)
+
+  lists.payment_in_full_pays_off(a)
+  (whole, smaller) = (a.invoices[part.at], b.invoices[part.at])
+  prove open_in(whole.disputes) >= open_in(smaller.disputes) + part.amount
+  prove every receipt in a.receipts {
+    later = paid_after(a.before.received, part.at, receipt.date)
+    not names(receipt, part.at) or lists.asks_alike(whole, smaller, later, b.before.owed[part.at])
   }
 }
 
-proof fn money_goes_the_same_way(disputed: Account, unbilled: Account, part: Omission, day: Day) {
+proof fn money_leaves_no_worse(disputed: Account, unbilled: Account, part: Omission, day: Day) {
   require leaves_out(disputed, unbilled, part)
   claim if aging.age(disputed, day) returns now
       and aging.age(unbilled, day) returns without
       and is_first_unpaid(part, disputed, now) {
     agrees(disputed, unbilled, part, now, without)
-      and agrees_on(disputed, unbilled, part, now, without, part.at, day)
   }
 
   if aging.age(disputed, day) returns now
-      and aging.age(unbilled, day) returns without
+      and aging.age(unbilled, day) returns _
       and is_first_unpaid(part, disputed, now)
       and disputed.amounts() returns amounts
       and unbilled.amounts() returns smaller
       and in_order_of_use(disputed.credits) returns ordered {
+    a = setting_of(disputed.invoices, amounts, ordered)
+    b = setting_of(unbilled.invoices, smaller, ordered)
     prove owes_more(amounts, smaller, part)
     prove every at in 0..amounts.size {
-      every when: Int { agrees_on(disputed, unbilled, part, now, without, at, when) }
-    } by {
-      view = View {
-        at,
-        whole: disputed.invoices[at].installments,
-        smaller: unbilled.invoices[at].installments,
-        day: when,
+      every when: Int {
+        is_in_step(a.before, b.before, part, view_of(disputed, unbilled, at, when))
       }
-
-      credits_keep_step(amounts, smaller, ordered, part, view)
+    } by {
+      credits_keep_step(amounts, smaller, ordered, part, view_of(disputed, unbilled, at, when))
     }
+
+    prove is_in_step(a.before, b.before, part, view_of(disputed, unbilled, part.at, day))
+    lists_pass_over_the_part(disputed, unbilled, part, a, b)
+    aging.lists_leave_no_more_undisputed(a, b)
   }
 }
 
 proof fn balance_has_the_part(disputed: Account, unbilled: Account, part: Omission) {
   require leaves_out(disputed, unbilled, part)
   claim disputed.exact_balance() == unbilled.exact_balance() + part.amount
-}
-
-proof fn no_more_is_overdue(
-  disputed: Account,
-  unbilled: Account,
-  part: Omission,
-  owed: [Amount],
-  without: [Amount],
-  day: Day,
-  cutoff: Int,
-  count: Int,
-) {
-  require leaves_out(disputed, unbilled, part),
-    owes_more(owed, without, part),
-    count <= owed.size == disputed.invoices.size
-  require part.paid == total_of(disputed.invoices[part.at].installments) - owed[part.at]
-  claim overdue_on(disputed.invoices, owed, day, cutoff, count)
-    <= overdue_on(unbilled.invoices, without, day, cutoff, count)
-
-  if count <= 0 { return }
-  no_more_is_overdue(disputed, unbilled, part, owed, without, day, cutoff, count - 1)
-}
-
-proof fn no_more_is_chased(
-  disputed: Account,
-  unbilled: Account,
-  part: Omission,
-  now: Aging,
-  without: Aging,
-) {
-  require leaves_out(disputed, unbilled, part), is_first_unpaid(part, disputed, now)
-  require now.day == without.day,
-    agrees_on(disputed, unbilled, part, now, without, part.at, now.day)
-  require aging.is_settled(now, disputed.invoices, unnamed_in(disputed.credits))
-  require aging.is_settled(without, unbilled.invoices, unnamed_in(disputed.credits))
-  claim aging.chase_in(now) <= aging.chase_in(without)
-  claim aging.old_debt_in(now) <= aging.old_debt_in(without)
-  claim aging.undisputed_in(now) <= aging.undisputed_in(without)
-
-  (day, count) = (now.day, disputed.invoices.size)
-  no_more_is_overdue(disputed, unbilled, part, now.unpaid, without.unpaid, day, day, count)
-  no_more_is_overdue(disputed, unbilled, part, now.unpaid, without.unpaid, day, day - 90, count)
-  no_more_is_overdue(
-    disputed, unbilled, part, now.unpaid, without.unpaid, day, aging.never_due, count,
-  )
 }
 
 proof fn histories_differ_by_the_part(
@@ -309,13 +326,12 @@ proof fn histories_differ_by_the_part(
   now: Aging,
   without: Aging,
 ) {
-  require leaves_out(disputed, unbilled, part),
-    is_first_unpaid(part, disputed, now),
-    without.unpaid.size == now.unpaid.size
-  require agrees(disputed, unbilled, part, now, without)
+  require leaves_out(disputed, unbilled, part), agrees(disputed, unbilled, part, now, without)
   claim if History(disputed, now.reductions, now.unpaid) returns past
       and History(unbilled, without.reductions, without.unpaid) returns past_without {
-    (every at in 0..past.bills.size { disputes_the_rest(past.bills[at], past_without.bills[at]) })
+    (every at in 0..past.bills.size {
+      disputes_the_rest(past.bills[at], past_without.bills[at], part.start_in(now))
+    })
       and every day: Int {
         history.paid_by(past.payments, day) == history.paid_by(past_without.payments, day)
       }
@@ -326,19 +342,34 @@ proof fn histories_differ_by_the_part(
     prove every day: Int {
       history.paid_by(past.payments, day) == history.paid_by(past_without.payments, day)
     } by {
-      prove agrees_on(disputed, unbilled, part, now, without, part.at, day)
+      prove is_billed_alike(
+        now.reductions,
+        without.reductions,
+        part,
+        view_of(disputed, unbilled, part.at, day),
+      )
     }
 
     prove every at in 0..past.bills.size {
-      disputes_the_rest(past.bills[at], past_without.bills[at])
+      disputes_the_rest(past.bills[at], past_without.bills[at], part.start_in(now))
     } by {
       (bill, other) = (past.bills[at], past_without.bills[at])
-      prove agrees_on(disputed, unbilled, part, now, without, at, 0)
+      prove is_billed_alike(
+        now.reductions,
+        without.reductions,
+        part,
+        view_of(disputed, unbilled, at, 0),
+      )
       prove every day: Int {
         due_in(other.invoice.installments, day)
-          == less_part(due_in(bill.invoice.installments, day), bill.received, part.on(at))
+          == less_part(due_in(bill.invoice.installments, day), part.start_in(now), part.on(at))
       } by {
-        prove agrees_on(disputed, unbilled, part, now, without, at, day)
+        prove is_billed_alike(
+          now.reductions,
+          without.reductions,
+          part,
+          view_of(disputed, unbilled, at, day),
+        )
       }
     }
   }

@@ -1,0 +1,153 @@
+// Shows that a cancelled invoice, which no receipt names, doesn't change how any list is divided.
+part of chase
+
+// The lists have the same invoices, of which the later ones have moved up a place.
+spec fn is_same_list(listed: [Size], without: [Size], gone: Size) -> Bool {
+  listed.size == without.size
+    and every entry, at in without { listed[entry] == place_before(at, gone) }
+}
+
+spec fn are_same_receipts(receipts: [Credit], without: [Credit], gone: Size) -> Bool {
+  receipts.size == without.size and every at, receipt in receipts {
+    receipt.date == without[at].date
+      and receipt.amount == without[at].amount
+      and is_same_list(listed_in(receipt), listed_in(without[at]), gone)
+  }
+}
+
+proof fn positions_are_kept(targets: [Target], gone: Size) {
+  require every target in targets { target.invoice != gone }
+  claim is_same_list(
+    positions_in(targets),
+    positions_in(targets_without(targets, none, gone)),
+    gone,
+  )
+
+  last = targets.last() else return
+  earlier = targets[..targets.size - 1]
+  positions_are_kept(earlier, gone)
+  moved = target_without(last, none, gone)
+  prove targets_without(targets, none, gone) == targets_without(earlier, none, gone) + [moved]
+  prove positions_in(earlier).has(last.invoice)
+    == positions_in(targets_without(earlier, none, gone)).has(moved.invoice)
+}
+
+proof fn lists_are_kept(amounts: [Amount], credits: [Credit], gone: Size) {
+  require has_no_receipt(credits, gone)
+  claim are_same_receipts(
+    credits.filter(goes_last),
+    credits_without(amounts, credits, gone).filter(goes_last),
+    gone,
+  )
+
+  last = credits.last() else return
+  earlier = credits[..credits.size - 1]
+  lists_are_kept(amounts, earlier, gone)
+  credit_keeps_its_turn(last, after_credits(amounts, earlier), gone)
+  if goes_last(last) and last.targets is some(targets) { positions_are_kept(targets, gone) }
+}
+
+spec fn owes_the_same(owed: [Amount], without: [Amount], gone: Size) -> Bool {
+  gone < owed.size == without.size + 1
+    and owed[gone] == 0
+    and every at, amount in without { amount == owed[place_before(at, gone)] }
+}
+
+spec fn lacks_only(a: Setting, b: Setting, gone: Size) -> Bool {
+  gone < a.invoices.size == a.before.owed.size
+    and a.invoices.size <= Size.max_items()
+    and b.invoices == a.invoices.without(gone)
+    and are_same_receipts(a.receipts, b.receipts, gone)
+    and owes_the_same(a.before.owed, b.before.owed, gone)
+    and a.before.left == b.before.left
+    and every at: Int {
+      every day: Int {
+        paid_after(a.before.received, place_before(at, gone), day)
+          == paid_after(b.before.received, at, day)
+      }
+    }
+}
+
+proof fn list_is_the_same(a: Setting, b: Setting, listed: [Size], without: [Size], gone: Size) {
+  require lacks_only(a, b, gone), is_same_list(listed, without, gone)
+  claim total_on(listed, a.before.owed) == total_on(without, b.before.owed)
+  claim turns_in(a.invoices, listed) == turns_in(b.invoices, without)
+
+  if listed.is_empty() { return }
+  end = listed.size - 1
+  list_is_the_same(a, b, listed[..end], without[..end], gone)
+  prove a.invoices.get(listed[end]) == b.invoices.get(without[end])
+}
+
+proof fn paid_in_full_alike(a: Setting, b: Setting, gone: Size, count: Int, at: Size) {
+  require lacks_only(a, b, gone), 0 <= count <= a.receipts.size, at < b.invoices.size
+  decreases count
+  claim is_paid_in_full(a.receipts[..count], a.before.owed, place_before(at, gone))
+    == is_paid_in_full(b.receipts[..count], b.before.owed, at)
+
+  if count == 0 { return }
+  paid_in_full_alike(a, b, gone, count - 1, at)
+  (receipt, other) = (a.receipts[count - 1], b.receipts[count - 1])
+  list_is_the_same(a, b, listed_in(receipt), listed_in(other), gone)
+  prove listed_in(receipt).has(place_before(at, gone)) == listed_in(other).has(at)
+  prove names(receipt, place_before(at, gone)) == names(other, at)
+}
+
+spec fn sees_the_same(seen: Sight, without: Sight, gone: Size) -> Bool {
+  is_same_list(seen.listed, without.listed, gone)
+    and seen.has(gone)
+    and without.invoices.size == without.held.size == without.later.size == seen.invoices.size - 1
+    and every at, invoice in without.invoices {
+      was_at = place_before(at, gone)
+      invoice == seen.invoices[was_at]
+        and without.held[at] == seen.held[was_at]
+        and without.later[at] == seen.later[was_at]
+    }
+}
+
+spec fn is_divided_alike(now: Divided, without: Divided, gone: Size) -> Bool {
+  owes_the_same(now.owed, without.owed, gone) and now.left == without.left
+}
+
+proof fn turns_match(
+  now: Divided,
+  seen: Sight,
+  without: Divided,
+  other: Sight,
+  turns: [Turn],
+  gone: Size,
+) {
+  require is_divided_alike(now, without, gone), sees_the_same(seen, other, gone)
+  claim is_divided_alike(after_turns(now, seen, turns), after_turns(without, other, turns), gone)
+
+  last = turns.last() else return
+  turns_match(now, seen, without, other, turns[..turns.size - 1], gone)
+  at = other.listed.get(last.entry) else return
+  prove seen.listed[last.entry] == place_before(at, gone)
+}
+
+proof fn receipts_match(a: Setting, b: Setting, gone: Size, count: Int) {
+  require lacks_only(a, b, gone), 0 <= count <= a.receipts.size
+  decreases count
+  claim is_divided_alike(after_receipts(a, count), after_receipts(b, count), gone)
+
+  if count == 0 { return }
+  receipts_match(a, b, gone, count - 1)
+  (receipt, other) = (a.receipts[count - 1], b.receipts[count - 1])
+  (seen, seen_without) = (a.sight_of(receipt), b.sight_of(other))
+  prove every at in 0..b.invoices.size {
+    seen_without.held[at] == seen.held[place_before(at, gone)]
+  } by {
+    paid_in_full_alike(a, b, gone, a.receipts.size, at)
+  }
+
+  list_is_the_same(a, b, seen.listed, seen_without.listed, gone)
+  turns_match(
+    Divided { ..after_receipts(a, count - 1), left: receipt.amount },
+    seen,
+    Divided { ..after_receipts(b, count - 1), left: receipt.amount },
+    seen_without,
+    seen.turns(),
+    gone,
+  )
+}
