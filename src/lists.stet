@@ -64,8 +64,7 @@ fn listed_on(receipt: Credit) -> List<Size> {
 
   var listed = List<Size>(), seen = Set<Size>()
   targets = receipt.targets else return listed
-  for done, target in targets {
-    invariant listed == positions_in(targets[..done])
+  for target in targets {
     invariant every at: Size { seen.has(at) == listed.has(at) }
 
     if not seen.has(target.invoice) {

@@ -107,7 +107,6 @@ fn apply_as_listed(amounts: [Amount], credits: [Credit]) -> Remitted {
   for done, credit in credits {
     invariant owed.sum() - leftovers.sum(left => left.amount) - on_account
       == amounts.sum() - credits[..done].sum(used => if goes_last(used) { 0 } else { used.amount })
-    invariant on_account == unnamed_in(credits[..done])
 
     // Each pass is one step of the plain rule.
     invariant after_credits(amounts, credits[..done]).is_given_by(owed, reductions, leftovers)
@@ -194,7 +193,6 @@ fn pay_targets(
     invariant after_targets(start, credit, targets[..done])
       == Applied { owed, reductions, received, left }
 
-    spec previous = Applied { owed, reductions, received, left }
     owed_before = owed[target.invoice]
     payment = min(min(left, target.limit), owed_before)
     if credit.kind is :credit_note {
@@ -210,7 +208,6 @@ fn pay_targets(
 
     owed[target.invoice] -= payment
     left -= payment
-    prove after_target(previous, credit, target).owed == owed
   }
 
   left

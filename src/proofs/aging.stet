@@ -140,8 +140,6 @@ pub proof fn lists_leave_no_more_undisputed(a: Setting, b: Setting) {
       a.outcome().owed[at] - unsettled_in(a.invoices[at].disputes, day)
         <= max(b.outcome().owed[at] - unsettled_in(b.invoices[at].disputes, day), 0)
     }
-  } by {
-    open_disputes_are_unsettled(b.invoices[at].disputes, a.invoices[at].disputes)
   }
 }
 

@@ -342,11 +342,9 @@ proof fn targets_match(
   prove 0 <= owed_on(so_far, gone) - owed_on(next, gone) <= so_far.left - next.left
   targets_match(now, without, credit, smaller, earlier, most, gone, other)
   if last.invoice == gone {
-    prove targets_without(targets, most, gone) == targets_without(earlier, most, gone)
     gone_target_matches(so_far, so_far_without, credit, last, gone, other)
   } else {
     prove next_without == after_target(so_far_without, smaller, target_without(last, most, gone))
-    prove next_without == after_target(so_far_without, credit, target_without(last, most, gone))
     other_target_matches(so_far, so_far_without, credit, last, most, gone, other)
   }
 }

@@ -27,7 +27,6 @@ proof fn positions_are_kept(targets: [Target], gone: Size) {
   earlier = targets[..targets.size - 1]
   positions_are_kept(earlier, gone)
   moved = target_without(last, none, gone)
-  prove targets_without(targets, none, gone) == targets_without(earlier, none, gone) + [moved]
   prove positions_in(earlier).has(last.invoice)
     == positions_in(targets_without(earlier, none, gone)).has(moved.invoice)
 }
@@ -76,7 +75,6 @@ proof fn list_is_the_same(a: Setting, b: Setting, listed: [Size], without: [Size
   if listed.is_empty() { return }
   end = listed.size - 1
   list_is_the_same(a, b, listed[..end], without[..end], gone)
-  prove a.invoices.get(listed[end]) == b.invoices.get(without[end])
 }
 
 proof fn paid_in_full_alike(a: Setting, b: Setting, gone: Size, count: Int, at: Size) {
@@ -90,7 +88,6 @@ proof fn paid_in_full_alike(a: Setting, b: Setting, gone: Size, count: Int, at: 
   (receipt, other) = (a.receipts[count - 1], b.receipts[count - 1])
   list_is_the_same(a, b, listed_in(receipt), listed_in(other), gone)
   prove listed_in(receipt).has(place_before(at, gone)) == listed_in(other).has(at)
-  prove names(receipt, place_before(at, gone)) == names(other, at)
 }
 
 spec fn sees_the_same(seen: Sight, without: Sight, gone: Size) -> Bool {

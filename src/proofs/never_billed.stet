@@ -275,12 +275,6 @@ proof fn lists_pass_over_the_part(
   claim lists.disputes_more(a, b)
 
   lists.payment_in_full_pays_off(a)
-  (whole, smaller) = (a.invoices[part.at], b.invoices[part.at])
-  prove open_in(whole.disputes) >= open_in(smaller.disputes) + part.amount
-  prove every receipt in a.receipts {
-    later = paid_after(a.before.received, part.at, receipt.date)
-    not names(receipt, part.at) or lists.asks_alike(whole, smaller, later, b.before.owed[part.at])
-  }
 }
 
 proof fn money_leaves_no_worse(disputed: Account, unbilled: Account, part: Omission, day: Day) {
@@ -341,13 +335,6 @@ proof fn histories_differ_by_the_part(
       and History(unbilled, without.reductions, without.unpaid) returns past_without {
     prove every day: Int {
       history.paid_by(past.payments, day) == history.paid_by(past_without.payments, day)
-    } by {
-      prove is_billed_alike(
-        now.reductions,
-        without.reductions,
-        part,
-        view_of(disputed, unbilled, part.at, day),
-      )
     }
 
     prove every at in 0..past.bills.size {

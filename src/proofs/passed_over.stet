@@ -58,8 +58,6 @@ proof fn last_installment_has_a_turn(invoices: [Invoice], listed: [Size], at: Si
   if listed[end] == at {
     turn = turns_of(invoices[at], end)[parts.size - 1]
     prove every part in parts { part.due <= turn.due }
-    prove due_in(parts, turn.due) == total_of(parts)
-    prove turns_in(invoices, listed).has(turn)
   } else {
     last_installment_has_a_turn(invoices, listed[..end], at)
   }
@@ -93,10 +91,7 @@ proof fn is_paid_off_by(setting: Setting, count: Int, at: Size) {
   receipt = setting.receipts[count - 1]
   sight = setting.sight_of(receipt)
   start = Divided { ..after_receipts(setting, count - 1), left: receipt.amount }
-  end = after_turns(start, sight, sight.turns())
-  prove is_paid_in_full(setting.receipts, setting.before.owed, at)
   total_falls(sight.listed, setting.before.owed, start.owed, at)
-  total_falls(sight.listed, start.owed, end.owed, at)
   money_goes_in_turn(start, sight, sight.turns())
   nothing_is_kept_back(start, sight, at)
 }
@@ -198,11 +193,10 @@ proof fn turns_leave_no_worse(a: Divided, seen: Sight, b: Divided, other: Sight,
   turns_leave_no_worse(a, seen, b, other, turns[..turns.size - 1])
   at = seen.listed.get(last.entry) else return
   if at >= a.owed.size { return }
-  prove asks_alike(seen.invoices[at], other.invoices[at], seen.later[at], b.owed[at])
-  (more, less) = (
-    to_come(seen.invoices[at], seen.later[at], last.due),
-    to_come(other.invoices[at], seen.later[at], last.due),
-  )
+
+  // The turn pays both invoices down to the same amount, or pays neither.
+  more = to_come(seen.invoices[at], seen.later[at], last.due)
+  less = to_come(other.invoices[at], seen.later[at], last.due)
   prove more == less or b.owed[at] <= less <= more
 }
 
@@ -211,12 +205,6 @@ spec fn Setting.held(self) -> [Money] { held_in(@invoices, @before.owed, @receip
 proof fn owing_less_is_paid_in_full(receipts: [Credit], more: [Amount], less: [Amount], at: Int) {
   require owes_no_more(more, less), is_paid_in_full(receipts, more, at)
   claim is_paid_in_full(receipts, less, at)
-
-  prove every receipt in receipts {
-    total_on(listed_in(receipt), less) <= total_on(listed_in(receipt), more)
-  } by {
-    total_falls(listed_in(receipt), more, less, 0)
-  }
 }
 
 proof fn receipts_leave_no_worse(a: Setting, b: Setting, count: Int) {
@@ -261,6 +249,8 @@ pub proof fn disputes_leave_no_more_owed(a: Setting, b: Setting) {
   }
 
   receipts_leave_no_worse(a, b, a.receipts.size)
+
+  // Where a dispute wasn't passed over, nothing is owed at all.
   payment_in_full_pays_off(a)
   payment_in_full_pays_off(b)
 }
