@@ -1,6 +1,7 @@
 import random
 import ./account { Dispute, Target }
 import ./helpers { day }
+import ./rows { Rows }
 import ./worlds { pick }
 
 // Each argument has a file's rows, without the headings.
@@ -14,22 +15,16 @@ fn books(
   refunds: Str = "",
   limits: Str = "",
 ) -> Books {
-  Books {
-    terms: Sheet { name: "t", text: "terms,rule,months,days,share\n{terms}" },
-    invoices: Sheet { name: "i", text: "invoice,customer,date,amount,terms\n{invoices}" },
-    receipts: Sheet { name: "r", text: "receipt,customer,date,amount,invoices\n{receipts}" },
-    credit_notes: Sheet {
-      name: "c",
-      text: "credit_note,customer,date,amount,invoices\n{credit_notes}",
-    },
-    disputes: Sheet { name: "d", text: "invoice,opened,closed,amount\n{disputes}" },
-    returns: Sheet { name: "b", text: "receipt,customer,date\n{returns}" },
-    refunds: Sheet {
-      name: "f",
-      text: "refund,customer,date,amount,receipt,credit_note\n{refunds}",
-    },
-    limits: Sheet { name: "l", text: "customer,limit\n{limits}" },
-  }
+  Rows {
+    terms: [terms],
+    invoices: [invoices],
+    receipts: [receipts],
+    credit_notes: [credit_notes],
+    disputes: [disputes],
+    returns: [returns],
+    refunds: [refunds],
+    limits: [limits],
+  }.books()
 }
 
 fn Books.in_march(self) -> Ledger { @ledger_on(day("2026-03-31")) }
@@ -48,13 +43,13 @@ test "rows with one name are installments" {
 test "a spreadsheet's export is read as it is" {
   text = "\u{feff}Terms,Note, Amount ,DATE,Customer,Invoice\r\n"
     + "N30,x, 5.5 ,2026-01-01,\"Ann, Inc.\",A1\r\n,,,,,\r\n \r\n"
-  ledger = Books { ..books(), invoices: Sheet { name: "i", text } }.in_march()
+  ledger = Books { ..books(), invoices: Sheet { name: "invoices.csv", text } }.in_march()
   expect ledger.accounts["Ann, Inc."].balance() == 5.50
 }
 
 test "two other columns may have the same heading" {
   text = "invoice,Notes,customer,date,amount,terms,Notes\nA1,x,Ann,2026-01-01,5,N30,y\n"
-  ledger = Books { ..books(), invoices: Sheet { name: "i", text } }.in_march()
+  ledger = Books { ..books(), invoices: Sheet { name: "invoices.csv", text } }.in_march()
   expect ledger.accounts["Ann"].balance() == 5
 }
 
@@ -69,20 +64,20 @@ test "other columns change nothing, wherever they are and whatever they're calle
     cells.insert(at, pick(edit rng, ["", "7", "2027-01-01", "\"a,\nb\""]))
   }
 
-  invoices = Sheet { name: "i", text: "{names.join(",")}\n{cells.join(",")}" }
+  invoices = Sheet { name: "invoices.csv", text: "{names.join(",")}\n{cells.join(",")}" }
   expect Books { ..plain, invoices }.in_march() == plain.in_march()
 }
 
 test "a column that's read can't be there twice" {
   again = each("amount", " Amount")
-  invoices = Sheet { name: "i", text: "invoice,customer,date,amount,terms,{again}\n" }
-  expect Books { ..books(), invoices }.mistake() == "i:1: two columns have the same name"
+  invoices = Sheet { name: "invoices.csv", text: "{rows.headings_of("invoices")},{again}\n" }
+  expect Books { ..books(), invoices }.mistake() == "invoices.csv:1: two columns have the same name"
 }
 
 test "a row with too few cells or too many is refused, since its date may be in the wrong one" {
   row = each("R1,Ann,2026-04-01,5", "R1,Ann,2026-04-01,1,000.00,")
   expect books(receipts: row).mistake()
-    == "r:2: a row has a different number of cells than the header"
+    == "receipts.csv:2: a row has a different number of cells than the header"
 }
 
 test "invoices are named with amounts or without" {
@@ -116,7 +111,7 @@ test "a dispute is read as it stood on the report date" {
   ]
   expect ledger.warnings == ["a dispute names A9, but there is no such invoice by 2026-03-31"]
   expect books(disputes: "A1,2026-03-02,2026-03-01,").mistake()
-    == "d:2: it's closed before it's opened"
+    == "disputes.csv:2: it's closed before it's opened"
 }
 
 test "books that differ only after the report date meet the conditions of the proof" {
@@ -136,48 +131,54 @@ test "books that differ only after the report date meet the conditions of the pr
 
 test "mistakes in the terms" {
   expect books(terms: "N30,soon,,,").mistake()
-    == `t:2: rule should be net, eom or net_eom, but is "soon"`
+    == `terms.csv:2: rule should be net, eom or net_eom, but is "soon"`
   expect books(terms: "N30,net,,-1,").mistake()
-    == `t:2: days should be a whole number from 0 up, but is "-1"`
+    == `terms.csv:2: days should be a whole number from 0 up, but is "-1"`
   expect books(terms: "N30,net,,,0").mistake()
-    == `t:2: share should be a whole number from 1 up, but is "0"`
-  expect books(terms: "N30,net,99999,,").mistake() == "i:2: it would fall due after the year 9999"
+    == `terms.csv:2: share should be a whole number from 1 up, but is "0"`
+  expect books(terms: "N30,net,99999,,").mistake()
+    == "invoices.csv:2: it would fall due after the year 9999"
 }
 
 test "mistakes in an invoice" {
-  expect books(invoices: "A1,,2026-01-01,1,N30").mistake() == "i:2: customer is blank"
+  expect books(invoices: "A1,,2026-01-01,1,N30").mistake() == "invoices.csv:2: customer is blank"
   expect books(invoices: "A1,Ann,2026-02-30,1,N30").mistake()
-    == `i:2: date should be a date such as 2026-03-31, but is "2026-02-30"`
+    == `invoices.csv:2: date should be a date such as 2026-03-31, but is "2026-02-30"`
   expect books(invoices: "A1,Ann,2026-01-01,-1,N30").mistake()
-    == `i:2: amount should be an amount such as 1250.00, but is "-1"`
+    == `invoices.csv:2: amount should be an amount such as 1250.00, but is "-1"`
   expect books(invoices: "A1,Ann,2026-01-01,1,N60").mistake()
-    == `i:2: terms should be a name in terms.csv, but is "N60"`
+    == `invoices.csv:2: terms should be a name in terms.csv, but is "N60"`
   expect books(invoices: "A1,Ann,2026-01-01,1,N30\nA1,Bob,2026-01-01,1,N30").mistake()
-    == "i:3: this number is already used on an earlier line"
+    == "invoices.csv:3: this number is already used on an earlier line"
 }
 
 test "mistakes in the invoices that a receipt names" {
   expect books(receipts: "R1,Ann,2026-02-01,50,A1=30;A2=20.01").mistake()
-    == "r:2: the invoices' amounts add up to more than 50.00"
+    == "receipts.csv:2: the invoices' amounts add up to more than 50.00"
   expect books(receipts: "R1,Ann,2026-02-01,50,A1=30;A2").mistake()
-    == "r:2: give an amount for every invoice that's named, or for none"
+    == "receipts.csv:2: give an amount for every invoice that's named, or for none"
   cell = each("A1=", "=5", "A1=5=5")
   expect books(receipts: "R1,Ann,2026-02-01,50,{cell}").mistake()
-    == "r:2: invoices should be a list such as A1;A2 or A1=60.00;A2=40.00, but is \"{cell}\""
+    == "receipts.csv:2: invoices should be a list such as A1;A2 or A1=60.00;A2=40.00, but is \"{cell}\""
 }
 
 test "a repeated receipt, and a dispute that passes the limit, are mistakes on their own lines" {
   expect books(receipts: "R1,Ann,2026-02-01,5,\nR1,Bob,2026-02-01,5,\nR1,Ann,2026-02-02,6,")
       .mistake()
-    == "r:4: this number is already used on an earlier line"
+    == "receipts.csv:4: this number is already used on an earlier line"
   expect books(disputes: "A1,2026-02-01,,\nA2,2026-02-01,,100000000000000").mistake()
-    == "d:3: the amounts add up to more than 100 trillion"
+    == "disputes.csv:3: the amounts add up to more than 100 trillion"
 }
 
 test "mistakes in a file's shape" {
-  receipts = Sheet { name: "r", text: each("", "receipts,customer,date,amount,invoices\n") }
-  expect Books { ..books(), receipts }.mistake() == "r:1: there is no column called receipt"
-  expect books(invoices: "A1,Ann,2026-01-01,1,000.00,N30").mistake().starts_with("i:2: ")
+  receipts = Sheet {
+    name: "receipts.csv",
+    text: each("", "receipts,customer,date,amount,invoices\n"),
+  }
+
+  expect Books { ..books(), receipts }.mistake()
+    == "receipts.csv:1: there is no column called receipt"
+  expect books(invoices: "A1,Ann,2026-01-01,1,000.00,N30").mistake().starts_with("invoices.csv:2: ")
 }
 
 const no_such_credit =
@@ -201,13 +202,13 @@ test "a return needs a receipt of that customer's, dated no later" {
     "C1,Ann,2026-03-01",
   )
   expect books(receipts: receipts, credit_notes: "C1,Ann,2026-02-01,5,", returns: row).mistake()
-    == "b:2: {no_such_credit}"
+    == "returns.csv:2: {no_such_credit}"
 }
 
 test "a receipt can't be returned twice" {
   returns = "R1,Ann,2026-02-06\nR1,Ann,2026-02-05"
   expect books(receipts: "R1,Ann,2026-02-01,5,", returns: returns).mistake()
-    == "b:3: this receipt is already returned on an earlier line"
+    == "returns.csv:3: this receipt is already returned on an earlier line"
 }
 
 // Ann has a receipt of 50 and a note of 20, which share a number. Bob has a receipt of 5.
@@ -242,14 +243,14 @@ test "a refund needs a receipt or a note of that customer's, dated no later" {
     "F1,Ann,2026-02-01,1,,X",
     "F1,Cy,2026-03-01,1,X,",
   )
-  expect refunding(row).mistake() == "f:2: {no_such_credit}"
+  expect refunding(row).mistake() == "refunds.csv:2: {no_such_credit}"
 }
 
 test "a refund comes from exactly one receipt or note, and has a number of its own" {
   expect refunding("F1,Ann,2026-03-01,1,{each("X,X", " , ")}").mistake()
-    == "f:2: fill in exactly one of receipt and credit_note"
+    == "refunds.csv:2: fill in exactly one of receipt and credit_note"
   expect refunding("F1,Ann,2026-03-02,1,X,\nF1,Ann,2026-03-01,1,,X").mistake()
-    == "f:3: this number is already used on an earlier line"
+    == "refunds.csv:3: this number is already used on an earlier line"
 }
 
 test "refunds may add up to the receipt, returned or not, and no more" {
@@ -257,9 +258,9 @@ test "refunds may add up to the receipt, returned or not, and no more" {
   rows = "F1,Ann,2026-03-20,30,X,\nF2,Ann,2026-03-10,20,X,"
   expect refunding(rows, returns).mistake() == "none"
   expect refunding("{rows}\nF3,Ann,2026-03-01,0.01,X,", returns).mistake()
-    == "f:4: the refunds add up to more than the receipt or credit note"
+    == "refunds.csv:4: the refunds add up to more than the receipt or credit note"
   expect refunding("F1,Ann,2026-03-01,20.01,,X", returns).mistake()
-    == "f:2: the refunds add up to more than the receipt or credit note"
+    == "refunds.csv:2: the refunds add up to more than the receipt or credit note"
 }
 
 // Ann and Bob each owe a refund F1, from a receipt that was returned. Ann's F2 only made R0
@@ -329,7 +330,7 @@ test "money that has all gone back gives no warning, and the rest warn in the fi
 
 test "limits are read as the other files are, and 0.00 is a limit" {
   text = "\u{feff}Note, LIMIT ,Customer\r\nx, 5.5 , Ann \r\n,,\r\n,0.00,\"Bob, Inc.\"\r\n"
-  limits = Books { ..books(), limits: Sheet { name: "l", text } }.credit_limits()
+  limits = Books { ..books(), limits: Sheet { name: "limits.csv", text } }.credit_limits()
   expect limits.keys() == ["Ann", "Bob, Inc."]
   expect limits["Ann"] == 5.50 and limits["Bob, Inc."] == 0
 }
@@ -337,14 +338,14 @@ test "limits are read as the other files are, and 0.00 is a limit" {
 test "a limit that's blank, negative or not an amount is refused" {
   cell = each("", "-5.00", "none", "1.500")
   expect books(limits: "Bob,5\nAnn,{cell}").mistake()
-    == "l:3: limit should be an amount such as 1250.00, but is \"{cell}\""
+    == "limits.csv:3: limit should be an amount such as 1250.00, but is \"{cell}\""
 }
 
 test "a limit needs a customer, who can't have two, even with no records" {
-  expect books(limits: " ,5").mistake() == "l:2: customer is blank"
+  expect books(limits: " ,5").mistake() == "limits.csv:2: customer is blank"
   customer = each("Ann", "Zed")
   expect books(limits: "{customer},0\nBob,5\n {customer} ,0").mistake()
-    == "l:4: this customer already has a limit on an earlier line"
+    == "limits.csv:4: this customer already has a limit on an earlier line"
 }
 
 // The file and line of each warning about a swallowed row.
@@ -354,8 +355,8 @@ fn Books.suspects(self) -> Text {
 
 test "a cell is suspect if it has a line break, and as many commas as divide the headings" {
   (cell, lines) = each(
-    ("a,b,c,d,\ne", "i, line 2"),
-    ("\r\n,,,,,,,,\n", "i, line 2"),
+    ("a,b,c,d,\ne", "invoices.csv, line 2"),
+    ("\r\n,,,,,,,,\n", "invoices.csv, line 2"),
     ("a,b,c,\nd", ""),
     ("a,b,c,d,e,f", ""),
   )
@@ -365,7 +366,7 @@ test "a cell is suspect if it has a line break, and as many commas as divide the
 test "each suspect row is named once, by its first line" {
   cell = "\",,,,\n\""
   invoices = "\n{cell},{cell},2026-01-01,1,N30\nA2,{cell},2026-01-01,1,N30"
-  expect books(invoices: invoices).suspects() == "i, line 3; i, line 6"
+  expect books(invoices: invoices).suspects() == "invoices.csv, line 3; invoices.csv, line 6"
 }
 
 test "a suspect row gives no warning if it's dated after the report" {
@@ -379,6 +380,7 @@ test "a suspect row gives no warning if it's dated after the report" {
     returns: "R1,{cell},{date}",
     refunds: "F1,{cell},{date},1,R1,",
   )
-  all = "i, line 2; r, line 2; c, line 2; b, line 2; f, line 2; d, line 2"
+  files = ["invoices", "receipts", "credit_notes", "returns", "refunds", "disputes"]
+  all = files.map(file => "{file}.csv, line 2").join("; ")
   expect suspect.suspects() == if is_known { all } else { "" }
 }

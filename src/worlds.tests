@@ -3,10 +3,9 @@
 import csv
 import random { Rng }
 import time { Date }
-import ./books { Books }
 import ./helpers
 import ./report
-import ./sheet { Sheet }
+import ./rows { Rows }
 import ./standing
 
 pub const customers: List<Text> = ["Ann", "Bob", "Cy"]
@@ -26,8 +25,7 @@ pub type Terms =
   | deposit
   | crossing  // two installments, either of which may come first
 
-const terms_file = """
-  terms,rule,months,days,share
+const terms_rows = """
   now,net,,,
   net30,net,,30,
   month,net,1,,
@@ -256,10 +254,6 @@ pub fn in_cents(cents: Int) -> Text {
   "{if cents < 0 { "-" } else { "" }}{cents.abs() / 100}.{(cents.abs() % 100).zero_pad(2)}"
 }
 
-fn sheet_of(headings: Str, rows: [Text]) -> Sheet {
-  Sheet { name: "", text: "{headings}\n{rows.join("\n")}" }
-}
-
 fn Sale.row(self) -> Text {
   "{@id},{@customer},{date_of(@day)},{in_cents(@cents)},{@terms.name}"
 }
@@ -289,19 +283,16 @@ pub data Output { text: Text, rows: List<List<Text>>, statements: List<Text>, wa
 pub fn World.output(self) -> Output {
   receipts = @payments.filter(payment => not payment.is_note).map(payment => payment.row())
   notes = @payments.filter(payment => payment.is_note).map(payment => payment.row())
-  files = Books {
-    terms: Sheet { name: "", text: terms_file },
-    invoices: sheet_of("invoice,customer,date,amount,terms", @sales.map(sale => sale.row())),
-    receipts: sheet_of("receipt,customer,date,amount,invoices", receipts),
-    credit_notes: sheet_of("credit_note,customer,date,amount,invoices", notes),
-    disputes: sheet_of("invoice,opened,closed,amount", @queries.map(query => query.row())),
-    returns: sheet_of("receipt,customer,date", @bounces.map(bounce => bounce.row())),
-    refunds: sheet_of(
-      "refund,customer,date,amount,receipt,credit_note",
-      @paybacks.map(payback => payback.row()),
-    ),
-    limits: sheet_of("customer,limit", @limits.map(limit => limit.row())),
-  }
+  files = Rows {
+    terms: [terms_rows],
+    invoices: @sales.map(sale => sale.row()),
+    receipts,
+    credit_notes: notes,
+    disputes: @queries.map(query => query.row()),
+    returns: @bounces.map(bounce => bounce.row()),
+    refunds: @paybacks.map(payback => payback.row()),
+    limits: @limits.map(limit => limit.row()),
+  }.books()
 
   ledger = files.ledger_on(date_of(@report_day).day_number())
   limits = files.credit_limits()
