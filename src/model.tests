@@ -2,7 +2,7 @@
 import random
 import time
 import ./helpers
-import ./worlds { Payment, Sale, World, any_world, date_of, in_cents }
+import ./worlds { PaymentRow, InvoiceRow, World, any_world, date_of, in_cents }
 
 data Cent {
   invoice: Text,
@@ -27,39 +27,39 @@ fn months_on(from: Int, months: Int) -> Int {
   min(first + date_of(from).day - 1, month_end(first))
 }
 
-// The sale's cents, earliest due first.
-fn cents_of(sale: Sale) -> List<Cent> {
+// The invoice's cents, earliest due first.
+fn cents_of(invoice: InvoiceRow) -> List<Cent> {
   var dues = List<Int>()
-  for n in 0..sale.cents {
-    dues.push(match sale.terms {
-      :now => sale.day
-      :net30 => sale.day + 30
-      :month => months_on(sale.day, 1)
-      :months_and_days => months_on(sale.day, 2) + 10
-      :eom => month_end(sale.day) + 10
-      :eom_next => month_end(month_end(sale.day) + 1)
-      :eom_next_and_days => month_end(month_end(sale.day) + 1) + 15
-      :net_eom => month_end(sale.day + 20)
-      :net_eom_month => month_end(months_on(sale.day, 1) + 2)
-      :thirds => sale.day + 30 * (1 + n % 3)
-      :monthly => months_on(sale.day, 1 + n % 3)
-      :deposit => if n % 4 == 1 { sale.day } else { sale.day + 45 }
-      :crossing => if n % 2 == 0 { sale.day + 15 } else { month_end(sale.day) }
+  for n in 0..invoice.cents {
+    dues.push(match invoice.terms {
+      :now => invoice.day
+      :net30 => invoice.day + 30
+      :month => months_on(invoice.day, 1)
+      :months_and_days => months_on(invoice.day, 2) + 10
+      :eom => month_end(invoice.day) + 10
+      :eom_next => month_end(month_end(invoice.day) + 1)
+      :eom_next_and_days => month_end(month_end(invoice.day) + 1) + 15
+      :net_eom => month_end(invoice.day + 20)
+      :net_eom_month => month_end(months_on(invoice.day, 1) + 2)
+      :thirds => invoice.day + 30 * (1 + n % 3)
+      :monthly => months_on(invoice.day, 1 + n % 3)
+      :deposit => if n % 4 == 1 { invoice.day } else { invoice.day + 45 }
+      :crossing => if n % 2 == 0 { invoice.day + 15 } else { month_end(invoice.day) }
     })
   }
 
-  dues.sorted().map(due => Cent { invoice: sale.id, issued: sale.day, due })
+  dues.sorted().map(due => Cent { invoice: invoice.id, issued: invoice.day, due })
 }
 
-fn in_dispute(world: World, invoice: Str, day: Int) -> Int {
-  whole = world.sales.filter(sale => sale.id == invoice).sum(sale => sale.cents)
-  world.queries
-    .filter(query => {
-      query.invoice == invoice
-        and query.opened <= world.report_day
-        and (query.closed else day + 1) > day
+fn in_dispute(world: World, id: Str, day: Int) -> Int {
+  whole = world.invoices.filter(invoice => invoice.id == id).sum(invoice => invoice.cents)
+  world.disputes
+    .filter(dispute => {
+      dispute.invoice == id
+        and dispute.opened <= world.report_day
+        and (dispute.closed else day + 1) > day
     })
-    .sum(query => query.cents else whole)
+    .sum(dispute => dispute.cents else whole)
 }
 
 // Marks the first unpaid cents of each disputed invoice.
@@ -100,7 +100,7 @@ fn undisputed(world: World, cents: [Cent], start: Int, last: Int, day: Int) -> I
 fn cent_days_late(
   world: World,
   cents: [Cent],
-  payments: [Payment],
+  payments: [PaymentRow],
   start: Int,
   excuse: Bool,
 ) -> Int {
@@ -118,7 +118,7 @@ fn cent_days_late(
   total
 }
 
-fn slippage(world: World, cents: [Cent], payments: [Payment]) -> Int {
+fn slippage(world: World, cents: [Cent], payments: [PaymentRow]) -> Int {
   (first, second) = (world.report_day - 180, world.report_day - 90)
   earlier = undisputed(world, cents, first, second - 1, first)
   recent = cents.filter(cent => second <= cent.due < world.report_day)
@@ -131,10 +131,10 @@ fn slippage(world: World, cents: [Cent], payments: [Payment]) -> Int {
 // The books that the returns and refunds so far leave us with. A refund that's owed has a space
 // after its number, which no dispute and no real invoice can have.
 fn as_it_counts(world: World) -> World {
-  returned = world.bounces.filter(each => each.day <= world.report_day).map(each => each.receipt)
-  paybacks = world.paybacks.filter(each => each.day <= world.report_day)
-  sales = world.sales.filter(sale => sale.day <= world.report_day)
-  owed = paybacks.filter(each => returned.has(each.source)).map(each => Sale {
+  returned = world.returns.filter(each => each.day <= world.report_day).map(each => each.receipt)
+  refunds = world.refunds.filter(each => each.day <= world.report_day)
+  invoices = world.invoices.filter(invoice => invoice.day <= world.report_day)
+  owed = refunds.filter(each => returned.has(each.source)).map(each => InvoiceRow {
     id: "refund {each.id} ",
     customer: each.customer,
     day: each.day,
@@ -144,14 +144,19 @@ fn as_it_counts(world: World) -> World {
 
   var payments = world.payments.filter(payment => not returned.has(payment.id))
   for edit payment in payments {
-    payment.cents -= paybacks.filter(each => each.source == payment.id).sum(each => each.cents)
-    own = sales.filter(sale => sale.customer == payment.customer)
+    payment.cents -= refunds.filter(each => each.source == payment.id).sum(each => each.cents)
+    own = invoices.filter(invoice => invoice.customer == payment.customer)
     for edit name in payment.names {
-      if not own.any(sale => sale.id == name) { name += " " }
+      if not own.any(invoice => invoice.id == name) { name += " " }
     }
   }
 
-  World { report_day: world.report_day, sales: sales + owed, payments, queries: world.queries }
+  World {
+    report_day: world.report_day,
+    invoices: invoices + owed,
+    payments,
+    disputes: world.disputes,
+  }
 }
 
 // What a receipt with no choice paid of one invoice.
@@ -162,7 +167,7 @@ data Tied { invoice: Text, day: Int, cents: Int }
 fn shares_of(
   world: World,
   cents: [Cent],
-  receipt: Payment,
+  receipt: PaymentRow,
   tied: [Tied],
   paid_in_full: [Text],
 ) -> Map<Text, Int> {
@@ -193,8 +198,8 @@ fn shares_of(
   shares
 }
 
-fn has_choice(payment: Payment, sales: [Sale]) -> Bool {
-  found = payment.names.count(name => sales.any(sale => sale.id == name))
+fn has_choice(payment: PaymentRow, invoices: [InvoiceRow]) -> Bool {
+  found = payment.names.count(name => invoices.any(invoice => invoice.id == name))
   not payment.is_note and payment.each is none and found > 1
 }
 
@@ -202,15 +207,18 @@ data Line { cells: List<Text>, priority: Int, owed: List<Cent>, over_limit: Int,
 
 fn line_for(entered: World, customer: Str) -> Line? {
   world = as_it_counts(entered)
-  sales = world.sales.filter(sale => sale.customer == customer and sale.day <= world.report_day)
+  invoices = world.invoices.filter(
+    invoice => invoice.customer == customer and invoice.day <= world.report_day
+  )
   payments =
     world.payments.filter(paid => paid.customer == customer and paid.day <= world.report_day)
-  var cents = sales.flat_map(cents_of).sorted_by(cent => (cent.due, cent.issued, cent.invoice[..]))
+  var cents =
+    invoices.flat_map(cents_of).sorted_by(cent => (cent.due, cent.issued, cent.invoice[..]))
 
-  var unapplied = 0, unnamed = 0, money = List<Payment>()
+  var unapplied = 0, unnamed = 0, money = List<PaymentRow>()
   var tied = List<Tied>()
   in_order = payments.sorted_by(payment => (payment.day, not payment.is_note, payment.id[..]))
-  for payment in in_order.filter(payment => not has_choice(payment, sales)) {
+  for payment in in_order.filter(payment => not has_choice(payment, invoices)) {
     var left = payment.cents
     for name in payment.names {
       most = min(payment.each else left, left)
@@ -223,10 +231,10 @@ fn line_for(entered: World, customer: Str) -> Line? {
     }
 
     if payment.names.is_empty() { unnamed += left } else { unapplied += left }
-    money.push(Payment { ..payment, cents: if payment.is_note { left } else { payment.cents } })
+    money.push(PaymentRow { ..payment, cents: if payment.is_note { left } else { payment.cents } })
   }
 
-  choosing = in_order.filter(payment => has_choice(payment, sales))
+  choosing = in_order.filter(payment => has_choice(payment, invoices))
   paid_in_full = choosing
     .filter(
       paid => paid.cents >= cents.count(cent => paid.names.has(cent.invoice) and not cent.is_paid)

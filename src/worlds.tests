@@ -47,10 +47,10 @@ const terms_rows = """
   crossing,eom,,,
   """
 
-pub data Sale { id: Text, customer: Text, day: Int, cents: Int, terms: Terms }
+pub data InvoiceRow { id: Text, customer: Text, day: Int, cents: Int, terms: Terms }
 
 // `each` is the amount that's given for each name, if any is.
-pub data Payment {
+pub data PaymentRow {
   is_note: Bool,
   id: Text,
   customer: Text,
@@ -60,12 +60,12 @@ pub data Payment {
   each: Int?,
 }
 
-pub data Query { invoice: Text, opened: Int, closed: Int?, cents: Int? }
+pub data DisputeRow { invoice: Text, opened: Int, closed: Int?, cents: Int? }
 
-pub data Bounce { receipt: Text, customer: Text, day: Int }
+pub data ReturnRow { receipt: Text, customer: Text, day: Int }
 
 // A refund from the payment called `source`.
-pub data Payback {
+pub data RefundRow {
   id: Text,
   customer: Text,
   day: Int,
@@ -74,16 +74,16 @@ pub data Payback {
   is_from_note: Bool,
 }
 
-pub data Limit { customer: Text, cents: Int }
+pub data LimitRow { customer: Text, cents: Int }
 
 pub data World {
   report_day: Int,
-  sales: List<Sale> = [],
-  payments: List<Payment> = [],
-  queries: List<Query> = [],
-  bounces: List<Bounce> = [],
-  paybacks: List<Payback> = [],
-  limits: List<Limit> = [],
+  invoices: List<InvoiceRow> = [],
+  payments: List<PaymentRow> = [],
+  disputes: List<DisputeRow> = [],
+  returns: List<ReturnRow> = [],
+  refunds: List<RefundRow> = [],
+  limits: List<LimitRow> = [],
 }
 
 pub fn pick<T: Copy>(edit rng: Rng, choices: [T]) -> T { choices[rng.below(choices.size)] }
@@ -106,8 +106,8 @@ pub fn any_day(edit rng: Rng, report_day: Int) -> Int {
   }
 }
 
-pub fn any_sale(edit rng: Rng, id: Str, report_day: Int) -> Sale {
-  Sale {
+pub fn any_invoice(edit rng: Rng, id: Str, report_day: Int) -> InvoiceRow {
+  InvoiceRow {
     id,
     customer: pick(edit rng, customers),
     day: any_day(edit rng, report_day),
@@ -117,9 +117,9 @@ pub fn any_sale(edit rng: Rng, id: Str, report_day: Int) -> Sale {
 }
 
 // Most names are the customer's own invoices. The rest may be another's, or nobody's.
-pub fn any_payment(edit rng: Rng, id: Str, sales: [Sale], report_day: Int) -> Payment {
+pub fn any_payment(edit rng: Rng, id: Str, invoices: [InvoiceRow], report_day: Int) -> PaymentRow {
   customer = pick(edit rng, customers)
-  own = sales.filter(sale => sale.customer == customer)
+  own = invoices.filter(invoice => invoice.customer == customer)
   var names = List<Text>()
   for _ in 0..max(rng.below(6) - 2, 0) {
     names.push(
@@ -129,7 +129,7 @@ pub fn any_payment(edit rng: Rng, id: Str, sales: [Sale], report_day: Int) -> Pa
 
   cents = rng.below(40)
   each: Int? = if rng.below(3) == 0 { cents / max(names.size, 1) } else { none }
-  Payment {
+  PaymentRow {
     is_note: rng.below(4) == 0,
     id,
     customer,
@@ -140,10 +140,10 @@ pub fn any_payment(edit rng: Rng, id: Str, sales: [Sale], report_day: Int) -> Pa
   }
 }
 
-pub fn any_query(edit rng: Rng, sales: [Sale], report_day: Int) -> Query {
+pub fn any_dispute(edit rng: Rng, invoices: [InvoiceRow], report_day: Int) -> DisputeRow {
   opened = any_day(edit rng, report_day)
-  Query {
-    invoice: "I{rng.below(sales.size + 1)}",
+  DisputeRow {
+    invoice: "I{rng.below(invoices.size + 1)}",
     opened,
     closed: if rng.below(2) == 0 { opened + rng.below(60) } else { none },
     cents: if rng.below(2) == 0 { rng.below(30) } else { none },
@@ -153,13 +153,16 @@ pub fn any_query(edit rng: Rng, sales: [Sale], report_day: Int) -> Query {
 pub fn any_world(edit rng: Rng) -> World {
   report_day = any_report_day(edit rng)
   var world = World { report_day }
-  for n in 0..rng.below(30) { world.sales.push(any_sale(edit rng, "I{n}", report_day)) }
+  for n in 0..rng.below(30) {
+    world.invoices.push(any_invoice(edit rng, "I{n}", report_day))
+  }
+
   for n in 0..rng.below(25) {
-    world.payments.push(any_payment(edit rng, "P{n}", world.sales, report_day))
+    world.payments.push(any_payment(edit rng, "P{n}", world.invoices, report_day))
   }
 
   for _ in 0..rng.below(6) {
-    world.queries.push(any_query(edit rng, world.sales, report_day))
+    world.disputes.push(any_dispute(edit rng, world.invoices, report_day))
   }
 
   if rng.below(2) == 0 { world.crowd_lists(edit rng) }
@@ -171,13 +174,13 @@ pub fn any_world(edit rng: Rng) -> World {
 // A few of one customer's invoices, with many payments that list them and some disputes. Their days
 // are mostly 15 apart, so that they often tie.
 fn World.crowd_lists(edit self, edit rng: Rng) {
-  (customer, first, count) = (pick(edit rng, customers), @sales.size, 2 + rng.below(3))
+  (customer, first, count) = (pick(edit rng, customers), @invoices.size, 2 + rng.below(3))
   for n in first..first + count {
     day = @report_day - 15 * rng.below(14)
     terms: Terms = pick(edit rng, [:thirds, :thirds, :deposit, :net30])
-    @sales.push(Sale { id: "I{n}", customer, day, cents: rng.below(60), terms })
+    @invoices.push(InvoiceRow { id: "I{n}", customer, day, cents: rng.below(60), terms })
     if rng.below(2) == 0 {
-      @queries.push(Query { ..any_query(edit rng, [], @report_day), invoice: "I{n}" })
+      @disputes.push(DisputeRow { ..any_dispute(edit rng, [], @report_day), invoice: "I{n}" })
     }
   }
 
@@ -187,16 +190,16 @@ fn World.crowd_lists(edit self, edit rng: Rng) {
     cents = rng.below(if rng.below(6) == 0 { 120 } else { 25 })
     day = @report_day - 15 * rng.below(8)
     is_note = rng.below(6) == 0
-    @payments.push(Payment { is_note, id: "L{n}", customer, day, cents, names, each: none })
+    @payments.push(PaymentRow { is_note, id: "L{n}", customer, day, cents, names, each: none })
   }
 }
 
 // Many are 0, and Zed never has any records.
-pub fn any_limits(edit rng: Rng) -> List<Limit> {
-  var limits = List<Limit>()
+pub fn any_limits(edit rng: Rng) -> List<LimitRow> {
+  var limits = List<LimitRow>()
   for customer in customers + ["Zed"] {
     if rng.below(4) > 0 {
-      limits.push(Limit { customer, cents: max(rng.below(120) - 20, 0) })
+      limits.push(LimitRow { customer, cents: max(rng.below(120) - 20, 0) })
     }
   }
 
@@ -207,14 +210,14 @@ pub fn any_limits(edit rng: Rng) -> List<Limit> {
 fn World.send_money_back(edit self, edit rng: Rng) {
   for payment in copy @payments {
     if not payment.is_note and rng.below(4) == 0 {
-      @bounce(payment, max(any_day(edit rng, @report_day), payment.day))
+      @add_return(payment, max(any_day(edit rng, @report_day), payment.day))
     }
 
     var left = payment.cents
     while rng.below(3) == 0 {
       cents = if rng.below(4) == 0 { left } else { rng.below(left + 1) }
       left -= cents
-      @pay_back(payment, max(any_day(edit rng, @report_day), payment.day), cents)
+      @add_refund(payment, max(any_day(edit rng, @report_day), payment.day), cents)
     }
   }
 
@@ -225,18 +228,24 @@ fn World.send_money_back(edit self, edit rng: Rng) {
     if payment.each is not none { payment.each = payment.cents / payment.names.size }
   }
 
-  if rng.below(2) == 0 { @sales.push(any_sale(edit rng, "refund F0", @report_day)) }
-  @queries.push(Query { ..any_query(edit rng, [], @report_day), invoice: "refund F{rng.below(2)}" })
+  if rng.below(2) == 0 {
+    @invoices.push(any_invoice(edit rng, "refund F0", @report_day))
+  }
+
+  @disputes.push(DisputeRow {
+    ..any_dispute(edit rng, [], @report_day),
+    invoice: "refund F{rng.below(2)}",
+  })
 }
 
-pub fn World.bounce(edit self, receipt: Payment, day: Int) {
-  @bounces.push(Bounce { receipt: receipt.id, customer: receipt.customer, day })
+pub fn World.add_return(edit self, receipt: PaymentRow, day: Int) {
+  @returns.push(ReturnRow { receipt: receipt.id, customer: receipt.customer, day })
 }
 
 // Each customer's refunds are numbered from F0.
-pub fn World.pay_back(edit self, payment: Payment, day: Int, cents: Int) {
-  id = "F{@paybacks.count(other => other.customer == payment.customer)}"
-  @paybacks.push(Payback {
+pub fn World.add_refund(edit self, payment: PaymentRow, day: Int, cents: Int) {
+  id = "F{@refunds.count(other => other.customer == payment.customer)}"
+  @refunds.push(RefundRow {
     id,
     customer: payment.customer,
     day,
@@ -254,28 +263,28 @@ pub fn in_cents(cents: Int) -> Text {
   "{if cents < 0 { "-" } else { "" }}{cents.abs() / 100}.{(cents.abs() % 100).zero_pad(2)}"
 }
 
-fn Sale.row(self) -> Text {
+fn InvoiceRow.row(self) -> Text {
   "{@id},{@customer},{date_of(@day)},{in_cents(@cents)},{@terms.name}"
 }
 
-fn Payment.row(self) -> Text {
+fn PaymentRow.row(self) -> Text {
   names = @names.map(name => if @each is some(cents) { "{name}={in_cents(cents)}" } else { name })
   "{@id},{@customer},{date_of(@day)},{in_cents(@cents)},{names.join(";")}"
 }
 
-fn Query.row(self) -> Text {
+fn DisputeRow.row(self) -> Text {
   closed = @closed.map(day => "{date_of(day)}") else ""
   "{@invoice},{date_of(@opened)},{closed},{@cents.map(cents => in_cents(cents)) else ""}"
 }
 
-fn Bounce.row(self) -> Text { "{@receipt},{@customer},{date_of(@day)}" }
+fn ReturnRow.row(self) -> Text { "{@receipt},{@customer},{date_of(@day)}" }
 
-fn Payback.row(self) -> Text {
+fn RefundRow.row(self) -> Text {
   source = if @is_from_note { ",{@source}" } else { "{@source}," }
   "{@id},{@customer},{date_of(@day)},{in_cents(@cents)},{source}"
 }
 
-fn Limit.row(self) -> Text { "{@customer},{in_cents(@cents)}" }
+fn LimitRow.row(self) -> Text { "{@customer},{in_cents(@cents)}" }
 
 // What the program makes of a world. `rows` are those of the CSV report, without the headings.
 pub data Output { text: Text, rows: List<List<Text>>, statements: List<Text>, warnings: List<Text> }
@@ -285,12 +294,12 @@ pub fn World.output(self) -> Output {
   notes = @payments.filter(payment => payment.is_note).map(payment => payment.row())
   files = Rows {
     terms: [terms_rows],
-    invoices: @sales.map(sale => sale.row()),
+    invoices: @invoices.map(invoice => invoice.row()),
     receipts,
     credit_notes: notes,
-    disputes: @queries.map(query => query.row()),
-    returns: @bounces.map(bounce => bounce.row()),
-    refunds: @paybacks.map(payback => payback.row()),
+    disputes: @disputes.map(dispute => dispute.row()),
+    returns: @returns.map(returned => returned.row()),
+    refunds: @refunds.map(refund => refund.row()),
     limits: @limits.map(limit => limit.row()),
   }.books()
 
