@@ -33,6 +33,22 @@ pub data Rows {
   limits: List<Text>? = none,
 }
 
+// The name and the rows of each file that isn't absent.
+pub fn Rows.files(self) -> List<(Str, List<Text>)> {
+  all: List<(Str, List<Text>?)> = [
+    ("terms", @terms),
+    ("invoices", @invoices),
+    ("receipts", @receipts),
+    ("credit_notes", @credit_notes),
+    ("disputes", @disputes),
+    ("returns", @returns),
+    ("refunds", @refunds),
+    ("limits", @limits),
+  ]
+
+  all.filter_map(((file, rows)) => (file, try rows))
+}
+
 pub fn Rows.books(self) -> Books {
   Books {
     terms: sheet_of("terms", @terms),
