@@ -140,6 +140,15 @@ test "a customer with no records yet has no statement" {
   })
 }
 
+test "nor has one whose invoices are all later, or whose name is given with a space" {
+  books = Rows { invoices: ["A,Ann,2026-05-10,100.00,NET30", "B,Bob,2026-06-30,100.00,NET30"] }
+  name = each("Bob", "Ann ")
+  expect run_on(books, "--as-of 2026-06-29 --customer '{name}'") == CommandResult {
+    exit_code: 2,
+    stderr: "aged-debts: no customer called {name} has any records by 2026-06-29\n",
+  }
+}
+
 test "the report date is today where the user is" {
   with_example(() => {
     for (name, offset) in [("EAST-14", 14h), ("WEST12", -12h)] {

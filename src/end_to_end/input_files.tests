@@ -2,7 +2,7 @@
 import file_details
 import random
 import server/scenarios { CommandResult, run_command, write_file }
-import ../main { on_a_machine, with_example, write_books, write_rows }
+import ../main { csv_report, on_a_machine, with_example, write_books, write_rows }
 import ../rows { Rows }
 
 with scenarios
@@ -124,5 +124,45 @@ test "no row of any file is lost to ditto marks without a warning" (seed: u64) {
     write_file("books/{name}.csv", lines.map(cells => cells.join(",")).join(ending))
     expect run_command("books --as-of 2026-06-29").stderr
       .starts_with(swallow_warning("{name}.csv", first + 1))
+  })
+}
+
+test "a spreadsheet's export is read, whatever its other columns and later rows hold" {
+  on_a_machine(() => {
+    write_books(Rows {})
+    write_file(
+      "books/invoices.csv",
+      """
+        \u{feff}Terms,Note, Amount ,DATE,Customer,Invoice,Note
+        NET30,"by van,
+        side door",1250.5,2026-05-10, Ann ,A,
+        ,,,,,,
+
+        NET30,,80,2026-06-29,Ann,B,x
+        SOON,,-5,2026-06-30,,A,
+
+        """,
+    )
+    stdout = csv_report(["Ann,80.00,1250.50,0.00,0.00,0.00,0.00,1330.50,0.00,1250.50,0,1250.50,1"])
+    expect run_command("books --as-of 2026-06-29 --csv") == CommandResult { stdout }
+  })
+}
+
+test "an empty line above the headings is skipped, but a row of commas isn't" {
+  with_example(() => {
+    write_file("books/limits.csv", "\ncustomer,limit\n")
+    expect run_command("books --as-of 2026-06-29").exit_code == 0
+    write_file("books/limits.csv", ",\ncustomer,limit\n")
+    expect run_command("books --as-of 2026-06-29") == CommandResult {
+      exit_code: 1,
+      stderr: "aged-debts: limits.csv, line 1: there is no column called customer\n",
+    }
+  })
+}
+
+test "of two files that can't be read, one that's needed is named first" {
+  with_example(() => {
+    for name in ["returns", "disputes"] { write_file("books/{name}.csv", [u8(0xff)]) }
+    expect run_command("books --as-of 2026-06-29").stderr.contains("books/disputes.csv")
   })
 }

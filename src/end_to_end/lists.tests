@@ -1,6 +1,6 @@
 // Receipts that name several invoices without amounts.
-import server/scenarios
-import ../main { csv_on, csv_report, report_on, statement_on }
+import server/scenarios { CommandResult }
+import ../main { csv_on, csv_report, report_on, run_on, statement_on }
 import ../rows { Rows, usual_terms }
 
 with scenarios
@@ -254,4 +254,94 @@ test "once a list pays an invoice in full, an earlier one doesn't pass over its 
 
   expect csv_on(books)
     == csv_report(["Ann,100.00,500.00,0.00,0.00,0.00,100.00,500.00,0.00,400.00,0,400.00,1"])
+}
+
+test "a dispute that a list passed over may show on a later installment" {
+  books = Rows {
+    terms: usual_terms + ["HALVES,net,1,0,1", "HALVES,net,3,0,1", "NET60,net,0,60,1"],
+    invoices: [
+      "A,Ann,2026-06-01,200.00,HALVES", "B,Ann,2026-06-02,100.00,NET60",
+      "C,Ann,2026-05-01,50.00,NET30", "Z,Ann,2026-05-10,500.00,NET30",
+    ],
+    receipts: [
+      "R1,Ann,2026-05-31,50.00,C", "R2,Ann,2026-06-20,100.00,A;B", "R3,Ann,2026-06-21,100.00,A;C",
+    ],
+    disputes: ["A,2026-06-05,,100.00"],
+  }
+
+  expect statement_on(books, "Ann") == """
+    Aged debts at 2026-06-29, by days overdue
+
+    Customer  Current    1-30  31-60  61-90  Over 90  Unapplied  Balance  Disputed
+    Ann        100.00  500.00      -      -        -          -   600.00    100.00
+
+    Unpaid installments
+
+    Invoice  Date        Due         Overdue  Amount    Owed  Disputed
+    Z        2026-05-10  2026-06-09  20 days  500.00  500.00         -
+    A        2026-06-01  2026-09-01        -  100.00  100.00    100.00
+
+    To chase: 500.00
+
+    """
+}
+
+test "a passed-over dispute ranks as never billed after a note and a later receipt" {
+  // Bob's books are Ann's, without the installment that she disputes.
+  books = Rows {
+    terms: usual_terms + [
+      "QUARTERS,net,1,0,1", "QUARTERS,net,2,0,1", "QUARTERS,net,3,0,1", "QUARTERS,net,4,0,1",
+      "NO2ND,net,1,0,1", "NO2ND,net,3,0,1", "NO2ND,net,4,0,1",
+    ],
+    invoices: [
+      "A1,Ann,2026-02-15,400.00,QUARTERS", "A2,Ann,2026-03-20,100.00,NET30",
+      "B1,Bob,2026-02-15,300.00,NO2ND", "B2,Bob,2026-03-20,100.00,NET30",
+    ],
+    receipts: [
+      "R1,Ann,2026-04-19,100.00,A1;A2", "R2,Ann,2026-05-15,100.00,A1",
+      "R1,Bob,2026-04-19,100.00,B1;B2", "R2,Bob,2026-05-15,100.00,B1",
+    ],
+    credit_notes: ["N1,Ann,2026-03-01,100.00,A1", "N1,Bob,2026-03-01,100.00,B1"],
+    disputes: ["A1,2026-04-01,,100.00"],
+  }
+
+  expect report_on(books) == """
+    Aged debts at 2026-06-29, by days overdue
+
+    Customer  Current    1-30   31-60  61-90  Over 90  Unapplied  Balance  Disputed
+    Ann             -  100.00  100.00      -        -          -   200.00    100.00
+    Bob             -  100.00       -      -        -          -   100.00         -
+    Total           -  200.00  100.00      -        -          -   300.00    100.00
+
+    Chase list
+
+    #  Customer  To chase  Slippage  Priority
+    1  Ann         100.00         -    100.00
+    2  Bob         100.00         -    100.00
+
+    """
+}
+
+test "a name that's there twice makes a list, but one that isn't found doesn't" {
+  books = Rows {
+    invoices: ["A,Ann,2026-05-10,500.00,NET30", "B,Bob,2026-05-10,500.00,NET30"],
+    receipts: ["R1,Ann,2026-06-09,400.00,A;A", "R2,Bob,2026-06-09,400.00,B;X"],
+    disputes: ["A,2026-05-20,,200.00", "B,2026-05-20,,200.00"],
+  }
+
+  stdout = """
+    Aged debts at 2026-06-29, by days overdue
+
+    Customer  Current    1-30  31-60  61-90  Over 90  Unapplied  Balance  Disputed
+    Ann             -  200.00      -      -        -     100.00   100.00    200.00
+    Bob             -  100.00      -      -        -          -   100.00    100.00
+    Total           -  300.00      -      -        -     100.00   200.00    300.00
+
+    Chase list
+
+    Nobody needs chasing.
+
+    """
+  stderr = "aged-debts: warning: receipt R2 names X, but Bob has no such invoice by 2026-06-29\n"
+  expect run_on(books, "--as-of 2026-06-29") == CommandResult { stdout, stderr }
 }

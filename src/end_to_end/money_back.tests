@@ -284,3 +284,39 @@ test "a mistake in refunds.csv stops the report" {
     }
   })
 }
+
+test "a list may name a refund that's owed" {
+  books = Rows {
+    invoices: ["A,Ann,2026-04-01,320.00,NET30"],
+    receipts: ["R1,Ann,2026-05-01,350.00,A", "R2,Ann,2026-06-10,240.00,refund F1;A"],
+    disputes: ["A,2026-05-25,,100.00"],
+    returns: ["R1,Ann,2026-05-20"],
+    refunds: ["F1,Ann,2026-05-10,30.00,R1,"],
+  }
+
+  expect statement_on(books, "Ann") == """
+    Aged debts at 2026-06-29, by days overdue
+
+    Customer  Current  1-30   31-60  61-90  Over 90  Unapplied  Balance  Disputed
+    Ann             -     -  110.00      -        -          -   110.00    100.00
+
+    Unpaid installments
+
+    Invoice    Date        Due         Overdue  Amount    Owed  Disputed
+    A          2026-04-01  2026-05-01  59 days  320.00  100.00    100.00
+    refund F1  2026-05-10  2026-05-10  50 days   30.00   10.00         -
+
+    Returned receipts
+
+    Receipt  Received    Returned    Amount
+    R1       2026-05-01  2026-05-20  350.00
+
+    Refunds
+
+    Refund  Date        From        Amount
+    F1      2026-05-10  receipt R1   30.00
+
+    To chase: 10.00
+
+    """
+}
