@@ -10,70 +10,60 @@ import ./terms { Day, Rule, Stage }
 
 part proofs/books
 
-// A file that may be absent is then read as one with no rows.
-pub const no_returns = Sheet { name: "returns.csv", text: "receipt,customer,date" }
-
-pub const no_refunds = Sheet {
-  name: "refunds.csv",
-  text: "refund,customer,date,amount,receipt,credit_note",
+// The files, in the order that they're entered. A record comes after those that it refers to.
+pub table File | may_be_absent: Bool | journal: Journal?      | headings: Str {
+  terms        | false               | none                   | "terms,rule,months,days,share"
+  invoices     | false               | :invoices              | "invoice,customer,date,amount,terms"
+  receipts     | false               | :credits(:receipt)     | "receipt,customer,date,amount,invoices"
+  credit_notes | false               | :credits(:credit_note) | "credit_note,customer,date,amount,invoices"
+  returns      | true                | :returns               | "receipt,customer,date"
+  refunds      | true                | :refunds               | "refund,customer,date,amount,receipt,credit_note"
+  disputes     | false               | :disputes              | "invoice,opened,closed,amount"
+  limits       | true                | none                   | "customer,limit"
 }
 
-pub const no_limits = Sheet { name: "limits.csv", text: "customer,limit" }
+pub fn File.full_name(self) -> Text { "{@name}.csv" }
 
-pub data Books {
-  terms: Sheet,
-  invoices: Sheet,
-  receipts: Sheet,
-  credit_notes: Sheet,
-  disputes: Sheet,
-  returns: Sheet = no_returns,
-  refunds: Sheet = no_refunds,
-  limits: Sheet = no_limits,
-}
-
-// The payment terms, by name.
-type Terms = Map<Text, List<Stage>>
-
-// The files whose rows have dates.
-type Journal = invoices | credits(CreditKind) | returns | refunds | disputes
-
-fn Journal.columns(self) -> List<Str> {
-  match self {
-    :invoices => ["invoice", "customer", "date", "amount", "terms"]
-    :credits(kind) => [kind.name, "customer", "date", "amount", "invoices"]
-    :returns => ["receipt", "customer", "date"]
-    :refunds => ["refund", "customer", "date", "amount", "receipt", "credit_note"]
-    :disputes => ["invoice", "opened", "closed", "amount"]
-  }
-}
+// What the rows of a file are, if they have dates.
+pub type Journal = invoices | credits(CreditKind) | returns | refunds | disputes
 
 fn Journal.date_column(self) -> Str {
   if self is :disputes { "opened" } else { "date" }
 }
 
-// These are kept out of the ledger, since a later row can move another to a different line.
-pub fn Books.swallow_warnings(self, day: Day) -> List<Text> {
-  @terms.swallow_warnings(_ => false)
-    + warnings_for(:invoices, @invoices, day)
-    + warnings_for(:credits(:receipt), @receipts, day)
-    + warnings_for(:credits(:credit_note), @credit_notes, day)
-    + warnings_for(:returns, @returns, day)
-    + warnings_for(:refunds, @refunds, day)
-    + warnings_for(:disputes, @disputes, day)
-    + @limits.swallow_warnings(_ => false)
+type RowDate = known(Date) | after_report | unreadable
+
+fn Journal.date_of(self, row: Row, report_day: Day) -> RowDate {
+  cell = row.get(@date_column()) else return :unreadable
+  date = Date.read(cell) else return :unreadable
+  if date.day_number() > report_day { :after_report } else { :known(date) }
 }
 
-fn warnings_for(journal: Journal, sheet: Sheet, day: Day) -> List<Text> {
-  sheet.swallow_warnings(row => {
-    row.get(journal.date_column()) is some(cell)
-      and Date.read(cell) is some(date)
-      and date.day_number() > day
-  })
+// The payment terms, by name.
+type Terms = Map<Text, List<Stage>>
+
+// The text of each file that's there.
+pub data Books { texts: Map<File, Text> }
+
+// A file that's absent has no rows.
+fn Books.sheet(self, file: File) -> Sheet {
+  Sheet {
+    name: file.full_name(),
+    columns: file.headings.split(',').list(),
+    text: if @texts.get(file) is some(text) { text } else { file.headings },
+  }
+}
+
+// These are kept out of the ledger, since a later row can move another to a different line.
+pub fn Books.swallow_warnings(self, day: Day) -> List<Text> {
+  File.all.flat_map(file => @sheet(file).swallow_warnings(row => {
+    file.journal is some(journal) and journal.date_of(row, day) is :after_report
+  }))
 }
 
 pub fn Books.ledger_on(self, day: Day) -> Ledger {
-  claim if succeeds { result.day == day and read_terms(@terms) returns _ }
-  claim if read_terms(@terms) returns stages {
+  claim if succeeds { result.day == day and read_terms(@sheet(:terms)) returns _ }
+  claim if read_terms(@sheet(:terms)) returns stages {
     if succeeds {
       identical(after_books(self, stages, Ledger.new(day)), some(result))
     } else {
@@ -81,21 +71,19 @@ pub fn Books.ledger_on(self, day: Day) -> Ledger {
     }
   }
 
-  stages = read_terms(@terms)
+  stages = read_terms(@sheet(:terms))
   var ledger = Ledger.new(day)
-  read_journal(edit ledger, :invoices, @invoices, stages)
-  read_journal(edit ledger, :credits(:receipt), @receipts, stages)
-  read_journal(edit ledger, :credits(:credit_note), @credit_notes, stages)
-  read_journal(edit ledger, :returns, @returns, stages)
-  read_journal(edit ledger, :refunds, @refunds, stages)
-  ledger.match_names()
-  read_journal(edit ledger, :disputes, @disputes, stages)
+  for file in File.all {
+    if file is :disputes { ledger.match_names() }
+    if file.journal is some(journal) { read_journal(edit ledger, journal, @sheet(file), stages) }
+  }
+
   ledger
 }
 
 // Rows that have the same name are the installments of one set of terms.
 fn read_terms(sheet: Sheet) -> Terms {
-  var stages = Terms(), reader = sheet.open(["terms", "rule", "months", "days", "share"])
+  var stages = Terms(), reader = sheet.open()
   while reader.next() {
     (name, stage) = read_stage(reader.row()) catch problem { fail reader.mistake(problem) }
     stages.get_or_insert(name, []).push(stage)
@@ -118,7 +106,8 @@ fn read_stage(row: Row) -> (Text, Stage) {
 }
 
 pub fn Books.credit_limits(self) -> Limits {
-  var limits = Limits(), reader = @limits.open(["customer", "limit"])
+  sheet = @sheet(:limits)
+  var limits = Limits(), reader = sheet.open()
   while reader.next() {
     add_limit(edit limits, reader.row()) catch problem { fail reader.mistake(problem) }
   }
@@ -143,7 +132,7 @@ fn read_journal(edit ledger: Ledger, journal: Journal, sheet: Sheet, stages: Ter
 
   claim if fails { after_sheet(old ledger, journal, sheet, stages) is none }
 
-  var reader = sheet.open(journal.columns())
+  var reader = sheet.open()
   while reader.next() {
     invariant identical(
       after_rest(ledger, journal, reader, stages),
@@ -158,10 +147,13 @@ fn enter(edit ledger: Ledger, journal: Journal, row: Row, stages: Terms) {
   claim ledger.day == old ledger.day
   claim if is_later(row, journal, old ledger.day) { succeeds and identical(ledger, old ledger) }
 
-  date = row.date(journal.date_column())
-  day = date.day_number()
-  if day > ledger.day { return }
+  date = match journal.date_of(row, ledger.day) {
+    :known(known) => known
+    :after_report => return
+    :unreadable => fail row.not_a_date(journal.date_column())
+  }
 
+  day = date.day_number()
   {
     match journal {
       :invoices => {

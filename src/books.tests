@@ -27,6 +27,13 @@ fn books(
   }.books()
 }
 
+// For a file whose headings aren't the usual ones.
+fn books_with(file: File, text: Str) -> Books {
+  var files = books()
+  files.texts[file] = text
+  files
+}
+
 fn Books.in_march(self) -> Ledger { @ledger_on(day("2026-03-31")) }
 
 fn Books.mistake(self) -> Text {
@@ -43,13 +50,13 @@ test "rows with one name are installments" {
 test "a spreadsheet's export is read as it is" {
   text = "\u{feff}Terms,Note, Amount ,DATE,Customer,Invoice\r\n"
     + "N30,x, 5.5 ,2026-01-01,\"Ann, Inc.\",A1\r\n,,,,,\r\n \r\n"
-  ledger = Books { ..books(), invoices: Sheet { name: "invoices.csv", text } }.in_march()
+  ledger = books_with(:invoices, text).in_march()
   expect ledger.accounts["Ann, Inc."].balance() == 5.50
 }
 
 test "two other columns may have the same heading" {
   text = "invoice,Notes,customer,date,amount,terms,Notes\nA1,x,Ann,2026-01-01,5,N30,y\n"
-  ledger = Books { ..books(), invoices: Sheet { name: "invoices.csv", text } }.in_march()
+  ledger = books_with(:invoices, text).in_march()
   expect ledger.accounts["Ann"].balance() == 5
 }
 
@@ -64,14 +71,14 @@ test "other columns change nothing, wherever they are and whatever they're calle
     cells.insert(at, pick(edit rng, ["", "7", "2027-01-01", "\"a,\nb\""]))
   }
 
-  invoices = Sheet { name: "invoices.csv", text: "{names.join(",")}\n{cells.join(",")}" }
-  expect Books { ..plain, invoices }.in_march() == plain.in_march()
+  text = "{names.join(",")}\n{cells.join(",")}"
+  expect books_with(:invoices, text).in_march() == plain.in_march()
 }
 
 test "a column that's read can't be there twice" {
   again = each("amount", " Amount")
-  invoices = Sheet { name: "invoices.csv", text: "{rows.headings_of("invoices")},{again}\n" }
-  expect Books { ..books(), invoices }.mistake() == "invoices.csv:1: two columns have the same name"
+  text = "{rows.headings_of("invoices")},{again}\n"
+  expect books_with(:invoices, text).mistake() == "invoices.csv:1: two columns have the same name"
 }
 
 test "a row with too few cells or too many is refused, since its date may be in the wrong one" {
@@ -171,12 +178,8 @@ test "a repeated receipt, and a dispute that passes the limit, are mistakes on t
 }
 
 test "mistakes in a file's shape" {
-  receipts = Sheet {
-    name: "receipts.csv",
-    text: each("", "receipts,customer,date,amount,invoices\n"),
-  }
-
-  expect Books { ..books(), receipts }.mistake()
+  text = each("", "receipts,customer,date,amount,invoices\n")
+  expect books_with(:receipts, text).mistake()
     == "receipts.csv:1: there is no column called receipt"
   expect books(invoices: "A1,Ann,2026-01-01,1,000.00,N30").mistake().starts_with("invoices.csv:2: ")
 }
@@ -330,7 +333,7 @@ test "money that has all gone back gives no warning, and the rest warn in the fi
 
 test "limits are read as the other files are, and 0.00 is a limit" {
   text = "\u{feff}Note, LIMIT ,Customer\r\nx, 5.5 , Ann \r\n,,\r\n,0.00,\"Bob, Inc.\"\r\n"
-  limits = Books { ..books(), limits: Sheet { name: "limits.csv", text } }.credit_limits()
+  limits = books_with(:limits, text).credit_limits()
   expect limits.keys() == ["Ann", "Bob, Inc."]
   expect limits["Ann"] == 5.50 and limits["Bob, Inc."] == 0
 }

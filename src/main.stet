@@ -6,11 +6,11 @@ import io
 import system
 import time { Date }
 import zone
-import ./books { Books }
+import ./books { Books, File }
 import ./ledger { Ledger }
 import ./limits { Limits }
 import ./report
-import ./sheet { Mistake, Sheet }
+import ./sheet { Mistake }
 import ./standing
 
 // Shows what each customer owed on a date, how late it was, and whom to chase.
@@ -29,34 +29,26 @@ Options is cli.Cli {
 type NoSuchCustomer { name: Text, date: Date }
 
 fn read_books(folder: Path) -> Books {
-  Books {
-    terms: read_sheet(folder, "terms.csv"),
-    invoices: read_sheet(folder, "invoices.csv"),
-    receipts: read_sheet(folder, "receipts.csv"),
-    credit_notes: read_sheet(folder, "credit_notes.csv"),
-    disputes: read_sheet(folder, "disputes.csv"),
-    returns: read_optional_sheet(folder, books.no_returns),
-    refunds: read_optional_sheet(folder, books.no_refunds),
-    limits: read_optional_sheet(folder, books.no_limits),
+  // The files that are needed come first, so that a fault in one of them is the one that's named.
+  var texts = Map<File, Text>()
+  for file in File.all.sorted_by(each => each.may_be_absent) {
+    texts[file] = read_if_present(folder, file) else continue
   }
+
+  Books { texts }
 }
 
-fn read_sheet(folder: Path, name: Str) -> Sheet {
-  Sheet { name, text: io.read_text("{folder}/{name}") }
-}
-
-fn read_optional_sheet(folder: Path, if_absent: Sheet) -> Sheet {
-  // A file that's there but can't be read is never taken as empty.
+fn read_if_present(folder: Path, file: File) -> Text? {
+  // A file that's there but can't be read is never taken as absent.
   claim if succeeds {
-    (any read_sheet(_, _) returned sheet { result == sheet }) or io.exists returned false
+    (any io.read_text(_, _) returned text { result == text })
+      or (file.may_be_absent and io.exists returned false)
   }
 
   // A broken link exists, though reading it fails just as if it didn't.
-  if io.exists("{folder}/{if_absent.name}") {
-    read_sheet(folder, if_absent.name)
-  } else {
-    if_absent
-  }
+  path: Path = "{folder}/{file.full_name()}"
+  if file.may_be_absent and not io.exists(path) { return none }
+  io.read_text(path)
 }
 
 fn today() -> Date { zone.local(system.time_zone()).to_local(Clock.now()).date }

@@ -1,7 +1,6 @@
 // Books for a test, as the rows of each file. The headings are spelled here, and not taken from the
 // program, so that a slip in its own is noticed.
-import ./books { Books }
-import ./sheet { Sheet }
+import ./books { Books, File }
 
 pub table headings_of(file: Str) -> Str {
   "terms"        => "terms,rule,months,days,share"
@@ -50,18 +49,9 @@ pub fn Rows.files(self) -> List<(Str, List<Text>)> {
 }
 
 pub fn Rows.books(self) -> Books {
-  Books {
-    terms: sheet_of("terms", @terms),
-    invoices: sheet_of("invoices", @invoices),
-    receipts: sheet_of("receipts", @receipts),
-    credit_notes: sheet_of("credit_notes", @credit_notes),
-    disputes: sheet_of("disputes", @disputes),
-    returns: sheet_of("returns", @returns else []),
-    refunds: sheet_of("refunds", @refunds else []),
-    limits: sheet_of("limits", @limits else []),
-  }
-}
+  texts = Map.of(@files(), ((name, rows)) => {
+    (File.from_name(name) else panic("the program reads every file"), text_of(name, rows))
+  })
 
-fn sheet_of(file: Str, rows: [Text]) -> Sheet {
-  Sheet { name: "{file}.csv", text: text_of(file, rows) }
+  Books { texts }
 }

@@ -3,7 +3,8 @@ import csv
 import time { Date }
 import ./money { Amount }
 
-pub data Sheet { name: Text, text: Text }
+// `columns` are the ones that will be read.
+pub data Sheet { name: Text, columns: List<Str>, text: Str }
 
 pub data Mistake { file: Text, line: Int, problem: Text }
 
@@ -18,11 +19,11 @@ pub type Reader { file: Text, names: List<Text>, source: csv.Reader }
 // Columns may come in any order and either case. Each of `columns` has to be there just once, since
 // a misspelled heading would otherwise read as a column of blanks. Other columns are ignored, and
 // may share a heading, which csv.named_reader doesn't allow.
-pub fn Sheet.open(self, columns: [Str]) -> Reader {
+pub fn Sheet.open(self) -> Reader {
   var source = csv.reader(@text, ',')
   _ = source.next() catch e { fail invalid(@name, e) }
   names = as_headings(source.row)
-  for column in columns {
+  for column in @columns {
     match names.count(name => name == column) {
       0 => fail Mistake { file: @name, line: 1, problem: "there is no column called {column}" }
       1 => {}
@@ -102,7 +103,11 @@ pub fn Row.name(self, column: Str) -> Str {
 }
 
 pub fn Row.date(self, column: Str) -> Date {
-  Date.read(@cell(column)) else fail @expected(column, "a date such as 2026-03-31")
+  Date.read(@cell(column)) else fail @not_a_date(column)
+}
+
+pub fn Row.not_a_date(self, column: Str) -> Problem {
+  @expected(column, "a date such as 2026-03-31")
 }
 
 pub fn Row.amount(self, column: Str) -> Amount {

@@ -40,25 +40,23 @@ spec fn after_rest(ledger: Ledger, journal: Journal, reader: Reader, stages: Ter
 }
 
 // It's none if the file lacks a column, or its headings aren't valid CSV.
-fn opened(sheet: Sheet, journal: Journal) -> Reader? {
-  sheet.open(journal.columns()) catch _ { return none }
+fn opened(sheet: Sheet) -> Reader? {
+  sheet.open() catch _ { return none }
 }
 
-spec fn rows_of(sheet: Sheet, journal: Journal) -> [Row]? {
-  (try opened(sheet, journal)).rows_left()
-}
+spec fn rows_of(sheet: Sheet) -> [Row]? { (try opened(sheet)).rows_left() }
 
 spec fn after_sheet(ledger: Ledger, journal: Journal, sheet: Sheet, stages: Terms) -> Ledger? {
-  after_rows(ledger, journal, try rows_of(sheet, journal), stages)
+  after_rows(ledger, journal, try rows_of(sheet), stages)
 }
 
 spec fn after_books(books: Books, stages: Terms, start: Ledger) -> Ledger? {
-  invoiced = try after_sheet(start, :invoices, books.invoices, stages)
-  received = try after_sheet(invoiced, :credits(:receipt), books.receipts, stages)
-  credited = try after_sheet(received, :credits(:credit_note), books.credit_notes, stages)
-  returned = try after_sheet(credited, :returns, books.returns, stages)
-  refunded = try after_sheet(returned, :refunds, books.refunds, stages)
-  after_sheet(try matched(refunded), :disputes, books.disputes, stages)
+  invoiced = try after_sheet(start, :invoices, books.sheet(:invoices), stages)
+  received = try after_sheet(invoiced, :credits(:receipt), books.sheet(:receipts), stages)
+  credited = try after_sheet(received, :credits(:credit_note), books.sheet(:credit_notes), stages)
+  returned = try after_sheet(credited, :returns, books.sheet(:returns), stages)
+  refunded = try after_sheet(returned, :refunds, books.sheet(:refunds), stages)
+  after_sheet(try matched(refunded), :disputes, books.sheet(:disputes), stages)
 }
 
 spec fn is_open_on(row: Row, day: Day) -> Bool {
@@ -86,19 +84,19 @@ spec fn all_agree(a: [Row], b: [Row], journal: Journal, day: Day) -> Bool {
 
 // Both are valid CSV, and agree once the later rows are left out, whatever those hold.
 spec fn sheets_agree(a: Sheet, b: Sheet, journal: Journal, day: Day) -> Bool {
-  rows_of(a, journal) is some(rows)
-    and rows_of(b, journal) is some(others)
+  rows_of(a) is some(rows)
+    and rows_of(b) is some(others)
     and all_agree(known_rows(rows, journal, day), known_rows(others, journal, day), journal, day)
 }
 
 pub spec fn agree_until(a: Books, b: Books, day: Day) -> Bool {
-  a.terms == b.terms
-    and sheets_agree(a.invoices, b.invoices, :invoices, day)
-    and sheets_agree(a.receipts, b.receipts, :credits(:receipt), day)
-    and sheets_agree(a.credit_notes, b.credit_notes, :credits(:credit_note), day)
-    and sheets_agree(a.returns, b.returns, :returns, day)
-    and sheets_agree(a.refunds, b.refunds, :refunds, day)
-    and sheets_agree(a.disputes, b.disputes, :disputes, day)
+  a.sheet(:terms) == b.sheet(:terms)
+    and sheets_agree(a.sheet(:invoices), b.sheet(:invoices), :invoices, day)
+    and sheets_agree(a.sheet(:receipts), b.sheet(:receipts), :credits(:receipt), day)
+    and sheets_agree(a.sheet(:credit_notes), b.sheet(:credit_notes), :credits(:credit_note), day)
+    and sheets_agree(a.sheet(:returns), b.sheet(:returns), :returns, day)
+    and sheets_agree(a.sheet(:refunds), b.sheet(:refunds), :refunds, day)
+    and sheets_agree(a.sheet(:disputes), b.sheet(:disputes), :disputes, day)
 }
 
 fn is_accepted(books: Books, day: Day) -> Bool {
@@ -115,25 +113,34 @@ pub proof fn later_records_change_nothing(a: Books, b: Books, day: Day) {
 
   claim if a.ledger_on(day) returns _ and is_accepted(b, day) returns accepted { accepted }
 
-  if read_terms(a.terms) returns stages { books_give_the_same(a, b, stages, Ledger.new(day)) }
+  if read_terms(a.sheet(:terms)) returns stages {
+    books_give_the_same(a, b, stages, Ledger.new(day))
+  }
 }
 
 proof fn books_give_the_same(a: Books, b: Books, stages: Terms, start: Ledger) {
   require agree_until(a, b, start.day)
   claim identical(after_books(a, stages, start), after_books(b, stages, start))
 
-  sheets_give_the_same(start, :invoices, a.invoices, b.invoices, stages)
-  invoiced = after_sheet(start, :invoices, a.invoices, stages) else return
-  sheets_give_the_same(invoiced, :credits(:receipt), a.receipts, b.receipts, stages)
-  received = after_sheet(invoiced, :credits(:receipt), a.receipts, stages) else return
-  sheets_give_the_same(received, :credits(:credit_note), a.credit_notes, b.credit_notes, stages)
-  credited = after_sheet(received, :credits(:credit_note), a.credit_notes, stages) else return
-  sheets_give_the_same(credited, :returns, a.returns, b.returns, stages)
-  returned = after_sheet(credited, :returns, a.returns, stages) else return
-  sheets_give_the_same(returned, :refunds, a.refunds, b.refunds, stages)
-  refunded = after_sheet(returned, :refunds, a.refunds, stages) else return
+  sheets_give_the_same(start, :invoices, a.sheet(:invoices), b.sheet(:invoices), stages)
+  invoiced = after_sheet(start, :invoices, a.sheet(:invoices), stages) else return
+  sheets_give_the_same(invoiced, :credits(:receipt), a.sheet(:receipts), b.sheet(:receipts), stages)
+  received = after_sheet(invoiced, :credits(:receipt), a.sheet(:receipts), stages) else return
+  sheets_give_the_same(
+    received,
+    :credits(:credit_note),
+    a.sheet(:credit_notes),
+    b.sheet(:credit_notes),
+    stages,
+  )
+  credited =
+    after_sheet(received, :credits(:credit_note), a.sheet(:credit_notes), stages) else return
+  sheets_give_the_same(credited, :returns, a.sheet(:returns), b.sheet(:returns), stages)
+  returned = after_sheet(credited, :returns, a.sheet(:returns), stages) else return
+  sheets_give_the_same(returned, :refunds, a.sheet(:refunds), b.sheet(:refunds), stages)
+  refunded = after_sheet(returned, :refunds, a.sheet(:refunds), stages) else return
   named = matched(refunded) else return
-  sheets_give_the_same(named, :disputes, a.disputes, b.disputes, stages)
+  sheets_give_the_same(named, :disputes, a.sheet(:disputes), b.sheet(:disputes), stages)
 }
 
 proof fn sheets_give_the_same(ledger: Ledger, journal: Journal, a: Sheet, b: Sheet, stages: Terms) {
@@ -141,8 +148,8 @@ proof fn sheets_give_the_same(ledger: Ledger, journal: Journal, a: Sheet, b: She
   claim identical(after_sheet(ledger, journal, a, stages), after_sheet(ledger, journal, b, stages))
   claim if after_sheet(ledger, journal, a, stages) is some(next) { next.day == ledger.day }
 
-  rows = rows_of(a, journal) else return
-  others = rows_of(b, journal) else return
+  rows = rows_of(a) else return
+  others = rows_of(b) else return
   later_rows_are_skipped(ledger, journal, rows, stages)
   later_rows_are_skipped(ledger, journal, others, stages)
   rows_give_the_same(
