@@ -60,14 +60,6 @@ pub data Credit {
   refunded: Amount = 0,
 }
 
-// Money that has all gone back names no invoice, so that nothing is left of it.
-pub fn Credit.take_back(edit self, amount: Amount) {
-  proved require amount <= @amount
-
-  @amount -= amount
-  if @amount == 0 { @targets = none }
-}
-
 pub data Account { customer: Text, invoices: List<Invoice> = [], credits: List<Credit> = [] }
 
 pub fn Account.amounts(self) -> List<Amount> {

@@ -2,7 +2,10 @@
 // its other cells are read, so that not even a mistake in it can affect the report.
 import time { Date }
 import ./account { CreditKind, Invoice }
-import ./ledger { CreditEntry, DisputeEntry, Ledger, Reference, Refund, Refusal, ReturnEntry }
+import ./entries {
+  CreditEntry, CreditKey, DisputeEntry, Entry, Reference, Refund, Refusal, ReturnEntry,
+}
+import ./ledger { Draft, Ledger }
 import ./limits { Limits }
 import ./money { Amount }
 import ./sheet { Problem, Reader, Row, Sheet }
@@ -65,20 +68,19 @@ pub fn Books.ledger_on(self, day: Day) -> Ledger {
   claim if succeeds { result.day == day and read_terms(@sheet(:terms)) returns _ }
   claim if read_terms(@sheet(:terms)) returns stages {
     if succeeds {
-      identical(after_books(self, stages, Ledger.new(day)), some(result))
+      identical(after_books(self, stages, Draft(day)), some(result))
     } else {
-      after_books(self, stages, Ledger.new(day)) is none
+      after_books(self, stages, Draft(day)) is none
     }
   }
 
   stages = read_terms(@sheet(:terms))
-  var ledger = Ledger.new(day)
+  var draft = Draft(day)
   for file in File.all {
-    if file is :disputes { ledger.match_names() }
-    if file.journal is some(journal) { read_journal(edit ledger, journal, @sheet(file), stages) }
+    if file.journal is some(journal) { read_journal(edit draft, journal, @sheet(file), stages) }
   }
 
-  ledger
+  draft.close()
 }
 
 // Rows that have the same name are the installments of one set of terms.
@@ -124,49 +126,50 @@ fn add_limit(edit limits: Limits, row: Row) {
   limits[customer] = row.amount("limit")
 }
 
-fn read_journal(edit ledger: Ledger, journal: Journal, sheet: Sheet, stages: Terms) {
-  claim ledger.day == old ledger.day
+fn read_journal(edit draft: Draft, journal: Journal, sheet: Sheet, stages: Terms) {
+  claim draft.day == old draft.day
   claim if succeeds {
-    identical(after_sheet(old ledger, journal, sheet, stages), some(ledger))
+    identical(after_sheet(old draft, journal, sheet, stages), some(draft))
   }
 
-  claim if fails { after_sheet(old ledger, journal, sheet, stages) is none }
+  claim if fails { after_sheet(old draft, journal, sheet, stages) is none }
 
   var reader = sheet.open()
   while reader.next() {
     invariant identical(
-      after_rest(ledger, journal, reader, stages),
-      after_sheet(old ledger, journal, sheet, stages),
+      after_rest(draft, journal, reader, stages),
+      after_sheet(old draft, journal, sheet, stages),
     )
 
-    enter(edit ledger, journal, reader.row(), stages) catch problem { fail reader.mistake(problem) }
+    enter(edit draft, journal, reader.row(), stages) catch problem { fail reader.mistake(problem) }
   }
 }
 
-fn enter(edit ledger: Ledger, journal: Journal, row: Row, stages: Terms) {
-  claim ledger.day == old ledger.day
-  claim if is_later(row, journal, old ledger.day) { succeeds and identical(ledger, old ledger) }
+fn enter(edit draft: Draft, journal: Journal, row: Row, stages: Terms) {
+  claim draft.day == old draft.day
+  claim if is_later(row, journal, old draft.day) { succeeds and identical(draft, old draft) }
 
-  date = match journal.date_of(row, ledger.day) {
+  date = match journal.date_of(row, draft.day) {
     :known(known) => known
     :after_report => return
     :unreadable => fail row.not_a_date(journal.date_column())
   }
 
+  entry = read_entry(row, journal, date, stages, draft.day)
+  draft.add(entry) catch Refusal(refusal) { fail Problem { text: refusal.message } }
+}
+
+fn read_entry(row: Row, journal: Journal, date: Date, stages: Terms, report_day: Day) -> Entry {
   day = date.day_number()
-  {
-    match journal {
-      :invoices => {
-        invoice = read_invoice(row, date, stages)
-        ledger.add_invoice(row.name("customer"), invoice)
-      }
-      :credits(kind) => ledger.add_credit(read_credit(row, kind, day))
-      :returns => ledger.add_return(read_return(row, day))
-      :refunds => ledger.add_refund(read_refund(row, day))
-      :disputes => ledger.add_dispute(read_dispute(row, day, ledger.day))
+  match journal {
+    :invoices => {
+      invoice = read_invoice(row, date, stages)
+      :invoice(row.name("customer"), invoice)
     }
-  } catch Refusal(refusal) {
-    fail Problem { text: refusal.message }
+    :credits(kind) => read_credit(row, kind, day)
+    :returns => :returned(read_return(row, day))
+    :refunds => :refund(read_refund(row, day))
+    :disputes => :dispute(read_dispute(row, day, report_day))
   }
 }
 
@@ -178,16 +181,11 @@ fn read_invoice(row: Row, issued: Date, stages: Terms) -> Invoice {
   Invoice { id, date: issued.day_number(), installments }
 }
 
-fn read_credit(row: Row, kind: CreditKind, date: Day) -> CreditEntry {
+fn read_credit(row: Row, kind: CreditKind, date: Day) -> Entry {
   amount = row.amount("amount")
-  CreditEntry {
-    kind,
-    id: row.name(kind.name),
-    customer: row.name("customer"),
-    date,
-    amount,
-    references: read_references(row, amount),
-  }
+  id = row.name(kind.name)
+  key = CreditKey { kind, customer: row.name("customer"), id }
+  :credit(key, CreditEntry { date, amount, references: read_references(row, amount) })
 }
 
 // Reads a cell such as "A1; A2" or "A1=60.00; A2=40.00".
@@ -230,14 +228,9 @@ fn read_refund(row: Row, date: Day) -> Refund {
   }
 
   kind: CreditKind = if row.is_blank("receipt") { :credit_note } else { :receipt }
-  Refund {
-    id: row.name("refund"),
-    customer: row.name("customer"),
-    date,
-    amount: row.amount("amount"),
-    kind,
-    source: row.cell(kind.name),
-  }
+  id = row.name("refund")
+  source = CreditKey { kind, customer: row.name("customer"), id: row.cell(kind.name) }
+  Refund { id, date, amount: row.amount("amount"), source }
 }
 
 // A dispute that's closed after the report date is still open on it.

@@ -156,8 +156,7 @@ test "books with a receipt that has gone back meet the conditions of its proof" 
   }
 
   var account = copy never_entered
-  account.credits.push(named(2, 70, 0))
-  account.credits[1].take_back(70)
+  account.credits.push(unnamed(2, 0))
   claim account.has_unique_credits() and differ_in_what_went_back(account, never_entered)
   expect listed([account]) == "Ann 70.00"
 }

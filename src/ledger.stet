@@ -1,370 +1,190 @@
-// Every customer's account as it stood at the end of the report date. Invoices are added first,
-// since the other records refer to them, and then receipts and credit notes, returns and refunds.
-import time { Date }
-import ./account { Account, Credit, CreditKind, Dispute, Invoice, Target }
-import ./money { Amount, Money }
-import ./terms { Day, Installment }
+// Every customer's account as it stood at the end of the report date. Entries are added to a Draft,
+// in any order in which each follows the record that it refers to, and closing it gives the Ledger.
+import ./account { Account, Credit, Invoice, are_unique }
+import ./cash_book { CashBook, CreditRecord, Return }
+import ./entries { CreditKey, Entry, Refund }
+import ./invoice_book { InvoiceBook, is_debt_for }
+import ./matching { counts_as }
+import ./money { Amount }
+import ./terms { Day }
 
 part proofs/ledger
 
-// This keeps every sum within 64 bits, even when it's multiplied by a number of days.
-const max_total: Amount = 100_000_000_000_000
-
-pub table Refusal | message: Str {
-  duplicate       | "this number is already used on an earlier line"
-  no_such_credit  | "this customer has no such receipt or credit note dated on or before this row"
-  returned_twice  | "this receipt is already returned on an earlier line"
-  over_refunded   | "the refunds add up to more than the receipt or credit note"
-  too_much        | "the amounts add up to more than 100 trillion"
-}
-
-// An invoice that a receipt or a credit note names, with the amount for it if one is given.
-pub data Reference { invoice: Text, amount: Amount? }
-
-pub data CreditEntry {
-  kind: CreditKind,
-  id: Text,
-  customer: Text,
-  date: Day,
-  amount: Amount,
-  references: List<Reference>,
-}
-
-// With no amount, the whole invoice is disputed.
-pub data DisputeEntry { invoice: Text, opened: Day, closed: Day?, amount: Amount? }
-
-pub data ReturnEntry { receipt: Text, customer: Text, date: Day }
-
-// A receipt that the bank took back on `date`. `amount` is all of it.
-pub data Return { receipt: Text, customer: Text, received: Day, date: Day, amount: Amount }
-
-// Money that we paid back out of the receipt or credit note whose number is `source`.
-pub data Refund {
-  id: Text,
-  customer: Text,
-  date: Day,
-  amount: Amount,
-  kind: CreditKind,
-  source: Text,
-}
-
-fn Refund.as_invoice(self) -> Invoice {
-  Invoice {
-    id: "refund {@id}",
-    date: @date,
-    installments: [Installment { due: @date, amount: @amount }],
-  }
-}
-
-type Place { customer: Text, position: Size }
-
 pub type Ledger {
   pub readonly day: Day,
-  pub readonly accounts: Map<Text, Account> = Map(),
-  pub readonly warnings: List<Text> = [],
-  pub readonly returns: Map<(Text, Text), Return> = Map(),  // by customer and receipt
-  pub readonly refunds: Map<(Text, Text), Refund> = Map(),  // by customer and number
-  places: Map<Text, Place> = Map(),  // by invoice number
-  credit_positions: Map<(CreditKind, Text, Text), Size> = Map(),  // by kind, customer and number
-  refund_positions: Map<(Text, Text), Size> = Map(),  // by customer and number, as in "refund F1"
-  // credits with a name that wasn't found, and may be a refund's
-  unmatched: List<CreditEntry> = [],
-  total: Amount = 0,
+  pub readonly accounts: Map<Text, Account>,
+  pub readonly returns: List<Return>,
+  pub readonly refunds: List<Refund>,
+  pub readonly warnings: List<Text>,
 }
   // Nothing dated after the report date gets in.
   claim every _, account in @accounts { account.has_nothing_after(@day) }
   claim every customer, account in @accounts { account.customer == customer }
 
-  claim every id, place in @places {
-    @accounts.get(place.customer) is some(account)
-      and place.position < account.invoices.size
-      and account.invoices[place.position].id == id
-  }
-
-  claim every key, position in @refund_positions {
-    @accounts.get(key.0) is some(account)
-      and position < account.invoices.size
-      and account.invoices[position].id == key.1
-  }
-
   // No receipt or credit note is counted twice.
   claim every _, account in @accounts { account.has_unique_credits() }
-  claim every customer, account in @accounts {
-    every credit in account.credits { @credit_positions.has((credit.kind, customer, credit.id)) }
-  }
 
-  claim every key, position in @credit_positions {
-    @accounts.get(key.1) is some(account)
-      and position < account.credits.size
-      and account.credits[position].kind == key.0
-      and account.credits[position].id == key.2
-  }
+pub type Draft { pub readonly day: Day, invoices: InvoiceBook, cash: CashBook, total: Amount = 0 }
+  claim @invoices.day == @day and @cash.day == @day
 
-  claim every entry in @unmatched {
-    @credit_positions.has((entry.kind, entry.customer, entry.id))
-  }
-
-pub spec fn Ledger.invoices_of(self, customer: Str) -> [Invoice] {
-  if @accounts.get(customer) is some(account) { account.invoices } else { [] }
+pub fn Draft.new(day: Day) -> Draft {
+  Draft { day, invoices: InvoiceBook(day), cash: CashBook(day) }
 }
 
-pub spec fn Ledger.credits_of(self, customer: Str) -> [Credit] {
-  if @accounts.get(customer) is some(account) { account.credits } else { [] }
-}
-
-spec fn is_named_by(entry: CreditEntry, target: Target, invoices: [Invoice]) -> Bool {
-  target.invoice < invoices.size and any reference in entry.references {
-    reference.invoice == invoices[target.invoice].id
-      and target.limit == (reference.amount else entry.amount)
-  }
-}
-
-pub fn Ledger.new(day: Day) -> Ledger { Ledger { day } }
-
-pub fn Ledger.add_invoice(edit self, customer: Str, take invoice: Invoice) {
-  proved require invoice.has_nothing_after(@day)
+pub fn Draft.add(edit self, take entry: Entry) {
+  proved require entry.has_nothing_after(@day)
   claim @day == old @day
 
-  // It goes in its own customer's account, and nothing else changes.
+  // Each entry reaches its own book, and leaves the other alone.
   claim if succeeds {
-    @invoices_of(customer) == (old self).invoices_of(customer) + [old invoice]
-  }
-
-  claim every other: Text {
-    @credits_of(other) == (old self).credits_of(other)
-      and (other == customer or @invoices_of(other) == (old self).invoices_of(other))
-  }
-
-  if @places.has(invoice.id) { fail Refusal.duplicate }
-  count(edit @total, invoice.amount())
-  edit account = @accounts.get_or_insert_by(customer, () => Account { customer })
-  @places[invoice.id] = Place { customer, position: account.invoices.size }
-  account.invoices.push(invoice)
-}
-
-pub fn Ledger.add_credit(edit self, entry: CreditEntry) {
-  proved require entry.date <= @day
-  claim @day == old @day
-
-  // It goes in its own customer's account, and nothing else changes.
-  claim if succeeds {
-    @credits_of(entry.customer).last() is some(credit)
-      and @credits_of(entry.customer) == (old self).credits_of(entry.customer) + [credit]
-      and (credit.kind, credit.id, credit.date, credit.amount)
-        == (entry.kind, entry.id, entry.date, entry.amount)
-      and (credit.targets is none) == entry.references.is_empty()
-  }
-
-  // It can only pay that customer's invoices, and only those that it names.
-  claim if succeeds
-      and @credits_of(entry.customer).last() is some(credit)
-      and credit.targets is some(targets) {
-    every target in targets { is_named_by(entry, target, @invoices_of(entry.customer)) }
-  }
-
-  claim every other: Text {
-    @invoices_of(other) == (old self).invoices_of(other)
-      and (other == entry.customer or @credits_of(other) == (old self).credits_of(other))
-  }
-
-  // Two customers may well use the same check number.
-  key = (entry.kind, entry.customer, entry.id)
-  if @credit_positions.has(key) { fail Refusal.duplicate }
-  count(edit @total, entry.amount)
-
-  targets = @targets_of(entry)
-  if targets.size < entry.references.size { @unmatched.push(entry) }
-
-  edit account =
-    @accounts.get_or_insert_by(entry.customer, () => Account { customer: entry.customer })
-  @credit_positions[key] = account.credits.size
-  account.credits.push(Credit {
-    kind: entry.kind,
-    id: entry.id,
-    date: entry.date,
-    amount: entry.amount,
-    targets: if entry.references.is_empty() { none } else { targets },
-  })
-}
-
-fn Ledger.targets_of(self, entry: CreditEntry) -> List<Target> {
-  claim every target in result { is_named_by(entry, target, @invoices_of(entry.customer)) }
-
-  var targets = List<Target>()
-  for reference in entry.references {
-    position = @find_invoice(entry.customer, reference.invoice) else continue
-    targets.push(Target { invoice: position, limit: reference.amount else entry.amount })
-  }
-
-  targets
-}
-
-// Returns its position in the customer's invoices. A real one comes before a refund that's owed.
-fn Ledger.find_invoice(self, customer: Text, id: Text) -> Size? {
-  if @places.get(id) is some(place) and place.customer == customer { return place.position }
-  @refund_positions.get((customer, id))
-}
-
-// The receipt counts as never received.
-pub fn Ledger.add_return(edit self, entry: ReturnEntry) {
-  require @refunds.is_empty()
-  proved require entry.date <= @day
-  claim @day == old @day
-
-  spec found = (old self).credit_called(:receipt, entry.customer, entry.receipt)
-  claim succeeds
-    == (found is some(receipt)
-      and receipt.date <= entry.date
-      and not (old self).is_returned(:receipt, entry.customer, entry.receipt))
-
-  // Nothing is left of it, and the balance goes up by all of it.
-  claim if succeeds and found is some(receipt) {
-    @credit_called(:receipt, entry.customer, entry.receipt) is some(now)
-      and now.is_nothing()
-      and @balance_of(entry.customer) == (old self).balance_of(entry.customer) + receipt.amount
-      and @is_returned(:receipt, entry.customer, entry.receipt)
-      and @returns[(entry.customer, entry.receipt)].amount == receipt.amount
-  }
-
-  claim every other: Text { @invoices_of(other) == (old self).invoices_of(other) }
-  claim @keeps_other_credits(old self, :receipt, entry.customer, entry.receipt)
-
-  position = @find_credit(:receipt, entry.customer, entry.receipt, entry.date)
-  key = (entry.customer, entry.receipt)
-  if @returns.has(key) { fail Refusal.returned_twice }
-
-  edit receipt = @accounts[entry.customer].credits[position]
-  @returns[key] = Return {
-    receipt: entry.receipt,
-    customer: entry.customer,
-    received: receipt.date,
-    date: entry.date,
-    amount: receipt.amount,
-  }
-
-  receipt.take_back(receipt.amount)
-}
-
-// The receipt or credit note counts as having always been that much smaller. If the bank took the
-// receipt back as well, the refund is owed instead.
-pub fn Ledger.add_refund(edit self, refund: Refund) {
-  proved require refund.date <= @day
-  claim @day == old @day
-
-  spec found = (old self).credit_called(refund.kind, refund.customer, refund.source)
-  spec is_owed = (old self).is_returned(refund.kind, refund.customer, refund.source)
-  claim succeeds
-    == (found is some(credit)
-      and credit.date <= refund.date
-      and refund.amount <= (old self).refundable(refund.customer, credit)
-      and not (old @refunds).has((refund.customer, refund.id)))
-
-  claim if succeeds {
-    @balance_of(refund.customer) == (old self).balance_of(refund.customer) + refund.amount
-  }
-
-  // It comes off its credit or is owed, and never both.
-  claim if succeeds and found is some(credit) {
-    @credit_called(refund.kind, refund.customer, refund.source) is some(now)
-      and is_refunded(credit, now, refund.amount, is_owed)
-  }
-
-  claim every other: Text {
-    if succeeds and is_owed and other == refund.customer {
-      @invoices_of(other).last() is some(invoice)
-        and @invoices_of(other) == (old self).invoices_of(other) + [invoice]
-        and is_debt_for(invoice, refund)
-    } else {
-      @invoices_of(other) == (old self).invoices_of(other)
+    match old entry {
+      :invoice(customer, invoice) =>
+        @invoices.of(customer) == (old @invoices).of(customer) + [invoice]
+      :credit(key, credit) => @cash.credits.get(key) == CreditRecord { entry: credit }
+      else => true
     }
   }
 
-  claim @keeps_other_credits(old self, refund.kind, refund.customer, refund.source)
-
-  key = (refund.customer, refund.id)
-  if @refunds.has(key) { fail Refusal.duplicate }
-  position = @find_credit(refund.kind, refund.customer, refund.source, refund.date)
-
-  // This isn't counted toward the limit, since it's part of a credit that was.
-  edit account = @accounts[refund.customer]
-  if refund.kind is :receipt and @returns.get((refund.customer, refund.source)) is some(returned) {
-    refundable = returned.amount - account.credits[position].refunded
-    if refund.amount > refundable { fail Refusal.over_refunded }
-    invoice = refund.as_invoice()
-    @refund_positions[(refund.customer, invoice.id)] = account.invoices.size
-    account.invoices.push(invoice)
+  claim if old entry is :invoice(_, _) | :dispute(_) {
+    identical(@cash, old @cash)
   } else {
-    if refund.amount > account.credits[position].amount { fail Refusal.over_refunded }
-    account.credits[position].take_back(refund.amount)
+    identical(@invoices, old @invoices)
   }
 
-  account.credits[position].refunded += refund.amount
-  @refunds[key] = refund
+  match take entry {
+    :invoice(customer, invoice) => @invoices.add(customer, invoice, edit @total)
+    :dispute(dispute) => @invoices.add_dispute(dispute, edit @total)
+    :credit(key, credit) => @cash.add_credit(key, credit, edit @total)
+    :returned(returned) => @cash.add_return(returned)
+    :refund(refund) => @cash.add_refund(refund)
+  }
 }
 
-// Returns its position in the customer's credits. Money can't go back before it has come in.
-fn Ledger.find_credit(self, kind: CreditKind, customer: Text, id: Text, latest: Day) -> Size {
-  position = @credit_positions.get((kind, customer, id)) else fail Refusal.no_such_credit
-  if @accounts[customer].credits[position].date > latest { fail Refusal.no_such_credit }
-  position
-}
+// Names are matched only now, since one may be that of a refund that's owed.
+pub fn Draft.close(take self) -> Ledger {
+  claim result.day == old @day
 
-// Call this after the refunds, to tie credits to those that they name, and warn of any other name
-// that wasn't found. An invoice with a later date has to look just like one that doesn't exist, so
-// neither is an error.
-pub fn Ledger.match_names(edit self) {
-  claim @day == old @day
-  claim @differs_only_in_targets(old self)
-
-  for entry in replace(edit @unmatched, []) { @match_again(entry) }
-}
-
-fn Ledger.match_again(edit self, entry: CreditEntry) {
-  proved require @credit_positions.has((entry.kind, entry.customer, entry.id))
-  claim @day == old @day
-  claim @differs_only_in_targets(old self)
-  claim @keeps_other_credits(old self, entry.kind, entry.customer, entry.id)
-
-  // It can still only pay the invoices that it names.
-  claim if @credit_called(entry.kind, entry.customer, entry.id) is some(credit)
-      and credit.targets is some(targets) {
-    every target in targets { is_named_by(entry, target, @invoices_of(entry.customer)) }
+  // A customer owes their own invoices, and each refund from a receipt that was returned.
+  claim every customer: Text {
+    adds_debts(
+      (old @invoices).of(customer),
+      result.invoices_of(customer),
+      owed_by(customer, (old @cash).refunds, (old @cash).credits),
+    )
   }
 
-  position = @credit_positions[(entry.kind, entry.customer, entry.id)]
-  has_gone_back = @accounts[entry.customer].credits[position].targets is none
-  if has_gone_back { return }
+  // They have their own receipts and credit notes, less what went back, and no others.
+  claim every customer: Text {
+    has_credits(
+      customer,
+      result.credits_of(customer),
+      (old @cash).credits,
+      result.invoices_of(customer),
+    )
+  }
 
-  targets = @targets_of(entry)
-  @accounts[entry.customer].credits[position].targets = targets
-  for reference in entry.references {
-    if @find_invoice(entry.customer, reference.invoice) is none {
-      @warnings.push(
-        "{entry.kind.title} {entry.id} names {reference.invoice}, but {entry.customer} has no such "
-          + "invoice by {Date.from_day_number(@day)}"
+  Draft { day, invoices, cash, .. } = take self
+  (records, returns, refunds) = cash.into_parts()
+  book = with_refunds_owed(invoices, refunds, records)
+
+  var warnings = List<Text>()
+  credits = credits_by_customer(records, book, edit warnings)
+  warnings.extend(book.warnings)
+  Ledger { day, accounts: as_accounts(book.into_invoices(), credits), returns, refunds, warnings }
+}
+
+// If the bank took a receipt back, each refund from it is owed as well.
+fn with_refunds_owed(
+  take book: InvoiceBook,
+  refunds: [Refund],
+  records: Map<CreditKey, CreditRecord>,
+) -> InvoiceBook {
+  proved require every refund in refunds { refund.date <= book.day and records.has(refund.source) }
+  claim result.day == old book.day
+  claim every customer: Text {
+    adds_debts((old book).of(customer), result.of(customer), owed_by(customer, refunds, records))
+  }
+
+  for done, refund in refunds {
+    invariant book.day == old book.day
+    invariant every customer: Text {
+      adds_debts(
+        (old book).of(customer),
+        book.of(customer),
+        owed_by(customer, refunds[..done], records),
       )
     }
-  }
-}
 
-pub fn Ledger.add_dispute(edit self, entry: DisputeEntry) {
-  proved require entry.opened <= @day and (entry.closed else @day) <= @day
-  claim @day == old @day
-
-  place = @places.get(entry.invoice) else {
-    @warnings.push(
-      "a dispute names {entry.invoice}, but there is no such invoice by {Date.from_day_number(@day)}"
-    )
-    return
+    if records[refund.source].is_returned { book.add_debt(refund) }
   }
 
-  edit invoice = @accounts[place.customer].invoices[place.position]
-  amount = entry.amount else Amount(invoice.amount())
-  count(edit @total, amount)
-  invoice.disputes.push(Dispute { opened: entry.opened, closed: entry.closed, amount })
+  book
 }
 
-fn count(edit total: Amount, amount: Amount) {
-  if amount > max_total - total { fail Refusal.too_much }
-  total += amount
+fn credits_by_customer(
+  take records: Map<CreditKey, CreditRecord>,
+  book: InvoiceBook,
+  edit warnings: List<Text>,
+) -> Map<Text, List<Credit>> {
+  claim every customer: Text {
+    has_credits(customer, listed_under(result, customer), old records, book.of(customer))
+  }
+
+  var credits = Map<Text, List<Credit>>()
+  for key, record in records {
+    invariant every customer: Text {
+      own = listed_under(credits, customer)
+      are_unique(own) and every credit in own {
+        done = CreditKey { kind: credit.kind, customer, id: credit.id }
+        not _rest.has(done)
+          and records.get(done) is some(was)
+          and counts_as(was, credit, book.of(customer))
+      }
+    }
+
+    invariant every done, _ in records {
+      _rest.has(done) or any credit in listed_under(credits, done.customer) {
+        credit.kind == done.kind and credit.id == done.id
+      }
+    }
+
+    credit = matching.credit_for(key, record, book, edit warnings)
+    credits.get_or_insert(key.customer, []).push(credit)
+  }
+
+  credits
+}
+
+fn as_accounts(
+  take invoices: Map<Text, List<Invoice>>,
+  take credits: Map<Text, List<Credit>>,
+) -> Map<Text, Account> {
+  claim every customer, account in result { account.customer == customer }
+  claim every customer: Text {
+    invoices_in(result, customer) == listed_under(old invoices, customer)
+      and credits_in(result, customer) == listed_under(old credits, customer)
+  }
+
+  var accounts = Map<Text, Account>()
+  for customer, edit own in invoices {
+    invariant every other: Text {
+      credits_in(accounts, other).is_empty()
+        and invoices_in(accounts, other)
+          == if _rest.has(other) { [] } else { listed_under(old invoices, other) }
+    }
+
+    accounts[customer] = Account { customer, invoices: replace(edit own, []) }
+  }
+
+  for customer, edit own in credits {
+    invariant every other: Text {
+      invoices_in(accounts, other) == listed_under(old invoices, other)
+        and credits_in(accounts, other)
+          == if _rest.has(other) { [] } else { listed_under(old credits, other) }
+    }
+
+    accounts.get_or_insert_by(customer, () => Account { customer }).credits = replace(edit own, [])
+  }
+
+  accounts
 }

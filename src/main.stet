@@ -74,16 +74,15 @@ fn warn(warnings: [Text]) {
 // The dated records go in only through the ledger, so what's proved of it holds for the report.
 fn render(ledger: Ledger, limits: Limits, options: Options) -> Text uses nothing {
   day = ledger.day
-  returns = ledger.returns.values()
   if options.customer is some(name) {
     account = ledger.accounts.get(name)
       else fail NoSuchCustomer { name, date: Date.from_day_number(day) }
-    return report.statement(standing.assess(account, day), returns, ledger.refunds.values())
+    return report.statement(standing.assess(account, day), ledger.returns, ledger.refunds)
   }
 
   standings = standing.open_accounts(ledger)
   if options.csv { return report.as_csv(standings, limits) }
-  report.as_text(standings, limits, returns, day)
+  report.as_text(standings, limits, ledger.returns, day)
 }
 
 fn stop(exit_code: u8, message: Str) -> u8 {

@@ -3,8 +3,9 @@ import csv
 import time { Date }
 import unicode { Align }
 import ./aging { Aging, Band }
+import ./cash_book { Return }
 import ./chase { Entry }
-import ./ledger { Refund, Return }
+import ./entries { Refund }
 import ./limits { Limits, exact_excess, excess }
 import ./money { Money }
 import ./standing { Standing }
@@ -254,9 +255,9 @@ fn return_rows(returns: [Return], customer: Str) -> List<List<Text>> {
 
 fn refund_rows(refunds: [Refund], customer: Str) -> List<List<Text>> {
   var rows: List<List<Text>> = [["Refund", "Date", "From", "Amount"]]
-  own = refunds.filter(refund => refund.customer == customer)
+  own = refunds.filter(refund => refund.source.customer == customer)
   for refund in own.sorted_by(each => (-each.date, each.id[..])) {
-    source = "{refund.kind.title} {refund.source}"
+    source = "{refund.source.kind.title} {refund.source.id}"
     rows.push([refund.id, date(refund.date), source, figure(refund.amount)])
   }
 

@@ -306,7 +306,7 @@ pub fn World.output(self) -> Output {
   ledger = files.ledger_on(date_of(@report_day).day_number())
   limits = files.credit_limits()
   standings = standing.open_accounts(ledger)
-  (returns, refunds) = (ledger.returns.values(), ledger.refunds.values())
+  (returns, refunds) = (ledger.returns, ledger.refunds)
   rows = csv.rows(report.as_csv(standings, limits), ',')
   Output {
     text: report.as_text(standings, limits, returns, ledger.day),

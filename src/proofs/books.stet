@@ -11,32 +11,26 @@ spec fn is_later(row: Row, journal: Journal, day: Day) -> Bool {
 }
 
 // For proofs, which can't call a function that edits. It's none if the row has a mistake.
-fn entered(ledger: Ledger, journal: Journal, row: Row, stages: Terms) -> Ledger? {
-  claim if result is some(next) { next.day == ledger.day }
+fn entered(draft: Draft, journal: Journal, row: Row, stages: Terms) -> Draft? {
+  claim if result is some(next) { next.day == draft.day }
 
-  var next = copy ledger
+  var next = copy draft
   enter(edit next, journal, row, stages) catch _ { return none }
   next
 }
 
 // It's optional only so that a proof can use it without showing that it returns.
-fn matched(ledger: Ledger) -> Ledger? {
-  claim if result is some(next) { next.day == ledger.day }
+fn closed(draft: Draft) -> Ledger? { (copy draft).close() }
 
-  var next = copy ledger
-  next.match_names()
-  next
-}
-
-spec fn after_rows(ledger: Ledger, journal: Journal, rows: [Row], stages: Terms) -> Ledger? {
+spec fn after_rows(draft: Draft, journal: Journal, rows: [Row], stages: Terms) -> Draft? {
   decreases rows.size
 
-  first = rows.first() else return ledger
-  after_rows(try entered(ledger, journal, first, stages), journal, rows[1..], stages)
+  first = rows.first() else return draft
+  after_rows(try entered(draft, journal, first, stages), journal, rows[1..], stages)
 }
 
-spec fn after_rest(ledger: Ledger, journal: Journal, reader: Reader, stages: Terms) -> Ledger? {
-  after_rows(ledger, journal, try reader.rows_left(), stages)
+spec fn after_rest(draft: Draft, journal: Journal, reader: Reader, stages: Terms) -> Draft? {
+  after_rows(draft, journal, try reader.rows_left(), stages)
 }
 
 // It's none if the file lacks a column, or its headings aren't valid CSV.
@@ -46,17 +40,17 @@ fn opened(sheet: Sheet) -> Reader? {
 
 spec fn rows_of(sheet: Sheet) -> [Row]? { (try opened(sheet)).rows_left() }
 
-spec fn after_sheet(ledger: Ledger, journal: Journal, sheet: Sheet, stages: Terms) -> Ledger? {
-  after_rows(ledger, journal, try rows_of(sheet), stages)
+spec fn after_sheet(draft: Draft, journal: Journal, sheet: Sheet, stages: Terms) -> Draft? {
+  after_rows(draft, journal, try rows_of(sheet), stages)
 }
 
-spec fn after_books(books: Books, stages: Terms, start: Ledger) -> Ledger? {
+spec fn after_books(books: Books, stages: Terms, start: Draft) -> Ledger? {
   invoiced = try after_sheet(start, :invoices, books.sheet(:invoices), stages)
   received = try after_sheet(invoiced, :credits(:receipt), books.sheet(:receipts), stages)
   credited = try after_sheet(received, :credits(:credit_note), books.sheet(:credit_notes), stages)
   returned = try after_sheet(credited, :returns, books.sheet(:returns), stages)
   refunded = try after_sheet(returned, :refunds, books.sheet(:refunds), stages)
-  after_sheet(try matched(refunded), :disputes, books.sheet(:disputes), stages)
+  closed(try after_sheet(refunded, :disputes, books.sheet(:disputes), stages))
 }
 
 spec fn is_open_on(row: Row, day: Day) -> Bool {
@@ -113,12 +107,10 @@ pub proof fn later_records_change_nothing(a: Books, b: Books, day: Day) {
 
   claim if a.ledger_on(day) returns _ and is_accepted(b, day) returns accepted { accepted }
 
-  if read_terms(a.sheet(:terms)) returns stages {
-    books_give_the_same(a, b, stages, Ledger.new(day))
-  }
+  if read_terms(a.sheet(:terms)) returns stages { books_give_the_same(a, b, stages, Draft(day)) }
 }
 
-proof fn books_give_the_same(a: Books, b: Books, stages: Terms, start: Ledger) {
+proof fn books_give_the_same(a: Books, b: Books, stages: Terms, start: Draft) {
   require agree_until(a, b, start.day)
   claim identical(after_books(a, stages, start), after_books(b, stages, start))
 
@@ -139,54 +131,53 @@ proof fn books_give_the_same(a: Books, b: Books, stages: Terms, start: Ledger) {
   returned = after_sheet(credited, :returns, a.sheet(:returns), stages) else return
   sheets_give_the_same(returned, :refunds, a.sheet(:refunds), b.sheet(:refunds), stages)
   refunded = after_sheet(returned, :refunds, a.sheet(:refunds), stages) else return
-  named = matched(refunded) else return
-  sheets_give_the_same(named, :disputes, a.sheet(:disputes), b.sheet(:disputes), stages)
+  sheets_give_the_same(refunded, :disputes, a.sheet(:disputes), b.sheet(:disputes), stages)
 }
 
-proof fn sheets_give_the_same(ledger: Ledger, journal: Journal, a: Sheet, b: Sheet, stages: Terms) {
-  require sheets_agree(a, b, journal, ledger.day)
-  claim identical(after_sheet(ledger, journal, a, stages), after_sheet(ledger, journal, b, stages))
-  claim if after_sheet(ledger, journal, a, stages) is some(next) { next.day == ledger.day }
+proof fn sheets_give_the_same(draft: Draft, journal: Journal, a: Sheet, b: Sheet, stages: Terms) {
+  require sheets_agree(a, b, journal, draft.day)
+  claim identical(after_sheet(draft, journal, a, stages), after_sheet(draft, journal, b, stages))
+  claim if after_sheet(draft, journal, a, stages) is some(next) { next.day == draft.day }
 
   rows = rows_of(a) else return
   others = rows_of(b) else return
-  later_rows_are_skipped(ledger, journal, rows, stages)
-  later_rows_are_skipped(ledger, journal, others, stages)
+  later_rows_are_skipped(draft, journal, rows, stages)
+  later_rows_are_skipped(draft, journal, others, stages)
   rows_give_the_same(
-    ledger,
+    draft,
     journal,
-    known_rows(rows, journal, ledger.day),
-    known_rows(others, journal, ledger.day),
+    known_rows(rows, journal, draft.day),
+    known_rows(others, journal, draft.day),
     stages,
   )
 }
 
-proof fn later_rows_are_skipped(ledger: Ledger, journal: Journal, rows: [Row], stages: Terms) {
+proof fn later_rows_are_skipped(draft: Draft, journal: Journal, rows: [Row], stages: Terms) {
   decreases rows.size
   claim identical(
-    after_rows(ledger, journal, rows, stages),
-    after_rows(ledger, journal, known_rows(rows, journal, ledger.day), stages),
+    after_rows(draft, journal, rows, stages),
+    after_rows(draft, journal, known_rows(rows, journal, draft.day), stages),
   )
-  claim if after_rows(ledger, journal, rows, stages) is some(next) { next.day == ledger.day }
+  claim if after_rows(draft, journal, rows, stages) is some(next) { next.day == draft.day }
 
   first = rows.first() else return
 
-  next = entered(ledger, journal, first, stages) else return
+  next = entered(draft, journal, first, stages) else return
   later_rows_are_skipped(next, journal, rows[1..], stages)
 }
 
-proof fn rows_give_the_same(ledger: Ledger, journal: Journal, a: [Row], b: [Row], stages: Terms) {
-  require all_agree(a, b, journal, ledger.day)
+proof fn rows_give_the_same(draft: Draft, journal: Journal, a: [Row], b: [Row], stages: Terms) {
+  require all_agree(a, b, journal, draft.day)
   decreases a.size
-  claim identical(after_rows(ledger, journal, a, stages), after_rows(ledger, journal, b, stages))
+  claim identical(after_rows(draft, journal, a, stages), after_rows(draft, journal, b, stages))
 
   if a.is_empty() { return }
-  later_closing_is_ignored(ledger, journal, a[0], b[0], stages)
-  next = entered(ledger, journal, a[0], stages) else return
+  later_closing_is_ignored(draft, journal, a[0], b[0], stages)
+  next = entered(draft, journal, a[0], stages) else return
   rows_give_the_same(next, journal, a[1..], b[1..], stages)
 }
 
-proof fn later_closing_is_ignored(ledger: Ledger, journal: Journal, a: Row, b: Row, stages: Terms) {
-  require rows_agree(a, b, journal, ledger.day)
-  claim identical(entered(ledger, journal, a, stages), entered(ledger, journal, b, stages))
+proof fn later_closing_is_ignored(draft: Draft, journal: Journal, a: Row, b: Row, stages: Terms) {
+  require rows_agree(a, b, journal, draft.day)
+  claim identical(entered(draft, journal, a, stages), entered(draft, journal, b, stages))
 }

@@ -1,70 +1,56 @@
-// The terms that the claims about returns and refunds use.
+// The terms that the claims about closing a draft use.
 part of ledger
 
-spec fn Ledger.balance_of(self, customer: Str) -> Money {
-  if @accounts.get(customer) is some(account) { account.exact_balance() } else { 0 }
+spec fn listed_under<T>(lists: Map<Text, List<T>>, customer: Str) -> [T] {
+  if lists.get(customer) is some(items) { items } else { [] }
 }
 
-// The ledger's claims say that this finds every credit, and only the one with that number.
-spec fn Ledger.credit_called(self, kind: CreditKind, customer: Text, id: Text) -> Credit? {
-  @credits_of(customer).get(try @credit_positions.get((kind, customer, id)))
+spec fn invoices_in(accounts: Map<Text, Account>, customer: Str) -> [Invoice] {
+  if accounts.get(customer) is some(account) { account.invoices } else { [] }
 }
 
-spec fn Ledger.is_returned(self, kind: CreditKind, customer: Text, id: Text) -> Bool {
-  kind is :receipt and @returns.has((customer, id))
+spec fn credits_in(accounts: Map<Text, Account>, customer: Str) -> [Credit] {
+  if accounts.get(customer) is some(account) { account.credits } else { [] }
 }
 
-// The credit's whole amount, less its refunds so far.
-spec fn Ledger.refundable(self, customer: Text, credit: Credit) -> Money {
-  if not @is_returned(credit.kind, customer, credit.id) { return credit.amount }
-  @returns[(customer, credit.id)].amount - credit.refunded
+spec fn Ledger.invoices_of(self, customer: Str) -> [Invoice] { invoices_in(@accounts, customer) }
+
+spec fn Ledger.credits_of(self, customer: Str) -> [Credit] { credits_in(@accounts, customer) }
+
+// The customer's refunds from receipts that were returned.
+spec fn owed_by(
+  customer: Str,
+  refunds: [Refund],
+  records: Map<CreditKey, CreditRecord>,
+) -> [Refund] {
+  refunds.filter(refund => {
+    refund.source.customer == customer
+      and records.get(refund.source) is some(record)
+      and record.is_returned
+  })
 }
 
-// A credit keeps its date and its list, unless nothing is left of it.
-spec fn is_refunded(was: Credit, now: Credit, amount: Money, is_returned: Bool) -> Bool {
-  now.date == was.date
-    and now.refunded == was.refunded + amount
-    and if is_returned {
-      now.amount == was.amount and now.targets == was.targets
-    } else if amount == was.amount {
-      now.is_nothing()
-    } else {
-      now.amount == was.amount - amount and now.targets == was.targets
-    }
+// `after` is `before`, followed by a debt for each refund.
+spec fn adds_debts(before: [Invoice], after: [Invoice], refunds: [Refund]) -> Bool {
+  after.size == before.size + refunds.size
+    and before.is_prefix_of(after)
+    and every at, refund in refunds { is_debt_for(after[before.size + at], refund) }
 }
 
-spec fn is_debt_for(invoice: Invoice, refund: Refund) -> Bool {
-  invoice.id == "refund " + refund.id
-    and invoice.date == refund.date
-    and invoice.installments == [Installment { due: refund.date, amount: refund.amount }]
-    and invoice.disputes.is_empty()
-}
-
-// Every credit but that one is just as it was.
-spec fn Ledger.keeps_other_credits(
-  self,
-  before: Ledger,
-  kind: CreditKind,
+// There's one credit for each of the customer's records.
+spec fn has_credits(
   customer: Text,
-  id: Text,
+  credits: [Credit],
+  records: Map<CreditKey, CreditRecord>,
+  invoices: [Invoice],
 ) -> Bool {
-  every other: Text {
-    (was, now) = (before.credits_of(other), @credits_of(other))
-    was.size == now.size and every at, credit in was {
-      now[at] == credit or (other == customer and credit.kind == kind and credit.id == id)
+  are_unique(credits)
+    and (every credit in credits {
+      records.get(CreditKey { kind: credit.kind, customer, id: credit.id }) is some(record)
+        and counts_as(record, credit, invoices)
+    })
+    and every key, _ in records {
+      key.customer != customer
+        or any credit in credits { credit.kind == key.kind and credit.id == key.id }
     }
-  }
-}
-
-// No amount has changed, and a credit that named no invoice still names none.
-spec fn Ledger.differs_only_in_targets(self, before: Ledger) -> Bool {
-  every customer: Text {
-    (was, now) = (before.credits_of(customer), @credits_of(customer))
-    @invoices_of(customer) == before.invoices_of(customer)
-      and was.size == now.size
-      and every at, credit in was {
-        now[at] == Credit { ..credit, targets: now[at].targets }
-          and (now[at].targets is none) == (credit.targets is none)
-      }
-  }
 }
