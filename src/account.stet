@@ -45,19 +45,26 @@ pub table CreditKind | title: Str {
   receipt            | "receipt"
 }
 
-// An invoice that a credit names, and the most that it may get. `invoice` is a position in the
-// account's invoices.
-pub data Target { invoice: Size, limit: Amount }
+// An invoice that a credit names, and the amount that it gives for it, if any. `invoice` is a
+// position in the account's invoices.
+pub data Target { invoice: Size, limit: Amount? }
 
-// `targets` is none if the credit names no invoice. It's empty if the invoices that it names
-// aren't in the account, and then the credit stays unapplied.
-pub data Credit {
-  kind: CreditKind,
-  id: Text,
-  date: Day,
-  amount: Amount,  // less what has gone back
-  targets: List<Target>?,
-  refunded: Amount = 0,
+// What a receipt or a credit note is for. A list is a receipt that names several invoices without
+// amounts, so that we have to guess how to divide it.
+pub type Purpose =
+  | on_account              // it names no invoice
+  | in_order(List<Target>)  // empty if no name was found, and then it stays unapplied
+  | list(List<Size>)        // the positions of the invoices, once each
+  | gone_back               // it was returned, or refunded in full
+
+// `amount` is less what has gone back.
+pub data Credit { kind: CreditKind, id: Text, date: Day, amount: Amount, purpose: Purpose }
+  where (kind is :receipt or purpose is not :list(_)) and (amount == 0 or purpose is not :gone_back)
+
+pub fn Credit.listed(self) -> [Size] {
+  claim result == listed_in(self)
+
+  if @purpose is :list(listed) { listed } else { [] }
 }
 
 pub data Account { customer: Text, invoices: List<Invoice> = [], credits: List<Credit> = [] }

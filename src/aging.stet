@@ -1,11 +1,11 @@
 // Works out what one customer owes on a day, and how late it is.
 import ./account {
   Account, Invoice, adds_disputes, due_in, open_disputes_are_unsettled, open_in, total_of,
-  unsettled_in,
+  unnamed_in, unsettled_in,
 }
 import ./lists { Setting }
 import ./money { Amount, Money, draw }
-import ./remittance { Leftover, Reduction, Remitted, in_order_of_use, setting_of, unnamed_in }
+import ./remittance { Leftover, Reduction, Remitted, in_order_of_use, setting_of }
 import ./terms { Day, Installment }
 
 part proofs/aging, proofs/oldest

@@ -92,9 +92,9 @@ test "invoices are named with amounts or without" {
     receipts: "R1,Ann,2026-02-01,50,A2; A1;",
     credit_notes: "R1,Ann,2026-02-01,9,A1 = 4;A2=5",
   ).in_march()
-  expect ledger.accounts["Ann"].credits.map(credit => credit.targets else []) == [
-    [Target { invoice: 1, limit: 50 }, Target { invoice: 0, limit: 50 }],
-    [Target { invoice: 0, limit: 4 }, Target { invoice: 1, limit: 5 }],
+  expect ledger.accounts["Ann"].credits.map(credit => credit.purpose) == [
+    :list([1, 0]),
+    :in_order([Target { invoice: 0, limit: 4 }, Target { invoice: 1, limit: 5 }]),
   ]
 }
 
@@ -285,7 +285,11 @@ fn owing_refunds(
 // The amounts of the invoices that the customer's first credit is tied to.
 fn Ledger.amounts_named(self, customer: Str) -> List<Amount> {
   account = @accounts[customer]
-  (account.credits[0].targets else []).map(target => account.amounts()[target.invoice])
+  match account.credits[0].purpose {
+    :in_order(targets) => targets.map(target => account.amounts()[target.invoice])
+    :list(listed) => listed.map(at => account.amounts()[at])
+    :on_account | :gone_back => []
+  }
 }
 
 test "a list may name a refund that its own customer owes, in any place" {
@@ -329,6 +333,15 @@ test "money that has all gone back gives no warning, and the rest warn in the fi
   ).in_march()
   expect ledger.warnings.map(warning => warning.cut(',').0)
     == ["receipt R2 names X", "credit note C2 names Z", "a dispute names V"]
+}
+
+test "a receipt of 0.00 has gone back only once it has a return or a refund" {
+  receipts = "R1,Ann,2026-02-01,0,X"
+  expect books(receipts: receipts).in_march().warnings.size == 1
+  expect books(receipts: receipts, refunds: "F1,Ann,2026-02-05,0,R1,")
+    .in_march().warnings
+    .is_empty()
+  expect books(receipts: receipts, returns: "R1,Ann,2026-02-05").in_march().warnings.is_empty()
 }
 
 test "limits are read as the other files are, and 0.00 is a limit" {

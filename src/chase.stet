@@ -1,6 +1,7 @@
 // Decides whom to chase, and in what order.
 import ./account {
-  Account, Credit, Dispute, Invoice, Target, adds_disputes, are_unique, due_in, open_in, total_of,
+  Account, Credit, Dispute, Invoice, Target, adds_disputes, are_unique, due_in, is_list, is_listed,
+  is_receipt_for, listed_in, names, open_in, Purpose, targets_in, total_of, unnamed_in,
   unsettled_in,
 }
 import ./aging { Aging, Band, disputed_on, overdue_on }
@@ -8,14 +9,12 @@ import ./habits { Near, disputes_the_rest, is_eased }
 import ./history { Bill, History, credited_by, paid_by }
 import ./limits { Limits, exact_excess, excess, is_over_without_disputes, undisputed_balance }
 import ./lists {
-  Divided, Setting, Sight, Turn, after_receipts, after_turns, is_paid_in_full, listed_in,
-  positions_in, total_on, turns_in,
+  Divided, Setting, Sight, Turn, after_receipts, after_turns, is_paid_in_full, total_on, turns_in,
 }
 import ./money { Amount, Money }
 import ./remittance {
   Applied, Reduction, after_credit, after_credits, after_target, after_targets, billed_by,
-  in_order_of_use, less_part, goes_before, goes_last, is_receipt_for, names, unnamed_in, paid_after,
-  reduced_by, setting_of, taken_off,
+  in_order_of_use, less_part, goes_before, paid_after, reduced_by, setting_of, taken_off,
 }
 import ./standing { Standing, assess }
 import ./terms { Day, Installment }

@@ -85,14 +85,14 @@ test "books with a cancelled invoice meet the conditions of its proof" {
   x = with_dispute(invoice("X", 0, [(10, 40), (100, 40)]), 80)
   own = Credit { ..named(1, 30, 1), kind: :credit_note }
   targets = [Target { invoice: 1, limit: 50 }, Target { invoice: 2, limit: 20 }]
-  shared = Credit { ..unnamed(2, 70), kind: :credit_note, targets }
+  shared = Credit { ..unnamed(2, 70), kind: :credit_note, purpose: :in_order(targets) }
   cancelled = Account {
     customer: "Ann",
     invoices: [a, x, b],
     credits: [own, shared, named(3, 5, 0)],
   }
 
-  smaller = Credit { ..named(2, 20, 1), kind: :credit_note }
+  smaller = Credit { ..shared, amount: 20, purpose: :in_order([Target { invoice: 1, limit: 20 }]) }
   never_sent = Account { customer: "Ann", invoices: [a, b], credits: [smaller, named(3, 5, 0)] }
   claim cancelled.has_unique_credits() and is_cancelled(cancelled, 1)
   claim never_had(cancelled, never_sent, 1)
@@ -118,9 +118,14 @@ test "a note that lists other invoices, with no amounts, meets those conditions 
   expect listed([never_sent]) == "Ann 30.00"
 }
 
+// A credit that names these invoices without amounts.
 fn listing(kind: CreditKind, date: Day, amount: Amount, positions: [Size]) -> Credit {
-  targets = positions.map(at => Target { invoice: at, limit: amount })
-  Credit { ..unnamed(date, amount), kind, targets }
+  purpose: Purpose = match kind {
+    :receipt => :list(positions)
+    :credit_note => :in_order(positions.map(at => Target { invoice: at, limit: none }))
+  }
+
+  Credit { ..unnamed(date, amount), kind, purpose }
 }
 
 test "books with a disputed installment meet the conditions of its proof" {
@@ -156,7 +161,7 @@ test "books with a receipt that has gone back meet the conditions of its proof" 
   }
 
   var account = copy never_entered
-  account.credits.push(unnamed(2, 0))
+  account.credits.push(Credit { ..unnamed(2, 0), purpose: :gone_back })
   claim account.has_unique_credits() and differ_in_what_went_back(account, never_entered)
   expect listed([account]) == "Ann 70.00"
 }

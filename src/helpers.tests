@@ -18,11 +18,14 @@ pub fn invoice(id: Str, issued: Day, parts: [(Day, Amount)]) -> Invoice {
 }
 
 pub fn unnamed(paid: Day, amount: Amount) -> Credit {
-  Credit { kind: :receipt, id: "R{paid}", date: paid, amount, targets: none }
+  Credit { kind: :receipt, id: "R{paid}", date: paid, amount, purpose: :on_account }
 }
 
 pub fn named(paid: Day, amount: Amount, position: Size) -> Credit {
-  Credit { ..unnamed(paid, amount), targets: [Target { invoice: position, limit: amount }] }
+  Credit {
+    ..unnamed(paid, amount),
+    purpose: :in_order([Target { invoice: position, limit: none }]),
+  }
 }
 
 pub fn with_dispute(take disputed: Invoice, amount: Amount, closed: Day? = none) -> Invoice {

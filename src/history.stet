@@ -1,6 +1,8 @@
 // An account as slippage sees it. Whatever a credit note takes off an invoice that it names was
 // never billed, so it doesn't fall due, and it isn't money paid.
-import ./account { Account, Credit, Invoice, adds_disputes, due_in, total_of, unsettled_in }
+import ./account {
+  Account, Credit, Invoice, adds_disputes, due_in, is_receipt_for, total_of, unsettled_in,
+}
 import ./aging
 import ./habits
 import ./money { Amount, Money, draw }

@@ -1,4 +1,3 @@
-import ./account { Target }
 import ./aging
 import ./helpers { invoice, named, unnamed }
 
@@ -27,9 +26,8 @@ test "each note comes off the earliest of what's unpaid when it's applied" {
   expect [1, 2, 3, 4, 5].map(day => past.paid_on(day)) == [0.00, 50.00, 0.00, 90.00, 0.00]
 }
 
-test "a note goes ahead of earlier money that names nothing, or that has a choice" {
-  choice = [Target { invoice: 0, limit: 100 }, Target { invoice: 0, limit: 100 }]
-  credits = [unnamed(1, 100), Credit { ..unnamed(2, 100), targets: choice }, note(3, 100)]
+test "a note goes ahead of earlier money that names nothing and of a list" {
+  credits = [unnamed(1, 100), Credit { ..unnamed(2, 100), purpose: :list([0]) }, note(3, 100)]
   expect history_with(credits).billed() == [0.00, 100.00, 100.00]
 }
 

@@ -25,8 +25,8 @@ test "a receipt is tied to the invoices that it names" {
   draft.add(receipt("Ann", [Reference { invoice: "A2", amount: 20 }]))
   draft.add(receipt("Bob", []))
   ledger = draft.close()
-  expect ledger.accounts["Ann"].credits[0].targets == [Target { invoice: 1, limit: 20 }]
-  expect ledger.accounts["Bob"].credits[0].targets is none
+  expect ledger.accounts["Ann"].credits[0].purpose == :in_order([Target { invoice: 1, limit: 20 }])
+  expect ledger.accounts["Bob"].credits[0].purpose == :on_account
   expect ledger.accounts["Ann"].balance() == 150
   expect ledger.warnings.is_empty()
 }
@@ -36,7 +36,7 @@ test "a receipt can't pay another customer's invoice, or one that isn't there" {
   var draft = two_customers()
   draft.add(receipt("Ann", [Reference { invoice: name, amount: none }]))
   ledger = draft.close()
-  expect ledger.accounts["Ann"].credits[0].targets is some([])
+  expect ledger.accounts["Ann"].credits[0].purpose is :in_order([])
   expect ledger.warnings == ["receipt R1 names {name}, but Ann has no such invoice by 2026-03-31"]
 }
 

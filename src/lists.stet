@@ -1,9 +1,9 @@
-// Divides each receipt that lists several invoices without amounts. It's a guess at what the
-// customer meant: the oldest installments that they weren't disputing.
-import ./account { Credit, Invoice, Target, due_in, open_in, total_of }
+// Divides each list, which is a receipt that names several invoices without amounts. It's a guess
+// at what the customer meant: the oldest installments that they weren't disputing.
+import ./account { Credit, Invoice, due_in, is_listed, listed_in, open_in, total_of }
 import ./aging { is_part_of }
 import ./money { Amount, Money, draw }
-import ./remittance { Applied, Leftover, Received, Remitted, names, owes_no_more, paid_after }
+import ./remittance { Applied, Leftover, Received, Remitted, owes_no_more, paid_after }
 import ./terms { Day }
 
 part proofs/lists, proofs/passed_over
@@ -23,7 +23,7 @@ pub fn apply(edit remitted: Remitted, invoices: [Invoice], receipts: [Credit]) {
 
   // An invoice that isn't listed gets nothing.
   claim every at, before in setting.before.owed {
-    remitted.owed[at] == before or receipts.any(receipt => names(receipt, at))
+    remitted.owed[at] == before or receipts.any(receipt => is_listed(receipt, at))
   }
 
   // No disputed amount is paid, except on an invoice that's paid in full.
@@ -58,24 +58,6 @@ pub fn apply(edit remitted: Remitted, invoices: [Invoice], receipts: [Credit]) {
   }
 }
 
-// The positions of the invoices on a receipt's list, once each.
-fn listed_on(receipt: Credit) -> List<Size> {
-  claim result == listed_in(receipt)
-
-  var listed = List<Size>(), seen = Set<Size>()
-  targets = receipt.targets else return listed
-  for target in targets {
-    invariant every at: Size { seen.has(at) == listed.has(at) }
-
-    if not seen.has(target.invoice) {
-      seen.add(target.invoice)
-      listed.push(target.invoice)
-    }
-  }
-
-  listed
-}
-
 // How much of each invoice the receipts pass over. That's what is in open dispute, unless one of
 // them pays the invoice in full. Then none passes over it, or the dispute could send an earlier
 // receipt's money to an invoice that isn't due, and leave less credit to set against the chase.
@@ -89,7 +71,7 @@ fn passed_over(invoices: [Invoice], owed: [Amount], receipts: [Credit]) -> List<
         == if is_paid_in_full(receipts[..done], owed, at) { 0 } else { open_in(invoice.disputes) }
     }
 
-    listed = listed_on(receipt)
+    listed = receipt.listed()
     if receipt.amount >= listed.sum(at => owed[at]) {
       spec before = held
       for cleared, at in listed {
@@ -185,10 +167,10 @@ fn pay_oldest_first(
   claim after_turns(start, sight, sight.turns()) == Divided { owed, left: result }
   claim owed.sum() - result == (old owed).sum() - receipt.amount
   claim every at, before in old owed {
-    owed[at] >= min(before, held[at]) and (owed[at] == before or names(receipt, at))
+    owed[at] >= min(before, held[at]) and (owed[at] == before or is_listed(receipt, at))
   }
 
-  listed = listed_on(receipt)
+  listed = receipt.listed()
   turns = turns_for(invoices, listed)
   var left: Amount = receipt.amount
   for done, turn in turns {

@@ -1,5 +1,8 @@
 // Applies receipts and credit notes to the invoices that they name.
-import ./account { Account, Credit, CreditKind, Invoice, Target, due_in, total_of }
+import ./account {
+  Account, Credit, CreditKind, Invoice, Target, due_in, is_list, is_receipt_for, names, total_of,
+  unnamed_in,
+}
 import ./lists { Setting }
 import ./money { Amount, Money }
 import ./terms { Day, Installment }
@@ -14,7 +17,7 @@ pub data Leftover { kind: CreditKind, id: Text, amount: Amount }
 pub data Reduction { invoice: Size, date: Day, amount: Amount, owed_before: Amount }
   where amount <= owed_before
 
-// What a receipt paid of an invoice that it names, where it had no choice.
+// What a receipt paid of an invoice that it names, unless it is a list.
 pub data Received { invoice: Size, date: Day, amount: Amount }
 
 pub spec fn paid_after(received: [Received], invoice: Int, day: Int) -> Money {
@@ -23,18 +26,6 @@ pub spec fn paid_after(received: [Received], invoice: Int, day: Int) -> Money {
 
 pub spec fn taken_off(reductions: [Reduction], invoice: Int) -> Money {
   reductions.sum(reduction => if reduction.invoice == invoice { reduction.amount } else { 0 })
-}
-
-pub spec fn names(credit: Credit, invoice: Int) -> Bool {
-  credit.targets is some(targets) and targets.any(target => target.invoice == invoice)
-}
-
-pub spec fn is_receipt_for(credit: Credit, invoice: Int) -> Bool {
-  credit.kind is :receipt and names(credit, invoice)
-}
-
-pub spec fn unnamed_in(credits: [Credit]) -> Money {
-  credits.sum(credit => if credit.targets is none { credit.amount } else { 0 })
 }
 
 pub data Remitted {
@@ -73,18 +64,19 @@ pub fn apply_named(account: Account) -> Remitted {
 
   ordered = in_order_of_use(account.credits)
   proof each_has_one_turn(ordered)
-  var remitted = apply_as_listed(account.amounts(), ordered)
-  last = ordered.filter(credit => is_used_last(credit))
-  prove last == ordered.filter(goes_last)
-  lists.apply(edit remitted, account.invoices, last)
+  var remitted = apply_in_order(account.amounts(), ordered)
+  receipts = ordered.filter(credit => credit.purpose is :list(_))
+  prove receipts == ordered.filter(is_list)
+  lists.apply(edit remitted, account.invoices, receipts)
   remitted
 }
 
-// Applies all but the receipts that go last. `amounts` has the amount of each invoice.
-fn apply_as_listed(amounts: [Amount], credits: [Credit]) -> Remitted {
+// Applies the credits that pay their invoices in order, and leaves the lists. `amounts` has the
+// amount of each invoice.
+fn apply_in_order(amounts: [Amount], credits: [Credit]) -> Remitted {
   // No cent is lost or made up.
   claim result.owed.sum() - result.leftovers.sum(left => left.amount) - result.on_account
-    == amounts.sum() - credits.sum(credit => if goes_last(credit) { 0 } else { credit.amount })
+    == amounts.sum() - credits.sum(credit => if is_list(credit) { 0 } else { credit.amount })
   claim result.on_account == unnamed_in(credits)
   claim result.owed.size == amounts.size
   claim every at, amount in amounts { result.owed[at] <= amount }
@@ -106,47 +98,37 @@ fn apply_as_listed(amounts: [Amount], credits: [Credit]) -> Remitted {
   var reductions = List<Reduction>(), received = List<Received>()
   for done, credit in credits {
     invariant owed.sum() - leftovers.sum(left => left.amount) - on_account
-      == amounts.sum() - credits[..done].sum(used => if goes_last(used) { 0 } else { used.amount })
+      == amounts.sum() - credits[..done].sum(used => if is_list(used) { 0 } else { used.amount })
 
     // Each pass is one step of the plain rule.
     invariant after_credits(amounts, credits[..done]).is_given_by(owed, reductions, leftovers)
     invariant after_credits(amounts, credits[..done]).received == received
 
-    if is_used_last(credit) { continue }
-    if credit.targets is some(targets) {
-      left = pay_targets(edit owed, edit reductions, edit received, credit, targets)
-      if left > 0 {
-        leftovers.push(Leftover { kind: credit.kind, id: credit.id, amount: left })
+    match credit.purpose {
+      :in_order(targets) => {
+        left = pay_targets(edit owed, edit reductions, edit received, credit, targets)
+        if left > 0 {
+          leftovers.push(Leftover { kind: credit.kind, id: credit.id, amount: left })
+        }
       }
-    } else {
-      on_account += credit.amount
+      :on_account => on_account += credit.amount
+      :list(_) | :gone_back => {}
     }
   }
 
   Remitted { owed, leftovers, on_account, reductions, received }
 }
 
-// A receipt that's free to choose among several invoices goes last, so that it fills the gaps that
-// the others leave. A credit note never does, or listing a cancelled invoice would change its turn.
+// Lists come after the rest, so that they fill the gaps that those leave.
 pub fn in_order_of_use(credits: [Credit]) -> List<Credit> {
   claim is_permutation(result, credits)
   claim every later in 0..result.size {
     every earlier in 0..later { not goes_before(result[later], result[earlier]) }
   }
 
-  credits.sorted_by(credit => (is_used_last(credit), credit.date, Int(credit.kind), credit.id[..]))
-}
-
-// Each name may repeat the credit's whole amount, so the ledger's limit doesn't bound this sum.
-// A refund doesn't cost a receipt its turn, or refunding spare money could reopen an invoice.
-fn is_used_last(credit: Credit) -> Bool {
-  claim never panics
-  claim result == goes_last(credit)
-
-  credit.kind is :receipt
-    and credit.targets is some(targets)
-    and targets.sum(target => i128(target.limit.units))
-      > i128(credit.amount.units) + credit.refunded.units
+  credits.sorted_by(
+    credit => (credit.purpose is :list(_), credit.date, Int(credit.kind), credit.id[..])
+  )
 }
 
 // Pays each target in turn, and returns the money that's left.
@@ -184,7 +166,9 @@ fn pay_targets(
 
   // Money is left only if each invoice was paid off or got its limit.
   claim result == 0 or every target in targets {
-    owed[target.invoice] <= max((old owed)[target.invoice] - target.limit, 0)
+    owed[target.invoice] == 0
+      or (target.limit is some(limit)
+        and owed[target.invoice] <= (old owed)[target.invoice] - limit)
   }
 
   var left = credit.amount
@@ -194,7 +178,7 @@ fn pay_targets(
       == Applied { owed, reductions, received, left }
 
     owed_before = owed[target.invoice]
-    payment = min(min(left, target.limit), owed_before)
+    payment = min(min(left, target.limit else left), owed_before)
     if credit.kind is :credit_note {
       reductions.push(Reduction {
         invoice: target.invoice,

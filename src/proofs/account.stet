@@ -16,8 +16,31 @@ pub spec fn Invoice.has_nothing_after(self, day: Day) -> Bool {
     and every dispute in @disputes { dispute.opened <= day and (dispute.closed else day) <= day }
 }
 
-// What's left of a receipt or a note that has all gone back.
-pub spec fn Credit.is_nothing(self) -> Bool { @amount == 0 and @targets is none }
+pub spec fn is_list(credit: Credit) -> Bool { credit.purpose is :list(_) }
+
+pub spec fn listed_in(credit: Credit) -> [Size] {
+  if credit.purpose is :list(listed) { listed } else { [] }
+}
+
+pub spec fn is_listed(credit: Credit, invoice: Int) -> Bool {
+  listed_in(credit).any(at => at == invoice)
+}
+
+pub spec fn targets_in(credit: Credit) -> [Target] {
+  if credit.purpose is :in_order(targets) { targets } else { [] }
+}
+
+pub spec fn names(credit: Credit, invoice: Int) -> Bool {
+  targets_in(credit).any(target => target.invoice == invoice) or is_listed(credit, invoice)
+}
+
+pub spec fn is_receipt_for(credit: Credit, invoice: Int) -> Bool {
+  credit.kind is :receipt and names(credit, invoice)
+}
+
+pub spec fn unnamed_in(credits: [Credit]) -> Money {
+  credits.sum(credit => if credit.purpose is :on_account { credit.amount } else { 0 })
+}
 
 pub spec fn Account.has_unique_credits(self) -> Bool { are_unique(@credits) }
 

@@ -44,36 +44,32 @@ spec fn credits_without(amounts: [Amount], credits: [Credit], gone: Size) -> [Cr
 spec fn is_just_for(credit: Credit, given: Money, gone: Size) -> Bool {
   names(credit, gone)
     and given == credit.amount
-    and credit.targets is some(targets)
-    and targets_without(targets, new_limit(credit, given), gone).size == 0
+    and targets_without(targets_in(credit), gone).size == 0
 }
 
 spec fn credit_without(credit: Credit, given: Money, gone: Size) -> Credit {
-  targets = credit.targets else return credit
-  most = new_limit(credit, given)
-  Credit {
-    ..credit,
-    amount: most else credit.amount,
-    targets: targets_without(targets, most, gone),
+  match credit.purpose {
+    :in_order(targets) => Credit {
+      ..credit,
+      amount: if 0 <= given <= credit.amount { credit.amount - given } else { credit.amount },
+      purpose: :in_order(targets_without(targets, gone)),
+    }
+    :list(listed) => Credit { ..credit, purpose: :list(listed.map(at => place_after(at, gone))) }
+    :on_account | :gone_back => credit
   }
 }
 
-// A note's amount, if it has become smaller. In a list with no amounts, that's each invoice's
-// limit.
-spec fn new_limit(credit: Credit, given: Money) -> Amount? {
-  if 0 < given <= credit.amount { credit.amount - given } else { none }
+spec fn targets_without(targets: [Target], gone: Size) -> [Target] {
+  targets.filter(target => target.invoice != gone).map(target => target_without(target, gone))
 }
 
-spec fn targets_without(targets: [Target], most: Amount?, gone: Size) -> [Target] {
-  targets.filter(target => target.invoice != gone).map(target => target_without(target, most, gone))
+spec fn target_without(target: Target, gone: Size) -> Target {
+  Target { ..target, invoice: place_after(target.invoice, gone) }
 }
 
 // Later invoices move up a place.
-spec fn target_without(target: Target, most: Amount?, gone: Size) -> Target {
-  Target {
-    invoice: if target.invoice > gone { target.invoice - 1 } else { target.invoice },
-    limit: min(target.limit, most else target.limit),
-  }
+spec fn place_after(at: Size, gone: Size) -> Size {
+  if at > gone { at - 1 } else { at }
 }
 
 spec fn applied_in(aged: Aging) -> Applied {
@@ -157,25 +153,16 @@ proof fn targets_give_what_they_have(now: Applied, credit: Credit, targets: [Tar
   targets_give_what_they_have(now, credit, targets[..targets.size - 1], gone)
 }
 
-proof fn limits_are_kept(targets: [Target], gone: Size) {
-  require every target in targets { target.invoice != gone }
-  claim targets_without(targets, none, gone).sum(target => target.limit)
-    == targets.sum(target => target.limit)
-
-  if not targets.is_empty() { limits_are_kept(targets[..targets.size - 1], gone) }
-}
-
 proof fn credit_keeps_its_turn(credit: Credit, so_far: Applied, gone: Size) {
   require not is_receipt_for(credit, gone)
 
   spec given = given_by(credit, so_far, gone)
   spec smaller = credit_without(credit, given, gone)
-  claim goes_last(smaller) == goes_last(credit)
+  claim is_list(smaller) == is_list(credit)
   claim smaller.amount == credit.amount - given
 
-  targets = credit.targets else return
+  :in_order(targets) = credit.purpose else return
   targets_give_what_they_have(Applied { ..so_far, left: credit.amount }, credit, targets, gone)
-  if credit.kind is :receipt { limits_are_kept(targets, gone) }
 }
 
 spec fn is_in_turn(credits: [Credit]) -> Bool {
@@ -271,21 +258,19 @@ proof fn other_target_matches(
   without: Applied,
   credit: Credit,
   target: Target,
-  most: Amount?,
   gone: Size,
   other: Other,
 ) {
   require others_match(now, without, gone, other), target.invoice != gone
   require 0 <= now.left - without.left <= after_target(now, credit, target).left
-  require without.left <= (most else without.left)
 
   spec next = after_target(now, credit, target)
-  spec next_without = after_target(without, credit, target_without(target, most, gone))
+  spec next_without = after_target(without, credit, target_without(target, gone))
   claim others_match(next, next_without, gone, other)
   claim progress(next, next_without, gone, other.day) == progress(now, without, gone, other.day)
   claim next.left - next_without.left == now.left - without.left
 
-  prove target.invoice == place_before(target_without(target, most, gone).invoice, gone)
+  prove target.invoice == place_before(target_without(target, gone).invoice, gone)
 }
 
 proof fn gone_target_matches(
@@ -314,18 +299,16 @@ proof fn targets_match(
   credit: Credit,
   smaller: Credit,
   targets: [Target],
-  most: Amount?,
   gone: Size,
   other: Other,
 ) {
   spec next = after_targets(now, credit, targets)
-  spec next_without = after_targets(without, smaller, targets_without(targets, most, gone))
+  spec next_without = after_targets(without, smaller, targets_without(targets, gone))
   spec given = owed_on(now, gone) - owed_on(next, gone)
   spec yet_to_give = now.left - without.left - given
 
   require others_match(now, without, gone, other), 0 <= yet_to_give <= next.left
   require smaller.kind == credit.kind, smaller.date == credit.date
-  require without.left <= (most else without.left)
   require credit.kind is :credit_note or every target in targets { target.invoice != gone }
 
   claim others_match(next, next_without, gone, other)
@@ -337,15 +320,15 @@ proof fn targets_match(
   last = targets.last() else return
   earlier = targets[..targets.size - 1]
   so_far = after_targets(now, credit, earlier)
-  so_far_without = after_targets(without, smaller, targets_without(earlier, most, gone))
+  so_far_without = after_targets(without, smaller, targets_without(earlier, gone))
   prove next == after_target(so_far, credit, last)
   prove 0 <= owed_on(so_far, gone) - owed_on(next, gone) <= so_far.left - next.left
-  targets_match(now, without, credit, smaller, earlier, most, gone, other)
+  targets_match(now, without, credit, smaller, earlier, gone, other)
   if last.invoice == gone {
     gone_target_matches(so_far, so_far_without, credit, last, gone, other)
   } else {
-    prove next_without == after_target(so_far_without, smaller, target_without(last, most, gone))
-    other_target_matches(so_far, so_far_without, credit, last, most, gone, other)
+    prove next_without == after_target(so_far_without, smaller, target_without(last, gone))
+    other_target_matches(so_far, so_far_without, credit, last, gone, other)
   }
 }
 
@@ -367,8 +350,7 @@ proof fn credit_matches(now: Applied, without: Applied, credit: Credit, gone: Si
     == progress(now, without, gone, other.day).plus(given, if_by(credit.date, other.day, given))
 
   credit_keeps_its_turn(credit, now, gone)
-  if goes_last(credit) { return }
-  targets = credit.targets else return
+  :in_order(targets) = credit.purpose else return
   start = Applied { ..now, left: credit.amount }
   targets_give_what_they_have(start, credit, targets, gone)
   targets_match(
@@ -377,7 +359,6 @@ proof fn credit_matches(now: Applied, without: Applied, credit: Credit, gone: Si
     credit,
     smaller,
     targets,
-    new_limit(credit, given),
     gone,
     other,
   )

@@ -15,27 +15,11 @@ spec fn are_same_receipts(receipts: [Credit], without: [Credit], gone: Size) -> 
   }
 }
 
-proof fn positions_are_kept(targets: [Target], gone: Size) {
-  require every target in targets { target.invoice != gone }
-  claim is_same_list(
-    positions_in(targets),
-    positions_in(targets_without(targets, none, gone)),
-    gone,
-  )
-
-  last = targets.last() else return
-  earlier = targets[..targets.size - 1]
-  positions_are_kept(earlier, gone)
-  moved = target_without(last, none, gone)
-  prove positions_in(earlier).has(last.invoice)
-    == positions_in(targets_without(earlier, none, gone)).has(moved.invoice)
-}
-
 proof fn lists_are_kept(amounts: [Amount], credits: [Credit], gone: Size) {
   require has_no_receipt(credits, gone)
   claim are_same_receipts(
-    credits.filter(goes_last),
-    credits_without(amounts, credits, gone).filter(goes_last),
+    credits.filter(is_list),
+    credits_without(amounts, credits, gone).filter(is_list),
     gone,
   )
 
@@ -43,7 +27,6 @@ proof fn lists_are_kept(amounts: [Amount], credits: [Credit], gone: Size) {
   earlier = credits[..credits.size - 1]
   lists_are_kept(amounts, earlier, gone)
   credit_keeps_its_turn(last, after_credits(amounts, earlier), gone)
-  if goes_last(last) and last.targets is some(targets) { positions_are_kept(targets, gone) }
 }
 
 spec fn owes_the_same(owed: [Amount], without: [Amount], gone: Size) -> Bool {

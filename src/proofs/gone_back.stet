@@ -3,7 +3,7 @@
 part of chase
 
 spec fn still_held(credits: [Credit]) -> [Credit] {
-  credits.filter(credit => not credit.is_nothing())
+  credits.filter(credit => credit.purpose is not :gone_back)
 }
 
 // The accounts are the same, apart from credits that nothing is left of.
@@ -55,7 +55,7 @@ proof fn nothing_adds_nothing(credits: [Credit], day: Int) {
 
 proof fn nothing_pays_nothing(amounts: [Amount], credits: [Credit]) {
   claim after_credits(amounts, still_held(credits)) == after_credits(amounts, credits)
-  claim still_held(credits).filter(goes_last) == credits.filter(goes_last)
+  claim still_held(credits).filter(is_list) == credits.filter(is_list)
 
   if not credits.is_empty() { nothing_pays_nothing(amounts, credits[..credits.size - 1]) }
 }

@@ -38,7 +38,7 @@ pub proof fn disputes_carry_over(
 // it ever falls due.
 pub proof fn cancelled_is_never_due(account: Account, at: Size) {
   require at < account.invoices.size
-  require not account.credits.any(credit => remittance.is_receipt_for(credit, at))
+  require not account.credits.any(credit => is_receipt_for(credit, at))
   claim if remittance.apply_named(account) returns remitted and remitted.owed[at] == 0 {
     if History(account, remitted.reductions, remitted.owed) returns past {
       every day: Int { due_in(past.bills[at].invoice.installments, day) == 0 }

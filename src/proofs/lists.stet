@@ -4,31 +4,13 @@ part of lists
 // The invoices, what the other named money left of them, and the receipts in the order of use.
 pub spec data Setting { invoices: List<Invoice>, before: Applied, receipts: List<Credit> }
 
-pub spec fn positions_in(targets: [Target]) -> [Size] {
-  claim result.size <= targets.size
-  claim every at: Size {
-    result.has(at) == targets.any(target => target.invoice == at)
-  }
-
-  last = targets.last() else return []
-  earlier = positions_in(targets[..targets.size - 1])
-  if earlier.has(last.invoice) { earlier } else { earlier + [last.invoice] }
-}
-
-pub spec fn listed_in(receipt: Credit) -> [Size] {
-  claim result.size <= Size.largest()
-  claim every at: Size { result.has(at) == names(receipt, at) }
-
-  if receipt.targets is some(targets) { positions_in(targets) } else { [] }
-}
-
 pub spec fn total_on(listed: [Size], owed: [Amount]) -> Money {
   listed.sum(at => owed.get(at) else 0)
 }
 
 pub spec fn is_paid_in_full(receipts: [Credit], owed: [Amount], at: Int) -> Bool {
   any receipt in receipts {
-    names(receipt, at) and receipt.amount >= total_on(listed_in(receipt), owed)
+    is_listed(receipt, at) and receipt.amount >= total_on(listed_in(receipt), owed)
   }
 }
 

@@ -44,7 +44,8 @@ spec fn is_passed_over(part: Omission, setting: Setting) -> Bool {
   paid = total_of(setting.invoices[at].installments) - before.owed[at]
   (part.paid == paid or (part.paid < paid and taken_off(before.reductions, at) == 0))
     and every receipt in setting.receipts {
-      not names(receipt, at) or part.paid <= paid - paid_after(before.received, at, receipt.date)
+      not is_listed(receipt, at)
+        or part.paid <= paid - paid_after(before.received, at, receipt.date)
     }
 }
 
@@ -214,9 +215,9 @@ proof fn credits_keep_step(
   earlier = credits[..credits.size - 1]
   now = Applied { ..after_credits(amounts, earlier), left: last.amount }
   without = Applied { ..after_credits(smaller, earlier), left: last.amount }
-  notes_are_never_undone(now, last, last.targets else [], part.at)
+  notes_are_never_undone(now, last, targets_in(last), part.at)
   credits_keep_step(amounts, smaller, earlier, part, view)
-  if last.targets is some(targets) and not goes_last(last) {
+  if last.purpose is :in_order(targets) {
     targets_keep_step(now, without, last, targets, part, view)
   }
 }

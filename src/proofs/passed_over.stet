@@ -140,7 +140,7 @@ pub spec fn disputes_more(a: Setting, b: Setting) -> Bool {
         and 0 <= extra <= open_in(a.invoices[at].disputes) - open_in(b.invoices[at].disputes)
         and (extra == 0 or not is_paid_in_full(a.receipts, a.before.owed, at))
         and every receipt in a.receipts {
-          not names(receipt, at)
+          not is_listed(receipt, at)
             or asks_alike(
               a.invoices[at],
               b.invoices[at],

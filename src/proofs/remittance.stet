@@ -2,14 +2,8 @@
 // books can be compared.
 part of remittance
 
-pub spec fn goes_last(credit: Credit) -> Bool {
-  credit.kind is :receipt
-    and credit.targets is some(targets)
-    and targets.sum(target => target.limit) > credit.amount + credit.refunded
-}
-
 pub spec fn goes_before(a: Credit, b: Credit) -> Bool {
-  if goes_last(a) != goes_last(b) { return goes_last(b) }
+  if is_list(a) != is_list(b) { return is_list(b) }
   if a.date != b.date { return a.date < b.date }
   if a.kind != b.kind { return a.kind is :credit_note }
   a.id < b.id
@@ -17,8 +11,8 @@ pub spec fn goes_before(a: Credit, b: Credit) -> Bool {
 
 proof fn each_has_one_turn(credits: [Credit]) {
   claim credits.sum(credit => credit.amount)
-    == credits.sum(credit => if goes_last(credit) { 0 } else { credit.amount })
-      + credits.filter(goes_last).sum(credit => credit.amount)
+    == credits.sum(credit => if is_list(credit) { 0 } else { credit.amount })
+      + credits.filter(is_list).sum(credit => credit.amount)
 }
 
 // `left` is the money that the invoices named so far didn't take.
@@ -34,7 +28,7 @@ pub spec fn after_target(start: Applied, credit: Credit, target: Target) -> Appl
   claim owes_no_more(start.owed, result.owed)
 
   owed_before = start.owed.get(target.invoice) else return start
-  amount = min(min(max(start.left, 0), target.limit), owed_before)
+  amount = min(min(max(start.left, 0), target.limit else owed_before), owed_before)
   reduction = Reduction { invoice: target.invoice, date: credit.date, amount, owed_before }
   paid = Received { invoice: target.invoice, date: credit.date, amount }
   Applied {
@@ -56,13 +50,12 @@ pub spec fn after_targets(start: Applied, credit: Credit, targets: [Target]) -> 
   after_target(after_targets(start, credit, targets[..targets.size - 1]), credit, last)
 }
 
-// What one credit leaves is never offered to the invoices that another names. The receipts that go
-// last are left to the module lists.
+// What one credit leaves is never offered to the invoices that another names. Lists are left to
+// their own module.
 pub spec fn after_credit(start: Applied, credit: Credit) -> Applied {
   claim owes_no_more(start.owed, result.owed)
 
-  if goes_last(credit) { return start }
-  targets = credit.targets else return start
+  :in_order(targets) = credit.purpose else return start
   end = after_targets(Applied { ..start, left: credit.amount }, credit, targets)
   Applied { ..end, left: start.left + end.left }
 }
@@ -76,7 +69,7 @@ pub spec fn after_credits(amounts: [Amount], credits: [Credit]) -> Applied {
 
 // `credits` are in the order of use.
 pub spec fn setting_of(invoices: [Invoice], amounts: [Amount], credits: [Credit]) -> Setting {
-  Setting { invoices, before: after_credits(amounts, credits), receipts: credits.filter(goes_last) }
+  Setting { invoices, before: after_credits(amounts, credits), receipts: credits.filter(is_list) }
 }
 
 pub spec fn Remitted.as_applied(self) -> Applied {
