@@ -77,6 +77,13 @@ pub fn Account.amounts(self) -> List<Amount> {
   @invoices.map(invoice => Amount(invoice.amount()))
 }
 
+// The money that names no invoice.
+pub fn Account.unnamed_money(self) -> Amount {
+  claim result == unnamed_in(@credits)
+
+  @credits.sum(credit => if credit.purpose is :on_account { credit.amount } else { 0 })
+}
+
 // What was invoiced, less what was received or credited.
 pub fn Account.balance(self) -> Money {
   claim result == @exact_balance()

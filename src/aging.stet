@@ -1,11 +1,12 @@
 // Works out what one customer owes on a day, and how late it is.
 import ./account {
-  Account, Invoice, adds_disputes, due_in, open_disputes_are_unsettled, open_in, total_of,
-  unnamed_in, unsettled_in,
+  Account, Invoice, adds_disputes, due_in, is_part_of, open_disputes_are_unsettled, open_in,
+  total_of, unnamed_in, unsettled_in,
 }
 import ./lists { Setting }
 import ./money { Amount, Money, draw }
-import ./remittance { Leftover, Reduction, Remitted, in_order_of_use, setting_of }
+import ./remittance { in_order_of_use, setting_of }
+import ./remitted { Remitted }
 import ./terms { Day, Installment }
 
 part proofs/aging, proofs/oldest
@@ -45,11 +46,9 @@ fn Debt.in_band(self, band: Band, day: Day) -> Amount {
 
 pub data Aging {
   day: Day,
-  debts: List<Debt>,  // oldest first
-  leftovers: List<Leftover>,
-  on_account: Amount,           // money that names no invoice, and found nothing left to pay
-  reductions: List<Reduction>,  // what credit notes took off the invoices that they name
-  unpaid: List<Amount>,         // what's left of each invoice after the money that names it
+  remitted: Remitted,
+  debts: List<Debt>,   // oldest first
+  on_account: Amount,  // money that names no invoice, and found nothing left to pay
 }
 
 pub fn Aging.in_band(self, band: Band) -> Money {
@@ -61,7 +60,7 @@ pub fn Aging.in_band(self, band: Band) -> Money {
 pub fn Aging.unapplied(self) -> Money {
   claim result == @exact_unapplied()
 
-  @leftovers.sum(left => left.amount) + @on_account
+  @remitted.leftovers.sum(left => left.amount) + @on_account
 }
 
 pub fn Aging.disputed(self) -> Money {
@@ -94,53 +93,42 @@ fn Aging.to_chase_beyond(self, days_late: Size) -> Amount {
 
 pub fn age(account: Account, day: Day) -> Aging {
   claim result.day == day
-  claim owed_in(result.debts) - result.leftovers.sum(left => left.amount) - result.on_account
+  claim owed_in(result.debts) - result.remitted.left_over() - result.on_account
     == account.exact_balance()
   claim account.amounts() returns _ and in_order_of_use(account.credits) returns _
-  claim setting_of(account.invoices, account.amounts(), in_order_of_use(account.credits))
-    .outcome()
-    .is_given_by(result.unpaid, result.reductions, result.leftovers)
-  claim is_part_of(result.unpaid, account.invoices)
+  claim setting_of(account.invoices, account.amounts(), in_order_of_use(account.credits)).outcome()
+    == result.remitted.as_applied()
+  claim is_part_of(result.remitted.owed, account.invoices)
   claim is_settled(result, account.invoices, unnamed_in(account.credits))
   claim chase_in(result) == max(
-    overdue_on(account.invoices, result.unpaid, day, day, account.invoices.size)
-      - result.leftovers.sum(left => left.amount)
+    overdue_on(account.invoices, result.remitted.owed, day, day, account.invoices.size)
+      - result.remitted.left_over()
       - unnamed_in(account.credits),
     0,
   )
-  claim oldest_first(account.invoices, result.unpaid, day) returns _
+  claim oldest_first(account.invoices, result.remitted.owed, day) returns _
   claim is_paid_in_order(
-    oldest_first(account.invoices, result.unpaid, day),
+    oldest_first(account.invoices, result.remitted.owed, day),
     result.debts,
     unnamed_in(account.credits),
   )
 
-  settle(account.invoices, remittance.apply_named(account), day)
+  settle(account.invoices, remittance.apply_named(account), account.unnamed_money(), day)
 }
 
-fn settle(invoices: [Invoice], remitted: Remitted, day: Day) -> Aging {
+fn settle(invoices: [Invoice], take remitted: Remitted, unnamed: Amount, day: Day) -> Aging {
   proved require is_part_of(remitted.owed, invoices)
-  claim result.day == day and result.leftovers == remitted.leftovers
-  claim result.reductions == remitted.reductions and result.unpaid == remitted.owed
-  claim owed_in(result.debts) - result.on_account == remitted.owed.sum() - remitted.on_account
-  claim is_settled(result, invoices, remitted.on_account)
-  claim oldest_first(invoices, remitted.owed, day) returns _
-  claim is_paid_in_order(
-    oldest_first(invoices, remitted.owed, day),
-    result.debts,
-    remitted.on_account,
-  )
+
+  spec owed = (old remitted).owed
+  claim result.day == day and result.remitted == old remitted
+  claim owed_in(result.debts) - result.on_account == owed.sum() - unnamed
+  claim is_settled(result, invoices, unnamed)
+  claim oldest_first(invoices, owed, day) returns _
+  claim is_paid_in_order(oldest_first(invoices, owed, day), result.debts, unnamed)
 
   var debts = oldest_first(invoices, remitted.owed, day)
-  on_account = pay_in_order(edit debts, remitted.on_account)
-  Aging {
-    day,
-    debts,
-    leftovers: remitted.leftovers,
-    on_account,
-    reductions: remitted.reductions,
-    unpaid: remitted.owed,
-  }
+  on_account = pay_in_order(edit debts, unnamed)
+  Aging { day, remitted, debts, on_account }
 }
 
 // Every installment, as it stands after the money that names its invoice.

@@ -9,13 +9,15 @@ import ./habits { Near, disputes_the_rest, is_eased }
 import ./history { Bill, History, credited_by, paid_by }
 import ./limits { Limits, exact_excess, excess, is_over_without_disputes, undisputed_balance }
 import ./lists {
-  Divided, Setting, Sight, Turn, after_receipts, after_turns, is_paid_in_full, total_on, turns_in,
+  Divided, Received, Setting, Sight, Turn, after_receipts, after_turns, is_paid_in_full, paid_after,
+  total_on, turns_in,
 }
 import ./money { Amount, Money }
 import ./remittance {
-  Applied, Reduction, after_credit, after_credits, after_target, after_targets, billed_by,
-  in_order_of_use, less_part, goes_before, paid_after, reduced_by, setting_of, taken_off,
+  after_credit, after_credits, after_target, after_targets, goes_before, in_order_of_use,
+  payment_to, received_from, received_in, setting_of,
 }
+import ./remitted { Applied, Reduction, Remitted, billed_by, less_part, reduced_by, taken_off }
 import ./standing { Standing, assess }
 import ./terms { Day, Installment }
 
@@ -135,9 +137,9 @@ pub proof fn disputes_never_raise_a_place(
 
   aging.disputes_never_add_to_chase(before, after, day)
   if aging.age(before, day) returns aged and aging.age(after, day) returns disputed {
-    history.disputes_carry_over(before, after, aged.reductions, aged.unpaid, disputed.unpaid)
-    if History(before, aged.reductions, aged.unpaid) returns was
-        and History(after, aged.reductions, disputed.unpaid) returns now {
+    history.disputes_carry_over(before, after, aged.remitted, disputed.remitted)
+    if History(before, aged.remitted) returns was
+        and History(after, disputed.remitted) returns now {
       habits.disputes_never_add_slippage(now, was, 0, day)
     }
   }

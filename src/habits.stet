@@ -6,7 +6,7 @@
 import ./account { Invoice, due_in, total_of, unsettled_in }
 import ./history { Bill, History, paid_by }
 import ./money { Money }
-import ./remittance { less_part }
+import ./remitted { less_part }
 import ./terms { Day }
 
 part proofs/habits

@@ -6,7 +6,8 @@ import ./account {
 import ./aging
 import ./habits
 import ./money { Amount, Money, draw }
-import ./remittance { Reduction, billed_by, reduced_by, taken_off }
+import ./remittance
+import ./remitted { Reduction, Remitted, billed_by, reduced_by, taken_off }
 import ./terms { Day, Installment }
 
 part proofs/history
@@ -20,16 +21,17 @@ pub data Bill {
 
 pub type History { pub readonly bills: List<Bill>, pub readonly payments: List<Payment> }
 
-// `unpaid` has what's left of each invoice after the money that names it.
-pub fn History.new(account: Account, reductions: [Reduction], unpaid: [Amount]) -> History {
-  require unpaid.size == account.invoices.size
+pub fn History.new(account: Account, remitted: Remitted) -> History {
+  require remitted.owed.size == account.invoices.size
+
+  spec reductions = remitted.reductions
   claim result.bills.size == account.invoices.size
   claim every at, invoice in account.invoices {
     result.bills[at].invoice.disputes == invoice.disputes
   }
 
   claim every at, bill in result.bills {
-    bill.received == total_of(bill.invoice.installments) - unpaid[at]
+    bill.received == total_of(bill.invoice.installments) - remitted.owed[at]
   }
 
   claim less_reductions(schedules_of(account.invoices), reductions) returns _
@@ -60,13 +62,13 @@ pub fn History.new(account: Account, reductions: [Reduction], unpaid: [Amount]) 
     == account.credits.sum(credit => credit.amount) - reductions.sum(reduction => reduction.amount)
 
   var bills = List<Bill>()
-  schedules = less_reductions(schedules_of(account.invoices), reductions)
+  schedules = less_reductions(schedules_of(account.invoices), remitted.reductions)
   for at, installments in take schedules {
     invoice = Invoice { ..account.invoices[at], installments }
-    bills.push(Bill { received: invoice.amount() - unpaid[at], invoice })
+    bills.push(Bill { received: invoice.amount() - remitted.owed[at], invoice })
   }
 
-  History { bills, payments: payments_of(account.credits, reductions) }
+  History { bills, payments: payments_of(account.credits, remitted.reductions) }
 }
 
 // Each reduction is taken back out of its note, which leaves the part that's unapplied.

@@ -10,7 +10,7 @@ fn history_with(take credits: List<Credit>) -> History {
   invoices = [invoice("A", 0, [(30, 100), (60, 100), (90, 100)])]
   ann = Account { customer: "Ann", invoices, credits }
   aged = aging.age(ann, 180)
-  History(ann, aged.reductions, aged.unpaid)
+  History(ann, aged.remitted)
 }
 
 fn History.billed(self) -> List<Amount> { @bills[0].invoice.installments.map(part => part.amount) }

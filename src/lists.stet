@@ -1,24 +1,30 @@
 // Divides each list, which is a receipt that names several invoices without amounts. It's a guess
 // at what the customer meant: the oldest installments that they weren't disputing.
-import ./account { Credit, Invoice, due_in, is_listed, listed_in, open_in, total_of }
-import ./aging { is_part_of }
+import ./account { Credit, Invoice, due_in, is_listed, is_part_of, listed_in, open_in, total_of }
 import ./money { Amount, Money, draw }
-import ./remittance { Applied, Leftover, Received, Remitted, owes_no_more, paid_after }
+import ./remitted { Applied, Leftover, Remitted, owes_no_more }
 import ./terms { Day }
 
 part proofs/lists, proofs/passed_over
 
+// What a receipt that isn't a list paid of an invoice that it names.
+pub data Received { invoice: Size, date: Day, amount: Amount }
+
 // `remitted` is as the other named money left it, and `receipts` are in the order of their use.
-pub fn apply(edit remitted: Remitted, invoices: [Invoice], receipts: [Credit]) {
+pub fn apply(
+  edit remitted: Remitted,
+  invoices: [Invoice],
+  received: [Received],
+  receipts: [Credit],
+) {
   proved require remitted.owed.size == invoices.size
   proved require every at in 1..receipts.size { receipts[at - 1].date <= receipts[at].date }
 
-  spec setting = Setting { invoices, before: (old remitted).as_applied(), receipts }
+  spec setting = Setting { invoices, before: (old remitted).as_applied(), received, receipts }
   claim setting.outcome() == remitted.as_applied()
-  claim remitted.on_account == old remitted.on_account
 
   // No cent is lost or made up.
-  claim remitted.owed.sum() - remitted.as_applied().left
+  claim remitted.owed.sum() - remitted.left_over()
     == setting.before.owed.sum() - setting.before.left - receipts.sum(receipt => receipt.amount)
 
   // An invoice that isn't listed gets nothing.
@@ -35,18 +41,18 @@ pub fn apply(edit remitted: Remitted, invoices: [Invoice], receipts: [Credit]) {
   if receipts.is_empty() { return }
 
   held = passed_over(invoices, remitted.owed, receipts)
-  var later = LaterPayments(remitted.received, invoices.size)
+  var later = LaterPayments(received, invoices.size)
   for done, receipt in receipts {
     invariant after_receipts(setting, done)
-      == Divided { owed: remitted.owed, left: remitted.as_applied().left }
-    invariant remitted.owed.sum() - remitted.as_applied().left
+      == Divided { owed: remitted.owed, left: remitted.left_over() }
+    invariant remitted.owed.sum() - remitted.left_over()
       == setting.before.owed.sum() - setting.before.left - receipts[..done].sum(used => used.amount)
     invariant every at, before in setting.before.owed { remitted.owed[at] >= min(before, held[at]) }
     invariant later.totals.size == invoices.size
     invariant every at in 0..invoices.size {
       every day: Int {
         (done > 0 and day < receipts[done - 1].date)
-          or paid_after(later.payments, at, day) == paid_after(setting.before.received, at, day)
+          or paid_after(later.payments, at, day) == paid_after(received, at, day)
       }
     }
 

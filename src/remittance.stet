@@ -1,49 +1,20 @@
 // Applies receipts and credit notes to the invoices that they name.
 import ./account {
-  Account, Credit, CreditKind, Invoice, Target, due_in, is_list, is_receipt_for, names, total_of,
+  Account, Credit, Invoice, Target, is_list, is_receipt_for, names, targets_in, total_of,
   unnamed_in,
 }
-import ./lists { Setting }
+import ./lists { Received, Setting }
 import ./money { Amount, Money }
-import ./terms { Day, Installment }
+import ./remitted { Applied, Leftover, Reduction, Remitted, owes_no_more, taken_off }
 
 part proofs/remittance
-
-// The part of a credit that the invoices it names didn't need.
-pub data Leftover { kind: CreditKind, id: Text, amount: Amount }
-
-// What a credit note took off an invoice that it names. `invoice` is a position in the account's
-// invoices, and `owed_before` is what the money applied before the note had left of it.
-pub data Reduction { invoice: Size, date: Day, amount: Amount, owed_before: Amount }
-  where amount <= owed_before
-
-// What a receipt paid of an invoice that it names, unless it is a list.
-pub data Received { invoice: Size, date: Day, amount: Amount }
-
-pub spec fn paid_after(received: [Received], invoice: Int, day: Int) -> Money {
-  received.sum(paid => if paid.invoice == invoice and paid.date > day { paid.amount } else { 0 })
-}
-
-pub spec fn taken_off(reductions: [Reduction], invoice: Int) -> Money {
-  reductions.sum(reduction => if reduction.invoice == invoice { reduction.amount } else { 0 })
-}
-
-pub data Remitted {
-  owed: List<Amount>,  // what's left of each invoice
-  leftovers: List<Leftover>,
-  on_account: Amount,           // the credits that name no invoice
-  reductions: List<Reduction>,  // in the order that they were applied
-  received: List<Received>,
-}
 
 pub fn apply_named(account: Account) -> Remitted {
   spec invoices = account.invoices
   spec credits = account.credits
 
   // No cent is lost or made up.
-  claim result.owed.sum() - result.leftovers.sum(left => left.amount) - result.on_account
-    == account.exact_balance()
-  claim result.on_account == unnamed_in(credits)
+  claim result.owed.sum() - result.left_over() - unnamed_in(credits) == account.exact_balance()
   claim result.owed.size == invoices.size
   claim every at, invoice in invoices { result.owed[at] <= total_of(invoice.installments) }
 
@@ -64,24 +35,24 @@ pub fn apply_named(account: Account) -> Remitted {
 
   ordered = in_order_of_use(account.credits)
   proof each_has_one_turn(ordered)
-  var remitted = apply_in_order(account.amounts(), ordered)
+  var received = List<Received>()
+  var remitted = apply_in_order(account.amounts(), ordered, edit received)
   receipts = ordered.filter(credit => credit.purpose is :list(_))
   prove receipts == ordered.filter(is_list)
-  lists.apply(edit remitted, account.invoices, receipts)
+  lists.apply(edit remitted, account.invoices, received, receipts)
   remitted
 }
 
-// Applies the credits that pay their invoices in order, and leaves the lists. `amounts` has the
-// amount of each invoice.
-fn apply_in_order(amounts: [Amount], credits: [Credit]) -> Remitted {
+// Applies the credits that pay their invoices in order, and adds what the receipts among them paid
+// to `received`. `amounts` has the amount of each invoice.
+fn apply_in_order(amounts: [Amount], credits: [Credit], edit received: List<Received>) -> Remitted {
   // No cent is lost or made up.
-  claim result.owed.sum() - result.leftovers.sum(left => left.amount) - result.on_account
-    == amounts.sum() - credits.sum(credit => if is_list(credit) { 0 } else { credit.amount })
-  claim result.on_account == unnamed_in(credits)
+  claim result.owed.sum() - result.left_over() == amounts.sum() - paid_in_order(credits)
   claim result.owed.size == amounts.size
   claim every at, amount in amounts { result.owed[at] <= amount }
 
   claim after_credits(amounts, credits) == result.as_applied()
+  claim received == old received + received_in(amounts, credits)
 
   // An invoice that nothing names gets none of this money.
   claim every at, amount in amounts {
@@ -94,29 +65,23 @@ fn apply_in_order(amounts: [Amount], credits: [Credit]) -> Remitted {
       or credits.any(credit => is_receipt_for(credit, at))
   }
 
-  var owed = copy amounts, leftovers = List<Leftover>(), on_account: Amount = 0
-  var reductions = List<Reduction>(), received = List<Received>()
+  var remitted = Remitted { owed: amounts, leftovers: [], reductions: [] }
   for done, credit in credits {
-    invariant owed.sum() - leftovers.sum(left => left.amount) - on_account
-      == amounts.sum() - credits[..done].sum(used => if is_list(used) { 0 } else { used.amount })
+    invariant remitted.owed.sum() - remitted.left_over()
+      == amounts.sum() - paid_in_order(credits[..done])
 
     // Each pass is one step of the plain rule.
-    invariant after_credits(amounts, credits[..done]).is_given_by(owed, reductions, leftovers)
-    invariant after_credits(amounts, credits[..done]).received == received
+    invariant after_credits(amounts, credits[..done]) == remitted.as_applied()
+    invariant received == old received + received_in(amounts, credits[..done])
 
-    match credit.purpose {
-      :in_order(targets) => {
-        left = pay_targets(edit owed, edit reductions, edit received, credit, targets)
-        if left > 0 {
-          leftovers.push(Leftover { kind: credit.kind, id: credit.id, amount: left })
-        }
-      }
-      :on_account => on_account += credit.amount
-      :list(_) | :gone_back => {}
+    :in_order(targets) = credit.purpose else continue
+    left = pay_targets(edit remitted.owed, edit remitted.reductions, edit received, credit, targets)
+    if left > 0 {
+      remitted.leftovers.push(Leftover { kind: credit.kind, id: credit.id, amount: left })
     }
   }
 
-  Remitted { owed, leftovers, on_account, reductions, received }
+  remitted
 }
 
 // Lists come after the rest, so that they fill the gaps that those leave.
@@ -139,17 +104,10 @@ fn pay_targets(
   credit: Credit,
   targets: [Target],
 ) -> Amount {
+  spec start = Applied { owed: old owed, reductions: old reductions, left: credit.amount }
   claim owed.sum() - result == (old owed).sum() - credit.amount
-  claim after_targets(
-    Applied {
-      owed: old owed,
-      reductions: old reductions,
-      received: old received,
-      left: credit.amount,
-    },
-    credit,
-    targets,
-  ) == Applied { owed, reductions, received, left: result }
+  claim after_targets(start, credit, targets) == Applied { owed, reductions, left: result }
+  claim received == old received + received_from(start, credit, targets)
   claim owed.size == (old owed).size
   claim every at, before in old owed { owed[at] <= before }
 
@@ -172,10 +130,9 @@ fn pay_targets(
   }
 
   var left = credit.amount
-  spec start = Applied { owed, reductions, received, left }
   for done, target in targets {
-    invariant after_targets(start, credit, targets[..done])
-      == Applied { owed, reductions, received, left }
+    invariant after_targets(start, credit, targets[..done]) == Applied { owed, reductions, left }
+    invariant received == old received + received_from(start, credit, targets[..done])
 
     owed_before = owed[target.invoice]
     payment = min(min(left, target.limit else left), owed_before)

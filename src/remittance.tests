@@ -1,5 +1,6 @@
 import ./account { Purpose }
 import ./helpers
+import ./terms { Day }
 
 fn receipt(id: Str, date: Int, amount: Amount, take purpose: Purpose) -> Credit {
   Credit { kind: :receipt, id, date, amount, purpose }
@@ -23,9 +24,7 @@ fn applied(amounts: [Amount], take credits: List<Credit>) -> Remitted {
 
 test "a part payment goes to the invoice named, even if it isn't the oldest" {
   remitted = applied([100.00, 100.00], [receipt("R1", 1, 40, naming([1]))])
-  received = [Received { invoice: 1, date: 1, amount: 40 }]
-  expect remitted
-    == Remitted { owed: [100, 60], leftovers: [], on_account: 0, reductions: [], received }
+  expect remitted == Remitted { owed: [100, 60], leftovers: [], reductions: [] }
 }
 
 test "a note pays several invoices in the order that they're named, and a receipt by age" {
@@ -50,13 +49,8 @@ test "an overpayment is left over, and doesn't reach other invoices" {
 test "a receipt for two invoices makes room for a later credit note on one" {
   credits = [receipt("R1", 1, 180, :list([0, 1])), note("C1", 5, 20, naming([0]))]
   reduction = Reduction { invoice: 0, date: 5, amount: 20, owed_before: 100 }
-  expect applied([100.00, 100.00], credits) == Remitted {
-    owed: [0, 0],
-    leftovers: [],
-    on_account: 0,
-    reductions: [reduction],
-    received: [],
-  }
+  expect applied([100.00, 100.00], credits)
+    == Remitted { owed: [0, 0], leftovers: [], reductions: [reduction] }
 }
 
 test "notes of one date go by number, however many invoices they list" {
@@ -67,10 +61,9 @@ test "notes of one date go by number, however many invoices they list" {
 }
 
 test "only money that names nothing is put on account" {
-  remitted =
-    applied([100.00], [receipt("R1", 1, 10, :on_account), receipt("R2", 1, 20, naming([]))])
-  expect remitted.on_account == 10
-  expect remitted.leftovers == [Leftover { kind: :receipt, id: "R2", amount: 20 }]
+  credits = [receipt("R1", 1, 10, :on_account), receipt("R2", 1, 20, naming([]))]
+  expect Account { customer: "Ann", credits }.unnamed_money() == 10
+  expect applied([100.00], credits).leftovers == [Leftover { kind: :receipt, id: "R2", amount: 20 }]
 }
 
 test "the largest receipt can name any number of invoices" {

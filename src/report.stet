@@ -237,7 +237,7 @@ fn debt_rows(aging: Aging) -> List<List<Text>> {
 
 fn credit_rows(aging: Aging) -> List<List<Text>> {
   var rows: List<List<Text>> = [["From", "Amount"]]
-  for left in aging.leftovers {
+  for left in aging.remitted.leftovers {
     rows.push(["{left.kind.title} {left.id}", figure(left.amount)])
   }
 

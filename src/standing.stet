@@ -26,7 +26,7 @@ pub fn assess(account: Account, day: Day) -> Standing {
   aged = aging.age(account, day)
   to_chase = aged.to_chase()
   old_debt = aged.old_debt()
-  slippage = habits.slippage(History(account, aged.reductions, aged.unpaid), day)
+  slippage = habits.slippage(History(account, aged.remitted), day)
   Standing {
     customer: account.customer,
     balance: account.balance(),

@@ -54,6 +54,11 @@ pub spec fn are_unique(credits: [Credit]) -> Bool {
 
 pub spec fn total_of(parts: [Installment]) -> Money { parts.sum(part => part.amount) }
 
+pub spec fn is_part_of(owed: [Amount], invoices: [Invoice]) -> Bool {
+  owed.size == invoices.size
+    and every at, invoice in invoices { owed[at] <= total_of(invoice.installments) }
+}
+
 pub spec fn due_in(parts: [Installment], day: Int) -> Money {
   parts.sum(part => if part.due <= day { part.amount } else { 0 })
 }

@@ -38,12 +38,7 @@ pub proof fn bands_reconcile(account: Account, day: Day) {
 }
 
 pub spec fn chase_in(aging: Aging) -> Money {
-  max(
-    overdue_in(aging.debts, aging.day)
-      - aging.leftovers.sum(left => left.amount)
-      - aging.on_account,
-    0,
-  )
+  max(overdue_in(aging.debts, aging.day) - aging.remitted.left_over() - aging.on_account, 0)
 }
 
 pub spec fn old_debt_in(aging: Aging) -> Money {
@@ -82,8 +77,8 @@ pub spec fn falls_due_no_sooner(invoices: [Invoice], others: [Invoice]) -> Bool 
 
 // The named money has left the customer no worse off in `now` than in `was`.
 pub spec fn is_left_no_worse(account: Account, now: Aging, other: Account, was: Aging) -> Bool {
-  owes_no_more_undisputed(account.invoices, now.unpaid, other.invoices, was.unpaid)
-    and now.leftovers.sum(left => left.amount) >= was.leftovers.sum(left => left.amount)
+  owes_no_more_undisputed(account.invoices, now.remitted.owed, other.invoices, was.remitted.owed)
+    and now.remitted.left_over() >= was.remitted.left_over()
 }
 
 proof fn overdue_falls(
@@ -109,8 +104,8 @@ proof fn overdue_falls(
 pub proof fn no_more_is_chased(account: Account, now: Aging, other: Account, was: Aging) {
   require is_left_no_worse(account, now, other, was),
     falls_due_no_sooner(account.invoices, other.invoices)
-  require is_part_of(now.unpaid, account.invoices),
-    is_part_of(was.unpaid, other.invoices),
+  require is_part_of(now.remitted.owed, account.invoices),
+    is_part_of(was.remitted.owed, other.invoices),
     now.day == was.day
   require is_settled(now, account.invoices, unnamed_in(account.credits))
   require is_settled(was, other.invoices, unnamed_in(account.credits))
@@ -119,9 +114,19 @@ pub proof fn no_more_is_chased(account: Account, now: Aging, other: Account, was
   claim undisputed_in(now) <= undisputed_in(was)
 
   (invoices, others, day) = (account.invoices, other.invoices, now.day)
-  overdue_falls(invoices, now.unpaid, others, was.unpaid, day, day, invoices.size)
-  overdue_falls(invoices, now.unpaid, others, was.unpaid, day, day - 90, invoices.size)
-  overdue_falls(invoices, now.unpaid, others, was.unpaid, day, never_due, invoices.size)
+  overdue_falls(invoices, now.remitted.owed, others, was.remitted.owed, day, day, invoices.size)
+  overdue_falls(
+    invoices,
+    now.remitted.owed,
+    others,
+    was.remitted.owed,
+    day,
+    day - 90,
+    invoices.size,
+  )
+  overdue_falls(
+    invoices, now.remitted.owed, others, was.remitted.owed, day, never_due, invoices.size,
+  )
 }
 
 // The disputes of `b` are the first of those of `a`, on each invoice.
@@ -153,7 +158,7 @@ pub proof fn disputes_never_add_to_chase(before: Account, after: Account, day: D
 
   // Nor do they move a credit note, or leave more owed outside disputes, which slippage relies on.
   claim if age(before, day) returns was and age(after, day) returns now {
-    now.reductions == was.reductions and is_left_no_worse(after, now, before, was)
+    now.remitted.reductions == was.remitted.reductions and is_left_no_worse(after, now, before, was)
   }
 
   if age(before, day) returns was
@@ -191,9 +196,7 @@ pub spec fn Aging.exact_band(self, band: Band) -> Money {
   @debts.sum(debt => debt.exactly_in_band(band, @day))
 }
 
-pub spec fn Aging.exact_unapplied(self) -> Money {
-  @leftovers.sum(left => left.amount) + @on_account
-}
+pub spec fn Aging.exact_unapplied(self) -> Money { @remitted.left_over() + @on_account }
 
 pub spec fn Aging.exact_disputed(self) -> Money { @debts.sum(debt => debt.disputed) }
 

@@ -72,14 +72,6 @@ spec fn place_after(at: Size, gone: Size) -> Size {
   if at > gone { at - 1 } else { at }
 }
 
-spec fn applied_in(aged: Aging) -> Applied {
-  Applied {
-    owed: aged.unpaid,
-    reductions: aged.reductions,
-    left: aged.leftovers.sum(left => left.amount),
-  }
-}
-
 // Nothing is owed on the cancelled invoice, and the one at `other` is just as it would have been.
 spec fn only_it_differs(
   account: Account,
@@ -90,13 +82,14 @@ spec fn only_it_differs(
   other: Other,
 ) -> Bool {
   gone < account.invoices.size
-    and others_match(applied_in(now), applied_in(never_sent), gone, other)
-    and applied_in(now).left == applied_in(never_sent).left
-    and progress(applied_in(now), applied_in(never_sent), gone, other.day) == Progress {
-      owed: 0,
-      taken: total_of(account.invoices[gone].installments),
-      dated_by: credited_by(account.credits, other.day) - credited_by(without.credits, other.day),
-    }
+    and others_match(now.remitted.as_applied(), never_sent.remitted.as_applied(), gone, other)
+    and now.remitted.left_over() == never_sent.remitted.left_over()
+    and progress(now.remitted.as_applied(), never_sent.remitted.as_applied(), gone, other.day)
+      == Progress {
+        owed: 0,
+        taken: total_of(account.invoices[gone].installments),
+        dated_by: credited_by(account.credits, other.day) - credited_by(without.credits, other.day),
+      }
 }
 
 pub proof fn cancelling_moves_no_other_money(
@@ -113,9 +106,7 @@ pub proof fn cancelling_moves_no_other_money(
     only_it_differs(account, without, now, never_sent, gone, other)
   }
 
-  if aging.age(account, day) returns now
-      and aging.age(without, day) returns never_sent
-      and account.amounts() returns amounts
+  if account.amounts() returns amounts
       and without.amounts() returns fewer
       and in_order_of_use(account.credits) returns ordered
       and in_order_of_use(without.credits) returns rest {
@@ -125,8 +116,7 @@ pub proof fn cancelling_moves_no_other_money(
     b = setting_of(without.invoices, fewer, rest)
     prove every at: Int {
       every when: Int {
-        paid_after(a.before.received, place_before(at, gone), when)
-          == paid_after(b.before.received, at, when)
+        paid_after(a.received, place_before(at, gone), when) == paid_after(b.received, at, when)
       }
     } by {
       credits_match(amounts, fewer, ordered, gone, Other { at, parts: [], day: when })
@@ -134,8 +124,6 @@ pub proof fn cancelling_moves_no_other_money(
 
     lists_are_kept(amounts, ordered, gone)
     receipts_match(a, b, gone, a.receipts.size)
-    prove applied_in(now) == Applied { ..a.outcome(), received: [] }
-    prove applied_in(never_sent) == Applied { ..b.outcome(), received: [] }
   }
 }
 
@@ -226,10 +214,14 @@ spec fn others_match(now: Applied, without: Applied, gone: Size, other: Other) -
   gone < now.owed.size == without.owed.size + 1
     and (every at, owed in without.owed { owed == now.owed[place_before(at, gone)] })
     and taken_off(now.reductions, was_at) == taken_off(without.reductions, other.at)
-    and paid_after(now.received, was_at, other.day)
-      == paid_after(without.received, other.at, other.day)
     and billed_by(other.parts, now.reductions, was_at, other.day)
       == billed_by(other.parts, without.reductions, other.at, other.day)
+}
+
+// Receipts paid the other invoice as much after that day.
+spec fn is_received_alike(now: [Received], without: [Received], gone: Size, other: Other) -> Bool {
+  paid_after(now, place_before(other.at, gone), other.day)
+    == paid_after(without, other.at, other.day)
 }
 
 // How far the notes have got with the cancelled invoice.
@@ -315,7 +307,12 @@ proof fn targets_match(
   claim progress(next, next_without, gone, other.day)
     == progress(now, without, gone, other.day).plus(given, if_by(credit.date, other.day, given))
   claim next.left - next_without.left == yet_to_give
-  claim next_without.left <= without.left
+  claim is_received_alike(
+    received_from(now, credit, targets),
+    received_from(without, smaller, targets_without(targets, gone)),
+    gone,
+    other,
+  )
 
   last = targets.last() else return
   earlier = targets[..targets.size - 1]
@@ -346,6 +343,12 @@ proof fn credit_matches(now: Applied, without: Applied, credit: Credit, gone: Si
   }
 
   claim others_match(next, next_without, gone, other) and next.left == next_without.left
+  claim is_received_alike(
+    received_from(Applied { ..now, left: credit.amount }, credit, targets_in(credit)),
+    received_from(Applied { ..without, left: smaller.amount }, smaller, targets_in(smaller)),
+    gone,
+    other,
+  )
   claim progress(next, next_without, gone, other.day)
     == progress(now, without, gone, other.day).plus(given, if_by(credit.date, other.day, given))
 
@@ -377,6 +380,7 @@ proof fn credits_match(
   spec now = after_credits(amounts, credits)
   spec without = after_credits(fewer, rest)
   claim others_match(now, without, gone, other) and now.left == without.left
+  claim is_received_alike(received_in(amounts, credits), received_in(fewer, rest), gone, other)
   claim progress(now, without, gone, other.day) == Progress {
     owed: owed_on(now, gone),
     taken: amounts[gone] - owed_on(now, gone),

@@ -44,8 +44,7 @@ spec fn lacks_only(a: Setting, b: Setting, gone: Size) -> Bool {
     and a.before.left == b.before.left
     and every at: Int {
       every day: Int {
-        paid_after(a.before.received, place_before(at, gone), day)
-          == paid_after(b.before.received, at, day)
+        paid_after(a.received, place_before(at, gone), day) == paid_after(b.received, at, day)
       }
     }
 }

@@ -31,7 +31,7 @@ pub proof fn gone_back_leaves_no_trace(account: Account, without: Account, day: 
     named_money_matches(account, without, day)
     money_adds_up_alike(account.credits, without.credits, day)
     aging.totals_fix_the_figures(now.aging, never_entered.aging, band)
-    slippage_matches(account, without, now.aging, day)
+    slippage_matches(account, without, now.aging.remitted, never_entered.aging.remitted, day)
   }
 }
 
@@ -55,6 +55,7 @@ proof fn nothing_adds_nothing(credits: [Credit], day: Int) {
 
 proof fn nothing_pays_nothing(amounts: [Amount], credits: [Credit]) {
   claim after_credits(amounts, still_held(credits)) == after_credits(amounts, credits)
+  claim received_in(amounts, still_held(credits)) == received_in(amounts, credits)
   claim still_held(credits).filter(is_list) == credits.filter(is_list)
 
   if not credits.is_empty() { nothing_pays_nothing(amounts, credits[..credits.size - 1]) }
@@ -70,7 +71,7 @@ proof fn held_stay_in_turn(credits: [Credit]) {
 proof fn named_money_matches(a: Account, b: Account, day: Day) {
   require a.has_unique_credits(), b.has_unique_credits(), differ_in_what_went_back(a, b)
   claim if aging.age(a, day) returns aged and aging.age(b, day) returns other {
-    applied_in(aged) == applied_in(other)
+    aged.remitted.as_applied() == other.remitted.as_applied()
   }
 
   if a.amounts() returns amounts
@@ -86,15 +87,14 @@ proof fn named_money_matches(a: Account, b: Account, day: Day) {
   }
 }
 
-proof fn slippage_matches(a: Account, b: Account, aged: Aging, day: Day) {
-  require differ_in_what_went_back(a, b), aged.unpaid.size == a.invoices.size
-  claim if History(a, aged.reductions, aged.unpaid) returns past
-      and History(b, aged.reductions, aged.unpaid) returns other {
+proof fn slippage_matches(a: Account, b: Account, left: Remitted, same: Remitted, day: Day) {
+  require differ_in_what_went_back(a, b), left.owed.size == a.invoices.size
+  require left.as_applied() == same.as_applied()
+  claim if History(a, left) returns past and History(b, same) returns other {
     habits.slippage_in(past, day) == habits.slippage_in(other, day)
   }
 
-  if History(a, aged.reductions, aged.unpaid) returns past
-      and History(b, aged.reductions, aged.unpaid) returns other {
+  if History(a, left) returns past and History(b, same) returns other {
     prove every when: Int { credited_by(a.credits, when) == credited_by(b.credits, when) } by {
       money_adds_up_alike(a.credits, b.credits, when)
     }

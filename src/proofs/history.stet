@@ -14,14 +14,13 @@ pub spec fn credited_by(credits: [Credit], day: Int) -> Money {
 pub proof fn disputes_carry_over(
   before: Account,
   after: Account,
-  reductions: [Reduction],
-  was_unpaid: [Amount],
-  unpaid: [Amount],
+  was_left: Remitted,
+  left: Remitted,
 ) {
   require adds_disputes(before.invoices, after.invoices), before.credits == after.credits
-  require aging.owes_no_more_undisputed(after.invoices, unpaid, before.invoices, was_unpaid)
-  claim if History(before, reductions, was_unpaid) returns was
-      and History(after, reductions, unpaid) returns now {
+  require left.reductions == was_left.reductions
+  require aging.owes_no_more_undisputed(after.invoices, left.owed, before.invoices, was_left.owed)
+  claim if History(before, was_left) returns was and History(after, left) returns now {
     was.payments == now.payments
       and every at, bill in now.bills { habits.disputes_the_rest(bill, was.bills[at], 0) }
   }
@@ -40,7 +39,7 @@ pub proof fn cancelled_is_never_due(account: Account, at: Size) {
   require at < account.invoices.size
   require not account.credits.any(credit => is_receipt_for(credit, at))
   claim if remittance.apply_named(account) returns remitted and remitted.owed[at] == 0 {
-    if History(account, remitted.reductions, remitted.owed) returns past {
+    if History(account, remitted) returns past {
       every day: Int { due_in(past.bills[at].invoice.installments, day) == 0 }
     }
   }

@@ -2,7 +2,12 @@
 part of lists
 
 // The invoices, what the other named money left of them, and the receipts in the order of use.
-pub spec data Setting { invoices: List<Invoice>, before: Applied, receipts: List<Credit> }
+pub spec data Setting {
+  invoices: List<Invoice>,
+  before: Applied,
+  received: List<Received>,
+  receipts: List<Credit>,
+}
 
 pub spec fn total_on(listed: [Size], owed: [Amount]) -> Money {
   listed.sum(at => owed.get(at) else 0)
@@ -30,6 +35,10 @@ pub spec fn held_in(invoices: [Invoice], owed: [Amount], receipts: [Credit]) -> 
   })
 }
 
+pub spec fn paid_after(received: [Received], invoice: Int, day: Int) -> Money {
+  received.sum(paid => if paid.invoice == invoice and paid.date > day { paid.amount } else { 0 })
+}
+
 pub spec fn later_in(received: [Received], count: Int, day: Int) -> [Money] {
   opaque
 
@@ -52,7 +61,7 @@ pub spec fn Setting.sight_of(self, receipt: Credit) -> Sight {
     invoices: @invoices,
     listed: listed_in(receipt),
     held: held_in(@invoices, @before.owed, @receipts),
-    later: later_in(@before.received, @invoices.size, receipt.date),
+    later: later_in(@received, @invoices.size, receipt.date),
   }
 }
 

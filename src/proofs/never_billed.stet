@@ -31,8 +31,8 @@ pub spec fn leaves_out(disputed: Account, unbilled: Account, part: Omission) -> 
 // disputed, unless a list passed over it. Then it may be earlier, where the first such list saw it.
 // If that list saw less paid than the other named money pays, no note may have reduced the invoice.
 pub spec fn is_first_unpaid(part: Omission, account: Account, aged: Aging) -> Bool {
-  part.at < aged.unpaid.size == account.invoices.size
-    and part.amount <= aged.unpaid[part.at]
+  part.at < aged.remitted.owed.size == account.invoices.size
+    and part.amount <= aged.remitted.owed[part.at]
     and if account.amounts() returns amounts and in_order_of_use(account.credits) returns ordered {
       is_passed_over(part, setting_of(account.invoices, amounts, ordered))
     }
@@ -45,7 +45,7 @@ spec fn is_passed_over(part: Omission, setting: Setting) -> Bool {
   (part.paid == paid or (part.paid < paid and taken_off(before.reductions, at) == 0))
     and every receipt in setting.receipts {
       not is_listed(receipt, at)
-        or part.paid <= paid - paid_after(before.received, at, receipt.date)
+        or part.paid <= paid - paid_after(setting.received, at, receipt.date)
     }
 }
 
@@ -80,8 +80,8 @@ pub proof fn disputed_ranks_as_never_billed(
     money_leaves_no_worse(disputed, unbilled, part, day)
     balance_has_the_part(disputed, unbilled, part)
     aging.no_more_is_chased(disputed, now.aging, unbilled, without.aging)
-    if History(disputed, now.aging.reductions, now.aging.unpaid) returns past
-        and History(unbilled, without.aging.reductions, without.aging.unpaid) returns past_without {
+    if History(disputed, now.aging.remitted) returns past
+        and History(unbilled, without.aging.remitted) returns past_without {
       histories_differ_by_the_part(disputed, unbilled, part, now.aging, without.aging)
       habits.disputes_never_add_slippage(past, past_without, part.start_in(now.aging), day)
     }
@@ -97,7 +97,9 @@ spec fn Omission.on(self, at: Int) -> Money {
 }
 
 // How much of the invoice comes before the part, once the credit notes are taken off it.
-spec fn Omission.start_in(self, aged: Aging) -> Money { @paid - taken_off(aged.reductions, @at) }
+spec fn Omission.start_in(self, aged: Aging) -> Money {
+  @paid - taken_off(aged.remitted.reductions, @at)
+}
 
 spec fn owes_more(owed: [Amount], without: [Amount], part: Omission) -> Bool {
   part.at < owed.size == without.size
@@ -129,7 +131,6 @@ spec fn is_in_step(now: Applied, without: Applied, part: Omission, view: View) -
   owes_more(now.owed, without.owed, part)
     and 0 <= view.at < now.owed.size
     and now.left == without.left
-    and now.received == without.received
     and now.owed[view.at] + taken_off(now.reductions, view.at) <= total_of(view.whole)
     and is_billed_alike(now.reductions, without.reductions, part, view)
 }
@@ -177,6 +178,7 @@ proof fn targets_keep_step(
     part,
     view,
   )
+  claim received_from(now, credit, targets) == received_from(without, credit, targets)
 
   last = targets.last() else return
   earlier = targets[..targets.size - 1]
@@ -210,6 +212,7 @@ proof fn credits_keep_step(
   require is_in_step(after_credits(amounts, []), after_credits(smaller, []), part, view)
   require is_short_of(part, after_credits(amounts, credits), view)
   claim is_in_step(after_credits(amounts, credits), after_credits(smaller, credits), part, view)
+  claim received_in(amounts, credits) == received_in(smaller, credits)
 
   last = credits.last() else return
   earlier = credits[..credits.size - 1]
@@ -243,13 +246,13 @@ spec fn agrees(
   without: Aging,
 ) -> Bool {
   aging.is_left_no_worse(disputed, now, unbilled, without)
-    and part.at < now.unpaid.size
-    and part.paid <= total_of(disputed.invoices[part.at].installments) - now.unpaid[part.at]
+    and part.at < now.remitted.owed.size
+    and part.paid <= total_of(disputed.invoices[part.at].installments) - now.remitted.owed[part.at]
     and every at in 0..disputed.invoices.size {
       every day: Int {
         is_billed_alike(
-          now.reductions,
-          without.reductions,
+          now.remitted.reductions,
+          without.remitted.reductions,
           part,
           view_of(disputed, unbilled, at, day),
         )
@@ -269,9 +272,7 @@ proof fn lists_pass_over_the_part(
     b.invoices == unbilled.invoices,
     a.is_sound(),
     b.is_sound()
-  require a.receipts == b.receipts,
-    a.before.received == b.before.received,
-    a.before.left == b.before.left
+  require a.receipts == b.receipts, a.received == b.received, a.before.left == b.before.left
   require owes_more(a.before.owed, b.before.owed, part), part.amount <= a.outcome().owed[part.at]
   claim lists.disputes_more(a, b)
 
@@ -303,7 +304,7 @@ proof fn money_leaves_no_worse(disputed: Account, unbilled: Account, part: Omiss
       credits_keep_step(amounts, smaller, ordered, part, view_of(disputed, unbilled, at, when))
     }
 
-    prove is_in_step(a.before, b.before, part, view_of(disputed, unbilled, part.at, day))
+    credits_keep_step(amounts, smaller, ordered, part, view_of(disputed, unbilled, part.at, day))
     lists_pass_over_the_part(disputed, unbilled, part, a, b)
     aging.lists_leave_no_more_undisputed(a, b)
   }
@@ -322,8 +323,8 @@ proof fn histories_differ_by_the_part(
   without: Aging,
 ) {
   require leaves_out(disputed, unbilled, part), agrees(disputed, unbilled, part, now, without)
-  claim if History(disputed, now.reductions, now.unpaid) returns past
-      and History(unbilled, without.reductions, without.unpaid) returns past_without {
+  claim if History(disputed, now.remitted) returns past
+      and History(unbilled, without.remitted) returns past_without {
     (every at in 0..past.bills.size {
       disputes_the_rest(past.bills[at], past_without.bills[at], part.start_in(now))
     })
@@ -332,8 +333,8 @@ proof fn histories_differ_by_the_part(
       }
   }
 
-  if History(disputed, now.reductions, now.unpaid) returns past
-      and History(unbilled, without.reductions, without.unpaid) returns past_without {
+  if History(disputed, now.remitted) returns past
+      and History(unbilled, without.remitted) returns past_without {
     prove every day: Int {
       history.paid_by(past.payments, day) == history.paid_by(past_without.payments, day)
     }
@@ -343,8 +344,8 @@ proof fn histories_differ_by_the_part(
     } by {
       (bill, other) = (past.bills[at], past_without.bills[at])
       prove is_billed_alike(
-        now.reductions,
-        without.reductions,
+        now.remitted.reductions,
+        without.remitted.reductions,
         part,
         view_of(disputed, unbilled, at, 0),
       )
@@ -353,8 +354,8 @@ proof fn histories_differ_by_the_part(
           == less_part(due_in(bill.invoice.installments, day), part.start_in(now), part.on(at))
       } by {
         prove is_billed_alike(
-          now.reductions,
-          without.reductions,
+          now.remitted.reductions,
+          without.remitted.reductions,
           part,
           view_of(disputed, unbilled, at, day),
         )

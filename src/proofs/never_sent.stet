@@ -54,10 +54,8 @@ pub proof fn cancelled_is_as_never_sent(
 
     balances_match(account, without, gone)
     debts_match(account, without, gone, now.aging, never_sent.aging, band)
-    if History(account, now.aging.reductions, now.aging.unpaid) returns past
-        and History(
-          without, never_sent.aging.reductions, never_sent.aging.unpaid,
-        ) returns past_without {
+    if History(account, now.aging.remitted) returns past
+        and History(without, never_sent.aging.remitted) returns past_without {
       histories_match(account, without, gone, now.aging, never_sent.aging)
       habits.empty_bill_changes_nothing(past, past_without, gone, day)
     }
@@ -143,7 +141,7 @@ proof fn debts_match(
 ) {
   require never_had(account, without, gone),
     now.day == never_sent.day,
-    now.unpaid.size == account.invoices.size
+    now.remitted.owed.size == account.invoices.size
   require only_it_differs(account, without, now, never_sent, gone, other_at(account, gone, 0, 0))
   require aging.is_settled(now, account.invoices, unnamed_in(account.credits))
   require aging.is_settled(never_sent, without.invoices, unnamed_in(account.credits))
@@ -151,12 +149,14 @@ proof fn debts_match(
 
   (invoices, count) = (account.invoices, account.invoices.size)
   prove every cutoff: Int {
-    overdue_on(invoices, now.unpaid, now.day, cutoff, count)
-        == overdue_on(without.invoices, never_sent.unpaid, now.day, cutoff, count - 1)
-      and disputed_on(invoices, now.unpaid, now.day, cutoff, count)
-        == disputed_on(without.invoices, never_sent.unpaid, now.day, cutoff, count - 1)
+    overdue_on(invoices, now.remitted.owed, now.day, cutoff, count)
+        == overdue_on(without.invoices, never_sent.remitted.owed, now.day, cutoff, count - 1)
+      and disputed_on(invoices, now.remitted.owed, now.day, cutoff, count)
+        == disputed_on(without.invoices, never_sent.remitted.owed, now.day, cutoff, count - 1)
   } by {
-    totals_match(invoices, now.unpaid, never_sent.unpaid, gone, now.day, cutoff, count)
+    totals_match(
+      invoices, now.remitted.owed, never_sent.remitted.owed, gone, now.day, cutoff, count,
+    )
   }
 
   aging.totals_fix_the_figures(now, never_sent, band)
@@ -172,16 +172,17 @@ proof fn histories_match(
   require is_cancelled(account, gone),
     never_had(account, without, gone),
     matches_throughout(account, without, now, never_sent, gone)
-  require now.unpaid.size == account.invoices.size, never_sent.unpaid.size == without.invoices.size
-  claim if History(account, now.reductions, now.unpaid) returns past
-      and History(without, never_sent.reductions, never_sent.unpaid) returns past_without {
+  require now.remitted.owed.size == account.invoices.size,
+    never_sent.remitted.owed.size == without.invoices.size
+  claim if History(account, now.remitted) returns past
+      and History(without, never_sent.remitted) returns past_without {
     habits.has_empty_bill(past.bills, past_without.bills, gone) and every day: Int {
       paid_by(past.payments, day) == paid_by(past_without.payments, day)
     }
   }
 
-  if History(account, now.reductions, now.unpaid) returns past
-      and History(without, never_sent.reductions, never_sent.unpaid) returns past_without {
+  if History(account, now.remitted) returns past
+      and History(without, never_sent.remitted) returns past_without {
     prove every day: Int {
       paid_by(past.payments, day) == paid_by(past_without.payments, day)
     } by {

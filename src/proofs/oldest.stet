@@ -4,11 +4,6 @@ part of aging
 // Every due date is before this.
 pub const never_due = 3_000_000
 
-pub spec fn is_part_of(owed: [Amount], invoices: [Invoice]) -> Bool {
-  owed.size == invoices.size
-    and every at, invoice in invoices { owed[at] <= total_of(invoice.installments) }
-}
-
 spec fn is_older(a: Debt, b: Debt) -> Bool {
   if a.due != b.due { return a.due < b.due }
   if a.issued != b.issued { return a.issued < b.issued }
@@ -77,7 +72,7 @@ pub spec fn disputed_on(
 
 // The rule again, for all that fell due before any one day. This fixes each band, without the list.
 pub spec fn is_settled(aging: Aging, invoices: [Invoice], money: Money) -> Bool {
-  (owed, day, count) = (aging.unpaid, aging.day, invoices.size)
+  (owed, day, count) = (aging.remitted.owed, aging.day, invoices.size)
   spare = max(money - overdue_on(invoices, owed, day, never_due, count), 0)
   aging.on_account == max(spare - disputed_on(invoices, owed, day, never_due, count), 0)
     and (every cutoff: Int {
@@ -110,7 +105,7 @@ proof fn money_reaches_each_in_turn(
 // `listed` has the debts before the money that names no invoice, and `aged` has them after it.
 pub proof fn nothing_is_paid_out_of_turn(account: Account, day: Day, one: Size, other: Size) {
   claim if age(account, day) returns aged
-      and oldest_first(account.invoices, aged.unpaid, day) returns listed
+      and oldest_first(account.invoices, aged.remitted.owed, day) returns listed
       and one < listed.size
       and other < listed.size {
     (was, now, rest) = (listed[one], aged.debts[one], aged.debts[other])
@@ -123,7 +118,7 @@ pub proof fn nothing_is_paid_out_of_turn(account: Account, day: Day, one: Size, 
   }
 
   if age(account, day) returns aged
-      and oldest_first(account.invoices, aged.unpaid, day) returns listed
+      and oldest_first(account.invoices, aged.remitted.owed, day) returns listed
       and one < listed.size
       and other < listed.size {
     money_reaches_each_in_turn(listed, aged.debts, unnamed_in(account.credits), one, other)

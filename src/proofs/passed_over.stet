@@ -132,7 +132,7 @@ pub spec fn disputes_more(a: Setting, b: Setting) -> Bool {
     and b.is_sound()
     and a.invoices.size == b.invoices.size
     and a.receipts == b.receipts
-    and a.before.received == b.before.received
+    and a.received == b.received
     and a.before.left == b.before.left
     and every at in 0..a.invoices.size {
       extra = a.before.owed[at] - b.before.owed[at]
@@ -144,7 +144,7 @@ pub spec fn disputes_more(a: Setting, b: Setting) -> Bool {
             or asks_alike(
               a.invoices[at],
               b.invoices[at],
-              paid_after(a.before.received, at, receipt.date),
+              paid_after(a.received, at, receipt.date),
               b.before.owed[at],
             )
         }
