@@ -3,9 +3,9 @@ import ./account {
   Account, Invoice, adds_disputes, due_in, is_part_of, open_disputes_are_unsettled, open_in,
   total_of, unnamed_in, unsettled_in,
 }
-import ./lists { Setting }
+import ./lists { ListInputs }
 import ./money { Amount, Money, draw }
-import ./remittance { in_order_of_use, setting_of }
+import ./remittance { in_order_of_use, list_inputs }
 import ./remitted { Remitted }
 import ./terms { Day, Installment }
 
@@ -96,7 +96,7 @@ pub fn age(account: Account, day: Day) -> Aging {
   claim owed_in(result.debts) - result.remitted.left_over() - result.on_account
     == account.exact_balance()
   claim account.amounts() returns _ and in_order_of_use(account.credits) returns _
-  claim setting_of(account.invoices, account.amounts(), in_order_of_use(account.credits)).outcome()
+  claim list_inputs(account.invoices, account.amounts(), in_order_of_use(account.credits)).outcome()
     == result.remitted.as_applied()
   claim is_part_of(result.remitted.owed, account.invoices)
   claim is_settled(result, account.invoices, unnamed_in(account.credits))

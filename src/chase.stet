@@ -9,13 +9,13 @@ import ./habits { Near, disputes_the_rest, is_eased }
 import ./history { Bill, History, credited_by, paid_by }
 import ./limits { Limits, exact_excess, excess, is_over_without_disputes, undisputed_balance }
 import ./lists {
-  Divided, Received, Setting, Sight, Turn, after_receipts, after_turns, is_paid_in_full, paid_after,
-  total_on, turns_in,
+  Divided, Received, ListInputs, ListedInvoices, Turn, after_receipts, after_turns, is_paid_in_full,
+  paid_after, total_on, turns_in,
 }
 import ./money { Amount, Money }
 import ./remittance {
   after_credit, after_credits, after_target, after_targets, goes_before, in_order_of_use,
-  payment_to, received_from, received_in, setting_of,
+  payment_to, received_from, received_in, list_inputs,
 }
 import ./remitted { Applied, Reduction, Remitted, billed_by, less_part, reduced_by, taken_off }
 import ./standing { Standing, assess }

@@ -20,22 +20,22 @@ pub fn apply(
   proved require remitted.owed.size == invoices.size
   proved require every at in 1..receipts.size { receipts[at - 1].date <= receipts[at].date }
 
-  spec setting = Setting { invoices, before: (old remitted).as_applied(), received, receipts }
-  claim setting.outcome() == remitted.as_applied()
+  spec inputs = ListInputs { invoices, before: (old remitted).as_applied(), received, receipts }
+  claim inputs.outcome() == remitted.as_applied()
 
   // No cent is lost or made up.
   claim remitted.owed.sum() - remitted.left_over()
-    == setting.before.owed.sum() - setting.before.left - receipts.sum(receipt => receipt.amount)
+    == inputs.before.owed.sum() - inputs.before.left - receipts.sum(receipt => receipt.amount)
 
   // An invoice that isn't listed gets nothing.
-  claim every at, before in setting.before.owed {
+  claim every at, before in inputs.before.owed {
     remitted.owed[at] == before or receipts.any(receipt => is_listed(receipt, at))
   }
 
   // No disputed amount is paid, except on an invoice that's paid in full.
-  claim every at, before in setting.before.owed {
+  claim every at, before in inputs.before.owed {
     remitted.owed[at] >= min(before, open_in(invoices[at].disputes))
-      or is_paid_in_full(receipts, setting.before.owed, at)
+      or is_paid_in_full(receipts, inputs.before.owed, at)
   }
 
   if receipts.is_empty() { return }
@@ -43,11 +43,11 @@ pub fn apply(
   held = passed_over(invoices, remitted.owed, receipts)
   var later = LaterPayments(received, invoices.size)
   for done, receipt in receipts {
-    invariant after_receipts(setting, done)
+    invariant after_receipts(inputs, done)
       == Divided { owed: remitted.owed, left: remitted.left_over() }
     invariant remitted.owed.sum() - remitted.left_over()
-      == setting.before.owed.sum() - setting.before.left - receipts[..done].sum(used => used.amount)
-    invariant every at, before in setting.before.owed { remitted.owed[at] >= min(before, held[at]) }
+      == inputs.before.owed.sum() - inputs.before.left - receipts[..done].sum(used => used.amount)
+    invariant every at, before in inputs.before.owed { remitted.owed[at] >= min(before, held[at]) }
     invariant later.totals.size == invoices.size
     invariant every at in 0..invoices.size {
       every day: Int {
@@ -168,9 +168,9 @@ fn pay_oldest_first(
 ) -> Amount {
   proved require owed.size == invoices.size == held.size == later.size
 
-  spec sight = Sight { invoices, listed: listed_in(receipt), held, later }
+  spec list = ListedInvoices { invoices, positions: listed_in(receipt), held, paid_later: later }
   spec start = Divided { owed: old owed, left: receipt.amount }
-  claim after_turns(start, sight, sight.turns()) == Divided { owed, left: result }
+  claim after_turns(start, list, list.turns()) == Divided { owed, left: result }
   claim owed.sum() - result == (old owed).sum() - receipt.amount
   claim every at, before in old owed {
     owed[at] >= min(before, held[at]) and (owed[at] == before or is_listed(receipt, at))
@@ -180,7 +180,7 @@ fn pay_oldest_first(
   turns = turns_for(invoices, listed)
   var left: Amount = receipt.amount
   for done, turn in turns {
-    invariant after_turns(start, sight, turns[..done]) == Divided { owed, left }
+    invariant after_turns(start, list, turns[..done]) == Divided { owed, left }
 
     if left == 0 { continue }
 

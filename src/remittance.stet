@@ -3,7 +3,7 @@ import ./account {
   Account, Credit, Invoice, Target, is_list, is_receipt_for, names, targets_in, total_of,
   unnamed_in,
 }
-import ./lists { Received, Setting }
+import ./lists { Received, ListInputs }
 import ./money { Amount, Money }
 import ./remitted { Applied, Leftover, Reduction, Remitted, owes_no_more, taken_off }
 
@@ -19,7 +19,7 @@ pub fn apply_named(account: Account) -> Remitted {
   claim every at, invoice in invoices { result.owed[at] <= total_of(invoice.installments) }
 
   claim account.amounts() returns _ and in_order_of_use(credits) returns _
-  claim setting_of(invoices, account.amounts(), in_order_of_use(credits)).outcome()
+  claim list_inputs(invoices, account.amounts(), in_order_of_use(credits)).outcome()
     == result.as_applied()
 
   // An invoice that nothing names gets none of this money.

@@ -130,7 +130,7 @@ pub proof fn no_more_is_chased(account: Account, now: Aging, other: Account, was
 }
 
 // The disputes of `b` are the first of those of `a`, on each invoice.
-pub proof fn lists_leave_no_more_undisputed(a: Setting, b: Setting) {
+pub proof fn lists_leave_no_more_undisputed(a: ListInputs, b: ListInputs) {
   require lists.disputes_more(a, b)
   require every at in 0..a.invoices.size {
     b.invoices[at].disputes.is_prefix_of(a.invoices[at].disputes)
@@ -167,8 +167,8 @@ pub proof fn disputes_never_add_to_chase(before: Account, after: Account, day: D
       and after.amounts() returns same
       and in_order_of_use(before.credits) returns ordered {
     prove amounts == same
-    a = setting_of(after.invoices, amounts, ordered)
-    b = setting_of(before.invoices, amounts, ordered)
+    a = list_inputs(after.invoices, amounts, ordered)
+    b = list_inputs(before.invoices, amounts, ordered)
     prove every at in 0..amounts.size {
       open_in(before.invoices[at].disputes) <= open_in(after.invoices[at].disputes)
     } by {

@@ -112,8 +112,8 @@ pub proof fn cancelling_moves_no_other_money(
       and in_order_of_use(without.credits) returns rest {
     order_is_kept(amounts, account.credits, without.credits, gone)
     credits_match(amounts, fewer, ordered, gone, other)
-    a = setting_of(account.invoices, amounts, ordered)
-    b = setting_of(without.invoices, fewer, rest)
+    a = list_inputs(account.invoices, amounts, ordered)
+    b = list_inputs(without.invoices, fewer, rest)
     prove every at: Int {
       every when: Int {
         paid_after(a.received, place_before(at, gone), when) == paid_after(b.received, at, when)

@@ -35,7 +35,7 @@ spec fn owes_the_same(owed: [Amount], without: [Amount], gone: Size) -> Bool {
     and every at, amount in without { amount == owed[place_before(at, gone)] }
 }
 
-spec fn lacks_only(a: Setting, b: Setting, gone: Size) -> Bool {
+spec fn lacks_only(a: ListInputs, b: ListInputs, gone: Size) -> Bool {
   gone < a.invoices.size == a.before.owed.size
     and a.invoices.size <= Size.max_items()
     and b.invoices == a.invoices.without(gone)
@@ -49,7 +49,13 @@ spec fn lacks_only(a: Setting, b: Setting, gone: Size) -> Bool {
     }
 }
 
-proof fn list_is_the_same(a: Setting, b: Setting, listed: [Size], without: [Size], gone: Size) {
+proof fn list_is_the_same(
+  a: ListInputs,
+  b: ListInputs,
+  listed: [Size],
+  without: [Size],
+  gone: Size,
+) {
   require lacks_only(a, b, gone), is_same_list(listed, without, gone)
   claim total_on(listed, a.before.owed) == total_on(without, b.before.owed)
   claim turns_in(a.invoices, listed) == turns_in(b.invoices, without)
@@ -59,7 +65,7 @@ proof fn list_is_the_same(a: Setting, b: Setting, listed: [Size], without: [Size
   list_is_the_same(a, b, listed[..end], without[..end], gone)
 }
 
-proof fn paid_in_full_alike(a: Setting, b: Setting, gone: Size, count: Int, at: Size) {
+proof fn paid_in_full_alike(a: ListInputs, b: ListInputs, gone: Size, count: Int, at: Size) {
   require lacks_only(a, b, gone), 0 <= count <= a.receipts.size, at < b.invoices.size
   decreases count
   claim is_paid_in_full(a.receipts[..count], a.before.owed, place_before(at, gone))
@@ -72,15 +78,18 @@ proof fn paid_in_full_alike(a: Setting, b: Setting, gone: Size, count: Int, at: 
   prove listed_in(receipt).has(place_before(at, gone)) == listed_in(other).has(at)
 }
 
-spec fn sees_the_same(seen: Sight, without: Sight, gone: Size) -> Bool {
-  is_same_list(seen.listed, without.listed, gone)
-    and seen.has(gone)
-    and without.invoices.size == without.held.size == without.later.size == seen.invoices.size - 1
+spec fn lists_the_same(list: ListedInvoices, without: ListedInvoices, gone: Size) -> Bool {
+  is_same_list(list.positions, without.positions, gone)
+    and list.has(gone)
+    and without.invoices.size
+      == without.held.size
+      == without.paid_later.size
+      == list.invoices.size - 1
     and every at, invoice in without.invoices {
       was_at = place_before(at, gone)
-      invoice == seen.invoices[was_at]
-        and without.held[at] == seen.held[was_at]
-        and without.later[at] == seen.later[was_at]
+      invoice == list.invoices[was_at]
+        and without.held[at] == list.held[was_at]
+        and without.paid_later[at] == list.paid_later[was_at]
     }
 }
 
@@ -90,22 +99,22 @@ spec fn is_divided_alike(now: Divided, without: Divided, gone: Size) -> Bool {
 
 proof fn turns_match(
   now: Divided,
-  seen: Sight,
+  list: ListedInvoices,
   without: Divided,
-  other: Sight,
+  other: ListedInvoices,
   turns: [Turn],
   gone: Size,
 ) {
-  require is_divided_alike(now, without, gone), sees_the_same(seen, other, gone)
-  claim is_divided_alike(after_turns(now, seen, turns), after_turns(without, other, turns), gone)
+  require is_divided_alike(now, without, gone), lists_the_same(list, other, gone)
+  claim is_divided_alike(after_turns(now, list, turns), after_turns(without, other, turns), gone)
 
   last = turns.last() else return
-  turns_match(now, seen, without, other, turns[..turns.size - 1], gone)
-  at = other.listed.get(last.entry) else return
-  prove seen.listed[last.entry] == place_before(at, gone)
+  turns_match(now, list, without, other, turns[..turns.size - 1], gone)
+  at = other.positions.get(last.entry) else return
+  prove list.positions[last.entry] == place_before(at, gone)
 }
 
-proof fn receipts_match(a: Setting, b: Setting, gone: Size, count: Int) {
+proof fn receipts_match(a: ListInputs, b: ListInputs, gone: Size, count: Int) {
   require lacks_only(a, b, gone), 0 <= count <= a.receipts.size
   decreases count
   claim is_divided_alike(after_receipts(a, count), after_receipts(b, count), gone)
@@ -113,20 +122,20 @@ proof fn receipts_match(a: Setting, b: Setting, gone: Size, count: Int) {
   if count == 0 { return }
   receipts_match(a, b, gone, count - 1)
   (receipt, other) = (a.receipts[count - 1], b.receipts[count - 1])
-  (seen, seen_without) = (a.sight_of(receipt), b.sight_of(other))
+  (list, list_without) = (a.invoices_for(receipt), b.invoices_for(other))
   prove every at in 0..b.invoices.size {
-    seen_without.held[at] == seen.held[place_before(at, gone)]
+    list_without.held[at] == list.held[place_before(at, gone)]
   } by {
     paid_in_full_alike(a, b, gone, a.receipts.size, at)
   }
 
-  list_is_the_same(a, b, seen.listed, seen_without.listed, gone)
+  list_is_the_same(a, b, list.positions, list_without.positions, gone)
   turns_match(
     Divided { ..after_receipts(a, count - 1), left: receipt.amount },
-    seen,
+    list,
     Divided { ..after_receipts(b, count - 1), left: receipt.amount },
-    seen_without,
-    seen.turns(),
+    list_without,
+    list.turns(),
     gone,
   )
 }

@@ -1,12 +1,12 @@
 // Says exactly how the receipts that list several invoices are divided, one installment at a time.
 part of lists
 
-// The invoices, what the other named money left of them, and the receipts in the order of use.
-pub spec data Setting {
+// All that decides how one customer's lists are divided.
+pub spec data ListInputs {
   invoices: List<Invoice>,
-  before: Applied,
-  received: List<Received>,
-  receipts: List<Credit>,
+  before: Applied,           // what the other named money left
+  received: List<Received>,  // what the receipts among it paid, and when
+  receipts: List<Credit>,    // the lists, in the order of their use
 }
 
 pub spec fn total_on(listed: [Size], owed: [Amount]) -> Money {
@@ -48,31 +48,31 @@ pub spec fn later_in(received: [Received], count: Int, day: Int) -> [Money] {
   range_list(0, count).map(at => paid_after(received, at, day))
 }
 
-// All that one receipt goes by, apart from what's owed.
-pub spec data Sight {
+// The customer's invoices, as one list finds them.
+pub spec data ListedInvoices {
   invoices: List<Invoice>,
-  listed: List<Size>,
-  held: List<Money>,
-  later: List<Money>,
+  positions: List<Size>,    // of those that it names
+  held: List<Money>,        // what it passes over on each invoice
+  paid_later: List<Money>,  // what receipts dated after it paid of each
 }
 
-pub spec fn Setting.sight_of(self, receipt: Credit) -> Sight {
-  Sight {
+pub spec fn ListInputs.invoices_for(self, receipt: Credit) -> ListedInvoices {
+  ListedInvoices {
     invoices: @invoices,
-    listed: listed_in(receipt),
+    positions: listed_in(receipt),
     held: held_in(@invoices, @before.owed, @receipts),
-    later: later_in(@received, @invoices.size, receipt.date),
+    paid_later: later_in(@received, @invoices.size, receipt.date),
   }
 }
 
-pub spec fn Sight.has(self, at: Int) -> Bool {
-  0 <= at < @invoices.size == @held.size and @held.size == @later.size
+pub spec fn ListedInvoices.has(self, at: Int) -> Bool {
+  0 <= at < @invoices.size == @held.size and @held.size == @paid_later.size
 }
 
-// What a receipt leaves of an invoice's undisputed installments, once it has paid those due by
-// `due`.
-pub spec fn to_come(invoice: Invoice, later: Money, due: Int) -> Money {
-  max(total_of(invoice.installments) - due_in(invoice.installments, due) - later, 0)
+// What falls due on an invoice after `due`, and wasn't paid by later receipts. A list leaves that
+// owed until those installments have their turns.
+pub spec fn unpaid_and_due_after(invoice: Invoice, paid_later: Money, due: Int) -> Money {
+  max(total_of(invoice.installments) - due_in(invoice.installments, due) - paid_later, 0)
 }
 
 pub spec fn turns_in(invoices: [Invoice], listed: [Size]) -> [Turn] {
@@ -113,47 +113,48 @@ pub spec fn oldest_first(turns: [Turn]) -> [Turn] {
 // `left` is the money that hasn't been used.
 pub spec data Divided { owed: List<Amount>, left: Money }
 
-pub spec fn after_turn(start: Divided, sight: Sight, turn: Turn) -> Divided {
+pub spec fn after_turn(start: Divided, list: ListedInvoices, turn: Turn) -> Divided {
   claim owes_no_more(start.owed, result.owed)
 
-  at = sight.listed.get(turn.entry) else return start
-  if not (sight.has(at) and at < start.owed.size) { return start }
-  stays_owed = max(sight.held[at], 0) + to_come(sight.invoices[at], sight.later[at], turn.due)
+  at = list.positions.get(turn.entry) else return start
+  if not (list.has(at) and at < start.owed.size) { return start }
+  stays_owed =
+    max(list.held[at], 0) + unpaid_and_due_after(list.invoices[at], list.paid_later[at], turn.due)
   amount = min(max(start.left, 0), max(start.owed[at] - stays_owed, 0))
   Divided { owed: start.owed.with_item_at(at, start.owed[at] - amount), left: start.left - amount }
 }
 
-pub spec fn after_turns(start: Divided, sight: Sight, turns: [Turn]) -> Divided {
+pub spec fn after_turns(start: Divided, list: ListedInvoices, turns: [Turn]) -> Divided {
   claim owes_no_more(start.owed, result.owed)
 
   last = turns.last() else return start
-  after_turn(after_turns(start, sight, turns[..turns.size - 1]), sight, last)
+  after_turn(after_turns(start, list, turns[..turns.size - 1]), list, last)
 }
 
-pub spec fn Sight.turns(self) -> [Turn] { oldest_first(turns_in(@invoices, @listed)) }
+pub spec fn ListedInvoices.turns(self) -> [Turn] { oldest_first(turns_in(@invoices, @positions)) }
 
 // What one receipt leaves is never offered to the invoices that another lists.
-pub spec fn after_receipt(start: Divided, setting: Setting, receipt: Credit) -> Divided {
+pub spec fn after_receipt(start: Divided, inputs: ListInputs, receipt: Credit) -> Divided {
   claim owes_no_more(start.owed, result.owed)
 
-  sight = setting.sight_of(receipt)
-  end = after_turns(Divided { ..start, left: receipt.amount }, sight, sight.turns())
+  list = inputs.invoices_for(receipt)
+  end = after_turns(Divided { ..start, left: receipt.amount }, list, list.turns())
   Divided { ..end, left: start.left + end.left }
 }
 
 // After the first `count` of the receipts.
-pub spec fn after_receipts(setting: Setting, count: Int) -> Divided {
+pub spec fn after_receipts(inputs: ListInputs, count: Int) -> Divided {
   decreases count
-  claim owes_no_more(setting.before.owed, result.owed)
+  claim owes_no_more(inputs.before.owed, result.owed)
 
-  if not (0 < count <= setting.receipts.size) {
-    return Divided { owed: setting.before.owed, left: setting.before.left }
+  if not (0 < count <= inputs.receipts.size) {
+    return Divided { owed: inputs.before.owed, left: inputs.before.left }
   }
 
-  after_receipt(after_receipts(setting, count - 1), setting, setting.receipts[count - 1])
+  after_receipt(after_receipts(inputs, count - 1), inputs, inputs.receipts[count - 1])
 }
 
-pub spec fn Setting.outcome(self) -> Applied {
+pub spec fn ListInputs.outcome(self) -> Applied {
   end = after_receipts(self, @receipts.size)
   Applied { ..@before, owed: end.owed, left: end.left }
 }

@@ -34,18 +34,18 @@ pub spec fn is_first_unpaid(part: Omission, account: Account, aged: Aging) -> Bo
   part.at < aged.remitted.owed.size == account.invoices.size
     and part.amount <= aged.remitted.owed[part.at]
     and if account.amounts() returns amounts and in_order_of_use(account.credits) returns ordered {
-      is_passed_over(part, setting_of(account.invoices, amounts, ordered))
+      is_passed_over(part, list_inputs(account.invoices, amounts, ordered))
     }
 }
 
-spec fn is_passed_over(part: Omission, setting: Setting) -> Bool {
-  (at, before) = (part.at, setting.before)
-  if not (at < before.owed.size == setting.invoices.size) { return false }
-  paid = total_of(setting.invoices[at].installments) - before.owed[at]
+spec fn is_passed_over(part: Omission, inputs: ListInputs) -> Bool {
+  (at, before) = (part.at, inputs.before)
+  if not (at < before.owed.size == inputs.invoices.size) { return false }
+  paid = total_of(inputs.invoices[at].installments) - before.owed[at]
   (part.paid == paid or (part.paid < paid and taken_off(before.reductions, at) == 0))
-    and every receipt in setting.receipts {
+    and every receipt in inputs.receipts {
       not is_listed(receipt, at)
-        or part.paid <= paid - paid_after(setting.received, at, receipt.date)
+        or part.paid <= paid - paid_after(inputs.received, at, receipt.date)
     }
 }
 
@@ -264,8 +264,8 @@ proof fn lists_pass_over_the_part(
   disputed: Account,
   unbilled: Account,
   part: Omission,
-  a: Setting,
-  b: Setting,
+  a: ListInputs,
+  b: ListInputs,
 ) {
   require leaves_out(disputed, unbilled, part), is_passed_over(part, a)
   require a.invoices == disputed.invoices,
@@ -293,8 +293,8 @@ proof fn money_leaves_no_worse(disputed: Account, unbilled: Account, part: Omiss
       and disputed.amounts() returns amounts
       and unbilled.amounts() returns smaller
       and in_order_of_use(disputed.credits) returns ordered {
-    a = setting_of(disputed.invoices, amounts, ordered)
-    b = setting_of(unbilled.invoices, smaller, ordered)
+    a = list_inputs(disputed.invoices, amounts, ordered)
+    b = list_inputs(unbilled.invoices, smaller, ordered)
     prove owes_more(amounts, smaller, part)
     prove every at in 0..amounts.size {
       every when: Int {

@@ -1,35 +1,37 @@
 // Shows that passing over a dispute never leaves more owed outside disputes, or less unapplied.
 part of lists
 
-pub spec fn Setting.is_sound(self) -> Bool {
+pub spec fn ListInputs.is_sound(self) -> Bool {
   is_part_of(@before.owed, @invoices) and @invoices.size <= Size.max_items()
 }
 
 // Payment in full.
 
-spec fn is_paid_down(now: Divided, sight: Sight, turn: Turn) -> Bool {
-  at = sight.listed.get(turn.entry) else return true
-  if not (sight.has(at) and at < now.owed.size) { return true }
-  now.owed[at] <= max(sight.held[at], 0) + to_come(sight.invoices[at], sight.later[at], turn.due)
+spec fn is_paid_down(now: Divided, list: ListedInvoices, turn: Turn) -> Bool {
+  at = list.positions.get(turn.entry) else return true
+  if not (list.has(at) and at < now.owed.size) { return true }
+  now.owed[at]
+    <= max(list.held[at], 0)
+      + unpaid_and_due_after(list.invoices[at], list.paid_later[at], turn.due)
 }
 
 // An installment gets money only once all those ahead of it are paid, and the same goes for leaving
 // any unapplied.
-proof fn money_goes_in_turn(start: Divided, sight: Sight, turns: [Turn]) {
+proof fn money_goes_in_turn(start: Divided, list: ListedInvoices, turns: [Turn]) {
   require start.left >= 0
 
-  spec end = after_turns(start, sight, turns)
+  spec end = after_turns(start, list, turns)
   claim end.left >= 0
-  claim end.left == 0 or every turn in turns { is_paid_down(end, sight, turn) }
-  claim total_on(sight.listed, end.owed) - end.left
-    <= total_on(sight.listed, start.owed) - start.left
+  claim end.left == 0 or every turn in turns { is_paid_down(end, list, turn) }
+  claim total_on(list.positions, end.owed) - end.left
+    <= total_on(list.positions, start.owed) - start.left
 
   last = turns.last() else return
   earlier = turns[..turns.size - 1]
-  money_goes_in_turn(start, sight, earlier)
-  so_far = after_turns(start, sight, earlier)
-  at = sight.listed.get(last.entry) else return
-  if at < end.owed.size { total_falls(sight.listed, so_far.owed, end.owed, at) }
+  money_goes_in_turn(start, list, earlier)
+  so_far = after_turns(start, list, earlier)
+  at = list.positions.get(last.entry) else return
+  if at < end.owed.size { total_falls(list.positions, so_far.owed, end.owed, at) }
 }
 
 proof fn total_falls(listed: [Size], before: [Amount], after: [Amount], at: Size) {
@@ -64,46 +66,46 @@ proof fn last_installment_has_a_turn(invoices: [Invoice], listed: [Size], at: Si
 }
 
 // Money stays unapplied only if the listed invoices owe nothing but what's passed over.
-pub proof fn nothing_is_kept_back(start: Divided, sight: Sight, at: Size) {
-  require start.left >= 0, sight.listed.has(at), sight.has(at), sight.later[at] >= 0
-  require is_part_of(start.owed, sight.invoices), sight.listed.size <= Size.largest()
+pub proof fn nothing_is_kept_back(start: Divided, list: ListedInvoices, at: Size) {
+  require start.left >= 0, list.positions.has(at), list.has(at), list.paid_later[at] >= 0
+  require is_part_of(start.owed, list.invoices), list.positions.size <= Size.largest()
 
-  spec end = after_turns(start, sight, sight.turns())
-  claim end.left == 0 or end.owed[at] <= max(sight.held[at], 0)
+  spec end = after_turns(start, list, list.turns())
+  claim end.left == 0 or end.owed[at] <= max(list.held[at], 0)
 
-  money_goes_in_turn(start, sight, sight.turns())
-  if total_of(sight.invoices[at].installments) > 0 {
-    last_installment_has_a_turn(sight.invoices, sight.listed, at)
+  money_goes_in_turn(start, list, list.turns())
+  if total_of(list.invoices[at].installments) > 0 {
+    last_installment_has_a_turn(list.invoices, list.positions, at)
   }
 }
 
-proof fn is_paid_off_by(setting: Setting, count: Int, at: Size) {
-  require setting.is_sound(), 0 <= count <= setting.receipts.size, at < setting.invoices.size
-  require is_paid_in_full(setting.receipts[..count], setting.before.owed, at)
+proof fn is_paid_off_by(inputs: ListInputs, count: Int, at: Size) {
+  require inputs.is_sound(), 0 <= count <= inputs.receipts.size, at < inputs.invoices.size
+  require is_paid_in_full(inputs.receipts[..count], inputs.before.owed, at)
   decreases count
-  claim after_receipts(setting, count).owed[at] == 0
+  claim after_receipts(inputs, count).owed[at] == 0
 
-  if is_paid_in_full(setting.receipts[..count - 1], setting.before.owed, at) {
-    is_paid_off_by(setting, count - 1, at)
+  if is_paid_in_full(inputs.receipts[..count - 1], inputs.before.owed, at) {
+    is_paid_off_by(inputs, count - 1, at)
     return
   }
 
-  receipt = setting.receipts[count - 1]
-  sight = setting.sight_of(receipt)
-  start = Divided { ..after_receipts(setting, count - 1), left: receipt.amount }
-  total_falls(sight.listed, setting.before.owed, start.owed, at)
-  money_goes_in_turn(start, sight, sight.turns())
-  nothing_is_kept_back(start, sight, at)
+  receipt = inputs.receipts[count - 1]
+  list = inputs.invoices_for(receipt)
+  start = Divided { ..after_receipts(inputs, count - 1), left: receipt.amount }
+  total_falls(list.positions, inputs.before.owed, start.owed, at)
+  money_goes_in_turn(start, list, list.turns())
+  nothing_is_kept_back(start, list, at)
 }
 
 // If a receipt covers all that its invoices owed, they're paid off, disputed or not.
-pub proof fn payment_in_full_pays_off(setting: Setting) {
-  require setting.is_sound()
-  claim every at, owed in setting.outcome().owed {
-    owed == 0 or not is_paid_in_full(setting.receipts, setting.before.owed, at)
+pub proof fn payment_in_full_pays_off(inputs: ListInputs) {
+  require inputs.is_sound()
+  claim every at, owed in inputs.outcome().owed {
+    owed == 0 or not is_paid_in_full(inputs.receipts, inputs.before.owed, at)
   } by {
-    if is_paid_in_full(setting.receipts, setting.before.owed, at) {
-      is_paid_off_by(setting, setting.receipts.size, at)
+    if is_paid_in_full(inputs.receipts, inputs.before.owed, at) {
+      is_paid_off_by(inputs, inputs.receipts.size, at)
     }
   }
 }
@@ -121,13 +123,13 @@ pub spec fn are_due_alike(a: Invoice, b: Invoice) -> Bool {
 // Wherever a receipt asks for less of `a` than of `b`, there's nothing that it could pay on either.
 pub spec fn asks_alike(a: Invoice, b: Invoice, later: Money, owed_on_b: Money) -> Bool {
   every due: Int {
-    to_come(a, later, due) == to_come(b, later, due)
-      or owed_on_b <= to_come(b, later, due) <= to_come(a, later, due)
+    unpaid_and_due_after(a, later, due) == unpaid_and_due_after(b, later, due)
+      or owed_on_b <= unpaid_and_due_after(b, later, due) <= unpaid_and_due_after(a, later, due)
   }
 }
 
 // Whatever more is owed in `a` is in a dispute that `b` lacks, and that the receipts pass over.
-pub spec fn disputes_more(a: Setting, b: Setting) -> Bool {
+pub spec fn disputes_more(a: ListInputs, b: ListInputs) -> Bool {
   a.is_sound()
     and b.is_sound()
     and a.invoices.size == b.invoices.size
@@ -172,42 +174,48 @@ proof fn turns_are_alike(a: [Invoice], b: [Invoice], listed: [Size]) {
   }
 }
 
-proof fn turns_leave_no_worse(a: Divided, seen: Sight, b: Divided, other: Sight, turns: [Turn]) {
-  require is_no_worse(a, seen.held, b, other.held),
-    seen.listed == other.listed,
-    seen.later == other.later
-  require seen.invoices.size == other.invoices.size == seen.later.size == a.owed.size
-  require every at in seen.listed {
+proof fn turns_leave_no_worse(
+  a: Divided,
+  list: ListedInvoices,
+  b: Divided,
+  other: ListedInvoices,
+  turns: [Turn],
+) {
+  require is_no_worse(a, list.held, b, other.held),
+    list.positions == other.positions,
+    list.paid_later == other.paid_later
+  require list.invoices.size == other.invoices.size == list.paid_later.size == a.owed.size
+  require every at in list.positions {
     at >= a.owed.size
-      or asks_alike(seen.invoices[at], other.invoices[at], seen.later[at], b.owed[at])
+      or asks_alike(list.invoices[at], other.invoices[at], list.paid_later[at], b.owed[at])
   }
 
   claim is_no_worse(
-    after_turns(a, seen, turns),
-    seen.held,
+    after_turns(a, list, turns),
+    list.held,
     after_turns(b, other, turns),
     other.held,
   )
 
   last = turns.last() else return
-  turns_leave_no_worse(a, seen, b, other, turns[..turns.size - 1])
-  at = seen.listed.get(last.entry) else return
+  turns_leave_no_worse(a, list, b, other, turns[..turns.size - 1])
+  at = list.positions.get(last.entry) else return
   if at >= a.owed.size { return }
 
   // The turn pays both invoices down to the same amount, or pays neither.
-  more = to_come(seen.invoices[at], seen.later[at], last.due)
-  less = to_come(other.invoices[at], seen.later[at], last.due)
+  more = unpaid_and_due_after(list.invoices[at], list.paid_later[at], last.due)
+  less = unpaid_and_due_after(other.invoices[at], list.paid_later[at], last.due)
   prove more == less or b.owed[at] <= less <= more
 }
 
-spec fn Setting.held(self) -> [Money] { held_in(@invoices, @before.owed, @receipts) }
+spec fn ListInputs.held(self) -> [Money] { held_in(@invoices, @before.owed, @receipts) }
 
 proof fn owing_less_is_paid_in_full(receipts: [Credit], more: [Amount], less: [Amount], at: Int) {
   require owes_no_more(more, less), is_paid_in_full(receipts, more, at)
   claim is_paid_in_full(receipts, less, at)
 }
 
-proof fn receipts_leave_no_worse(a: Setting, b: Setting, count: Int) {
+proof fn receipts_leave_no_worse(a: ListInputs, b: ListInputs, count: Int) {
   require disputes_more(a, b), 0 <= count <= a.receipts.size
   decreases count
   claim is_no_worse(after_receipts(a, count), a.held(), after_receipts(b, count), b.held())
@@ -226,18 +234,18 @@ proof fn receipts_leave_no_worse(a: Setting, b: Setting, count: Int) {
 
   receipts_leave_no_worse(a, b, count - 1)
   receipt = a.receipts[count - 1]
-  (seen, other) = (a.sight_of(receipt), b.sight_of(receipt))
-  turns_are_alike(a.invoices, b.invoices, seen.listed)
+  (list, other) = (a.invoices_for(receipt), b.invoices_for(receipt))
+  turns_are_alike(a.invoices, b.invoices, list.positions)
   turns_leave_no_worse(
     Divided { ..after_receipts(a, count - 1), left: receipt.amount },
-    seen,
+    list,
     Divided { ..after_receipts(b, count - 1), left: receipt.amount },
     other,
-    seen.turns(),
+    list.turns(),
   )
 }
 
-pub proof fn disputes_leave_no_more_owed(a: Setting, b: Setting) {
+pub proof fn disputes_leave_no_more_owed(a: ListInputs, b: ListInputs) {
   require disputes_more(a, b)
 
   spec now = a.outcome()

@@ -85,8 +85,8 @@ pub spec fn received_in(amounts: [Amount], credits: [Credit]) -> [Received] {
 }
 
 // `credits` are in the order of use.
-pub spec fn setting_of(invoices: [Invoice], amounts: [Amount], credits: [Credit]) -> Setting {
-  Setting {
+pub spec fn list_inputs(invoices: [Invoice], amounts: [Amount], credits: [Credit]) -> ListInputs {
+  ListInputs {
     invoices,
     before: after_credits(amounts, credits),
     received: received_in(amounts, credits),
