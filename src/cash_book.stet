@@ -1,6 +1,6 @@
 // The receipts and credit notes as they were entered, and the money that went back out of them.
 import ./entries { CreditEntry, CreditKey, Refund, Refusal, ReturnEntry, count }
-import ./money { Amount, Money }
+import ./money { Amount }
 import ./terms { Day }
 
 // A receipt that the bank took back on `date`. `amount` is all of it.

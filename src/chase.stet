@@ -1,32 +1,30 @@
 // Decides whom to chase, and in what order.
 import ./account {
-  Account, Credit, Dispute, Invoice, Target, adds_disputes, are_unique, due_in, is_list, is_listed,
-  is_receipt_for, listed_in, names, open_in, Purpose, targets_in, total_of, unnamed_in,
-  unsettled_in,
+  Account, Credit, Invoice, Target, adds_disputes, are_unique, due_in, is_list, is_listed,
+  is_receipt_for, listed_in, names, targets_in, total_of, unnamed_in, unsettled_in,
 }
 import ./aging { Aging, Band, disputed_on, overdue_on }
-import ./habits { Near, disputes_the_rest, is_eased }
-import ./history { Bill, History, credited_by, paid_by }
+import ./habits { disputes_the_rest }
+import ./history { History, credited_by, paid_by }
 import ./limits { Limits, exact_excess, excess, is_over_without_disputes, undisputed_balance }
 import ./lists {
-  Divided, Received, ListInputs, ListedInvoices, Turn, after_receipts, after_turns, is_paid_in_full,
+  Divided, ListInputs, ListedInvoices, Received, Turn, after_receipts, after_turns, is_paid_in_full,
   paid_after, total_on, turns_in,
 }
 import ./money { Amount, Money }
 import ./remittance {
   after_credit, after_credits, after_target, after_targets, goes_before, in_order_of_use,
-  payment_to, received_from, received_in, list_inputs,
+  is_in_turn, list_inputs, received_from, received_in,
 }
 import ./remitted { Applied, Reduction, Remitted, billed_by, less_part, reduced_by, taken_off }
 import ./standing { Standing, assess }
 import ./terms { Day, Installment }
 
 part proofs/cancelled
-part proofs/cancelled_lists
+part proofs/disputes
 part proofs/gone_back
 part proofs/limits
 part proofs/never_billed
-part proofs/never_sent
 
 // This much slippage doubles a customer's priority, and more adds nothing. So habits can reorder
 // similar debts, but never put a small one above one that's more than twice its size.
@@ -101,50 +99,14 @@ spec fn is_ahead(a: Entry, b: Entry) -> Bool {
 }
 
 // None of the figures that a place goes by is higher. No limit is below 0.
-spec fn is_no_worse(a: Standing, b: Standing) -> Bool {
+spec fn has_no_higher_figure(a: Standing, b: Standing) -> Bool {
   a.to_chase <= b.to_chase
     and a.old_debt <= b.old_debt
     and a.slippage <= b.slippage
     and undisputed_balance(a) <= max(undisputed_balance(b), 0)
 }
 
-proof fn no_worse_ranks_no_higher(a: Standing, b: Standing) {
-  require is_no_worse(a, b)
+proof fn no_higher_figure_ranks_no_higher(a: Standing, b: Standing) {
+  require has_no_higher_figure(a, b)
   claim exact_priority(a) <= exact_priority(b)
-}
-
-// Whatever the limits, and whatever disputes are added to an account, its balance stays the same,
-// everyone who was ahead of it on the chase list stays ahead, and if it wasn't on the list it stays
-// off.
-pub proof fn disputes_never_raise_a_place(
-  before: Account,
-  after: Account,
-  day: Day,
-  limits: Limits,
-  other: Entry,
-) {
-  require before.customer == after.customer, before.credits == after.credits
-  require adds_disputes(before.invoices, after.invoices)
-  claim if assess(before, day) returns was and assess(after, day) returns now {
-    now.balance == was.balance and is_no_worse(now, was)
-  }
-
-  claim if assess(before, day) returns was and assess(after, day) returns now {
-    if entry_for(was, limits) returns old_entry and entry_for(now, limits) returns new_entry {
-      not is_ahead(other, old_entry) or is_ahead(other, new_entry)
-    }
-  }
-
-  aging.disputes_never_add_to_chase(before, after, day)
-  if aging.age(before, day) returns aged and aging.age(after, day) returns disputed {
-    history.disputes_carry_over(before, after, aged.remitted, disputed.remitted)
-    if History(before, aged.remitted) returns was
-        and History(after, disputed.remitted) returns now {
-      habits.disputes_never_add_slippage(now, was, 0, day)
-    }
-  }
-
-  if assess(before, day) returns was and assess(after, day) returns now {
-    no_worse_ranks_no_higher(now, was)
-  }
 }

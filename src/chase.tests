@@ -1,5 +1,5 @@
 import random
-import ./account { Account, CreditKind }
+import ./account { Account, CreditKind, Purpose }
 import ./helpers { invoice, named, unnamed, with_dispute }
 
 fn owing(customer: Str, amount: Amount, due: Int = 150) -> Account {
@@ -134,7 +134,7 @@ test "books with a disputed installment meet the conditions of its proof" {
   unbilled = Account { ..disputed, invoices: [invoice("A", 0, [(30, 100), (60, 0), (90, 80)])] }
   part = Omission { at: 0, paid: 100, amount: 120 }
   aged = aging.age(disputed, 180)
-  claim leaves_out(disputed, unbilled, part) and is_first_unpaid(part, disputed, aged)
+  claim leaves_out(disputed, unbilled, part) and is_held_by_the_dispute(part, disputed, aged)
   expect standing.assess(disputed, 180).slippage == 0  // The dispute makes the past look slow.
   expect standing.assess(unbilled, 180).slippage == 90
 }
@@ -148,7 +148,7 @@ test "so do books where a list passed over the dispute, and a later receipt move
   unbilled = Account { ..disputed, invoices: [smaller, other] }
   part = Omission { at: 0, paid: 0, amount: 100 }
   aged = aging.age(disputed, 180)
-  claim leaves_out(disputed, unbilled, part) and is_first_unpaid(part, disputed, aged)
+  claim leaves_out(disputed, unbilled, part) and is_held_by_the_dispute(part, disputed, aged)
   expect listed([disputed]) == "Ann 150.00"  // 90 days late, against 75 with the dispute counted
   expect listed([unbilled]) == "Ann 200.00"
 }

@@ -1,12 +1,7 @@
 // An account as slippage sees it. Whatever a credit note takes off an invoice that it names was
 // never billed, so it doesn't fall due, and it isn't money paid.
-import ./account {
-  Account, Credit, Invoice, adds_disputes, due_in, is_receipt_for, total_of, unsettled_in,
-}
-import ./aging
-import ./habits
+import ./account { Account, Credit, Invoice, due_in, total_of }
 import ./money { Amount, Money, draw }
-import ./remittance
 import ./remitted { Reduction, Remitted, billed_by, reduced_by, taken_off }
 import ./terms { Day, Installment }
 

@@ -2,7 +2,7 @@
 import random
 import time
 import ./helpers
-import ./worlds { PaymentRow, InvoiceRow, World, any_world, date_of, in_cents }
+import ./worlds { InvoiceRow, PaymentRow, World, any_world, date_of, in_cents }
 
 data Cent {
   invoice: Text,

@@ -3,7 +3,7 @@ import ./account {
   Account, Credit, Invoice, Target, is_list, is_receipt_for, names, targets_in, total_of,
   unnamed_in,
 }
-import ./lists { Received, ListInputs }
+import ./lists { ListInputs, Received }
 import ./money { Amount, Money }
 import ./remitted { Applied, Leftover, Reduction, Remitted, owes_no_more, taken_off }
 

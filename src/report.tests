@@ -1,7 +1,7 @@
 // The program's promises, tried on random books from the input files to the printed report.
 import random
 import ./worlds {
-  Output, PaymentRow, DisputeRow, InvoiceRow, World, any_day, any_dispute, any_invoice, any_world,
+  DisputeRow, InvoiceRow, Output, PaymentRow, World, any_day, any_dispute, any_invoice, any_world,
 }
 
 fn Output.row_of(self, customer: Str) -> List<Text>? {

@@ -83,13 +83,6 @@ pub spec fn adds_disputes(before: [Invoice], after: [Invoice]) -> Bool {
   }
 }
 
-pub proof fn more_disputes_hold_more(before: [Invoice], after: [Invoice], day: Int) {
-  require adds_disputes(before, after)
-  claim every at in 0..before.size {
-    unsettled_in(before[at].disputes, day) <= unsettled_in(after[at].disputes, day)
-  }
-}
-
 // Disputes that are added count on any day for at least as much as those of them that are open.
 pub proof fn open_disputes_are_unsettled(before: [Dispute], after: [Dispute]) {
   require before.is_prefix_of(after)

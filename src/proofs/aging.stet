@@ -75,8 +75,13 @@ pub spec fn falls_due_no_sooner(invoices: [Invoice], others: [Invoice]) -> Bool 
   }
 }
 
-// The named money has left the customer no worse off in `now` than in `was`.
-pub spec fn is_left_no_worse(account: Account, now: Aging, other: Account, was: Aging) -> Bool {
+// The named money has left no more owed outside disputes in `now` than in `was`, and no less over.
+pub spec fn leaves_no_more_undisputed(
+  account: Account,
+  now: Aging,
+  other: Account,
+  was: Aging,
+) -> Bool {
   owes_no_more_undisputed(account.invoices, now.remitted.owed, other.invoices, was.remitted.owed)
     and now.remitted.left_over() >= was.remitted.left_over()
 }
@@ -102,7 +107,7 @@ proof fn overdue_falls(
 }
 
 pub proof fn no_more_is_chased(account: Account, now: Aging, other: Account, was: Aging) {
-  require is_left_no_worse(account, now, other, was),
+  require leaves_no_more_undisputed(account, now, other, was),
     falls_due_no_sooner(account.invoices, other.invoices)
   require is_part_of(now.remitted.owed, account.invoices),
     is_part_of(was.remitted.owed, other.invoices),
@@ -158,7 +163,8 @@ pub proof fn disputes_never_add_to_chase(before: Account, after: Account, day: D
 
   // Nor do they move a credit note, or leave more owed outside disputes, which slippage relies on.
   claim if age(before, day) returns was and age(after, day) returns now {
-    now.remitted.reductions == was.remitted.reductions and is_left_no_worse(after, now, before, was)
+    now.remitted.reductions == was.remitted.reductions
+      and leaves_no_more_undisputed(after, now, before, was)
   }
 
   if age(before, day) returns was

@@ -1,5 +1,67 @@
-// Shows that an invoice which credit notes cancel leaves all other money where it would have gone.
+// Shows that an invoice which credit notes cancel leaves every figure in the report as if it had
+// never been sent. The rule comes first, and then its terms and the five steps of its proof.
 part of chase
+
+pub proof fn cancelled_is_as_never_sent(
+  account: Account,
+  without: Account,
+  gone: Size,
+  day: Day,
+  band: Band,
+) {
+  require account.has_unique_credits(),
+    is_cancelled(account, gone),
+    never_had(account, without, gone)
+
+  // The line in the aged table.
+  claim if assess(account, day) returns now and assess(without, day) returns never_sent {
+    now.balance == never_sent.balance
+      and now.aging.exact_band(band) == never_sent.aging.exact_band(band)
+      and now.aging.exact_unapplied() == never_sent.aging.exact_unapplied()
+      and now.aging.exact_disputed() == never_sent.aging.exact_disputed()
+  }
+
+  // All that the chase list goes by.
+  claim if assess(account, day) returns now and assess(without, day) returns never_sent {
+    now.customer == never_sent.customer
+      and now.to_chase == never_sent.to_chase
+      and now.old_debt == never_sent.old_debt
+      and now.slippage == never_sent.slippage
+  }
+
+  if assess(account, day) returns now and assess(without, day) returns never_sent {
+    prove matches_throughout(account, without, now.aging, never_sent.aging, gone) by {
+      prove every at in 0..account.invoices.size {
+        every when: Int {
+          only_it_differs(
+            account,
+            without,
+            now.aging,
+            never_sent.aging,
+            gone,
+            other_at(account, gone, at, when),
+          )
+        }
+      } by {
+        cancelling_moves_no_other_money(
+          account,
+          without,
+          gone,
+          day,
+          other_at(account, gone, at, when),
+        )
+      }
+    }
+
+    balances_match(account, without, gone)
+    debts_match(account, without, gone, now.aging, never_sent.aging, band)
+    if History(account, now.aging.remitted) returns past
+        and History(without, never_sent.aging.remitted) returns past_without {
+      histories_match(account, without, gone, now.aging, never_sent.aging)
+      habits.empty_bill_changes_nothing(past, past_without, gone, day)
+    }
+  }
+}
 
 // No receipt names the invoice at `gone`, and the credit notes that do leave none of it owed.
 pub spec fn is_cancelled(account: Account, gone: Size) -> Bool {
@@ -72,6 +134,8 @@ spec fn place_after(at: Size, gone: Size) -> Size {
   if at > gone { at - 1 } else { at }
 }
 
+// Step 1: all other money goes where it would have gone. This rests on steps 2 to 4.
+
 // Nothing is owed on the cancelled invoice, and the one at `other` is just as it would have been.
 spec fn only_it_differs(
   account: Account,
@@ -79,7 +143,7 @@ spec fn only_it_differs(
   now: Aging,
   never_sent: Aging,
   gone: Size,
-  other: Other,
+  other: OtherInvoice,
 ) -> Bool {
   gone < account.invoices.size
     and others_match(now.remitted.as_applied(), never_sent.remitted.as_applied(), gone, other)
@@ -97,7 +161,7 @@ pub proof fn cancelling_moves_no_other_money(
   without: Account,
   gone: Size,
   day: Day,
-  other: Other,
+  other: OtherInvoice,
 ) {
   require account.has_unique_credits(),
     is_cancelled(account, gone),
@@ -119,7 +183,7 @@ pub proof fn cancelling_moves_no_other_money(
         paid_after(a.received, place_before(at, gone), when) == paid_after(b.received, at, when)
       }
     } by {
-      credits_match(amounts, fewer, ordered, gone, Other { at, parts: [], day: when })
+      credits_match(amounts, fewer, ordered, gone, OtherInvoice { at, parts: [], day: when })
     }
 
     lists_are_kept(amounts, ordered, gone)
@@ -127,7 +191,7 @@ pub proof fn cancelling_moves_no_other_money(
   }
 }
 
-// The order in which credits are used.
+// Step 2: the order in which credits are used.
 
 proof fn targets_give_what_they_have(now: Applied, credit: Credit, targets: [Target], gone: Size) {
   require now.left >= 0
@@ -151,12 +215,6 @@ proof fn credit_keeps_its_turn(credit: Credit, so_far: Applied, gone: Size) {
 
   :in_order(targets) = credit.purpose else return
   targets_give_what_they_have(Applied { ..so_far, left: credit.amount }, credit, targets, gone)
-}
-
-spec fn is_in_turn(credits: [Credit]) -> Bool {
-  every later in 0..credits.size {
-    every earlier in 0..later { goes_before(credits[earlier], credits[later]) }
-  }
 }
 
 proof fn rest_stay_ahead(amounts: [Amount], credits: [Credit], next: Credit, gone: Size) {
@@ -199,17 +257,17 @@ proof fn order_is_kept(amounts: [Amount], credits: [Credit], others: [Credit], g
   }
 }
 
-// Where the money goes.
+// Step 3: the credits that pay their invoices in order.
 
 // One of the other invoices, by its place in the smaller account, on one day.
-pub spec data Other { at: Int, parts: List<Installment>, day: Int }
+pub spec data OtherInvoice { at: Int, parts: List<Installment>, day: Int }
 
 spec fn place_before(at: Int, gone: Int) -> Int {
   if at < gone { at } else { at + 1 }
 }
 
 // The other invoices have had the same money, and the same notes.
-spec fn others_match(now: Applied, without: Applied, gone: Size, other: Other) -> Bool {
+spec fn others_match(now: Applied, without: Applied, gone: Size, other: OtherInvoice) -> Bool {
   was_at = place_before(other.at, gone)
   gone < now.owed.size == without.owed.size + 1
     and (every at, owed in without.owed { owed == now.owed[place_before(at, gone)] })
@@ -219,7 +277,12 @@ spec fn others_match(now: Applied, without: Applied, gone: Size, other: Other) -
 }
 
 // Receipts paid the other invoice as much after that day.
-spec fn is_received_alike(now: [Received], without: [Received], gone: Size, other: Other) -> Bool {
+spec fn is_received_alike(
+  now: [Received],
+  without: [Received],
+  gone: Size,
+  other: OtherInvoice,
+) -> Bool {
   paid_after(now, place_before(other.at, gone), other.day)
     == paid_after(without, other.at, other.day)
 }
@@ -251,7 +314,7 @@ proof fn other_target_matches(
   credit: Credit,
   target: Target,
   gone: Size,
-  other: Other,
+  other: OtherInvoice,
 ) {
   require others_match(now, without, gone, other), target.invoice != gone
   require 0 <= now.left - without.left <= after_target(now, credit, target).left
@@ -271,7 +334,7 @@ proof fn gone_target_matches(
   credit: Credit,
   target: Target,
   gone: Size,
-  other: Other,
+  other: OtherInvoice,
 ) {
   require others_match(now, without, gone, other),
     target.invoice == gone,
@@ -292,7 +355,7 @@ proof fn targets_match(
   smaller: Credit,
   targets: [Target],
   gone: Size,
-  other: Other,
+  other: OtherInvoice,
 ) {
   spec next = after_targets(now, credit, targets)
   spec next_without = after_targets(without, smaller, targets_without(targets, gone))
@@ -329,7 +392,13 @@ proof fn targets_match(
   }
 }
 
-proof fn credit_matches(now: Applied, without: Applied, credit: Credit, gone: Size, other: Other) {
+proof fn credit_matches(
+  now: Applied,
+  without: Applied,
+  credit: Credit,
+  gone: Size,
+  other: OtherInvoice,
+) {
   require others_match(now, without, gone, other), now.left == without.left
   require not is_receipt_for(credit, gone)
 
@@ -372,7 +441,7 @@ proof fn credits_match(
   fewer: [Amount],
   credits: [Credit],
   gone: Size,
-  other: Other,
+  other: OtherInvoice,
 ) {
   require gone < amounts.size, fewer == amounts.without(gone), has_no_receipt(credits, gone)
 
@@ -394,4 +463,297 @@ proof fn credits_match(
   so_far_without = after_credits(fewer, credits_without(amounts, earlier, gone))
   credit_keeps_its_turn(last, so_far, gone)
   credit_matches(so_far, so_far_without, last, gone, other)
+}
+
+// Step 4: the lists, none of which names the cancelled invoice.
+
+// The lists have the same invoices, of which the later ones have moved up a place.
+spec fn is_same_list(listed: [Size], without: [Size], gone: Size) -> Bool {
+  listed.size == without.size
+    and every entry, at in without { listed[entry] == place_before(at, gone) }
+}
+
+spec fn are_same_receipts(receipts: [Credit], without: [Credit], gone: Size) -> Bool {
+  receipts.size == without.size and every at, receipt in receipts {
+    receipt.date == without[at].date
+      and receipt.amount == without[at].amount
+      and is_same_list(listed_in(receipt), listed_in(without[at]), gone)
+  }
+}
+
+proof fn lists_are_kept(amounts: [Amount], credits: [Credit], gone: Size) {
+  require has_no_receipt(credits, gone)
+  claim are_same_receipts(
+    credits.filter(is_list),
+    credits_without(amounts, credits, gone).filter(is_list),
+    gone,
+  )
+
+  last = credits.last() else return
+  earlier = credits[..credits.size - 1]
+  lists_are_kept(amounts, earlier, gone)
+  credit_keeps_its_turn(last, after_credits(amounts, earlier), gone)
+}
+
+spec fn owes_the_same(owed: [Amount], without: [Amount], gone: Size) -> Bool {
+  gone < owed.size == without.size + 1
+    and owed[gone] == 0
+    and every at, amount in without { amount == owed[place_before(at, gone)] }
+}
+
+spec fn lacks_only(a: ListInputs, b: ListInputs, gone: Size) -> Bool {
+  gone < a.invoices.size == a.before.owed.size
+    and a.invoices.size <= Size.max_items()
+    and b.invoices == a.invoices.without(gone)
+    and are_same_receipts(a.receipts, b.receipts, gone)
+    and owes_the_same(a.before.owed, b.before.owed, gone)
+    and a.before.left == b.before.left
+    and every at: Int {
+      every day: Int {
+        paid_after(a.received, place_before(at, gone), day) == paid_after(b.received, at, day)
+      }
+    }
+}
+
+proof fn list_is_the_same(
+  a: ListInputs,
+  b: ListInputs,
+  listed: [Size],
+  without: [Size],
+  gone: Size,
+) {
+  require lacks_only(a, b, gone), is_same_list(listed, without, gone)
+  claim total_on(listed, a.before.owed) == total_on(without, b.before.owed)
+  claim turns_in(a.invoices, listed) == turns_in(b.invoices, without)
+
+  if listed.is_empty() { return }
+  end = listed.size - 1
+  list_is_the_same(a, b, listed[..end], without[..end], gone)
+}
+
+proof fn paid_in_full_alike(a: ListInputs, b: ListInputs, gone: Size, count: Int, at: Size) {
+  require lacks_only(a, b, gone), 0 <= count <= a.receipts.size, at < b.invoices.size
+  decreases count
+  claim is_paid_in_full(a.receipts[..count], a.before.owed, place_before(at, gone))
+    == is_paid_in_full(b.receipts[..count], b.before.owed, at)
+
+  if count == 0 { return }
+  paid_in_full_alike(a, b, gone, count - 1, at)
+  (receipt, other) = (a.receipts[count - 1], b.receipts[count - 1])
+  list_is_the_same(a, b, listed_in(receipt), listed_in(other), gone)
+  prove listed_in(receipt).has(place_before(at, gone)) == listed_in(other).has(at)
+}
+
+spec fn lists_the_same(list: ListedInvoices, without: ListedInvoices, gone: Size) -> Bool {
+  is_same_list(list.positions, without.positions, gone)
+    and list.has(gone)
+    and without.invoices.size
+      == without.held.size
+      == without.paid_later.size
+      == list.invoices.size - 1
+    and every at, invoice in without.invoices {
+      was_at = place_before(at, gone)
+      invoice == list.invoices[was_at]
+        and without.held[at] == list.held[was_at]
+        and without.paid_later[at] == list.paid_later[was_at]
+    }
+}
+
+spec fn is_divided_alike(now: Divided, without: Divided, gone: Size) -> Bool {
+  owes_the_same(now.owed, without.owed, gone) and now.left == without.left
+}
+
+proof fn turns_match(
+  now: Divided,
+  list: ListedInvoices,
+  without: Divided,
+  other: ListedInvoices,
+  turns: [Turn],
+  gone: Size,
+) {
+  require is_divided_alike(now, without, gone), lists_the_same(list, other, gone)
+  claim is_divided_alike(after_turns(now, list, turns), after_turns(without, other, turns), gone)
+
+  last = turns.last() else return
+  turns_match(now, list, without, other, turns[..turns.size - 1], gone)
+  at = other.positions.get(last.entry) else return
+  prove list.positions[last.entry] == place_before(at, gone)
+}
+
+proof fn receipts_match(a: ListInputs, b: ListInputs, gone: Size, count: Int) {
+  require lacks_only(a, b, gone), 0 <= count <= a.receipts.size
+  decreases count
+  claim is_divided_alike(after_receipts(a, count), after_receipts(b, count), gone)
+
+  if count == 0 { return }
+  receipts_match(a, b, gone, count - 1)
+  (receipt, other) = (a.receipts[count - 1], b.receipts[count - 1])
+  (list, list_without) = (a.invoices_for(receipt), b.invoices_for(other))
+  prove every at in 0..b.invoices.size {
+    list_without.held[at] == list.held[place_before(at, gone)]
+  } by {
+    paid_in_full_alike(a, b, gone, a.receipts.size, at)
+  }
+
+  list_is_the_same(a, b, list.positions, list_without.positions, gone)
+  turns_match(
+    Divided { ..after_receipts(a, count - 1), left: receipt.amount },
+    list,
+    Divided { ..after_receipts(b, count - 1), left: receipt.amount },
+    list_without,
+    list.turns(),
+    gone,
+  )
+}
+
+// Step 5: from where the money went to the figures.
+
+spec fn other_at(account: Account, gone: Size, at: Int, day: Int) -> OtherInvoice {
+  invoice = account.invoices.get(place_before(at, gone))
+    else return OtherInvoice { at, parts: [], day }
+  OtherInvoice { at, parts: invoice.installments, day }
+}
+
+spec fn matches_throughout(
+  account: Account,
+  without: Account,
+  now: Aging,
+  never_sent: Aging,
+  gone: Size,
+) -> Bool {
+  every at in 0..account.invoices.size {
+    every day: Int {
+      only_it_differs(account, without, now, never_sent, gone, other_at(account, gone, at, day))
+    }
+  }
+}
+
+proof fn credits_add_up(amounts: [Amount], credits: [Credit], gone: Size) {
+  require gone < amounts.size, has_no_receipt(credits, gone)
+
+  spec rest = credits_without(amounts, credits, gone)
+  spec given = amounts[gone] - owed_on(after_credits(amounts, credits), gone)
+  claim rest.sum(credit => credit.amount) == credits.sum(credit => credit.amount) - given
+  claim unnamed_in(rest) == unnamed_in(credits)
+
+  last = credits.last() else return
+  earlier = credits[..credits.size - 1]
+  credits_add_up(amounts, earlier, gone)
+  credit_keeps_its_turn(last, after_credits(amounts, earlier), gone)
+}
+
+proof fn balances_match(account: Account, without: Account, gone: Size) {
+  require is_cancelled(account, gone), never_had(account, without, gone)
+  require account.amounts() returns _, in_order_of_use(account.credits) returns _
+  claim account.exact_balance() == without.exact_balance()
+  claim unnamed_in(account.credits) == unnamed_in(without.credits)
+
+  if account.amounts() returns amounts and in_order_of_use(account.credits) returns ordered {
+    credits_add_up(amounts, ordered, gone)
+  }
+}
+
+proof fn totals_match(
+  invoices: [Invoice],
+  owed: [Amount],
+  rest: [Amount],
+  gone: Size,
+  day: Int,
+  cutoff: Int,
+  count: Int,
+) {
+  require gone < invoices.size,
+    invoices.size == owed.size == rest.size + 1,
+    owed[gone] == 0,
+    count <= invoices.size
+  require every at, amount in rest { amount == owed[place_before(at, gone)] }
+
+  spec fewer = if count > gone { count - 1 } else { count }
+  claim overdue_on(invoices, owed, day, cutoff, count)
+    == overdue_on(invoices.without(gone), rest, day, cutoff, fewer)
+  claim disputed_on(invoices, owed, day, cutoff, count)
+    == disputed_on(invoices.without(gone), rest, day, cutoff, fewer)
+
+  if count <= 0 { return }
+  totals_match(invoices, owed, rest, gone, day, cutoff, count - 1)
+}
+
+proof fn debts_match(
+  account: Account,
+  without: Account,
+  gone: Size,
+  now: Aging,
+  never_sent: Aging,
+  band: Band,
+) {
+  require never_had(account, without, gone),
+    now.day == never_sent.day,
+    now.remitted.owed.size == account.invoices.size
+  require only_it_differs(account, without, now, never_sent, gone, other_at(account, gone, 0, 0))
+  require aging.is_settled(now, account.invoices, unnamed_in(account.credits))
+  require aging.is_settled(never_sent, without.invoices, unnamed_in(account.credits))
+  claim aging.has_same_figures(now, never_sent, band)
+
+  (invoices, count) = (account.invoices, account.invoices.size)
+  prove every cutoff: Int {
+    overdue_on(invoices, now.remitted.owed, now.day, cutoff, count)
+        == overdue_on(without.invoices, never_sent.remitted.owed, now.day, cutoff, count - 1)
+      and disputed_on(invoices, now.remitted.owed, now.day, cutoff, count)
+        == disputed_on(without.invoices, never_sent.remitted.owed, now.day, cutoff, count - 1)
+  } by {
+    totals_match(
+      invoices, now.remitted.owed, never_sent.remitted.owed, gone, now.day, cutoff, count,
+    )
+  }
+
+  aging.totals_fix_the_figures(now, never_sent, band)
+}
+
+proof fn histories_match(
+  account: Account,
+  without: Account,
+  gone: Size,
+  now: Aging,
+  never_sent: Aging,
+) {
+  require is_cancelled(account, gone),
+    never_had(account, without, gone),
+    matches_throughout(account, without, now, never_sent, gone)
+  require now.remitted.owed.size == account.invoices.size,
+    never_sent.remitted.owed.size == without.invoices.size
+  claim if History(account, now.remitted) returns past
+      and History(without, never_sent.remitted) returns past_without {
+    habits.has_empty_bill(past.bills, past_without.bills, gone) and every day: Int {
+      paid_by(past.payments, day) == paid_by(past_without.payments, day)
+    }
+  }
+
+  if History(account, now.remitted) returns past
+      and History(without, never_sent.remitted) returns past_without {
+    prove every day: Int {
+      paid_by(past.payments, day) == paid_by(past_without.payments, day)
+    } by {
+      prove only_it_differs(
+        account,
+        without,
+        now,
+        never_sent,
+        gone,
+        other_at(account, gone, 0, day),
+      )
+    }
+
+    prove only_it_differs(account, without, now, never_sent, gone, other_at(account, gone, 0, 0))
+    prove every at, bill in past_without.bills {
+      habits.is_alike(past.bills[place_before(at, gone)], bill)
+    } by {
+      was_at = place_before(at, gone)
+      prove without.invoices[at] == account.invoices[was_at]
+      prove only_it_differs(account, without, now, never_sent, gone, other_at(account, gone, at, 0))
+      prove every day: Int {
+        due_in(past.bills[was_at].invoice.installments, day)
+          == due_in(bill.invoice.installments, day)
+      }
+    }
+  }
 }

@@ -99,7 +99,6 @@ proof fn slippage_matches(a: Account, b: Account, left: Remitted, same: Remitted
       money_adds_up_alike(a.credits, b.credits, when)
     }
 
-    habits.disputes_never_add_slippage(past, other, 0, day)
-    habits.disputes_never_add_slippage(other, past, 0, day)
+    habits.same_bills_slip_alike(past, other, day)
   }
 }

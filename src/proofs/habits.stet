@@ -85,15 +85,18 @@ pub spec fn is_eased(bills: [Bill], others: [Bill], first: Int, last: Int, day: 
     and all_due(bills, last, day, :counted) >= all_due(others, last, day, :counted)
 }
 
-pub spec fn is_no_slower(history: History, other: History) -> Bool {
-  (every day: Int {
+pub spec fn are_paid_alike(history: History, other: History) -> Bool {
+  every day: Int {
     paid_by(history.payments, day) == paid_by(other.payments, day)
-  })
-    and every first: Near {
-      every last: Near {
-        every day: Near { is_eased(history.bills, other.bills, first, last, day) }
-      }
+  }
+}
+
+pub spec fn is_no_slower(history: History, other: History) -> Bool {
+  are_paid_alike(history, other) and every first: Near {
+    every last: Near {
+      every day: Near { is_eased(history.bills, other.bills, first, last, day) }
     }
+  }
 }
 
 proof fn cent_days_are_eased(history: History, other: History, start: Near, end: Near) {
@@ -218,16 +221,19 @@ proof fn bills_are_eased(
     and due_in(bill.invoice.installments, first - 1) >= 0
 }
 
-pub proof fn disputes_never_add_slippage(history: History, other: History, start: Money, day: Day) {
+// `history` has a disputed part that `other` lacks, after the first `start` of its bill.
+pub proof fn disputed_part_adds_no_slippage(
+  history: History,
+  other: History,
+  start: Money,
+  day: Day,
+) {
   require history.bills.size == other.bills.size
   require every at in 0..history.bills.size {
     disputes_the_rest(history.bills[at], other.bills[at], start)
   }
 
-  require every when: Int {
-    paid_by(history.payments, when) == paid_by(other.payments, when)
-  }
-
+  require are_paid_alike(history, other)
   claim slippage_in(history, day) <= slippage_in(other, day)
 
   prove every first: Near {
@@ -239,6 +245,28 @@ pub proof fn disputes_never_add_slippage(history: History, other: History, start
   }
 
   no_slower_slips_no_more(history, other, day)
+}
+
+// The same was billed, no less of it is disputed, and no more is owed outside disputes.
+pub spec fn is_more_disputed(bill: Bill, other: Bill) -> Bool {
+  total = total_of(bill.invoice.installments)
+  total == total_of(other.invoice.installments) and every day: Int {
+    (held, other_held) =
+      (unsettled_in(bill.invoice.disputes, day), unsettled_in(other.invoice.disputes, day))
+    due_in(bill.invoice.installments, day) == due_in(other.invoice.installments, day)
+      and held >= other_held
+      and bill.received + held >= min(other.received + other_held, total)
+  }
+}
+
+pub proof fn disputes_never_add_slippage(history: History, other: History, day: Day) {
+  require history.bills.size == other.bills.size
+  require every at in 0..history.bills.size { is_more_disputed(history.bills[at], other.bills[at]) }
+  require are_paid_alike(history, other)
+  claim slippage_in(history, day) <= slippage_in(other, day)
+
+  // No bill has a part that the other lacks, so it doesn't matter where that's said to start.
+  disputed_part_adds_no_slippage(history, other, start: 0, day: day)
 }
 
 pub spec fn is_alike(a: Bill, b: Bill) -> Bool {
@@ -291,12 +319,47 @@ proof fn empty_bill_adds_nothing(
   alike_bills_add_up_alike(bills.without(extra), others, first, last, day, disputes)
 }
 
-pub proof fn empty_bill_changes_nothing(history: History, other: History, extra: Size, day: Day) {
-  require has_empty_bill(history.bills, other.bills, extra)
-  require every when: Int {
-    paid_by(history.payments, when) == paid_by(other.payments, when)
+spec fn add_up_alike(bills: [Bill], others: [Bill]) -> Bool {
+  every first: Near {
+    every last: Near {
+      every day: Near {
+        is_eased(bills, others, first, last, day) and is_eased(others, bills, first, last, day)
+      }
+    }
+  }
+}
+
+proof fn same_totals_slip_alike(history: History, other: History, day: Day) {
+  require add_up_alike(history.bills, other.bills), are_paid_alike(history, other)
+  claim slippage_in(history, day) == slippage_in(other, day)
+
+  no_slower_slips_no_more(history, other, day)
+  no_slower_slips_no_more(other, history, day)
+}
+
+// It doesn't matter which payments made up each day's total.
+pub proof fn same_bills_slip_alike(history: History, other: History, day: Day) {
+  require history.bills.size == other.bills.size, are_paid_alike(history, other)
+  require every at, bill in other.bills { is_alike(history.bills[at], bill) }
+  claim slippage_in(history, day) == slippage_in(other, day)
+
+  prove every first: Near {
+    every last: Near {
+      every when: Near {
+        is_eased(history.bills, other.bills, first, last, when)
+          and is_eased(other.bills, history.bills, first, last, when)
+      }
+    }
+  } by {
+    alike_bills_add_up_alike(history.bills, other.bills, first, last, when, :counted)
+    alike_bills_add_up_alike(history.bills, other.bills, first, last, when, :excused)
   }
 
+  same_totals_slip_alike(history, other, day)
+}
+
+pub proof fn empty_bill_changes_nothing(history: History, other: History, extra: Size, day: Day) {
+  require has_empty_bill(history.bills, other.bills, extra), are_paid_alike(history, other)
   claim slippage_in(history, day) == slippage_in(other, day)
 
   prove every first: Near {
@@ -311,6 +374,5 @@ pub proof fn empty_bill_changes_nothing(history: History, other: History, extra:
     empty_bill_adds_nothing(history.bills, other.bills, extra, first, last, when, :excused)
   }
 
-  no_slower_slips_no_more(history, other, day)
-  no_slower_slips_no_more(other, history, day)
+  same_totals_slip_alike(history, other, day)
 }

@@ -30,7 +30,7 @@ pub spec fn leaves_out(disputed: Account, unbilled: Account, part: Omission) -> 
 // The part is still owed, and is the earliest of what's unpaid. That's what the aged table shows as
 // disputed, unless a list passed over it. Then it may be earlier, where the first such list saw it.
 // If that list saw less paid than the other named money pays, no note may have reduced the invoice.
-pub spec fn is_first_unpaid(part: Omission, account: Account, aged: Aging) -> Bool {
+pub spec fn is_held_by_the_dispute(part: Omission, account: Account, aged: Aging) -> Bool {
   part.at < aged.remitted.owed.size == account.invoices.size
     and part.amount <= aged.remitted.owed[part.at]
     and if account.amounts() returns amounts and in_order_of_use(account.credits) returns ordered {
@@ -62,13 +62,13 @@ pub proof fn disputed_ranks_as_never_billed(
   require leaves_out(disputed, unbilled, part)
   claim if assess(disputed, day) returns now
       and assess(unbilled, day) returns without
-      and is_first_unpaid(part, disputed, now.aging) {
-    now.balance == without.balance + part.amount and is_no_worse(now, without)
+      and is_held_by_the_dispute(part, disputed, now.aging) {
+    now.balance == without.balance + part.amount and has_no_higher_figure(now, without)
   }
 
   claim if assess(disputed, day) returns now
       and assess(unbilled, day) returns without
-      and is_first_unpaid(part, disputed, now.aging) {
+      and is_held_by_the_dispute(part, disputed, now.aging) {
     if entry_for(now, limits) returns entry and entry_for(without, limits) returns entry_without {
       not is_ahead(other, entry_without) or is_ahead(other, entry)
     }
@@ -76,19 +76,19 @@ pub proof fn disputed_ranks_as_never_billed(
 
   if assess(disputed, day) returns now
       and assess(unbilled, day) returns without
-      and is_first_unpaid(part, disputed, now.aging) {
-    money_leaves_no_worse(disputed, unbilled, part, day)
+      and is_held_by_the_dispute(part, disputed, now.aging) {
+    money_goes_alike(disputed, unbilled, part, day)
     balance_has_the_part(disputed, unbilled, part)
     aging.no_more_is_chased(disputed, now.aging, unbilled, without.aging)
     if History(disputed, now.aging.remitted) returns past
         and History(unbilled, without.aging.remitted) returns past_without {
       histories_differ_by_the_part(disputed, unbilled, part, now.aging, without.aging)
-      habits.disputes_never_add_slippage(past, past_without, part.start_in(now.aging), day)
+      habits.disputed_part_adds_no_slippage(past, past_without, part.start_in(now.aging), day)
     }
 
     // No figure is higher, so neither is the priority.
     prove now.slippage <= without.slippage
-    no_worse_ranks_no_higher(now, without)
+    no_higher_figure_ranks_no_higher(now, without)
   }
 }
 
@@ -107,14 +107,14 @@ spec fn owes_more(owed: [Amount], without: [Amount], part: Omission) -> Bool {
 }
 
 // One invoice, with its installments in each set of books, on one day.
-spec data View { at: Int, whole: List<Installment>, smaller: List<Installment>, day: Int }
+spec data InvoiceOnDay { at: Int, whole: List<Installment>, smaller: List<Installment>, day: Int }
 
 // The credit notes have taken the same amounts off the invoice, and only from before the part.
 spec fn is_billed_alike(
   now: [Reduction],
   without: [Reduction],
   part: Omission,
-  view: View,
+  view: InvoiceOnDay,
 ) -> Bool {
   (at, day) = (view.at, view.day)
   taken = taken_off(now, at)
@@ -127,7 +127,7 @@ spec fn is_billed_alike(
 }
 
 // The same money has gone to the same invoices.
-spec fn is_in_step(now: Applied, without: Applied, part: Omission, view: View) -> Bool {
+spec fn is_in_step(now: Applied, without: Applied, part: Omission, view: InvoiceOnDay) -> Bool {
   owes_more(now.owed, without.owed, part)
     and 0 <= view.at < now.owed.size
     and now.left == without.left
@@ -136,7 +136,7 @@ spec fn is_in_step(now: Applied, without: Applied, part: Omission, view: View) -
 }
 
 // The part is still owed, and no credit note has gone beyond it.
-spec fn is_short_of(part: Omission, now: Applied, view: View) -> Bool {
+spec fn is_short_of(part: Omission, now: Applied, view: InvoiceOnDay) -> Bool {
   part.at < now.owed.size
     and now.owed[part.at] >= part.amount
     and (view.at != part.at
@@ -150,7 +150,7 @@ proof fn target_keeps_step(
   credit: Credit,
   target: Target,
   part: Omission,
-  view: View,
+  view: InvoiceOnDay,
 ) {
   require is_in_step(now, without, part, view),
     is_short_of(part, after_target(now, credit, target), view)
@@ -168,7 +168,7 @@ proof fn targets_keep_step(
   credit: Credit,
   targets: [Target],
   part: Omission,
-  view: View,
+  view: InvoiceOnDay,
 ) {
   require is_in_step(now, without, part, view),
     is_short_of(part, after_targets(now, credit, targets), view)
@@ -207,7 +207,7 @@ proof fn credits_keep_step(
   smaller: [Amount],
   credits: [Credit],
   part: Omission,
-  view: View,
+  view: InvoiceOnDay,
 ) {
   require is_in_step(after_credits(amounts, []), after_credits(smaller, []), part, view)
   require is_short_of(part, after_credits(amounts, credits), view)
@@ -225,12 +225,12 @@ proof fn credits_keep_step(
   }
 }
 
-spec fn view_of(disputed: Account, unbilled: Account, at: Int, day: Int) -> View {
+spec fn view_of(disputed: Account, unbilled: Account, at: Int, day: Int) -> InvoiceOnDay {
   if not (0 <= at < disputed.invoices.size == unbilled.invoices.size) {
-    return View { at, whole: [], smaller: [], day }
+    return InvoiceOnDay { at, whole: [], smaller: [], day }
   }
 
-  View {
+  InvoiceOnDay {
     at,
     whole: disputed.invoices[at].installments,
     smaller: unbilled.invoices[at].installments,
@@ -245,7 +245,7 @@ spec fn agrees(
   now: Aging,
   without: Aging,
 ) -> Bool {
-  aging.is_left_no_worse(disputed, now, unbilled, without)
+  aging.leaves_no_more_undisputed(disputed, now, unbilled, without)
     and part.at < now.remitted.owed.size
     and part.paid <= total_of(disputed.invoices[part.at].installments) - now.remitted.owed[part.at]
     and every at in 0..disputed.invoices.size {
@@ -279,17 +279,17 @@ proof fn lists_pass_over_the_part(
   lists.payment_in_full_pays_off(a)
 }
 
-proof fn money_leaves_no_worse(disputed: Account, unbilled: Account, part: Omission, day: Day) {
+proof fn money_goes_alike(disputed: Account, unbilled: Account, part: Omission, day: Day) {
   require leaves_out(disputed, unbilled, part)
   claim if aging.age(disputed, day) returns now
       and aging.age(unbilled, day) returns without
-      and is_first_unpaid(part, disputed, now) {
+      and is_held_by_the_dispute(part, disputed, now) {
     agrees(disputed, unbilled, part, now, without)
   }
 
   if aging.age(disputed, day) returns now
       and aging.age(unbilled, day) returns _
-      and is_first_unpaid(part, disputed, now)
+      and is_held_by_the_dispute(part, disputed, now)
       and disputed.amounts() returns amounts
       and unbilled.amounts() returns smaller
       and in_order_of_use(disputed.credits) returns ordered {

@@ -153,7 +153,8 @@ pub spec fn disputes_more(a: ListInputs, b: ListInputs) -> Bool {
     }
 }
 
-spec fn is_no_worse(a: Divided, held: [Money], b: Divided, held_in_b: [Money]) -> Bool {
+// No invoice owes more in `a` beyond what's passed over, and no less money is left.
+spec fn leaves_no_more_unheld(a: Divided, held: [Money], b: Divided, held_in_b: [Money]) -> Bool {
   a.left >= b.left
     and a.owed.size == b.owed.size == held.size == held_in_b.size
     and every at in 0..held.size {
@@ -174,14 +175,14 @@ proof fn turns_are_alike(a: [Invoice], b: [Invoice], listed: [Size]) {
   }
 }
 
-proof fn turns_leave_no_worse(
+proof fn turns_leave_no_more_unheld(
   a: Divided,
   list: ListedInvoices,
   b: Divided,
   other: ListedInvoices,
   turns: [Turn],
 ) {
-  require is_no_worse(a, list.held, b, other.held),
+  require leaves_no_more_unheld(a, list.held, b, other.held),
     list.positions == other.positions,
     list.paid_later == other.paid_later
   require list.invoices.size == other.invoices.size == list.paid_later.size == a.owed.size
@@ -190,7 +191,7 @@ proof fn turns_leave_no_worse(
       or asks_alike(list.invoices[at], other.invoices[at], list.paid_later[at], b.owed[at])
   }
 
-  claim is_no_worse(
+  claim leaves_no_more_unheld(
     after_turns(a, list, turns),
     list.held,
     after_turns(b, other, turns),
@@ -198,7 +199,7 @@ proof fn turns_leave_no_worse(
   )
 
   last = turns.last() else return
-  turns_leave_no_worse(a, list, b, other, turns[..turns.size - 1])
+  turns_leave_no_more_unheld(a, list, b, other, turns[..turns.size - 1])
   at = list.positions.get(last.entry) else return
   if at >= a.owed.size { return }
 
@@ -215,10 +216,15 @@ proof fn owing_less_is_paid_in_full(receipts: [Credit], more: [Amount], less: [A
   claim is_paid_in_full(receipts, less, at)
 }
 
-proof fn receipts_leave_no_worse(a: ListInputs, b: ListInputs, count: Int) {
+proof fn receipts_leave_no_more_unheld(a: ListInputs, b: ListInputs, count: Int) {
   require disputes_more(a, b), 0 <= count <= a.receipts.size
   decreases count
-  claim is_no_worse(after_receipts(a, count), a.held(), after_receipts(b, count), b.held())
+  claim leaves_no_more_unheld(
+    after_receipts(a, count),
+    a.held(),
+    after_receipts(b, count),
+    b.held(),
+  )
 
   if count == 0 {
     prove every at in 0..a.invoices.size {
@@ -232,11 +238,11 @@ proof fn receipts_leave_no_worse(a: ListInputs, b: ListInputs, count: Int) {
     return
   }
 
-  receipts_leave_no_worse(a, b, count - 1)
+  receipts_leave_no_more_unheld(a, b, count - 1)
   receipt = a.receipts[count - 1]
   (list, other) = (a.invoices_for(receipt), b.invoices_for(receipt))
   turns_are_alike(a.invoices, b.invoices, list.positions)
-  turns_leave_no_worse(
+  turns_leave_no_more_unheld(
     Divided { ..after_receipts(a, count - 1), left: receipt.amount },
     list,
     Divided { ..after_receipts(b, count - 1), left: receipt.amount },
@@ -256,7 +262,7 @@ pub proof fn disputes_leave_no_more_owed(a: ListInputs, b: ListInputs) {
       <= max(other.owed[at] - open_in(b.invoices[at].disputes), 0)
   }
 
-  receipts_leave_no_worse(a, b, a.receipts.size)
+  receipts_leave_no_more_unheld(a, b, a.receipts.size)
 
   // Where a dispute wasn't passed over, nothing is owed at all.
   payment_in_full_pays_off(a)

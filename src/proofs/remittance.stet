@@ -9,6 +9,12 @@ pub spec fn goes_before(a: Credit, b: Credit) -> Bool {
   a.id < b.id
 }
 
+pub spec fn is_in_turn(credits: [Credit]) -> Bool {
+  every later in 0..credits.size {
+    every earlier in 0..later { goes_before(credits[earlier], credits[later]) }
+  }
+}
+
 spec fn paid_in_order(credits: [Credit]) -> Money {
   credits.sum(credit => if credit.purpose is :in_order(_) { credit.amount } else { 0 })
 }
