@@ -16,7 +16,9 @@ import ./remittance {
   after_credit, after_credits, after_target, after_targets, goes_before, in_order_of_use,
   is_in_turn, list_inputs, received_from, received_in,
 }
-import ./remitted { Applied, Reduction, Remitted, billed_by, less_part, reduced_by, taken_off }
+import ./remitted {
+  Applied, Reduction, Remitted, billed_by, less_part, owed_on, reduced_by, taken_off,
+}
 import ./standing { Standing, assess }
 import ./terms { Day, Installment }
 

@@ -79,7 +79,7 @@ test "of two who are billed alike, one who stopped paying a month sooner is ahea
     .starts_with("Bob")
 }
 
-// The next five show that the proofs' conditions describe the books that they're meant to.
+// The rest show that the proofs' conditions describe the books that they're meant to.
 test "books with a cancelled invoice meet the conditions of its proof" {
   (a, b) = (invoice("A", 0, [(30, 100)]), invoice("B", 0, [(60, 100)]))
   x = with_dispute(invoice("X", 0, [(10, 40), (100, 40)]), 80)
@@ -135,6 +135,7 @@ test "books with a disputed installment meet the conditions of its proof" {
   part = Omission { at: 0, paid: 100, amount: 120 }
   aged = aging.age(disputed, 180)
   claim leaves_out(disputed, unbilled, part) and is_held_by_the_dispute(part, disputed, aged)
+  claim has_no_note_beyond(part, disputed, aged)
   expect standing.assess(disputed, 180).slippage == 0  // The dispute makes the past look slow.
   expect standing.assess(unbilled, 180).slippage == 90
 }
@@ -149,8 +150,24 @@ test "so do books where a list passed over the dispute, and a later receipt move
   part = Omission { at: 0, paid: 0, amount: 100 }
   aged = aging.age(disputed, 180)
   claim leaves_out(disputed, unbilled, part) and is_held_by_the_dispute(part, disputed, aged)
+  claim has_no_note_beyond(part, disputed, aged)
   expect listed([disputed]) == "Ann 150.00"  // 90 days late, against 75 with the dispute counted
   expect listed([unbilled]) == "Ann 200.00"
+}
+
+test "so do books where a note paid that invoice too, before the later receipt or after it" {
+  whole = with_dispute(invoice("A", 0, [(30, 100), (60, 100), (90, 100), (120, 100)]), 100)
+  other = invoice("B", 0, [(70, 100)])
+  note = Credit { ..named(each(10, 100), 100, 0), kind: :credit_note }
+  credits = [note, listing(:receipt, 70, 100, [0, 1]), named(90, 100, 0)]
+  disputed = Account { customer: "Ann", invoices: [whole, other], credits }
+  smaller = invoice("A", 0, [(30, 100), (60, 0), (90, 100), (120, 100)])
+  unbilled = Account { ..disputed, invoices: [smaller, other] }
+  part = Omission { at: 0, paid: 100, amount: 100 }
+  aged = aging.age(disputed, 180)
+  claim leaves_out(disputed, unbilled, part) and is_held_by_the_dispute(part, disputed, aged)
+  claim has_no_note_beyond(part, disputed, aged)
+  expect priority(assess(disputed, 180)) <= priority(assess(unbilled, 180))
 }
 
 test "books with a receipt that has gone back meet the conditions of its proof" {

@@ -76,8 +76,6 @@ spec fn has_no_receipt(credits: [Credit], gone: Size) -> Bool {
   every credit in credits { not is_receipt_for(credit, gone) }
 }
 
-spec fn owed_on(applied: Applied, gone: Size) -> Money { applied.owed.get(gone) else 0 }
-
 // What a credit gives the invoice, if it's the next to be applied.
 spec fn given_by(credit: Credit, so_far: Applied, gone: Size) -> Money {
   owed_on(so_far, gone) - owed_on(after_credit(so_far, credit), gone)

@@ -29,7 +29,6 @@ pub spec fn leaves_out(disputed: Account, unbilled: Account, part: Omission) -> 
 
 // The part is still owed, and is the earliest of what's unpaid. That's what the aged table shows as
 // disputed, unless a list passed over it. Then it may be earlier, where the first such list saw it.
-// If that list saw less paid than the other named money pays, no note may have reduced the invoice.
 pub spec fn is_held_by_the_dispute(part: Omission, account: Account, aged: Aging) -> Bool {
   part.at < aged.remitted.owed.size == account.invoices.size
     and part.amount <= aged.remitted.owed[part.at]
@@ -42,15 +41,29 @@ spec fn is_passed_over(part: Omission, inputs: ListInputs) -> Bool {
   (at, before) = (part.at, inputs.before)
   if not (at < before.owed.size == inputs.invoices.size) { return false }
   paid = total_of(inputs.invoices[at].installments) - before.owed[at]
-  (part.paid == paid or (part.paid < paid and taken_off(before.reductions, at) == 0))
-    and every receipt in inputs.receipts {
-      not is_listed(receipt, at)
-        or part.paid <= paid - paid_after(inputs.received, at, receipt.date)
-    }
+  part.paid <= paid and every receipt in inputs.receipts {
+    not is_listed(receipt, at) or part.paid <= paid - paid_after(inputs.received, at, receipt.date)
+  }
 }
 
-// The disputed amount is in the balance, but isn't chased and adds no slippage. Everyone who would
-// be ahead of the customer without it is still ahead.
+// No credit note came off the invoice beyond the start of the part. One can only do that if a list
+// passed over the part, and receipts dated after the list then paid more than the note, ahead of
+// it. Rule 3 can fail there, as NOTES.md shows.
+pub spec fn has_no_note_beyond(part: Omission, account: Account, aged: Aging) -> Bool {
+  account.invoices.get(part.at) is some(invoice)
+    and taken_beyond(part, total_of(invoice.installments), aged.remitted.reductions) == 0
+}
+
+spec fn taken_beyond(part: Omission, total: Money, reductions: [Reduction]) -> Money {
+  reductions.sum(note => if note.invoice == part.at and total - note.owed_before > part.paid {
+    note.amount
+  } else {
+    0
+  })
+}
+
+// The disputed amount is in the balance, but isn't chased. Unless a note came off beyond it, it
+// adds no slippage, and everyone who would be ahead of the customer without it is still ahead.
 pub proof fn disputed_ranks_as_never_billed(
   disputed: Account,
   unbilled: Account,
@@ -63,12 +76,23 @@ pub proof fn disputed_ranks_as_never_billed(
   claim if assess(disputed, day) returns now
       and assess(unbilled, day) returns without
       and is_held_by_the_dispute(part, disputed, now.aging) {
-    now.balance == without.balance + part.amount and has_no_higher_figure(now, without)
+    now.balance == without.balance + part.amount
+      and now.to_chase <= without.to_chase
+      and now.old_debt <= without.old_debt
+      and undisputed_balance(now) <= max(undisputed_balance(without), 0)
   }
 
   claim if assess(disputed, day) returns now
       and assess(unbilled, day) returns without
-      and is_held_by_the_dispute(part, disputed, now.aging) {
+      and is_held_by_the_dispute(part, disputed, now.aging)
+      and has_no_note_beyond(part, disputed, now.aging) {
+    has_no_higher_figure(now, without)
+  }
+
+  claim if assess(disputed, day) returns now
+      and assess(unbilled, day) returns without
+      and is_held_by_the_dispute(part, disputed, now.aging)
+      and has_no_note_beyond(part, disputed, now.aging) {
     if entry_for(now, limits) returns entry and entry_for(without, limits) returns entry_without {
       not is_ahead(other, entry_without) or is_ahead(other, entry)
     }
@@ -80,10 +104,17 @@ pub proof fn disputed_ranks_as_never_billed(
     money_goes_alike(disputed, unbilled, part, day)
     balance_has_the_part(disputed, unbilled, part)
     aging.no_more_is_chased(disputed, now.aging, unbilled, without.aging)
+    if not has_no_note_beyond(part, disputed, now.aging) { return }
+
     if History(disputed, now.aging.remitted) returns past
         and History(unbilled, without.aging.remitted) returns past_without {
       histories_differ_by_the_part(disputed, unbilled, part, now.aging, without.aging)
-      habits.disputed_part_adds_no_slippage(past, past_without, part.start_in(now.aging), day)
+      habits.disputed_part_adds_no_slippage(
+        past,
+        past_without,
+        part.start_in(disputed, now.aging),
+        day,
+      )
     }
 
     // No figure is higher, so neither is the priority.
@@ -96,9 +127,19 @@ spec fn Omission.on(self, at: Int) -> Money {
   if at == @at { @amount } else { 0 }
 }
 
-// How much of the invoice comes before the part, once the credit notes are taken off it.
-spec fn Omission.start_in(self, aged: Aging) -> Money {
-  @paid - taken_off(aged.remitted.reductions, @at)
+// How much of an invoice of `total` comes before the part, once the credit notes are taken off it.
+// A note that reaches the part leaves it starting where the note did.
+spec fn start_after(part: Omission, total: Money, reductions: [Reduction]) -> Money {
+  note = reductions.last() else return part.paid
+  earlier = reductions[..reductions.size - 1]
+  start = start_after(part, total, earlier)
+  if note.invoice != part.at or note.amount == 0 { return start }
+  max(start - note.amount, total - taken_off(earlier, part.at) - note.owed_before)
+}
+
+spec fn Omission.start_in(self, account: Account, aged: Aging) -> Money {
+  invoice = account.invoices.get(@at) else return 0
+  start_after(self, total_of(invoice.installments), aged.remitted.reductions)
 }
 
 spec fn owes_more(owed: [Amount], without: [Amount], part: Omission) -> Bool {
@@ -109,21 +150,25 @@ spec fn owes_more(owed: [Amount], without: [Amount], part: Omission) -> Bool {
 // One invoice, with its installments in each set of books, on one day.
 spec data InvoiceOnDay { at: Int, whole: List<Installment>, smaller: List<Installment>, day: Int }
 
-// The credit notes have taken the same amounts off the invoice, and only from before the part.
+// The credit notes have taken the same amounts off the invoice. Unless one went beyond the part,
+// that's all that the schedules still differ by.
 spec fn is_billed_alike(
-  now: [Reduction],
-  without: [Reduction],
+  now: Applied,
+  without: Applied,
   part: Omission,
   view: InvoiceOnDay,
 ) -> Bool {
-  (at, day) = (view.at, view.day)
-  taken = taken_off(now, at)
-  reduced_by(now, day) == reduced_by(without, day)
-    and taken == taken_off(without, at)
-    and (at != part.at or taken <= part.paid)
-    and total_of(view.smaller) == total_of(view.whole) - part.on(at)
-    and billed_by(view.smaller, without, at, day)
-      == less_part(billed_by(view.whole, now, at, day), part.paid - taken, part.on(at))
+  (at, day, total) = (view.at, view.day, total_of(view.whole))
+  taken = taken_off(now.reductions, at)
+  start = start_after(part, total, now.reductions)
+  reduced_by(now.reductions, day) == reduced_by(without.reductions, day)
+    and taken == taken_off(without.reductions, at)
+    and total_of(view.smaller) == total - part.on(at)
+    and (at != part.at
+      or max(part.paid - taken, 0) <= start <= max(part.paid, total - owed_on(now, at)) - taken)
+    and ((at == part.at and taken_beyond(part, total, now.reductions) > 0)
+      or billed_by(view.smaller, without.reductions, at, day)
+        == less_part(billed_by(view.whole, now.reductions, at, day), start, part.on(at)))
 }
 
 // The same money has gone to the same invoices.
@@ -132,16 +177,11 @@ spec fn is_in_step(now: Applied, without: Applied, part: Omission, view: Invoice
     and 0 <= view.at < now.owed.size
     and now.left == without.left
     and now.owed[view.at] + taken_off(now.reductions, view.at) <= total_of(view.whole)
-    and is_billed_alike(now.reductions, without.reductions, part, view)
+    and is_billed_alike(now, without, part, view)
 }
 
-// The part is still owed, and no credit note has gone beyond it.
-spec fn is_short_of(part: Omission, now: Applied, view: InvoiceOnDay) -> Bool {
-  part.at < now.owed.size
-    and now.owed[part.at] >= part.amount
-    and (view.at != part.at
-      or total_of(view.whole) - now.owed[part.at] <= part.paid
-      or taken_off(now.reductions, part.at) == 0)
+spec fn is_still_owed(part: Omission, now: Applied) -> Bool {
+  part.at < now.owed.size and now.owed[part.at] >= part.amount
 }
 
 proof fn target_keeps_step(
@@ -153,7 +193,7 @@ proof fn target_keeps_step(
   view: InvoiceOnDay,
 ) {
   require is_in_step(now, without, part, view),
-    is_short_of(part, after_target(now, credit, target), view)
+    is_still_owed(part, after_target(now, credit, target))
   claim is_in_step(
     after_target(now, credit, target),
     after_target(without, credit, target),
@@ -171,7 +211,7 @@ proof fn targets_keep_step(
   view: InvoiceOnDay,
 ) {
   require is_in_step(now, without, part, view),
-    is_short_of(part, after_targets(now, credit, targets), view)
+    is_still_owed(part, after_targets(now, credit, targets))
   claim is_in_step(
     after_targets(now, credit, targets),
     after_targets(without, credit, targets),
@@ -193,15 +233,6 @@ proof fn targets_keep_step(
   )
 }
 
-proof fn notes_are_never_undone(now: Applied, credit: Credit, targets: [Target], at: Int) {
-  claim taken_off(now.reductions, at)
-    <= taken_off(after_targets(now, credit, targets).reductions, at)
-
-  if not targets.is_empty() {
-    notes_are_never_undone(now, credit, targets[..targets.size - 1], at)
-  }
-}
-
 proof fn credits_keep_step(
   amounts: [Amount],
   smaller: [Amount],
@@ -210,7 +241,7 @@ proof fn credits_keep_step(
   view: InvoiceOnDay,
 ) {
   require is_in_step(after_credits(amounts, []), after_credits(smaller, []), part, view)
-  require is_short_of(part, after_credits(amounts, credits), view)
+  require is_still_owed(part, after_credits(amounts, credits))
   claim is_in_step(after_credits(amounts, credits), after_credits(smaller, credits), part, view)
   claim received_in(amounts, credits) == received_in(smaller, credits)
 
@@ -218,7 +249,6 @@ proof fn credits_keep_step(
   earlier = credits[..credits.size - 1]
   now = Applied { ..after_credits(amounts, earlier), left: last.amount }
   without = Applied { ..after_credits(smaller, earlier), left: last.amount }
-  notes_are_never_undone(now, last, targets_in(last), part.at)
   credits_keep_step(amounts, smaller, earlier, part, view)
   if last.purpose is :in_order(targets) {
     targets_keep_step(now, without, last, targets, part, view)
@@ -251,8 +281,8 @@ spec fn agrees(
     and every at in 0..disputed.invoices.size {
       every day: Int {
         is_billed_alike(
-          now.remitted.reductions,
-          without.remitted.reductions,
+          now.remitted.as_applied(),
+          without.remitted.as_applied(),
           part,
           view_of(disputed, unbilled, at, day),
         )
@@ -323,10 +353,11 @@ proof fn histories_differ_by_the_part(
   without: Aging,
 ) {
   require leaves_out(disputed, unbilled, part), agrees(disputed, unbilled, part, now, without)
+  require has_no_note_beyond(part, disputed, now)
   claim if History(disputed, now.remitted) returns past
       and History(unbilled, without.remitted) returns past_without {
     (every at in 0..past.bills.size {
-      disputes_the_rest(past.bills[at], past_without.bills[at], part.start_in(now))
+      disputes_the_rest(past.bills[at], past_without.bills[at], part.start_in(disputed, now))
     })
       and every day: Int {
         history.paid_by(past.payments, day) == history.paid_by(past_without.payments, day)
@@ -340,22 +371,25 @@ proof fn histories_differ_by_the_part(
     }
 
     prove every at in 0..past.bills.size {
-      disputes_the_rest(past.bills[at], past_without.bills[at], part.start_in(now))
+      disputes_the_rest(past.bills[at], past_without.bills[at], part.start_in(disputed, now))
     } by {
       (bill, other) = (past.bills[at], past_without.bills[at])
       prove is_billed_alike(
-        now.remitted.reductions,
-        without.remitted.reductions,
+        now.remitted.as_applied(),
+        without.remitted.as_applied(),
         part,
         view_of(disputed, unbilled, at, 0),
       )
       prove every day: Int {
-        due_in(other.invoice.installments, day)
-          == less_part(due_in(bill.invoice.installments, day), part.start_in(now), part.on(at))
+        due_in(other.invoice.installments, day) == less_part(
+          due_in(bill.invoice.installments, day),
+          part.start_in(disputed, now),
+          part.on(at),
+        )
       } by {
         prove is_billed_alike(
-          now.remitted.reductions,
-          without.remitted.reductions,
+          now.remitted.as_applied(),
+          without.remitted.as_applied(),
           part,
           view_of(disputed, unbilled, at, day),
         )

@@ -10,6 +10,8 @@ pub spec fn Remitted.as_applied(self) -> Applied {
 
 pub spec fn Remitted.left_over(self) -> Money { @leftovers.sum(left => left.amount) }
 
+pub spec fn owed_on(applied: Applied, at: Int) -> Money { applied.owed.get(at) else 0 }
+
 pub spec fn owes_no_more(before: [Amount], after: [Amount]) -> Bool {
   before.size == after.size and every at, owed in before { after[at] <= owed }
 }
