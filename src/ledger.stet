@@ -41,7 +41,13 @@ pub fn Draft.add(edit self, take entry: Entry) {
       :invoice(customer, invoice) =>
         @invoices.of(customer) == (old @invoices).of(customer) + [invoice]
       :credit(key, credit) => @cash.credits.get(key) == CreditRecord { entry: credit }
-      else => true
+      :returned(returned) => @cash.credits.get(CreditKey {
+        kind: :receipt,
+        customer: returned.customer,
+        id: returned.receipt,
+      }) is some(record) and record.is_returned
+      :refund(refund) => @cash.refunds == (old @cash).refunds + [refund]
+      :dispute(_) => true
     }
   }
 
