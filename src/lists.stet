@@ -45,10 +45,6 @@ pub fn apply(
   for done, receipt in receipts {
     invariant after_receipts(inputs, done)
       == Divided { owed: remitted.owed, left: remitted.left_over() }
-    invariant remitted.owed.sum() - remitted.left_over()
-      == inputs.before.owed.sum() - inputs.before.left - receipts[..done].sum(used => used.amount)
-    invariant every at, before in inputs.before.owed { remitted.owed[at] >= min(before, held[at]) }
-    invariant later.totals.size == invoices.size
     invariant every at in 0..invoices.size {
       every day: Int {
         (done > 0 and day < receipts[done - 1].date)

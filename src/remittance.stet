@@ -72,7 +72,6 @@ fn apply_in_order(amounts: [Amount], credits: [Credit], edit received: List<Rece
 
     // Each pass is one step of the plain rule.
     invariant after_credits(amounts, credits[..done]) == remitted.as_applied()
-    invariant received == old received + received_in(amounts, credits[..done])
 
     :in_order(targets) = credit.purpose else continue
     left = pay_targets(edit remitted.owed, edit remitted.reductions, edit received, credit, targets)
@@ -132,7 +131,6 @@ fn pay_targets(
   var left = credit.amount
   for done, target in targets {
     invariant after_targets(start, credit, targets[..done]) == Applied { owed, reductions, left }
-    invariant received == old received + received_from(start, credit, targets[..done])
 
     owed_before = owed[target.invoice]
     payment = min(min(left, target.limit else left), owed_before)

@@ -233,7 +233,6 @@ proof fn rest_stay_in_turn(amounts: [Amount], credits: [Credit], gone: Size) {
   earlier = credits[..credits.size - 1]
   so_far = after_credits(amounts, earlier)
   rest_stay_in_turn(amounts, earlier, gone)
-  credit_keeps_its_turn(last, so_far, gone)
   rest_stay_ahead(amounts, earlier, credit_without(last, given_by(last, so_far, gone), gone), gone)
 }
 
@@ -419,7 +418,6 @@ proof fn credit_matches(
   claim progress(next, next_without, gone, other.day)
     == progress(now, without, gone, other.day).plus(given, if_by(credit.date, other.day, given))
 
-  credit_keeps_its_turn(credit, now, gone)
   :in_order(targets) = credit.purpose else return
   start = Applied { ..now, left: credit.amount }
   targets_give_what_they_have(start, credit, targets, gone)
@@ -539,7 +537,6 @@ proof fn paid_in_full_alike(a: ListInputs, b: ListInputs, gone: Size, count: Int
   paid_in_full_alike(a, b, gone, count - 1, at)
   (receipt, other) = (a.receipts[count - 1], b.receipts[count - 1])
   list_is_the_same(a, b, listed_in(receipt), listed_in(other), gone)
-  prove listed_in(receipt).has(place_before(at, gone)) == listed_in(other).has(at)
 }
 
 spec fn lists_the_same(list: ListedInvoices, without: ListedInvoices, gone: Size) -> Bool {

@@ -211,11 +211,6 @@ proof fn turns_leave_no_more_unheld(
 
 spec fn ListInputs.held(self) -> [Money] { held_in(@invoices, @before.owed, @receipts) }
 
-proof fn owing_less_is_paid_in_full(receipts: [Credit], more: [Amount], less: [Amount], at: Int) {
-  require owes_no_more(more, less), is_paid_in_full(receipts, more, at)
-  claim is_paid_in_full(receipts, less, at)
-}
-
 proof fn receipts_leave_no_more_unheld(a: ListInputs, b: ListInputs, count: Int) {
   require disputes_more(a, b), 0 <= count <= a.receipts.size
   decreases count
@@ -229,10 +224,6 @@ proof fn receipts_leave_no_more_unheld(a: ListInputs, b: ListInputs, count: Int)
   if count == 0 {
     prove every at in 0..a.invoices.size {
       0 <= b.held()[at] <= a.held()[at] - (a.before.owed[at] - b.before.owed[at])
-    } by {
-      if is_paid_in_full(a.receipts, a.before.owed, at) {
-        owing_less_is_paid_in_full(a.receipts, a.before.owed, b.before.owed, at)
-      }
     }
 
     return
