@@ -159,7 +159,7 @@ fn as_it_counts(world: World) -> World {
   }
 }
 
-// What a receipt with no choice paid of one invoice.
+// What a receipt that isn't a list paid of one invoice.
 data Tied { invoice: Text, day: Int, cents: Int }
 
 // How many cents a receipt that lists several invoices gives to each. It sees the books without the
@@ -198,7 +198,7 @@ fn shares_of(
   shares
 }
 
-fn has_choice(payment: PaymentRow, invoices: [InvoiceRow]) -> Bool {
+fn is_list(payment: PaymentRow, invoices: [InvoiceRow]) -> Bool {
   found = payment.names.count(name => invoices.any(invoice => invoice.id == name))
   not payment.is_note and payment.each is none and found > 1
 }
@@ -218,7 +218,7 @@ fn line_for(entered: World, customer: Str) -> Line? {
   var unapplied = 0, unnamed = 0, money = List<PaymentRow>()
   var tied = List<Tied>()
   in_order = payments.sorted_by(payment => (payment.day, not payment.is_note, payment.id[..]))
-  for payment in in_order.filter(payment => not has_choice(payment, invoices)) {
+  for payment in in_order.filter(payment => not is_list(payment, invoices)) {
     var left = payment.cents
     for name in payment.names {
       most = min(payment.each else left, left)
@@ -234,13 +234,13 @@ fn line_for(entered: World, customer: Str) -> Line? {
     money.push(PaymentRow { ..payment, cents: if payment.is_note { left } else { payment.cents } })
   }
 
-  choosing = in_order.filter(payment => has_choice(payment, invoices))
-  paid_in_full = choosing
+  lists = in_order.filter(payment => is_list(payment, invoices))
+  paid_in_full = lists
     .filter(
       paid => paid.cents >= cents.count(cent => paid.names.has(cent.invoice) and not cent.is_paid)
     )
     .flat_map(paid => paid.names)
-  for receipt in choosing {
+  for receipt in lists {
     unapplied += receipt.cents
     for name, share in shares_of(world, cents, receipt, tied, paid_in_full) {
       unapplied -= pay(edit cents, share, cent => cent.invoice == name)
