@@ -6,6 +6,7 @@ import ./rows { Rows }
 const report_date = "2026-06-29"
 const example = embed "../example/"
 const expected_report: Str = embed "../test/example.out"
+const readme: Str = embed "../README.md"
 
 with scenarios
 
@@ -65,6 +66,11 @@ test "the example's report" {
   with_example(() => {
     expect run_command("books --as-of 2026-06-29") == CommandResult { stdout: expected_report }
   })
+}
+
+test "README.md shows that report" {
+  shown = expected_report.lines().map(line => if line.is_empty() { "" } else { "    {line}" })
+  expect readme.contains("$ out/aged-debts example --as-of 2026-06-29\n{shown.join("\n")}\n")
 }
 
 test "the example's report as CSV" {
