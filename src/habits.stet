@@ -68,22 +68,34 @@ fn behind_on(history: History, start: Int, day: Int, disputes: Disputes) -> Mone
   claim result == behind_in(history, start, day, disputes)
 
   last = min(day, start + period_days - 1)
-  due = history.bills.sum(bill => due_by(bill.invoice, last, held(bill.invoice, day, disputes)))
+
+  // Both totals come from one pass, since a large account's bills don't fit in the cache.
+  var due: Money = 0, in_period: Money = 0
+  for done, bill in history.bills {
+    invariant due == all_due(history.bills[..done], last, day, disputes)
+    invariant in_period == period_in(history.bills[..done], start, last, day, disputes)
+
+    due += due_by(bill.invoice, last, held(bill.invoice, day, disputes))
+    in_period += due_on_bill(bill, start, last, day, disputes)
+  }
+
   paid = history.payments.sum(payment => if payment.date <= day { payment.amount } else { 0 })
-  max(min(due - paid, due_in_period(history.bills, start, last, day, disputes)), 0)
+  max(min(due - paid, in_period), 0)
 }
 
 // What fell due from `first` to `last`, less anything that's excused on `day`.
 fn due_in_period(bills: [Bill], first: Int, last: Int, day: Int, disputes: Disputes) -> Money {
   claim result == period_in(bills, first, last, day, disputes)
 
-  bills.sum(bill => {
-    // A dispute passes over the earlier installments that receipts have paid. If it held those
-    // instead, the ones that are really in dispute would count as late.
-    earlier = bill.invoice.due_by(first - 1)
-    excused = min(bill.received, earlier) + held(bill.invoice, day, disputes)
-    due_by(bill.invoice, last, max(earlier, excused))
-  })
+  bills.sum(bill => due_on_bill(bill, first, last, day, disputes))
+}
+
+// A dispute passes over the earlier installments that receipts have paid. If it held those instead,
+// the ones that are really in dispute would count as late.
+fn due_on_bill(bill: Bill, first: Int, last: Int, day: Int, disputes: Disputes) -> Money {
+  earlier = bill.invoice.due_by(first - 1)
+  excused = min(bill.received, earlier) + held(bill.invoice, day, disputes)
+  due_by(bill.invoice, last, max(earlier, excused))
 }
 
 fn held(invoice: Invoice, day: Int, disputes: Disputes) -> Money {
