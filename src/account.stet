@@ -54,7 +54,7 @@ pub data Target { invoice: Size, limit: Amount? }
 pub type Purpose =
   | on_account              // it names no invoice
   | in_order(List<Target>)  // empty if no name was found, and then it stays unapplied
-  | list(List<Size>)        // the positions of the invoices, once each
+  | list(List<Size>)        // the positions of the invoices, once each and lowest first
   | gone_back               // it was returned, or refunded in full
 
 // `amount` is less what has gone back.

@@ -191,7 +191,12 @@ fn read_credit(row: Row, kind: CreditKind, date: Day) -> Entry {
 // Reads a cell such as "A1; A2" or "A1=60.00; A2=40.00".
 fn read_references(row: Row, total: Amount) -> List<Reference> {
   var references = List<Reference>(), unassigned = total
-  for item in row.cell("invoices").split(';') {
+  cell = row.cell("invoices")
+  if cell.is_empty() { return references }
+
+  // These are kept until the draft is closed, so they shouldn't have room to spare.
+  references.reserve(cell.count(";") + 1)
+  for item in cell.split(';') {
     if item.is_blank() { continue }
     (invoice, digits) = item.cut('=')
     amount = digits.map(text => money.parse_amount(text.trim()) else fail malformed(row))

@@ -93,7 +93,7 @@ test "invoices are named with amounts or without" {
     credit_notes: "R1,Ann,2026-02-01,9,A1 = 4;A2=5",
   ).in_march()
   expect ledger.accounts["Ann"].credits.map(credit => credit.purpose) == [
-    :list([1, 0]),
+    :list([0, 1]),
     :in_order([Target { invoice: 0, limit: 4 }, Target { invoice: 1, limit: 5 }]),
   ]
 }
@@ -294,7 +294,8 @@ fn Ledger.amounts_named(self, customer: Str) -> List<Amount> {
 
 test "a list may name a refund that its own customer owes, in any place" {
   anns = owing_refunds("R2,Ann,2026-01-20,30,refund F1;A1")
-  expect anns.amounts_named("Ann") == [9, 100] and anns.warnings.is_empty()
+  expect anns.amounts_named("Ann") == [100, 9] and anns.warnings.is_empty()
+  expect owing_refunds("R2,Ann,2026-01-20,30,refund F1=1;A1=2").amounts_named("Ann") == [9, 100]
   expect owing_refunds("R2,Bob,2026-03-01,30,refund F1=7").amounts_named("Bob") == [7]
 }
 

@@ -70,16 +70,8 @@ fn purpose_of(kind: CreditKind, take targets: List<Target>) -> Purpose {
   is_list = kind is :receipt and targets.size >= 2 and targets.all(target => target.limit is none)
   if not is_list { return :in_order(targets) }
 
-  var listed = List<Size>(), seen = Set<Size>()
-  for target in targets {
-    invariant every at: Size { seen.has(at) == listed.has(at) }
-
-    if not seen.has(target.invoice) {
-      seen.add(target.invoice)
-      listed.push(target.invoice)
-    }
-  }
-
+  var listed = targets.map(target => target.invoice).sorted()
+  listed.dedup()
   :list(listed)
 }
 

@@ -37,8 +37,10 @@ pub fn apply_named(account: Account) -> Remitted {
   proof each_has_one_turn(ordered)
   var received = List<Received>()
   var remitted = apply_in_order(account.amounts(), ordered, edit received)
-  receipts = ordered.filter(credit => credit.purpose is :list(_))
-  prove receipts == ordered.filter(is_list)
+  spec all = ordered
+  var receipts = take ordered
+  receipts.retain(credit => credit.purpose is :list(_))
+  prove receipts == all.filter(is_list)
   lists.apply(edit remitted, account.invoices, received, receipts)
   remitted
 }
